@@ -1,0 +1,18 @@
+// A published list of species.
+
+// `range` has the names of the areas where the species is recorded, and is empty if the checklist
+// gives none. `drawer` is where the museum means to keep it, and is blank until that's decided.
+pub data Species { key name: Text, author: Text = "", range: List<Text> = [], drawer: Text = "" }
+
+pub data Checklist { title: Text, species: List<Species> = [] }
+
+pub fn Checklist.has(self, name: Str) -> Bool { @species.any(species => species.name == name) }
+
+pub fn Checklist.get(self, name: Str) -> Species? {
+  claim (result is none) == not @has(name)
+  claim if result is some(found) { found.name == name and @species.has(found) }
+
+  @species.first_where(species => species.name == name)
+}
+
+pub fn genus_of(name: Str) -> Str { name.cut(' ').0 }

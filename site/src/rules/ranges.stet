@@ -1,0 +1,68 @@
+// Choosing among the parts of a split species by where a specimen was collected.
+//
+// A locality is the list of areas that the specimen may have come from. A precise label gives one,
+// a vague label such as "west coast" gives several, and a label with no place gives none.
+import ./checklist { Species }
+
+pub table Fit | label: Str {
+  inside      | "Recorded there"
+  partly      | "Recorded in part of that locality"
+  outside     | "Not recorded there"
+  unknown     | "No range recorded"
+}
+
+// Why a specimen needs an expert.
+pub type Doubt =
+  | several_fit
+  | none_fits
+  | partly_fits
+  | no_locality
+  | range_unrecorded
+  | part_unnamed
+  | no_successor
+  | not_listed
+
+pub type Choice = only(Species) | doubt(Doubt)
+
+pub fn fit(range: [Text], locality: [Text]) -> Fit {
+  if range.is_empty() { return :unknown }
+  if not locality.any(area => range.has(area)) { return :outside }
+  if locality.all(area => range.has(area)) { :inside } else { :partly }
+}
+
+// A species with no recorded range could live anywhere, so it's never ruled out.
+pub spec fn is_ruled_out(species: Species, locality: [Text]) -> Bool {
+  not species.range.is_empty() and every area in locality { not species.range.has(area) }
+}
+
+// Whether this candidate is recorded throughout the locality, and every other is ruled out.
+pub spec fn fits_alone(candidates: [Species], at: Int, locality: [Text]) -> Bool {
+  0 <= at < candidates.size
+    and not locality.is_empty()
+    and (every area in locality { candidates[at].range.has(area) })
+    and every other in 0..candidates.size {
+      other == at or is_ruled_out(candidates[other], locality)
+    }
+}
+
+pub fn choose(candidates: [Species], locality: [Text]) -> Choice {
+  claim if result is :only(chosen) {
+    any at in 0..candidates.size {
+      candidates[at] == chosen and fits_alone(candidates, at, locality)
+    }
+  }
+
+  claim every at in 0..candidates.size {
+    if fits_alone(candidates, at, locality) { result == :only(candidates[at]) }
+  }
+
+  if locality.is_empty() { return :doubt(:no_locality) }
+  if candidates.any(species => species.range.is_empty()) { return :doubt(:range_unrecorded) }
+
+  first = candidates.find_where(species => fit(species.range, locality) != :outside)
+    else return :doubt(:none_fits)
+  last = candidates.find_last_where(species => fit(species.range, locality) != :outside)
+  if last != first { return :doubt(:several_fit) }
+  if fit(candidates[first].range, locality) == :partly { return :doubt(:partly_fits) }
+  :only(candidates[first])
+}
