@@ -1,6 +1,4 @@
-fn mark(from: Str, relation: Relation, to: Str) -> Mark {
-  Mark { pair: Pair { from, to }, relation }
-}
+import ./samples { mark }
 
 test "a split, a merger and a moved boundary are consistent" {
   expect not contradict(mark("a", :broader, "a"), mark("a", :broader, "b"))

@@ -1,0 +1,48 @@
+// The two checklists, and everything that relates them.
+import ./checklist { Checklist }
+import ./marks { Mark, Pair, Relation }
+
+// The revision's statement that an old name now goes under a revised one. If it's stated "in part",
+// only some of the old species does.
+pub data Synonym { pair: Pair, is_in_part: Bool = false }
+
+pub data Concordance {
+  old_list: Checklist = Checklist { title: "Old checklist" },
+  revised: Checklist = Checklist { title: "Revised checklist" },
+  synonyms: List<Synonym> = [],
+  marks: List<Mark> = [],
+}
+
+// A lead is a revised name that the sources connect with this old one, by a stated synonym or by
+// being the same name. It says nothing about scope until it has been marked.
+pub fn Concordance.leads(self, name: Str) -> List<Text> {
+  claim if @revised.has(name) { result.has(name) }
+  claim every synonym in @synonyms {
+    if synonym.pair.from == name { result.has(synonym.pair.to) }
+  }
+
+  var found = @synonyms.filter(it => it.pair.from == name).map(it => it.pair.to)
+  if @revised.has(name) { found.push(name) }
+  found
+}
+
+pub fn Concordance.relation(self, pair: Pair) -> Relation? {
+  claim (result is none) == not @marks.any(mark => mark.pair == pair)
+
+  @marks.first_where(mark => mark.pair == pair)?.relation
+}
+
+// The marks which say that some of this old species' beetles go to a revised one.
+pub fn Concordance.successions(self, name: Str) -> List<Mark> {
+  @marks.filter(mark => mark.pair.from == name and mark.relation.shares_beetles())
+}
+
+pub fn Concordance.is_stated_in_part(self, pair: Pair) -> Bool {
+  @synonyms.any(synonym => synonym.is_in_part and synonym.pair == pair)
+}
+
+// Marks a pair, or with none takes its mark off.
+pub fn Concordance.set_mark(edit self, pair: Pair, relation: Relation?) {
+  @marks.retain(mark => mark.pair != pair)
+  if relation is some(chosen) { @marks.push(Mark { pair, relation: chosen }) }
+}

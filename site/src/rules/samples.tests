@@ -1,0 +1,39 @@
+// Short ways to write the values that the rules' tests need.
+import ./checklist { Checklist, Species }
+import ./concordance { Concordance, Synonym }
+import ./marks { Mark, Pair, Relation }
+
+pub fn mark(from: Str, relation: Relation, to: Str) -> Mark {
+  Mark { pair: Pair { from, to }, relation }
+}
+
+pub fn synonym(from: Str, to: Str, is_in_part: Bool = false) -> Synonym {
+  Synonym { pair: Pair { from, to }, is_in_part }
+}
+
+// The old list has A major and A minor. The revised one has A major, now only in the north and the
+// middle, and A novus, in the middle and the south.
+pub fn two_lists(marks: [Mark], synonyms: [Synonym] = []) -> Concordance {
+  Concordance {
+    old_list: Checklist {
+      title: "Old",
+      species: [
+        Species { name: "A major", range: ["North", "Middle", "South"] },
+        Species { name: "A minor", range: ["South"] },
+      ],
+    },
+    revised: Checklist {
+      title: "New",
+      species: [
+        Species { name: "A major", author: "Li", range: ["North", "Middle"], drawer: "1" },
+        Species { name: "A novus", author: "Roy", range: ["Middle", "South"], drawer: "2" },
+      ],
+    },
+    synonyms,
+    marks,
+  }
+}
+
+pub fn major_split() -> Concordance {
+  two_lists([mark("A major", :broader, "A major"), mark("A major", :broader, "A novus")])
+}

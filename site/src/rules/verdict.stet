@@ -1,0 +1,24 @@
+// What can be said of one specimen, from its old name and its locality. guarantees.stet proves what
+// a verdict can be relied on for.
+import ./fate { Fate, Hold }
+import ./ranges { Doubt }
+
+// A name rests on the marks alone if the whole species went one way, and on a range if it was
+// split.
+pub type Grounds = marks | range
+
+pub type Verdict = suggest(name: Text, grounds: Grounds) | examine(Doubt) | wait(Hold)
+
+pub fn verdict_for(fate: Fate, locality: [Text]) -> Verdict {
+  match fate {
+    :whole(species) => :suggest(species.name, :marks)
+    :split(candidates) => match ranges.choose(candidates, locality) {
+      :only(species) => :suggest(species.name, :range)
+      :doubt(doubt) => :examine(doubt)
+    }
+    :part_unnamed(_) => :examine(:part_unnamed)
+    :no_successor => :examine(:no_successor)
+    :not_listed => :examine(:not_listed)
+    :held(hold) => :wait(hold)
+  }
+}
