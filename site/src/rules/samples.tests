@@ -2,6 +2,7 @@
 import ./checklist { Checklist, Species }
 import ./concordance { Concordance, Synonym }
 import ./marks { Mark, Pair, Relation }
+import ./register { Identification, Register, Specimen }
 
 pub fn mark(from: Str, relation: Relation, to: Str) -> Mark {
   Mark { pair: Pair { from, to }, relation }
@@ -36,4 +37,18 @@ pub fn two_lists(marks: [Mark], synonyms: [Synonym] = []) -> Concordance {
 
 pub fn major_split() -> Concordance {
   two_lists([mark("A major", :broader, "A major"), mark("A major", :broader, "A novus")])
+}
+
+pub fn specimen(number: Str, name: Str, areas: [Text]) -> Specimen {
+  Specimen { number, history: [Identification { name }], areas, drawer: "1" }
+}
+
+pub fn register_of(specimens: [Specimen]) -> Register {
+  var all = Register()
+  for one in specimens { all.enter(one) }
+  all
+}
+
+pub fn names_on(all: Register, number: Str) -> List<Text> {
+  all.specimens[number].history.map(it => it.name)
 }

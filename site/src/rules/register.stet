@@ -1,0 +1,104 @@
+// The museum's specimens, each with every identification that it has had.
+
+// What an identification rests on. `catalog` is one that came with the specimen's record.
+pub table Basis | label: Str {
+  catalog       | "from the catalog"
+  marks         | "by synonymy"
+  range         | "by locality"
+  expert        | "by examination"
+}
+
+// `date` is text, since an old label may give only a year. `source` is the checklist it follows.
+pub data Identification {
+  name: Text,
+  basis: Basis = :catalog,
+  by: Text = "",
+  date: Text = "",
+  source: Text = "",
+  note: Text = "",
+}
+
+// `place` is the locality as the label words it, and `areas` are those that it could mean. The
+// history has the oldest identification first.
+pub data Specimen {
+  key number: Text,
+  history: List<Identification>,
+  place: Text = "",
+  areas: List<Text> = [],
+  collected: Text = "",
+  drawer: Text = "",
+  awaits_label: Bool = false,
+} where history.size > 0
+
+pub fn Specimen.latest(self) -> read Identification { @history[@history.size - 1] }
+
+// The name that the specimen has under the old checklist, whatever it has been called since.
+pub fn Specimen.old_name(self) -> Text {
+  @history.last_where(it => it.basis == :catalog)?.name else @history[0].name
+}
+
+// Every specimen is still there under its number, and its history has only grown at the end.
+pub spec fn keeps_everything(before: Register, after: Register) -> Bool {
+  every number, was in before.specimens {
+    after.specimens.get(number) is some(now)
+      and was.history.size <= now.history.size
+      and every at in 0..was.history.size { now.history[at] == was.history[at] }
+  }
+}
+
+// Other files can't write `specimens`, so only the methods below have to keep these claims.
+pub type Register { pub readonly specimens: Map<Text, Specimen> = Map() }
+  claim every number, specimen in @specimens { specimen.number == number }
+  claim every method { keeps_everything(old self, self) }
+
+pub fn Register.new() -> Register { Register {} }
+
+// Enters a record from the catalog. If its number is already here, the record can correct the
+// locality and bring a newer identification, but the specimen stays in its drawer.
+pub fn Register.enter(edit self, record: Specimen) {
+  claim if not (old @specimens).has(record.number) { @specimens.get(record.number) == record }
+
+  if edit @specimens.get(record.number) is some(known) {
+    // Areas that were worked out for one place say nothing about another.
+    is_elsewhere = not record.place.is_empty() and record.place != known.place
+    if is_elsewhere { known.place = record.place }
+    if is_elsewhere or not record.areas.is_empty() { known.areas = record.areas }
+    if not record.collected.is_empty() { known.collected = record.collected }
+    known.history += news_in(record, known)
+  } else {
+    @specimens[record.number] = record
+  }
+}
+
+// A record whose latest identification is already known is out of date, or else has nothing to add.
+fn news_in(record: Specimen, known: Specimen) -> List<Identification> {
+  if known.has_had(record.latest()) {
+    []
+  } else {
+    record.history.filter(it => not known.has_had(it))
+  }
+}
+
+fn Specimen.has_had(self, other: Identification) -> Bool {
+  @history.any(it => it.name == other.name and it.by == other.by and it.date == other.date)
+}
+
+// Adds an identification, whose label has yet to be pinned.
+pub fn Register.identify(edit self, number: Str, identification: Identification) {
+  if edit @specimens.get(number) is some(specimen) {
+    specimen.history.push(identification)
+    specimen.awaits_label = true
+  }
+}
+
+pub fn Register.pin_label(edit self, number: Str) {
+  if edit @specimens.get(number) is some(specimen) { specimen.awaits_label = false }
+}
+
+pub fn Register.move_to(edit self, number: Str, drawer: Str) {
+  if edit @specimens.get(number) is some(specimen) { specimen.drawer = drawer }
+}
+
+pub fn Register.set_areas(edit self, number: Str, areas: [Text]) {
+  if edit @specimens.get(number) is some(specimen) { specimen.areas = areas }
+}
