@@ -21,6 +21,7 @@ pub type Doubt =
   | part_unnamed
   | no_successor
   | not_listed
+  | name_withdrawn
 
 pub type Choice = only(Species) | doubt(Doubt)
 

@@ -1,0 +1,141 @@
+// Where each specimen stands, and the labels that follow from that.
+import ./concordance { Concordance }
+import ./fate { Fate, Hold, fate_of }
+import ./ranges { Doubt }
+import ./register { Basis, Identification, Register, Specimen }
+import ./verdict { verdict_for }
+
+pub type Status = relabeled(Text) | ready(name: Text, basis: Basis) | examine(Doubt) | wait(Hold)
+
+pub table Stage | label: Str {
+  relabeled     | "Relabeled"
+  ready         | "Ready to relabel"
+  examine       | "For an expert"
+  wait          | "Waiting on marks"
+}
+
+pub data Case { specimen: Specimen, status: Status }
+
+pub fn Status.stage(self) -> Stage {
+  match self {
+    :relabeled(_) => :relabeled
+    :ready(_, _) => :ready
+    :examine(_) => :examine
+    :wait(_) => :wait
+  }
+}
+
+// The name under the revised checklist, if that's settled.
+pub fn Status.revised_name(self) -> Text? {
+  match self {
+    :relabeled(name) | :ready(name, _) => name
+    else => none
+  }
+}
+
+// Whether the specimen was given a new name that the marks and ranges no longer support.
+pub fn Case.is_superseded(self) -> Bool {
+  @specimen.latest().basis != :catalog and @status.revised_name() != @specimen.latest().name
+}
+
+// An expert's word stands. Any other new label counts only while the marks still lead to its name.
+fn status_of(concordance: Concordance, fate: Fate, specimen: Specimen) -> Status {
+  latest = specimen.latest()
+  if latest.basis == :expert {
+    if not concordance.revised.has(latest.name) { return :examine(:name_withdrawn) }
+    return if specimen.awaits_label {
+      :ready(latest.name, :expert)
+    } else {
+      :relabeled(latest.name)
+    }
+  }
+
+  match verdict_for(fate, specimen.areas) {
+    :suggest(name, _) if latest.basis != :catalog and latest.name == name => :relabeled(name)
+    :suggest(name, :marks) => :ready(name, :marks)
+    :suggest(name, :range) => :ready(name, :range)
+    :examine(doubt) => :examine(doubt)
+    :wait(hold) => :wait(hold)
+  }
+}
+
+// The name that a specimen is due: an expert's if it has one, and otherwise the suggested one.
+spec fn due_name(concordance: Concordance, specimen: Specimen) -> Text? {
+  latest = specimen.latest()
+  if latest.basis == :expert {
+    return if concordance.revised.has(latest.name) { latest.name } else { none }
+  }
+
+  match verdict_for(fate_of(concordance, specimen.old_name()), specimen.areas) {
+    :suggest(name, _) => name
+    else => none
+  }
+}
+
+pub fn assess(concordance: Concordance, specimens: [Specimen]) -> List<Case> {
+  claim result.size == specimens.size
+  claim every at in 0..specimens.size {
+    result[at].specimen == specimens[at]
+      and result[at].status.revised_name() == due_name(concordance, specimens[at])
+  }
+
+  // A species may have hundreds of specimens, so its fate is worked out once.
+  var fates = Map<Text, Fate>(), cases = List<Case>()
+  for done, specimen in specimens {
+    invariant every known, fate in fates { identical(fate, fate_of(concordance, known)) }
+    invariant cases.size == done and every at in 0..done {
+      cases[at].specimen == specimens[at]
+        and cases[at].status.revised_name() == due_name(concordance, specimens[at])
+    }
+
+    name = specimen.old_name()
+    if not fates.has(name) { fates[name] = fate_of(concordance, name) }
+    cases.push(Case { specimen, status: status_of(concordance, fates[name], specimen) })
+  }
+
+  cases
+}
+
+pub data Label { key number: Text, name: Text, basis: Basis }
+
+pub fn labels_to_pin(cases: [Case]) -> List<Label> {
+  cases.filter_map(case => {
+    :ready(name, basis) = case.status else return none
+    Label { number: case.specimen.number, name, basis }
+  })
+}
+
+pub fn labels_pinned(cases: [Case]) -> List<Label> {
+  cases.filter_map(case => {
+    :relabeled(name) = case.status else return none
+    Label { number: case.specimen.number, name, basis: case.specimen.latest().basis }
+  })
+}
+
+// Records that a label is on its pin. Returns false if it's no longer the label that's due, as when
+// it was pinned already, or a mark has changed in another tab.
+pub fn pin(edit all: Register, concordance: Concordance, label: Label, by: Str, date: Str) -> Bool {
+  claim if result {
+    (old all).specimens.get(label.number) is some(was) and due_name(concordance, was) == label.name
+  } else {
+    identical(all, old all)
+  }
+
+  specimen = all.specimens.get(label.number) else return false
+  status = status_of(concordance, fate_of(concordance, specimen.old_name()), specimen)
+  if status != :ready(label.name, label.basis) { return false }
+
+  if label.basis != :expert {
+    source = concordance.revised.title
+    all.identify(label.number, Identification {
+      name: label.name,
+      basis: label.basis,
+      by,
+      date,
+      source,
+    })
+  }
+
+  all.pin_label(label.number)
+  true
+}
