@@ -1,0 +1,66 @@
+// The rules compare names exactly, so each name is given one spelling on its way in. Otherwise a
+// range that said "north fells" would be ruled out for a specimen from "North Fells".
+import unicode
+
+pub fn tidy(text: Str) -> Text {
+  spaced = text.replace("\u{a0}", " ").replace("\t", " ").replace("\r", " ").replace("\n", " ")
+  unicode.trim(spaced).split(' ').list().filter(word => not word.is_empty()).join(" ")
+}
+
+// A genus has a capital, and an epithet doesn't. A subgenus or an author is left as it's written.
+pub fn species_name(text: Str) -> Text {
+  var words: List<Text> = tidy(text).split(' ').list().map(word => "{word}")
+  words[0] = capitalized(words[0])
+  if words[1..].find_where(word => not word.starts_with("(")) is some(at) {
+    words[at + 1] = unicode.lower(words[at + 1])
+  }
+
+  words.join(" ")
+}
+
+fn capitalized(word: Str) -> Text {
+  var letters = ""
+  for letter in word.chars {
+    letters.add(
+      if letters.is_empty() { unicode.upper("{letter}") } else { unicode.lower("{letter}") }
+    )
+  }
+
+  letters
+}
+
+// The areas that have been met so far. The first spelling of each is the one that's kept.
+pub type Gazetteer { spellings: Map<Text, Text> }
+
+pub fn Gazetteer.new(known: [Text] = []) -> Gazetteer {
+  Gazetteer { spellings: Map.of(known, area => (unicode.name_key(area), area)) }
+}
+
+pub fn Gazetteer.area(edit self, text: Str) -> Text {
+  name = tidy(text)
+  @spellings.get_or_insert(unicode.name_key(name), name)
+}
+
+// Reads a list such as "Alder Vale; North Fells", in which commas or bars will do too.
+pub fn Gazetteer.areas(edit self, text: Str) -> List<Text> {
+  var areas = List<Text>()
+  for part in text.replace(",", ";").replace("|", ";").split(';') {
+    area = @area(part)
+    if not area.is_empty() and not areas.has(area) { areas.push(area) }
+  }
+
+  areas
+}
+
+// A range that's in doubt, or has a word such as "unknown" for an area, counts as not recorded.
+// Taking such a word for a place would rule the species out everywhere else.
+pub fn Gazetteer.range(edit self, text: Str) -> List<Text> {
+  areas = @areas(text)
+  if areas.any(is_no_place) { [] } else { areas }
+}
+
+fn is_no_place(area: Str) -> Bool {
+  area.has('?')
+    or unicode.lower(area) is "unknown" | "unrecorded" | "not recorded" | "none" | "n/a" | "-" | "–"
+      | "—"
+}
