@@ -1,5 +1,5 @@
 // The two checklists, and everything that relates them.
-import ./checklist { Checklist }
+import ./checklist { Checklist, Species }
 import ./marks { Mark, Pair, Relation }
 
 // The revision's statement that an old name now goes under a revised one. If it's stated "in part",
@@ -45,4 +45,35 @@ pub fn Concordance.is_stated_in_part(self, pair: Pair) -> Bool {
 pub fn Concordance.set_mark(edit self, pair: Pair, relation: Relation?) {
   @marks.retain(mark => mark.pair != pair)
   if relation is some(chosen) { @marks.push(Mark { pair, relation: chosen }) }
+}
+
+pub fn Concordance.replace_old_list(edit self, title: Str, species: [Species]) {
+  list = Checklist { title, species }
+  @unmark_species_of(@marks.filter(mark => not is_same_entry(@old_list, list, mark.pair.from)))
+  @old_list = list
+}
+
+// A species keeps the drawer that was chosen for it, unless the new list gives one.
+pub fn Concordance.replace_revised(edit self, title: Str, species: [Species]) {
+  var list = Checklist { title, species }
+  for edit entry in list.species {
+    if entry.drawer.is_empty() { entry.drawer = @revised.get(entry.name)?.drawer else "" }
+  }
+
+  @unmark_species_of(@marks.filter(mark => not is_same_entry(@revised, list, mark.pair.to)))
+  @revised = list
+}
+
+// A mark was made about one entry. If that has gone, or has a new author or range, the name may no
+// longer mean what it did.
+fn is_same_entry(before: Checklist, after: Checklist, name: Str) -> Bool {
+  before.get(name) is some(was)
+    and after.get(name) is some(now)
+    and was.author == now.author
+    and was.range.sorted() == now.range.sorted()
+}
+
+// All of an old species' marks go together, or what's left of a split would look complete.
+fn Concordance.unmark_species_of(edit self, take stale: List<Mark>) {
+  @marks.retain(mark => not stale.any(it => it.pair.from == mark.pair.from))
 }
