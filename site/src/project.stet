@@ -1,4 +1,5 @@
 // Everything that the page saves, and how each kind of file is loaded into it.
+import json { Json }
 import ./files/geojson { read_atlas }
 import ./files/reading { read_species, read_specimens, read_synonyms }
 import ./files/spelling { Gazetteer }
@@ -14,6 +15,8 @@ pub data Project {
   atlas: Atlas = Atlas {},
   is_example: Bool = false,
 }
+
+pub Project is Json
 
 // Every area that the map, a range or a specimen names, in alphabetical order.
 pub fn Project.areas(self) -> List<Text> {

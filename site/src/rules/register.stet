@@ -1,4 +1,5 @@
 // The museum's specimens, each with every identification that it has had.
+import json { Json }
 
 // What an identification rests on. `catalog` is one that came with the specimen's record.
 pub table Basis | label: Str {
@@ -50,6 +51,8 @@ pub spec fn keeps_everything(before: Register, after: Register) -> Bool {
 pub type Register { pub readonly specimens: Map<Text, Specimen> = Map() }
   claim every number, specimen in @specimens { specimen.number == number }
   claim every method { keeps_everything(old self, self) }
+
+pub Register is Json
 
 pub fn Register.new() -> Register { Register {} }
 

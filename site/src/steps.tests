@@ -1,0 +1,5 @@
+// The steps and questions that the page tests share.
+import test_tabs { BrowserTab, css }
+
+// How many specimens are relabeled, ready, for an expert and waiting on marks.
+pub fn tally(tab: BrowserTab) -> Text { tab.texts(css(".tally strong")).join(" ") }
