@@ -19,7 +19,7 @@
 
 body { background: var(--paper) }
 main { padding: 1.25rem var(--gutter) 3rem }
-h1, h2, h3 { letter-spacing: 0 }
+h1, h2, h3 { font-family: var(--font-heading); font-weight: 500; letter-spacing: 0 }
 
 /* Only the names of species are in italics. */
 i { font-family: var(--font-heading); font-size: 1.1em }
@@ -29,6 +29,16 @@ i { font-family: var(--font-heading); font-size: 1.1em }
 .stage-ready { --stage: var(--ready) }
 .stage-examine { --stage: var(--expert) }
 .stage-wait { --stage: var(--waiting) }
+
+/* Each candidate for an old species has a color, by its place among that species' links. */
+.candidate-0 { --candidate: light-dark(#1f8a70, #4cc4a5) }
+.candidate-1 { --candidate: light-dark(#3f6fd1, #82a8f5) }
+.candidate-2 { --candidate: light-dark(#c2437c, #f08ab6) }
+.candidate-3 { --candidate: light-dark(#7d8a17, #bfcc55) }
+.candidate-4 { --candidate: light-dark(#c9542c, #f5946f) }
+.candidate-5 { --candidate: light-dark(#55707d, #a3bcc8) }
+
+.swatch { display: inline-block; flex: none; width: 0.75rem; height: 0.75rem; border-radius: 50%; background: var(--candidate) }
 
 .sheet {
   padding: 1.1rem 1.25rem;

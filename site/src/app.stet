@@ -1,10 +1,54 @@
 // Relates an old checklist to its revision, and works out which specimens can be relabeled.
+import icons { Icon }
+import widgets/shortcuts
+import widgets/tooltips
+import ./state
 import ./views/masthead { Masthead }
 import ./views/names { Names }
 
+type Shortcut = undo | redo
+
+const commands = [
+  shortcuts.Command { id: Shortcut.undo, label: "Undo", keys: "mod+z" },
+  shortcuts.Command { id: Shortcut.redo, label: "Redo", keys: "mod+shift+z" },
+]
+
 view Page() {
-  <div class="app">
+  var listener = shortcuts.Listener()
+
+  <div
+    class="app"
+    on.keydown={match @listener.press(event, commands) else return {
+      :undo => state.step_back()
+      :redo => state.step_forward()
+    }}
+  >
     <Masthead/>
+    <div class="toolbar"><UndoButtons/></div>
     <main><Names/></main>
+    <tooltips.Tooltips/>
+  </div>
+}
+
+view UndoButtons() {
+  <div class="undo">
+    <button
+      class="ghost icon"
+      aria-label="Undo"
+      data-tip="Undo a change to the marks or checklists"
+      disabled={not state.can_undo}
+      on.click={state.step_back()}
+    >
+      <Icon name={icons.undo_2}/>
+    </button>
+    <button
+      class="ghost icon"
+      aria-label="Redo"
+      data-tip="Redo"
+      disabled={not state.can_redo}
+      on.click={state.step_forward()}
+    >
+      <Icon name={icons.redo_2}/>
+    </button>
   </div>
 }

@@ -7,4 +7,9 @@ var chosen_species = ""
 pub live species =
   state.concordance.old_list.get(@chosen_species) else state.concordance.old_list.species.first()
 
-pub fn open_species(name: Str) { @chosen_species = name }
+pub fn open_species(name: Str) {
+  @chosen_species = name
+
+  // On a narrow screen the species opens under the checklists, where it would be missed.
+  if Window.matches_media("(max-width: 60rem)") { Window.scroll_to("species") }
+}

@@ -1,12 +1,43 @@
 // The project, which is saved in the browser, and all that's worked out from it. Other files can
 // change it only by calling the functions here.
 import storage
+import extra/undo
 import ./example/example { orrin }
 import ./project { Project }
+import ./rules/concordance { Concordance }
+import ./rules/marks { Pair, Relation }
 import ./rules/plan
 
-live store = storage.slot("project", orrin(), area: :unsent)
+live store = storage.slot("project", orrin(), area: :unsent, on.outside_change: @history.clear())
+
+// Undo covers the checklists and their marks. It leaves out the register, which only ever grows.
+var history = undo.History<Concordance>.new(max_steps: 100)
 
 pub live current: Project = @store.value
 pub live concordance = @current.concordance
 pub live cases = plan.assess(@concordance, @current.register.specimens.values())
+pub live can_undo = @history.can_undo()
+pub live can_redo = @history.can_redo()
+
+// Every change to the concordance goes through here, as one step that can be undone.
+fn revise(change: pure fn(edit Concordance)) {
+  before = copy @concordance
+  @store.change(saved => change(edit saved.concordance))
+  if @concordance != before { @history.record(before) }
+}
+
+pub fn step_back() {
+  var earlier = copy @concordance
+  if @history.undo(edit earlier) { @store.change(saved => saved.concordance = earlier) }
+}
+
+pub fn step_forward() {
+  var later = copy @concordance
+  if @history.redo(edit later) { @store.change(saved => saved.concordance = later) }
+}
+
+pub fn set_mark(pair: Pair, relation: Relation?) { revise(it => it.set_mark(pair, relation)) }
+
+pub fn add_link(pair: Pair) { revise(it => it.own_links.push(pair)) }
+
+pub fn remove_link(pair: Pair) { revise(it => it.remove_link(pair)) }

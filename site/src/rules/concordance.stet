@@ -10,11 +10,13 @@ pub data Concordance {
   old_list: Checklist = Checklist { title: "Old checklist" },
   revised: Checklist = Checklist { title: "Revised checklist" },
   synonyms: List<Synonym> = [],
+  own_links: List<Pair> = [],
   marks: List<Mark> = [],
 }
 
-// A lead is a revised name that the sources connect with this old one, by a stated synonym or by
-// being the same name. It says nothing about scope until it has been marked.
+// A lead is a revised name that's connected with this old one by a stated synonym, by being the
+// same name, or by a link of the manager's own. It says nothing about scope until it has been
+// marked.
 pub fn Concordance.leads(self, name: Str) -> List<Text> {
   claim if @revised.has(name) { result.has(name) }
   claim every synonym in @synonyms {
@@ -22,6 +24,7 @@ pub fn Concordance.leads(self, name: Str) -> List<Text> {
   }
 
   var found = @synonyms.filter(it => it.pair.from == name).map(it => it.pair.to)
+  found += @own_links.filter(pair => pair.from == name).map(pair => pair.to)
   if @revised.has(name) { found.push(name) }
   found
 }
@@ -45,6 +48,11 @@ pub fn Concordance.is_stated_in_part(self, pair: Pair) -> Bool {
 pub fn Concordance.set_mark(edit self, pair: Pair, relation: Relation?) {
   @marks.retain(mark => mark.pair != pair)
   if relation is some(chosen) { @marks.push(Mark { pair, relation: chosen }) }
+}
+
+pub fn Concordance.remove_link(edit self, pair: Pair) {
+  @own_links.retain(other => other != pair)
+  @set_mark(pair, none)
 }
 
 pub fn Concordance.replace_old_list(edit self, title: Str, species: [Species]) {

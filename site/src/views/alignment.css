@@ -26,7 +26,7 @@
 
 .old-names { grid-column: 1; --beetle-size: 1.6rem }
 .old-names button, .revised-names i { display: flex; align-items: center; gap: 0.4rem; height: 34px }
-.old-names button { width: 100%; padding: 0 0.4rem; border-radius: 0.4rem; text-align: start }
+.old-names button { justify-content: start; width: 100%; padding: 0 0.4rem; border-radius: 0.4rem; text-align: start }
 .old-names button:hover { background: var(--muted) }
 .old-names button[aria-current] { background: var(--card); box-shadow: 0 0 0 1.5px var(--primary-text) }
 .revised-names { padding-left: 0.4rem }

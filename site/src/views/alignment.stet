@@ -62,12 +62,7 @@ view ChangeRow(change: Change) {
     </div>
     <svg class="threads" width={gap_width} height={rows * row_height} aria-hidden="true">
       for link in change.links key "{link.pair.from}→{link.pair.to}" {
-        <Thread
-          link={link}
-          from={height_of(link.pair.from, change.old_names, rows)}
-          to={height_of(link.pair.to, change.revised_names, rows)}
-          is_fanning_in={change.revised_names.size < change.old_names.size}
-        />
+        <Thread link={link} change={change} rows={rows}/>
       }
     </svg>
     <div class="revised-names">
@@ -82,9 +77,14 @@ fn height_of(name: Str, side: [Text], rows: Int) -> Int {
   (rows - side.size + 2 * at + 1) * row_height / 2
 }
 
-// The symbol goes toward the end where the threads are apart, at three quarters of the curve.
-view Thread(link: Link, from: Int, to: Int, is_fanning_in: Bool) {
-  (across, down) = if is_fanning_in { (30, 16) } else { (70, 84) }
+view Thread(link: Link, change: Change, rows: Int) {
+  from = height_of(link.pair.from, change.old_names, rows)
+  to = height_of(link.pair.to, change.revised_names, rows)
+
+  // The symbol sits on the curve, toward the end where it won't cover another. These are
+  // percentages.
+  is_near_old = change.old_names.size > 1 and (change.revised_names.size == 1 or from == to)
+  (across, down) = if rows == 1 { (50, 50) } else if is_near_old { (30, 16) } else { (70, 84) }
   middle = gap_width / 2
 
   <g class="thread" class.loose={link.relation is none}>

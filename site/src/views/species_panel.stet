@@ -1,0 +1,50 @@
+// One old species: its marks, and what follows from them.
+import ../rules/changes { links_from }
+import ../rules/checklist { Species }
+import ../rules/fate { Fate, fate_of }
+import ../state
+import ./beetle { Beetle }
+import ./link_editor { AddLink, LinkEditor }
+
+pub view SpeciesPanel(species: Species) {
+  live links = links_from(state.concordance, species.name)
+  live outcome = fate_of(state.concordance, species.name)
+
+  <article class="panel sheet">
+    <header>
+      <Beetle old_name={species.name}/>
+      <div>
+        <h2><i>{species.name}</i>" "<small>{species.author}</small></h2>
+        <p class="fate" role="status"><FateSentence outcome={@outcome}/></p>
+      </div>
+    </header>
+    <div class="halves">
+      <div class="stack">
+        for at, link in @links key link.pair.to { <LinkEditor link={link} position={at}/> }
+        <AddLink name={species.name} links={@links}/>
+      </div>
+    </div>
+  </article>
+}
+
+view FateSentence(outcome: Fate) {
+  match outcome {
+    :whole(heir) => <span>
+      "All of it goes to "<i>{heir.name}</i>", wherever it was collected."
+    </span>
+    :split(
+      candidates
+    ) => "Split among {candidates.size} species. A specimen gets a name only if exactly one of them fits its locality."
+    :part_unnamed(heir) => <span>
+      "Only part of it goes to "
+      <i>{heir.name}</i>
+      ". Link the species that takes the rest, or every specimen needs an expert."
+    </span>
+    :no_successor => "No revised species is linked to it, so its specimens need an expert."
+    :not_listed => "It isn't in the old checklist."
+    :held(
+      :unmarked
+    ) => "Mark each link below. Until then its specimens wait, even where the name is the same."
+    :held(_) => "Its specimens wait until the marks are mended."
+  }
+}
