@@ -1,5 +1,6 @@
 // Relates an old checklist to its revision, and works out which specimens can be relabeled.
 import icons { Icon }
+import widgets/dialog
 import widgets/shortcuts
 import widgets/tooltips
 import ./state
@@ -26,6 +27,7 @@ view Page() {
     <Masthead/>
     <div class="toolbar"><UndoButtons/></div>
     <main><Names/></main>
+    <dialog.ConfirmDialog/>
     <tooltips.Tooltips/>
   </div>
 }

@@ -5,6 +5,7 @@ import extra/undo
 import ./example/example { orrin }
 import ./project { Project }
 import ./rules/concordance { Concordance }
+import ./rules/findings { plain_pairs }
 import ./rules/marks { Pair, Relation }
 import ./rules/plan
 
@@ -41,3 +42,12 @@ pub fn set_mark(pair: Pair, relation: Relation?) { revise(it => it.set_mark(pair
 pub fn add_link(pair: Pair) { revise(it => it.own_links.push(pair)) }
 
 pub fn remove_link(pair: Pair) { revise(it => it.remove_link(pair)) }
+
+// A pair is skipped if it has stopped being plain since the manager agreed to it.
+pub fn mark_equal(pairs: [Pair]) {
+  revise(
+    it => for pair in plain_pairs(it).filter(plain => pairs.has(plain)) {
+      it.set_mark(pair, :equal)
+    }
+  )
+}

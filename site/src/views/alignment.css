@@ -29,6 +29,8 @@
 .old-names button { justify-content: start; width: 100%; padding: 0 0.4rem; border-radius: 0.4rem; text-align: start }
 .old-names button:hover { background: var(--muted) }
 .old-names button[aria-current] { background: var(--card); box-shadow: 0 0 0 1.5px var(--primary-text) }
+.flag { color: var(--expert) }
+.kind-at_fault .flag { color: var(--fault) }
 .revised-names { padding-left: 0.4rem }
 i { font-size: 1rem; line-height: 1 }
 

@@ -1,7 +1,9 @@
 // The two checklists side by side, with a thread for each link.
+import icons { Icon }
 import text_search
 import ../navigation
 import ../rules/changes { Change, Link, changes_in }
+import ../rules/findings { findings_for }
 import ../state
 import ./beetle { Beetle }
 
@@ -11,11 +13,15 @@ const gap_width = 84
 
 live all_changes = changes_in(state.concordance)
 
+live flagged = state.concordance.old_list.species
+  .filter(species => not findings_for(state.concordance, species).is_empty())
+  .map(species => species.name)
+
 pub view Alignment() {
   var search = ""
   var hides_settled = false
   live shown = @all_changes.filter(change => {
-    (not @hides_settled or change.kind is :unmarked | :at_fault)
+    (not @hides_settled or is_unsettled(change))
       and (change.old_names + change.revised_names).any(name => text_search.contains(name, @search))
   })
 
@@ -33,6 +39,10 @@ pub view Alignment() {
     </ul>
     if @shown.is_empty() { <p class="empty">"No names match."</p> }
   </section>
+}
+
+fn is_unsettled(change: Change) -> Bool {
+  change.kind == :unmarked or change.old_names.any(name => @flagged.has(name))
 }
 
 fn key_of(change: Change) -> Text {
@@ -57,6 +67,9 @@ view ChangeRow(change: Change) {
           on.click={navigation.open_species(name)}
         >
           <Beetle old_name={name}/><i>{name}</i>
+          if @flagged.has(name) {
+            <span class="flag"><Icon name={icons.triangle_alert}/></span>
+          }
         </button>
       }
     </div>

@@ -5,6 +5,10 @@
   gap: 1.5rem;
 }
 
+.reminder { display: flex; flex-wrap: wrap; align-items: center; gap: 0.4rem 0.6rem; margin: -0.3rem 0 0.9rem }
+.reminder p { flex: 1 1 20rem; margin: 0 }
+.reminder strong { color: var(--waiting) }
+
 @media (max-width: 60rem) {
   .names { grid-template-columns: minmax(0, 1fr) }
 }

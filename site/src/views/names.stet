@@ -1,9 +1,14 @@
 // The screen on which the two checklists are related.
+import widgets/dialog
 import ../navigation
+import ../rules/fate { fate_of }
+import ../rules/findings { plain_pairs }
+import ../state
 import ./alignment { Alignment }
 import ./species_panel { SpeciesPanel }
 
 pub view Names() {
+  <Reminder/>
   <div class="names">
     <Alignment/>
     <div id="species">
@@ -11,5 +16,41 @@ pub view Names() {
         <SpeciesPanel key={species.name} species={species}/>
       }
     </div>
+  </div>
+}
+
+// Says how much marking is left, and offers the quickest ways to go on with it.
+view Reminder() {
+  live held =
+    state.concordance.old_list.species.filter(it => fate_of(state.concordance, it.name) is :held(_))
+  live plain = plain_pairs(state.concordance)
+
+  action mark_plain_pairs() {
+    skip if running
+
+    pairs = copy @plain
+    question = "Mark {pairs.size.with_noun("pair", "pairs")} as equal?"
+    detail = "Each is one old name and one revised name, with no other link and no change of range. Go on only if you know that the revision hasn't split them."
+    if await dialog.confirm(question, detail: detail, accept: "Mark as equal") {
+      state.mark_equal(pairs)
+    }
+  }
+
+  if @held.is_empty() { return }
+  <div class="reminder">
+    <p>
+      <strong>"{@held.size.with_noun("old species needs", "old species need")} your marks."</strong>
+      " Say how each relates to the revised names, and the labels follow."
+    </p>
+    if @held.first_where(it => it.name != navigation.species?.name) is some(next) {
+      <button class="small" on.click={navigation.open_species(next.name)}>
+        <span>"Go to "<i>{next.name}</i></span>
+      </button>
+    }
+    if not @plain.is_empty() {
+      <button class="small" on.click={mark_plain_pairs()}>
+        "Mark {@plain.size.with_noun("plain pair", "plain pairs")} equal…"
+      </button>
+    }
   </div>
 }

@@ -4,6 +4,7 @@ import ../rules/checklist { Species }
 import ../rules/fate { Fate, fate_of }
 import ../state
 import ./beetle { Beetle }
+import ./finding_list { FindingList }
 import ./link_editor { AddLink, LinkEditor }
 
 pub view SpeciesPanel(species: Species) {
@@ -21,6 +22,7 @@ pub view SpeciesPanel(species: Species) {
     <div class="halves">
       <div class="stack">
         for at, link in @links key link.pair.to { <LinkEditor link={link} position={at}/> }
+        <FindingList species={species}/>
         <AddLink name={species.name} links={@links}/>
       </div>
     </div>

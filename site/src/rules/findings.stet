@@ -1,0 +1,120 @@
+// What the page has to say about an old species' marks.
+import ./changes { links_from }
+import ./checklist { Species, genus_of }
+import ./concordance { Concordance }
+import ./marks { Mark, Pair, contradict }
+
+pub type Finding =
+  | contradiction(Mark, Mark)
+  | against_synonym(Mark)
+  | missing_species(Text)
+  | synonym_overruled(Text)
+  // The old species is recorded in these areas, and none of its successors is.
+  | range_lost(List<Text>)
+  // A species that's said to lie within the old one is recorded where the old one isn't.
+  | range_gained(name: Text, areas: List<Text>)
+  // Nothing leads to this revised species, which could have been split from the old one.
+  | newcomer(Text)
+
+// A fault holds back every suggestion for the species. Any other finding is only worth a look.
+pub fn Finding.is_fault(self) -> Bool {
+  self is :contradiction(_, _) | :against_synonym(_) | :missing_species(_)
+}
+
+pub fn findings_for(concordance: Concordance, species: Species) -> List<Finding> {
+  own = concordance.marks.filter(mark => mark.pair.from == species.name)
+  var found = own.flat_map(mark => findings_on(concordance, species, mark))
+
+  links = links_from(concordance, species.name)
+  successors =
+    concordance.successions(species.name).filter_map(it => concordance.revised.get(it.pair.to))
+  lost = areas_lost(species, successors)
+  if links.all(link => link.relation is not none) and not lost.is_empty() {
+    found.push(:range_lost(lost))
+  }
+
+  for other in newcomers_near(concordance, species) { found.push(:newcomer(other.name)) }
+
+  found.sorted_by(finding => not finding.is_fault())
+}
+
+fn findings_on(concordance: Concordance, species: Species, mark: Mark) -> List<Finding> {
+  to = mark.pair.to
+  if mark.relation == :unrelated {
+    is_stated = concordance.synonyms.any(synonym => synonym.pair == mark.pair)
+    return if is_stated { [:synonym_overruled(to)] } else { [] }
+  }
+
+  var found = List<Finding>()
+  for other in concordance.marks.filter(it => contradict(mark, it)) {
+    // Two marks on the same species would otherwise be reported from each side.
+    if other.pair.from != species.name or to <= other.pair.to {
+      found.push(:contradiction(mark, other))
+    }
+  }
+
+  if mark.relation.takes_all_of_old() and concordance.is_stated_in_part(mark.pair) {
+    found.push(:against_synonym(mark))
+  }
+
+  successor = concordance.revised.get(to) else return found + [:missing_species(to)]
+  gained = areas_lost(successor, [species])
+  if mark.relation.takes_all_of_revised() and not gained.is_empty() {
+    found.push(:range_gained(to, gained))
+  }
+
+  found
+}
+
+// Nothing is known to be lost if one of the heirs has no recorded range.
+fn areas_lost(species: Species, heirs: [Species]) -> List<Text> {
+  if heirs.is_empty() or heirs.any(heir => heir.range.is_empty()) { return [] }
+  species.range.filter(area => not heirs.any(heir => heir.range.has(area)))
+}
+
+// The revised species that nothing leads to, and that may share this one's genus and range.
+fn newcomers_near(concordance: Concordance, species: Species) -> List<Species> {
+  relatives = concordance.leads(species.name) + [species.name]
+  concordance.revised.species.filter(other => {
+    relatives.any(name => genus_of(name) == genus_of(other.name))
+      and may_meet(species, other)
+      and is_newcomer(concordance, other.name)
+  })
+}
+
+fn may_meet(a: Species, b: Species) -> Bool {
+  a.range.is_empty() or b.range.is_empty() or a.range.any(area => b.range.has(area))
+}
+
+fn is_newcomer(concordance: Concordance, name: Str) -> Bool {
+  old_list = concordance.old_list
+  not old_list.has(name)
+    and not concordance.synonyms.any(it => it.pair.to == name and old_list.has(it.pair.from))
+    and not concordance.own_links.any(pair => pair.to == name and old_list.has(pair.from))
+}
+
+// The unmarked pairs that show no sign of a split or a merger, which the manager may want to mark
+// as equal all at once.
+pub fn plain_pairs(concordance: Concordance) -> List<Pair> {
+  var arrivals = Map<Text, Int>(), lone = List<(Species, Pair)>()
+  for species in concordance.old_list.species {
+    links = links_from(concordance, species.name)
+    for link in links { arrivals.get_or_insert(link.pair.to, 0) += 1 }
+    if links is [link] and link.relation is none { lone.push((species, link.pair)) }
+  }
+
+  lone
+    .filter(((species, pair)) => {
+      arrivals[pair.to] == 1
+        and not concordance.is_stated_in_part(pair)
+        and has_one_range(concordance, pair)
+        and newcomers_near(concordance, species).is_empty()
+    })
+    .map(((_, pair)) => pair)
+}
+
+fn has_one_range(concordance: Concordance, pair: Pair) -> Bool {
+  concordance.old_list.get(pair.from) is some(was)
+    and concordance.revised.get(pair.to) is some(now)
+    and was.range.sorted() == now.range.sorted()
+}

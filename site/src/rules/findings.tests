@@ -1,0 +1,60 @@
+import ./fate
+import ./marks { Relation }
+import ./samples { major_split, mark, synonym, two_lists }
+
+fn about_major(concordance: Concordance) -> List<Finding> {
+  findings_for(concordance, concordance.old_list.species[0])
+}
+
+test "a split that covers the old range has no findings" {
+  stated = Concordance { ..major_split(), synonyms: [synonym("A major", "A novus")] }
+  expect about_major(stated).is_empty()
+}
+
+test "a name marked equal to itself is queried if there are signs of an unstated split" {
+  expect about_major(two_lists([mark("A major", :equal, "A major")]))
+    == [:range_lost(["South"]), :newcomer("A novus")]
+}
+
+test "a part that's recorded beyond the whole is queried" {
+  lists = two_lists([mark("A minor", :equal, "A novus")], synonyms: [synonym("A minor", "A novus")])
+  expect findings_for(lists, lists.old_list.species[1]) == [:range_gained("A novus", ["Middle"])]
+}
+
+test "a species is held back for a fault exactly when one is shown" (
+  choices: [(Bool, Relation, Bool?)],
+  is_in_part: Bool,
+) {
+  var lists = two_lists([], synonyms: [synonym("A major", "A novus", is_in_part: is_in_part)])
+  for (is_major, relation, target) in choices {
+    to = match target {
+      some(true) => "A major"
+      some(false) => "A novus"
+      none => "A typo"
+    }
+
+    lists.set_mark(Pair { from: if is_major { "A major" } else { "A minor" }, to }, relation)
+  }
+
+  is_held = fate.fate_of(lists, "A major") is :held(hold) and hold != :unmarked
+  expect is_held == about_major(lists).any(finding => finding.is_fault())
+}
+
+type Sign = smaller_range | stated_in_part | second_synonym | merger | newcomer
+
+test "a pair isn't plain if there's any sign of a split or a merger" (sign: Sign) {
+  var lists = two_lists([])
+  lists.revised.species[0].range.push("South")
+  lists.revised.species[1].range = ["Islet"]
+  expect plain_pairs(lists) == [Pair { from: "A major", to: "A major" }]
+
+  match sign {
+    :smaller_range => lists.revised.species[0].range.truncate(2)
+    :stated_in_part => lists.synonyms.push(synonym("A major", "A major", is_in_part: true))
+    :second_synonym => lists.synonyms.push(synonym("A major", "A novus"))
+    :merger => lists.synonyms.push(synonym("A minor", "A major"))
+    :newcomer => lists.revised.species[1].range.push("South")
+  }
+
+  expect plain_pairs(lists).is_empty()
+}
