@@ -38,7 +38,7 @@ i { font-family: var(--font-heading); font-size: 1.1em }
 .candidate-4 { --candidate: light-dark(#c9542c, #f5946f) }
 .candidate-5 { --candidate: light-dark(#55707d, #a3bcc8) }
 
-.swatch { display: inline-block; flex: none; width: 0.75rem; height: 0.75rem; border-radius: 50%; background: var(--candidate) }
+.catalog-number { font: 0.78rem ui-monospace, Menlo, Consolas, "Liberation Mono", monospace; white-space: nowrap }
 
 .sheet {
   padding: 1.1rem 1.25rem;

@@ -17,6 +17,7 @@ var history = undo.History<Concordance>.new(max_steps: 100)
 pub live current: Project = @store.value
 pub live concordance = @current.concordance
 pub live cases = plan.assess(@concordance, @current.register.specimens.values())
+pub live areas = @current.areas()
 pub live can_undo = @history.can_undo()
 pub live can_redo = @history.can_redo()
 
@@ -51,3 +52,5 @@ pub fn mark_equal(pairs: [Pair]) {
     }
   )
 }
+
+pub fn set_range(name: Str, range: [Text]) { revise(it => it.revised.set_range(name, range)) }

@@ -15,4 +15,10 @@ pub fn Checklist.get(self, name: Str) -> Species? {
   @species.first_where(species => species.name == name)
 }
 
+pub fn Checklist.set_range(edit self, name: Str, range: [Text]) {
+  for edit species in @species {
+    if species.name == name { species.range = range }
+  }
+}
+
 pub fn genus_of(name: Str) -> Str { name.cut(' ').0 }

@@ -33,3 +33,6 @@ h3 small { display: block; font: 0.78rem var(--font-sans); color: var(--muted-fo
 .former { fill: none; stroke: currentColor; stroke-width: 1.5 }
 .revised { fill: var(--candidate); opacity: 0.3 }
 [aria-pressed="true"] .revised { opacity: 0.8 }
+
+details { margin: 0; padding: 0; border: 0; font-size: 0.8rem }
+summary { min-height: 1.5rem; margin: 0; padding: 0; font-weight: 400; color: var(--muted-foreground) }

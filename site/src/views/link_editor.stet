@@ -3,8 +3,10 @@ import icons { Icon }
 import text_search
 import widgets/combobox
 import ../rules/changes { Link }
+import ../rules/checklist { Species }
 import ../rules/marks { Pair, Relation }
 import ../state
+import ./area_field { AreaField }
 
 // style.css has this many `candidate-` classes.
 pub const color_count = 6
@@ -46,7 +48,27 @@ pub view LinkEditor(link: Link, position: Int) {
         </button>
       }
     </div>
+    if state.concordance.revised.get(to) is some(species) { <RangeEditor species={species}/> }
   </section>
+}
+
+view RangeEditor(species: Species) {
+  <details>
+    <summary>
+      <span>
+        if species.range.is_empty() {
+          "No range recorded"
+        } else {
+          "Range: {species.range.join(", ")}"
+        }
+      </span>
+    </summary>
+    <AreaField
+      label="Range of {species.name}"
+      areas={species.range}
+      on.change={state.set_range(species.name, value)}
+    />
+  </details>
 }
 
 fn origin_of(pair: Pair) -> Str {

@@ -9,5 +9,6 @@ h2 small { font-size: 1rem; color: var(--muted-foreground) }
   grid-template-columns: repeat(auto-fit, minmax(min(21rem, 100%), 1fr));
   align-items: start;
   gap: 1.1rem;
-  --gap: 0.7rem;
 }
+
+.stack { gap: 0.7rem }

@@ -6,8 +6,12 @@ import ../state
 import ./beetle { Beetle }
 import ./finding_list { FindingList }
 import ./link_editor { AddLink, LinkEditor }
+import ./outcomes { Outcomes }
+import ./range_map { RangeMap }
 
 pub view SpeciesPanel(species: Species) {
+  var lit_areas = List<Text>()
+  live cases = state.cases.filter(case => case.specimen.old_name() == species.name)
   live links = links_from(state.concordance, species.name)
   live outcome = fate_of(state.concordance, species.name)
 
@@ -25,7 +29,11 @@ pub view SpeciesPanel(species: Species) {
         <FindingList species={species}/>
         <AddLink name={species.name} links={@links}/>
       </div>
+      if not state.current.atlas.regions.is_empty() {
+        <RangeMap links={@links} cases={@cases} lit_areas={@lit_areas}/>
+      }
     </div>
+    <Outcomes links={@links} cases={@cases} on.point={@lit_areas = value}/>
   </article>
 }
 
