@@ -25,6 +25,8 @@ h1, h2, h3 { font-family: var(--font-heading); font-weight: 500; letter-spacing:
 i { font-family: var(--font-heading); font-size: 1.1em }
 :is(h2, h3) i { font-size: 1em }
 
+.stage { color: var(--stage); font-weight: 600; white-space: nowrap }
+.stage::before { content: "● " / "" }
 .stage-relabeled { --stage: var(--done) }
 .stage-ready { --stage: var(--ready) }
 .stage-examine { --stage: var(--expert) }
@@ -47,6 +49,21 @@ i { font-family: var(--font-heading); font-size: 1.1em }
   background: var(--card);
   box-shadow: 0 1px 3px #3b2c0a14;
 }
+
+/* A label is ink on paper, in dark mode too. */
+.slip {
+  display: grid;
+  align-content: start;
+  padding: 0.45rem 0.65rem;
+  border: 1px solid #4a4232;
+  background: #fffdf6;
+  box-shadow: 0 2px 4px #0002;
+  color: #211d14;
+  font: 0.92rem / 1.3 var(--font-heading);
+  overflow-wrap: anywhere;
+}
+
+.slip small { color: #574f3d; font-size: 0.85em }
 
 .eyebrow {
   font: 600 0.66rem var(--font-sans);

@@ -3,9 +3,11 @@ import icons { Icon }
 import widgets/dialog
 import widgets/shortcuts
 import widgets/tooltips
+import ./navigation
 import ./state
 import ./views/masthead { Masthead }
 import ./views/names { Names }
+import ./views/specimen_dialog { SpecimenDialog }
 
 type Shortcut = undo | redo
 
@@ -27,6 +29,9 @@ view Page() {
     <Masthead/>
     <div class="toolbar"><UndoButtons/></div>
     <main><Names/></main>
+    if navigation.open_case is some(case) {
+      <SpecimenDialog key={case.specimen.number} case={case}/>
+    }
     <dialog.ConfirmDialog/>
     <tooltips.Tooltips/>
   </div>

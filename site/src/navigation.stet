@@ -2,6 +2,9 @@
 import ./state
 
 var chosen_species = ""
+var open_number: Text? = none
+
+pub live open_case = state.cases.first_where(case => case.specimen.number == @open_number)
 
 // The old species that's open, which is the first until another is chosen.
 pub live species =
@@ -13,3 +16,7 @@ pub fn open_species(name: Str) {
   // On a narrow screen the species opens under the checklists, where it would be missed.
   if Window.matches_media("(max-width: 60rem)") { Window.scroll_to("species") }
 }
+
+pub fn open_specimen(number: Str) { @open_number = number }
+
+pub fn close_specimen() { @open_number = none }

@@ -1,14 +1,22 @@
 // The project, which is saved in the browser, and all that's worked out from it. Other files can
 // change it only by calling the functions here.
+import json { Json }
+import locale
 import storage
 import extra/undo
 import ./example/example { orrin }
+import ./files/spelling { tidy }
 import ./project { Project }
 import ./rules/concordance { Concordance }
 import ./rules/findings { plain_pairs }
 import ./rules/marks { Pair, Relation }
 import ./rules/plan
+import ./rules/register { Identification }
 
+// The names that new identifications are credited to.
+pub data Signatures is Json { manager: Text = "", expert: Text = "" }
+
+live signature_store = storage.slot("signatures", Signatures {})
 live store = storage.slot("project", orrin(), area: :unsent, on.outside_change: @history.clear())
 
 // Undo covers the checklists and their marks. It leaves out the register, which only ever grows.
@@ -17,6 +25,7 @@ var history = undo.History<Concordance>.new(max_steps: 100)
 pub live current: Project = @store.value
 pub live concordance = @current.concordance
 pub live cases = plan.assess(@concordance, @current.register.specimens.values())
+pub live signatures: Signatures = @signature_store.value
 pub live areas = @current.areas()
 pub live can_undo = @history.can_undo()
 pub live can_redo = @history.can_redo()
@@ -54,3 +63,24 @@ pub fn mark_equal(pairs: [Pair]) {
 }
 
 pub fn set_range(name: Str, range: [Text]) { revise(it => it.revised.set_range(name, range)) }
+
+pub fn set_areas(number: Str, chosen: [Text]) {
+  @store.change(saved => saved.register.set_areas(number, chosen))
+}
+
+pub fn today() -> Text { locale.local_date(Clock.now()).map(date => "{date}") else "" }
+
+pub fn sign_as_expert(name: Str) { @signature_store.change(it => it.expert = name) }
+
+pub fn determine(number: Str, name: Str, note: Str) {
+  identification = Identification {
+    name,
+    basis: :expert,
+    by: tidy(@signatures.expert),
+    date: today(),
+    source: @concordance.revised.title,
+    note,
+  }
+
+  @store.change(saved => saved.register.identify(number, identification))
+}

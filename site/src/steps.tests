@@ -3,3 +3,10 @@ import test_tabs { BrowserTab, css }
 
 // How many specimens are relabeled, ready, for an expert and waiting on marks.
 pub fn tally(tab: BrowserTab) -> Text { tab.texts(css(".tally strong")).join(" ") }
+
+// Fills in the expert's form for the specimen that's open.
+pub fn determine(tab: BrowserTab, name: Str) {
+  tab.type("Determined as", name)
+  tab.type("Determined by", "N. Okafor")
+  tab.click("Record determination")
+}

@@ -45,3 +45,9 @@ pub fn locality_of(specimen: Specimen) -> Text {
 
   if areas.is_empty() { specimen.place } else { "{specimen.place} ({areas})" }
 }
+
+// "det." is how a label says "determined by".
+pub fn credit(by: Str, date: Str) -> Text {
+  parts = [by, date].filter(part => not part.is_empty())
+  if parts.is_empty() { "" } else { "det. {parts.join(", ")}" }
+}

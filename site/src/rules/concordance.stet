@@ -40,6 +40,10 @@ pub fn Concordance.successions(self, name: Str) -> List<Mark> {
   @marks.filter(mark => mark.pair.from == name and mark.relation.shares_beetles())
 }
 
+pub fn Concordance.candidates(self, name: Str) -> List<Species> {
+  @successions(name).filter_map(mark => @revised.get(mark.pair.to))
+}
+
 pub fn Concordance.is_stated_in_part(self, pair: Pair) -> Bool {
   @synonyms.any(synonym => synonym.is_in_part and synonym.pair == pair)
 }

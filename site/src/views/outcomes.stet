@@ -1,4 +1,5 @@
 // One old species' specimens, sorted by what becomes of them.
+import ../navigation
 import ../rules/changes { Link }
 import ../rules/plan { Case }
 import ../wording { locality_of, reason_for }
@@ -27,6 +28,7 @@ pub view Outcomes(links: List<Link>, cases: List<Case>, on.point: List<Text>) {
             <button
               class="plain catalog-number"
               data-tip={locality_of(case.specimen)}
+              on.click={navigation.open_specimen(case.specimen.number)}
               on.pointerenter={on.point(case.specimen.areas)}
               on.pointerleave={on.point([])}
               on.focus={on.point(case.specimen.areas)}

@@ -1,0 +1,104 @@
+// One specimen: the labels on its pin, the evidence for its name, and the form for an expert.
+import icons { Icon }
+import widgets/dialog
+import ../navigation
+import ../rules/checklist { Species }
+import ../rules/plan { Case }
+import ../rules/ranges { fit }
+import ../rules/register { Specimen }
+import ../state
+import ../wording { credit, explanation_of, locality_of, title_of }
+import ./area_field { AreaField }
+import ./beetle { Beetle }
+import ./determination { DeterminationForm }
+
+pub view SpecimenDialog(case: Case) {
+  live specimen = case.specimen
+  live candidates = state.concordance.candidates(@specimen.old_name())
+
+  // A stray click outside doesn't close this, since that would lose an expert's notes.
+  <dialog.AlertDialog
+    class="specimen"
+    aria-label="Specimen {@specimen.number}"
+    on.close={navigation.close_specimen()}
+  >
+    <header>
+      <h2>{@specimen.number}</h2>
+      <span class="stage stage-{case.status.stage().name}">{case.status.stage().label}</span>
+      <button class="ghost icon end" aria-label="Close" on.click={navigation.close_specimen()}>
+        <Icon name={icons.x}/>
+      </button>
+    </header>
+    <div class="sides">
+      <PinnedLabels specimen={@specimen}/>
+      <div class="stack">
+        <Standing case={case}/>
+        <div class="areas">
+          <h3 class="eyebrow">"Areas that it may be from"</h3>
+          <AreaField
+            label="Areas that it may be from"
+            areas={@specimen.areas}
+            on.change={state.set_areas(@specimen.number, value)}
+          />
+        </div>
+        if @candidates.size > 1 and not @specimen.areas.is_empty() {
+          <Fits candidates={@candidates} areas={@specimen.areas}/>
+        }
+        <DeterminationForm number={@specimen.number} candidates={@candidates}/>
+      </div>
+    </div>
+  </dialog.AlertDialog>
+}
+
+// As on a real pin, each new label goes under the ones before it.
+view PinnedLabels(specimen: Specimen) {
+  <div class="mount">
+    <Beetle old_name={specimen.old_name()}/>
+    <div class="slip">
+      <span class="catalog-number">{specimen.number}</span>
+      <span>{locality_of(specimen)}</span>
+      <small>{specimen.collected}</small>
+    </div>
+    <ol class="history" aria-label="Identifications, oldest first">
+      for at, entry in specimen.history key at {
+        <li class="slip" class.aged={entry.basis == :catalog}>
+          <i>{entry.name}</i>
+          <small>{credit(entry.by, entry.date)}</small>
+          if entry.basis != :catalog { <small>"{entry.source}, {entry.basis.label}"</small> }
+          if not entry.note.is_empty() { <small>{entry.note}</small> }
+        </li>
+      }
+    </ol>
+  </div>
+}
+
+view Standing(case: Case) {
+  <p class="standing" role="status">
+    match case.status {
+      :relabeled(name) => <span>"It has its new label, as "<i>{name}</i>"."</span>
+      :ready(name, basis) => <span>"It can be relabeled as "<i>{name}</i>", {basis.label}."</span>
+      :examine(doubt) => <span><strong>"{title_of(doubt)}. "</strong>{explanation_of(doubt)}</span>
+      :wait(_) => <span>
+        "The marks for "<i>{case.specimen.old_name()}</i>" aren't settled yet."
+      </span>
+    }
+  </p>
+  if case.is_superseded() {
+    <div class="superseded alert warning">
+      <p>
+        "It was named "
+        <i>{case.specimen.latest().name}</i>
+        " on grounds that no longer hold. That identification stays in its history."
+      </p>
+    </div>
+  }
+}
+
+view Fits(candidates: List<Species>, areas: List<Text>) {
+  <ul class="fits">
+    for species in candidates {
+      found = fit(species.range, areas)
+      <li class.muted={found == :outside}><i>{species.name}</i>" "<span>{found.label}</span></li>
+    }
+  </ul>
+}

@@ -1,0 +1,56 @@
+import test_tabs { css, open_tab, role }
+import ../steps { determine, tally }
+
+with test_tabs
+
+test "a doubtful specimen shows how each candidate fits" {
+  tab = open_tab("/")
+  tab.click("ORM-115")
+  expect tab.texts(css(".fits li")) == [
+    "Aurocarabus regalis Recorded in part of that locality",
+    "Aurocarabus borealis Recorded in part of that locality",
+    "Aurocarabus insulanus Not recorded there",
+  ]
+}
+
+test "an expert's name goes under the earlier ones, and so does a correction of it" {
+  tab = open_tab("/")
+  tab.click("ORM-102")
+  determine(tab, "Aurocarabus insulanus")
+  expect tab.is_disabled("Record determination")
+  determine(tab, "Aurocarabus borealis")
+
+  tab.reload()
+  tab.click("ORM-102")
+  expect tab.texts(css(".history i")) == [
+    "Aurocarabus nitens",
+    "Aurocarabus regalis",
+    "Aurocarabus insulanus",
+    "Aurocarabus borealis",
+  ]
+  expect tab.texts(css(".history li:first-child small")) == ["det. E. Quill, 1907"]
+  expect tab.texts(css(".standing"))
+    == ["It can be relabeled as Aurocarabus borealis, by examination."]
+}
+
+test "a determination needs a signature, and a half-filled one isn't carried to the next specimen" {
+  tab = open_tab("/")
+  tab.click("ORM-105")
+  tab.type("Determined as", "Aurocarabus borealis")
+  expect tab.is_disabled("Record determination")
+  tab.click("Close")
+  tab.click("ORM-106")
+  tab.type("Determined by", "N. Okafor")
+  expect tab.is_disabled("Record determination")
+}
+
+test "placing a specimen in an area can settle its name" {
+  tab = open_tab("/")
+  tab.click("ORM-117")
+  tab.type("Areas that it may be from", "fells")
+  tab.click(role(:option, "North Fells"))
+  expect tab.texts(css(".standing"))
+    == ["It can be relabeled as Aurocarabus borealis, by locality."]
+  tab.click("Close")
+  expect tally(tab) == "0 34 9 10"
+}
