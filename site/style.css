@@ -42,6 +42,14 @@ i { font-family: var(--font-heading); font-size: 1.1em }
 
 .catalog-number { font: 0.78rem ui-monospace, Menlo, Consolas, "Liberation Mono", monospace; white-space: nowrap }
 
+.screen-head { display: flex; flex-wrap: wrap; align-items: center; gap: 0.6rem; margin-bottom: 1rem }
+.screen-head hgroup { flex: 1 1 24rem }
+.screen-head h2 { margin: 0; font-size: 1.6rem }
+.screen-head p { max-width: 46rem; margin: 0.15rem 0 0; color: var(--muted-foreground) }
+
+/* The look's gray buttons would be lost against the paper. */
+:is(.screen-head, .reminder) button:not(.primary) { background: var(--card); box-shadow: 0 0 0 1px light-dark(#d5cdb9, #3a3a34) }
+
 .sheet {
   padding: 1.1rem 1.25rem;
   border: 1px solid var(--border);
@@ -70,6 +78,12 @@ i { font-family: var(--font-heading); font-size: 1.1em }
   letter-spacing: 0.08em;
   text-transform: uppercase;
   color: var(--muted-foreground);
+}
+
+@media print {
+  body { background: none }
+  main { padding: 0 }
+  .screen-head, .screen-only { display: none !important }
 }
 
 @media (prefers-reduced-motion: reduce) {

@@ -8,7 +8,6 @@
 }
 
 .undo { display: flex; margin-inline-start: auto }
-
-@media print {
-  .toolbar { display: none }
-}
+.screens { min-width: 0; margin: 0; border: 0; box-shadow: none }
+.screens :global([role="tab"]) { min-height: 2.8rem; font-size: 0.95rem }
+main :global([role="tabpanel"]) { display: block; margin: 0; padding: 0 }

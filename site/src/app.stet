@@ -2,9 +2,12 @@
 import icons { Icon }
 import widgets/dialog
 import widgets/shortcuts
+import widgets/tabs
+import widgets/toasts
 import widgets/tooltips
-import ./navigation
+import ./navigation { Screen }
 import ./state
+import ./views/labels { Labels }
 import ./views/masthead { Masthead }
 import ./views/names { Names }
 import ./views/specimen_dialog { SpecimenDialog }
@@ -27,14 +30,47 @@ view Page() {
     }}
   >
     <Masthead/>
-    <div class="toolbar"><UndoButtons/></div>
-    <main><Names/></main>
+    <div class="toolbar screen-only"><ScreenTabs/><UndoButtons/></div>
+    <main>
+      <tabs.Panel id="screens">
+        match navigation.screen {
+          :names => <Names/>
+          :labels => <Labels/>
+        }
+      </tabs.Panel>
+    </main>
     if navigation.open_case is some(case) {
       <SpecimenDialog key={case.specimen.number} case={case}/>
     }
     <dialog.ConfirmDialog/>
+    <toasts.ToastList/>
     <tooltips.Tooltips/>
   </div>
+}
+
+view ScreenTabs() {
+  <tabs.Tabs
+    id="screens"
+    class="screens"
+    aria-label="Screens"
+    items={Screen.all}
+    selected={navigation.screen}
+    on.select={navigation.show(value)}
+  >
+    view label(screen) {
+      count = work_on(screen)
+      {screen.label}
+      if count > 0 { <span class="badge">{count}</span> }
+    }
+  </tabs.Tabs>
+}
+
+// How many specimens are waiting for someone on a screen.
+fn work_on(screen: Screen) -> Int {
+  match screen {
+    :labels => state.cases.count(case => case.status.stage() == :ready)
+    else => 0
+  }
 }
 
 view UndoButtons() {

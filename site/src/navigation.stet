@@ -1,6 +1,12 @@
 // What the person is looking at.
 import ./state
 
+pub table Screen | label: Str {
+  names          | "Names"
+  labels         | "Labels"
+}
+
+pub var screen = Screen.names
 var chosen_species = ""
 var open_number: Text? = none
 
@@ -9,6 +15,8 @@ pub live open_case = state.cases.first_where(case => case.specimen.number == @op
 // The old species that's open, which is the first until another is chosen.
 pub live species =
   state.concordance.old_list.get(@chosen_species) else state.concordance.old_list.species.first()
+
+pub fn show(chosen: Screen) { @screen = chosen }
 
 pub fn open_species(name: Str) {
   @chosen_species = name

@@ -70,6 +70,8 @@ pub fn set_areas(number: Str, chosen: [Text]) {
 
 pub fn today() -> Text { locale.local_date(Clock.now()).map(date => "{date}") else "" }
 
+pub fn sign_as_manager(name: Str) { @signature_store.change(it => it.manager = name) }
+
 pub fn sign_as_expert(name: Str) { @signature_store.change(it => it.expert = name) }
 
 pub fn determine(number: Str, name: Str, note: Str) {
@@ -83,4 +85,17 @@ pub fn determine(number: Str, name: Str, note: Str) {
   }
 
   @store.change(saved => saved.register.identify(number, identification))
+}
+
+// Returns how many of the labels were still due.
+pub fn pin_labels(labels: [plan.Label]) -> Int {
+  (by, date) = (tidy(@signatures.manager), today())
+  @store.change(saved => {
+    var pinned = 0
+    for label in labels {
+      if plan.pin(edit saved.register, saved.concordance, label, by, date) { pinned += 1 }
+    }
+
+    pinned
+  })
 }

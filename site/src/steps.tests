@@ -10,3 +10,16 @@ pub fn determine(tab: BrowserTab, name: Str) {
   tab.type("Determined by", "N. Okafor")
   tab.click("Record determination")
 }
+
+pub fn go_to(tab: BrowserTab, screen: Str) { tab.click(css("[role=tab]", showing: screen)) }
+
+pub fn pin_all(tab: BrowserTab) {
+  go_to(tab, "Labels")
+  tab.click("Record all as pinned…")
+  tab.click("Record")
+}
+
+pub fn last_download(tab: BrowserTab) -> Text {
+  file = tab.downloads().last() else panic("nothing has been downloaded")
+  file.body.utf8_lossy()
+}

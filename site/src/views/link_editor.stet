@@ -11,11 +11,11 @@ import ./area_field { AreaField }
 // style.css has this many `candidate-` classes.
 pub const color_count = 6
 
-pub view LinkEditor(link: Link, position: Int) {
+pub view LinkEditor(link: Link, color: Int) {
   to = link.pair.to
 
   <section
-    class="link-editor candidate-{position % color_count}"
+    class="link-editor candidate-{color}"
     class.unmarked={link.relation is none}
     aria-label="Link to {to}"
   >

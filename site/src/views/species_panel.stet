@@ -5,7 +5,7 @@ import ../rules/fate { Fate, fate_of }
 import ../state
 import ./beetle { Beetle }
 import ./finding_list { FindingList }
-import ./link_editor { AddLink, LinkEditor }
+import ./link_editor { AddLink, LinkEditor, color_count }
 import ./outcomes { Outcomes }
 import ./range_map { RangeMap }
 
@@ -25,7 +25,9 @@ pub view SpeciesPanel(species: Species) {
     </header>
     <div class="halves">
       <div class="stack">
-        for at, link in @links key link.pair.to { <LinkEditor link={link} position={at}/> }
+        for at, link in @links key link.pair.to {
+          <LinkEditor link={link} color={at % color_count}/>
+        }
         <FindingList species={species}/>
         <AddLink name={species.name} links={@links}/>
       </div>

@@ -1,6 +1,6 @@
 .specimen { width: min(52rem, 100vw - 1.5rem); max-width: none }
-header { display: flex; flex-direction: row; align-items: center; gap: 0.8rem }
-h2 { margin: 0; font-size: 1.5rem }
+header { display: flex; justify-content: start; flex-direction: row; align-items: center; gap: 0.8rem }
+h2 { flex: none; margin: 0; font-size: 1.5rem }
 .sides { display: flex; flex-wrap: wrap; gap: 1.4rem }
 .sides > .stack { flex: 3 1 20rem; gap: 0.8rem; min-width: 0 }
 .standing { margin: 0 }
