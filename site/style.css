@@ -45,12 +45,14 @@ i { font-family: var(--font-heading); font-size: 1.1em }
 .screen-head { display: flex; flex-wrap: wrap; align-items: center; gap: 0.6rem; margin-bottom: 1rem }
 .screen-head hgroup { flex: 1 1 24rem }
 .screen-head h2 { margin: 0; font-size: 1.6rem }
-.screen-head p { max-width: 46rem; margin: 0.15rem 0 0; color: var(--muted-foreground) }
+.screen-head p { max-width: 54rem; margin: 0.15rem 0 0; color: var(--muted-foreground) }
 
 /* The look's gray buttons would be lost against the paper. */
 :is(.screen-head, .reminder) button:not(.primary) { background: var(--card); box-shadow: 0 0 0 1px light-dark(#d5cdb9, #3a3a34) }
+.segmented { background: light-dark(#e2dbc8, #2a2b26) }
 
 .sheet {
+  --background: var(--card);
   padding: 1.1rem 1.25rem;
   border: 1px solid var(--border);
   border-radius: 0.6rem;

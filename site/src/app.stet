@@ -7,6 +7,7 @@ import widgets/toasts
 import widgets/tooltips
 import ./navigation { Screen }
 import ./state
+import ./views/drawers { Drawers }
 import ./views/labels { Labels }
 import ./views/masthead { Masthead }
 import ./views/names { Names }
@@ -36,6 +37,7 @@ view Page() {
         match navigation.screen {
           :names => <Names/>
           :labels => <Labels/>
+          :drawers => <Drawers/>
         }
       </tabs.Panel>
     </main>
@@ -69,6 +71,7 @@ view ScreenTabs() {
 fn work_on(screen: Screen) -> Int {
   match screen {
     :labels => state.cases.count(case => case.status.stage() == :ready)
+    :drawers => state.pending_moves.sum(move => move.numbers.size)
     else => 0
   }
 }

@@ -4,6 +4,7 @@ import ./state
 pub table Screen | label: Str {
   names          | "Names"
   labels         | "Labels"
+  drawers        | "Drawers"
 }
 
 pub var screen = Screen.names

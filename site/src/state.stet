@@ -10,6 +10,7 @@ import ./project { Project }
 import ./rules/concordance { Concordance }
 import ./rules/findings { plain_pairs }
 import ./rules/marks { Pair, Relation }
+import ./rules/moves { Move, moves_for }
 import ./rules/plan
 import ./rules/register { Identification }
 
@@ -25,6 +26,7 @@ var history = undo.History<Concordance>.new(max_steps: 100)
 pub live current: Project = @store.value
 pub live concordance = @current.concordance
 pub live cases = plan.assess(@concordance, @current.register.specimens.values())
+pub live pending_moves = moves_for(@concordance.revised, @cases)
 pub live signatures: Signatures = @signature_store.value
 pub live areas = @current.areas()
 pub live can_undo = @history.can_undo()
@@ -64,6 +66,10 @@ pub fn mark_equal(pairs: [Pair]) {
 
 pub fn set_range(name: Str, range: [Text]) { revise(it => it.revised.set_range(name, range)) }
 
+pub fn set_drawer(name: Str, drawer: Str) {
+  revise(it => it.revised.set_drawer(name, tidy(drawer)))
+}
+
 pub fn set_areas(number: Str, chosen: [Text]) {
   @store.change(saved => saved.register.set_areas(number, chosen))
 }
@@ -99,3 +105,5 @@ pub fn pin_labels(labels: [plan.Label]) -> Int {
     pinned
   })
 }
+
+pub fn make_move(move: Move) { @store.change(saved => move.make(edit saved.register)) }

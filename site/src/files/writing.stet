@@ -1,6 +1,7 @@
 // The CSV files that the page offers to download.
 import csv
 import ../label_text { LabelText }
+import ../rules/moves { Move }
 
 // The mark at the start tells Excel that the file is UTF-8.
 fn write_sheet(headings: [Text], rows: [List<Text>]) -> Text {
@@ -23,5 +24,12 @@ pub fn write_labels(labels: [LabelText]) -> Text {
       it.by,
       it.year,
     ]),
+  )
+}
+
+pub fn write_moves(moves: [Move]) -> Text {
+  write_sheet(
+    ["number", "name", "from drawer", "to drawer"],
+    moves.flat_map(move => move.numbers.map(number => [number, move.name, move.from, move.to])),
   )
 }

@@ -21,4 +21,10 @@ pub fn Checklist.set_range(edit self, name: Str, range: [Text]) {
   }
 }
 
+pub fn Checklist.set_drawer(edit self, name: Str, drawer: Str) {
+  for edit species in @species {
+    if species.name == name { species.drawer = drawer }
+  }
+}
+
 pub fn genus_of(name: Str) -> Str { name.cut(' ').0 }

@@ -1,10 +1,11 @@
 // Which specimens have to change drawers. One with no settled name stays where it is.
+import fields
 import ./checklist { Checklist }
 import ./plan { Case }
 import ./register { Register }
 
 // The specimens of one species that go from one drawer to another.
-pub data Move { from: Text, to: Text, name: Text, numbers: List<Text> }
+pub data Move is fields.Fields { from: Text, to: Text, name: Text, numbers: List<Text> }
 
 // The drawer that a specimen will be in once every move has been made.
 pub fn destination(revised: Checklist, case: Case) -> Text {
