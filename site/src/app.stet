@@ -8,6 +8,7 @@ import widgets/tooltips
 import ./navigation { Screen }
 import ./state
 import ./views/drawers { Drawers }
+import ./views/examination { Examination }
 import ./views/labels { Labels }
 import ./views/masthead { Masthead }
 import ./views/names { Names }
@@ -38,6 +39,7 @@ view Page() {
           :names => <Names/>
           :labels => <Labels/>
           :drawers => <Drawers/>
+          :examination => <Examination/>
         }
       </tabs.Panel>
     </main>
@@ -72,6 +74,7 @@ fn work_on(screen: Screen) -> Int {
   match screen {
     :labels => state.cases.count(case => case.status.stage() == :ready)
     :drawers => state.pending_moves.sum(move => move.numbers.size)
+    :examination => state.cases.count(case => case.status.stage() == :examine)
     else => 0
   }
 }

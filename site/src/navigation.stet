@@ -5,6 +5,7 @@ pub table Screen | label: Str {
   names          | "Names"
   labels         | "Labels"
   drawers        | "Drawers"
+  examination    | "Examination"
 }
 
 pub var screen = Screen.names

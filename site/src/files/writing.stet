@@ -2,6 +2,8 @@
 import csv
 import ../label_text { LabelText }
 import ../rules/moves { Move }
+import ../rules/queue { Referral }
+import ../wording { locality_of, title_of }
 
 // The mark at the start tells Excel that the file is UTF-8.
 fn write_sheet(headings: [Text], rows: [List<Text>]) -> Text {
@@ -31,5 +33,19 @@ pub fn write_moves(moves: [Move]) -> Text {
   write_sheet(
     ["number", "name", "from drawer", "to drawer"],
     moves.flat_map(move => move.numbers.map(number => [number, move.name, move.from, move.to])),
+  )
+}
+
+pub fn write_queue(referrals: [Referral]) -> Text {
+  write_sheet(
+    ["number", "old name", "drawer", "locality", "reason", "compare with"],
+    referrals.map(it => [
+      it.specimen.number,
+      it.specimen.old_name(),
+      it.specimen.drawer,
+      locality_of(it.specimen),
+      title_of(it.doubt),
+      it.shortlist.join("; "),
+    ]),
   )
 }

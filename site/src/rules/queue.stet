@@ -1,0 +1,29 @@
+// The specimens that need an expert.
+import ./concordance { Concordance }
+import ./plan { Case }
+import ./ranges { Doubt, fit }
+import ./register { Specimen }
+
+pub data Referral { specimen: Specimen, doubt: Doubt, shortlist: List<Text> }
+
+// Those with the same doubt come together.
+pub fn queue_for(concordance: Concordance, cases: [Case]) -> List<Referral> {
+  referrals = cases.filter_map(case => {
+    :examine(doubt) = case.status else return none
+    Referral { specimen: case.specimen, doubt, shortlist: shortlist(concordance, case.specimen) }
+  })
+
+  referrals.sorted_by(referral => Int(referral.doubt))
+}
+
+// The names for the expert to choose among. A specimen that may be from outside every range could
+// be any of the candidates.
+fn shortlist(concordance: Concordance, specimen: Specimen) -> List<Text> {
+  candidates = concordance.candidates(specimen.old_name())
+  is_covered = not specimen.areas.is_empty()
+    and specimen.areas.all(area => candidates.any(species => species.range.has(area)))
+
+  candidates
+    .filter(species => not is_covered or fit(species.range, specimen.areas) != :outside)
+    .map(species => species.name)
+}

@@ -1,0 +1,36 @@
+import test_tabs { css, open_tab }
+import ../steps { determine, go_to, last_download }
+
+with test_tabs
+
+test "the queue has each doubtful specimen under its reason, with the names to compare" {
+  tab = open_tab("/")
+  go_to(tab, "Examination")
+  expect tab.texts(css(".doubt h3, .doubt b")) == [
+    "More than one species fits", "ORM-105", "ORM-106", "ORM-115", "ORM-139",
+    "Outside every recorded range", "ORM-114",
+    "Locality too vague", "ORM-140",
+    "No usable locality", "ORM-117",
+    "A candidate has no recorded range", "ORM-151", "ORM-152",
+    "No successor in the revised checklist", "ORM-153",
+  ]
+
+  shortlists = tab.texts(css(".shortlist i"))
+  expect shortlists[0] == "Aurocarabus regalis, Aurocarabus borealis"
+  expect shortlists[4] == "Aurocarabus regalis, Aurocarabus borealis, Aurocarabus insulanus"
+
+  tab.click("Download CSV")
+  expect last_download(tab).lines()[4]
+    == `"ORM-139","Glandirhinus salicis","4","Keeper's Pond (Eastwood)","More than one species fits","Glandirhinus montanus; Glandirhinus quercus"`
+}
+
+test "a determined specimen leaves the queue, and gets a label and a move" {
+  tab = open_tab("/")
+  go_to(tab, "Examination")
+  expect tab.texts(css("[role=tab] .badge")) == ["33", "16", "10"]
+  tab.click("Examine ORM-105")
+  determine(tab, "Aurocarabus borealis")
+  tab.press("escape")
+  expect tab.count(css(".tray")) == 9
+  expect tab.texts(css("[role=tab] .badge")) == ["34", "17", "9"]
+}
