@@ -13,6 +13,7 @@ import ./views/labels { Labels }
 import ./views/masthead { Masthead }
 import ./views/names { Names }
 import ./views/specimen_dialog { SpecimenDialog }
+import ./views/specimens { Specimens }
 
 type Shortcut = undo | redo
 
@@ -40,6 +41,7 @@ view Page() {
           :labels => <Labels/>
           :drawers => <Drawers/>
           :examination => <Examination/>
+          :register => <Specimens/>
         }
       </tabs.Panel>
     </main>

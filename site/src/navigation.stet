@@ -6,6 +6,7 @@ pub table Screen | label: Str {
   labels         | "Labels"
   drawers        | "Drawers"
   examination    | "Examination"
+  register       | "Register"
 }
 
 pub var screen = Screen.names

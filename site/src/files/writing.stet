@@ -2,7 +2,9 @@
 import csv
 import ../label_text { LabelText }
 import ../rules/moves { Move }
+import ../rules/plan { Case }
 import ../rules/queue { Referral }
+import ../rules/register { Identification }
 import ../wording { locality_of, title_of }
 
 // The mark at the start tells Excel that the file is UTF-8.
@@ -48,4 +50,45 @@ pub fn write_queue(referrals: [Referral]) -> Text {
       it.shortlist.join("; "),
     ]),
   )
+}
+
+// The column "name" is always the name under the old checklist, so that this file can be corrected
+// and loaded again. The last three columns aren't read back.
+pub fn write_specimens(cases: [Case]) -> Text {
+  headings: List<Text> = [
+    "number", "name", "locality", "areas", "collected", "drawer", "identified by", "identified on",
+    "note", "earlier identifications", "later identifications", "revised name", "status",
+  ]
+
+  write_sheet(headings, cases.map(specimen_row))
+}
+
+fn specimen_row(case: Case) -> List<Text> {
+  specimen = case.specimen
+  at = specimen.old_name_position()
+  cataloged = specimen.history[at]
+
+  [
+    specimen.number,
+    cataloged.name,
+    specimen.place,
+    specimen.areas.join("; "),
+    specimen.collected,
+    specimen.drawer,
+    cataloged.by,
+    cataloged.date,
+    cataloged.note,
+    specimen.history[..at].map(history_entry).join("; "),
+    specimen.history[at + 1..].map(history_entry).join("; "),
+    case.status.revised_name() else "",
+    case.status.stage().label,
+  ]
+}
+
+fn history_entry(entry: Identification) -> Text {
+  grounds = if entry.basis == :catalog { "" } else { "sec. {entry.source}, {entry.basis.label}" }
+  remarks = [grounds, entry.note].filter(part => not part.is_empty()).join(": ")
+  var parts: List<Text> = [entry.name, entry.by, entry.date, remarks]
+  while parts.last() == "" { parts.pop() }
+  parts.map(part => part.replace(";", ",").replace("|", "/")).join(" | ")
 }

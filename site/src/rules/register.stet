@@ -34,8 +34,10 @@ pub data Specimen {
 pub fn Specimen.latest(self) -> read Identification { @history[@history.size - 1] }
 
 // The name that the specimen has under the old checklist, whatever it has been called since.
-pub fn Specimen.old_name(self) -> Text {
-  @history.last_where(it => it.basis == :catalog)?.name else @history[0].name
+pub fn Specimen.old_name(self) -> Text { @history[@old_name_position()].name }
+
+pub fn Specimen.old_name_position(self) -> Size {
+  @history.find_last_where(it => it.basis == :catalog) else 0
 }
 
 // Every specimen is still there under its number, and its history has only grown at the end.
