@@ -12,6 +12,7 @@ import ./views/examination { Examination }
 import ./views/labels { Labels }
 import ./views/masthead { Masthead }
 import ./views/names { Names }
+import ./views/sources { Sources }
 import ./views/specimen_dialog { SpecimenDialog }
 import ./views/specimens { Specimens }
 
@@ -42,6 +43,7 @@ view Page() {
           :drawers => <Drawers/>
           :examination => <Examination/>
           :register => <Specimens/>
+          :sources => <Sources/>
         }
       </tabs.Panel>
     </main>

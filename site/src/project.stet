@@ -44,3 +44,9 @@ pub fn Project.load(edit self, source: Source, title: Str, text: Str) {
     :map => @atlas = read_atlas(text, edit gazetteer)
   }
 }
+
+// Fails as `load` would, so that nobody is asked to give anything up for a file that won't load.
+pub fn check_file(source: Source, text: Str) {
+  var scratch = Project {}
+  scratch.load(source, "", text)
+}

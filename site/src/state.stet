@@ -6,7 +6,7 @@ import storage
 import extra/undo
 import ./example/example { orrin }
 import ./files/spelling { tidy }
-import ./project { Project }
+import ./project { Project, Source }
 import ./rules/concordance { Concordance }
 import ./rules/findings { plain_pairs }
 import ./rules/marks { Pair, Relation }
@@ -70,6 +70,15 @@ pub fn set_drawer(name: Str, drawer: Str) {
   revise(it => it.revised.set_drawer(name, tidy(drawer)))
 }
 
+pub fn set_title(is_old: Bool, title: Str) {
+  if title.is_blank() { return }
+  revise(it => if is_old {
+    it.old_list.title = tidy(title)
+  } else {
+    it.revised.title = tidy(title)
+  })
+}
+
 pub fn set_areas(number: Str, chosen: [Text]) {
   @store.change(saved => saved.register.set_areas(number, chosen))
 }
@@ -107,3 +116,19 @@ pub fn pin_labels(labels: [plan.Label]) -> Int {
 }
 
 pub fn make_move(move: Move) { @store.change(saved => move.make(edit saved.register)) }
+
+// A file never joins the example, but starts a new project. Returns how many marks were taken off.
+pub fn load(source: Source, title: Str, text: Str) -> Int {
+  (was_example, before) = @store.change(saved => {
+    is_example = saved.is_example
+    var loaded = if is_example { Project {} } else { copy saved }
+    earlier = copy loaded.concordance
+    loaded.load(source, title, text)
+    saved = loaded
+    (is_example, earlier)
+  })
+
+  if was_example { @history.clear() }
+  if @concordance != before { @history.record(before) }
+  before.marks.size - @concordance.marks.size
+}

@@ -23,3 +23,9 @@ pub fn last_download(tab: BrowserTab) -> Text {
   file = tab.downloads().last() else panic("nothing has been downloaded")
   file.body.utf8_lossy()
 }
+
+// Drops a file on one of the cards under Sources.
+pub fn drop_file(tab: BrowserTab, card: Str, name: Str, text: Str) {
+  tab.add_file(name, "text/plain", text.bytes)
+  tab.drop_files(css("#source-{card}"), [name])
+}

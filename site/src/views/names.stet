@@ -8,6 +8,14 @@ import ./alignment { Alignment }
 import ./species_panel { SpeciesPanel }
 
 pub view Names() {
+  if state.concordance.old_list.species.is_empty() or state.concordance.revised.species.is_empty() {
+    <div class="empty">
+      <p>"Load both checklists, and their names will be laid side by side here."</p>
+      <button class="primary" on.click={navigation.show(:sources)}>"Go to Sources"</button>
+    </div>
+    return
+  }
+
   <Reminder/>
   <div class="names">
     <Alignment/>

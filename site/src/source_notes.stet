@@ -1,0 +1,98 @@
+// What the page says about each kind of file.
+import ./project { Project, Source }
+
+pub data FileForm {
+  title: Text,
+  advice: Text,
+  required: List<Text>,
+  optional: List<Text> = [],
+  example_name: Text,
+}
+
+pub fn form_of(source: Source) -> FileForm {
+  match source {
+    :old_list => FileForm {
+      title: "Old checklist",
+      advice: "A CSV file of the species that the drawers follow now. Its ranges are used only to query your marks.",
+      required: ["name"],
+      optional: ["author", "range"],
+      example_name: "Harcourt 1968.csv",
+    }
+    :revised => FileForm {
+      title: "Revised checklist",
+      advice: "A CSV file of the species as they now stand. A range is a list of areas, such as “Eastwood; Alder Vale”. Leave it blank if it isn't known.",
+      required: ["name"],
+      optional: ["author", "range", "drawer"],
+      example_name: "Okafor & Lind 2026.csv",
+    }
+    :synonyms => FileForm {
+      title: "Stated synonyms",
+      advice: "A CSV file of the old names that the revision puts under each of its own. Write “yes” where it says in part, or pro parte.",
+      required: ["old name", "revised name"],
+      optional: ["in part"],
+      example_name: "synonyms.csv",
+    }
+    :specimens => FileForm {
+      title: "Specimens",
+      advice: "A CSV file with each specimen's old name, and every area that its label could mean. Use the ranges' areas, and none that lies inside another. A number that's already here keeps its drawer and its identifications.",
+      required: ["number", "name"],
+      optional: [
+        "locality",
+        "areas",
+        "collected",
+        "drawer",
+        "identified by",
+        "identified on",
+        "note",
+        "earlier identifications",
+      ],
+      example_name: "specimens.csv",
+    }
+    :map => FileForm {
+      title: "Map",
+      advice: "If you'd like a map, a GeoJSON file with a named polygon for each area. It's only drawn, and decides nothing.",
+      required: ["name"],
+      example_name: "orrin.geojson",
+    }
+  }
+}
+
+pub fn summary_of(current: Project, source: Source) -> Text {
+  match source {
+    :old_list => "{current.concordance.old_list.species.size} species"
+    :revised => "{current.concordance.revised.species.size} species"
+    :synonyms => current.concordance.synonyms.size.with_noun("synonym", "synonyms")
+    :specimens => current.register.specimens.size.with_noun("specimen", "specimens")
+    :map => current.atlas.regions.size.with_noun("area", "areas")
+  }
+}
+
+// Points out the names that match nothing in the other files, which are often misspellings.
+pub fn warning_for(current: Project, source: Source) -> Text? {
+  lists = current.concordance
+  match source {
+    :synonyms => listing(
+      "These aren't in the old checklist, so their synonyms aren't used",
+      lists.synonyms.map(synonym => synonym.pair.from).filter(name => not lists.old_list.has(name)),
+    )
+    :specimens => {
+      ranged = Set.of(lists.revised.species.flat_map(species => species.range))
+      visited = current.register.specimens.values().flat_map(specimen => specimen.areas)
+      listing("These areas are in no revised range", visited.filter(area => not ranged.has(area)))
+    }
+    :map if not current.atlas.regions.is_empty() => listing(
+      "These areas aren't on the map",
+      current.areas().filter(area => current.atlas.get(area) is none),
+    )
+    else => none
+  }
+}
+
+const most_listed = 8
+
+fn listing(opening: Str, names: [Text]) -> Text? {
+  distinct = Set.of(names).keys()
+  if distinct.is_empty() { return none }
+  if distinct.size <= most_listed { return "{opening}: {distinct.join(", ")}." }
+  "{opening}: {distinct[..most_listed].join(", ")} and {distinct.size - most_listed} more."
+}
