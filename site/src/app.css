@@ -11,3 +11,4 @@
 .screens { min-width: 0; margin: 0; border: 0; box-shadow: none }
 .screens :global([role="tab"]) { min-height: 2.8rem; font-size: 0.95rem }
 main :global([role="tabpanel"]) { display: block; margin: 0; padding: 0 }
+.storage { margin: 0 0 1rem }

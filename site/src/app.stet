@@ -1,5 +1,6 @@
 // Relates an old checklist to its revision, and works out which specimens can be relabeled.
 import icons { Icon }
+import site
 import widgets/dialog
 import widgets/shortcuts
 import widgets/tabs
@@ -15,6 +16,12 @@ import ./views/names { Names }
 import ./views/sources { Sources }
 import ./views/specimen_dialog { SpecimenDialog }
 import ./views/specimens { Specimens }
+
+// The built page works from any folder of a site.
+const config = site.Config { base: "./" }
+
+// Starting over and restoring a backup both discard the register, so neither happens unasked.
+claim before state.replace_project(_) { dialog.confirm returned true }
 
 type Shortcut = undo | redo
 
@@ -36,6 +43,7 @@ view Page() {
     <Masthead/>
     <div class="toolbar screen-only"><ScreenTabs/><UndoButtons/></div>
     <main>
+      <StorageTrouble/>
       <tabs.Panel id="screens">
         match navigation.screen {
           :names => <Names/>
@@ -54,6 +62,18 @@ view Page() {
     <toasts.ToastList/>
     <tooltips.Tooltips/>
   </div>
+}
+
+view StorageTrouble() {
+  if state.has_save_failed {
+    <p class="storage alert danger screen-only" role="alert">
+      "This browser couldn't save your latest work. Save a backup under Sources before you leave."
+    </p>
+  } else if state.is_unreadable {
+    <p class="storage alert danger screen-only" role="alert">
+      "The saved project couldn't be read, so this is the example. You can restore a backup under Sources."
+    </p>
+  }
 }
 
 view ScreenTabs() {

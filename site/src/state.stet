@@ -18,7 +18,14 @@ import ./rules/register { Identification }
 pub data Signatures is Json { manager: Text = "", expert: Text = "" }
 
 live signature_store = storage.slot("signatures", Signatures {})
-live store = storage.slot("project", orrin(), area: :unsent, on.outside_change: @history.clear())
+
+live store = storage.slot(
+  "project",
+  orrin(),
+  area: :unsent,
+  shows_notice: false,
+  on.outside_change: @history.clear(),
+)
 
 // Undo covers the checklists and their marks. It leaves out the register, which only ever grows.
 var history = undo.History<Concordance>.new(max_steps: 100)
@@ -29,6 +36,8 @@ pub live cases = plan.assess(@concordance, @current.register.specimens.values())
 pub live pending_moves = moves_for(@concordance.revised, @cases)
 pub live signatures: Signatures = @signature_store.value
 pub live areas = @current.areas()
+pub live has_save_failed = @store.has_failed
+pub live is_unreadable = @store.is_unreadable
 pub live can_undo = @history.can_undo()
 pub live can_redo = @history.can_redo()
 
@@ -131,4 +140,9 @@ pub fn load(source: Source, title: Str, text: Str) -> Int {
   if was_example { @history.clear() }
   if @concordance != before { @history.record(before) }
   before.marks.size - @concordance.marks.size
+}
+
+pub fn replace_project(next: Project) {
+  @store.set(next)
+  @history.clear()
 }

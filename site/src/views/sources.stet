@@ -1,5 +1,6 @@
 // The screen on which files are loaded.
 import ../project { Source }
+import ./project_card { ProjectCard }
 import ./source_card { SourceCard }
 
 pub view Sources() {
@@ -13,5 +14,6 @@ pub view Sources() {
   </header>
   <div class="sources">
     for source in Source.all { <SourceCard source={source}/> }
+    <ProjectCard/>
   </div>
 }

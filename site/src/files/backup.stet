@@ -1,0 +1,28 @@
+// A whole project as one file.
+import json { Json }
+import ../project { Project }
+import ../rules/checklist { Checklist }
+import ./sheet { FileProblem }
+
+// Every field of a Project has a default, so without this wrapper any JSON object would be read as
+// an empty project.
+data Backup { specimen_names_project: Project }
+Backup is Json { is_saved = true }
+
+pub fn write_backup(current: Project) -> Text {
+  json.encode(Backup { specimen_names_project: current })
+}
+
+pub fn read_backup(text: Str) -> Project {
+  if json.try_decode<Backup>(text)?.specimen_names_project is some(restored)
+      and has_no_repeats(restored.concordance.old_list)
+      and has_no_repeats(restored.concordance.revised) {
+    return restored
+  }
+
+  fail FileProblem { message: "That isn't a backup from this page, or it's damaged." }
+}
+
+fn has_no_repeats(list: Checklist) -> Bool {
+  Set.of(list.species.map(species => species.name)).size == list.species.size
+}

@@ -1,0 +1,73 @@
+import test_tabs { BrowserTab, css, open_tab }
+import ../steps { go_to, last_download, pin_all, tally }
+
+with test_tabs
+
+fn choose_backup(tab: BrowserTab, text: Str) {
+  tab.add_file("backup.json", "application/json", text.bytes)
+  tab.type(css(".project input[type=file]"), "backup.json")
+}
+
+test "a backup brings back all the work" {
+  tab = open_tab("/")
+  pin_all(tab)
+  go_to(tab, "Sources")
+  tab.click("Save a backup")
+  tab.click("Fresh example…")
+  tab.click("Cancel")
+  expect tally(tab) == "33 0 10 10"
+  tab.click("Fresh example…")
+  tab.click("Replace everything")
+  expect tally(tab) == "0 33 10 10"
+
+  choose_backup(tab, last_download(tab))
+  tab.click("Replace everything")
+  expect tally(tab) == "33 0 10 10"
+}
+
+test "other JSON, or a backup that has been tampered with, is refused" {
+  tab = open_tab("/")
+  go_to(tab, "Sources")
+  tab.click("Save a backup")
+  saved = last_download(tab)
+  choose_backup(
+    tab,
+    each(
+      `{}`,
+      saved.replace(`"number":"ORM-101"`, `"number":"X"`),
+      saved.replace("nitens", "regalis"),
+    ),
+  )
+  expect tab.is_visible("That isn't a backup from this page, or it's damaged.")
+}
+
+test "every screen of an empty project says so, and there's nothing to undo" {
+  tab = open_tab("/")
+  tab.click("Broader: Aurocarabus borealis")
+  go_to(tab, "Sources")
+  tab.click("Start empty…")
+  tab.click("Replace everything")
+  expect tab.is_disabled("Undo")
+
+  for (screen, words) in [
+    ("Names", "Load both checklists"),
+    ("Labels", "No labels are waiting"),
+    ("Drawers", "nothing to move"),
+    ("Examination", "No specimen needs an expert"),
+    ("Register", "Load some specimens"),
+  ] {
+    go_to(tab, screen)
+    expect tab.has_text(css("main"), words)
+  }
+}
+
+test "the page says so when it can't save, or can't read what it saved" {
+  tab = open_tab("/")
+  expect not tab.is_visible(css(".storage"))
+  tab.store(:unsent, "project", "damaged")
+  expect tab.has_text(css(".storage"), "couldn't be read")
+
+  tab.set_storage_full(true)
+  tab.click("Broader: Aurocarabus borealis")
+  expect tab.has_text(css(".storage"), "couldn't save")
+}
