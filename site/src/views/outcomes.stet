@@ -3,7 +3,7 @@ import ../navigation
 import ../rules/changes { Link }
 import ../rules/plan { Case }
 import ../wording { locality_of, reason_for }
-import ./link_editor { color_count }
+import ./colors { color_of }
 
 // `on.point` has the areas of the specimen that the pointer or the focus is on.
 pub view Outcomes(links: List<Link>, cases: List<Case>, on.point: List<Text>) {
@@ -13,10 +13,9 @@ pub view Outcomes(links: List<Link>, cases: List<Case>, on.point: List<Text>) {
   <ul class="outcomes">
     for heading, group in by_outcome(links, cases) {
       status = group[0].status
-      position = links.find_where(link => link.pair.to == heading) else color_count - 1
       is_named = status.revised_name() is not none
       <li
-        class="candidate-{position % color_count} stage-{status.stage().name}"
+        class="candidate-{color_of(links, status.revised_name())} stage-{status.stage().name}"
         class.named={is_named}
       >
         <h3>

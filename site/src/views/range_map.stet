@@ -4,7 +4,7 @@ import ../rules/atlas { Atlas, Region }
 import ../rules/changes { Link }
 import ../rules/plan { Case }
 import ../state
-import ./link_editor { color_count }
+import ./colors { color_of }
 
 const margin = 30
 const room_for_buttons = 130
@@ -26,7 +26,9 @@ pub view RangeMap(links: List<Link>, cases: List<Case>, lit_areas: List<Text>) {
         for region in @map.regions { <path class="shore" d={region.outline}/> }
         for region in @map.regions { <path class="land" d={region.outline}/> }
         for at, link in links key link.pair.to {
-          if link.relation != :unrelated { <Range name={link.pair.to} position={at}/> }
+          if link.relation != :unrelated {
+            <Range name={link.pair.to} position={at} color={color_of(links, link.pair.to)}/>
+          }
         }
         for region in @map.regions if lit_areas.has(region.name) {
           <path class="lit" d={region.outline}/>
@@ -44,10 +46,10 @@ pub view RangeMap(links: List<Link>, cases: List<Case>, lit_areas: List<Text>) {
 }
 
 // Each candidate is hatched at its own angle, so ranges that overlap show as a lattice.
-view Range(name: Str, position: Int) {
+view Range(name: Str, position: Int, color: Int) {
   species = state.concordance.revised.get(name) else return
 
-  <g class="range candidate-{position % color_count}" data-species={name}>
+  <g class="range candidate-{color}" data-species={name}>
     <pattern
       id="hatch-{position}"
       width="14"
@@ -66,10 +68,8 @@ view Range(name: Str, position: Int) {
 
 // A vague locality's pin stands between its areas, with a line to each.
 view PinMark(pin: Pin, links: List<Link>) {
-  position = links.find_where(link => link.pair.to == pin.name) else color_count - 1
-
   <g
-    class="pin candidate-{position % color_count}"
+    class="pin candidate-{color_of(links, pin.name)}"
     class.named={pin.name is not none}
     class.doubtful={pin.needs_expert}
     data-areas={pin.regions.map(region => region.name).join(";")}

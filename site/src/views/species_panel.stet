@@ -4,8 +4,9 @@ import ../rules/checklist { Species }
 import ../rules/fate { Fate, fate_of }
 import ../state
 import ./beetle { Beetle }
+import ./colors { color_of }
 import ./finding_list { FindingList }
-import ./link_editor { AddLink, LinkEditor, color_count }
+import ./link_editor { AddLink, LinkEditor }
 import ./outcomes { Outcomes }
 import ./range_map { RangeMap }
 
@@ -25,8 +26,8 @@ pub view SpeciesPanel(species: Species) {
     </header>
     <div class="halves">
       <div class="stack">
-        for at, link in @links key link.pair.to {
-          <LinkEditor link={link} color={at % color_count}/>
+        for link in @links key link.pair.to {
+          <LinkEditor link={link} color={color_of(@links, link.pair.to)}/>
         }
         <FindingList species={species}/>
         <AddLink name={species.name} links={@links}/>
