@@ -8,6 +8,7 @@
   --radius: 0.45rem;
   --gutter: max(clamp(0.7rem, 2.2vw, 2rem), calc((100vw - 96rem) / 2));
 
+  --background: var(--card);
   --baize: #17362b;
   --paper: light-dark(#f3eee1, #141613);
   --done: light-dark(#23704f, #7fd0a4);
@@ -17,7 +18,7 @@
   --fault: light-dark(#b3261e, #ff9a8f);
 }
 
-body { background: var(--paper) }
+html, body { background: var(--paper) }
 main { padding: 1.25rem var(--gutter) 3rem }
 h1, h2, h3 { font-family: var(--font-heading); font-weight: 500; letter-spacing: 0 }
 
@@ -52,7 +53,6 @@ i { font-family: var(--font-heading); font-size: 1.1em }
 .segmented { background: light-dark(#e2dbc8, #2a2b26) }
 
 .sheet {
-  --background: var(--card);
   padding: 1.1rem 1.25rem;
   border: 1px solid var(--border);
   border-radius: 0.6rem;
@@ -83,7 +83,7 @@ i { font-family: var(--font-heading); font-size: 1.1em }
 }
 
 @media print {
-  body { background: none }
+  html, body { background: none }
   main { padding: 0 }
   .screen-head, .screen-only { display: none !important }
 }

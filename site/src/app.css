@@ -12,3 +12,8 @@
 .screens :global([role="tab"]) { min-height: 2.8rem; font-size: 0.95rem }
 main :global([role="tabpanel"]) { display: block; margin: 0; padding: 0 }
 .storage { margin: 0 0 1rem }
+
+@media (max-width: 42rem) {
+  .screens { flex-wrap: wrap; gap: 0 1.1rem }
+  .screens :global([role="tab"]) { min-height: 2.4rem; font-size: 0.88rem }
+}

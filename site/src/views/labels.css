@@ -11,6 +11,11 @@ h3 { margin: 0; font-size: 1.15rem }
 .slip i { font-weight: 700 }
 .top { display: flex; align-items: baseline; justify-content: space-between; margin-bottom: 0.2em; border-bottom: 1px solid #0003 }
 
+@media screen and (max-width: 30rem) {
+  .batch { flex-basis: 100%; padding-inline: 0.7rem }
+  .slip { width: calc(50% - 0.3rem); font-size: 0.85rem }
+}
+
 /* On paper the labels are small enough for a pin, and touch so that one cut parts two rows. */
 @media print {
   .batches { gap: 0 }

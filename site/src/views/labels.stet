@@ -85,10 +85,10 @@ view Batch(name: Str, texts: List<LabelText>, is_pinned: Bool) {
       if not is_pinned {
         <button
           class="small"
-          aria-label="Pinned: {name}"
+          aria-label="Record as pinned: {name}"
           on.click={record(texts.map(it => it.label))}
         >
-          "Pinned…"
+          "Record as pinned…"
         </button>
       }
     </header>
@@ -110,7 +110,7 @@ view Slip(text: LabelText) {
     <i>{text.label.name}</i>
     <small>{text.author}</small>
     <small>"sec. {text.source}"</small>
-    <small>"was {text.old_name}"</small>
+    if text.old_name != text.label.name { <small>"was {text.old_name}"</small> }
     <small>{credit(text.by, text.year)}</small>
   </button>
 }

@@ -46,7 +46,7 @@ test "an expert's label is credited to the expert, and pinning it adds no second
   tab.type("Sign them as", "R. Vane")
   expect tab.has_text(css(".slip", showing: "ORM-105"), "det. N. Okafor")
 
-  tab.click("Pinned: Aurocarabus borealis")
+  tab.click("Record as pinned: Aurocarabus borealis")
   tab.click("Record")
   expect tally(tab) == "5 29 9 10"
   tab.click("Already pinned")

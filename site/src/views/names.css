@@ -5,6 +5,7 @@
   gap: 1.5rem;
 }
 
+.story { margin: -0.2rem 0 0.6rem; font: 1.1rem var(--font-heading) }
 .reminder { display: flex; flex-wrap: wrap; align-items: center; gap: 0.4rem 0.6rem; margin: -0.3rem 0 0.9rem }
 .reminder p { flex: 1 1 20rem; margin: 0 }
 .reminder strong { color: var(--waiting) }

@@ -16,6 +16,11 @@ pub view Names() {
     return
   }
 
+  if state.current.is_example {
+    <p class="story">
+      "A revised checklist of the beetles of Orrin has arrived, and the museum's drawers still follow the old one. Which specimens can be relabeled, and which need an expert?"
+    </p>
+  }
   <Reminder/>
   <div class="names">
     <Alignment/>

@@ -6,7 +6,7 @@ h2 small { font-size: 1rem; color: var(--muted-foreground) }
 
 .halves {
   display: grid;
-  grid-template-columns: repeat(auto-fit, minmax(min(21rem, 100%), 1fr));
+  grid-template-columns: repeat(auto-fit, minmax(min(19rem, 100%), 1fr));
   align-items: start;
   gap: 1.1rem;
 }
