@@ -1,0 +1,46 @@
+// A collection of a realistic size: 400 species, of which every fourth is split, and 4,000
+// specimens.
+import test_tabs { open_tab }
+import ./steps { drop_file, go_to, pin_all, tally }
+
+with test_tabs
+
+fn lines(heading: Str, count: Size, line: fn(Int) -> Text) -> Text {
+  "{heading}\n{List.filled_by(count, at => line(at)).join("\n")}"
+}
+
+fn name(at: Int) -> Text { "Genus{at / 10} species{at}" }
+
+test "a large collection can be loaded, marked and relabeled" {
+  set_time_limit(180s)
+  tab = open_tab("/")
+  go_to(tab, "Sources")
+  drop_file(tab, "old_list", "old.csv", lines("name,range", 400, at => "{name(at)},North|South"))
+  tab.click("Start my project")
+  drop_file(tab, "revised", "new.csv", lines("name,range,drawer", 400, at => {
+    if at % 4 == 0 {
+      "{name(at)},North,{at / 3}\n{name(at)}b,South,{at / 3}"
+    } else {
+      "{name(at)},North|South,{at / 3}"
+    }
+  }))
+
+  drop_file(
+    tab,
+    "synonyms",
+    "synonyms.csv",
+    lines("old name,revised name", 100, at => "{name(at * 4)},{name(at * 4)}b"),
+  )
+  drop_file(tab, "specimens", "specimens.csv", lines("number,name,areas,drawer", 4000, at => {
+    "{at},{name(at / 10)},{["North", "South", "North|South"][at % 3]},{at / 40}"
+  }))
+
+  go_to(tab, "Names")
+  tab.click("Mark 300 plain pairs equal…")
+  tab.click("Mark as equal")
+  pin_all(tab)
+  for screen in ["Drawers", "Register", "Names"] { go_to(tab, screen) }
+  tab.click("Broader: Genus0 species0")
+  tab.click("Broader: Genus0 species0b")
+  expect tally(tab) == "3,000 7 3 990"
+}
