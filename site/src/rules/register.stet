@@ -75,17 +75,24 @@ pub fn Register.enter(edit self, record: Specimen) {
   }
 }
 
-// A record whose latest identification is already known is out of date, or else has nothing to add.
+// A record that repeats the old name, or one that was given here, mustn't undo a relabeling.
 fn news_in(record: Specimen, known: Specimen) -> List<Identification> {
-  if known.has_had(record.latest()) {
-    []
-  } else {
-    record.history.filter(it => not known.has_had(it))
+  latest = record.latest()
+  if known.history.any(it => it.basis != :catalog and it.name == latest.name) { return [] }
+  if latest.name == known.old_name() {
+    if known.latest().basis != :catalog or record.history.all(it => known.has_had(it)) { return [] }
   }
+
+  record.history[..record.history.size - 1].filter(it => not known.has_had(it)) + [latest]
 }
 
+// A file may leave out who made an identification, and when.
 fn Specimen.has_had(self, other: Identification) -> Bool {
-  @history.any(it => it.name == other.name and it.by == other.by and it.date == other.date)
+  @history.any(it => {
+    it.name == other.name
+      and (other.by.is_empty() or it.by == other.by)
+      and (other.date.is_empty() or it.date == other.date)
+  })
 }
 
 // Adds an identification, whose label has yet to be pinned.

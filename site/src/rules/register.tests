@@ -29,3 +29,28 @@ test "a corrected place doesn't keep the areas of the wrong one" {
   all = register_of([specimen("7", "A major", ["North"]), corrected])
   expect all.specimens["7"].areas.is_empty()
 }
+
+test "a record that only credits the same name differently doesn't overrule an expert" {
+  var all = register_of([specimen("7", "A major", [])])
+  all.identify("7", Identification { name: "A novus", basis: :expert })
+  all.enter(Specimen {
+    number: "7",
+    history: [Identification { name: each("A major", "A novus"), by: "Li" }],
+  })
+
+  expect names_on(all, "7") == ["A major", "A novus"]
+}
+
+test "a file with fewer columns adds no identification" {
+  full = Specimen {
+    number: "7",
+    history: [Identification { name: "A major", by: "Li", date: "1950" }],
+  }
+
+  expect names_on(register_of([full, specimen("7", "A major", [])]), "7") == ["A major"]
+}
+
+test "a mistaken correction can be corrected back" {
+  all = register_of(["A major", "A typo", "A major"].map(name => specimen("7", name, [])))
+  expect names_on(all, "7") == ["A major", "A typo", "A major"]
+}
