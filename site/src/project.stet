@@ -5,7 +5,7 @@ import ./files/reading { read_species, read_specimens, read_synonyms }
 import ./files/spelling { Gazetteer }
 import ./rules/atlas { Atlas }
 import ./rules/concordance { Concordance }
-import ./rules/register { Register }
+import ./rules/register { Register, keeps_everything }
 
 pub type Source = old_list | revised | synonyms | specimens | map
 
@@ -35,6 +35,8 @@ pub fn Project.areas(self) -> List<Text> {
 // Specimens are added to those that are here, and any other file replaces the last of its kind.
 // Only a checklist uses the title.
 pub fn Project.load(edit self, source: Source, title: Str, text: Str) {
+  claim keeps_everything(old @register, @register)
+
   var gazetteer = Gazetteer(known: @areas())
   match source {
     :old_list => @concordance.replace_old_list(title, read_species(text, edit gazetteer))

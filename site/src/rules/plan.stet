@@ -99,6 +99,12 @@ pub fn assess(concordance: Concordance, specimens: [Specimen]) -> List<Case> {
 pub data Label { key number: Text, name: Text, basis: Basis }
 
 pub fn labels_to_pin(cases: [Case]) -> List<Label> {
+  claim every label in result {
+    any case in cases {
+      case.specimen.number == label.number and case.status == :ready(label.name, label.basis)
+    }
+  }
+
   cases.filter_map(case => {
     :ready(name, basis) = case.status else return none
     Label { number: case.specimen.number, name, basis }
@@ -119,6 +125,10 @@ pub fn pin(edit all: Register, concordance: Concordance, label: Label, by: Str, 
     (old all).specimens.get(label.number) is some(was) and due_name(concordance, was) == label.name
   } else {
     identical(all, old all)
+  }
+
+  claim if result {
+    all.specimens.get(label.number) is some(now) and now.latest().name == label.name
   }
 
   specimen = all.specimens.get(label.number) else return false
