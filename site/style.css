@@ -41,15 +41,29 @@ i { font-family: var(--font-heading); font-size: 1.1em }
 .candidate-4 { --candidate: light-dark(#c9542c, #f5946f) }
 .candidate-5 { --candidate: light-dark(#55707d, #a3bcc8) }
 
-.catalog-number { font: 0.78rem ui-monospace, Menlo, Consolas, "Liberation Mono", monospace; white-space: nowrap }
+.catalog-number {
+  font: 0.78rem ui-monospace, Menlo, Consolas, "Liberation Mono", monospace;
+  white-space: nowrap;
+}
 
-.screen-head { display: flex; flex-wrap: wrap; align-items: center; gap: 0.6rem; margin-bottom: 1rem }
+.screen-head {
+  display: flex;
+  flex-wrap: wrap;
+  align-items: center;
+  gap: 0.6rem;
+  margin-bottom: 1rem;
+}
+
 .screen-head hgroup { flex: 1 1 24rem }
 .screen-head h2 { margin: 0; font-size: 1.6rem }
 .screen-head p { max-width: 54rem; margin: 0.15rem 0 0; color: var(--muted-foreground) }
 
 /* The look's gray buttons would be lost against the paper. */
-:is(.screen-head, .reminder) button:not(.primary) { background: var(--card); box-shadow: 0 0 0 1px light-dark(#d5cdb9, #3a3a34) }
+:is(.screen-head, .reminder) button:not(.primary) {
+  background: var(--card);
+  box-shadow: 0 0 0 1px light-dark(#d5cdb9, #3a3a34);
+}
+
 .segmented { background: light-dark(#e2dbc8, #2a2b26) }
 
 .sheet {

@@ -6,5 +6,14 @@ h3 { margin: 0 0 0.4rem; font-size: 1.15rem }
 .homes input { width: 4.5rem }
 
 .key { display: flex; align-items: center; gap: 0.35rem; font-size: 0.85rem }
-.key::before { content: ""; width: 0.9rem; height: 0.9rem; border-radius: 50%; background: #b5dcf5; box-shadow: 0 0 0 1px #0003 }
+
+.key::before {
+  content: "";
+  width: 0.9rem;
+  height: 0.9rem;
+  border-radius: 50%;
+  background: #b5dcf5;
+  box-shadow: 0 0 0 1px #0003;
+}
+
 .key.doubtful::before { background: #f8d888 }

@@ -27,7 +27,12 @@ h3 small { display: block; font: 0.78rem var(--font-sans); color: var(--muted-fo
 }
 
 .relations button:hover { background: var(--muted) }
-.relations button[aria-pressed="true"] { background: var(--card); color: var(--foreground); box-shadow: 0 0 0 2px var(--candidate) }
+
+.relations button[aria-pressed="true"] {
+  background: var(--card);
+  color: var(--foreground);
+  box-shadow: 0 0 0 2px var(--candidate);
+}
 
 .relations svg { width: 2.2rem; height: auto }
 .former { fill: none; stroke: currentColor; stroke-width: 1.5 }
@@ -35,4 +40,11 @@ h3 small { display: block; font: 0.78rem var(--font-sans); color: var(--muted-fo
 [aria-pressed="true"] .revised { opacity: 0.8 }
 
 details { margin: 0; padding: 0; border: 0; font-size: 0.8rem }
-summary { min-height: 1.5rem; margin: 0; padding: 0; font-weight: 400; color: var(--muted-foreground) }
+
+summary {
+  min-height: 1.5rem;
+  margin: 0;
+  padding: 0;
+  font-weight: 400;
+  color: var(--muted-foreground);
+}

@@ -1,6 +1,22 @@
 .outcomes { margin: 0; padding: 0; list-style: none }
-li { display: flex; flex-wrap: wrap; align-items: start; gap: 0.3rem 1rem; padding: 0.4rem 0; border-top: 1px solid var(--border) }
-h3 { display: flex; flex: 0 0 17rem; align-items: center; gap: 0.5rem; margin: 0; font: 0.9rem var(--font-sans) }
+
+li {
+  display: flex;
+  flex-wrap: wrap;
+  align-items: start;
+  gap: 0.3rem 1rem;
+  padding: 0.4rem 0;
+  border-top: 1px solid var(--border);
+}
+
+h3 {
+  display: flex;
+  flex: 0 0 17rem;
+  align-items: center;
+  gap: 0.5rem;
+  margin: 0;
+  font: 0.9rem var(--font-sans);
+}
 
 .count {
   flex: none;

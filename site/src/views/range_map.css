@@ -8,7 +8,14 @@
   background: var(--sea);
 }
 
-figcaption { margin: 0; padding: 0.45rem 0.7rem; background: var(--card); font-size: 0.75rem; color: var(--muted-foreground) }
+figcaption {
+  margin: 0;
+  padding: 0.45rem 0.7rem;
+  background: var(--card);
+  font-size: 0.75rem;
+  color: var(--muted-foreground);
+}
+
 svg { display: block; width: 100%; height: auto; background: var(--sea) }
 path { fill-rule: evenodd; stroke-linejoin: round }
 .shore { stroke: light-dark(#c4dcdf, #1d3437); stroke-width: 34 }

@@ -1,5 +1,13 @@
 .specimen { width: min(52rem, 100vw - 1.5rem); max-width: none }
-header { display: flex; justify-content: start; flex-direction: row; align-items: center; gap: 0.8rem }
+
+header {
+  display: flex;
+  justify-content: start;
+  flex-direction: row;
+  align-items: center;
+  gap: 0.8rem;
+}
+
 h2 { flex: none; margin: 0; font-size: 1.5rem }
 .sides { display: flex; flex-wrap: wrap; gap: 1.4rem }
 .sides > .stack { flex: 3 1 20rem; gap: 0.8rem; min-width: 0 }
@@ -26,5 +34,13 @@ h2 { flex: none; margin: 0; font-size: 1.5rem }
 .history .slip:nth-child(even) { rotate: 0.9deg }
 
 .fits { margin: 0; padding: 0; list-style: none }
-.fits li { display: flex; flex-wrap: wrap; align-items: baseline; justify-content: space-between; gap: 0 1rem }
+
+.fits li {
+  display: flex;
+  flex-wrap: wrap;
+  align-items: baseline;
+  justify-content: space-between;
+  gap: 0 1rem;
+}
+
 .fits span { font-size: 0.82rem }

@@ -1,1 +1,7 @@
-.with-beetle { display: inline-flex; align-items: center; gap: 0.45rem; vertical-align: middle; --beetle-size: 1.3rem }
+.with-beetle {
+  display: inline-flex;
+  align-items: center;
+  gap: 0.45rem;
+  vertical-align: middle;
+  --beetle-size: 1.3rem;
+}
