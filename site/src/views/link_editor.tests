@@ -52,3 +52,13 @@ test "two tabs share their marks, and one can't undo the other's" {
   expect tally(first) == "0 39 11 3" and tally(second) == "0 39 11 3"
   expect first.is_disabled("Undo")
 }
+
+test "each link shows where it came from, its mark and its range" {
+  tab = open_tab("/")
+  tab.click("Filicera elegans")
+  tab.click("Overlapping: Filicera cryptica")
+  expect tab.texts(css(".link-editor .badge")) == ["Same name", "Synonym, in part"]
+  expect tab.texts(css(".link-editor [aria-pressed=true]")) == ["Broader", "Overlapping"]
+  expect tab.texts(css(".link-editor summary"))
+    == ["Range: Eastwood, Alder Vale, Westmoor", "No range recorded"]
+}

@@ -54,3 +54,12 @@ test "placing a specimen in an area can settle its name" {
   tab.click("Close")
   expect tally(tab) == "0 34 9 10"
 }
+
+test "an expert's note is kept with the determination" {
+  tab = open_tab("/")
+  tab.click("ORM-105")
+  tab.type("What settled it (optional)", "Narrow pronotum")
+  determine(tab, "Aurocarabus borealis")
+  expect tab.texts(css(".history li:last-child small"))
+    == ["det. N. Okafor, 2027-03-01", "Okafor & Lind 2026, by examination", "Narrow pronotum"]
+}
