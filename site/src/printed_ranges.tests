@@ -1,5 +1,6 @@
 // Ranges as a printed checklist words them.
-import ./bembex { as_alba, first_specimens, small_project, statuses }
+import ./bembex { as_alba, first_specimens, revised_file, small_project, statuses }
+import ./project { Project, Source }
 
 test "a closing period doesn't rule a species out of its last area" {
   specimens =
@@ -10,5 +11,78 @@ test "a closing period doesn't rule a species out of its last area" {
 
 test "a species that's widespread, or whose range isn't known, is ruled out nowhere" {
   range = each("Widespread", "North; widespread in the South", "Not known", "Unknown.")
+  expect statuses(small_project(alba_range: range)) == [:examine(:range_unrecorded); 3]
+}
+
+table Area | label: Str {
+  north    | "North"
+  south    | "South"
+  isle     | "St. Anne's I"
+}
+
+type Letters = as_given | lower | upper
+
+table Ending    | text: Str {
+  bare          | ""
+  period        | "."
+  spaced_period | " . "
+  two_periods   | ".."
+}
+
+data Style { letters: Letters, ending: Ending }
+
+fn Style.write(self, words: Str) -> Text {
+  match @letters {
+    :as_given => "{words}{@ending.text}"
+    :lower => "{words.lower_ascii()}{@ending.text}"
+    :upper => "{words.upper_ascii()}{@ending.text}"
+  }
+}
+
+fn written(areas: [(Area, Style)]) -> Text {
+  areas.map(((area, style)) => style.write(area.label)).join("; ")
+}
+
+test "a range, a specimen and the map share an area exactly when they mean the same one" (
+  range: [(Area, Style)],
+  collected: (Area, Style),
+  drawn: (Area, Style),
+  first: u8,
+) {
+  outline = `{"type":"Polygon","coordinates":[[[0,0],[1,0],[1,1]]]}`
+  files: List<(Source, Text)> = [
+    (:revised, revised_file(written(range))),
+    (:specimens, "number,name,areas\n1,Bembex alba,{written([collected])}\n"),
+    (
+      :map,
+      `{"features":[{"properties":{"name":"`
+        + written([drawn])
+        + `"},"geometry":`
+        + outline
+        + `}]}`,
+    ),
+  ]
+
+  var loaded = Project {}
+  for turn in 0..3 {
+    (source, text) = files[(Int(first) + turn) % 3]
+    loaded.load(source, "", text)
+  }
+
+  recorded = loaded.concordance.revised.species[0].range
+  (locality, region) = (loaded.register.specimens["1"].areas[0], loaded.atlas.regions[0].name)
+  expect recorded.has(locality) == range.any(entry => entry.0 == collected.0)
+  expect recorded.has(region) == range.any(entry => entry.0 == drawn.0)
+  expect (locality == region) == (collected.0 == drawn.0)
+}
+
+test "a range with a sweeping word anywhere in it names no specimen" (
+  before: [(Area, Style)],
+  style: Style,
+  after: [(Area, Style)],
+) {
+  word = style.write(each("Widespread", "Throughout", "Cosmopolitan", "Not known", "Not  Known"))
+  (opening, closing) = each(("; ", "; "), (" ", " "), (" (", "), "))
+  range = "{written(before)}{opening}{word}{closing}{written(after)}"
   expect statuses(small_project(alba_range: range)) == [:examine(:range_unrecorded); 3]
 }
