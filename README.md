@@ -29,6 +29,11 @@ It's written in Stet, whose pages are experimental. It has been tried only in Ch
   that a label could mean. A candidate is chosen only if it's recorded in all of them, and no other
   candidate is recorded in any. One with no recorded range is never ruled out. Areas are compared by name
   alone, so one area mustn't lie inside another.
+- **How is a printed range read?** It's cut into entries at semicolons, commas and bars. Capitals and a
+  closing period make no difference to an area, in a range, a specimen's areas or the map, and the period
+  is dropped. A range counts as not recorded if it has "widespread", "throughout", "cosmopolitan",
+  "not known" or a question mark anywhere in it, in any capitals, or if an entry is just "unknown",
+  "unrecorded", "not recorded", "none", "n/a" or a dash.
 - **What if a stated synonym is wrong?** A fifth mark, unrelated, sets it aside, and leaves a warning.
 - **What if nobody states a split?** The page can't know of it. It warns when a range has shrunk, or a
   new species of the same genus may share the range, but still follows the manager's marks.

@@ -1,6 +1,10 @@
 // Ranges as a printed checklist words them.
-import ./bembex { as_alba, first_specimens, revised_file, small_project, statuses }
+import test_tabs { css, role }
+import ./bembex {
+  as_alba, first_specimens, open_small_project, revised_file, small_project, statuses,
+}
 import ./project { Project, Source }
+import ./steps { drop_file, go_to }
 
 test "a closing period doesn't rule a species out of its last area" {
   specimens =
@@ -85,4 +89,15 @@ test "a range with a sweeping word anywhere in it names no specimen" (
   (opening, closing) = each(("; ", "; "), (" ", " "), (" (", "), "))
   range = "{written(before)}{opening}{word}{closing}{written(after)}"
   expect statuses(small_project(alba_range: range)) == [:examine(:range_unrecorded); 3]
+}
+
+test "such a word counts the same when it's picked for a range on the page" with test_tabs {
+  tab = open_small_project()
+  go_to(tab, "Sources")
+  drop_file(tab, "specimens", "more.csv", "number,name,areas\n4,Bembex alba,Not known\n")
+  go_to(tab, "Names")
+  tab.click(css("summary", text: "Range: North"))
+  tab.type("Range of Bembex alba", "not")
+  tab.click(role(:option, "Not known"))
+  expect tab.texts(css(".outcomes h3")) == ["4 A candidate has no recorded range"]
 }

@@ -5,7 +5,7 @@ import locale
 import storage
 import extra/undo
 import ./example/example { orrin }
-import ./files/spelling { tidy }
+import ./files/spelling { as_range, tidy }
 import ./project { Project, Source }
 import ./rules/concordance { Concordance }
 import ./rules/findings { plain_pairs }
@@ -73,7 +73,9 @@ pub fn mark_equal(pairs: [Pair]) {
   )
 }
 
-pub fn set_range(name: Str, range: [Text]) { revise(it => it.revised.set_range(name, range)) }
+pub fn set_range(name: Str, chosen: [Text]) {
+  revise(it => it.revised.set_range(name, as_range(chosen)))
+}
 
 pub fn set_drawer(name: Str, drawer: Str) {
   revise(it => it.revised.set_drawer(name, tidy(drawer)))

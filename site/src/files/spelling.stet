@@ -36,8 +36,12 @@ pub fn Gazetteer.new(known: [Text] = []) -> Gazetteer {
   Gazetteer { spellings: Map.of(known, area => (unicode.name_key(area), area)) }
 }
 
+const closing = ascii_set(". ")
+
+// A closing period is dropped, since a printed range has one after its last area.
 pub fn Gazetteer.area(edit self, text: Str) -> Text {
-  name = tidy(text)
+  words = tidy(text)
+  name = words.trim_end_chars(closing)
   @spellings.get_or_insert(unicode.name_key(name), name)
 }
 
@@ -52,15 +56,20 @@ pub fn Gazetteer.areas(edit self, text: Str) -> List<Text> {
   areas
 }
 
-// A range that's in doubt, or has a word such as "unknown" for an area, counts as not recorded.
+pub fn Gazetteer.range(edit self, text: Str) -> List<Text> { as_range(@areas(text)) }
+
+// A range that's in doubt, or has a word such as "unknown" or "widespread", counts as not recorded.
 // Taking such a word for a place would rule the species out everywhere else.
-pub fn Gazetteer.range(edit self, text: Str) -> List<Text> {
-  areas = @areas(text)
+pub fn as_range(areas: [Text]) -> List<Text> {
   if areas.any(is_no_place) { [] } else { areas }
 }
 
+// These count anywhere in an entry, and the other words below only as the whole of one.
+const sweeping_words: List<Text> = ["widespread", "throughout", "cosmopolitan", "not known"]
+
 fn is_no_place(area: Str) -> Bool {
-  area.has('?')
-    or unicode.lower(area) is "unknown" | "unrecorded" | "not recorded" | "none" | "n/a" | "-" | "–"
-      | "—"
+  entry = unicode.lower(area)
+  entry.has('?')
+    or sweeping_words.any(words => entry.contains(words))
+    or entry is "unknown" | "unrecorded" | "not recorded" | "none" | "n/a" | "-" | "–" | "—"
 }
