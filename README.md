@@ -75,6 +75,8 @@ looked at on a screen, but not on paper.
 - Loading a specimen's number again can correct its locality or add a different old name, after which
   it's decided afresh. If it has been named here and the file repeats its old or new name, the file's
   identifications are ignored.
+- A project or a backup from an earlier version of the page has its areas and ranges read by today's
+  rules as it opens, and keeps its marks.
 - A project is for one revision. It's tested with 400 species and 4,000 specimens. A browser stores about
   5 MB, and the page says so if a save fails.
 - The beetles are ornaments that tell the genera apart, and not likenesses.

@@ -2,8 +2,8 @@
 import json { Json }
 import ./files/geojson { read_atlas }
 import ./files/reading { read_species, read_specimens, read_synonyms }
-import ./files/spelling { Gazetteer }
-import ./rules/atlas { Atlas }
+import ./files/spelling { Gazetteer, as_range }
+import ./rules/atlas { Atlas, Region }
 import ./rules/concordance { Concordance }
 import ./rules/register { Register, keeps_everything }
 
@@ -16,7 +16,54 @@ pub data Project {
   is_example: Bool = false,
 }
 
-pub Project is Json
+pub Project is Json {
+  is_saved = true
+  version = 2
+
+  fn upgrade(take old: ProjectV1) -> Project {
+    var opened = Project {
+      concordance: old.concordance,
+      register: old.register,
+      atlas: old.atlas,
+      is_example: old.is_example,
+    }
+
+    opened.respell_areas()
+    opened
+  }
+}
+
+// In version 1, an area could have a closing period, and a range a word such as "widespread".
+data ProjectV1 {
+  concordance: Concordance = Concordance {},
+  register: Register = Register(),
+  atlas: Atlas = Atlas {},
+  is_example: Bool = false,
+}
+
+pub ProjectV1 is Json
+
+// Reads every area and range again, as if it had just come from a file.
+fn Project.respell_areas(edit self) {
+  var gazetteer = Gazetteer(), regions = Map<Text, Region>()
+  for region in @atlas.regions {
+    name = gazetteer.area(region.name)
+    regions.get_or_insert(name, Region { ..region, name, outline: "" }).outline += region.outline
+  }
+
+  @atlas.regions = regions.values()
+  for edit species in @concordance.old_list.species {
+    species.range = as_range(gazetteer.respelled(species.range))
+  }
+
+  for edit species in @concordance.revised.species {
+    species.range = as_range(gazetteer.respelled(species.range))
+  }
+
+  for specimen in @register.specimens.values() {
+    @register.set_areas(specimen.number, gazetteer.respelled(specimen.areas))
+  }
+}
 
 // Every area that the map, a range or a specimen names, in alphabetical order.
 pub fn Project.areas(self) -> List<Text> {

@@ -47,9 +47,14 @@ pub fn Gazetteer.area(edit self, text: Str) -> Text {
 
 // Reads a list such as "Alder Vale; North Fells", in which commas or bars will do too.
 pub fn Gazetteer.areas(edit self, text: Str) -> List<Text> {
+  @respelled(text.replace(",", ";").replace("|", ";").split(';').list().map(entry => "{entry}"))
+}
+
+// Leaves out blanks and repeats.
+pub fn Gazetteer.respelled(edit self, entries: [Text]) -> List<Text> {
   var areas = List<Text>()
-  for part in text.replace(",", ";").replace("|", ";").split(';') {
-    area = @area(part)
+  for entry in entries {
+    area = @area(entry)
     if not area.is_empty() and not areas.has(area) { areas.push(area) }
   }
 
