@@ -4,7 +4,7 @@ import ./bembex {
   as_alba, first_specimens, open_small_project, revised_file, small_project, statuses,
 }
 import ./project { Project, Source }
-import ./steps { drop_file, go_to }
+import ./steps { drop_file, go_to, tally }
 
 test "a closing period doesn't rule a species out of its last area" {
   specimens =
@@ -100,4 +100,27 @@ test "such a word counts the same when it's picked for a range on the page" with
   tab.type("Range of Bembex alba", "not")
   tab.click(role(:option, "Not known"))
   expect tab.texts(css(".outcomes h3")) == ["4 A candidate has no recorded range"]
+}
+
+test "an entry that isn't understood is warned of, and holds nothing back" with test_tabs {
+  tab = open_small_project(alba_range: "North; South (introduced)")
+  expect tab.texts(css(".finding.warning")) == [
+    "The range of Bembex alba has “South (introduced)”, which is no specimen's area and isn't on the map. If it takes in any of your areas, put those in the range, or the species is ruled out there.",
+  ]
+  expect tab.count(css(".flag")) == 1
+  expect tab.texts(css(".outcomes h3"))
+    == ["1 Bembex alba", "1 Bembex nigra", "1 More than one species fits"]
+
+  tab.click(css("summary", showing: "introduced"))
+  tab.click("Remove South (introduced)")
+  expect tab.count(css(".finding, .flag")) == 0 and tally(tab) == "0 2 1 0"
+  tab.type("Range of Bembex alba", "south")
+  tab.click(role(:option, "South"))
+  expect tab.count(css(".finding, .flag")) == 0
+  expect tab.texts(css(".outcomes h3")) == ["1 Bembex alba", "2 More than one species fits"]
+}
+
+test "a closing period isn't warned of" with test_tabs {
+  tab = open_small_project(alba_range: "North; South.")
+  expect tab.count(css(".finding, .flag")) == 0 and tally(tab) == "0 1 2 0"
 }
