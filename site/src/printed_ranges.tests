@@ -4,6 +4,7 @@ import ./bembex {
   as_alba, first_specimens, open_small_project, revised_file, small_project, statuses,
 }
 import ./project { Project, Source }
+import ./rules/findings { findings_for }
 import ./steps { drop_file, go_to, tally }
 
 test "a closing period doesn't rule a species out of its last area" {
@@ -47,24 +48,21 @@ fn written(areas: [(Area, Style)]) -> Text {
   areas.map(((area, style)) => style.write(area.label)).join("; ")
 }
 
+fn map_of(area: Str) -> Text {
+  outline = `{"type":"Polygon","coordinates":[[[0,0],[1,0],[1,1]]]}`
+  `{"features":[{"properties":{"name":"` + area + `"},"geometry":` + outline + `}]}`
+}
+
 test "a range, a specimen and the map share an area exactly when they mean the same one" (
   range: [(Area, Style)],
   collected: (Area, Style),
   drawn: (Area, Style),
   first: u8,
 ) {
-  outline = `{"type":"Polygon","coordinates":[[[0,0],[1,0],[1,1]]]}`
   files: List<(Source, Text)> = [
     (:revised, revised_file(written(range))),
     (:specimens, "number,name,areas\n1,Bembex alba,{written([collected])}\n"),
-    (
-      :map,
-      `{"features":[{"properties":{"name":"`
-        + written([drawn])
-        + `"},"geometry":`
-        + outline
-        + `}]}`,
-    ),
+    (:map, map_of(written([drawn]))),
   ]
 
   var loaded = Project {}
@@ -123,4 +121,40 @@ test "an entry that isn't understood is warned of, and holds nothing back" with 
 test "a closing period isn't warned of" with test_tabs {
   tab = open_small_project(alba_range: "North; South.")
   expect tab.count(css(".finding, .flag")) == 0 and tally(tab) == "0 1 2 0"
+}
+
+table Remark | before: Str | after: Str {
+  plain      | ""          | ""
+  introduced | ""          | " (introduced)"
+  mostly     | "mostly "   | ""
+}
+
+// An area where a species lives, and how its checklist puts that.
+data Entry { area: Area, remark: Remark }
+
+fn Entry.text(self) -> Text { "{@remark.before}{@area.label}{@remark.after}" }
+
+test "no candidate is ruled out where it lives without a warning" (
+  ranges: [List<Entry>; 2],
+  collected: Area,
+  drawn: Area?,
+) {
+  var loaded = small_project(specimens: "number,name,areas\n1,Bembex alba,{collected.label}\n")
+  if drawn is some(area) { loaded.load(:map, "", map_of(area.label)) }
+
+  var unmatched = List<(Text, List<Text>)>(), living_there = List<Text>()
+  for at, name in ["Bembex alba", "Bembex nigra"] {
+    range = Set.of(ranges[at]).keys()
+    loaded.concordance.revised.set_range(name, range.map(entry => entry.text()))
+    strays = range.filter(it => it.remark != :plain or (it.area != collected and drawn != it.area))
+    if not strays.is_empty() { unmatched.push((name, strays.map(entry => entry.text()))) }
+    if range.any(entry => entry.area == collected) { living_there.push(name) }
+  }
+
+  found = findings_for(loaded.concordance, loaded.concordance.old_list.species[0])
+  if statuses(loaded)[0].revised_name() is some(name) and living_there != [name] {
+    expect not found.is_empty()
+  }
+
+  expect found.size == unmatched.size and not found.any(finding => finding.is_fault())
 }
