@@ -4,7 +4,7 @@ import ./bembex {
   as_alba, first_specimens, open_small_project, revised_file, small_project, statuses,
 }
 import ./project { Project, Source }
-import ./rules/findings { findings_for }
+import ./rules/findings { Finding, findings_for }
 import ./steps { drop_file, go_to, tally }
 
 test "a closing period doesn't rule a species out of its last area" {
@@ -110,12 +110,19 @@ test "an entry that isn't understood is warned of, and holds nothing back" with 
     == ["1 Bembex alba", "1 Bembex nigra", "1 More than one species fits"]
 
   tab.click(css("summary", showing: "introduced"))
-  tab.click("Remove South (introduced)")
+  tab.press_in("Range of Bembex alba", "backspace")
   expect tab.count(css(".finding, .flag")) == 0 and tally(tab) == "0 2 1 0"
   tab.type("Range of Bembex alba", "south")
   tab.click(role(:option, "South"))
   expect tab.count(css(".finding, .flag")) == 0
   expect tab.texts(css(".outcomes h3")) == ["1 Bembex alba", "2 More than one species fits"]
+}
+
+test "one warning has all of a candidate's entries" with test_tabs {
+  tab = open_small_project(alba_range: "Coasts; North; the hills")
+  expect tab.texts(css(".finding")) == [
+    "The range of Bembex alba has “Coasts”, “the hills”, which are no specimen's areas and aren't on the map. If they take in any of your areas, put those in the range, or the species is ruled out there.",
+  ]
 }
 
 test "a closing period isn't warned of" with test_tabs {
@@ -151,10 +158,15 @@ test "no candidate is ruled out where it lives without a warning" (
     if range.any(entry => entry.area == collected) { living_there.push(name) }
   }
 
-  found = findings_for(loaded.concordance, loaded.concordance.old_list.species[0])
+  found = findings_for(
+    loaded.concordance,
+    loaded.concordance.old_list.species[0],
+    loaded.attested_areas(),
+  )
   if statuses(loaded)[0].revised_name() is some(name) and living_there != [name] {
     expect not found.is_empty()
   }
 
-  expect found.size == unmatched.size and not found.any(finding => finding.is_fault())
+  expect found == unmatched.map(((name, entries)) => Finding.range_unmatched(name, entries))
+  expect not found.any(finding => finding.is_fault())
 }

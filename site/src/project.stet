@@ -65,15 +65,21 @@ fn Project.respell_areas(edit self) {
   }
 }
 
-// Every area that the map, a range or a specimen names, in alphabetical order.
-pub fn Project.areas(self) -> List<Text> {
+// The areas that the map or a specimen names. An entry that only a range has may not be a place.
+pub fn Project.attested_areas(self) -> Set<Text> {
   var areas = Set.of(@atlas.regions.map(region => region.name))
-  for species in @concordance.old_list.species + @concordance.revised.species {
-    for area in species.range { areas.add(area) }
-  }
-
   for _, specimen in @register.specimens {
     for area in specimen.areas { areas.add(area) }
+  }
+
+  areas
+}
+
+// Every area that the map, a range or a specimen names, in alphabetical order.
+pub fn Project.areas(self) -> List<Text> {
+  var areas = @attested_areas()
+  for species in @concordance.old_list.species + @concordance.revised.species {
+    for area in species.range { areas.add(area) }
   }
 
   areas.keys().sorted()

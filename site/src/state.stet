@@ -36,6 +36,7 @@ pub live cases = plan.assess(@concordance, @current.register.specimens.values())
 pub live pending_moves = moves_for(@concordance.revised, @cases)
 pub live signatures: Signatures = @signature_store.value
 pub live areas = @current.areas()
+pub live attested_areas = @current.attested_areas()
 pub live has_save_failed = @store.has_failed
 pub live is_unreadable = @store.is_unreadable
 pub live can_undo = @history.can_undo()

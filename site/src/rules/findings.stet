@@ -15,13 +15,20 @@ pub type Finding =
   | range_gained(name: Text, areas: List<Text>)
   // Nothing leads to this revised species, which could have been split from the old one.
   | newcomer(Text)
+  // These entries in the range of a split's candidate may be wording, and not areas.
+  | range_unmatched(name: Text, entries: List<Text>)
 
 // A fault holds back every suggestion for the species. Any other finding is only worth a look.
 pub fn Finding.is_fault(self) -> Bool {
   self is :contradiction(_, _) | :against_synonym(_) | :missing_species(_)
 }
 
-pub fn findings_for(concordance: Concordance, species: Species) -> List<Finding> {
+// `attested` has the areas that a specimen or the map names.
+pub fn findings_for(
+  concordance: Concordance,
+  species: Species,
+  attested: Set<Text>,
+) -> List<Finding> {
   own = concordance.marks.filter(mark => mark.pair.from == species.name)
   var found = own.flat_map(mark => findings_on(concordance, species, mark))
 
@@ -31,6 +38,13 @@ pub fn findings_for(concordance: Concordance, species: Species) -> List<Finding>
   lost = areas_lost(species, successors)
   if links.all(link => link.relation is not none) and not lost.is_empty() {
     found.push(:range_lost(lost))
+  }
+
+  if successors.size > 1 {
+    for candidate in successors {
+      entries = candidate.range.filter(entry => not attested.has(entry))
+      if not entries.is_empty() { found.push(:range_unmatched(candidate.name, entries)) }
+    }
   }
 
   for other in newcomers_near(concordance, species) { found.push(:newcomer(other.name)) }

@@ -2,8 +2,10 @@ import ./fate
 import ./marks { Relation }
 import ./samples { major_split, mark, synonym, two_lists }
 
+const all_areas: List<Text> = ["North", "Middle", "South"]
+
 fn about_major(concordance: Concordance) -> List<Finding> {
-  findings_for(concordance, concordance.old_list.species[0])
+  findings_for(concordance, concordance.old_list.species[0], Set.of(all_areas))
 }
 
 test "a split that covers the old range has no findings" {
@@ -18,7 +20,14 @@ test "a name marked equal to itself is queried if there are signs of an unstated
 
 test "a part that's recorded beyond the whole is queried" {
   lists = two_lists([mark("A minor", :equal, "A novus")], synonyms: [synonym("A minor", "A novus")])
-  expect findings_for(lists, lists.old_list.species[1]) == [:range_gained("A novus", ["Middle"])]
+  expect findings_for(lists, lists.old_list.species[1], Set.of(all_areas))
+    == [:range_gained("A novus", ["Middle"])]
+}
+
+test "a range's entries aren't queried unless the species is split" {
+  lists =
+    two_lists([mark("A minor", :narrower, "A novus")], synonyms: [synonym("A minor", "A novus")])
+  expect findings_for(lists, lists.old_list.species[1], Set()).is_empty()
 }
 
 test "a species is held back for a fault exactly when one is shown" (

@@ -14,7 +14,7 @@ const gap_width = 84
 live all_changes = changes_in(state.concordance)
 
 live flagged = state.concordance.old_list.species
-  .filter(species => not findings_for(state.concordance, species).is_empty())
+  .filter(species => not findings_for(state.concordance, species, state.attested_areas).is_empty())
   .map(species => species.name)
 
 pub view Alignment() {

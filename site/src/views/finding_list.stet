@@ -5,7 +5,7 @@ import ../rules/marks { Mark }
 import ../state
 
 pub view FindingList(species: Species) {
-  for at, finding in findings_for(state.concordance, species) key at {
+  for at, finding in findings_for(state.concordance, species, state.attested_areas) key at {
     is_fault = finding.is_fault()
     <div
       class="finding alert"
@@ -42,7 +42,22 @@ view Sentence(finding: Finding) {
     :newcomer(name) => <span>
       <i>{name}</i>" is new, and nothing leads to it. If it was split from this species, link it."
     </span>
+    :range_unmatched(name, entries) => <UnmatchedRange name={name} entries={entries}/>
   }
+}
+
+view UnmatchedRange(name: Str, entries: List<Text>) {
+  quoted = entries.map(entry => "“{entry}”").join(", ")
+  trouble = if entries.size == 1 {
+    "is no specimen's area and isn't on the map. If it takes"
+  } else {
+    "are no specimen's areas and aren't on the map. If they take"
+  }
+
+  <span>
+    "The range of "<i>{name}</i>
+    " has {quoted}, which {trouble} in any of your areas, put those in the range, or the species is ruled out there."
+  </span>
 }
 
 view Contradiction(first: Mark, second: Mark) {
