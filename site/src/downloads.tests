@@ -1,0 +1,77 @@
+// Loading the Register's own download.
+import test_tabs { BrowserTab, css, open_tab }
+import ./bembex { open_small_project }
+import ./steps { determine, drop_file, go_to, last_download, pin_all, tally }
+
+fn download_register(tab: BrowserTab) -> Text {
+  go_to(tab, "Register")
+  tab.click("Download CSV")
+  last_download(tab)
+}
+
+fn determine_and_download(tab: BrowserTab, number: Str, name: Str) -> Text {
+  tab.click(css(".outcomes button", text: number))
+  determine(tab, name)
+  tab.click("Close")
+  pin_all(tab)
+  download_register(tab)
+}
+
+// Returns what the page has against the file.
+fn load_specimens(tab: BrowserTab, text: Str) -> List<Text> {
+  go_to(tab, "Sources")
+  drop_file(tab, "specimens", "download {text.size}.csv", text)
+  tab.texts(css(".source [role=alert]"))
+}
+
+fn refusal(number: Str, holder: Str) -> Text {
+  "Nothing was loaded. Line 2 has a later identification of specimen {number} that {holder} doesn't hold. A backup is the way to carry work to another project."
+}
+
+test "another project refuses a download with work in it, and takes one without" with test_tabs {
+  writer = open_small_project()
+  early = download_register(writer)
+  go_to(writer, "Names")
+  late = determine_and_download(writer, "2", "Bembex nigra")
+
+  other = open_small_project(browser: "other")
+  is_empty = each(true, false)
+  if is_empty {
+    go_to(other, "Sources")
+    other.click("Start empty…")
+    other.click("Replace everything")
+  }
+
+  before = other.stored(:unsent, "project") else panic("the project has been saved")
+  expect load_specimens(other, late)
+    == [refusal("1", if is_empty { "a new project" } else { "this project" })]
+  expect other.stored(:unsent, "project") == before
+  expect load_specimens(other, early).is_empty()
+  expect tally(other) == if is_empty { "0 0 3 0" } else { "0 2 1 0" }
+}
+
+test "a corrected download loads into the project that wrote it" with test_tabs {
+  tab = open_small_project()
+  written = determine_and_download(tab, "2", "Bembex nigra")
+  expect load_specimens(tab, written.replace("South; North", "North")).is_empty()
+
+  go_to(tab, "Register")
+  expect tab.texts(css("tbody tr")) == [
+    "1 Bembex alba South Bembex nigra Relabeled",
+    "2 Bembex alba North Bembex nigra Relabeled",
+    "3 Bembex alba North Bembex alba Ready to relabel",
+  ]
+
+  for number in ["1", "2"] {
+    tab.click(css("tbody button", text: number))
+    expect tab.texts(css(".history i")) == ["Bembex alba", "Bembex nigra"]
+    tab.click("Close")
+  }
+}
+
+test "the example's download can't start a project that would lack its work" with test_tabs {
+  tab = open_tab("/")
+  written = determine_and_download(tab, "ORM-107", "Aurocarabus borealis")
+  expect load_specimens(tab, written) == [refusal("ORM-101", "a new project")]
+  expect tally(tab) == "33 0 10 10"
+}
