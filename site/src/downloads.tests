@@ -1,6 +1,9 @@
 // Loading the Register's own download.
 import test_tabs { BrowserTab, css, open_tab }
-import ./bembex { open_small_project }
+import ./bembex { cases_in, open_small_project, small_project }
+import ./files/writing { write_specimens }
+import ./project { Project }
+import ./rules/register { Identification }
 import ./steps { determine, drop_file, go_to, last_download, pin_all, tally }
 
 fn download_register(tab: BrowserTab) -> Text {
@@ -24,8 +27,8 @@ fn load_specimens(tab: BrowserTab, text: Str) -> List<Text> {
   tab.texts(css(".source [role=alert]"))
 }
 
-fn refusal(number: Str, holder: Str) -> Text {
-  "Nothing was loaded. Line 2 has a later identification of specimen {number} that {holder} doesn't hold. A backup is the way to carry work to another project."
+fn refusal(number: Str, holder: Str, line: Int = 2) -> Text {
+  "Nothing was loaded. Line {line} has a later identification of specimen {number} that {holder} doesn't hold. A backup is the way to carry work to another project."
 }
 
 test "another project refuses a download with work in it, and takes one without" with test_tabs {
@@ -74,4 +77,55 @@ test "the example's download can't start a project that would lack its work" wit
   written = determine_and_download(tab, "ORM-107", "Aurocarabus borealis")
   expect load_specimens(tab, written) == [refusal("ORM-101", "a new project")]
   expect tally(tab) == "33 0 10 10"
+}
+
+type Number = Int where 1 <= it <= 3
+type Difference = nothing | name | basis | person | date | source | note
+
+// Identifications differ in just one part, so that a part that isn't compared is noticed.
+fn identify(edit current: Project, work: [(Number, Difference)]) {
+  for (number, difference) in work {
+    current.register.identify("{number}", Identification {
+      name: if difference == :name { "Bembex alba" } else { "Bembex nigra" },
+      basis: if difference == :basis { :range } else { :expert },
+      by: if difference == :person { "Roy" } else { "Li" },
+      date: if difference == :date { "2027" } else { "2026" },
+      source: if difference == :source { "Bell 2021" } else { "Bell 2020" },
+      note: if difference == :note { "Narrow pronotum" } else { "" },
+    })
+  }
+}
+
+test "a download is refused, at its first such line, exactly when something would be lost" (
+  in_both: [(Number, Difference)],
+  in_writer: [(Number, Difference)],
+  in_reader: [(Number, Difference)],
+) {
+  var writer = small_project(), reader = small_project()
+  identify(edit writer, in_both + in_writer)
+  identify(edit reader, in_both + in_reader)
+  lacking = in_writer.filter(work => not (in_both + in_reader).has(work)).map(work => work.0).min()
+
+  before = copy reader
+  var message: Text? = none
+  reader.load(:specimens, "", write_specimens(cases_in(writer))) catch problem {
+    message = "Nothing was loaded. {problem.message}"
+  }
+
+  expect message == lacking.map(number => refusal("{number}", "this project", line: number + 1))
+  expect reader == before
+}
+
+test "a download loads into the project that wrote it, whatever was typed there" (
+  typed: [(Text, Text, Text, Text)],
+) {
+  var writer = small_project()
+  for (name, by, source, note) in typed
+      + [("=A; b", " Li | Roy;\u{a0}", "\"B\"", "a\n\n-b;  '@c")] {
+    writer.register.identify("2", Identification { name, basis: :expert, by, source, note })
+  }
+
+  before = copy writer
+  writer.load(:specimens, "", write_specimens(cases_in(before)))
+  expect writer == before
 }

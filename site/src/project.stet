@@ -89,6 +89,7 @@ pub fn Project.areas(self) -> List<Text> {
 // Only a checklist uses the title.
 pub fn Project.load(edit self, source: Source, title: Str, text: Str) {
   claim keeps_everything(old @register, @register)
+  claim if fails { identical(self, old self) }
 
   var gazetteer = Gazetteer(known: @areas())
   match source {
