@@ -56,6 +56,7 @@ The rules are in site/src/rules, which has no vars or views. These are proved fo
   the register and every file that's loaded into a project (register.stet, project.stet). Replacing the
   whole project, by starting over, leaving the example or restoring a backup, does discard the register.
   The page asks first, which is proved for starting over and restoring, and tested for the example.
+- **A refused file changes nothing** in the project (project.stet). Which files are refused is only tested.
 - **The check for contradictions is exact.** Two marks that it rejects can't both be true of any beetles,
   and if it rejects none, all of them can be true at once (meaning.stet).
 - **True marks give true names.** For a split, that also needs the beetle to be one of the marked
@@ -79,6 +80,10 @@ looked at on a screen, but not on paper.
 - Loading a specimen's number again can correct its locality or add a different old name, after which
   it's decided afresh. If it has been named here and the file repeats its old or new name, the file's
   identifications are ignored.
+- **The Register's download doesn't carry work to another project. A backup does.** A file of specimens
+  is refused, whole, if a row has anything under "later identifications" that the project doesn't hold
+  for that number. A download loads into the project that wrote it. The example is the exception: any
+  file starts a new project in its place, so there a download with later identifications is refused.
 - A project or a backup from an earlier version of the page has its areas and ranges read by today's
   rules as it opens, and keeps its marks.
 - A project is for one revision. It's tested with 400 species and 4,000 specimens. A browser stores about

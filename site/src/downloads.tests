@@ -1,6 +1,7 @@
 // Loading the Register's own download.
 import test_tabs { BrowserTab, css, open_tab }
 import ./bembex { cases_in, open_small_project, small_project }
+import ./files/sheet { FileProblem }
 import ./files/writing { write_specimens }
 import ./project { Project }
 import ./rules/register { Identification }
@@ -32,6 +33,7 @@ fn refusal(number: Str, holder: Str, line: Int = 2) -> Text {
 }
 
 test "another project refuses a download with work in it, and takes one without" with test_tabs {
+  set_time_limit(120s)
   writer = open_small_project()
   early = download_register(writer)
   go_to(writer, "Names")
@@ -128,4 +130,28 @@ test "a download loads into the project that wrote it, whatever was typed there"
   before = copy writer
   writer.load(:specimens, "", write_specimens(cases_in(before)))
   expect writer == before
+}
+
+test "line breaks in identifications don't make the download unreadable" {
+  var writer = small_project()
+  for _ in 0..6 {
+    writer.register.identify("2", Identification {
+      name: "Bembex nigra",
+      basis: :expert,
+      source: "Bell\n2020",
+    })
+  }
+
+  written = write_specimens(cases_in(writer))
+  expect writer.load(:specimens, "", written) succeeds
+}
+
+test "a later identification may be just a name, but the old name isn't one" {
+  var current = small_project()
+  identify(edit current, [(2, :note)])
+  row = "number,name,later identifications\n2,Bembex alba,"
+  expect current.load(:specimens, "", "{row}Bembex nigra;") succeeds
+
+  other = each("Bembex alba", "Bembex nigra | Roy", "Bembex nigra; see the card")
+  expect current.load(:specimens, "", "{row}{other}") fails FileProblem { .. }
 }

@@ -96,13 +96,21 @@ pub fn Project.load(edit self, source: Source, title: Str, text: Str) {
     :old_list => @concordance.replace_old_list(title, read_species(text, edit gazetteer))
     :revised => @concordance.replace_revised(title, read_species(text, edit gazetteer))
     :synonyms => @concordance.synonyms = read_synonyms(text)
-    :specimens => for record in read_specimens(text, edit gazetteer) { @register.enter(record) }
+    :specimens => {
+      records = read_specimens(text, @register, edit gazetteer)
+      for record in records { @register.enter(record) }
+    }
     :map => @atlas = read_atlas(text, edit gazetteer)
   }
 }
 
+// The project that a file goes into. A file never joins the example, but starts a new project.
+pub fn Project.load_target(self) -> Project {
+  if @is_example { Project {} } else { self }
+}
+
 // Fails as `load` would, so that nobody is asked to give anything up for a file that won't load.
-pub fn check_file(source: Source, text: Str) {
-  var scratch = Project {}
+pub fn Project.check_file(self, source: Source, text: Str) {
+  var scratch = @load_target()
   scratch.load(source, "", text)
 }

@@ -129,11 +129,11 @@ pub fn pin_labels(labels: [plan.Label]) -> Int {
 
 pub fn make_move(move: Move) { @store.change(saved => move.make(edit saved.register)) }
 
-// A file never joins the example, but starts a new project. Returns how many marks were taken off.
+// Returns how many marks were taken off.
 pub fn load(source: Source, title: Str, text: Str) -> Int {
   (was_example, before) = @store.change(saved => {
     is_example = saved.is_example
-    var loaded = if is_example { Project {} } else { copy saved }
+    var loaded = saved.load_target()
     earlier = copy loaded.concordance
     loaded.load(source, title, text)
     saved = loaded

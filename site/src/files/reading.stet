@@ -3,9 +3,10 @@ import unicode
 import ../rules/checklist { Species }
 import ../rules/concordance { Synonym }
 import ../rules/marks { Pair }
-import ../rules/register { Identification, Specimen }
+import ../rules/register { Identification, Register, Specimen }
 import ./sheet { Row, read_rows }
 import ./spelling { Gazetteer, species_name, tidy }
+import ./writing { history_entry }
 
 pub fn read_species(text: Str, edit gazetteer: Gazetteer) -> List<Species> {
   var found = Map<Text, Species>()
@@ -41,11 +42,13 @@ fn is_in_part(row: Row) -> Bool {
   }
 }
 
-pub fn read_specimens(text: Str, edit gazetteer: Gazetteer) -> List<Specimen> {
+// `held` is the register that the specimens are to join.
+pub fn read_specimens(text: Str, held: Register, edit gazetteer: Gazetteer) -> List<Specimen> {
   var found = Map<Text, Specimen>()
   for row in read_rows(text, ["number", "name"]) {
     number = row.cell("number")
     if found.has(number) { fail row.problem("uses the number {number} a second time") }
+    check_later_identifications(row, held)
     found[number] = Specimen {
       number,
       history: earlier_identifications(row) + [latest_identification(row)],
@@ -57,6 +60,33 @@ pub fn read_specimens(text: Str, edit gazetteer: Gazetteer) -> List<Specimen> {
   }
 
   found.values()
+}
+
+// These are never read into a register, so any that it doesn't already hold would be lost.
+fn check_later_identifications(row: Row, held: Register) {
+  number = row.cell("number")
+  for entry in row.cell("later identifications").split(';') {
+    if entry.is_blank() { continue }
+    if held.specimens.get(number) is some(known)
+        and known.history.any(it => it.basis != :catalog and describes(entry, it)) {
+      continue
+    }
+
+    holder = if held.specimens.is_empty() { "a new project" } else { "this project" }
+    fail row.problem(
+      "has a later identification of specimen {number} that {holder} doesn't hold. A backup is the way to carry work to another project"
+    )
+  }
+}
+
+// Whether each part that the entry gives is as the Register's download would write it.
+fn describes(entry: Str, identification: Identification) -> Bool {
+  written = history_entry(identification).split('|').list().map(tidy)
+  for at, part in entry.split('|').list().map(tidy) {
+    if not part.is_empty() and written.get(at) != part { return false }
+  }
+
+  true
 }
 
 fn latest_identification(row: Row) -> Identification {

@@ -7,7 +7,7 @@ fn species_in(text: Str) -> List<Species> {
 
 fn specimens_in(text: Str) -> List<Specimen> {
   var gazetteer = Gazetteer()
-  read_specimens(text, edit gazetteer)
+  read_specimens(text, Register(), edit gazetteer)
 }
 
 test "names and areas get one spelling, however they're typed" {

@@ -6,6 +6,7 @@ import ../rules/plan { Case }
 import ../rules/queue { Referral }
 import ../rules/register { Identification }
 import ../wording { locality_of, title_of }
+import ./spelling { tidy }
 
 // The mark at the start tells Excel that the file is UTF-8.
 fn write_sheet(headings: [Text], rows: [List<Text>]) -> Text {
@@ -53,7 +54,8 @@ pub fn write_queue(referrals: [Referral]) -> Text {
 }
 
 // The column "name" is always the name under the old checklist, so that this file can be corrected
-// and loaded again. The last three columns aren't read back.
+// and loaded again. The later identifications are then only checked, and the last two columns are
+// ignored.
 pub fn write_specimens(cases: [Case]) -> Text {
   headings: List<Text> = [
     "number", "name", "locality", "areas", "collected", "drawer", "identified by", "identified on",
@@ -85,10 +87,11 @@ fn specimen_row(case: Case) -> List<Text> {
   ]
 }
 
-fn history_entry(entry: Identification) -> Text {
+// An entry is kept to one line, or its semicolons could be taken for the file's separator.
+pub fn history_entry(entry: Identification) -> Text {
   grounds = if entry.basis == :catalog { "" } else { "sec. {entry.source}, {entry.basis.label}" }
   remarks = [grounds, entry.note].filter(part => not part.is_empty()).join(": ")
   var parts: List<Text> = [entry.name, entry.by, entry.date, remarks]
   while parts.last() == "" { parts.pop() }
-  parts.map(part => part.replace(";", ",").replace("|", "/")).join(" | ")
+  parts.map(part => tidy(part).replace(";", ",").replace("|", "/")).join(" | ")
 }

@@ -70,7 +70,7 @@ pub fn text_of(files: [File]) -> Text {
 fn load(source: Source, files: [File]) {
   text = await text_of(files)
   name = Files.name(files[0])
-  project.check_file(source, text)
+  state.current.check_file(source, text)
   if not await is_wanted(source) { return }
 
   marks_lost = state.load(source, name.cut_last('.').0, text)
