@@ -29,3 +29,8 @@ pub fn drop_file(tab: BrowserTab, card: Str, name: Str, text: Str) {
   tab.add_file(name, "text/plain", text.bytes)
   tab.drop_files(css("#source-{card}"), [name])
 }
+
+pub fn choose_backup(tab: BrowserTab, text: Str) {
+  tab.add_file("backup.json", "application/json", text.bytes)
+  tab.type(css(".project input[type=file]"), "backup.json")
+}

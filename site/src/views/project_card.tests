@@ -1,12 +1,7 @@
-import test_tabs { BrowserTab, css, open_tab }
-import ../steps { go_to, last_download, pin_all, tally }
+import test_tabs { css, open_tab }
+import ../steps { choose_backup, go_to, last_download, pin_all, tally }
 
 with test_tabs
-
-fn choose_backup(tab: BrowserTab, text: Str) {
-  tab.add_file("backup.json", "application/json", text.bytes)
-  tab.type(css(".project input[type=file]"), "backup.json")
-}
 
 test "a backup brings back all the work" {
   tab = open_tab("/")
