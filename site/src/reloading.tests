@@ -1,6 +1,9 @@
 // Loading specimens again, after work on the page.
 import test_tabs { css, role }
-import ./bembex { first_specimens, open_small_project }
+import ./bembex { cases_in, first_specimens, open_small_project, small_project }
+import ./files/backup { read_backup, write_backup }
+import ./rules/plan { labels_to_pin, pin }
+import ./rules/register { Identification }
 import ./steps { choose_backup, drop_file, go_to, last_download, pin_all, tally }
 
 type Pause = no_pause | reload | backup
@@ -36,4 +39,98 @@ test "areas set on the page stay until the row changes" with test_tabs {
 
   tab.click(css("tbody button", text: "3"))
   expect tab.texts(css(".history i")) == ["Bembex alba", "Bembex nigra"]
+}
+
+type Number = Int where 1 <= it <= 2
+type Epithet = alba | nigra
+
+// No range has the west, so it leaves the project whenever no specimen has it.
+type Area = north | south | west
+type Areas = List<Area> where it.size <= 3
+
+table Place | text: Str {
+  blank     | ""
+  mill      | "Mill Lane"
+  quay      | "The quay"
+}
+
+data FileRow { number: Number, epithet: Epithet, place: Place, areas: Areas }
+
+type Step =
+  | load(List<FileRow>)
+  | set_areas(Number, Areas)
+  | determine(Number, Epithet)
+  | pin_labels
+  | move(Number)
+  | restore_backup
+
+// A file that's retyped has the same areas, in capitals and in another order.
+fn file_of(rows: [FileRow], is_retyped: Bool = false) -> Text {
+  lines = rows.map(row => {
+    names = row.areas.map(area => "{area.name}")
+    areas = if is_retyped { names.reversed().join("; ").upper_ascii() } else { names.join("; ") }
+    "{row.number},Bembex {row.epithet.name},{row.place.text},{areas}\n"
+  })
+
+  "number,name,locality,areas\n{lines.join("")}"
+}
+
+fn names_of(areas: [Area]) -> List<Text> {
+  Area.all.filter(area => areas.has(area)).map(area => "{area.name}")
+}
+
+data ModelSpecimen { place: Place, areas: Areas, last_row: FileRow }
+
+fn ModelSpecimen.load(edit self, row: FileRow) {
+  is_repeat = row.place == @last_row.place and names_of(row.areas) == names_of(@last_row.areas)
+  @last_row = row
+  if is_repeat { return }
+  if row.place != :blank and row.place != @place { (@place, @areas) = (row.place, []) }
+  if not row.areas.is_empty() { @areas = row.areas }
+}
+
+test "the last file undoes nothing when it's loaded again, and a changed row corrects" (
+  steps: [Step],
+) {
+  var current = small_project(specimens: file_of([]))
+  var model = Map<Int, ModelSpecimen>(), last_file = List<FileRow>()
+  for step in steps {
+    match step {
+      :load(rows) => {
+        last_file = Map.of(rows, row => (row.number, row)).values()
+        current.load(:specimens, "", file_of(last_file))
+        for row in last_file {
+          first = ModelSpecimen { place: row.place, areas: row.areas, last_row: row }
+          model.get_or_insert(row.number, first).load(row)
+        }
+      }
+      :set_areas(number, areas) => {
+        spelled =
+          names_of(areas).map(name => name.replace("north", "North").replace("south", "South"))
+        current.register.set_areas("{number}", spelled)
+        if edit model.get(number) is some(expected) { expected.areas = areas }
+      }
+      :determine(number, epithet) => {
+        named = Identification { name: "Bembex {epithet.name}", basis: :expert }
+        current.register.identify("{number}", named)
+      }
+      :pin_labels => for label in labels_to_pin(cases_in(current)) {
+        expect pin(edit current.register, current.concordance, label, "Li", "2027")
+      }
+      :move(number) => current.register.move_to("{number}", "9")
+      :restore_backup => current = read_backup(write_backup(current))
+    }
+
+    for is_retyped in [false, true] {
+      var reloaded = copy current
+      reloaded.load(:specimens, "", file_of(last_file, is_retyped: is_retyped))
+      expect cases_in(reloaded) == cases_in(current)
+    }
+
+    for number, expected in model {
+      specimen = current.register.specimens["{number}"]
+      expect specimen.place == expected.place.text
+      expect specimen.areas.map(area => area.lower_ascii()).sorted() == names_of(expected.areas)
+    }
+  }
 }
