@@ -57,6 +57,9 @@ The rules are in site/src/rules, which has no vars or views. These are proved fo
   whole project, by starting over, leaving the example or restoring a backup, does discard the register.
   The page asks first, which is proved for starting over and restoring, and tested for the example.
 - **A refused file changes nothing** in the project (project.stet). Which files are refused is only tested.
+- **A row that exactly repeats the last locality and areas for its number changes no specimen's areas,**
+  whatever has been done to the register in between (register.stet). That a file is read the same way
+  twice, that loading it again undoes nothing else, and that a changed row corrects are only tested.
 - **The check for contradictions is exact.** Two marks that it rejects can't both be true of any beetles,
   and if it rejects none, all of them can be true at once (meaning.stet).
 - **True marks give true names.** For a split, that also needs the beetle to be one of the marked
@@ -80,6 +83,8 @@ looked at on a screen, but not on paper.
 - Loading a specimen's number again can correct its locality or add a different old name, after which
   it's decided afresh. If it has been named here and the file repeats its old or new name, the file's
   identifications are ignored.
+- Areas that were set on the page stay when a row gives the same locality and areas, in any order, as the
+  row last loaded for that number. A row that differs corrects them.
 - **The Register's download doesn't carry work to another project. A backup does.** A file of specimens
   is refused, whole, if a row has anything under "later identifications" that the project doesn't hold
   for that number. A download loads into the project that wrote it. The example is the exception: any

@@ -91,7 +91,9 @@ pub fn Project.load(edit self, source: Source, title: Str, text: Str) {
   claim keeps_everything(old @register, @register)
   claim if fails { identical(self, old self) }
 
-  var gazetteer = Gazetteer(known: @areas())
+  // An area that's left only in a last row keeps its spelling, so that the row is known again.
+  loaded_areas = @register.last_rows.values().flat_map(row => row.areas)
+  var gazetteer = Gazetteer(known: Set.of(loaded_areas + @areas()).keys())
   match source {
     :old_list => @concordance.replace_old_list(title, read_species(text, edit gazetteer))
     :revised => @concordance.replace_revised(title, read_species(text, edit gazetteer))

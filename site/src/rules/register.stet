@@ -40,6 +40,15 @@ pub fn Specimen.old_name_position(self) -> Size {
   @history.find_last_where(it => it.basis == :catalog) else 0
 }
 
+// The locality that a number's record gave when it was last entered.
+pub data LastRow { place: Text, areas: List<Text> }
+
+fn LastRow.is_repeated_by(self, record: Specimen) -> Bool {
+  record.place == @place
+    and @areas.all(area => record.areas.has(area))
+    and record.areas.all(area => @areas.has(area))
+}
+
 // Every specimen is still there under its number, and its history has only grown at the end.
 pub spec fn keeps_everything(before: Register, after: Register) -> Bool {
   every number, was in before.specimens {
@@ -50,9 +59,13 @@ pub spec fn keeps_everything(before: Register, after: Register) -> Bool {
 }
 
 // Other files can't write `specimens`, so only the methods below have to keep these claims.
-pub type Register { pub readonly specimens: Map<Text, Specimen> = Map() }
+pub type Register {
+  pub readonly specimens: Map<Text, Specimen> = Map(),
+  pub readonly last_rows: Map<Text, LastRow> = Map(),
+}
   claim every number, specimen in @specimens { specimen.number == number }
   claim every method { keeps_everything(old self, self) }
+  claim every method except [enter] { identical(@last_rows, old @last_rows) }
 
 pub Register is Json
 
@@ -62,17 +75,34 @@ pub fn Register.new() -> Register { Register {} }
 // locality and bring a newer identification, but the specimen stays in its drawer.
 pub fn Register.enter(edit self, record: Specimen) {
   claim if not (old @specimens).has(record.number) { @specimens.get(record.number) == record }
+  claim @last_rows.get(record.number) == LastRow { place: record.place, areas: record.areas }
+  claim every number, row in old @last_rows {
+    number == record.number or @last_rows.get(number) == row
+  }
 
+  // Only a row that has changed can change a specimen's areas.
+  claim every number, was in old @specimens {
+    if @last_rows.get(number) == (old @last_rows).get(number) {
+      @specimens.get(number)?.areas == was.areas
+    }
+  }
+
+  is_repeat = @last_rows.get(record.number) is some(row) and row.is_repeated_by(record)
+  @last_rows[record.number] = LastRow { place: record.place, areas: record.areas }
   if edit @specimens.get(record.number) is some(known) {
-    // Areas that were worked out for one place say nothing about another.
-    is_elsewhere = not record.place.is_empty() and record.place != known.place
-    if is_elsewhere { known.place = record.place }
-    if is_elsewhere or not record.areas.is_empty() { known.areas = record.areas }
+    if not is_repeat { known.correct_locality(record) }
     if not record.collected.is_empty() { known.collected = record.collected }
     known.history += news_in(record, known)
   } else {
     @specimens[record.number] = record
   }
+}
+
+fn Specimen.correct_locality(edit self, record: Specimen) {
+  // Areas that were worked out for one place say nothing about another.
+  is_elsewhere = not record.place.is_empty() and record.place != @place
+  if is_elsewhere { @place = record.place }
+  if is_elsewhere or not record.areas.is_empty() { @areas = record.areas }
 }
 
 // A record that repeats the old name, or one that was given here, mustn't undo a relabeling.
