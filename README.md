@@ -90,7 +90,10 @@ looked at on a screen, but not on paper.
   for that number. A download loads into the project that wrote it. The example is the exception: any
   file starts a new project in its place, so there a download with later identifications is refused.
 - A project or a backup from an earlier version of the page has its areas and ranges read by today's
-  rules as it opens, and keeps its marks.
+  rules as it opens, and keeps its marks. It has no record of the rows last loaded, so each number's next
+  row is taken as a repeat if it gives no other locality and includes all the saved areas, and otherwise
+  as a correction. A notice then lists the specimens for which that was a guess. An earlier version can't
+  open what this one saves.
 - A project is for one revision. It's tested with 400 species and 4,000 specimens. A browser stores about
   5 MB, and the page says so if a save fails.
 - The beetles are ornaments that tell the genera apart, and not likenesses.

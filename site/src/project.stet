@@ -29,11 +29,13 @@ pub Project is Json {
     }
 
     opened.respell_areas()
+    opened.register.assume_last_rows()
     opened
   }
 }
 
-// In version 1, an area could have a closing period, and a range a word such as "widespread".
+// In version 1, an area could have a closing period, and a range a word such as "widespread". The
+// register had no last rows.
 data ProjectV1 {
   concordance: Concordance = Concordance {},
   register: Register = Register(),

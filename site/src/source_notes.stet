@@ -1,5 +1,6 @@
 // What the page says about each kind of file.
 import ./project { Project, Source }
+import ./rules/register { Register }
 
 pub data FileForm {
   title: Text,
@@ -86,6 +87,23 @@ pub fn warning_for(current: Project, source: Source) -> Text? {
     )
     else => none
   }
+}
+
+// Where a last row was only assumed, other areas may be a correction or may be the same row again.
+pub fn uncertain_areas_notice(before: Register, after: Register) -> Text? {
+  numbers = before.last_rows.keys().filter(number => {
+    was = before.last_rows[number]
+    was.is_assumed
+      and after.specimens.get(number)?.place == was.place
+      and after.last_rows.get(number) is some(now)
+      and not now.areas.is_empty()
+      and was.areas.sorted() != now.areas.sorted()
+  })
+
+  listing(
+    "This project didn't record which areas you had set here. Those within the file's were kept, and others were replaced. Check these specimens",
+    numbers,
+  )
 }
 
 const most_listed = 8

@@ -40,13 +40,19 @@ pub fn Specimen.old_name_position(self) -> Size {
   @history.find_last_where(it => it.basis == :catalog) else 0
 }
 
-// The locality that a number's record gave when it was last entered.
-pub data LastRow { place: Text, areas: List<Text> }
+// The locality that a number's record gave when it was last entered. If a project was saved
+// without it, the locality that the specimen had then is assumed.
+pub data LastRow { place: Text, areas: List<Text>, is_assumed: Bool = false }
 
 fn LastRow.is_repeated_by(self, record: Specimen) -> Bool {
-  record.place == @place
-    and @areas.all(area => record.areas.has(area))
-    and record.areas.all(area => @areas.has(area))
+  if not @areas.all(area => record.areas.has(area)) { return false }
+
+  // Assumed areas may have been narrowed on the page, so the real row may have had more.
+  if @is_assumed {
+    return not @areas.is_empty() and (record.place.is_empty() or record.place == @place)
+  }
+
+  record.place == @place and record.areas.all(area => @areas.has(area))
 }
 
 // Every specimen is still there under its number, and its history has only grown at the end.
@@ -65,11 +71,18 @@ pub type Register {
 }
   claim every number, specimen in @specimens { specimen.number == number }
   claim every method { keeps_everything(old self, self) }
-  claim every method except [enter] { identical(@last_rows, old @last_rows) }
+  claim every method except [enter, assume_last_rows] { identical(@last_rows, old @last_rows) }
 
 pub Register is Json
 
 pub fn Register.new() -> Register { Register {} }
+
+// This is for a register that was saved without its last rows.
+pub fn Register.assume_last_rows(edit self) {
+  @last_rows = Map.of(@specimens.values(), it => {
+    (it.number, LastRow { place: it.place, areas: it.areas, is_assumed: true })
+  })
+}
 
 // Enters a record from the catalog. If its number is already here, the record can correct the
 // locality and bring a newer identification, but the specimen stays in its drawer.

@@ -6,7 +6,7 @@ import widgets/toasts
 import ../example/example { file_for }
 import ../files/sheet { FileProblem }
 import ../project { Source }
-import ../source_notes { form_of, summary_of, warning_for }
+import ../source_notes { form_of, summary_of, uncertain_areas_notice, warning_for }
 import ../state
 import ./download_button { download }
 
@@ -73,12 +73,17 @@ fn load(source: Source, files: [File]) {
   state.current.check_file(source, text)
   if not await is_wanted(source) { return }
 
+  before = state.current.load_target().register
   marks_lost = state.load(source, name.cut_last('.').0, text)
   toasts.show("Loaded {name}.", kind: :success)
   if marks_lost > 0 {
     notice =
       "{marks_lost.with_noun("mark was", "marks were")} taken off, for species that have changed."
     toasts.show(notice, kind: :warning, duration: 15s)
+  }
+
+  if uncertain_areas_notice(before, state.current.register) is some(notice) {
+    toasts.show(notice, kind: :warning, duration: 1m)
   }
 }
 
