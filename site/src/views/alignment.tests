@@ -1,4 +1,5 @@
-import test_tabs { css, open_tab }
+import test_tabs { BoundingBox, BrowserTab, css, open_tab }
+import ../steps { drop_file, go_to }
 
 with test_tabs
 
@@ -22,4 +23,42 @@ test "the list can be cut down to the names that are unsettled" {
   expect tab.texts(css(".old-names i")) == ["Noctilampra vesper", "Undinectes lacustris"]
   tab.type("Find a name", "regalis")
   expect tab.is_visible("No names match.")
+}
+
+// Dots along a path that's made of cubic curves, in a drawing whose box is `frame`.
+fn dots_on(path: Str, frame: BoundingBox) -> List<BoundingBox> {
+  words = path[1..].replace("C", " ")
+  numbers = words.split(' ').list().map(word => word.to_float() else panic("it has only curves"))
+  var dots = List<BoundingBox>()
+  for start in 0..numbers.size - 2 by 6 {
+    for step in 0..=40 {
+      (t, u) = (F64(step) / 40.0, F64(40 - step) / 40.0)
+      var x = frame.x, y = frame.y
+      for at, weight in [u * u * u, 3.0 * u * u * t, 3.0 * u * t * t, t * t * t] {
+        x += weight * numbers[start + 2 * at]
+        y += weight * numbers[start + 2 * at + 1]
+      }
+
+      dots.push(BoundingBox { x: x - 1.0, y: y - 1.0, width: 2.0, height: 2.0 })
+    }
+  }
+
+  dots
+}
+
+fn expect_clear_marks(tab: BrowserTab, count: Int) {
+  (frame, boxes) = (tab.bounding_box(css(".threads")), tab.bounding_boxes(css(".thread rect")))
+  expect boxes.size == count
+  for at, own in boxes {
+    path = tab.attribute(css(".thread:nth-child({at + 1}) path"), "d") else panic("it has a path")
+    dots = dots_on(path, frame)
+    expect boxes.filter(box => box.overlaps(own)) == [own]
+    expect boxes.filter(box => dots.any(dot => dot.overlaps(box))) == [own]
+  }
+}
+
+test "the marks on crossing threads stand apart, and aren't struck through" {
+  tab = open_tab("/")
+  tab.type("Find a name", "Glandirhinus")
+  expect_clear_marks(tab, 4)
 }
