@@ -62,3 +62,20 @@ test "the marks on crossing threads stand apart, and aren't struck through" {
   tab.type("Find a name", "Glandirhinus")
   expect_clear_marks(tab, 4)
 }
+
+test "whatever the shape of a change, a mark touches its own thread and nothing else" {
+  set_time_limit(120s)
+  (old_count, revised_count) = each((1, 1), (1, 7), (7, 1), (2, 2), (2, 3), (4, 3))
+  old_names = List.filled_by(old_count, at => "A old{at}")
+  revised_names = List.filled_by(revised_count, at => "A new{at}")
+  pairs = old_names.flat_map(from => revised_names.map(to => "{from},{to}"))
+
+  tab = open_tab("/")
+  go_to(tab, "Sources")
+  drop_file(tab, "old_list", "old.csv", "name\n{old_names.join("\n")}")
+  tab.click("Start my project")
+  drop_file(tab, "revised", "new.csv", "name\n{revised_names.join("\n")}")
+  drop_file(tab, "synonyms", "synonyms.csv", "old name,revised name\n{pairs.join("\n")}")
+  go_to(tab, "Names")
+  expect_clear_marks(tab, pairs.size)
+}
