@@ -11,6 +11,10 @@ import ./beetle { Beetle }
 const row_height = 34
 const gap_width = 84
 
+// Each thread has a level lane to itself, at least this high, where its mark is drawn.
+const lane_height = 22
+const mark_width = 22
+
 live all_changes = changes_in(state.concordance)
 
 live flagged = state.concordance.old_list.species
@@ -55,6 +59,7 @@ fn key_of(change: Change) -> Text {
 
 view ChangeRow(change: Change) {
   rows = max(change.old_names.size, change.revised_names.size)
+  height = max(rows * row_height, change.links.size * lane_height)
   is_open = change.old_names.any(name => name == navigation.species?.name)
 
   <li class="change kind-{change.kind.name}" class.open={is_open}>
@@ -73,9 +78,9 @@ view ChangeRow(change: Change) {
         </button>
       }
     </div>
-    <svg class="threads" width={gap_width} height={rows * row_height} aria-hidden="true">
-      for link in change.links key "{link.pair.from}→{link.pair.to}" {
-        <Thread link={link} change={change} rows={rows}/>
+    <svg class="threads" width={gap_width} height={height} aria-hidden="true">
+      for at, link in change.links key "{link.pair.from}→{link.pair.to}" {
+        <Thread link={link} position={at} change={change} height={height}/>
       }
     </svg>
     <div class="revised-names">
@@ -84,26 +89,41 @@ view ChangeRow(change: Change) {
   </li>
 }
 
-// The shorter side of a change is centered against the longer.
-fn height_of(name: Str, side: [Text], rows: Int) -> Int {
+// Each side of a change is centered.
+fn height_of(name: Str, side: [Text], height: Int) -> Int {
   at = side.find_where(other => other == name) else panic("a change has both ends of its links")
-  (rows - side.size + 2 * at + 1) * row_height / 2
+  (height + (2 * at + 1 - side.size) * row_height) / 2
 }
 
-view Thread(link: Link, change: Change, rows: Int) {
-  from = height_of(link.pair.from, change.old_names, rows)
-  to = height_of(link.pair.to, change.revised_names, rows)
+// A piece of a path that's level at both ends.
+fn curve(from_x: Int, from_y: Int, to_x: Int, to_y: Int) -> Text {
+  middle = (from_x + to_x) / 2
+  "C{middle} {from_y} {middle} {to_y} {to_x} {to_y}"
+}
 
-  // The symbol sits on the curve, toward the end where it won't cover another. These are
-  // percentages.
-  is_near_old = change.old_names.size > 1 and (change.revised_names.size == 1 or from == to)
-  (across, down) = if rows == 1 { (50, 50) } else if is_near_old { (30, 16) } else { (70, 84) }
-  middle = gap_width / 2
+view Thread(link: Link, position: Int, change: Change, height: Int) {
+  from = height_of(link.pair.from, change.old_names, height)
+  to = height_of(link.pair.to, change.revised_names, height)
+  lane = (2 * position + 1) * height / (2 * change.links.size)
+
+  // A split or a merger has its marks toward the end where it fans out.
+  percent_across = match (change.old_names.size, change.revised_names.size) {
+    (1, 1) => 50
+    (1, _) => 75
+    (_, 1) => 25
+    else => 50
+  }
+
+  across = gap_width * percent_across / 100
+  (left, right) = (across - mark_width / 2 - 1, across + mark_width / 2 + 1)
+  route = curve(2, from, left, lane)
+    + curve(left, lane, right, lane)
+    + curve(right, lane, gap_width - 2, to)
 
   <g class="thread" class.loose={link.relation is none}>
-    <path d="M2 {from}C{middle} {from} {middle} {to} {gap_width - 2} {to}"/>
-    <g transform="translate({gap_width * across / 100} {from + (to - from) * down / 100})">
-      <rect x="-11" y="-7" width="22" height="14" rx="7"/>
+    <path d="M2 {from}{route}"/>
+    <g transform="translate({across} {lane})">
+      <rect x={-mark_width / 2} y="-7" width={mark_width} height="14" rx="7"/>
       <text>{link.relation?.symbol else "?"}</text>
     </g>
   </g>

@@ -14,7 +14,8 @@ test "each change is named, and its threads join the right names" {
   expect tab.texts(css(".old-names i")) == ["Punctella rubra", "Punctella maculosa"]
   expect tab.texts(css(".revised-names i")) == ["Punctella rubra"]
   expect tab.texts(css(".thread text")) == ["<", "<"]
-  expect tab.attribute(css(".thread:last-child path"), "d") == "M2 51C42 51 42 34 82 34"
+  expect tab.attribute(css(".thread:last-child path"), "d")
+    == "M2 51C5 51 5 51 9 51C21 51 21 51 33 51C57 51 57 34 82 34"
 }
 
 test "the list can be cut down to the names that are unsettled" {
