@@ -62,7 +62,7 @@ view MoveTable() {
     <data_table.Table table={@table} label="Moves" empty="There's nothing to move.">
       view cell(move, field) {
         match field {
-          "name" => <div><i>{move.name}</i><small>{move.numbers.join(", ")}</small></div>
+          "name" => <div><i>{move.name}</i><Numbers numbers={move.numbers}/></div>
           "actions" => <button
             class="small"
             aria-label="Moved {move.name} from {drawer_label(move.from)}"
@@ -76,6 +76,15 @@ view MoveTable() {
     </data_table.Table>
     if @table.page_count > 1 { <data_table.Footer table={@table}/> }
   </section>
+}
+
+view Numbers(numbers: List<Text>) {
+  <small>
+    for at, number in numbers key number {
+      if at > 0 { ", " }
+      <span class="specimen-number">{number}</span>
+    }
+  </small>
 }
 
 action make(move: Move) {

@@ -63,3 +63,12 @@ test "a species can be given another drawer, or none" {
   expect counts(tab) == "16 4 4 9 7 7 3 3 0"
   expect tab.is_visible("2 named specimens have no drawer to go to.")
 }
+
+test "no number breaks across lines, at any width" {
+  tab = open_drawers()
+  for width in 320..=1500 by 20 {
+    tab.resize(width, 800)
+    heights = tab.bounding_boxes(css(".specimen-number")).map(box => box.height)
+    expect heights.size == 16 and heights.max() == heights.min()
+  }
+}
