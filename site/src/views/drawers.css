@@ -3,6 +3,7 @@
 .drawers > .screen-only { flex: 3 1 36rem }
 h3 { margin: 0 0 0.4rem; font-size: 1.15rem }
 .moves small { display: block; color: var(--muted-foreground) }
+.specimen-number { white-space: nowrap }
 .homes input { width: 4.5rem }
 
 .key { display: flex; align-items: center; gap: 0.35rem; font-size: 0.85rem }
