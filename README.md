@@ -17,7 +17,7 @@ It's written in Stet, whose pages are experimental. It has been tried only in Ch
    each revised name. The page explains marks that can't both be true, and maps the ranges that resolve
    a split. Try *Noctilampra vesper*, and try calling it equal to itself.
 2. **Labels.** Print the new labels, and record them once they're on their pins.
-3. **Drawers.** See the cabinet before and after, and tick off each move.
+3. **Drawers.** See the cabinet before and after, and record each move once it's made.
 4. **Examination.** Each doubtful specimen is queued with its reason. Open one to record an expert's name.
 5. **Register.** Search the specimens, and download them with all their identifications.
 6. **Sources.** Load your own lists, synonyms and specimens as CSV, and a GeoJSON map if you like. Each

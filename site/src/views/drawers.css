@@ -1,6 +1,6 @@
 .drawers { display: flex; flex-wrap: wrap; align-items: start; gap: 1.5rem }
-.drawers > .stack { flex: 2 1 24rem; gap: 0.8rem; min-width: 0 }
-.drawers > .screen-only { flex: 3 1 36rem }
+.drawers > .stack { flex: 2 1 28rem; gap: 0.8rem; min-width: 0 }
+.drawers > .screen-only { flex: 3 1 32rem }
 h3 { margin: 0 0 0.4rem; font-size: 1.15rem }
 .moves small { display: block; color: var(--muted-foreground) }
 .specimen-number { white-space: nowrap }

@@ -48,7 +48,7 @@ view MoveTable() {
     data_table.column("name", "Specimens", cell_class: "wrap"),
     data_table.column("from", "From"),
     data_table.column("to", "To"),
-    data_table.actions_column("Done", width: 90),
+    data_table.actions_column("Record", width: 130),
   ]
   live table = data_table.table(
     state.pending_moves,
@@ -65,10 +65,10 @@ view MoveTable() {
           "name" => <div><i>{move.name}</i><Numbers numbers={move.numbers}/></div>
           "actions" => <button
             class="small"
-            aria-label="Moved {move.name} from {drawer_label(move.from)}"
+            aria-label="Record move of {move.name} from {drawer_label(move.from)}"
             on.click={make(move)}
           >
-            "Moved"
+            "Record move"
           </button>
           else => "{@table.cell_text(move, field)}"
         }

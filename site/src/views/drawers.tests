@@ -17,12 +17,12 @@ fn counts(tab: BrowserTab) -> Text {
 test "the moves are listed, and can be downloaded" {
   tab = open_drawers()
   expect tab.texts(css(".moves tbody tr")) == [
-    "Aurocarabus borealis ORM-101, ORM-102, ORM-103, ORM-104 1 2 Moved",
-    "Aurocarabus insulanus ORM-112, ORM-113 1 2 Moved",
-    "Cervonyx grandis ORM-121, ORM-122, ORM-123, ORM-124 2 3 Moved",
-    "Punctella rubra ORM-129, ORM-130, ORM-131 3 4 Moved",
-    "Glandirhinus montanus ORM-136 4 5 Moved",
-    "Glandirhinus quercus ORM-137, ORM-138 4 5 Moved",
+    "Aurocarabus borealis ORM-101, ORM-102, ORM-103, ORM-104 1 2 Record move",
+    "Aurocarabus insulanus ORM-112, ORM-113 1 2 Record move",
+    "Cervonyx grandis ORM-121, ORM-122, ORM-123, ORM-124 2 3 Record move",
+    "Punctella rubra ORM-129, ORM-130, ORM-131 3 4 Record move",
+    "Glandirhinus montanus ORM-136 4 5 Record move",
+    "Glandirhinus quercus ORM-137, ORM-138 4 5 Record move",
   ]
 
   tab.click("Download CSV")
@@ -45,7 +45,7 @@ test "the cabinet shows the drawers before and after" {
 
 test "a move is recorded, and can be put back" {
   tab = open_drawers()
-  tab.click("Moved Cervonyx grandis from Drawer 2")
+  tab.click("Record move of Cervonyx grandis from Drawer 2")
   expect counts(tab) == "20 0 7 9 4 7 3 3 0" and tab.count(css(".moves tbody tr")) == 5
   tab.click("Put back")
   expect counts(tab) == "20 4 3 9 4 7 3 3 0"
@@ -64,11 +64,16 @@ test "a species can be given another drawer, or none" {
   expect tab.is_visible("2 named specimens have no drawer to go to.")
 }
 
-test "no number breaks across lines, at any width" {
+test "no number breaks across lines, and no button is cut off, at any width" {
+  set_time_limit(120s)
   tab = open_drawers()
   for width in 320..=1500 by 20 {
     tab.resize(width, 800)
     heights = tab.bounding_boxes(css(".specimen-number")).map(box => box.height)
     expect heights.size == 16 and heights.max() == heights.min()
+
+    (heading, buttons) =
+      (tab.bounding_box(css(".moves h3")), tab.bounding_boxes(css(".moves td button")))
+    expect buttons.count(box => box.x + box.width <= heading.x + heading.width + 1.0) == 6
   }
 }
