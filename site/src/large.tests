@@ -1,7 +1,7 @@
 // A collection of a realistic size: 400 species, of which every fourth is split, and 4,000
 // specimens.
 import test_tabs { open_tab }
-import ./steps { drop_file, go_to, pin_all, tally }
+import ./steps { drop_file, go_to, last_download, pin_all, tally }
 
 with test_tabs
 
@@ -11,7 +11,7 @@ fn lines(heading: Str, count: Size, line: fn(Int) -> Text) -> Text {
 
 fn name(at: Int) -> Text { "Genus{at / 10} species{at}" }
 
-test "a large collection can be loaded, marked and relabeled" {
+test "a large collection can be loaded, marked, relabeled and loaded again" {
   set_time_limit(180s)
   tab = open_tab("/")
   go_to(tab, "Sources")
@@ -43,4 +43,15 @@ test "a large collection can be loaded, marked and relabeled" {
   tab.click("Broader: Genus0 species0")
   tab.click("Broader: Genus0 species0b")
   expect tally(tab) == "3,000 7 3 990"
+
+  go_to(tab, "Register")
+  tab.click("Download CSV")
+  go_to(tab, "Sources")
+  drop_file(
+    tab,
+    "specimens",
+    "register.csv",
+    "{last_download(tab)}4000,{name(0)},,North,,,,,,,,,\n",
+  )
+  expect tally(tab) == "3,000 8 3 990"
 }
