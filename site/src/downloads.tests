@@ -106,7 +106,9 @@ test "a download is refused, at its first such line, exactly when something woul
   var writer = small_project(), reader = small_project()
   identify(edit writer, in_both + in_writer)
   identify(edit reader, in_both + in_reader)
-  lacking = in_writer.filter(work => not (in_both + in_reader).has(work)).map(work => work.0).min()
+  lost =
+    in_writer.filter(work => in_writer.count(it => it == work) > in_reader.count(it => it == work))
+  lacking = lost.map(work => work.0).min()
 
   before = copy reader
   var message: Text? = none
@@ -130,6 +132,13 @@ test "a download loads into the project that wrote it, whatever was typed there"
   before = copy writer
   writer.load(:specimens, "", write_specimens(cases_in(before)))
   expect writer == before
+}
+
+test "an expert's return to a first opinion is an identification of its own" {
+  var writer = small_project(), reader = small_project()
+  identify(edit writer, [(2, :nothing), (2, :name), (2, :nothing)])
+  identify(edit reader, [(2, :nothing), (2, :name)])
+  expect reader.load(:specimens, "", write_specimens(cases_in(writer))) fails FileProblem { .. }
 }
 
 test "line breaks in identifications don't make the download unreadable" {

@@ -65,17 +65,18 @@ pub fn read_specimens(text: Str, held: Register, edit gazetteer: Gazetteer) -> L
 // These are never read into a register, so any that it doesn't already hold would be lost.
 fn check_later_identifications(row: Row, held: Register) {
   number = row.cell("number")
+  var later = (held.specimens.get(number)?.history else []).filter(it => it.basis != :catalog)
   for entry in row.cell("later identifications").split(';') {
     if entry.is_blank() { continue }
-    if held.specimens.get(number) is some(known)
-        and known.history.any(it => it.basis != :catalog and describes(entry, it)) {
-      continue
+    at = later.find_where(it => describes(entry, it)) else {
+      // "This project" would mislead someone who's looking at the example.
+      holder = if held.specimens.is_empty() { "a new project" } else { "this project" }
+      fail row.problem(
+        "has a later identification of specimen {number} that {holder} doesn't hold. A backup is the way to carry work to another project"
+      )
     }
 
-    holder = if held.specimens.is_empty() { "a new project" } else { "this project" }
-    fail row.problem(
-      "has a later identification of specimen {number} that {holder} doesn't hold. A backup is the way to carry work to another project"
-    )
+    later.remove(at)
   }
 }
 
