@@ -91,9 +91,9 @@ looked at on a screen, but not on paper.
   file starts a new project in its place, so there a download with later identifications is refused.
 - A project or a backup from an earlier version of the page has its areas and ranges read by today's
   rules as it opens, and keeps its marks. It has no record of the rows last loaded, so each number's next
-  row is taken as a repeat if it gives no other locality and includes all the saved areas, and otherwise
-  as a correction. A notice then lists the specimens for which that was a guess. An earlier version can't
-  open what this one saves.
+  row is taken as a repeat if the specimen was saved with areas, and the row has them all and no other
+  locality. Any other row corrects. A notice counts the specimens for which that was a guess, and names
+  the first eight. An earlier version can't open what this one saves.
 - A project is for one revision. It's tested with 400 species and 4,000 specimens. A browser stores about
   5 MB, and the page says so if a save fails.
 - The beetles are ornaments that tell the genera apart, and not likenesses.
