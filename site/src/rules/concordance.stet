@@ -23,6 +23,16 @@ pub fn Concordance.leads(self, name: Str) -> List<Text> {
     if synonym.pair.from == name { result.has(synonym.pair.to) }
   }
 
+  claim every link in @own_links {
+    if link.from == name { result.has(link.to) }
+  }
+
+  claim every to in result {
+    (to == name and @revised.has(name))
+      or (any synonym in @synonyms { synonym.pair.from == name and synonym.pair.to == to })
+      or any link in @own_links { link.from == name and link.to == to }
+  }
+
   var found = @synonyms.filter(it => it.pair.from == name).map(it => it.pair.to)
   found += @own_links.filter(pair => pair.from == name).map(pair => pair.to)
   if @revised.has(name) { found.push(name) }
@@ -50,6 +60,14 @@ pub fn Concordance.is_stated_in_part(self, pair: Pair) -> Bool {
 
 // Marks a pair, or with none takes its mark off.
 pub fn Concordance.set_mark(edit self, pair: Pair, relation: Relation?) {
+  claim @marks.count(mark => mark.pair == pair) == if relation is none { 0 } else { 1 }
+  claim every mark: Mark {
+    @marks.has(mark)
+      == if mark.pair == pair { relation == mark.relation } else { (old @marks).has(mark) }
+  }
+
+  claim identical(self, Concordance { ..old self, marks: @marks })
+
   @marks.retain(mark => mark.pair != pair)
   if relation is some(chosen) { @marks.push(Mark { pair, relation: chosen }) }
 }

@@ -6,17 +6,21 @@ import ./marks { Mark, Pair }
 import ./meaning { Beetle, is_true }
 import ./verdict { verdict_for }
 
-spec fn is_successor(mark: Mark, name: Str) -> Bool {
+pub spec fn is_successor(mark: Mark, name: Str) -> Bool {
   mark.pair.from == name and mark.relation != :unrelated
 }
 
-spec fn is_recorded_throughout(concordance: Concordance, name: Str, locality: [Text]) -> Bool {
+pub spec fn is_recorded_throughout(concordance: Concordance, name: Str, locality: [Text]) -> Bool {
   concordance.revised.get(name) is some(species)
     and not locality.is_empty()
     and every area in locality { species.range.has(area) }
 }
 
-spec fn is_recorded_only_elsewhere(concordance: Concordance, name: Str, locality: [Text]) -> Bool {
+pub spec fn is_recorded_only_elsewhere(
+  concordance: Concordance,
+  name: Str,
+  locality: [Text],
+) -> Bool {
   concordance.revised.get(name) is some(species)
     and not species.range.is_empty()
     and every area in locality { not species.range.has(area) }
