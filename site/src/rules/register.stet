@@ -31,10 +31,24 @@ pub data Specimen {
   awaits_label: Bool = false,
 } where history.size > 0
 
-pub fn Specimen.latest(self) -> read Identification { @history[@history.size - 1] }
+pub fn Specimen.latest(self) -> read Identification {
+  claim @history.last() == result
+
+  @history[@history.size - 1]
+}
 
 // The name that the specimen has under the old checklist, whatever it has been called since.
-pub fn Specimen.old_name(self) -> Text { @history[@old_name_position()].name }
+pub fn Specimen.old_name(self) -> Text {
+  // It's the last name that the catalog gave, and never one that was given here.
+  claim every at, entry in @history {
+    if entry.basis == :catalog
+        and every later in at + 1..@history.size { @history[later].basis != :catalog } {
+      result == entry.name
+    }
+  }
+
+  @history[@old_name_position()].name
+}
 
 pub fn Specimen.old_name_position(self) -> Size {
   @history.find_last_where(it => it.basis == :catalog) else 0
@@ -64,6 +78,13 @@ pub spec fn keeps_everything(before: Register, after: Register) -> Bool {
   }
 }
 
+// No other number has gained, lost or changed one.
+pub spec fn changes_only(before: Register, after: Register, number: Str) -> Bool {
+  every other: Text {
+    other == number or after.specimens.get(other) == before.specimens.get(other)
+  }
+}
+
 // Other files can't write `specimens`, so only the methods below have to keep these claims.
 pub type Register {
   pub readonly specimens: Map<Text, Specimen> = Map(),
@@ -72,6 +93,12 @@ pub type Register {
   claim every number, specimen in @specimens { specimen.number == number }
   claim every method { keeps_everything(old self, self) }
   claim every method except [enter, assume_last_rows] { identical(@last_rows, old @last_rows) }
+  // Only a record from the catalog can change an old name, so a new name is never revised again.
+  claim every method except [enter] {
+    every number, was in old @specimens {
+      @specimens.get(number) is some(now) and now.old_name() == was.old_name()
+    }
+  }
 
 pub Register is Json
 
@@ -140,6 +167,14 @@ fn Specimen.has_had(self, other: Identification) -> Bool {
 
 // Adds an identification, whose label has yet to be pinned.
 pub fn Register.identify(edit self, number: Str, identification: Identification) {
+  proved require identification.basis != :catalog
+  claim changes_only(old self, self, number)
+  claim if (old @specimens).get(number) is some(was) {
+    @specimens.get(number) is some(now)
+      and now.history == was.history + [identification]
+      and now == Specimen { ..was, history: now.history, awaits_label: true }
+  }
+
   if edit @specimens.get(number) is some(specimen) {
     specimen.history.push(identification)
     specimen.awaits_label = true
