@@ -2,7 +2,7 @@
 import ./concordance { Concordance }
 import ./fate { Fate, Hold, fate_of }
 import ./ranges { Doubt }
-import ./register { Basis, Identification, Register, Specimen }
+import ./register { Basis, Identification, Register, Specimen, changes_only }
 import ./verdict { verdict_for }
 
 pub type Status = relabeled(Text) | ready(name: Text, basis: Basis) | examine(Doubt) | wait(Hold)
@@ -72,11 +72,43 @@ spec fn due_name(concordance: Concordance, specimen: Specimen) -> Text? {
   }
 }
 
+// Whether the specimen's last identification is a label with this name, pinned here.
+spec fn is_pinned_as(specimen: Specimen, name: Str) -> Bool {
+  latest = specimen.latest()
+  latest.name == name and match latest.basis {
+    :catalog => false
+    :marks | :range => true
+    :expert => not specimen.awaits_label
+  }
+}
+
+// A specimen with a name needs a label until that's pinned. One without needs an expert, unless the
+// manager has still to mark its species and no expert has seen it.
+spec fn due_stage(concordance: Concordance, specimen: Specimen) -> Stage {
+  if due_name(concordance, specimen) is some(name) {
+    return if is_pinned_as(specimen, name) { :relabeled } else { :ready }
+  }
+
+  is_held = fate_of(concordance, specimen.old_name()) is :held(_)
+  if is_held and specimen.latest().basis != :expert { :wait } else { :examine }
+}
+
+spec fn due_basis(concordance: Concordance, specimen: Specimen) -> Basis {
+  if specimen.latest().basis == :expert { return :expert }
+  if fate_of(concordance, specimen.old_name()) is :split(_) { :range } else { :marks }
+}
+
+spec fn is_due(concordance: Concordance, specimen: Specimen, status: Status) -> Bool {
+  status.revised_name() == due_name(concordance, specimen)
+    and status.stage() == due_stage(concordance, specimen)
+    and (status is not :ready(_, _)
+      or (status is :ready(_, basis) and basis == due_basis(concordance, specimen)))
+}
+
 pub fn assess(concordance: Concordance, specimens: [Specimen]) -> List<Case> {
   claim result.size == specimens.size
   claim every at in 0..specimens.size {
-    result[at].specimen == specimens[at]
-      and result[at].status.revised_name() == due_name(concordance, specimens[at])
+    result[at].specimen == specimens[at] and is_due(concordance, specimens[at], result[at].status)
   }
 
   // A species may have hundreds of specimens, so its fate is worked out once.
@@ -84,8 +116,7 @@ pub fn assess(concordance: Concordance, specimens: [Specimen]) -> List<Case> {
   for done, specimen in specimens {
     invariant every known, fate in fates { identical(fate, fate_of(concordance, known)) }
     invariant cases.size == done and every at in 0..done {
-      cases[at].specimen == specimens[at]
-        and cases[at].status.revised_name() == due_name(concordance, specimens[at])
+      cases[at].specimen == specimens[at] and is_due(concordance, specimens[at], cases[at].status)
     }
 
     name = specimen.old_name()
@@ -105,6 +136,13 @@ pub fn labels_to_pin(cases: [Case]) -> List<Label> {
     }
   }
 
+  claim result.size == cases.count(case => case.status.stage() == :ready)
+  claim every case in cases {
+    if case.status is :ready(name, basis) {
+      result.has(Label { number: case.specimen.number, name, basis })
+    }
+  }
+
   cases.filter_map(case => {
     :ready(name, basis) = case.status else return none
     Label { number: case.specimen.number, name, basis }
@@ -112,6 +150,13 @@ pub fn labels_to_pin(cases: [Case]) -> List<Label> {
 }
 
 pub fn labels_pinned(cases: [Case]) -> List<Label> {
+  claim result.size == cases.count(case => case.status.stage() == :relabeled)
+  claim every case in cases {
+    if case.status is :relabeled(name) {
+      any label in result { label.number == case.specimen.number and label.name == name }
+    }
+  }
+
   cases.filter_map(case => {
     :relabeled(name) = case.status else return none
     Label { number: case.specimen.number, name, basis: case.specimen.latest().basis }
@@ -128,7 +173,12 @@ pub fn pin(edit all: Register, concordance: Concordance, label: Label, by: Str, 
   }
 
   claim if result {
-    all.specimens.get(label.number) is some(now) and now.latest().name == label.name
+    all.specimens.get(label.number) is some(now) and is_pinned_as(now, label.name)
+  }
+
+  claim changes_only(old all, all, label.number)
+  claim if (old all).specimens.get(label.number) is some(was) {
+    result == is_due(concordance, was, :ready(label.name, label.basis))
   }
 
   specimen = all.specimens.get(label.number) else return false

@@ -1,13 +1,22 @@
 // The specimens that need an expert.
 import ./concordance { Concordance }
 import ./plan { Case }
-import ./ranges { Doubt, fit }
+import ./ranges { Doubt, fit, is_ruled_out }
 import ./register { Specimen }
 
 pub data Referral { specimen: Specimen, doubt: Doubt, shortlist: List<Text> }
 
 // Those with the same doubt come together.
 pub fn queue_for(concordance: Concordance, cases: [Case]) -> List<Referral> {
+  claim result.size == cases.count(case => case.status.stage() == :examine)
+  claim every case in cases {
+    if case.status is :examine(doubt) {
+      any referral in result {
+        referral.specimen == case.specimen and referral.doubt == doubt
+      }
+    }
+  }
+
   referrals = cases.filter_map(case => {
     :examine(doubt) = case.status else return none
     Referral { specimen: case.specimen, doubt, shortlist: shortlist(concordance, case.specimen) }
@@ -19,6 +28,11 @@ pub fn queue_for(concordance: Concordance, cases: [Case]) -> List<Referral> {
 // The names for the expert to choose among. A specimen that may be from outside every range could
 // be any of the candidates.
 fn shortlist(concordance: Concordance, specimen: Specimen) -> List<Text> {
+  claim every species in concordance.candidates(specimen.old_name()) {
+    result.has(species.name)
+      or (not specimen.areas.is_empty() and is_ruled_out(species, specimen.areas))
+  }
+
   candidates = concordance.candidates(specimen.old_name())
   is_covered = not specimen.areas.is_empty()
     and specimen.areas.all(area => candidates.any(species => species.range.has(area)))

@@ -182,13 +182,24 @@ pub fn Register.identify(edit self, number: Str, identification: Identification)
 }
 
 pub fn Register.pin_label(edit self, number: Str) {
+  claim changes_only(old self, self, number)
+  claim @specimens.get(number)
+    == (old @specimens).get(number).map(was => Specimen { ..was, awaits_label: false })
+
   if edit @specimens.get(number) is some(specimen) { specimen.awaits_label = false }
 }
 
 pub fn Register.move_to(edit self, number: Str, drawer: Str) {
+  claim changes_only(old self, self, number)
+  claim @specimens.get(number)
+    == (old @specimens).get(number).map(was => Specimen { ..was, drawer })
+
   if edit @specimens.get(number) is some(specimen) { specimen.drawer = drawer }
 }
 
 pub fn Register.set_areas(edit self, number: Str, areas: [Text]) {
+  claim changes_only(old self, self, number)
+  claim @specimens.get(number) == (old @specimens).get(number).map(was => Specimen { ..was, areas })
+
   if edit @specimens.get(number) is some(specimen) { specimen.areas = areas }
 }
