@@ -2,14 +2,33 @@
 import fields
 import ./checklist { Checklist }
 import ./plan { Case }
-import ./register { Register }
+import ./register { Register, Specimen }
 
 // The specimens of one species that go from one drawer to another.
 pub data Move is fields.Fields { from: Text, to: Text, name: Text, numbers: List<Text> }
 
+// The drawer of the specimen's revised species, if its name is settled and one has been chosen.
+spec fn home_of(revised: Checklist, case: Case) -> Text? {
+  species = try revised.get(try case.status.revised_name())
+  if species.drawer == "" { none } else { species.drawer }
+}
+
+spec fn is_misplaced(revised: Checklist, case: Case) -> Bool {
+  home_of(revised, case) is some(home) and home != case.specimen.drawer
+}
+
+// Whether the specimen has to go from the one drawer to the other, under that name.
+spec fn takes_route(revised: Checklist, case: Case, from: Str, to: Str, name: Str) -> Bool {
+  case.specimen.drawer == from
+    and from != to
+    and home_of(revised, case) == to
+    and case.status.revised_name() == name
+}
+
 // The drawer that a specimen will be in once every move has been made.
 pub fn destination(revised: Checklist, case: Case) -> Text {
   claim if case.status.revised_name() is none { result == case.specimen.drawer }
+  claim result == (home_of(revised, case) else case.specimen.drawer)
 
   name = case.status.revised_name() else return case.specimen.drawer
   drawer = revised.get(name)?.drawer else ""
@@ -17,8 +36,30 @@ pub fn destination(revised: Checklist, case: Case) -> Text {
 }
 
 pub fn moves_for(revised: Checklist, cases: [Case]) -> List<Move> {
+  // Each specimen that's in the wrong drawer is listed once, on its own route, and no other is.
+  claim result.sum(move => move.numbers.size) == cases.count(case => is_misplaced(revised, case))
+  claim every case in cases {
+    if is_misplaced(revised, case) {
+      any move in result {
+        move.numbers.has(case.specimen.number)
+          and takes_route(revised, case, move.from, move.to, move.name)
+      }
+    }
+  }
+
   var numbers = Map<(Text, Text, Text), List<Text>>()
-  for case in cases {
+  for done, case in cases {
+    invariant numbers.values().sum(moved => moved.size)
+      == cases[..done].count(it => is_misplaced(revised, it))
+    invariant every seen in cases[..done] {
+      if is_misplaced(revised, seen)
+          and home_of(revised, seen) is some(home)
+          and seen.status.revised_name() is some(named) {
+        numbers.get((seen.specimen.drawer, home, named)) is some(moved)
+          and moved.has(seen.specimen.number)
+      }
+    }
+
     name = case.status.revised_name() else continue
     (from, to) = (case.specimen.drawer, destination(revised, case))
     if from != to {
@@ -30,5 +71,10 @@ pub fn moves_for(revised: Checklist, cases: [Case]) -> List<Move> {
 }
 
 pub fn Move.make(self, edit all: Register) {
+  claim every number, was in (old all).specimens {
+    all.specimens.get(number)
+      == if @numbers.has(number) { Specimen { ..was, drawer: @to } } else { was }
+  }
+
   for number in @numbers { all.move_to(number, @to) }
 }
