@@ -8,7 +8,7 @@ import ./example/example { orrin }
 import ./files/spelling { as_range, tidy }
 import ./project { Project, Source }
 import ./rules/concordance { Concordance }
-import ./rules/findings { plain_pairs }
+import ./rules/findings { mark_plain_pairs }
 import ./rules/marks { Pair, Relation }
 import ./rules/moves { Move, moves_for }
 import ./rules/plan
@@ -65,14 +65,7 @@ pub fn add_link(pair: Pair) { revise(it => it.own_links.push(pair)) }
 
 pub fn remove_link(pair: Pair) { revise(it => it.remove_link(pair)) }
 
-// A pair is skipped if it has stopped being plain since the manager agreed to it.
-pub fn mark_equal(pairs: [Pair]) {
-  revise(
-    it => for pair in plain_pairs(it).filter(plain => pairs.has(plain)) {
-      it.set_mark(pair, :equal)
-    }
-  )
-}
+pub fn mark_equal(pairs: [Pair]) { revise(it => mark_plain_pairs(edit it, pairs)) }
 
 pub fn set_range(name: Str, chosen: [Text]) {
   revise(it => it.revised.set_range(name, as_range(chosen)))

@@ -23,11 +23,34 @@ pub data Change { kind: Kind, old_names: List<Text>, revised_names: List<Text>, 
 
 // These are in the order of the revised checklist, so marking one never moves it.
 pub fn links_from(concordance: Concordance, name: Str) -> List<Link> {
+  claim every link in result {
+    link.pair.from == name and link.relation == concordance.relation(link.pair)
+  }
+
+  claim every to in concordance.leads(name) {
+    any link in result { link.pair.to == to }
+  }
+
+  claim every mark in concordance.marks {
+    if mark.pair.from == name {
+      any link in result { link.pair.to == mark.pair.to }
+    }
+  }
+
   marked = concordance.marks.filter(mark => mark.pair.from == name).map(mark => mark.pair.to)
+  prove every mark in concordance.marks {
+    if mark.pair.from == name { marked.has(mark.pair.to) }
+  }
+
   listed = concordance.revised.species
-  Set.of(concordance.leads(name) + marked)
+  targets = Set.of(concordance.leads(name) + marked)
     .keys()
     .sorted_by(to => listed.find_where(species => species.name == to) else listed.size)
+  prove every mark in concordance.marks {
+    if mark.pair.from == name { targets.has(mark.pair.to) }
+  }
+
+  targets
     .map(to => Pair { from: name, to })
     .map(pair => Link { pair, relation: concordance.relation(pair) })
 }

@@ -107,11 +107,53 @@ fn is_newcomer(concordance: Concordance, name: Str) -> Bool {
     and not concordance.own_links.any(pair => pair.to == name and old_list.has(pair.from))
 }
 
+// Whether anything says that some of the pair's old species goes under another name.
+spec fn is_stated_split(concordance: Concordance, pair: Pair) -> Bool {
+  leads_elsewhere(concordance, pair)
+    or any synonym in concordance.synonyms { synonym.pair == pair and synonym.is_in_part }
+}
+
+spec fn leads_elsewhere(concordance: Concordance, pair: Pair) -> Bool {
+  (concordance.revised.has(pair.from) and pair.to != pair.from)
+    or (any synonym in concordance.synonyms {
+      synonym.pair.from == pair.from and synonym.pair.to != pair.to
+    })
+    or any link in concordance.own_links { link.from == pair.from and link.to != pair.to }
+}
+
+spec fn is_unmarked(concordance: Concordance, name: Str) -> Bool {
+  every mark in concordance.marks { mark.pair.from != name }
+}
+
+// A pair is skipped if it has stopped being plain since the manager agreed to it.
+pub fn mark_plain_pairs(edit concordance: Concordance, agreed: [Pair]) {
+  claim every mark in (old concordance).marks { concordance.marks.has(mark) }
+  claim every mark in concordance.marks {
+    if not (old concordance).marks.has(mark) {
+      agreed.has(mark.pair)
+        and is_unmarked(old concordance, mark.pair.from)
+        and not is_stated_split(old concordance, mark.pair)
+    }
+  }
+
+  for pair in plain_pairs(concordance).filter(plain => agreed.has(plain)) {
+    concordance.set_mark(pair, :equal)
+  }
+}
+
 // The unmarked pairs that show no sign of a split or a merger, which the manager may want to mark
 // as equal all at once.
 pub fn plain_pairs(concordance: Concordance) -> List<Pair> {
+  claim every pair in result {
+    is_unmarked(concordance, pair.from) and not is_stated_split(concordance, pair)
+  }
+
   var arrivals = Map<Text, Int>(), lone = List<(Species, Pair)>()
   for species in concordance.old_list.species {
+    invariant every entry in lone {
+      is_unmarked(concordance, entry.1.from) and not leads_elsewhere(concordance, entry.1)
+    }
+
     links = links_from(concordance, species.name)
     for link in links { arrivals.get_or_insert(link.pair.to, 0) += 1 }
     if links is [link] and link.relation is none { lone.push((species, link.pair)) }
