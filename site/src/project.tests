@@ -1,5 +1,7 @@
 import ./example/example { file_for, orrin }
 import ./files/sheet { FileProblem }
+import ./rules/concordance { Synonym }
+import ./rules/marks { Pair }
 
 test "the example loads, and every area that it names is on its map" {
   loaded = orrin()
@@ -28,6 +30,17 @@ test "an old species loses its marks when its entry changes" {
   loaded.load(:old_list, "Harcourt", file_for(:old_list).replace("Pell, 1866", "Ives, 1830"))
   expect loaded.concordance.successions("Ramicornis grandis").is_empty()
   expect loaded.concordance.marks.size == 12
+}
+
+test "a synonym that was set aside costs no marks when the same checklist is loaded again" {
+  var loaded = orrin()
+  misprint = Pair { from: "Aurocarabus regalis", to: "Aurocarabus borealus" }
+  loaded.concordance.synonyms.push(Synonym { pair: misprint })
+  loaded.concordance.set_mark(misprint, :unrelated)
+
+  before = copy loaded
+  loaded.load(:revised, "Okafor & Lind 2026", file_for(:revised))
+  expect loaded.concordance.marks == before.concordance.marks
 }
 
 test "a file with a mistake on its last line loads nothing" {

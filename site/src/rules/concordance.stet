@@ -97,10 +97,11 @@ pub fn Concordance.replace_revised(edit self, title: Str, species: [Species]) {
 // A mark was made about one entry. If that has gone, or has a new author or range, the name may no
 // longer mean what it did.
 fn is_same_entry(before: Checklist, after: Checklist, name: Str) -> Bool {
-  before.get(name) is some(was)
-    and after.get(name) is some(now)
-    and was.author == now.author
-    and was.range.sorted() == now.range.sorted()
+  match (before.get(name), after.get(name)) {
+    (some(was), some(now)) => was.author == now.author and was.range.sorted() == now.range.sorted()
+    (none, none) => true
+    else => false
+  }
 }
 
 // All of an old species' marks go together, or what's left of a split would look complete.
