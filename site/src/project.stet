@@ -4,7 +4,7 @@ import ./files/geojson { read_atlas }
 import ./files/reading { read_species, read_specimens, read_synonyms }
 import ./files/spelling { Gazetteer, as_range }
 import ./rules/atlas { Atlas, Region }
-import ./rules/concordance { Concordance }
+import ./rules/concordance { Concordance, keeps_all_or_none }
 import ./rules/register { Register, keeps_everything }
 
 pub type Source = old_list | revised | synonyms | specimens | map
@@ -91,6 +91,7 @@ pub fn Project.areas(self) -> List<Text> {
 // Only a checklist uses the title.
 pub fn Project.load(edit self, source: Source, title: Str, text: Str) {
   claim keeps_everything(old @register, @register)
+  claim keeps_all_or_none(old @concordance.marks, @concordance.marks)
   claim if fails { identical(self, old self) }
 
   // An area that's left only in a last row keeps its spelling, so that the row is known again.

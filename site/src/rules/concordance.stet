@@ -77,7 +77,28 @@ pub fn Concordance.remove_link(edit self, pair: Pair) {
   @set_mark(pair, none)
 }
 
+// No mark is new, and each old species has all of its marks or none. What was left of a split could
+// otherwise pass for an unchanged name.
+pub spec fn keeps_all_or_none(before: [Mark], after: [Mark]) -> Bool {
+  every kept in after {
+    before.has(kept) and every mark in before {
+      if mark.pair.from == kept.pair.from { after.has(mark) }
+    }
+  }
+}
+
+// Whether the name is in both lists with one author and the same areas, or is in neither.
+spec fn means_the_same(before: Checklist, after: Checklist, name: Str) -> Bool {
+  was = before.get(name) else return not after.has(name)
+  after.get(name) is some(now) and now.author == was.author and is_permutation(was.range, now.range)
+}
+
 pub fn Concordance.replace_old_list(edit self, title: Str, species: [Species]) {
+  claim keeps_all_or_none(old @marks, @marks)
+  claim every mark in old @marks {
+    @marks.has(mark) == means_the_same(old @old_list, @old_list, mark.pair.from)
+  }
+
   list = Checklist { title, species }
   @unmark_species_of(@marks.filter(mark => not is_same_entry(@old_list, list, mark.pair.from)))
   @old_list = list
@@ -85,6 +106,13 @@ pub fn Concordance.replace_old_list(edit self, title: Str, species: [Species]) {
 
 // A species keeps the drawer that was chosen for it, unless the new list gives one.
 pub fn Concordance.replace_revised(edit self, title: Str, species: [Species]) {
+  claim keeps_all_or_none(old @marks, @marks)
+  claim every mark in old @marks {
+    @marks.has(mark) == every other in old @marks {
+      if other.pair.from == mark.pair.from { means_the_same(old @revised, @revised, other.pair.to) }
+    }
+  }
+
   var list = Checklist { title, species }
   for edit entry in list.species {
     if entry.drawer.is_empty() { entry.drawer = @revised.get(entry.name)?.drawer else "" }
@@ -97,6 +125,8 @@ pub fn Concordance.replace_revised(edit self, title: Str, species: [Species]) {
 // A mark was made about one entry. If that has gone, or has a new author or range, the name may no
 // longer mean what it did.
 fn is_same_entry(before: Checklist, after: Checklist, name: Str) -> Bool {
+  claim result == means_the_same(before, after, name)
+
   match (before.get(name), after.get(name)) {
     (some(was), some(now)) => was.author == now.author and was.range.sorted() == now.range.sorted()
     (none, none) => true

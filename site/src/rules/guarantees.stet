@@ -1,6 +1,6 @@
 // What a suggested name can be relied on for. Each is proved for every pair of checklists, every
 // set of marks and every locality.
-import ./concordance { Concordance }
+import ./concordance { Concordance, keeps_all_or_none }
 import ./fate { fate_of }
 import ./marks { Mark, Pair }
 import ./meaning { Beetle, is_true }
@@ -67,6 +67,25 @@ pub proof fn an_unchanged_name_is_earned(concordance: Concordance, name: Str, lo
         grounds == :range
           and is_recorded_throughout(concordance, name, locality)
           and is_recorded_only_elsewhere(concordance, mark.pair.to, locality)
+      }
+    }
+  }
+}
+
+// Whatever file has been loaded, a name is suggested only if each other part that had been marked
+// before is ruled out by the locality. `Project.load` claims what this requires.
+pub proof fn loading_hides_no_split(
+  before: Concordance,
+  after: Concordance,
+  name: Str,
+  locality: [Text],
+) {
+  require keeps_all_or_none(before.marks, after.marks)
+
+  claim if verdict_for(fate_of(after, name), locality) is :suggest(suggested, _) {
+    every mark in before.marks {
+      if is_successor(mark, name) and mark.pair.to != suggested {
+        is_recorded_only_elsewhere(after, mark.pair.to, locality)
       }
     }
   }
