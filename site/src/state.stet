@@ -5,6 +5,7 @@ import locale
 import storage
 import extra/undo
 import ./example/example { orrin }
+import ./files/sheet { FileProblem }
 import ./files/spelling { as_range, tidy }
 import ./project { Project, Source }
 import ./rules/concordance { Concordance }
@@ -122,20 +123,26 @@ pub fn pin_labels(labels: [plan.Label]) -> Int {
 
 pub fn make_move(move: Move) { @store.change(saved => move.make(edit saved.register)) }
 
-// Returns how many marks were taken off.
+// Returns how many marks were taken off. A file never joins the example, so leave that first.
 pub fn load(source: Source, title: Str, text: Str) -> Int {
-  (was_example, before) = @store.change(saved => {
-    is_example = saved.is_example
-    var loaded = saved.load_target()
-    earlier = copy loaded.concordance
-    loaded.load(source, title, text)
-    saved = loaded
-    (is_example, earlier)
+  before = @store.change(saved => {
+    if saved.is_example {
+      fail FileProblem { message: "Another tab has put the example in this project's place." }
+    }
+
+    earlier = copy saved.concordance
+    saved.load(source, title, text)
+    earlier
   })
 
-  if was_example { @history.clear() }
   if @concordance != before { @history.record(before) }
   before.marks.size - @concordance.marks.size
+}
+
+// A project that another tab has started in the meantime stays.
+pub fn leave_example() {
+  @store.change(saved => saved = saved.load_target())
+  @history.clear()
 }
 
 pub fn replace_project(next: Project) {

@@ -71,9 +71,14 @@ fn load(source: Source, files: [File]) {
   text = await text_of(files)
   name = Files.name(files[0])
   state.current.check_file(source, text)
-  if not await is_wanted(source) { return }
+  if state.current.is_example {
+    if not await wants_own_project() { return }
+    state.leave_example()
+  } else if not await is_wanted(source) {
+    return
+  }
 
-  before = state.current.load_target().register
+  before = copy state.current.register
   marks_lost = state.load(source, name.cut_last('.').0, text)
   toasts.show("Loaded {name}.", kind: :success)
   if marks_lost > 0 {
@@ -87,16 +92,16 @@ fn load(source: Source, files: [File]) {
   }
 }
 
-fn is_wanted(source: Source) -> Bool {
-  if state.current.is_example {
-    detail = "The invented beetles, and anything you've done with them, are put away so that they can't mix with yours."
-    return await dialog.confirm(
-      "Start your own project with this file?",
-      detail: detail,
-      accept: "Start my project",
-    )
-  }
+fn wants_own_project() -> Bool {
+  detail = "The invented beetles, and anything you've done with them, are put away so that they can't mix with yours."
+  await dialog.confirm(
+    "Start your own project with this file?",
+    detail: detail,
+    accept: "Start my project",
+  )
+}
 
+fn is_wanted(source: Source) -> Bool {
   has_new_names = state.cases.any(case => case.specimen.latest().basis != :catalog)
   if source is not (:old_list | :revised) or not has_new_names { return true }
 

@@ -59,6 +59,15 @@ test "a bad file is explained, and the example stays" {
   expect tally(tab) == "0 33 10 10" and tab.count(css(".source [role=alert]")) == 0
 }
 
+test "a first file starts a project even if that can't be saved" {
+  tab = open_tab("/")
+  tab.set_storage_full(true)
+  go_to(tab, "Sources")
+  drop_file(tab, "specimens", "good.csv", "number,name\n1,A a\n")
+  tab.click("Start my project")
+  expect tally(tab) == "0 0 1 0" and tab.has_text(css(".storage"), "couldn't save")
+}
+
 test "a second file of specimens adds to the first, and undoes no relabeling" {
   tab = start_own_project()
   mark_the_split(tab)
