@@ -20,8 +20,16 @@ import ./views/specimens { Specimens }
 // The built page works from any folder of a site.
 const config = site.Config { base: "./" }
 
-// Starting over and restoring a backup both discard the register, so neither happens unasked.
-claim before state.replace_project(_) { dialog.confirm returned true }
+// Only two functions can discard the register, and each needs a yes to its own question.
+claim never uses Storage.set except [
+  state.amend,
+  state.sign,
+  state.replace_project,
+  state.leave_example,
+]
+
+claim before state.replace_project(_) { dialog.confirm(accept: "Replace everything") returned true }
+claim before state.leave_example() { dialog.confirm(accept: "Start my project") returned true }
 
 type Shortcut = undo | redo
 

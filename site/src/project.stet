@@ -111,6 +111,8 @@ pub fn Project.load(edit self, source: Source, title: Str, text: Str) {
 
 // The project that a file goes into. A file never joins the example, but starts a new project.
 pub fn Project.load_target(self) -> Project {
+  claim @is_example or identical(result, self)
+
   if @is_example { Project {} } else { self }
 }
 

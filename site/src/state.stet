@@ -13,7 +13,7 @@ import ./rules/findings { mark_plain_pairs }
 import ./rules/marks { Pair, Relation }
 import ./rules/moves { Move, moves_for }
 import ./rules/plan
-import ./rules/register { Identification }
+import ./rules/register { Identification, keeps_everything }
 
 // The names that new identifications are credited to.
 pub data Signatures is Json { manager: Text = "", expert: Text = "" }
@@ -43,21 +43,34 @@ pub live is_unreadable = @store.is_unreadable
 pub live can_undo = @history.can_undo()
 pub live can_redo = @history.can_redo()
 
+// Every change goes through here, unless it replaces the project. app.stet rules out other ways.
+fn amend<R: Owned, E>(change: pure fn(edit Project) -> R fails E) -> R fails E {
+  @store.change(saved => apply(edit saved, change))
+}
+
+// The claim is proved for each change that's passed in, including any that's added later.
+fn apply<R: Owned, E>(edit saved: Project, change: pure fn(edit Project) -> R fails E) -> R
+    fails E {
+  claim keeps_everything(old saved.register, saved.register)
+
+  change(edit saved)
+}
+
 // Every change to the concordance goes through here, as one step that can be undone.
 fn revise(change: pure fn(edit Concordance)) {
   before = copy @concordance
-  @store.change(saved => change(edit saved.concordance))
+  amend(saved => change(edit saved.concordance))
   if @concordance != before { @history.record(before) }
 }
 
 pub fn step_back() {
   var earlier = copy @concordance
-  if @history.undo(edit earlier) { @store.change(saved => saved.concordance = earlier) }
+  if @history.undo(edit earlier) { amend(saved => saved.concordance = earlier) }
 }
 
 pub fn step_forward() {
   var later = copy @concordance
-  if @history.redo(edit later) { @store.change(saved => saved.concordance = later) }
+  if @history.redo(edit later) { amend(saved => saved.concordance = later) }
 }
 
 pub fn set_mark(pair: Pair, relation: Relation?) { revise(it => it.set_mark(pair, relation)) }
@@ -86,14 +99,16 @@ pub fn set_title(is_old: Bool, title: Str) {
 }
 
 pub fn set_areas(number: Str, chosen: [Text]) {
-  @store.change(saved => saved.register.set_areas(number, chosen))
+  amend(saved => saved.register.set_areas(number, chosen))
 }
 
 pub fn today() -> Text { locale.local_date(Clock.now()).map(date => "{date}") else "" }
 
-pub fn sign_as_manager(name: Str) { @signature_store.change(it => it.manager = name) }
+fn sign(change: pure fn(edit Signatures)) { @signature_store.change(it => change(edit it)) }
 
-pub fn sign_as_expert(name: Str) { @signature_store.change(it => it.expert = name) }
+pub fn sign_as_manager(name: Str) { sign(it => it.manager = name) }
+
+pub fn sign_as_expert(name: Str) { sign(it => it.expert = name) }
 
 pub fn determine(number: Str, name: Str, note: Str) {
   identification = Identification {
@@ -105,13 +120,13 @@ pub fn determine(number: Str, name: Str, note: Str) {
     note,
   }
 
-  @store.change(saved => saved.register.identify(number, identification))
+  amend(saved => saved.register.identify(number, identification))
 }
 
 // Returns how many of the labels were still due.
 pub fn pin_labels(labels: [plan.Label]) -> Int {
   (by, date) = (tidy(@signatures.manager), today())
-  @store.change(saved => {
+  amend(saved => {
     var pinned = 0
     for label in labels {
       if plan.pin(edit saved.register, saved.concordance, label, by, date) { pinned += 1 }
@@ -121,11 +136,11 @@ pub fn pin_labels(labels: [plan.Label]) -> Int {
   })
 }
 
-pub fn make_move(move: Move) { @store.change(saved => move.make(edit saved.register)) }
+pub fn make_move(move: Move) { amend(saved => move.make(edit saved.register)) }
 
 // Returns how many marks were taken off. A file never joins the example, so leave that first.
 pub fn load(source: Source, title: Str, text: Str) -> Int {
-  before = @store.change(saved => {
+  before = amend(saved => {
     if saved.is_example {
       fail FileProblem { message: "Another tab has put the example in this project's place." }
     }
