@@ -3,6 +3,7 @@ import unicode
 import ../rules/checklist { Species }
 import ../rules/concordance { Synonym }
 import ../rules/marks { Pair }
+import ../rules/reentry { is_from_catalog }
 import ../rules/register { Identification, Register, Specimen }
 import ./sheet { Row, read_rows }
 import ./spelling { Gazetteer, species_name, tidy }
@@ -44,6 +45,10 @@ fn is_in_part(row: Row) -> Bool {
 
 // `held` is the register that the specimens are to join.
 pub fn read_specimens(text: Str, held: Register, edit gazetteer: Gazetteer) -> List<Specimen> {
+  claim if succeeds {
+    every record in result { is_from_catalog(record) }
+  }
+
   var found = Map<Text, Specimen>()
   for row in read_rows(text, ["number", "name"]) {
     number = row.cell("number")

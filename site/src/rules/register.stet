@@ -1,5 +1,6 @@
 // The museum's specimens, each with every identification that it has had.
 import json { Json }
+import ./reentry { is_from_catalog, takes_identifications }
 
 // What an identification rests on. `catalog` is one that came with the specimen's record.
 pub table Basis | label: Str {
@@ -114,10 +115,19 @@ pub fn Register.assume_last_rows(edit self) {
 // Enters a record from the catalog. If its number is already here, the record can correct the
 // locality and bring a newer identification, but the specimen stays in its drawer.
 pub fn Register.enter(edit self, record: Specimen) {
+  proved require is_from_catalog(record)
+  claim changes_only(old self, self, record.number)
   claim if not (old @specimens).has(record.number) { @specimens.get(record.number) == record }
   claim @last_rows.get(record.number) == LastRow { place: record.place, areas: record.areas }
   claim every number, row in old @last_rows {
     number == record.number or @last_rows.get(number) == row
+  }
+
+  claim if (old @specimens).get(record.number) is some(was) {
+    @specimens.get(record.number) is some(now)
+      and takes_identifications(was, record, now)
+      and now.drawer == was.drawer
+      and now.awaits_label == was.awaits_label
   }
 
   // Only a row that has changed can change a specimen's areas.

@@ -54,3 +54,18 @@ test "a mistaken correction can be corrected back" {
   all = register_of(["A major", "A typo", "A major"].map(name => specimen("7", name, [])))
   expect names_on(all, "7") == ["A major", "A typo", "A major"]
 }
+
+test "a record's earlier identifications are added if they're new, and its name stays the old name" {
+  var all = register_of([specimen("7", "A major", [])])
+  all.enter(Specimen {
+    number: "7",
+    history: [
+      Identification { name: "A priscus" },
+      Identification { name: "A major" },
+      Identification { name: "A major", by: "Li" },
+    ],
+  })
+
+  expect names_on(all, "7") == ["A major", "A priscus", "A major"]
+  expect all.specimens["7"].old_name() == "A major"
+}

@@ -1,0 +1,39 @@
+// What a record from the catalog does to a specimen that's already in the register. The page never
+// runs this: it's the standard that `Register.enter` is proved against.
+import ./register { Identification, Specimen }
+
+pub spec fn is_from_catalog(record: Specimen) -> Bool {
+  every entry in record.history { entry.basis == :catalog }
+}
+
+// A note isn't compared, and nor is a person or a date that the file leaves out.
+spec fn holds(specimen: Specimen, entry: Identification) -> Bool {
+  any held in specimen.history {
+    held.name == entry.name
+      and (entry.by == "" or entry.by == held.by)
+      and (entry.date == "" or entry.date == held.date)
+  }
+}
+
+// Whether the record only repeats a name that was given here, or the one which that replaced.
+spec fn is_behind(record: Specimen, known: Specimen) -> Bool {
+  name = record.latest().name
+  (any held in known.history { held.basis != :catalog and held.name == name })
+    or (known.latest().basis != :catalog and known.old_name() == name)
+}
+
+spec fn agrees_with(record: Specimen, known: Specimen) -> Bool {
+  known.old_name() == record.latest().name and every entry in record.history { holds(known, entry) }
+}
+
+// A record that's behind, or has nothing new, adds no identification. After any other, the specimen
+// holds all that the record gave, with its name as the old name, and nothing was made up.
+pub spec fn takes_identifications(was: Specimen, record: Specimen, now: Specimen) -> Bool {
+  if is_behind(record, was) or agrees_with(record, was) { return now.history == was.history }
+
+  agrees_with(record, now)
+    and now.latest() == record.latest()
+    and every at in was.history.size..now.history.size - 1 {
+      record.history.has(now.history[at]) and not holds(was, now.history[at])
+    }
+}
