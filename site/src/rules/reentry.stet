@@ -1,6 +1,6 @@
 // What a record from the catalog does to a specimen that's already in the register. The page never
 // runs this: it's the standard that `Register.enter` is proved against.
-import ./register { Identification, Specimen }
+import ./register { Identification, LastRow, Specimen }
 
 pub spec fn is_from_catalog(record: Specimen) -> Bool {
   every entry in record.history { entry.basis == :catalog }
@@ -36,4 +36,31 @@ pub spec fn takes_identifications(was: Specimen, record: Specimen, now: Specimen
     and every at in was.history.size..now.history.size - 1 {
       record.history.has(now.history[at]) and not holds(was, now.history[at])
     }
+}
+
+// An assumed row has the areas that the specimen was saved with, which may have been narrowed.
+spec fn repeats(record: Specimen, row: LastRow) -> Bool {
+  has_them_all = every area in row.areas { record.areas.has(area) }
+  if row.is_assumed {
+    return has_them_all and row.areas.size > 0 and (record.place == "" or record.place == row.place)
+  }
+
+  has_them_all and record.place == row.place and every area in record.areas { row.areas.has(area) }
+}
+
+// A repeated row leaves the locality alone. A changed one corrects each part that it doesn't leave
+// blank, and a new place never keeps the areas of the old one.
+pub spec fn takes_locality(
+  was: Specimen,
+  last_row: LastRow?,
+  record: Specimen,
+  now: Specimen,
+) -> Bool {
+  if last_row is some(row) and repeats(record, row) {
+    return now.place == was.place and now.areas == was.areas
+  }
+
+  now.place == (if record.place == "" { was.place } else { record.place })
+    and now.areas
+      == if record.areas.size == 0 and now.place == was.place { was.areas } else { record.areas }
 }

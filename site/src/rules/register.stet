@@ -1,6 +1,6 @@
 // The museum's specimens, each with every identification that it has had.
 import json { Json }
-import ./reentry { is_from_catalog, takes_identifications }
+import ./reentry { is_from_catalog, takes_identifications, takes_locality }
 
 // What an identification rests on. `catalog` is one that came with the specimen's record.
 pub table Basis | label: Str {
@@ -126,6 +126,8 @@ pub fn Register.enter(edit self, record: Specimen) {
   claim if (old @specimens).get(record.number) is some(was) {
     @specimens.get(record.number) is some(now)
       and takes_identifications(was, record, now)
+      and takes_locality(was, (old @last_rows).get(record.number), record, now)
+      and now.collected == (if record.collected == "" { was.collected } else { record.collected })
       and now.drawer == was.drawer
       and now.awaits_label == was.awaits_label
   }
