@@ -5,6 +5,7 @@ import ./files/reading { read_species, read_specimens, read_synonyms }
 import ./files/spelling { Gazetteer, as_range }
 import ./rules/atlas { Atlas, Region }
 import ./rules/concordance { Concordance, keeps_all_or_none }
+import ./rules/reentry { has_taken_in }
 import ./rules/register { Register, keeps_everything }
 
 pub type Source = old_list | revised | synonyms | specimens | map
@@ -93,6 +94,13 @@ pub fn Project.load(edit self, source: Source, title: Str, text: Str) {
   claim keeps_everything(old @register, @register)
   claim keeps_all_or_none(old @concordance.marks, @concordance.marks)
   claim if fails { identical(self, old self) }
+  claim if source != :specimens { identical(@register, old @register) }
+  claim if source == :specimens and succeeds {
+    any read_specimens returned records {
+      (every record in records { has_taken_in(@register, record) })
+        and if every record in records { has_taken_in(old @register, record) } { self == old self }
+    }
+  }
 
   // An area that's left only in a last row keeps its spelling, so that the row is known again.
   loaded_areas = @register.last_rows.values().flat_map(row => row.areas)
@@ -101,10 +109,7 @@ pub fn Project.load(edit self, source: Source, title: Str, text: Str) {
     :old_list => @concordance.replace_old_list(title, read_species(text, edit gazetteer))
     :revised => @concordance.replace_revised(title, read_species(text, edit gazetteer))
     :synonyms => @concordance.synonyms = read_synonyms(text)
-    :specimens => {
-      records = read_specimens(text, @register, edit gazetteer)
-      for record in records { @register.enter(record) }
-    }
+    :specimens => @register.enter_all(read_specimens(text, @register, edit gazetteer))
     :map => @atlas = read_atlas(text, edit gazetteer)
   }
 }

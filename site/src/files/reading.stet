@@ -3,7 +3,7 @@ import unicode
 import ../rules/checklist { Species }
 import ../rules/concordance { Synonym }
 import ../rules/marks { Pair }
-import ../rules/reentry { is_from_catalog }
+import ../rules/reentry { has_distinct_numbers, is_from_catalog }
 import ../rules/register { Identification, Register, Specimen }
 import ./sheet { Row, read_rows }
 import ./spelling { Gazetteer, species_name, tidy }
@@ -45,12 +45,15 @@ fn is_in_part(row: Row) -> Bool {
 
 // `held` is the register that the specimens are to join.
 pub fn read_specimens(text: Str, held: Register, edit gazetteer: Gazetteer) -> List<Specimen> {
+  claim if succeeds { has_distinct_numbers(result) }
   claim if succeeds {
     every record in result { is_from_catalog(record) }
   }
 
   var found = Map<Text, Specimen>()
   for row in read_rows(text, ["number", "name"]) {
+    invariant every known, record in found { record.number == known and is_from_catalog(record) }
+
     number = row.cell("number")
     if found.has(number) { fail row.problem("uses the number {number} a second time") }
     check_later_identifications(row, held)

@@ -1,6 +1,6 @@
 // What a record from the catalog does to a specimen that's already in the register. The page never
 // runs this: it's the standard that `Register.enter` is proved against.
-import ./register { Identification, LastRow, Specimen }
+import ./register { Identification, LastRow, Register, Specimen }
 
 pub spec fn is_from_catalog(record: Specimen) -> Bool {
   every entry in record.history { entry.basis == :catalog }
@@ -63,4 +63,19 @@ pub spec fn takes_locality(
   now.place == (if record.place == "" { was.place } else { record.place })
     and now.areas
       == if record.areas.size == 0 and now.place == was.place { was.areas } else { record.areas }
+}
+
+// Whether the register has taken in all that this record will give it. Entering the record makes
+// that true, no work on the page makes it false, and while it's true the record changes nothing.
+pub spec fn has_taken_in(all: Register, record: Specimen) -> Bool {
+  all.specimens.get(record.number) is some(known)
+    and all.last_rows.get(record.number) == LastRow { place: record.place, areas: record.areas }
+    and (record.collected == "" or record.collected == known.collected)
+    and (is_behind(record, known) or agrees_with(record, known))
+}
+
+pub spec fn has_distinct_numbers(records: [Specimen]) -> Bool {
+  every later in 0..records.size {
+    every earlier in 0..later { records[earlier].number != records[later].number }
+  }
 }

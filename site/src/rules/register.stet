@@ -1,6 +1,8 @@
 // The museum's specimens, each with every identification that it has had.
 import json { Json }
-import ./reentry { is_from_catalog, takes_identifications, takes_locality }
+import ./reentry {
+  has_distinct_numbers, has_taken_in, is_from_catalog, takes_identifications, takes_locality,
+}
 
 // What an identification rests on. `catalog` is one that came with the specimen's record.
 pub table Basis | label: Str {
@@ -93,11 +95,19 @@ pub type Register {
 }
   claim every number, specimen in @specimens { specimen.number == number }
   claim every method { keeps_everything(old self, self) }
-  claim every method except [enter, assume_last_rows] { identical(@last_rows, old @last_rows) }
+  claim every method except [enter, enter_all, assume_last_rows] {
+    identical(@last_rows, old @last_rows)
+  }
   // Only a record from the catalog can change an old name, so a new name is never revised again.
-  claim every method except [enter] {
+  claim every method except [enter, enter_all] {
     every number, was in old @specimens {
       @specimens.get(number) is some(now) and now.old_name() == was.old_name()
+    }
+  }
+  // No work on the page lets the file that was loaded last change anything.
+  claim every method except [enter, enter_all, assume_last_rows] {
+    every record: Specimen {
+      if has_taken_in(old self, record) { has_taken_in(self, record) }
     }
   }
 
@@ -110,6 +120,21 @@ pub fn Register.assume_last_rows(edit self) {
   @last_rows = Map.of(@specimens.values(), it => {
     (it.number, LastRow { place: it.place, areas: it.areas, is_assumed: true })
   })
+}
+
+// Enters the records of one file.
+pub fn Register.enter_all(edit self, records: [Specimen]) {
+  proved require has_distinct_numbers(records)
+    and every record in records { is_from_catalog(record) }
+  claim every record in records { has_taken_in(self, record) }
+  claim if every record in records { has_taken_in(old self, record) } { self == old self }
+
+  for done, record in records {
+    invariant every at in 0..done { has_taken_in(self, records[at]) }
+    invariant if every one in records { has_taken_in(old self, one) } { self == old self }
+
+    @enter(record)
+  }
 }
 
 // Enters a record from the catalog. If its number is already here, the record can correct the
@@ -131,6 +156,9 @@ pub fn Register.enter(edit self, record: Specimen) {
       and now.drawer == was.drawer
       and now.awaits_label == was.awaits_label
   }
+
+  claim has_taken_in(self, record)
+  claim if has_taken_in(old self, record) { self == old self }
 
   // Only a row that has changed can change a specimen's areas.
   claim every number, was in old @specimens {
