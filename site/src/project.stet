@@ -1,7 +1,7 @@
 // Everything that the page saves, and how each kind of file is loaded into it.
 import json { Json }
 import ./files/geojson { read_atlas }
-import ./files/reading { read_species, read_specimens, read_synonyms }
+import ./files/reading { loses_nothing, read_species, read_specimens, read_synonyms, specimen_rows }
 import ./files/spelling { Gazetteer, as_range }
 import ./rules/atlas { Atlas, Region }
 import ./rules/concordance { Concordance, keeps_all_or_none }
@@ -99,6 +99,13 @@ pub fn Project.load(edit self, source: Source, title: Str, text: Str) {
     any read_specimens returned records {
       (every record in records { has_taken_in(@register, record) })
         and if every record in records { has_taken_in(old @register, record) } { self == old self }
+    }
+  }
+
+  // A file of specimens that's accepted loses no row and no later identification.
+  claim if source == :specimens and succeeds {
+    every row in specimen_rows(text) {
+      @register.specimens.has(row.cell("number")) and loses_nothing(row, old @register)
     }
   }
 

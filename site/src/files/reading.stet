@@ -43,6 +43,8 @@ fn is_in_part(row: Row) -> Bool {
   }
 }
 
+pub fn specimen_rows(text: Str) -> List<Row> { read_rows(text, ["number", "name"]) }
+
 // `held` is the register that the specimens are to join.
 pub fn read_specimens(text: Str, held: Register, edit gazetteer: Gazetteer) -> List<Specimen> {
   claim if succeeds { has_distinct_numbers(result) }
@@ -50,8 +52,19 @@ pub fn read_specimens(text: Str, held: Register, edit gazetteer: Gazetteer) -> L
     every record in result { is_from_catalog(record) }
   }
 
+  claim if succeeds {
+    every row in specimen_rows(text) {
+      loses_nothing(row, held) and any record in result { record.number == row.cell("number") }
+    }
+  }
+
   var found = Map<Text, Specimen>()
-  for row in read_rows(text, ["number", "name"]) {
+  rows = specimen_rows(text)
+  for done, row in rows {
+    invariant every seen in rows[..done] {
+      found.has(seen.cell("number")) and loses_nothing(seen, held)
+    }
+
     invariant every known, record in found { record.number == known and is_from_catalog(record) }
 
     number = row.cell("number")
@@ -70,12 +83,52 @@ pub fn read_specimens(text: Str, held: Register, edit gazetteer: Gazetteer) -> L
   found.values()
 }
 
+fn later_entries(row: Row) -> List<Text> {
+  cell = row.cell("later identifications")
+  cell.split(';').list().filter(entry => not entry.is_blank()).map(entry => "{entry}")
+}
+
+// Whether each of the row's later identifications has one of its own in the register, which was
+// made on the page for that number.
+pub spec fn loses_nothing(row: Row, held: Register) -> Bool {
+  any matches: List<Identification> {
+    accounts_for(matches, later_entries(row), history_of(held, row.cell("number")))
+  }
+}
+
+spec fn history_of(held: Register, number: Str) -> [Identification] {
+  if held.specimens.get(number) is some(specimen) { specimen.history } else { [] }
+}
+
+spec fn accounts_for(
+  matches: [Identification],
+  entries: [Text],
+  history: [Identification],
+) -> Bool {
+  matches.size == entries.size and every at, one in matches {
+    describes(entries[at], one)
+      and one.basis != :catalog
+      and matches.count_of(one) <= history.count_of(one)
+  }
+}
+
 // These are never read into a register, so any that it doesn't already hold would be lost.
 fn check_later_identifications(row: Row, held: Register) {
+  claim if succeeds { loses_nothing(row, held) }
+  claim if later_entries(row).is_empty() { succeeds }
+
   number = row.cell("number")
   var later = (held.specimens.get(number)?.history else []).filter(it => it.basis != :catalog)
-  for entry in row.cell("later identifications").split(';') {
-    if entry.is_blank() { continue }
+  entries = later_entries(row)
+  spec var matches = List<Identification>()
+  for done, entry in entries {
+    invariant matches.size == done
+      and every i, one in matches { describes(entries[i], one) and one.basis != :catalog }
+    invariant every one in later { one.basis != :catalog }
+    invariant every one: Identification {
+      matches.count_of(one) + later.count_of(one) <= history_of(held, number).count_of(one)
+    }
+
     at = later.find_where(it => describes(entry, it)) else {
       // "This project" would mislead someone who's looking at the example.
       holder = if held.specimens.is_empty() { "a new project" } else { "this project" }
@@ -84,8 +137,11 @@ fn check_later_identifications(row: Row, held: Register) {
       )
     }
 
+    spec matches += [later[at]]
     later.remove(at)
   }
+
+  prove accounts_for(matches, entries, history_of(held, number))
 }
 
 // Whether each part that the entry gives is as the Register's download would write it.
