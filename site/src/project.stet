@@ -6,7 +6,7 @@ import ./files/spelling { Gazetteer, as_range }
 import ./rules/atlas { Atlas, Region }
 import ./rules/concordance { Concordance, keeps_all_or_none }
 import ./rules/reentry { has_taken_in }
-import ./rules/register { Register, keeps_everything }
+import ./rules/register { Register, Specimen, keeps_everything }
 
 pub type Source = old_list | revised | synonyms | specimens | map
 
@@ -21,17 +21,27 @@ pub Project is Json {
   is_saved = true
   version = 2
 
-  fn upgrade(take old: ProjectV1) -> Project {
+  fn upgrade(take saved: ProjectV1) -> Project {
+    claim keeps_all_but_areas(old saved.register, result.register)
+    claim result.concordance.marks == old saved.concordance.marks
+    claim result.is_example == old saved.is_example
+
     var opened = Project {
-      concordance: old.concordance,
-      register: old.register,
-      atlas: old.atlas,
-      is_example: old.is_example,
+      concordance: saved.concordance,
+      register: saved.register,
+      atlas: saved.atlas,
+      is_example: saved.is_example,
     }
 
     opened.respell_areas()
     opened.register.assume_last_rows()
     opened
+  }
+}
+
+spec fn keeps_all_but_areas(before: Register, after: Register) -> Bool {
+  every number, was in before.specimens {
+    after.specimens.get(number) is some(now) and now == Specimen { ..was, areas: now.areas }
   }
 }
 
