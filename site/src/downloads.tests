@@ -4,7 +4,7 @@ import ./bembex { cases_in, open_small_project, small_project }
 import ./files/sheet { FileProblem }
 import ./files/writing { write_specimens }
 import ./project { Project }
-import ./rules/register { Identification }
+import ./rules/register { Identification, Specimen }
 import ./steps { determine, drop_file, go_to, last_download, pin_all, tally }
 
 fn download_register(tab: BrowserTab) -> Text {
@@ -163,4 +163,37 @@ test "a later identification may be just a name, but the old name isn't one" {
 
   other = each("Bembex alba", "Bembex nigra | Roy", "Bembex nigra; see the card")
   expect current.load(:specimens, "", "{row}{other}") fails FileProblem { .. }
+}
+
+// These need quotes in a file, or would be taken for a formula.
+table Wording | text: Str {
+  blank       | ""
+  plain       | "Li"
+  quoted      | "Roy, \"the elder\""
+  formula     | "=1901"
+}
+
+data Entry { is_alba: Bool, by: Wording, date: Wording, note: Wording }
+type Entries = List<Entry> where it.size > 0
+
+test "a download carries all of the catalog's identifications to a new project" (entries: Entries) {
+  history = entries.map(entry => Identification {
+    name: if entry.is_alba { "Bembex alba" } else { "Bembex nigra" },
+    by: entry.by.text,
+    date: entry.date.text,
+    note: entry.note.text,
+  })
+
+  var writer = Project {}, reader = Project {}
+  writer.register.enter(Specimen {
+    number: "007",
+    history,
+    place: "Mill Lane",
+    areas: ["South", "North"],
+    collected: "Quill, 1907",
+    drawer: "4",
+  })
+
+  reader.load(:specimens, "", write_specimens(cases_in(writer)))
+  expect reader == writer
 }
