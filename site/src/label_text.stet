@@ -16,6 +16,17 @@ pub data LabelText {
 // An identification that's already in the register keeps its own credit. One that's only suggested
 // is credited to the manager, today.
 pub fn text_for(current: Project, label: Label, manager: Str, today: Str) -> LabelText {
+  claim result.label == label
+  claim if current.register.specimens.get(label.number) is some(held) {
+    result.old_name == held.old_name()
+      and (result.by, result.source)
+        == if held.latest().name == label.name and held.latest().basis != :catalog {
+          (held.latest().by, held.latest().source)
+        } else {
+          (manager, current.concordance.revised.title)
+        }
+  }
+
   specimen = current.register.specimens[label.number]
   revised = current.concordance.revised
   latest = specimen.latest()

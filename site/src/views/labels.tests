@@ -37,6 +37,24 @@ test "a label says what it replaces and who signed it, on the page and in the do
     == `ORM-101,Aurocarabus borealis,"Okafor, 2026",Okafor & Lind 2026,Aurocarabus regalis,by locality,R. Vane,2027`
 }
 
+test "an unchanged name's label cites the revision, and keeps that citation once it's pinned" {
+  tab = open_tab("/")
+  go_to(tab, "Labels")
+  tab.type("Sign them as", "R. Vane")
+  slip = css(".slip", showing: "ORM-118")
+  printed = tab.texts(slip)[0]
+  expect printed.ends_with("sec. Okafor & Lind 2026 det. R. Vane, 2027")
+
+  pin_all(tab)
+  tab.type("Sign them as", "A. Moss")
+  go_to(tab, "Sources")
+  tab.type(css("#source-revised label input"), "Orrin list")
+  tab.press("enter")
+  go_to(tab, "Labels")
+  tab.click("Already pinned")
+  expect tab.texts(slip) == [printed]
+}
+
 test "an expert's label is credited to the expert, and pinning it adds no second identification" {
   tab = open_tab("/")
   tab.click("ORM-105")
