@@ -94,6 +94,7 @@ spec fn means_the_same(before: Checklist, after: Checklist, name: Str) -> Bool {
 }
 
 pub fn Concordance.replace_old_list(edit self, title: Str, species: [Species]) {
+  claim @old_list.species == species
   claim keeps_all_or_none(old @marks, @marks)
   claim every mark in old @marks {
     @marks.has(mark) == means_the_same(old @old_list, @old_list, mark.pair.from)
@@ -106,6 +107,12 @@ pub fn Concordance.replace_old_list(edit self, title: Str, species: [Species]) {
 
 // A species keeps the drawer that was chosen for it, unless the new list gives one.
 pub fn Concordance.replace_revised(edit self, title: Str, species: [Species]) {
+  claim @revised.species.size == species.size and every at, given in species {
+    chosen = (old @revised).get(given.name)?.drawer else ""
+    @revised.species[at]
+      == if given.drawer == "" { Species { ..given, drawer: chosen } } else { given }
+  }
+
   claim keeps_all_or_none(old @marks, @marks)
   claim every mark in old @marks {
     @marks.has(mark) == every other in old @marks {
