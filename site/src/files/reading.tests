@@ -44,6 +44,16 @@ test "a synonym may be stated in part" {
   expect found.map(it => it.is_in_part) == [true, false]
 }
 
+test "each word for in part is taken the right way" {
+  for word in ["Yes", "TRUE", "in part", "p.p."] {
+    expect read_synonyms("old name,revised name,in part\nA a,A b,{word}\n")[0].is_in_part
+  }
+
+  for word in ["No", "FALSE"] {
+    expect not read_synonyms("old name,revised name,in part\nA a,A b,{word}\n")[0].is_in_part
+  }
+}
+
 test "a mistake is refused, with its line" {
   expect species_in("species\nA major\n") fails FileProblem {
     message: "The first line needs a column headed “name”.",

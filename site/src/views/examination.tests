@@ -1,5 +1,6 @@
 import test_tabs { css, open_tab }
-import ../steps { determine, go_to, last_download }
+import ../bembex { open_small_project }
+import ../steps { determine, drop_file, go_to, last_download }
 
 with test_tabs
 
@@ -22,6 +23,32 @@ test "the queue has each doubtful specimen under its reason, with the names to c
   tab.click("Download CSV")
   expect last_download(tab).lines()[4]
     == `"ORM-139","Glandirhinus salicis","4","Keeper's Pond (Eastwood)","More than one species fits","Glandirhinus montanus; Glandirhinus quercus"`
+}
+
+test "the queue shows the reasons that the example doesn't have" {
+  set_time_limit(120s)
+  tab = open_small_project()
+  tab.click(css(".outcomes button", text: "3"))
+  determine(tab, "Bembex nigra")
+  tab.click("Close")
+  go_to(tab, "Sources")
+  drop_file(tab, "specimens", "stray.csv", "number,name\n4,Bembex rubra\n")
+  drop_file(tab, "revised", "Bell 2021.csv", "name,range\nBembex alba,North\n")
+  tab.click("Replace")
+  go_to(tab, "Names")
+  tab.click("Broader: Bembex alba")
+  tab.click("Unrelated: Bembex nigra")
+
+  go_to(tab, "Examination")
+  expect tab.texts(css(".doubt h3, .doubt b")) == [
+    "Part of the species has no revised name",
+    "1",
+    "2",
+    "Name isn't in the old checklist",
+    "4",
+    "The expert's name has left the checklist",
+    "3",
+  ]
 }
 
 test "a determined specimen leaves the queue, and gets a label and a move" {

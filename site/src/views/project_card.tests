@@ -31,6 +31,8 @@ test "other JSON, or a backup that has been tampered with, is refused" {
       `{}`,
       saved.replace(`"number":"ORM-101"`, `"number":"X"`),
       saved.replace("nitens", "regalis"),
+      saved.replace("maculosa", "rubra"),      // This repeats a name in just the old checklist,
+      saved.replace("insulanus", "borealis"),  // and this in just the revised one.
     ),
   )
   expect tab.is_visible("That isn't a backup from this page, or it's damaged.")

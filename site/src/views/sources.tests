@@ -47,6 +47,15 @@ test "a museum's own files replace the example, and go all the way to labels" {
   expect tab.texts(css(".slip .catalog-number, .slip i")) == ["01", "Bembex nigra"]
 }
 
+test "Undo can't bring the example's checklists into a new project" {
+  tab = open_tab("/")
+  tab.click("Broader: Aurocarabus borealis")
+  go_to(tab, "Sources")
+  drop_file(tab, "specimens", "good.csv", "number,name\n1,A a\n")
+  tab.click("Start my project")
+  expect tab.is_disabled("Undo")
+}
+
 test "a bad file is explained, and the example stays" {
   tab = open_tab("/")
   go_to(tab, "Sources")
@@ -93,6 +102,18 @@ test "a changed checklist is asked about, takes its marks off, and can be undone
   expect tally(tab) == "0 0 0 2"
   tab.click("Undo")
   expect tally(tab) == "1 0 1 0"
+}
+
+test "once specimens are named, neither checklist is replaced without a yes" {
+  tab = start_own_project()
+  mark_the_split(tab)
+  pin_all(tab)
+  go_to(tab, "Sources")
+  for card in ["old_list", "revised"] {
+    drop_file(tab, card, "{card}.csv", "name\nBembex rubra\n")
+    tab.click("Cancel")
+    expect tally(tab) == "1 0 1 0"
+  }
 }
 
 test "a checklist's title can be changed, but not to nothing" {
