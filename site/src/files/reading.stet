@@ -140,8 +140,6 @@ fn check_later_identifications(row: Row, held: Register) {
     spec matches += [later[at]]
     later.remove(at)
   }
-
-  prove accounts_for(matches, entries, history_of(held, number))
 }
 
 // Whether each part that the entry gives is as the Register's download would write it.

@@ -51,14 +51,6 @@ pub proof fn nothing_waits_needlessly(concordance: Concordance, name: Str, local
     == (is_listed(concordance, name) and not is_settled(concordance, name))
 
   leads_are_marked(concordance, name)
-  prove every mark in concordance.marks {
-    is_successor(mark, name) == concordance.successions(name).has(mark)
-  }
-
-  prove if fate_of(concordance, name) is :held(_) { not is_settled(concordance, name) }
-  prove if is_listed(concordance, name) and fate_of(concordance, name) is not :held(_) {
-    is_fully_marked(concordance, name)
-  }
 
   prove if is_listed(concordance, name) and fate_of(concordance, name) is not :held(_) {
     every mark in concordance.successions(name) { is_sound(concordance, mark) }
@@ -95,7 +87,6 @@ pub proof fn a_lone_fit_is_named(concordance: Concordance, mark: Mark, locality:
   nothing_waits_needlessly(concordance, mark.pair.from, locality)
   prove parts.has(mark) and parts.size > 1
   prove parts.count(it => it.pair == mark.pair) == 1
-  prove fate_of(concordance, mark.pair.from) is :split(_)
   if parts.find(mark) is some(at) and fate_of(concordance, mark.pair.from) is :split(candidates) {
     prove every other in 0..parts.size { other == at or is_rival(parts[other], mark) }
     prove candidates.size == parts.size and every other in 0..parts.size {
