@@ -45,46 +45,91 @@ It's written in Stet, whose pages are experimental. It has been tried only in Ch
 
 ## The rules, and what's proved
 
-The rules are in site/src/rules, which has no vars or views. These are proved for every input.
+The rules are in site/src/rules, which has no vars or views. These are proved for every input, and each
+says where its proof stops. None is left to a check at run time, except that a saved project or a backup
+is checked as it's read, for specimens that have no identification or are under the wrong number.
+
+### Names
 
 - **A specimen from a split species gets a suggested name only when exactly one candidate fits its
-  locality** (guarantees.stet). Given the candidates, one that fits alone is always chosen (ranges.stet).
+  locality** (guarantees.stet). Reading ranges and matching the spellings of areas are only tested.
+- **A fully marked species does get its suggestions.** A listed species waits exactly when one of its
+  marks is missing or at fault. Otherwise a renaming or a merger names every specimen, and a split names
+  each that one candidate fits alone (completeness.stet). That takes a pair to have one mark, which is
+  proved of marking it, but not of a backup that was edited by hand.
 - **An unchanged name is never assumed to have unchanged scope.** No name is suggested until it has been
   marked, along with every stated synonym of the old name. Once any part is marked as going to another
   name, the old name is suggested only on the evidence of the locality (guarantees.stet).
-- **Every specimen keeps its number and earlier identifications,** in order, through every operation on
-  the register and every file that's loaded into a project (register.stet, project.stet). Replacing the
-  whole project, by starting over, leaving the example or restoring a backup, does discard the register.
-  The page asks first, which is proved for starting over and restoring, and tested for the example.
-- **A refused file changes nothing** in the project (project.stet). Which files are refused is only tested.
-- **A row that exactly repeats the last locality and areas for its number changes no specimen's areas,**
-  whatever has been done to the register in between (register.stet). That a file is read the same way
-  twice, that loading it again undoes nothing else, and that a changed row corrects are only tested.
+- **Marking the plain pairs equal never marks a stated split:** a species with a synonym in part, or that
+  leads to a second name. It marks only pairs that were agreed to, and changes no earlier mark
+  (findings.stet). That it does mark the plain ones, and leaves out mergers, changed ranges and possible
+  newcomers, is only tested.
+- **Loading a file leaves each species all of its marks or none,** so what's left of a split can't pass
+  for an unchanged name (project.stet, guarantees.stet). A checklist takes them off exactly when an entry
+  that they're about has come, gone, or changed its author or range, and it keeps the drawers that were
+  chosen unless it gives others (concordance.stet).
 - **The check for contradictions is exact.** Two marks that it rejects can't both be true of any beetles,
   and if it rejects none, all of them can be true at once (meaning.stet).
 - **True marks give true names.** For a split, that also needs the beetle to be one of the marked
   candidates, collected within its recorded range (guarantees.stet).
-- **A label is listed to pin, and recorded, only with the name that's due:** an expert's if there is one,
-  and otherwise the suggested one (plan.stet). A specimen with no such name is given no other drawer
-  (moves.stet).
 
-Everything else is only tested. That includes that a fully marked species does get its suggestions,
-which identification counts as the old name, reading and writing files, matching spellings, the warnings,
-the lists of moves and of the queue, Undo, saving, and all that the page draws. The print layout has been
-looked at on a screen, but not on paper.
+### Specimens
+
+- **Every specimen keeps its number and earlier identifications,** in order, through all that any handler
+  saves (state.stet). The exceptions are replacing the project and leaving the example, and each happens
+  only after a yes to its own question (app.stet). The proof stops at the browser's storage: two tabs that
+  save within milliseconds can lose a change, and a project that can't be read gives way to the example.
+- **The old name is the last identification that came from the catalog,** and only a file can change it
+  (register.stet).
+- **Opening an earlier version's project keeps every mark and specimen,** and changes nothing in a specimen
+  but its areas (project.stet). Decoding it, and how its areas and ranges are respelled, are only tested.
+- **A file's identifications for a known number** are taken or ignored just as the next section says, and
+  none is made up. The specimen keeps its drawer, and a row changes no other specimen (reentry.stet,
+  register.stet).
+- **A changed row corrects the locality, and a repeated one leaves it alone** (the same two files).
+- **Loading the last file of specimens again changes nothing,** whatever has been determined, pinned, moved
+  or placed since, provided that it's read as the same records (register.stet, project.stet). That it's
+  read the same way twice is only tested, since an area's spelling depends on the project.
+- **A file of specimens is accepted only if no later identification would be lost.** Each has to match one
+  of its own that was made here for that number, and every row's number ends up in the register
+  (reading.stet, project.stet). Cutting the file into rows and entries, whether an entry's words match an
+  identification, and that a project accepts its own download are only tested.
+- **A refused file changes nothing** in the project (project.stet). That it's refused before the example is
+  put away is only tested, as are the other reasons for refusing one.
+
+### Labels, moves and the queue
+
+- **A label is listed to pin, and recorded, only with the name that's due:** an expert's if there is one,
+  and otherwise the suggested one. A label that's due can be recorded, and that changes no other specimen
+  (plan.stet). It cites the person and checklist that were recorded with its name, or else the manager and
+  the revised checklist (label_text.stet).
+- **No specimen is left out.** One with a name is among the labels to pin until it's among those pinned
+  (plan.stet). One without is in the queue, unless it's waiting on marks, and the expert's shortlist has
+  every candidate that its locality doesn't rule out (queue.stet). Which reason it gets is only tested.
+- **The moves list just the named specimens that aren't in their species' chosen drawer,** each once.
+  Recording a move changes those specimens' drawers, and nothing else in any specimen (moves.stet).
+
+Everything else is only tested. That includes reading and writing files, the warnings, Undo, saving, which
+values a button passes to these rules, and all that the page draws. The print layout has been looked at on
+a screen, but not on paper.
 
 ## Other things that you'd notice
 
 - An expert's determination outranks the marks. Any other new label stops counting if its marks or ranges
   change so that they no longer lead to it. It stays in the history, and the Register can list those.
 - Undo covers the checklists, synonyms and marks. A wrong identification is corrected by adding another.
-- Loading a checklist again takes the marks off each species whose entry, or whose successor's, has a
-  different author or range, or has gone. It also replaces ranges that were edited on the page.
-- Loading a specimen's number again can correct its locality or add a different old name, after which
-  it's decided afresh. If it has been named here and the file repeats its old or new name, the file's
-  identifications are ignored.
+- Loading a checklist again takes the marks off each species if its entry, or that of a name that it's
+  marked against, has a different author or range, or has come or gone. It also replaces ranges that were
+  edited on the page.
+- Loading a specimen's number again adds the file's identifications that it lacks, with the file's name
+  last as its old name, and it's then decided afresh. One that differs only in its note, or in leaving out
+  the person or the date, isn't new. **All of a row's identifications are ignored, even new earlier ones,**
+  if its name is one that the specimen was given here, or is the old name and has been followed by one.
 - Areas that were set on the page stay when a row gives the same locality and areas, in any order, as the
-  row last loaded for that number. A row that differs corrects them.
+  row last loaded for that number. A row that differs corrects them. A blank cell corrects nothing, except
+  that a new locality never keeps the old one's areas.
+- If another tab starts the example while this one is asking whether to replace a checklist, the file is
+  refused.
 - **The Register's download doesn't carry work to another project. A backup does.** A file of specimens
   is refused, whole, if a row has anything under "later identifications" that the project doesn't hold
   for that number. A download loads into the project that wrote it. The example is the exception: any
