@@ -101,8 +101,7 @@ spec fn due_basis(concordance: Concordance, specimen: Specimen) -> Basis {
 spec fn is_due(concordance: Concordance, specimen: Specimen, status: Status) -> Bool {
   status.revised_name() == due_name(concordance, specimen)
     and status.stage() == due_stage(concordance, specimen)
-    and (status is not :ready(_, _)
-      or (status is :ready(_, basis) and basis == due_basis(concordance, specimen)))
+    and if status is :ready(_, basis) { basis == due_basis(concordance, specimen) }
 }
 
 pub fn assess(concordance: Concordance, specimens: [Specimen]) -> List<Case> {

@@ -81,7 +81,7 @@ pub spec fn keeps_everything(before: Register, after: Register) -> Bool {
   }
 }
 
-// No other number has gained, lost or changed one.
+// No specimen with another number has come, gone or changed.
 pub spec fn changes_only(before: Register, after: Register, number: Str) -> Bool {
   every other: Text {
     other == number or after.specimens.get(other) == before.specimens.get(other)
