@@ -55,6 +55,13 @@ test "a mistaken correction can be corrected back" {
   expect names_on(all, "7") == ["A major", "A typo", "A major"]
 }
 
+test "a mistaken correction can be corrected back, even to a name that was once pinned" {
+  var all = register_of([specimen("7", "A major", [])])
+  all.identify("7", Identification { name: "A major", basis: :marks })
+  for name in ["A minor", "A major"] { all.enter(specimen("7", name, [])) }
+  expect all.specimens["7"].old_name() == "A major"
+}
+
 test "a record's earlier identifications are added if they're new, and its name stays the old name" {
   var all = register_of([specimen("7", "A major", [])])
   all.enter(Specimen {
