@@ -15,6 +15,14 @@ spec fn holds(specimen: Specimen, entry: Identification) -> Bool {
   }
 }
 
+// Whether this is the specimen's old name, or one that it has been given here since.
+pub spec fn goes_by(specimen: Specimen, name: Str) -> Bool {
+  history = specimen.history
+  any at, held in history {
+    held.name == name and every later in at + 1..history.size { history[later].basis != :catalog }
+  }
+}
+
 // Whether the record only repeats a name that was given here, or the one which that replaced.
 spec fn is_behind(record: Specimen, known: Specimen) -> Bool {
   name = record.latest().name
