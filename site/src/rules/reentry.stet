@@ -25,9 +25,7 @@ pub spec fn goes_by(specimen: Specimen, name: Str) -> Bool {
 
 // Whether the record only repeats a name that was given here, or the one which that replaced.
 spec fn is_behind(record: Specimen, known: Specimen) -> Bool {
-  name = record.latest().name
-  (any held in known.history { held.basis != :catalog and held.name == name })
-    or (known.latest().basis != :catalog and known.old_name() == name)
+  known.latest().basis != :catalog and goes_by(known, record.latest().name)
 }
 
 spec fn agrees_with(record: Specimen, known: Specimen) -> Bool {

@@ -192,7 +192,8 @@ fn Specimen.correct_locality(edit self, record: Specimen) {
 // A record that repeats the old name, or one that was given here, mustn't undo a relabeling.
 fn news_in(record: Specimen, known: Specimen) -> List<Identification> {
   latest = record.latest()
-  if known.history.any(it => it.basis != :catalog and it.name == latest.name) { return [] }
+  current = known.history[known.old_name_position()..]
+  if current.any(it => it.basis != :catalog and it.name == latest.name) { return [] }
   if latest.name == known.old_name() {
     if known.latest().basis != :catalog or record.history.all(it => known.has_had(it)) { return [] }
   }
