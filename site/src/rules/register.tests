@@ -76,3 +76,12 @@ test "a record's earlier identifications are added if they're new, and its name 
   expect names_on(all, "7") == ["A major", "A priscus", "A major"]
   expect all.specimens["7"].old_name() == "A major"
 }
+
+test "a relabeled specimen takes the earlier identifications that it lacks, and stays relabeled" {
+  var all = register_of([specimen("7", "A major", [])])
+  all.identify("7", Identification { name: "A novus", basis: :range })
+  names = ["A priscus", each("A major", "A novus")]
+  all.enter(Specimen { number: "7", history: names.map(name => Identification { name }) })
+
+  expect names_on(all, "7") == ["A priscus", "A major", "A novus"]
+}
