@@ -15,6 +15,10 @@ spec fn holds(specimen: Specimen, entry: Identification) -> Bool {
   }
 }
 
+pub spec fn holds_earlier_ones(specimen: Specimen, record: Specimen) -> Bool {
+  every at in 0..record.history.size - 1 { holds(specimen, record.history[at]) }
+}
+
 // Whether this is the specimen's old name, or one that it has been given here since.
 pub spec fn goes_by(specimen: Specimen, name: Str) -> Bool {
   history = specimen.history

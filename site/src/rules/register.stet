@@ -1,8 +1,8 @@
 // The museum's specimens, each with every identification that it has had.
 import json { Json }
 import ./reentry {
-  goes_by, has_distinct_numbers, has_taken_in, is_from_catalog, takes_identifications,
-  takes_locality,
+  goes_by, has_distinct_numbers, has_taken_in, holds_earlier_ones, is_from_catalog,
+  takes_identifications, takes_locality,
 }
 
 // What an identification rests on. `catalog` is one that came with the specimen's record.
@@ -163,6 +163,9 @@ pub fn Register.enter(edit self, record: Specimen) {
 
   // No specimen is left under a name that the catalog has since corrected.
   claim @specimens.get(record.number) is some(now) and goes_by(now, record.latest().name)
+
+  // None of a row's earlier identifications is lost, whatever has been done here.
+  claim @specimens.get(record.number) is some(now) and holds_earlier_ones(now, record)
 
   // Only a row that has changed can change a specimen's areas.
   claim every number, was in old @specimens {
