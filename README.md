@@ -83,9 +83,10 @@ is checked as it's read, for specimens that have no identification or are under 
   (register.stet).
 - **Opening an earlier version's project keeps every mark and specimen,** and changes nothing in a specimen
   but its areas (project.stet). Decoding it, and how its areas and ranges are respelled, are only tested.
-- **A file's identifications for a known number** are taken or ignored just as the next section says, and
-  none is made up. The specimen keeps its drawer, and a row changes no other specimen (reentry.stet,
-  register.stet).
+- **A row for a known number loses none of its earlier identifications,** even if the specimen has been
+  relabeled, and leaves it under no name that the row corrects. No identification is made up, the specimen
+  keeps its drawer, and no other specimen changes (reentry.stet, register.stet). Just where the new ones go
+  in the history is only tested.
 - **A changed row corrects the locality, and a repeated one leaves it alone** (the same two files).
 - **Loading the last file of specimens again changes nothing,** whatever has been determined, pinned, moved
   or placed since, provided that it's read as the same records (register.stet, project.stet). That it's
@@ -121,10 +122,11 @@ a screen, but not on paper.
 - Loading a checklist again takes the marks off each species if its entry, or that of a name that it's
   marked against, has a different author or range, or has come or gone. It also replaces ranges that were
   edited on the page.
-- Loading a specimen's number again adds the file's identifications that it lacks, with the file's name
-  last as its old name, and it's then decided afresh. One that differs only in its note, or in leaving out
-  the person or the date, isn't new. **All of a row's identifications are ignored, even new earlier ones,**
-  if its name is one that the specimen was given here, or is the old name and has been followed by one.
+- Loading a specimen's number again adds the file's identifications that it lacks. One that differs only in
+  its note, or in leaving out the person or the date, isn't new. If the row's name is the old name, or one
+  that has been given here since, they go in beside the old name, and any new label stands. A name that was
+  given here keeps its own credit, and not the row's. Any other name goes last, as the old name, and the
+  specimen is decided afresh.
 - Areas that were set on the page stay when a row gives the same locality and areas, in any order, as the
   row last loaded for that number. A row that differs corrects them. A blank cell corrects nothing, except
   that a new locality never keeps the old one's areas.

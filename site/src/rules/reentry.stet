@@ -19,33 +19,40 @@ pub spec fn holds_earlier_ones(specimen: Specimen, record: Specimen) -> Bool {
   every at in 0..record.history.size - 1 { holds(specimen, record.history[at]) }
 }
 
-// Whether this is the specimen's old name, or one that it has been given here since.
+// Whether this is the last name that the catalog gave, or one that has been given here since.
 pub spec fn goes_by(specimen: Specimen, name: Str) -> Bool {
   history = specimen.history
-  any at, held in history {
+  history.any(it => it.basis == :catalog) and any at, held in history {
     held.name == name and every later in at + 1..history.size { history[later].basis != :catalog }
   }
 }
 
-// Whether the record only repeats a name that was given here, or the one which that replaced.
-spec fn is_behind(record: Specimen, known: Specimen) -> Bool {
-  known.latest().basis != :catalog and goes_by(known, record.latest().name)
-}
-
+// A name that was given here has its own credit, so the record's isn't needed for that one.
 spec fn agrees_with(record: Specimen, known: Specimen) -> Bool {
-  known.old_name() == record.latest().name and every entry in record.history { holds(known, entry) }
+  latest = record.latest()
+  goes_by(known, latest.name)
+    and holds_earlier_ones(known, record)
+    and (holds(known, latest) or latest.name != known.old_name())
 }
 
-// A record that's behind, or has nothing new, adds no identification. After any other, the specimen
-// holds all that the record gave, with its name as the old name, and nothing was made up.
+// A record with a name that the specimen goes by undoes no naming, and any other's name becomes the
+// old name. Either way the specimen ends up with all that the record gave, and nothing is made up.
 pub spec fn takes_identifications(was: Specimen, record: Specimen, now: Specimen) -> Bool {
-  if is_behind(record, was) or agrees_with(record, was) { return now.history == was.history }
+  if agrees_with(record, was) { return now.history == was.history }
 
+  is_renamed = not goes_by(was, record.latest().name)
   agrees_with(record, now)
-    and now.latest() == record.latest()
-    and every at in was.history.size..now.history.size - 1 {
-      record.history.has(now.history[at]) and not holds(was, now.history[at])
+    and (if is_renamed { now.latest() == record.latest() } else { stands_as_it_did(was, now) })
+    and every one: Identification {
+      is_news = not holds(was, one) or (is_renamed and one == record.latest())
+      now.history.count_of(one)
+        <= was.history.count_of(one) + if is_news { record.history.count_of(one) } else { 0 }
     }
+}
+
+spec fn stands_as_it_did(was: Specimen, now: Specimen) -> Bool {
+  now.old_name() == was.old_name()
+    and (was.latest().basis == :catalog or now.latest() == was.latest())
 }
 
 // An assumed row has the areas that the specimen was saved with, which may have been narrowed.
@@ -81,7 +88,7 @@ pub spec fn has_taken_in(all: Register, record: Specimen) -> Bool {
   all.specimens.get(record.number) is some(known)
     and all.last_rows.get(record.number) == LastRow { place: record.place, areas: record.areas }
     and (record.collected == "" or record.collected == known.collected)
-    and (is_behind(record, known) or agrees_with(record, known))
+    and agrees_with(record, known)
 }
 
 pub spec fn has_distinct_numbers(records: [Specimen]) -> Bool {

@@ -73,12 +73,23 @@ fn LastRow.is_repeated_by(self, record: Specimen) -> Bool {
   record.place == @place and record.areas.all(area => @areas.has(area))
 }
 
-// Every specimen is still there under its number, and its history has only grown at the end.
+// Every specimen is still there under its number, with all of its identifications in their order.
 pub spec fn keeps_everything(before: Register, after: Register) -> Bool {
   every number, was in before.specimens {
-    after.specimens.get(number) is some(now)
-      and was.history.size <= now.history.size
-      and every at in 0..was.history.size { now.history[at] == was.history[at] }
+    after.specimens.get(number) is some(now) and keeps_in_order(was.history, now.history)
+  }
+}
+
+spec fn keeps_in_order(was: [Identification], now: [Identification]) -> Bool {
+  (every one: Identification { was.count_of(one) <= now.count_of(one) })
+    and every later in 0..was.size {
+      every earlier in 0..later { comes_before(now, was[earlier], was[later]) }
+    }
+}
+
+spec fn comes_before(history: [Identification], a: Identification, b: Identification) -> Bool {
+  any later in 0..history.size {
+    history[later] == b and any earlier in 0..later { history[earlier] == a }
   }
 }
 
@@ -103,6 +114,13 @@ pub type Register {
   claim every method except [enter, enter_all] {
     every number, was in old @specimens {
       @specimens.get(number) is some(now) and now.old_name() == was.old_name()
+    }
+  }
+  // Only the catalog can put an identification in among the others.
+  claim every method except [enter, enter_all] {
+    every number, was in old @specimens {
+      @specimens.get(number) is some(now)
+        and every at, entry in was.history { now.history.get(at) == entry }
     }
   }
   // No work on the page lets the file that was loaded last change anything.
@@ -179,7 +197,7 @@ pub fn Register.enter(edit self, record: Specimen) {
   if edit @specimens.get(record.number) is some(known) {
     if not is_repeat { known.correct_locality(record) }
     if not record.collected.is_empty() { known.collected = record.collected }
-    known.history += news_in(record, known)
+    known.history = merged_history(known, record)
   } else {
     @specimens[record.number] = record
   }
@@ -192,16 +210,19 @@ fn Specimen.correct_locality(edit self, record: Specimen) {
   if is_elsewhere or not record.areas.is_empty() { @areas = record.areas }
 }
 
-// A record that repeats the old name, or one that was given here, mustn't undo a relabeling.
-fn news_in(record: Specimen, known: Specimen) -> List<Identification> {
-  latest = record.latest()
-  current = known.history[known.old_name_position()..]
-  if current.any(it => it.basis != :catalog and it.name == latest.name) { return [] }
-  if latest.name == known.old_name() {
-    if known.latest().basis != :catalog or record.history.all(it => known.has_had(it)) { return [] }
-  }
+// A record that repeats the old name, or one that was given here since, mustn't undo a relabeling.
+// So what it adds goes in beside the old name, and not at the end.
+fn merged_history(known: Specimen, record: Specimen) -> List<Identification> {
+  (history, at, latest) = (known.history, known.old_name_position(), record.latest())
+  earlier = record.history[..record.history.size - 1].filter(it => not known.has_had(it))
+  is_repeat = history[at].basis == :catalog and history[at..].any(it => it.name == latest.name)
+  if not is_repeat { return history + earlier + [latest] }
 
-  record.history[..record.history.size - 1].filter(it => not known.has_had(it)) + [latest]
+  if latest.name == history[at].name and not known.has_had(latest) {
+    history[..at] + earlier + [history[at], latest] + history[at + 1..]
+  } else {
+    history[..at] + earlier + history[at..]
+  }
 }
 
 // A file may leave out who made an identification, and when.

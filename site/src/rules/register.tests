@@ -33,12 +33,11 @@ test "a corrected place doesn't keep the areas of the wrong one" {
 test "a record that only credits the same name differently doesn't overrule an expert" {
   var all = register_of([specimen("7", "A major", [])])
   all.identify("7", Identification { name: "A novus", basis: :expert })
-  all.enter(Specimen {
-    number: "7",
-    history: [Identification { name: each("A major", "A novus"), by: "Li" }],
-  })
+  (name, expected) = each(("A major", "A major, A major, A novus"), ("A novus", "A major, A novus"))
+  all.enter(Specimen { number: "7", history: [Identification { name, by: "Li" }] })
 
-  expect names_on(all, "7") == ["A major", "A novus"]
+  expect names_on(all, "7").join(", ") == expected
+  expect all.specimens["7"].latest().basis == :expert
 }
 
 test "a file with fewer columns adds no identification" {
@@ -73,7 +72,7 @@ test "a record's earlier identifications are added if they're new, and its name 
     ],
   })
 
-  expect names_on(all, "7") == ["A major", "A priscus", "A major"]
+  expect names_on(all, "7") == ["A priscus", "A major", "A major"]
   expect all.specimens["7"].old_name() == "A major"
 }
 
