@@ -1,0 +1,25 @@
+// What becomes of an expert's determination when the catalog then changes the old name.
+import ./bembex { as_nigra, cases_in, small_project, statuses }
+import ./files/sheet { FileProblem }
+import ./files/writing { write_specimens }
+import ./project { Project }
+import ./rules/register { Identification }
+
+// A misspelling sends the specimen to an expert, and is mended in the catalog afterward.
+fn determined_as_nigra(area: Str) -> Project {
+  var current = small_project(specimens: "number,name,areas\n1,Bembex albba,{area}\n")
+  current.register.identify("1", Identification { name: "Bembex nigra", basis: :expert })
+  current.load(:specimens, "", "number,name\n1,Bembex alba\n")
+  current
+}
+
+test "mending the old name doesn't bring a label that the expert rejected" {
+  expect statuses(determined_as_nigra("North"))[0].stage() == :examine
+  expect statuses(determined_as_nigra("South")) == [as_nigra]
+}
+
+test "nor does carrying the download to a project that lacks the determination" {
+  var other = small_project()
+  written = write_specimens(cases_in(determined_as_nigra("North")))
+  expect other.load(:specimens, "", written) fails FileProblem { .. }
+}
