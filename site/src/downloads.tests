@@ -102,10 +102,17 @@ test "a download is refused, at its first such line, exactly when something woul
   in_both: [(Number, Difference)],
   in_writer: [(Number, Difference)],
   in_reader: [(Number, Difference)],
+  corrected: Number?,
 ) {
   var writer = small_project(), reader = small_project()
   identify(edit writer, in_both + in_writer)
   identify(edit reader, in_both + in_reader)
+  if corrected is some(number) {
+    correction = "number,name,areas\n{number},Bembex rubra,North\n"
+    writer.load(:specimens, "", correction)
+    reader.load(:specimens, "", correction)
+  }
+
   lost =
     in_writer.filter(work => in_writer.count(it => it == work) > in_reader.count(it => it == work))
   lacking = lost.map(work => work.0).min()

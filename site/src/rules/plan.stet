@@ -98,6 +98,21 @@ spec fn due_basis(concordance: Concordance, specimen: Specimen) -> Basis {
   if fate_of(concordance, specimen.old_name()) is :split(_) { :range } else { :marks }
 }
 
+// Whether the last expert to see the specimen called it something else.
+spec fn goes_against_expert(specimen: Specimen, name: Str) -> Bool {
+  history = specimen.history
+  any at, entry in history {
+    entry.basis == :expert
+      and entry.name != name
+      and every later in at + 1..history.size { history[later].basis != :expert }
+  }
+}
+
+// Whatever has been marked, loaded or pinned since, no label or move overrules an expert.
+pub proof fn no_expert_is_overruled(concordance: Concordance, specimen: Specimen) {
+  claim if due_name(concordance, specimen) is some(name) { not goes_against_expert(specimen, name) }
+}
+
 spec fn is_due(concordance: Concordance, specimen: Specimen, status: Status) -> Bool {
   status.revised_name() == due_name(concordance, specimen)
     and status.stage() == due_stage(concordance, specimen)
