@@ -100,10 +100,12 @@ is checked as it's read, for specimens that have no identification or are under 
 
 ### Labels, moves and the queue
 
-- **A label is listed to pin, and recorded, only with the name that's due:** an expert's if there is one,
-  and otherwise the suggested one. A label that's due can be recorded, and that changes no other specimen
-  (plan.stet). It cites the person and checklist that were recorded with its name, or else the manager and
-  the revised checklist (label_text.stet).
+- **A label is listed to pin, and recorded, only with the name that's due:** an expert's if that's the
+  last identification, and otherwise the suggested one. A label that's due can be recorded, and that changes
+  no other specimen (plan.stet). It cites the person and checklist that were recorded with its name, or else
+  the manager and the revised checklist (label_text.stet).
+- **No label or move goes against the last determination that an expert recorded here,** whatever has been
+  marked or loaded since (plan.stet).
 - **No specimen is left out.** One with a name is among the labels to pin until it's among those pinned
   (plan.stet). One without is in the queue, unless it's waiting on marks, and the expert's shortlist has
   every candidate that its locality doesn't rule out (queue.stet). Which reason it gets is only tested.
@@ -126,7 +128,7 @@ a screen, but not on paper.
   its note, or in leaving out the person or the date, isn't new. If the row's name is the old name, or one
   that has been given here since, they go in beside the old name, and any new label stands. A name that was
   given here keeps its own credit, and not the row's. Any other name goes last, as the old name, and the
-  specimen is decided afresh.
+  specimen is decided afresh. If that would overrule an expert, it goes back in the queue.
 - Areas that were set on the page stay when a row gives the same locality and areas, in any order, as the
   row last loaded for that number. A row that differs corrects them. A blank cell corrects nothing, except
   that a new locality never keeps the old one's areas.
@@ -134,8 +136,9 @@ a screen, but not on paper.
   refused.
 - **The Register's download doesn't carry work to another project. A backup does.** A file of specimens
   is refused, whole, if a row has anything under "later identifications" that the project doesn't hold
-  for that number. A download loads into the project that wrote it. The example is the exception: any
-  file starts a new project in its place, so there a download with later identifications is refused.
+  for that number. That column has every identification that was made here. A download loads into the
+  project that wrote it. The example is the exception: any file starts a new project in its place, so there
+  a download with later identifications is refused.
 - A project or a backup from an earlier version of the page has its areas and ranges read by today's
   rules as it opens, and keeps its marks. It has no record of the rows last loaded, so each number's next
   row is taken as a repeat if the specimen was saved with areas, and the row has them all and no other

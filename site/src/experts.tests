@@ -3,6 +3,7 @@ import ./bembex { as_nigra, cases_in, small_project, statuses }
 import ./files/sheet { FileProblem }
 import ./files/writing { write_specimens }
 import ./project { Project }
+import ./rules/queue { queue_for }
 import ./rules/register { Identification }
 
 // A misspelling sends the specimen to an expert, and is mended in the catalog afterward.
@@ -14,7 +15,7 @@ fn determined_as_nigra(area: Str) -> Project {
 }
 
 test "mending the old name doesn't bring a label that the expert rejected" {
-  expect statuses(determined_as_nigra("North"))[0].stage() == :examine
+  expect statuses(determined_as_nigra("North")) == [:examine(:expert_differs)]
   expect statuses(determined_as_nigra("South")) == [as_nigra]
 }
 
@@ -22,4 +23,10 @@ test "nor does carrying the download to a project that lacks the determination" 
   var other = small_project()
   written = write_specimens(cases_in(determined_as_nigra("North")))
   expect other.load(:specimens, "", written) fails FileProblem { .. }
+}
+
+test "the expert is asked to compare both names" {
+  current = determined_as_nigra("North")
+  queue = queue_for(current.concordance, cases_in(current))
+  expect queue.map(it => it.shortlist.join(", ")) == ["Bembex alba, Bembex nigra"]
 }

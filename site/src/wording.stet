@@ -13,6 +13,7 @@ pub table title_of(doubt: Doubt) -> Str {
   :no_successor     => "No successor in the revised checklist"
   :not_listed       => "Name isn't in the old checklist"
   :name_withdrawn   => "The expert's name has left the checklist"
+  :expert_differs   => "An expert gave it another name"
 }
 
 pub table explanation_of(doubt: Doubt) -> Str {
@@ -25,6 +26,7 @@ pub table explanation_of(doubt: Doubt) -> Str {
   :no_successor     => "No revised species is linked to the old name."
   :not_listed       => "Without an entry in the old checklist, there's no telling what the name meant."
   :name_withdrawn   => "It was determined as a species that the revised checklist no longer has."
+  :expert_differs   => "The catalog has since changed its old name, which now leads to a different species from the expert's."
 }
 
 pub fn reason_for(status: Status) -> Text {

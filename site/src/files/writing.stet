@@ -54,8 +54,8 @@ pub fn write_queue(referrals: [Referral]) -> Text {
 }
 
 // The column "name" is always the name under the old checklist, so that this file can be corrected
-// and loaded again. The later identifications are then only checked, and the last two columns are
-// ignored.
+// and loaded again. The later identifications, which are all those that were made here, are then
+// only checked, and the last two columns are ignored.
 pub fn write_specimens(cases: [Case]) -> Text {
   headings: List<Text> = [
     "number", "name", "locality", "areas", "collected", "drawer", "identified by", "identified on",
@@ -80,8 +80,8 @@ fn specimen_row(case: Case) -> List<Text> {
     cataloged.by,
     cataloged.date,
     cataloged.note,
-    specimen.history[..at].map(history_entry).join("; "),
-    specimen.history[at + 1..].map(history_entry).join("; "),
+    specimen.history[..at].filter(it => it.basis == :catalog).map(history_entry).join("; "),
+    specimen.history.filter(it => it.basis != :catalog).map(history_entry).join("; "),
     case.status.revised_name() else "",
     case.status.stage().label,
   ]

@@ -50,7 +50,10 @@ fn status_of(concordance: Concordance, fate: Fate, specimen: Specimen) -> Status
     }
   }
 
+  // If the catalog has changed the old name since an expert saw it, either of them may be right.
+  determined = specimen.expert_name()
   match verdict_for(fate, specimen.areas) {
+    :suggest(name, _) if determined is not none and determined != name => :examine(:expert_differs)
     :suggest(name, _) if latest.basis != :catalog and latest.name == name => :relabeled(name)
     :suggest(name, :marks) => :ready(name, :marks)
     :suggest(name, :range) => :ready(name, :range)
@@ -59,7 +62,7 @@ fn status_of(concordance: Concordance, fate: Fate, specimen: Specimen) -> Status
   }
 }
 
-// The name that a specimen is due: an expert's if it has one, and otherwise the suggested one.
+// The name that a specimen is due: an expert's if that's its last, and otherwise the suggested one.
 spec fn due_name(concordance: Concordance, specimen: Specimen) -> Text? {
   latest = specimen.latest()
   if latest.basis == :expert {
@@ -67,7 +70,7 @@ spec fn due_name(concordance: Concordance, specimen: Specimen) -> Text? {
   }
 
   match verdict_for(fate_of(concordance, specimen.old_name()), specimen.areas) {
-    :suggest(name, _) => name
+    :suggest(name, _) if not goes_against_expert(specimen, name) => name
     else => none
   }
 }

@@ -37,7 +37,12 @@ fn shortlist(concordance: Concordance, specimen: Specimen) -> List<Text> {
   is_covered = not specimen.areas.is_empty()
     and specimen.areas.all(area => candidates.any(species => species.range.has(area)))
 
-  candidates
+  var names = candidates
     .filter(species => not is_covered or fit(species.range, specimen.areas) != :outside)
     .map(species => species.name)
+  if specimen.expert_name() is some(name) and concordance.revised.has(name) and not names.has(name) {
+    names.push(name)
+  }
+
+  names
 }

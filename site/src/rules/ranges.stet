@@ -22,6 +22,7 @@ pub type Doubt =
   | no_successor
   | not_listed
   | name_withdrawn
+  | expert_differs
 
 pub type Choice = only(Species) | doubt(Doubt)
 

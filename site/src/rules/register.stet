@@ -58,6 +58,8 @@ pub fn Specimen.old_name_position(self) -> Size {
   @history.find_last_where(it => it.basis == :catalog) else 0
 }
 
+pub fn Specimen.expert_name(self) -> Text? { @history.last_where(it => it.basis == :expert)?.name }
+
 // The locality that a number's record gave when it was last entered. If a project was saved
 // without it, the locality that the specimen had then is assumed.
 pub data LastRow { place: Text, areas: List<Text>, is_assumed: Bool = false }
