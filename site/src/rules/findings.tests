@@ -94,3 +94,13 @@ test "a pair isn't plain if there's any sign of a split or a merger" (sign: Sign
   mark_plain_pairs(edit lists, agreed)
   expect lists == before
 }
+
+test "a new species that's unrelated to one old species may still be a part of another" {
+  var lists = with_plain_major()
+  lists.revised.species[1].range.push("South")
+  lists.synonyms.push(synonym("A minor", "A novus"))
+  lists.marks.push(mark("A minor", :unrelated, "A novus"))
+
+  expect about_major(lists) == [:newcomer("A novus")]
+  expect plain_pairs(lists).is_empty()
+}
