@@ -104,3 +104,30 @@ test "a new species that's unrelated to one old species may still be a part of a
   expect about_major(lists) == [:newcomer("A novus")]
   expect plain_pairs(lists).is_empty()
 }
+
+// A mark outlasts its synonym if another file of synonyms is loaded.
+type Origin = stated | own | only_marked
+type Relative = minor | medius | unlisted
+
+test "a species is queried as a newcomer exactly when Names shows nothing leading to it" (
+  links: [(Relative, Origin, Relation?)],
+) {
+  var lists = with_plain_major()
+  lists.old_list.species.push(Species { name: "A medius" })
+  lists.revised.species[1].range.push("South")
+  for (relative, origin, relation) in links {
+    pair = Pair { from: "A {relative.name}", to: "A novus" }
+    if origin == :stated { lists.synonyms.push(synonym(pair.from, pair.to)) }
+    if origin == :own { lists.own_links.push(pair) }
+    lists.set_mark(pair, relation)
+  }
+
+  is_new = changes.changes_in(lists).any(change => change.kind == :added)
+  expect about_major(lists).has(:newcomer("A novus")) == is_new
+  expect plain_pairs(lists).has(Pair { from: "A major", to: "A major" }) == not is_new
+
+  dismissed = Pair { from: "A major", to: "A novus" }
+  lists.own_links.push(dismissed)
+  lists.set_mark(dismissed, :unrelated)
+  expect about_major(lists).is_empty()
+}
