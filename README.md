@@ -40,7 +40,8 @@ It's written in Stet, whose pages are experimental. It has been tried only in Ch
   back,** so mend the range before you pin that split's labels.
 - **What if a stated synonym is wrong?** A fifth mark, unrelated, sets it aside, and leaves a warning.
 - **What if nobody states a split?** The page can't know of it. It warns when a range has shrunk, or a
-  new species of the same genus may share the range, but still follows the manager's marks.
+  new species of the same genus may share the range, but still follows the manager's marks. Marking the new
+  one unrelated to an old species clears the warning for that species alone.
 - **Does an unchanged name get a new label?** Yes, since the label says which checklist it follows.
 
 ## The rules, and what's proved

@@ -4,7 +4,7 @@ import ./bembex {
   as_alba, first_specimens, open_small_project, revised_file, small_project, statuses,
 }
 import ./project { Project, Source }
-import ./rules/findings { Finding, findings_for }
+import ./rules/findings { Finding, findings_for, newcomers_in }
 import ./steps { drop_file, go_to, tally }
 
 test "a closing period doesn't rule a species out of its last area" {
@@ -162,6 +162,7 @@ test "no candidate is ruled out where it lives without a warning" (
     loaded.concordance,
     loaded.concordance.old_list.species[0],
     loaded.attested_areas(),
+    newcomers_in(loaded.concordance),
   )
   if statuses(loaded)[0].revised_name() is some(name) and living_there != [name] {
     expect not found.is_empty()

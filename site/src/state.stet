@@ -8,8 +8,9 @@ import ./example/example { orrin }
 import ./files/sheet { FileProblem }
 import ./files/spelling { as_range, tidy }
 import ./project { Project, Source }
+import ./rules/checklist { Species }
 import ./rules/concordance { Concordance }
-import ./rules/findings { mark_plain_pairs }
+import ./rules/findings { Finding, findings_for, mark_plain_pairs, newcomers_in }
 import ./rules/marks { Pair, Relation }
 import ./rules/moves { Move, moves_for }
 import ./rules/plan
@@ -37,11 +38,18 @@ pub live cases = plan.assess(@concordance, @current.register.specimens.values())
 pub live pending_moves = moves_for(@concordance.revised, @cases)
 pub live signatures: Signatures = @signature_store.value
 pub live areas = @current.areas()
-pub live attested_areas = @current.attested_areas()
 pub live has_save_failed = @store.has_failed
 pub live is_unreadable = @store.is_unreadable
 pub live can_undo = @history.can_undo()
 pub live can_redo = @history.can_redo()
+
+// These go through the whole project, so they're worked out once, and not for each species.
+live attested_areas = @current.attested_areas()
+live newcomers = newcomers_in(@concordance)
+
+pub fn findings_about(species: Species) -> List<Finding> {
+  findings_for(@concordance, species, @attested_areas, @newcomers)
+}
 
 // Every change goes through here, unless it replaces the project. app.stet rules out other ways.
 fn amend<R: Owned, E>(change: pure fn(edit Project) -> R fails E) -> R fails E {

@@ -28,6 +28,7 @@ pub fn findings_for(
   concordance: Concordance,
   species: Species,
   attested: Set<Text>,
+  newcomers: [Species],
 ) -> List<Finding> {
   own = concordance.marks.filter(mark => mark.pair.from == species.name)
   var found = own.flat_map(mark => findings_on(concordance, species, mark))
@@ -47,7 +48,7 @@ pub fn findings_for(
     }
   }
 
-  for other in newcomers_near(concordance, species) { found.push(:newcomer(other.name)) }
+  for other in newcomers_near(concordance, species, newcomers) { found.push(:newcomer(other.name)) }
 
   found.sorted_by(finding => not finding.is_fault())
 }
@@ -86,25 +87,37 @@ fn areas_lost(species: Species, heirs: [Species]) -> List<Text> {
   species.range.filter(area => not heirs.any(heir => heir.range.has(area)))
 }
 
-// The revised species that nothing leads to, and that may share this one's genus and range.
-fn newcomers_near(concordance: Concordance, species: Species) -> List<Species> {
+// The revised species that nothing leads to, once the links that were set aside are left out.
+pub fn newcomers_in(concordance: Concordance) -> List<Species> {
+  old_names = Set.of(concordance.old_list.species.map(species => species.name))
+  relations = Map.of(concordance.marks, mark => (mark.pair, mark.relation))
+  pairs = old_names.keys().map(name => Pair { from: name, to: name })
+    + concordance.synonyms.map(synonym => synonym.pair)
+    + concordance.own_links
+    + relations.keys()
+
+  standing = pairs.filter(pair => old_names.has(pair.from) and relations.get(pair) != :unrelated)
+  reached = Set.of(standing.map(pair => pair.to))
+  concordance.revised.species.filter(species => not reached.has(species.name))
+}
+
+// Those that may share this species' genus and range, and haven't been marked unrelated to it.
+fn newcomers_near(
+  concordance: Concordance,
+  species: Species,
+  newcomers: [Species],
+) -> List<Species> {
   relatives = concordance.leads(species.name) + [species.name]
-  concordance.revised.species.filter(other => {
+  own = concordance.marks.filter(mark => mark.pair.from == species.name)
+  newcomers.filter(other => {
     relatives.any(name => genus_of(name) == genus_of(other.name))
       and may_meet(species, other)
-      and is_newcomer(concordance, other.name)
+      and not own.any(mark => mark.pair.to == other.name)
   })
 }
 
 fn may_meet(a: Species, b: Species) -> Bool {
   a.range.is_empty() or b.range.is_empty() or a.range.any(area => b.range.has(area))
-}
-
-fn is_newcomer(concordance: Concordance, name: Str) -> Bool {
-  old_list = concordance.old_list
-  not old_list.has(name)
-    and not concordance.synonyms.any(it => it.pair.to == name and old_list.has(it.pair.from))
-    and not concordance.own_links.any(pair => pair.to == name and old_list.has(pair.from))
 }
 
 // Whether anything says that some of the pair's old species goes under another name.
@@ -159,12 +172,13 @@ pub fn plain_pairs(concordance: Concordance) -> List<Pair> {
     if links is [link] and link.relation is none { lone.push((species, link.pair)) }
   }
 
+  newcomers = newcomers_in(concordance)
   lone
     .filter(((species, pair)) => {
       arrivals[pair.to] == 1
         and not concordance.is_stated_in_part(pair)
         and has_one_range(concordance, pair)
-        and newcomers_near(concordance, species).is_empty()
+        and newcomers_near(concordance, species, newcomers).is_empty()
     })
     .map(((_, pair)) => pair)
 }

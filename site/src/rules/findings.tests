@@ -5,7 +5,12 @@ import ./samples { major_split, mark, synonym, two_lists }
 const all_areas: List<Text> = ["North", "Middle", "South"]
 
 fn about_major(concordance: Concordance) -> List<Finding> {
-  findings_for(concordance, concordance.old_list.species[0], Set.of(all_areas))
+  findings_for(
+    concordance,
+    concordance.old_list.species[0],
+    Set.of(all_areas),
+    newcomers_in(concordance),
+  )
 }
 
 test "a split that covers the old range has no findings" {
@@ -20,14 +25,14 @@ test "a name marked equal to itself is queried if there are signs of an unstated
 
 test "a part that's recorded beyond the whole is queried" {
   lists = two_lists([mark("A minor", :equal, "A novus")], synonyms: [synonym("A minor", "A novus")])
-  expect findings_for(lists, lists.old_list.species[1], Set.of(all_areas))
+  expect findings_for(lists, lists.old_list.species[1], Set.of(all_areas), newcomers_in(lists))
     == [:range_gained("A novus", ["Middle"])]
 }
 
 test "a range's entries aren't queried unless the species is split" {
   lists =
     two_lists([mark("A minor", :narrower, "A novus")], synonyms: [synonym("A minor", "A novus")])
-  expect findings_for(lists, lists.old_list.species[1], Set()).is_empty()
+  expect findings_for(lists, lists.old_list.species[1], Set(), newcomers_in(lists)).is_empty()
 }
 
 test "a species is held back for a fault exactly when one is shown" (

@@ -40,7 +40,9 @@ fn shortlist(concordance: Concordance, specimen: Specimen) -> List<Text> {
   var names = candidates
     .filter(species => not is_covered or fit(species.range, specimen.areas) != :outside)
     .map(species => species.name)
-  if specimen.expert_name() is some(name) and concordance.revised.has(name) and not names.has(name) {
+  if specimen.expert_name() is some(name)
+      and concordance.revised.has(name)
+      and not names.has(name) {
     names.push(name)
   }
 

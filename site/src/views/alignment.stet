@@ -3,7 +3,6 @@ import icons { Icon }
 import text_search
 import ../navigation
 import ../rules/changes { Change, Link, changes_in }
-import ../rules/findings { findings_for }
 import ../state
 import ./beetle { Beetle }
 
@@ -18,7 +17,7 @@ const mark_width = 22
 live all_changes = changes_in(state.concordance)
 
 live flagged = state.concordance.old_list.species
-  .filter(species => not findings_for(state.concordance, species, state.attested_areas).is_empty())
+  .filter(species => not state.findings_about(species).is_empty())
   .map(species => species.name)
 
 pub view Alignment() {

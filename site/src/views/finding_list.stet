@@ -1,11 +1,11 @@
 // What the check of one species' marks has found, in words.
 import ../rules/checklist { Species }
-import ../rules/findings { Finding, findings_for }
+import ../rules/findings { Finding }
 import ../rules/marks { Mark }
 import ../state
 
 pub view FindingList(species: Species) {
-  for at, finding in findings_for(state.concordance, species, state.attested_areas) key at {
+  for at, finding in state.findings_about(species) key at {
     is_fault = finding.is_fault()
     <div
       class="finding alert"
