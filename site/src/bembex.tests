@@ -19,6 +19,11 @@ pub fn revised_file(alba_range: Str) -> Text {
   "name,range\nBembex alba,\"{alba_range}\"\nBembex nigra,South\n"
 }
 
+pub fn map_of(area: Str) -> Text {
+  outline = `{"type":"Polygon","coordinates":[[[0,0],[1,0],[1,1]]]}`
+  `{"features":[{"properties":{"name":"` + area + `"},"geometry":` + outline + `}]}`
+}
+
 pub fn small_project(alba_range: Str = "North", specimens: Str = first_specimens) -> Project {
   var made = Project {}
   made.load(:old_list, "Ames 1950", old_file)

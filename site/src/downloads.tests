@@ -1,6 +1,6 @@
 // Loading the Register's own download.
 import test_tabs { BrowserTab, css, open_tab }
-import ./bembex { cases_in, open_small_project, small_project }
+import ./bembex { cases_in, map_of, open_small_project, small_project }
 import ./files/sheet { FileProblem }
 import ./files/writing { write_specimens }
 import ./project { Project }
@@ -170,6 +170,25 @@ test "a later identification may be just a name, but the old name isn't one" {
 
   other = each("Bembex alba", "Bembex nigra | Roy", "Bembex nigra; see the card")
   expect current.load(:specimens, "", "{row}{other}") fails FileProblem { .. }
+}
+
+test "an identification by two people isn't entered again from the download" {
+  var current = small_project(specimens: "number,name,identified by\n1,Bembex rubra,Li; Roy\n")
+  current.load(:specimens, "", "number,name\n1,Bembex alba\n")
+
+  before = cases_in(current)
+  current.load(:specimens, "", write_specimens(before))
+  expect cases_in(current) == before
+}
+
+test "an area of the map with a comma in it isn't cut in two by the download" {
+  var current = small_project()
+  current.load(:map, "", map_of("Cape, South"))
+  current.register.set_areas("3", [current.atlas.regions[0].name])
+
+  before = cases_in(current)
+  current.load(:specimens, "", write_specimens(before))
+  expect cases_in(current) == before
 }
 
 // These need quotes in a file, or would be taken for a formula.

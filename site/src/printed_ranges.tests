@@ -1,7 +1,7 @@
 // Ranges as a printed checklist words them.
 import test_tabs { css, role }
 import ./bembex {
-  as_alba, first_specimens, open_small_project, revised_file, small_project, statuses,
+  as_alba, first_specimens, map_of, open_small_project, revised_file, small_project, statuses,
 }
 import ./project { Project, Source }
 import ./rules/findings { Finding, findings_for, newcomers_in }
@@ -46,11 +46,6 @@ fn Style.write(self, words: Str) -> Text {
 
 fn written(areas: [(Area, Style)]) -> Text {
   areas.map(((area, style)) => style.write(area.label)).join("; ")
-}
-
-fn map_of(area: Str) -> Text {
-  outline = `{"type":"Polygon","coordinates":[[[0,0],[1,0],[1,1]]]}`
-  `{"features":[{"properties":{"name":"` + area + `"},"geometry":` + outline + `}]}`
 }
 
 test "a range, a specimen and the map share an area exactly when they mean the same one" (
