@@ -191,6 +191,43 @@ test "an area of the map with a comma in it isn't cut in two by the download" {
   expect cases_in(current) == before
 }
 
+table Piece | text: Str {
+  word      | "Li"
+  number    | "007"
+  space     | " "
+  comma     | ","
+  semicolon | ";"
+  bar       | "|"
+  slash     | "/"
+  period    | "."
+  tick      | "'"
+  formula   | "="
+}
+
+type Words = List<Piece> where it.size <= 4
+data Naming { epithet: Words, by: Words, date: Words, is_then_determined: Bool }
+
+fn spelled(words: Words) -> Text { words.map(piece => "{piece.text}").join("") }
+
+test "an untouched download changes no specimen, however its words are punctuated" (
+  namings: [Naming],
+  area: Words,
+) {
+  var current = small_project()
+  current.load(:map, "", map_of("Cape{spelled(area)}"))
+  current.register.set_areas("1", [current.atlas.regions[0].name])
+  for naming in namings {
+    cells = ["Bembex a{spelled(naming.epithet)}", spelled(naming.by), spelled(naming.date)]
+    row = cells.map(cell => "\"{cell}\"").join(",")
+    current.load(:specimens, "", "number,name,identified by,identified on\n1,{row}\n")
+    if naming.is_then_determined { identify(edit current, [(1, :note)]) }
+  }
+
+  before = cases_in(current)
+  current.load(:specimens, "", write_specimens(before))
+  expect cases_in(current) == before
+}
+
 // These need quotes in a file, or would be taken for a formula.
 table Wording | text: Str {
   blank       | ""
