@@ -29,7 +29,7 @@ fn read_shapes(text: Str, edit gazetteer: Gazetteer) -> Map<Text, List<Ring>> {
   document = json.parse(text)
   for feature in document.at("features").items() {
     for ring in rings_of(feature.at("geometry")).filter(it => it.size >= 3) {
-      name = gazetteer.area(feature.at("properties").at("name").text())
+      name = gazetteer.region(feature.at("properties").at("name").text())
       shapes.get_or_insert(name, []).push(ring.map(position))
     }
   }

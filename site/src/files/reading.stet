@@ -72,7 +72,7 @@ pub fn read_specimens(text: Str, held: Register, edit gazetteer: Gazetteer) -> L
     check_later_identifications(row, held)
     found[number] = Specimen {
       number,
-      history: earlier_identifications(row) + [latest_identification(row)],
+      history: earlier_identifications(row, held) + [latest_identification(row)],
       place: row.cell("locality"),
       areas: gazetteer.areas(row.cell("areas")),
       collected: row.cell("collected"),
@@ -162,12 +162,17 @@ fn latest_identification(row: Row) -> Identification {
 }
 
 // Each is written as "name | by | date | note", with semicolons between them.
-fn earlier_identifications(row: Row) -> List<Identification> {
+fn earlier_identifications(row: Row, held: Register) -> List<Identification> {
+  history = held.specimens.get(row.cell("number"))?.history else []
   cell = row.cell("earlier identifications")
   cell.split(';').list().filter(entry => not entry.is_blank()).map(entry => {
     (name, after_name) = entry.cut('|')
     (by, after_by) = (after_name else "").cut('|')
     (date, note) = (after_by else "").cut('|')
-    Identification { name: tidy(name), by: tidy(by), date: tidy(date), note: tidy(note else "") }
+    given = Identification { name: tidy(name), by: tidy(by), date: tidy(date), note: tidy(note else "") }
+
+    // A download has to write "Li; Roy" as "Li, Roy", which doesn't make it another identification.
+    written = history_entry(given)
+    history.first_where(it => it.basis == :catalog and history_entry(it) == written) else given
   })
 }

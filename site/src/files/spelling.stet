@@ -45,10 +45,15 @@ pub fn Gazetteer.area(edit self, text: Str) -> Text {
   @spellings.get_or_insert(unicode.name_key(name), name)
 }
 
-// Reads a list such as "Alder Vale; North Fells", in which commas or bars will do too.
-pub fn Gazetteer.areas(edit self, text: Str) -> List<Text> {
-  @respelled(text.replace(",", ";").replace("|", ";").split(';').list().map(entry => "{entry}"))
+// Cuts up a list such as "Alder Vale; North Fells", in which commas or bars will do too.
+fn entries_of(text: Str) -> List<Text> {
+  text.replace(",", ";").replace("|", ";").split(';').list().map(entry => "{entry}")
 }
+
+pub fn Gazetteer.areas(edit self, text: Str) -> List<Text> { @respelled(entries_of(text)) }
+
+// A name on the map loses whatever would cut it in two, once it was written in such a list.
+pub fn Gazetteer.region(edit self, text: Str) -> Text { @area(entries_of(text).join(" ")) }
 
 // Leaves out blanks and repeats.
 pub fn Gazetteer.respelled(edit self, entries: [Text]) -> List<Text> {
