@@ -1,4 +1,5 @@
 // Loading the Register's own download.
+import csv
 import test_tabs { BrowserTab, css, open_tab }
 import ./bembex { cases_in, map_of, open_small_project, small_project }
 import ./files/sheet { FileProblem }
@@ -259,4 +260,28 @@ test "a download carries all of the catalog's identifications to a new project" 
 
   reader.load(:specimens, "", write_specimens(cases_in(writer)))
   expect reader == writer
+}
+
+// A spreadsheet leaves a cell alone if it starts with an apostrophe.
+test "no download lets a spreadsheet turn a specimen's number into another" with test_tabs {
+  set_time_limit(120s)
+  tab = open_small_project()
+  numbers: List<Text> = ["001", "1950.10", "3-4", "12E5", "400638133393"]
+  rows = numbers.map(number => "{number},Bembex alba,South\n0{number},Bembex alba,\n")
+  expect load_specimens(tab, "number,name,areas\n{rows.join("")}").is_empty()
+  go_to(tab, "Drawers")
+  tab.type("Drawer for Bembex nigra", "2")
+  tab.press("enter")
+
+  for screen in ["Labels", "Drawers", "Examination", "Register"] {
+    go_to(tab, screen)
+    tab.click("Download CSV")
+    written = csv.rows(last_download(tab), ',').map(row => row[0])
+    for number in numbers {
+      expect written.has(if screen == "Examination" { "'0{number}" } else { "'{number}" })
+    }
+  }
+
+  expect load_specimens(tab, last_download(tab)).is_empty()
+  expect tally(tab) == "0 7 6 0"
 }
