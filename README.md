@@ -147,6 +147,8 @@ a screen, but not on paper.
   the first eight. An earlier version can't open what this one saves.
 - A project is for one revision. It's tested with 400 species and 4,000 specimens. A browser stores about
   5 MB, and the page says so if a save fails.
+- In a download, a cell that a spreadsheet would rewrite, such as 007 or 3-4, starts with an apostrophe.
+  Excel shows it, and loading takes it off. A number that reads as a month, such as MAR12, isn't protected.
 - A comma, semicolon or bar is dropped from the name of an area on the map.
 - The beetles are ornaments that tell the genera apart, and not likenesses.
 

@@ -8,9 +8,10 @@ import ../rules/register { Identification }
 import ../wording { locality_of, title_of }
 import ./spelling { tidy }
 
-// The mark at the start tells Excel that the file is UTF-8.
+// The mark at the start tells Excel that the file is UTF-8. No column is a quantity, so a cell that
+// a spreadsheet would rewrite, such as 007, gets an apostrophe, which `read_rows` takes off again.
 fn write_sheet(headings: [Text], rows: [List<Text>]) -> Text {
-  var writer = csv.Writer.for_people(',')
+  var writer = csv.Writer.for_people(',', List.filled(headings.size, csv.ColumnFormat.words))
   writer.write_row(headings)
   for row in rows { writer.write_row(row) }
   "\u{feff}{writer.take_text()}"
