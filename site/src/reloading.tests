@@ -134,3 +134,18 @@ test "the last file undoes nothing when it's loaded again, and a changed row cor
     }
   }
 }
+
+test "an area that's taken off a specimen by a slip can be put back" with test_tabs {
+  set_time_limit(120s)
+  tab = open_small_project()
+  go_to(tab, "Sources")
+  drop_file(tab, "specimens", "more.csv", "number,name,areas\n4,Bembex alba,South; West\n")
+  go_to(tab, "Names")
+  tab.click(css(".outcomes button", text: "4"))
+  tab.press_in("Areas that it may be from", "backspace")
+  expect tally(tab) == "0 3 1 0"
+
+  tab.type("Areas that it may be from", "west")
+  tab.click(role(:option, "West"))
+  expect tally(tab) == "0 2 2 0"
+}
