@@ -90,6 +90,11 @@ pub fn Project.attested_areas(self) -> Set<Text> {
 
 // Every area that the map, a range or a specimen names, in alphabetical order.
 pub fn Project.areas(self) -> List<Text> {
+  // Only a file changes the last rows, so whatever is done here, a row's areas can be chosen again.
+  claim every _, row in @register.last_rows {
+    every area in row.areas { result.has(area) }
+  }
+
   var areas = @attested_areas()
   for species in @concordance.old_list.species + @concordance.revised.species {
     for area in species.range { areas.add(area) }

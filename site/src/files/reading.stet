@@ -169,7 +169,12 @@ fn earlier_identifications(row: Row, held: Register) -> List<Identification> {
     (name, after_name) = entry.cut('|')
     (by, after_by) = (after_name else "").cut('|')
     (date, note) = (after_by else "").cut('|')
-    given = Identification { name: tidy(name), by: tidy(by), date: tidy(date), note: tidy(note else "") }
+    given = Identification {
+      name: tidy(name),
+      by: tidy(by),
+      date: tidy(date),
+      note: tidy(note else ""),
+    }
 
     // A download has to write "Li; Roy" as "Li, Roy", which doesn't make it another identification.
     written = history_entry(given)
