@@ -88,19 +88,25 @@ pub fn Project.attested_areas(self) -> Set<Text> {
   areas
 }
 
-// Every area that the map, a range or a specimen names, in alphabetical order.
+// Every area that the map, a range or a specimen names.
+pub fn Project.areas_in_use(self) -> Set<Text> {
+  var areas = @attested_areas()
+  for species in @concordance.old_list.species + @concordance.revised.species {
+    for area in species.range { areas.add(area) }
+  }
+
+  areas
+}
+
+// Those, and any that's left only in a last row, in alphabetical order.
 pub fn Project.areas(self) -> List<Text> {
   // Only a file changes the last rows, so whatever is done here, a row's areas can be chosen again.
   claim every _, row in @register.last_rows {
     every area in row.areas { result.has(area) }
   }
 
-  var areas = @attested_areas()
-  for species in @concordance.old_list.species + @concordance.revised.species {
-    for area in species.range { areas.add(area) }
-  }
-
-  areas.keys().sorted()
+  loaded = @register.last_rows.values().flat_map(row => row.areas)
+  Set.of(loaded + @areas_in_use().keys()).keys().sorted()
 }
 
 // Specimens are added to those that are here, and any other file replaces the last of its kind.
@@ -124,9 +130,7 @@ pub fn Project.load(edit self, source: Source, title: Str, text: Str) {
     }
   }
 
-  // An area that's left only in a last row keeps its spelling, so that the row is known again.
-  loaded_areas = @register.last_rows.values().flat_map(row => row.areas)
-  var gazetteer = Gazetteer(known: Set.of(loaded_areas + @areas()).keys())
+  var gazetteer = Gazetteer(known: @areas())
   match source {
     :old_list => @concordance.replace_old_list(title, read_species(text, edit gazetteer))
     :revised => @concordance.replace_revised(title, read_species(text, edit gazetteer))

@@ -83,7 +83,7 @@ pub fn warning_for(current: Project, source: Source) -> Text? {
     }
     :map if not current.atlas.regions.is_empty() => listing(
       "These areas aren't on the map",
-      current.areas().filter(area => current.atlas.get(area) is none),
+      current.areas_in_use().keys().sorted().filter(area => current.atlas.get(area) is none),
     )
     else => none
   }
