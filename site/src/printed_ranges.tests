@@ -166,3 +166,13 @@ test "no candidate is ruled out where it lives without a warning" (
   expect found == unmatched.map(((name, entries)) => Finding.range_unmatched(name, entries))
   expect not found.any(finding => finding.is_fault())
 }
+
+test "a range that Undo brings back fits a specimen that was loaded meanwhile" with test_tabs {
+  set_time_limit(120s)
+  tab = open_small_project(alba_range: "North; West")
+  go_to(tab, "Sources")
+  drop_file(tab, "revised", "wrong.csv", revised_file("North"))
+  drop_file(tab, "specimens", "more.csv", "number,name,areas\n4,Bembex alba,WEST\n")
+  tab.click("Undo")
+  expect tally(tab) == "0 3 1 0"
+}
