@@ -3,6 +3,7 @@
 import json { Json }
 import locale
 import storage
+import unicode
 import extra/undo
 import ./example/example { orrin }
 import ./files/sheet { FileProblem }
@@ -42,6 +43,9 @@ pub live has_save_failed = @store.has_failed
 pub live is_unreadable = @store.is_unreadable
 pub live can_undo = @history.can_undo()
 pub live can_redo = @history.can_redo()
+
+// The rules compare areas exactly, so no event may leave one with two spellings.
+tested claim Set.of(@areas.map(area => unicode.name_key(area))).size == @areas.size
 
 // These go through the whole project, so they're worked out once, and not for each species.
 live attested_areas = @current.attested_areas()
