@@ -65,6 +65,13 @@ fn Project.respell_areas(edit self) {
   }
 
   @atlas.regions = regions.values()
+  @respell_ranges(edit gazetteer)
+  for specimen in @register.specimens.values() {
+    @register.set_areas(specimen.number, gazetteer.respelled(specimen.areas))
+  }
+}
+
+fn Project.respell_ranges(edit self, edit gazetteer: Gazetteer) {
   for edit species in @concordance.old_list.species {
     species.range = as_range(gazetteer.respelled(species.range))
   }
@@ -72,10 +79,15 @@ fn Project.respell_areas(edit self) {
   for edit species in @concordance.revised.species {
     species.range = as_range(gazetteer.respelled(species.range))
   }
+}
 
-  for specimen in @register.specimens.values() {
-    @register.set_areas(specimen.number, gazetteer.respelled(specimen.areas))
-  }
+// This is for Undo and Redo. A file that was loaded meanwhile may have spelled an area another way.
+pub fn Project.go_back_to(edit self, take lists: Concordance) {
+  claim @concordance.marks == old lists.marks
+
+  var gazetteer = Gazetteer(known: @areas())
+  @concordance = lists
+  @respell_ranges(edit gazetteer)
 }
 
 // The areas that the map or a specimen names. An entry that only a range has may not be a place.

@@ -77,12 +77,12 @@ fn revise(change: pure fn(edit Concordance)) {
 
 pub fn step_back() {
   var earlier = copy @concordance
-  if @history.undo(edit earlier) { amend(saved => saved.concordance = earlier) }
+  if @history.undo(edit earlier) { amend(saved => saved.go_back_to(earlier)) }
 }
 
 pub fn step_forward() {
   var later = copy @concordance
-  if @history.redo(edit later) { amend(saved => saved.concordance = later) }
+  if @history.redo(edit later) { amend(saved => saved.go_back_to(later)) }
 }
 
 pub fn set_mark(pair: Pair, relation: Relation?) { revise(it => it.set_mark(pair, relation)) }
