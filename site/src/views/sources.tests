@@ -125,3 +125,13 @@ test "a checklist's title can be changed, but not to nothing" {
     expect tab.is_visible("Harcourt 1968 → Orrin list · 53 invented beetles")
   }
 }
+
+test "a citation that was typed stays on the labels when its checklist is corrected" {
+  tab = start_own_project()
+  tab.type(css("#source-revised label input"), "Bell & Roy 2020")
+  tab.press("enter")
+  drop_file(tab, "revised", "revised (2).csv", revised_list)
+  mark_the_split(tab)
+  go_to(tab, "Labels")
+  expect tab.texts(css(".slip small", showing: "sec.")) == ["sec. Bell & Roy 2020"]
+}
