@@ -1,4 +1,5 @@
 import ./example/example { file_for, orrin }
+import ./files/backup { read_backup, write_backup }
 import ./files/sheet { FileProblem }
 import ./rules/concordance { Synonym }
 import ./rules/marks { Pair }
@@ -47,4 +48,31 @@ test "a file with a mistake on its last line loads nothing" {
   var loaded = orrin()
   expect loaded.load(:specimens, "", "number,name\n1,A major\n2,\n") fails FileProblem { .. }
   expect loaded == orrin()
+}
+
+type Titling = typed | loaded | restored
+
+test "a checklist is cited as was last typed, and by its last file only if nothing was" (
+  steps: [(Bool, Titling)],
+) {
+  var current = Project {}, typed = Map<Bool, Text>(), loaded = Map<Bool, Text>()
+  for at, (is_old, step) in steps {
+    title = "Title {at}"
+    match step {
+      :typed => {
+        edit list = if is_old { current.concordance.old_list } else { current.concordance.revised }
+        list.set_title(title)
+        typed[is_old] = title
+      }
+      :loaded => {
+        current.load(if is_old { :old_list } else { :revised }, title, "name\nA major\n")
+        loaded[is_old] = title
+      }
+      :restored => current = read_backup(write_backup(current))
+    }
+  }
+
+  lists = current.concordance
+  expect lists.old_list.title == (typed.get(true) else loaded.get(true) else "Old checklist")
+  expect lists.revised.title == (typed.get(false) else loaded.get(false) else "Revised checklist")
 }

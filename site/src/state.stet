@@ -104,9 +104,9 @@ pub fn set_drawer(name: Str, drawer: Str) {
 pub fn set_title(is_old: Bool, title: Str) {
   if title.is_blank() { return }
   revise(it => if is_old {
-    it.old_list.title = tidy(title)
+    it.old_list.set_title(tidy(title))
   } else {
-    it.revised.title = tidy(title)
+    it.revised.set_title(tidy(title))
   })
 }
 

@@ -15,6 +15,8 @@ pub fn Checklist.get(self, name: Str) -> Species? {
   @species.first_where(species => species.name == name)
 }
 
+pub fn Checklist.set_title(edit self, title: Str) { @title = title }
+
 pub fn Checklist.set_range(edit self, name: Str, range: [Text]) {
   for edit species in @species {
     if species.name == name { species.range = range }
