@@ -124,7 +124,8 @@ a screen, but not on paper.
 - Undo covers the checklists, synonyms and marks. A wrong identification is corrected by adding another.
 - Loading a checklist again takes the marks off each species if its entry, or that of a name that it's
   marked against, has a different author or range, or has come or gone. It also replaces ranges that were
-  edited on the page.
+  edited on the page. It's cited by the file's name, unless a title has been typed under "Cite it as". One
+  that was typed in an earlier version of the page has to be typed again to count.
 - Loading a specimen's number again adds the file's identifications that it lacks. One that differs only in
   its note, or in leaving out the person or the date, isn't new. If the row's name is the old name, or one
   that has been given here since, they go in beside the old name, and any new label stands. A name that was

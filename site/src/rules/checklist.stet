@@ -4,7 +4,7 @@
 // gives none. `drawer` is where the museum means to keep it, and is blank until that's decided.
 pub data Species { key name: Text, author: Text = "", range: List<Text> = [], drawer: Text = "" }
 
-pub data Checklist { title: Text, species: List<Species> = [] }
+pub data Checklist { title: Text, species: List<Species> = [], is_title_typed: Bool = false }
 
 pub fn Checklist.has(self, name: Str) -> Bool { @species.any(species => species.name == name) }
 
@@ -15,7 +15,12 @@ pub fn Checklist.get(self, name: Str) -> Species? {
   @species.first_where(species => species.name == name)
 }
 
-pub fn Checklist.set_title(edit self, title: Str) { @title = title }
+pub fn Checklist.set_title(edit self, title: Str) { (@title, @is_title_typed) = (title, true) }
+
+// The list that a file puts in this one's place. Its name only stands in until a title is typed.
+pub fn Checklist.reloaded(self, file_name: Str, species: [Species]) -> Checklist {
+  Checklist { ..self, title: if @is_title_typed { @title } else { file_name }, species }
+}
 
 pub fn Checklist.set_range(edit self, name: Str, range: [Text]) {
   for edit species in @species {

@@ -100,7 +100,7 @@ pub fn Concordance.replace_old_list(edit self, title: Str, species: [Species]) {
     @marks.has(mark) == means_the_same(old @old_list, @old_list, mark.pair.from)
   }
 
-  list = Checklist { title, species }
+  list = @old_list.reloaded(title, species)
   @unmark_species_of(@marks.filter(mark => not is_same_entry(@old_list, list, mark.pair.from)))
   @old_list = list
 }
@@ -120,7 +120,7 @@ pub fn Concordance.replace_revised(edit self, title: Str, species: [Species]) {
     }
   }
 
-  var list = Checklist { title, species }
+  var list = @revised.reloaded(title, species)
   for edit entry in list.species {
     if entry.drawer.is_empty() { entry.drawer = @revised.get(entry.name)?.drawer else "" }
   }
