@@ -51,6 +51,17 @@ test "a move is recorded, and can be put back" {
   expect counts(tab) == "20 4 3 9 4 7 3 3 0"
 }
 
+test "putting a move back doesn't wipe out a later one" {
+  (first, second) = (open_drawers(), open_drawers())
+  first.click("Record move of Cervonyx grandis from Drawer 2")
+  second.type("Drawer for Cervonyx grandis", "9")
+  second.press("enter")
+  second.click("Record move of Cervonyx grandis from Drawer 3")
+
+  first.click("Put back")
+  expect counts(first) == "20 0 3 9 4 7 3 3 4"
+}
+
 test "a species can be given another drawer, or none" {
   tab = open_drawers()
   tab.click("After the moves")
