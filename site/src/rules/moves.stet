@@ -73,7 +73,11 @@ pub fn moves_for(revised: Checklist, cases: [Case]) -> List<Move> {
 pub fn Move.make(self, edit all: Register) {
   claim every number, was in (old all).specimens {
     all.specimens.get(number)
-      == if @numbers.has(number) { Specimen { ..was, drawer: @to } } else { was }
+      == if @numbers.has(number) and was.drawer == @from {
+        Specimen { ..was, drawer: @to }
+      } else {
+        was
+      }
   }
 
   for number in @numbers { all.move_to(number, @to) }
