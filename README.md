@@ -111,7 +111,8 @@ is checked as it's read, for specimens that have no identification or are under 
   (plan.stet). One without is in the queue, unless it's waiting on marks, and the expert's shortlist has
   every candidate that its locality doesn't rule out (queue.stet). Which reason it gets is only tested.
 - **The moves list just the named specimens that aren't in their species' chosen drawer,** each once.
-  Recording a move changes those specimens' drawers, and nothing else in any specimen (moves.stet).
+  Recording a move, or putting it back, changes the drawer of each that's still where the move starts, and
+  nothing else in any specimen (moves.stet).
 
 Everything else is only tested. That includes reading and writing files, the warnings, Undo, saving, which
 values a button passes to these rules, and all that the page draws. The print layout has been looked at on

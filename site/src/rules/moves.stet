@@ -72,13 +72,17 @@ pub fn moves_for(revised: Checklist, cases: [Case]) -> List<Move> {
 
 pub fn Move.make(self, edit all: Register) {
   claim every number, was in (old all).specimens {
-    all.specimens.get(number)
-      == if @numbers.has(number) and was.drawer == @from {
-        Specimen { ..was, drawer: @to }
-      } else {
-        was
-      }
+    is_moved = @numbers.has(number) and was.drawer == @from
+    all.specimens.get(number) == if is_moved { Specimen { ..was, drawer: @to } } else { was }
   }
 
-  for number in @numbers { all.move_to(number, @to) }
+  present = @numbers.filter(number => all.specimens.get(number)?.drawer == @from)
+  for done, number in present {
+    invariant every other, was in (old all).specimens {
+      all.specimens.get(other)
+        == if present[..done].has(other) { Specimen { ..was, drawer: @to } } else { was }
+    }
+
+    all.move_to(number, @to)
+  }
 }

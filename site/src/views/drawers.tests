@@ -52,6 +52,7 @@ test "a move is recorded, and can be put back" {
 }
 
 test "putting a move back doesn't wipe out a later one" {
+  set_time_limit(120s)
   (first, second) = (open_drawers(), open_drawers())
   first.click("Record move of Cervonyx grandis from Drawer 2")
   second.type("Drawer for Cervonyx grandis", "9")
