@@ -68,3 +68,19 @@ test "the page says so when it can't save, or can't read what it saved" {
   tab.click("Broader: Aurocarabus borealis")
   expect tab.has_text(css(".storage"), "couldn't save")
 }
+
+test "a project that can't be read can still be saved, even after the example has been used" {
+  set_time_limit(120s)
+  tab = open_tab("/")
+  pin_all(tab)
+  saved = tab.stored(:unsent, "project") else panic("the project has been saved")
+  tab.store(:unsent, "project", saved.replace("broader", "brooder"))
+  tab.reload()
+  tab.click("Broader: Aurocarabus borealis")
+
+  go_to(tab, "Sources")
+  tab.click("Save the unread project")
+  choose_backup(tab, last_download(tab).replace("brooder", "broader"))
+  tab.click("Replace everything")
+  expect tally(tab) == "33 0 10 10"
+}
