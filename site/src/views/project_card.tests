@@ -1,5 +1,5 @@
 import test_tabs { css, open_tab }
-import ../steps { choose_backup, go_to, last_download, pin_all, tally }
+import ../steps { choose_backup, drop_file, go_to, last_download, pin_all, tally }
 
 with test_tabs
 
@@ -83,4 +83,35 @@ test "a project that can't be read can still be saved, even after the example ha
   choose_backup(tab, last_download(tab).replace("brooder", "broader"))
   tab.click("Replace everything")
   expect tally(tab) == "33 0 10 10"
+}
+
+type Overwrite = nothing | change | first_file | replacement
+
+test "no way of saving puts an unread project out of reach" {
+  set_time_limit(120s)
+  tab = open_tab("/")
+  go_to(tab, "Sources")
+  expect not tab.is_visible("Save the unread project")
+
+  unread = `{"stet_version":99}`
+  tab.store(:unsent, "project", unread)
+  match each(Overwrite.nothing, :change, :first_file, :replacement) {
+    :nothing => {}
+    :change => pin_all(tab)
+    :first_file => {
+      drop_file(tab, "specimens", "one.csv", "number,name\n1,A a\n")
+      tab.click("Start my project")
+    }
+    :replacement => {
+      tab.click("Start empty…")
+      tab.click("Replace everything")
+    }
+  }
+
+  for _ in 0..2 {
+    go_to(tab, "Sources")
+    tab.click("Save the unread project")
+    expect last_download(tab) == `{"specimen_names_project":` + unread + `}`
+    tab.reload()
+  }
 }
