@@ -80,6 +80,7 @@ is checked as it's read, for specimens that have no identification or are under 
   saves (state.stet). The exceptions are replacing the project and leaving the example, and each happens
   only after a yes to its own question (app.stet). The proof stops at the browser's storage: two tabs that
   save within milliseconds can lose a change, and a project that can't be read gives way to the example.
+  Sources then offers its text as a backup, even after the example has been used, which is only tested.
 - **The old name is the last identification that came from the catalog,** and only a file can change it
   (register.stet).
 - **Opening an earlier version's project keeps every mark and specimen,** and changes nothing in a specimen

@@ -30,6 +30,11 @@ live store = storage.slot(
   on.outside_change: @history.clear(),
 )
 
+// The store copies a project that it can't read to this key, before it saves over it.
+live set_aside = storage.slot("project.unread", "", from_text: as_found, area: :unsent)
+
+fn as_found(text: Str) -> Text? { text }
+
 // Undo covers the checklists and their marks. It leaves out the register, which only ever grows.
 var history = undo.History<Concordance>.new(max_steps: 100)
 
@@ -41,6 +46,7 @@ pub live signatures: Signatures = @signature_store.value
 pub live areas = @current.areas()
 pub live has_save_failed = @store.has_failed
 pub live is_unreadable = @store.is_unreadable
+pub live has_unread_project = @is_unreadable or not @set_aside.value.is_empty()
 pub live can_undo = @history.can_undo()
 pub live can_redo = @history.can_redo()
 
@@ -175,4 +181,8 @@ pub fn leave_example() {
 pub fn replace_project(next: Project) {
   @store.set(next)
   @history.clear()
+}
+
+pub fn unread_project() -> Text {
+  (if @is_unreadable { Storage.get(:unsent, "project") } else { none }) else @set_aside.value
 }

@@ -13,6 +13,9 @@ pub fn write_backup(current: Project) -> Text {
   json.encode(Backup { specimen_names_project: current })
 }
 
+// `saved` is a project as the browser stores it, which needn't be one that this page can read.
+pub fn backup_of_text(saved: Str) -> Text { `{"specimen_names_project":` + saved + `}` }
+
 pub fn read_backup(text: Str) -> Project {
   if json.try_decode<Backup>(text)?.specimen_names_project is some(restored)
       and has_no_repeats(restored.concordance.old_list)

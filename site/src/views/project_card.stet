@@ -3,7 +3,7 @@ import icons { Icon }
 import uploads
 import widgets/dialog
 import ../example/example { orrin }
-import ../files/backup { read_backup, write_backup }
+import ../files/backup { backup_of_text, read_backup, write_backup }
 import ../project { Project }
 import ../state
 import ./download_button { download }
@@ -43,6 +43,16 @@ pub view ProjectCard() {
       <button on.click={await offer("Start an empty project?", Project {})}>"Start empty…"</button>
       <button on.click={await offer("Start the example afresh?", orrin())}>"Fresh example…"</button>
     </div>
+    if state.has_unread_project {
+      <p class="muted">
+        "This browser also has a project that couldn't be read. As a backup, it may be restored once it's mended, or by a newer version of this page."
+      </p>
+      <div class="buttons">
+        <button on.click={download("unread-project.json", backup_of_text(state.unread_project()))}>
+          <Icon name={icons.download}/>"Save the unread project"
+        </button>
+      </div>
+    }
   </div>
 }
 
