@@ -103,9 +103,10 @@ is checked as it's read, for specimens that have no identification or are under 
 ### Labels, moves and the queue
 
 - **A label is listed to pin, and recorded, only with the name that's due:** an expert's if that's the
-  last identification, and otherwise the suggested one. A label that's due can be recorded, and that changes
-  no other specimen (plan.stet). It cites the person and checklist that were recorded with its name, or else
-  the manager and the revised checklist (label_text.stet).
+  last identification, and otherwise the suggested one. A label that's due can be recorded, which adds its
+  name, credit and checklist to the history unless an expert has, and changes nothing else (plan.stet). It
+  cites the person and checklist that were recorded with its name, or else the manager and the revised
+  checklist (label_text.stet).
 - **No label or move goes against the last determination that an expert recorded here,** whatever has been
   marked or loaded since (plan.stet).
 - **No specimen is left out.** One with a name is among the labels to pin until it's among those pinned

@@ -23,12 +23,18 @@ pub fn Checklist.reloaded(self, file_name: Str, species: [Species]) -> Checklist
 }
 
 pub fn Checklist.set_range(edit self, name: Str, range: [Text]) {
+  claim @species
+    == (old @species).map(it => if it.name == name { Species { ..it, range } } else { it })
+
   for edit species in @species {
     if species.name == name { species.range = range }
   }
 }
 
 pub fn Checklist.set_drawer(edit self, name: Str, drawer: Str) {
+  claim @species
+    == (old @species).map(it => if it.name == name { Species { ..it, drawer } } else { it })
+
   for edit species in @species {
     if species.name == name { species.drawer = drawer }
   }

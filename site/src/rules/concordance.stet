@@ -51,6 +51,14 @@ pub fn Concordance.successions(self, name: Str) -> List<Mark> {
 }
 
 pub fn Concordance.candidates(self, name: Str) -> List<Species> {
+  claim every mark in @marks {
+    if mark.pair.from == name
+        and mark.relation != :unrelated
+        and @revised.get(mark.pair.to) is some(species) {
+      result.has(species)
+    }
+  }
+
   @successions(name).filter_map(mark => @revised.get(mark.pair.to))
 }
 

@@ -144,6 +144,7 @@ pub fn mark_plain_pairs(edit concordance: Concordance, agreed: [Pair]) {
   claim every mark in concordance.marks {
     if not (old concordance).marks.has(mark) {
       agreed.has(mark.pair)
+        and mark.relation == :equal
         and is_unmarked(old concordance, mark.pair.from)
         and not is_stated_split(old concordance, mark.pair)
     }

@@ -193,6 +193,25 @@ pub fn pin(edit all: Register, concordance: Concordance, label: Label, by: Str, 
     all.specimens.get(label.number) is some(now) and is_pinned_as(now, label.name)
   }
 
+  // An expert's name is in the history already, and any other goes in with the label's own credit.
+  claim if result and (old all).specimens.get(label.number) is some(was) {
+    entry = Identification {
+      name: label.name,
+      basis: label.basis,
+      by,
+      date,
+      source: concordance.revised.title,
+    }
+
+    all.specimens.get(label.number) is some(now)
+      and now == Specimen { ..was, history: now.history, awaits_label: false }
+      and if label.basis == :expert {
+        now.history == was.history
+      } else {
+        now.history == was.history + [entry]
+      }
+  }
+
   claim changes_only(old all, all, label.number)
   claim if (old all).specimens.get(label.number) is some(was) {
     result == is_due(concordance, was, :ready(label.name, label.basis))

@@ -6,6 +6,13 @@ import ./register { Specimen }
 
 pub data Referral { specimen: Specimen, doubt: Doubt, shortlist: List<Text> }
 
+spec fn has_every_candidate(names: [Text], concordance: Concordance, specimen: Specimen) -> Bool {
+  every species in concordance.candidates(specimen.old_name()) {
+    names.has(species.name)
+      or (not specimen.areas.is_empty() and is_ruled_out(species, specimen.areas))
+  }
+}
+
 // Those with the same doubt come together.
 pub fn queue_for(concordance: Concordance, cases: [Case]) -> List<Referral> {
   claim result.size == cases.count(case => case.status.stage() == :examine)
@@ -15,6 +22,10 @@ pub fn queue_for(concordance: Concordance, cases: [Case]) -> List<Referral> {
         referral.specimen == case.specimen and referral.doubt == doubt
       }
     }
+  }
+
+  claim every referral in result {
+    has_every_candidate(referral.shortlist, concordance, referral.specimen)
   }
 
   referrals = cases.filter_map(case => {
@@ -28,10 +39,7 @@ pub fn queue_for(concordance: Concordance, cases: [Case]) -> List<Referral> {
 // The names for the expert to choose among. A specimen that may be from outside every range could
 // be any of the candidates.
 fn shortlist(concordance: Concordance, specimen: Specimen) -> List<Text> {
-  claim every species in concordance.candidates(specimen.old_name()) {
-    result.has(species.name)
-      or (not specimen.areas.is_empty() and is_ruled_out(species, specimen.areas))
-  }
+  claim has_every_candidate(result, concordance, specimen)
 
   candidates = concordance.candidates(specimen.old_name())
   is_covered = not specimen.areas.is_empty()
