@@ -149,8 +149,12 @@ a screen, but not on paper.
   row is taken as a repeat if the specimen was saved with areas, and the row has them all and no other
   locality. Any other row corrects. A notice counts the specimens for which that was a guess, and names
   the first eight. An earlier version can't open what this one saves.
-- A project is for one revision. It's tested with 400 species and 4,000 specimens. A browser stores about
-  5 MB, and the page says so if a save fails.
+- A project is for one revision. It's tested with 400 species and 4,000 specimens. Marking slows with the
+  square of the number of species: a mark took under a second with 1,000, and about 12 seconds with 4,000.
+  A browser stores about 5 MB, and the page says so if a save fails.
+- A column with a heading that its card doesn't list is ignored, without a notice. A line break in a cell
+  counts as a space, and doesn't separate areas or identifications.
+- A file never changes the drawer of a number that's already here, even if it has none.
 - In a download, a cell that a spreadsheet would rewrite, such as 007 or 3-4, starts with an apostrophe.
   Excel shows it, and loading takes it off. A number that reads as a month, such as MAR12, isn't protected.
 - A comma, semicolon or bar is dropped from the name of an area on the map.
