@@ -92,7 +92,7 @@ is checked as it's read, for specimens that have no identification or are under 
 - **A changed row corrects the locality, and a repeated one leaves it alone** (the same two files).
 - **Loading the last file of specimens again changes nothing,** whatever has been determined, pinned, moved
   or placed since, provided that it's read as the same records (register.stet, project.stet). That it's
-  read the same way twice is only tested, since an area's spelling depends on the project.
+  read the same way twice is only tested, since some spellings depend on the project.
 - **A file of specimens is accepted only if no later identification would be lost.** Each has to match one
   of its own that was made here for that number, and every row's number ends up in the register
   (reading.stet, project.stet). Cutting the file into rows and entries, whether an entry's words match an
@@ -131,9 +131,9 @@ a screen, but not on paper.
   that was typed in an earlier version of the page has to be typed again to count.
 - Loading a specimen's number again adds the file's identifications that it lacks. One that differs only in
   its note, or in leaving out the person or the date, isn't new. If the row's name is the old name, or one
-  that has been given here since, they go in beside the old name, and any new label stands. A name that was
-  given here keeps its own credit, and not the row's. Any other name goes last, as the old name, and the
-  specimen is decided afresh. If that would overrule an expert, it goes back in the queue.
+  that has been given here since, they go in beside the old name, and any new label stands. Any other name
+  goes last, as the old name, and the specimen is decided afresh. If that would overrule an expert, it goes
+  back in the queue. A row's own person and date aren't kept if it repeats a changed name that was given here.
 - Areas that were set on the page stay when a row gives the same locality and areas, in any order, as the
   row last loaded for that number. A row that differs corrects them. A blank cell corrects nothing, except
   that a new locality never keeps the old one's areas.
@@ -152,8 +152,8 @@ a screen, but not on paper.
 - A project is for one revision. It's tested with 400 species and 4,000 specimens. Marking slows with the
   square of the number of species: a mark took under a second with 1,000, and about 12 seconds with 4,000.
   A browser stores about 5 MB, and the page says so if a save fails.
-- A column with a heading that its card doesn't list is ignored, without a notice. A line break in a cell
-  counts as a space, and doesn't separate areas or identifications.
+- A column with a heading that its card doesn't list is ignored without a notice, apart from "later
+  identifications". A line break in a cell counts as a space, and doesn't separate areas or identifications.
 - A file never changes the drawer of a number that's already here, even if it has none.
 - In a download, a cell that a spreadsheet would rewrite, such as 007 or 3-4, starts with an apostrophe.
   Excel shows it, and loading takes it off. A number that reads as a month, such as MAR12, isn't protected.

@@ -79,7 +79,7 @@ view StorageTrouble() {
     </p>
   } else if state.is_unreadable {
     <p class="storage alert danger screen-only" role="alert">
-      "The saved project couldn't be read, so this is the example. Under Sources, you can save it to a file, or restore a backup."
+      "The saved project couldn't be read, so this is the example. Under Sources, you can save the unread one to a file, or restore a backup."
     </p>
   }
 }
