@@ -3,7 +3,7 @@
 import test_tabs { BrowserTab, open_tab }
 import ./project { Project }
 import ./rules/marks { Pair }
-import ./rules/plan { Case, Status, assess }
+import ./rules/plan { Status }
 import ./steps { drop_file, go_to }
 
 const old_file = "name\nBembex alba\n"
@@ -52,8 +52,4 @@ pub fn open_small_project(alba_range: Str = "North", browser: Str = "tab") -> Br
   tab
 }
 
-pub fn cases_in(current: Project) -> List<Case> {
-  assess(current.concordance, current.register.specimens.values())
-}
-
-pub fn statuses(current: Project) -> List<Status> { cases_in(current).map(case => case.status) }
+pub fn statuses(current: Project) -> List<Status> { current.cases().map(case => case.status) }

@@ -1,7 +1,7 @@
 // Loading the Register's own download.
 import csv
 import test_tabs { BrowserTab, css, open_tab }
-import ./bembex { cases_in, map_of, open_small_project, small_project }
+import ./bembex { map_of, open_small_project, small_project }
 import ./files/sheet { FileProblem }
 import ./files/writing { write_specimens }
 import ./project { Project }
@@ -120,7 +120,7 @@ test "a download is refused, at its first such line, exactly when something woul
 
   before = copy reader
   var message: Text? = none
-  reader.load(:specimens, "", write_specimens(cases_in(writer))) catch problem {
+  reader.load(:specimens, "", write_specimens(writer.cases())) catch problem {
     message = "Nothing was loaded. {problem.message}"
   }
 
@@ -138,7 +138,7 @@ test "a download loads into the project that wrote it, whatever was typed there"
   }
 
   before = copy writer
-  writer.load(:specimens, "", write_specimens(cases_in(before)))
+  writer.load(:specimens, "", write_specimens(before.cases()))
   expect writer == before
 }
 
@@ -146,7 +146,7 @@ test "an expert's return to a first opinion is an identification of its own" {
   var writer = small_project(), reader = small_project()
   identify(edit writer, [(2, :nothing), (2, :name), (2, :nothing)])
   identify(edit reader, [(2, :nothing), (2, :name)])
-  expect reader.load(:specimens, "", write_specimens(cases_in(writer))) fails FileProblem { .. }
+  expect reader.load(:specimens, "", write_specimens(writer.cases())) fails FileProblem { .. }
 }
 
 test "line breaks in identifications don't make the download unreadable" {
@@ -159,7 +159,7 @@ test "line breaks in identifications don't make the download unreadable" {
     })
   }
 
-  written = write_specimens(cases_in(writer))
+  written = write_specimens(writer.cases())
   expect writer.load(:specimens, "", written) succeeds
 }
 
@@ -177,9 +177,9 @@ test "an identification by two people isn't entered again from the download" {
   var current = small_project(specimens: "number,name,identified by\n1,Bembex rubra,Li; Roy\n")
   current.load(:specimens, "", "number,name\n1,Bembex alba\n")
 
-  before = cases_in(current)
+  before = current.cases()
   current.load(:specimens, "", write_specimens(before))
-  expect cases_in(current) == before
+  expect current.cases() == before
 }
 
 test "an area of the map with a comma in it isn't cut in two by the download" {
@@ -187,9 +187,9 @@ test "an area of the map with a comma in it isn't cut in two by the download" {
   current.load(:map, "", map_of("Cape, South"))
   current.register.set_areas("3", [current.atlas.regions[0].name])
 
-  before = cases_in(current)
+  before = current.cases()
   current.load(:specimens, "", write_specimens(before))
-  expect cases_in(current) == before
+  expect current.cases() == before
 }
 
 table Piece | text: Str {
@@ -224,9 +224,9 @@ test "an untouched download changes no specimen, however its words are punctuate
     if naming.is_then_determined { identify(edit current, [(1, :note)]) }
   }
 
-  before = cases_in(current)
+  before = current.cases()
   current.load(:specimens, "", write_specimens(before))
-  expect cases_in(current) == before
+  expect current.cases() == before
 }
 
 // These need quotes in a file, or would be taken for a formula.
@@ -258,7 +258,7 @@ test "a download carries all of the catalog's identifications to a new project" 
     drawer: "4",
   })
 
-  reader.load(:specimens, "", write_specimens(cases_in(writer)))
+  reader.load(:specimens, "", write_specimens(writer.cases()))
   expect reader == writer
 }
 

@@ -1,5 +1,5 @@
 // What becomes of an expert's determination when the catalog then changes the old name.
-import ./bembex { as_nigra, cases_in, small_project, statuses }
+import ./bembex { as_nigra, small_project, statuses }
 import ./files/sheet { FileProblem }
 import ./files/writing { write_specimens }
 import ./project { Project }
@@ -21,12 +21,12 @@ test "mending the old name doesn't bring a label that the expert rejected" {
 
 test "nor does carrying the download to a project that lacks the determination" {
   var other = small_project()
-  written = write_specimens(cases_in(determined_as_nigra("North")))
+  written = write_specimens(determined_as_nigra("North").cases())
   expect other.load(:specimens, "", written) fails FileProblem { .. }
 }
 
 test "the expert is asked to compare both names" {
   current = determined_as_nigra("North")
-  queue = queue_for(current.concordance, cases_in(current))
+  queue = queue_for(current.concordance, current.cases())
   expect queue.map(it => it.shortlist.join(", ")) == ["Bembex alba, Bembex nigra"]
 }

@@ -5,6 +5,7 @@ import ./files/reading { loses_nothing, read_species, read_specimens, read_synon
 import ./files/spelling { Gazetteer, as_range }
 import ./rules/atlas { Atlas, Region }
 import ./rules/concordance { Concordance, keeps_all_or_none }
+import ./rules/plan { Case, assess }
 import ./rules/reentry { has_taken_in }
 import ./rules/register { Register, Specimen, keeps_everything }
 
@@ -98,6 +99,35 @@ pub fn Project.attested_areas(self) -> Set<Text> {
   }
 
   areas
+}
+
+// Where each specimen stands.
+pub fn Project.cases(self) -> List<Case> {
+  // Unless an expert named it, no specimen of a split has a name while a range may hold wording.
+  claim every case in result {
+    if case.status.revised_name() is not none and case.specimen.latest().basis != :expert {
+      has_only_real_areas(self, case.specimen.old_name())
+    }
+  }
+
+  assess(@concordance, @register.specimens.values())
+}
+
+// Whether each entry in the ranges of a split's candidates is on the map or is a specimen's area.
+spec fn has_only_real_areas(current: Project, old_name: Str) -> Bool {
+  lists = current.concordance
+  every mark in lists.marks {
+    if mark.pair.from == old_name
+        and mark.relation is :broader | :overlapping
+        and lists.revised.get(mark.pair.to) is some(candidate) {
+      every entry in candidate.range { is_attested(current, entry) }
+    }
+  }
+}
+
+spec fn is_attested(current: Project, area: Str) -> Bool {
+  (any region in current.atlas.regions { region.name == area })
+    or any _, specimen in current.register.specimens { specimen.areas.has(area) }
 }
 
 // Every area that the map, a range or a specimen names.

@@ -1,6 +1,6 @@
 // Loading specimens again, after work on the page.
 import test_tabs { css, role }
-import ./bembex { cases_in, first_specimens, open_small_project, small_project }
+import ./bembex { first_specimens, open_small_project, small_project }
 import ./files/backup { read_backup, write_backup }
 import ./rules/plan { labels_to_pin, pin }
 import ./rules/register { Identification }
@@ -114,7 +114,7 @@ test "the last file undoes nothing when it's loaded again, and a changed row cor
         named = Identification { name: "Bembex {epithet.name}", basis: :expert }
         current.register.identify("{number}", named)
       }
-      :pin_labels => for label in labels_to_pin(cases_in(current)) {
+      :pin_labels => for label in labels_to_pin(current.cases()) {
         expect pin(edit current.register, current.concordance, label, "Li", "2027")
       }
       :move(number) => current.register.move_to("{number}", "9")
@@ -124,7 +124,7 @@ test "the last file undoes nothing when it's loaded again, and a changed row cor
     for is_retyped in [false, true] {
       var reloaded = copy current
       reloaded.load(:specimens, "", file_of(last_file, is_retyped: is_retyped))
-      expect cases_in(reloaded) == cases_in(current)
+      expect reloaded.cases() == current.cases()
     }
 
     for number, expected in model {

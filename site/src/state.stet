@@ -40,7 +40,7 @@ var history = undo.History<Concordance>.new(max_steps: 100)
 
 pub live current: Project = @store.value
 pub live concordance = @current.concordance
-pub live cases = plan.assess(@concordance, @current.register.specimens.values())
+pub live cases = @current.cases()
 pub live pending_moves = moves_for(@concordance.revised, @cases)
 pub live signatures: Signatures = @signature_store.value
 pub live areas = @current.areas()
