@@ -36,8 +36,8 @@ It's written in Stet, whose pages are experimental. It has been tried only in Ch
   "unrecorded", "not recorded", "none", "n/a" or a dash.
 - **What about any other wording?** The page doesn't guess. "South (introduced)" is taken for an area of
   its own, so it doesn't record the species in the South. Names warns at a split, once for each candidate
-  whose range has an entry that's no specimen's area and isn't on the map. **The warning holds nothing
-  back,** so mend the range before you pin that split's labels.
+  whose range has an entry that's no specimen's area and isn't on the map. That split's specimens wait,
+  as for a missing mark, until you mend the range. An expert's name stands.
 - **What if a stated synonym is wrong?** A fifth mark, unrelated, sets it aside, and leaves a warning.
 - **What if nobody states a split?** The page can't know of it. It warns when a range has shrunk, or a
   new species of the same genus may share the range, but still follows the manager's marks. Marking the new

@@ -95,14 +95,13 @@ test "such a word counts the same when it's picked for a range on the page" with
   expect tab.texts(css(".outcomes h3")) == ["4 A candidate has no recorded range"]
 }
 
-test "an entry that isn't understood is warned of, and holds nothing back" with test_tabs {
+test "an entry that isn't understood is warned of, until the range is mended" with test_tabs {
   tab = open_small_project(alba_range: "North; South (introduced)")
   expect tab.texts(css(".finding.warning")) == [
     "The range of Bembex alba has “South (introduced)”, which is no specimen's area and isn't on the map. If it takes in any of your areas, put those in the range, or the species is ruled out there.",
   ]
   expect tab.count(css(".flag")) == 1
-  expect tab.texts(css(".outcomes h3"))
-    == ["1 Bembex alba", "1 Bembex nigra", "1 More than one species fits"]
+  expect tab.texts(css(".outcomes h3")) == ["3 Waiting on a range"]
 
   tab.click(css("summary", showing: "introduced"))
   tab.press_in("Range of Bembex alba", "backspace")
@@ -136,7 +135,7 @@ data Entry { area: Area, remark: Remark }
 
 fn Entry.text(self) -> Text { "{@remark.before}{@area.label}{@remark.after}" }
 
-test "no candidate is ruled out where it lives without a warning" (
+test "no candidate is ruled out where it lives, and a split waits exactly when it's warned of" (
   ranges: [List<Entry>; 2],
   collected: Area,
   drawn: Area?,
@@ -159,10 +158,9 @@ test "no candidate is ruled out where it lives without a warning" (
     loaded.attested_areas(),
     newcomers_in(loaded.concordance),
   )
-  if statuses(loaded)[0].revised_name() is some(name) and living_there != [name] {
-    expect not found.is_empty()
-  }
-
+  status = statuses(loaded)[0]
+  if status.revised_name() is some(name) { expect living_there == [name] }
+  expect (status == :wait(:doubtful_range)) == not found.is_empty()
   expect found == unmatched.map(((name, entries)) => Finding.range_unmatched(name, entries))
   expect not found.any(finding => finding.is_fault())
 }

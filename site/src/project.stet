@@ -93,12 +93,10 @@ pub fn Project.go_back_to(edit self, take lists: Concordance) {
 
 // The areas that the map or a specimen names. An entry that only a range has may not be a place.
 pub fn Project.attested_areas(self) -> Set<Text> {
-  var areas = Set.of(@atlas.regions.map(region => region.name))
-  for _, specimen in @register.specimens {
-    for area in specimen.areas { areas.add(area) }
-  }
+  claim every area: Text { result.has(area) == is_attested(self, area) }
 
-  areas
+  collected = @register.specimens.values().flat_map(specimen => specimen.areas)
+  Set.of(@atlas.regions.map(region => region.name) + collected)
 }
 
 // Where each specimen stands.
@@ -110,7 +108,7 @@ pub fn Project.cases(self) -> List<Case> {
     }
   }
 
-  assess(@concordance, @register.specimens.values())
+  assess(@concordance, @attested_areas(), @register.specimens.values())
 }
 
 // Whether each entry in the ranges of a split's candidates is on the map or is a specimen's area.

@@ -11,6 +11,7 @@ import ./files/spelling { as_range, tidy }
 import ./project { Project, Source }
 import ./rules/checklist { Species }
 import ./rules/concordance { Concordance }
+import ./rules/fate { Fate, fate_of }
 import ./rules/findings { Finding, findings_for, mark_plain_pairs, newcomers_in }
 import ./rules/marks { Pair, Relation }
 import ./rules/moves { Move, moves_for }
@@ -56,6 +57,8 @@ tested claim Set.of(@areas.map(area => unicode.name_key(area))).size == @areas.s
 // These go through the whole project, so they're worked out once, and not for each species.
 live attested_areas = @current.attested_areas()
 live newcomers = newcomers_in(@concordance)
+
+pub fn fate_for(species: Species) -> Fate { fate_of(@concordance, @attested_areas, species.name) }
 
 pub fn findings_about(species: Species) -> List<Finding> {
   findings_for(@concordance, species, @attested_areas, @newcomers)
@@ -145,9 +148,10 @@ pub fn determine(number: Str, name: Str, note: Str) {
 pub fn pin_labels(labels: [plan.Label]) -> Int {
   (by, date) = (tidy(@signatures.manager), today())
   amend(saved => {
+    attested = saved.attested_areas()
     var pinned = 0
     for label in labels {
-      if plan.pin(edit saved.register, saved.concordance, label, by, date) { pinned += 1 }
+      if plan.pin(edit saved.register, saved.concordance, attested, label, by, date) { pinned += 1 }
     }
 
     pinned

@@ -34,6 +34,7 @@ pub fn reason_for(status: Status) -> Text {
     :relabeled(_) => "Relabeled"
     :ready(_, basis) => "Named {basis.label}"
     :examine(doubt) => title_of(doubt)
+    :wait(:doubtful_range) => "Waiting on a range"
     :wait(_) => "Waiting on marks"
   }
 }

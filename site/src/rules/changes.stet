@@ -1,7 +1,7 @@
 // Sorting the two checklists into groups of linked names, such as one split or one merger.
 import ./checklist
 import ./concordance { Concordance }
-import ./fate { fate_of }
+import ./fate { hold_on_marks }
 import ./marks { Pair, Relation }
 
 // A pair that has a lead or a mark. It has no relation until it's marked.
@@ -116,9 +116,9 @@ fn kind_of(
   revised_names: [Text],
   links: [Link],
 ) -> Kind {
-  fates = old_names.map(name => fate_of(concordance, name))
-  if fates.any(it => it is :held(hold) and hold != :unmarked) { return :at_fault }
-  if fates.has(:held(:unmarked)) { return :unmarked }
+  holds = old_names.filter_map(name => hold_on_marks(concordance, name))
+  if holds.any(hold => hold != :unmarked) { return :at_fault }
+  if holds.has(:unmarked) { return :unmarked }
 
   match (old_names.size, revised_names.size) {
     (_, 0) => :dropped

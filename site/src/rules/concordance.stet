@@ -62,6 +62,12 @@ pub fn Concordance.candidates(self, name: Str) -> List<Species> {
   @successions(name).filter_map(mark => @revised.get(mark.pair.to))
 }
 
+// The entries in a range that may be wording, such as "South (introduced)", and not areas.
+// `attested` has the areas that a specimen or the map names.
+pub fn Concordance.doubtful_entries(self, attested: Set<Text>, species: Species) -> List<Text> {
+  species.range.filter(entry => not attested.has(entry))
+}
+
 pub fn Concordance.is_stated_in_part(self, pair: Pair) -> Bool {
   @synonyms.any(synonym => synonym.is_in_part and synonym.pair == pair)
 }

@@ -4,7 +4,7 @@ import ./concordance { Concordance }
 import ./marks { Pair, contradict }
 
 // Why nothing can be said yet about an old species. The manager can clear each of these herself.
-pub type Hold = contradiction | against_synonym | missing_species | unmarked
+pub type Hold = contradiction | against_synonym | missing_species | unmarked | doubtful_range
 
 pub type Fate =
   // Every beetle goes to this revised species.
@@ -16,9 +16,12 @@ pub type Fate =
   | not_listed
   | held(Hold)
 
-pub fn fate_of(concordance: Concordance, name: Str) -> Fate {
+// `attested` has the areas that a specimen or the map names.
+pub fn fate_of(concordance: Concordance, attested: Set<Text>, name: Str) -> Fate {
+  claim if result is :whole(_) | :split(_) { has_no_wording(concordance, attested, name) }
+
   if not concordance.old_list.has(name) { return :not_listed }
-  if hold_on(concordance, name) is some(hold) { return :held(hold) }
+  if hold_on_marks(concordance, name) is some(hold) { return :held(hold) }
 
   successions = concordance.successions(name)
   first = successions.first() else return :no_successor
@@ -26,7 +29,11 @@ pub fn fate_of(concordance: Concordance, name: Str) -> Fate {
     concordance.revised.get(mark.pair.to) else panic("a missing species is a hold")
   })
 
-  if successors.size > 1 { return :split(successors) }
+  if successors.size > 1 {
+    is_doubtful = successors.any(it => not concordance.doubtful_entries(attested, it).is_empty())
+    return if is_doubtful { :held(:doubtful_range) } else { :split(successors) }
+  }
+
   if first.relation.takes_all_of_old() {
     :whole(successors[0])
   } else {
@@ -34,7 +41,18 @@ pub fn fate_of(concordance: Concordance, name: Str) -> Fate {
   }
 }
 
-fn hold_on(concordance: Concordance, name: Str) -> Hold? {
+// Whether every entry in the ranges of a split's candidates is known to be an area.
+pub spec fn has_no_wording(concordance: Concordance, attested: Set<Text>, name: Str) -> Bool {
+  every mark in concordance.marks {
+    if mark.pair.from == name
+        and mark.relation is :broader | :overlapping
+        and concordance.revised.get(mark.pair.to) is some(candidate) {
+      every entry in candidate.range { attested.has(entry) }
+    }
+  }
+}
+
+pub fn hold_on_marks(concordance: Concordance, name: Str) -> Hold? {
   successions = concordance.successions(name)
   if successions.any(mark => concordance.marks.any(other => contradict(mark, other))) {
     return :contradiction

@@ -18,7 +18,8 @@ pub type Finding =
   // These entries in the range of a split's candidate may be wording, and not areas.
   | range_unmatched(name: Text, entries: List<Text>)
 
-// A fault holds back every suggestion for the species. Any other finding is only worth a look.
+// A fault in the marks holds back every suggestion for the species, and so does an unmatched range.
+// Any other finding is only worth a look.
 pub fn Finding.is_fault(self) -> Bool {
   self is :contradiction(_, _) | :against_synonym(_) | :missing_species(_)
 }
@@ -43,7 +44,7 @@ pub fn findings_for(
 
   if successors.size > 1 {
     for candidate in successors {
-      entries = candidate.range.filter(entry => not attested.has(entry))
+      entries = concordance.doubtful_entries(attested, candidate)
       if not entries.is_empty() { found.push(:range_unmatched(candidate.name, entries)) }
     }
   }

@@ -28,12 +28,17 @@ pub spec fn is_recorded_only_elsewhere(
 
 // A specimen of a split species gets a name only if that candidate fits its locality, and no other
 // candidate does.
-pub proof fn a_split_needs_exactly_one_fit(concordance: Concordance, name: Str, locality: [Text]) {
+pub proof fn a_split_needs_exactly_one_fit(
+  concordance: Concordance,
+  attested: Set<Text>,
+  name: Str,
+  locality: [Text],
+) {
   require any mark in concordance.marks {
     mark.pair.from == name and mark.relation is :broader | :overlapping
   }
 
-  claim if verdict_for(fate_of(concordance, name), locality) is :suggest(suggested, _) {
+  claim if verdict_for(fate_of(concordance, attested, name), locality) is :suggest(suggested, _) {
     is_recorded_throughout(concordance, suggested, locality) and every mark in concordance.marks {
       if is_successor(mark, name) and mark.pair.to != suggested {
         is_recorded_only_elsewhere(concordance, mark.pair.to, locality)
@@ -45,8 +50,13 @@ pub proof fn a_split_needs_exactly_one_fit(concordance: Concordance, name: Str, 
 // A name is never suggested just because it's the same name, or a stated synonym. The manager has
 // to have marked it, and every stated synonym of the old name too, since any of them may be a
 // split.
-pub proof fn nothing_is_assumed(concordance: Concordance, name: Str, locality: [Text]) {
-  claim if verdict_for(fate_of(concordance, name), locality) is :suggest(suggested, _) {
+pub proof fn nothing_is_assumed(
+  concordance: Concordance,
+  attested: Set<Text>,
+  name: Str,
+  locality: [Text],
+) {
+  claim if verdict_for(fate_of(concordance, attested, name), locality) is :suggest(suggested, _) {
     concordance.revised.has(suggested)
       and (any mark in concordance.marks { is_successor(mark, name) and mark.pair.to == suggested })
       and every synonym in concordance.synonyms {
@@ -59,8 +69,14 @@ pub proof fn nothing_is_assumed(concordance: Concordance, name: Str, locality: [
 
 // Once any part of a species has gone to another name, a specimen keeps its old name only on the
 // evidence of its locality, even if the name has been marked as equal to itself.
-pub proof fn an_unchanged_name_is_earned(concordance: Concordance, name: Str, locality: [Text]) {
-  claim if verdict_for(fate_of(concordance, name), locality) is :suggest(suggested, grounds)
+pub proof fn an_unchanged_name_is_earned(
+  concordance: Concordance,
+  attested: Set<Text>,
+  name: Str,
+  locality: [Text],
+) {
+  claim if verdict_for(fate_of(concordance, attested, name), locality)
+        is :suggest(suggested, grounds)
       and suggested == name {
     every mark in concordance.marks {
       if is_successor(mark, name) and mark.pair.to != name {
@@ -77,12 +93,13 @@ pub proof fn an_unchanged_name_is_earned(concordance: Concordance, name: Str, lo
 pub proof fn loading_hides_no_split(
   before: Concordance,
   after: Concordance,
+  attested: Set<Text>,
   name: Str,
   locality: [Text],
 ) {
   require keeps_all_or_none(before.marks, after.marks)
 
-  claim if verdict_for(fate_of(after, name), locality) is :suggest(suggested, _) {
+  claim if verdict_for(fate_of(after, attested, name), locality) is :suggest(suggested, _) {
     every mark in before.marks {
       if is_successor(mark, name) and mark.pair.to != suggested {
         is_recorded_only_elsewhere(after, mark.pair.to, locality)
@@ -96,6 +113,7 @@ pub proof fn loading_hides_no_split(
 // candidate and wasn't collected outside that candidate's recorded range.
 pub proof fn no_wrong_label(
   concordance: Concordance,
+  attested: Set<Text>,
   world: [Beetle],
   beetle: Beetle,
   name: Str,
@@ -104,7 +122,7 @@ pub proof fn no_wrong_label(
   require every mark in concordance.marks { is_true(mark, world) }
   require world.has(beetle) and beetle.old_name == name
 
-  spec found = verdict_for(fate_of(concordance, name), locality)
+  spec found = verdict_for(fate_of(concordance, attested, name), locality)
   spec is_at_home = any mark in concordance.marks {
     is_successor(mark, name)
       and beetle.revised_name == mark.pair.to

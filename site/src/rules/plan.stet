@@ -1,6 +1,6 @@
 // Where each specimen stands, and the labels that follow from that.
 import ./concordance { Concordance }
-import ./fate { Fate, Hold, fate_of }
+import ./fate { Fate, Hold, fate_of, has_no_wording }
 import ./ranges { Doubt }
 import ./register { Basis, Identification, Register, Specimen, changes_only }
 import ./verdict { verdict_for }
@@ -63,13 +63,13 @@ fn status_of(concordance: Concordance, fate: Fate, specimen: Specimen) -> Status
 }
 
 // The name that a specimen is due: an expert's if that's its last, and otherwise the suggested one.
-spec fn due_name(concordance: Concordance, specimen: Specimen) -> Text? {
+spec fn due_name(concordance: Concordance, attested: Set<Text>, specimen: Specimen) -> Text? {
   latest = specimen.latest()
   if latest.basis == :expert {
     return if concordance.revised.has(latest.name) { latest.name } else { none }
   }
 
-  match verdict_for(fate_of(concordance, specimen.old_name()), specimen.areas) {
+  match verdict_for(fate_of(concordance, attested, specimen.old_name()), specimen.areas) {
     :suggest(name, _) if not goes_against_expert(specimen, name) => name
     else => none
   }
@@ -86,19 +86,19 @@ spec fn is_pinned_as(specimen: Specimen, name: Str) -> Bool {
 }
 
 // A specimen with a name needs a label until that's pinned. One without needs an expert, unless the
-// manager has still to mark its species and no expert has seen it.
-spec fn due_stage(concordance: Concordance, specimen: Specimen) -> Stage {
-  if due_name(concordance, specimen) is some(name) {
+// manager has still to settle its species and no expert has seen it.
+spec fn due_stage(concordance: Concordance, attested: Set<Text>, specimen: Specimen) -> Stage {
+  if due_name(concordance, attested, specimen) is some(name) {
     return if is_pinned_as(specimen, name) { :relabeled } else { :ready }
   }
 
-  is_held = fate_of(concordance, specimen.old_name()) is :held(_)
+  is_held = fate_of(concordance, attested, specimen.old_name()) is :held(_)
   if is_held and specimen.latest().basis != :expert { :wait } else { :examine }
 }
 
-spec fn due_basis(concordance: Concordance, specimen: Specimen) -> Basis {
+spec fn due_basis(concordance: Concordance, attested: Set<Text>, specimen: Specimen) -> Basis {
   if specimen.latest().basis == :expert { return :expert }
-  if fate_of(concordance, specimen.old_name()) is :split(_) { :range } else { :marks }
+  if fate_of(concordance, attested, specimen.old_name()) is :split(_) { :range } else { :marks }
 }
 
 // Whether the last expert to see the specimen called it something else.
@@ -112,32 +112,58 @@ spec fn goes_against_expert(specimen: Specimen, name: Str) -> Bool {
 }
 
 // Whatever has been marked, loaded or pinned since, no label or move overrules an expert.
-pub proof fn no_expert_is_overruled(concordance: Concordance, specimen: Specimen) {
-  claim if due_name(concordance, specimen) is some(name) { not goes_against_expert(specimen, name) }
+pub proof fn no_expert_is_overruled(
+  concordance: Concordance,
+  attested: Set<Text>,
+  specimen: Specimen,
+) {
+  claim if due_name(concordance, attested, specimen) is some(name) {
+    not goes_against_expert(specimen, name)
+  }
 }
 
-spec fn is_due(concordance: Concordance, specimen: Specimen, status: Status) -> Bool {
-  status.revised_name() == due_name(concordance, specimen)
-    and status.stage() == due_stage(concordance, specimen)
-    and if status is :ready(_, basis) { basis == due_basis(concordance, specimen) }
+spec fn is_due(
+  concordance: Concordance,
+  attested: Set<Text>,
+  specimen: Specimen,
+  status: Status,
+) -> Bool {
+  status.revised_name() == due_name(concordance, attested, specimen)
+    and status.stage() == due_stage(concordance, attested, specimen)
+    and if status is :ready(_, basis) { basis == due_basis(concordance, attested, specimen) }
 }
 
-pub fn assess(concordance: Concordance, specimens: [Specimen]) -> List<Case> {
+spec fn rests_on_no_wording(concordance: Concordance, attested: Set<Text>, case: Case) -> Bool {
+  case.status.revised_name() is none
+    or case.specimen.latest().basis == :expert
+    or has_no_wording(concordance, attested, case.specimen.old_name())
+}
+
+pub fn assess(concordance: Concordance, attested: Set<Text>, specimens: [Specimen]) -> List<Case> {
   claim result.size == specimens.size
   claim every at in 0..specimens.size {
-    result[at].specimen == specimens[at] and is_due(concordance, specimens[at], result[at].status)
+    result[at].specimen == specimens[at]
+      and is_due(concordance, attested, specimens[at], result[at].status)
   }
+
+  claim every case in result { rests_on_no_wording(concordance, attested, case) }
 
   // A species may have hundreds of specimens, so its fate is worked out once.
   var fates = Map<Text, Fate>(), cases = List<Case>()
   for done, specimen in specimens {
-    invariant every known, fate in fates { identical(fate, fate_of(concordance, known)) }
+    invariant every known, fate in fates { identical(fate, fate_of(concordance, attested, known)) }
+    invariant every known, fate in fates {
+      if fate is :whole(_) | :split(_) { has_no_wording(concordance, attested, known) }
+    }
+
+    invariant every case in cases { rests_on_no_wording(concordance, attested, case) }
     invariant cases.size == done and every at in 0..done {
-      cases[at].specimen == specimens[at] and is_due(concordance, specimens[at], cases[at].status)
+      cases[at].specimen == specimens[at]
+        and is_due(concordance, attested, specimens[at], cases[at].status)
     }
 
     name = specimen.old_name()
-    if not fates.has(name) { fates[name] = fate_of(concordance, name) }
+    if not fates.has(name) { fates[name] = fate_of(concordance, attested, name) }
     cases.push(Case { specimen, status: status_of(concordance, fates[name], specimen) })
   }
 
@@ -182,9 +208,17 @@ pub fn labels_pinned(cases: [Case]) -> List<Label> {
 
 // Records that a label is on its pin. Returns false if it's no longer the label that's due, as when
 // it was pinned already, or a mark has changed in another tab.
-pub fn pin(edit all: Register, concordance: Concordance, label: Label, by: Str, date: Str) -> Bool {
+pub fn pin(
+  edit all: Register,
+  concordance: Concordance,
+  attested: Set<Text>,
+  label: Label,
+  by: Str,
+  date: Str,
+) -> Bool {
   claim if result {
-    (old all).specimens.get(label.number) is some(was) and due_name(concordance, was) == label.name
+    (old all).specimens.get(label.number) is some(was)
+      and due_name(concordance, attested, was) == label.name
   } else {
     identical(all, old all)
   }
@@ -214,11 +248,11 @@ pub fn pin(edit all: Register, concordance: Concordance, label: Label, by: Str, 
 
   claim changes_only(old all, all, label.number)
   claim if (old all).specimens.get(label.number) is some(was) {
-    result == is_due(concordance, was, :ready(label.name, label.basis))
+    result == is_due(concordance, attested, was, :ready(label.name, label.basis))
   }
 
   specimen = all.specimens.get(label.number) else return false
-  status = status_of(concordance, fate_of(concordance, specimen.old_name()), specimen)
+  status = status_of(concordance, fate_of(concordance, attested, specimen.old_name()), specimen)
   if status != :ready(label.name, label.basis) { return false }
 
   if label.basis != :expert {

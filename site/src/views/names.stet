@@ -1,7 +1,6 @@
 // The screen on which the two checklists are related.
 import widgets/dialog
 import ../navigation
-import ../rules/fate { fate_of }
 import ../rules/findings { plain_pairs }
 import ../state
 import ./alignment { Alignment }
@@ -32,10 +31,10 @@ pub view Names() {
   </div>
 }
 
-// Says how much marking is left, and offers the quickest ways to go on with it.
+// Says how many marks and ranges are left to settle, and offers the quickest ways to go on.
 view Reminder() {
-  live held =
-    state.concordance.old_list.species.filter(it => fate_of(state.concordance, it.name) is :held(_))
+  live held = state.concordance.old_list.species.filter(it => state.fate_for(it) is :held(_))
+  live doubtful = @held.count(it => state.fate_for(it) is :held(:doubtful_range))
   live plain = plain_pairs(state.concordance)
 
   action mark_plain_pairs() {
@@ -52,8 +51,14 @@ view Reminder() {
   if @held.is_empty() { return }
   <div class="reminder">
     <p>
-      <strong>"{@held.size.with_noun("old species needs", "old species need")} your marks."</strong>
-      " Say how each relates to the revised names, and the labels follow."
+      to_mark = @held.size - @doubtful
+      if to_mark > 0 {
+        <strong>"{to_mark.with_noun("old species needs", "old species need")} your marks."</strong>
+        " Say how each relates to the revised names, and the labels follow. "
+      }
+      if @doubtful > 0 {
+        <strong>"{@doubtful.with_noun("split waits", "splits wait")} on a doubtful range."</strong>
+      }
     </p>
     if @held.first_where(it => it.name != navigation.species?.name) is some(next) {
       <button class="small" on.click={navigation.open_species(next.name)}>

@@ -1,7 +1,7 @@
 // One old species: its marks, and what follows from them.
 import ../rules/changes { links_from }
 import ../rules/checklist { Species }
-import ../rules/fate { Fate, fate_of }
+import ../rules/fate { Fate }
 import ../state
 import ./beetle { Beetle }
 import ./colors { color_of }
@@ -14,7 +14,7 @@ pub view SpeciesPanel(species: Species) {
   var lit_areas = List<Text>()
   live cases = state.cases.filter(case => case.specimen.old_name() == species.name)
   live links = links_from(state.concordance, species.name)
-  live outcome = fate_of(state.concordance, species.name)
+  live outcome = state.fate_for(species)
 
   <article class="panel sheet">
     <header>
@@ -58,6 +58,9 @@ view FateSentence(outcome: Fate) {
     :held(
       :unmarked
     ) => "Mark each link below. Until then its specimens wait, even where the name is the same."
+    :held(
+      :doubtful_range
+    ) => "Its specimens wait, since a candidate's range has an entry that may not be an area. Mend the range."
     :held(_) => "Its specimens wait until the marks are mended."
   }
 }

@@ -78,6 +78,9 @@ view Standing(case: Case) {
       :relabeled(name) => <span>"It has its new label, as "<i>{name}</i>"."</span>
       :ready(name, basis) => <span>"It can be relabeled as "<i>{name}</i>", {basis.label}."</span>
       :examine(doubt) => <span><strong>"{title_of(doubt)}. "</strong>{explanation_of(doubt)}</span>
+      :wait(:doubtful_range) => <span>
+        "It waits on a doubtful range. See "<i>{case.specimen.old_name()}</i>" under Names."
+      </span>
       :wait(_) => <span>
         "The marks for "<i>{case.specimen.old_name()}</i>" aren't settled yet."
       </span>
