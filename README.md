@@ -37,7 +37,12 @@ It's written in Stet, whose pages are experimental. It has been tried only in Ch
 - **What about any other wording?** The page doesn't guess. "South (introduced)" is taken for an area of
   its own, so it doesn't record the species in the South. Names warns at a split, once for each candidate
   whose range has an entry that's no specimen's area and isn't on the map. That split's specimens wait,
-  as for a missing mark, until you mend the range. An expert's name stands.
+  as for a missing mark, and are counted under "Waiting on marks". An expert's name stands. End the wait by
+  mending the range, or by accepting entries as areas of their own, singly or all of a split's at once.
+  **The limit is that nothing reads the words.** Once "South (introduced)" is accepted, is on the map or is
+  a specimen's area, it holds nothing back, and the species is ruled out in the South.
+- **How long does an acceptance last?** It covers the whole project, is saved and backed up, and outlasts
+  any file. Only Undo takes it back, so after the page is reloaded, mend the range instead.
 - **What if a stated synonym is wrong?** A fifth mark, unrelated, sets it aside, and leaves a warning.
 - **What if nobody states a split?** The page can't know of it. It warns when a range has shrunk, or a
   new species of the same genus may share the range, but still follows the manager's marks. Marking the new
@@ -54,10 +59,14 @@ is checked as it's read, for specimens that have no identification or are under 
 
 - **A specimen from a split species gets a suggested name only when exactly one candidate fits its
   locality** (guarantees.stet). Reading ranges and matching the spellings of areas are only tested.
+- **Only an expert names a split's specimen while a candidate's range has an entry that's on no map, is no
+  specimen's area and hasn't been accepted.** No file changes what has been accepted (project.stet). That
+  Names warns of just those entries is only tested.
 - **A fully marked species does get its suggestions.** A listed species waits exactly when one of its
-  marks is missing or at fault. Otherwise a renaming or a merger names every specimen, and a split names
-  each that one candidate fits alone (completeness.stet). That takes a pair to have one mark, which is
-  proved of marking it, but not of a backup that was edited by hand.
+  marks is missing or at fault, or it's split and a range has such an entry. Otherwise a renaming or a
+  merger names every specimen, and a split names each that one candidate fits alone (completeness.stet).
+  That takes a pair to have one mark, which is proved of marking it, but not of a backup that was edited
+  by hand.
 - **An unchanged name is never assumed to have unchanged scope.** No name is suggested until it has been
   marked, along with every stated synonym of the old name. Once any part is marked as going to another
   name, the old name is suggested only on the evidence of the locality (guarantees.stet).
@@ -124,7 +133,8 @@ a screen, but not on paper.
 
 - An expert's determination outranks the marks. Any other new label stops counting if its marks or ranges
   change so that they no longer lead to it. It stays in the history, and the Register can list those.
-- Undo covers the checklists, synonyms and marks. A wrong identification is corrected by adding another.
+- Undo covers the checklists, synonyms, marks and acceptances. A wrong identification is corrected by
+  adding another.
 - Loading a checklist again takes the marks off each species if its entry, or that of a name that it's
   marked against, has a different author or range, or has come or gone. It also replaces ranges that were
   edited on the page. It's cited by the file's name, unless a title has been typed under "Cite it as". One

@@ -116,7 +116,7 @@ view UndoButtons() {
     <button
       class="ghost icon"
       aria-label="Undo"
-      data-tip="Undo a change to the marks or checklists"
+      data-tip="Undo a change to the marks, checklists or accepted areas"
       disabled={not state.can_undo}
       on.click={state.step_back()}
     >

@@ -1,10 +1,14 @@
 // A split waits while a candidate's range has an entry that may be wording, and not an area.
-import test_tabs { css }
-import ./bembex { as_nigra, map_of, open_small_project, small_project, statuses }
+import test_tabs { BrowserTab, css, open_tab }
+import ./bembex {
+  as_alba, as_nigra, map_of, open_small_project, revised_file, small_project, statuses,
+}
+import ./rules/marks { Pair }
 import ./rules/plan { Status }
-import ./steps { go_to, tally }
+import ./steps { choose_backup, drop_file, go_to, last_download, tally }
 
 const worded = "North; South (introduced)"
+const accept = "Accept “South (introduced)”"
 
 test "wording in a range holds back its split, and no label is listed" with test_tabs {
   tab = open_small_project(alba_range: worded)
@@ -37,5 +41,120 @@ test "an entry is an area for as long as the map or a specimen has it" {
     }
 
     expect statuses(current)[0] == expected
+  }
+}
+
+fn register_rows(tab: BrowserTab) -> List<Text> {
+  go_to(tab, "Register")
+  tab.texts(css("tbody tr"))
+}
+
+test "accepting an entry frees the split, and can be undone and redone" with test_tabs {
+  set_time_limit(120s)
+  tab = open_small_project(alba_range: worded)
+  expect tab.texts(css(".accept button")) == [accept]
+  tab.click(accept)
+  expect tab.count(css(".finding, .flag, .accept, .reminder")) == 0
+  expect register_rows(tab) == [
+    "1 Bembex alba South Bembex nigra Ready to relabel",
+    "2 Bembex alba North Bembex alba Ready to relabel",
+    "3 Bembex alba South or North For an expert",
+  ]
+
+  tab.click("Undo")
+  expect tally(tab) == "0 0 0 3"
+  tab.click("Redo")
+  expect tally(tab) == "0 2 1 0"
+}
+
+test "an acceptance outlasts a reload, a backup and the same checklist" with test_tabs {
+  set_time_limit(120s)
+  tab = open_small_project(alba_range: worded)
+  tab.click(accept)
+  tab.reload()
+  expect tally(tab) == "0 2 1 0"
+
+  go_to(tab, "Sources")
+  tab.click("Save a backup")
+  other = open_tab("/", browser: "other")
+  go_to(other, "Sources")
+  choose_backup(other, last_download(tab))
+  other.click("Replace everything")
+  expect tally(other) == "0 2 1 0"
+
+  drop_file(other, "revised", "again.csv", revised_file(worded))
+  expect tally(other) == "0 2 1 0"
+}
+
+test "a split's entries are accepted singly, or all in one step" with test_tabs {
+  set_time_limit(120s)
+  tab = open_small_project(alba_range: "Coasts; North; the hills; West")
+  tab.click("Accept “West”")
+  expect tally(tab) == "0 0 0 3"
+  expect tab.texts(css(".accept button"))
+    == ["Accept “Coasts”", "Accept “the hills”", "Accept all 2"]
+
+  tab.click("Accept all 2")
+  expect tally(tab) == "0 2 1 0"
+  tab.click("Undo")
+  expect tab.count(css(".accept button")) == 3
+}
+
+test "a long entry's button fits a phone" with test_tabs {
+  tab = open_small_project(
+    alba_range: "along the coasts of the far western peninsula and its isles"
+  )
+  tab.resize(360, 740)
+  expect tab.count(css(".accept button")) == 1 and not tab.overflows_horizontally(css("html"))
+}
+
+test "an acceptance covers another split's range, in whatever capitals that comes" {
+  var current = small_project(alba_range: "North; West")
+  current.concordance.accept_areas(["West"])
+  current.load(:revised, "", revised_file("North"))
+  current.load(:revised, "", "name,range\nBembex rubra,North\nBembex flava,South; WEST.\n")
+  current.load(:synonyms, "", "old name,revised name\n")
+  for to in ["Bembex rubra", "Bembex flava"] {
+    current.concordance.set_mark(Pair { from: "Bembex alba", to }, :broader)
+  }
+
+  expect statuses(current)[0] == :ready("Bembex flava", :range)
+}
+
+test "an acceptance that Redo brings back is spelled as the project now has it" {
+  var accepted = small_project(alba_range: "North; West"), current = small_project()
+  accepted.concordance.accept_areas(["West"])
+  current.load(:map, "", map_of("WEST"))
+  current.go_back_to(accepted.concordance)
+  current.load(:map, "", map_of("North"))
+  expect statuses(current) == [as_nigra, as_alba, :examine(:several_fit)]
+}
+
+// Before such ranges held anything back, 1 was pinned as nigra, and an expert called 3 alba.
+const saved: Str = embed "version_2.json"
+
+test "an earlier page's pinned label waits too, and its expert's name stands" with test_tabs {
+  set_time_limit(120s)
+  tab = open_tab("/")
+  tab.store(:unsent, "project", saved)
+  tab.reload()
+  expect register_rows(tab) == [
+    "1 Bembex alba South Waiting on marks",
+    "2 Bembex alba North Waiting on marks",
+    "3 Bembex alba South or North Bembex alba Ready to relabel",
+  ]
+
+  go_to(tab, "Names")
+  tab.click(accept)
+  expect register_rows(tab) == [
+    "1 Bembex alba South Bembex nigra Relabeled",
+    "2 Bembex alba North Bembex alba Ready to relabel",
+    "3 Bembex alba South or North Bembex alba Ready to relabel",
+  ]
+
+  for (number, names) in [("1", "alba nigra"), ("2", "alba"), ("3", "alba alba")] {
+    tab.click(css("tbody button", text: number))
+    expect tab.texts(css(".history i")).join(" ").replace("Bembex ", "") == names
+    tab.click("Close")
   }
 }

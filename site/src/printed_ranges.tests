@@ -98,7 +98,7 @@ test "such a word counts the same when it's picked for a range on the page" with
 test "an entry that isn't understood is warned of, until the range is mended" with test_tabs {
   tab = open_small_project(alba_range: "North; South (introduced)")
   expect tab.texts(css(".finding.warning")) == [
-    "The range of Bembex alba has “South (introduced)”, which is no specimen's area and isn't on the map. If it takes in any of your areas, put those in the range, or the species is ruled out there.",
+    "The range of Bembex alba has “South (introduced)”, which is no specimen's area and isn't on the map. If it takes in any of your areas, put those in the range instead. Otherwise accept it.",
   ]
   expect tab.count(css(".flag")) == 1
   expect tab.texts(css(".outcomes h3")) == ["3 Waiting on a range"]
@@ -115,7 +115,7 @@ test "an entry that isn't understood is warned of, until the range is mended" wi
 test "one warning has all of a candidate's entries" with test_tabs {
   tab = open_small_project(alba_range: "Coasts; North; the hills")
   expect tab.texts(css(".finding")) == [
-    "The range of Bembex alba has “Coasts”, “the hills”, which are no specimen's areas and aren't on the map. If they take in any of your areas, put those in the range, or the species is ruled out there.",
+    "The range of Bembex alba has “Coasts”, “the hills”, which are no specimen's areas and aren't on the map. If they take in any of your areas, put those in the range instead. Otherwise accept them.",
   ]
 }
 
@@ -139,15 +139,23 @@ test "no candidate is ruled out where it lives, and a split waits exactly when i
   ranges: [List<Entry>; 2],
   collected: Area,
   drawn: Area?,
+  accepted: List<Area>,
 ) {
   var loaded = small_project(specimens: "number,name,areas\n1,Bembex alba,{collected.label}\n")
   if drawn is some(area) { loaded.load(:map, "", map_of(area.label)) }
+  loaded.concordance.accept_areas(accepted.map(area => "{area.label}"))
 
+  // A long range nearly always has wording, so no specimen would get a name.
+  is_short = each(false, true)
   var unmatched = List<(Text, List<Text>)>(), living_there = List<Text>()
   for at, name in ["Bembex alba", "Bembex nigra"] {
-    range = Set.of(ranges[at]).keys()
+    var range = Set.of(ranges[at]).keys()
+    if is_short { range.truncate(1) }
     loaded.concordance.revised.set_range(name, range.map(entry => entry.text()))
-    strays = range.filter(it => it.remark != :plain or (it.area != collected and drawn != it.area))
+    strays = range.filter(
+      it => it.remark != :plain
+        or (it.area != collected and drawn != it.area and not accepted.has(it.area))
+    )
     if not strays.is_empty() { unmatched.push((name, strays.map(entry => entry.text()))) }
     if range.any(entry => entry.area == collected) { living_there.push(name) }
   }

@@ -89,6 +89,7 @@ pub fn Project.go_back_to(edit self, take lists: Concordance) {
   var gazetteer = Gazetteer(known: @areas())
   @concordance = lists
   @respell_ranges(edit gazetteer)
+  @concordance.accepted_areas = Set.of(gazetteer.respelled(@concordance.accepted_areas.keys()))
 }
 
 // The areas that the map or a specimen names. An entry that only a range has may not be a place.
@@ -111,14 +112,17 @@ pub fn Project.cases(self) -> List<Case> {
   assess(@concordance, @attested_areas(), @register.specimens.values())
 }
 
-// Whether each entry in the ranges of a split's candidates is on the map or is a specimen's area.
+// Whether each entry in the ranges of a split's candidates is on the map, is a specimen's area or
+// has been accepted.
 spec fn has_only_real_areas(current: Project, old_name: Str) -> Bool {
   lists = current.concordance
   every mark in lists.marks {
     if mark.pair.from == old_name
         and mark.relation is :broader | :overlapping
         and lists.revised.get(mark.pair.to) is some(candidate) {
-      every entry in candidate.range { is_attested(current, entry) }
+      every entry in candidate.range {
+        is_attested(current, entry) or lists.accepted_areas.has(entry)
+      }
     }
   }
 }
@@ -138,7 +142,7 @@ pub fn Project.areas_in_use(self) -> Set<Text> {
   areas
 }
 
-// Those, and any that's left only in a last row, in alphabetical order.
+// Those, and any that's left only in a last row or an acceptance, in alphabetical order.
 pub fn Project.areas(self) -> List<Text> {
   // Only a file changes the last rows, so whatever is done here, a row's areas can be chosen again.
   claim every _, row in @register.last_rows {
@@ -146,7 +150,7 @@ pub fn Project.areas(self) -> List<Text> {
   }
 
   loaded = @register.last_rows.values().flat_map(row => row.areas)
-  Set.of(loaded + @areas_in_use().keys()).keys().sorted()
+  Set.of(loaded + @concordance.accepted_areas.keys() + @areas_in_use().keys()).keys().sorted()
 }
 
 // Specimens are added to those that are here, and any other file replaces the last of its kind.
@@ -154,6 +158,7 @@ pub fn Project.areas(self) -> List<Text> {
 pub fn Project.load(edit self, source: Source, title: Str, text: Str) {
   claim keeps_everything(old @register, @register)
   claim keeps_all_or_none(old @concordance.marks, @concordance.marks)
+  claim identical(@concordance.accepted_areas, old @concordance.accepted_areas)
   claim if fails { identical(self, old self) }
   claim if source != :specimens { identical(@register, old @register) }
   claim if source == :specimens and succeeds {

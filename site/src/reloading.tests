@@ -93,6 +93,7 @@ test "the last file undoes nothing when it's loaded again, and a changed row cor
   steps: [Step],
 ) {
   var current = small_project(specimens: file_of([]))
+  current.concordance.accept_areas(["North", "South"])
   var model = Map<Int, ModelSpecimen>(), last_file = List<FileRow>()
   for step in steps {
     match step {

@@ -36,7 +36,8 @@ live set_aside = storage.slot("project.unread", "", from_text: as_found, area: :
 
 fn as_found(text: Str) -> Text? { text }
 
-// Undo covers the checklists and their marks. It leaves out the register, which only ever grows.
+// Undo covers the checklists, their marks and the accepted areas. It leaves out the register, which
+// only ever grows.
 var history = undo.History<Concordance>.new(max_steps: 100)
 
 pub live current: Project = @store.value
@@ -105,6 +106,8 @@ pub fn mark_equal(pairs: [Pair]) { revise(it => mark_plain_pairs(edit it, pairs)
 pub fn set_range(name: Str, chosen: [Text]) {
   revise(it => it.revised.set_range(name, as_range(chosen)))
 }
+
+pub fn accept_areas(entries: [Text]) { revise(it => it.accept_areas(entries)) }
 
 pub fn set_drawer(name: Str, drawer: Str) {
   revise(it => it.revised.set_drawer(name, tidy(drawer)))

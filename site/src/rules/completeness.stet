@@ -45,7 +45,9 @@ spec fn has_doubtful_range(concordance: Concordance, attested: Set<Text>, name: 
   concordance.marks.count(mark => is_successor(mark, name)) > 1 and any mark in concordance.marks {
     is_successor(mark, name)
       and concordance.revised.get(mark.pair.to) is some(candidate)
-      and any entry in candidate.range { not attested.has(entry) }
+      and any entry in candidate.range {
+        not attested.has(entry) and not concordance.accepted_areas.has(entry)
+      }
   }
 }
 

@@ -6,12 +6,14 @@ import ./marks { Mark, Pair, Relation }
 // only some of the old species does.
 pub data Synonym { pair: Pair, is_in_part: Bool = false }
 
+// `accepted_areas` are entries in ranges that the manager has said are areas of their own.
 pub data Concordance {
   old_list: Checklist = Checklist { title: "Old checklist" },
   revised: Checklist = Checklist { title: "Revised checklist" },
   synonyms: List<Synonym> = [],
   own_links: List<Pair> = [],
   marks: List<Mark> = [],
+  accepted_areas: Set<Text> = Set(),
 }
 
 // A lead is a revised name that's connected with this old one by a stated synonym, by being the
@@ -65,7 +67,17 @@ pub fn Concordance.candidates(self, name: Str) -> List<Species> {
 // The entries in a range that may be wording, such as "South (introduced)", and not areas.
 // `attested` has the areas that a specimen or the map names.
 pub fn Concordance.doubtful_entries(self, attested: Set<Text>, species: Species) -> List<Text> {
-  species.range.filter(entry => not attested.has(entry))
+  species.range.filter(entry => not attested.has(entry) and not @accepted_areas.has(entry))
+}
+
+pub fn Concordance.accept_areas(edit self, entries: [Text]) {
+  claim every area: Text {
+    @accepted_areas.has(area) == (entries.has(area) or (old @accepted_areas).has(area))
+  }
+
+  claim identical(self, Concordance { ..old self, accepted_areas: @accepted_areas })
+
+  @accepted_areas = Set.of(@accepted_areas.keys() + entries)
 }
 
 pub fn Concordance.is_stated_in_part(self, pair: Pair) -> Bool {

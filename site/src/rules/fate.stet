@@ -47,7 +47,9 @@ pub spec fn has_no_wording(concordance: Concordance, attested: Set<Text>, name: 
     if mark.pair.from == name
         and mark.relation is :broader | :overlapping
         and concordance.revised.get(mark.pair.to) is some(candidate) {
-      every entry in candidate.range { attested.has(entry) }
+      every entry in candidate.range {
+        attested.has(entry) or concordance.accepted_areas.has(entry)
+      }
     }
   }
 }

@@ -24,6 +24,10 @@ pub fn Finding.is_fault(self) -> Bool {
   self is :contradiction(_, _) | :against_synonym(_) | :missing_species(_)
 }
 
+pub fn Finding.doubtful_entries(self) -> List<Text> {
+  if self is :range_unmatched(_, entries) { entries } else { [] }
+}
+
 // `attested` has the areas that a specimen or the map names.
 pub fn findings_for(
   concordance: Concordance,

@@ -5,7 +5,9 @@ import ../rules/marks { Mark }
 import ../state
 
 pub view FindingList(species: Species) {
-  for at, finding in state.findings_about(species) key at {
+  live findings = state.findings_about(species)
+
+  for at, finding in @findings key at {
     is_fault = finding.is_fault()
     <div
       class="finding alert"
@@ -16,6 +18,27 @@ pub view FindingList(species: Species) {
       <p><Sentence finding={finding}/></p>
     </div>
   }
+  <AcceptButtons findings={@findings}/>
+}
+
+// Two candidates may share an entry, which needs only one button.
+view AcceptButtons(findings: List<Finding>) {
+  live doubtful = Set.of(findings.flat_map(finding => finding.doubtful_entries())).keys()
+
+  if @doubtful.is_empty() { return }
+  <div class="accept row">
+    <small class="muted">
+      "An entry that you accept is an area of its own, throughout the project, and takes in no other."
+    </small>
+    for entry in @doubtful {
+      <button class="small" on.click={state.accept_areas([entry])}>"Accept “{entry}”"</button>
+    }
+    if @doubtful.size > 1 {
+      <button class="small" on.click={state.accept_areas(@doubtful)}>
+        "Accept all {@doubtful.size}"
+      </button>
+    }
+  </div>
 }
 
 view Sentence(finding: Finding) {
@@ -56,7 +79,7 @@ view UnmatchedRange(name: Str, entries: List<Text>) {
 
   <span>
     "The range of "<i>{name}</i>
-    " has {quoted}, which {trouble} in any of your areas, put those in the range, or the species is ruled out there."
+    " has {quoted}, which {trouble} in any of your areas, put those in the range instead. Otherwise accept {if entries.size == 1 { "it" } else { "them" }}."
   </span>
 }
 

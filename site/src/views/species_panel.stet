@@ -60,7 +60,7 @@ view FateSentence(outcome: Fate) {
     ) => "Mark each link below. Until then its specimens wait, even where the name is the same."
     :held(
       :doubtful_range
-    ) => "Its specimens wait, since a candidate's range has an entry that may not be an area. Mend the range."
+    ) => "Its specimens wait, since a candidate's range has an entry that may not be an area. Mend the range, or accept the entry below."
     :held(_) => "Its specimens wait until the marks are mended."
   }
 }
