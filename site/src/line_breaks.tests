@@ -1,5 +1,6 @@
 // Cells that have their entries on separate lines.
 import ./bembex { as_alba, small_project, statuses }
+import ./project { Project, Source }
 import ./rules/register { Identification }
 
 test "two lines of a cell are two areas, or two identifications" {
@@ -15,4 +16,61 @@ test "two lines of a cell are two areas, or two identifications" {
     Identification { name: "Bembex alba" },
   ]
   expect statuses(current)[3] == :examine(:several_fit)
+}
+
+table Gap    | text: Str {
+  semicolon  | "; "
+  unix       | "\n"
+  windows    | "\r\n"
+  old_mac    | "\r"
+  blank_line | " \n\n "
+  both       | ";\n"
+  unicode    | "\u{2028}"
+}
+
+table Separator | text: Str {
+  comma         | ","
+  semicolon     | ";"
+  tab           | "\t"
+}
+
+// Loads both checklists and a specimen, with `list` in each cell that takes one.
+fn project_with(list: Str, locality: Str, separator: Separator) -> Project {
+  checklist: List<(Text, Text)> = [("name", "A a"), ("range", list)]
+  specimen: List<(Text, Text)> = [
+    ("number", "1"),
+    ("name", "A a"),
+    ("locality", locality),
+    ("areas", list),
+    ("earlier identifications", list),
+  ]
+
+  var loaded = Project {}
+  for source in [Source.old_list, :revised, :specimens] {
+    columns = if source == :specimens { specimen } else { checklist }
+    headings = columns.map(column => column.0).join(separator.text)
+    row = columns.map(column => "\"{column.1}\"").join(separator.text)
+    loaded.load(source, "", "{headings}\n{row}\n")
+  }
+
+  loaded
+}
+
+test "in a list a line break does what a semicolon does, and elsewhere it's a space" (
+  gaps: [Gap],
+  separator: Separator,
+) {
+  var typed = "A first", listed = "A first"
+  for at, gap in gaps {
+    typed.add("{gap.text}B {at} | Li, Roy")
+    listed.add("; B {at} | Li, Roy")
+  }
+
+  expect project_with(typed, "Mill\nLane", separator) == project_with(listed, "Mill Lane", :comma)
+}
+
+test "a row with nothing but line breaks is blank" {
+  var loaded = Project {}
+  loaded.load(:revised, "", "name,range\n,\"\n \n\"\n")
+  expect loaded.concordance.revised.species.is_empty()
 }
