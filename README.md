@@ -29,9 +29,10 @@ It's written in Stet, whose pages are experimental. It has been tried only in Ch
   that a label could mean. A candidate is chosen only if it's recorded in all of them, and no other
   candidate is recorded in any. One with no recorded range is never ruled out. Areas are compared by name
   alone, so one area mustn't lie inside another.
-- **How is a printed range read?** It's cut into entries at semicolons, commas and bars. Capitals and a
-  closing period make no difference to an area, in a range, a specimen's areas or the map, and the period
-  is dropped. A range counts as not recorded if it has "widespread", "throughout", "cosmopolitan",
+- **How is a printed range read?** It's cut into entries at semicolons, line breaks, commas and bars.
+  Capitals and a closing period make no difference to an area, in a range, a specimen's areas or the map,
+  and the period is dropped.
+  A range counts as not recorded if it has "widespread", "throughout", "cosmopolitan",
   "not known" or a question mark anywhere in it, in any capitals, or if an entry is just "unknown",
   "unrecorded", "not recorded", "none", "n/a" or a dash.
 - **What about any other wording?** The page doesn't guess. "South (introduced)" is taken for an area of
@@ -163,7 +164,9 @@ a screen, but not on paper.
   square of the number of species: a mark took under a second with 1,000, and about 12 seconds with 4,000.
   A browser stores about 5 MB, and the page says so if a save fails.
 - A column with a heading that its card doesn't list is ignored without a notice, apart from "later
-  identifications". A line break in a cell counts as a space, and doesn't separate areas or identifications.
+  identifications".
+- Under "range", "areas" and "earlier identifications", a line break separates entries as a semicolon does.
+  In any other cell it counts as a space. Entries that an earlier version ran together stay as they are.
 - A file never changes the drawer of a number that's already here, even if it has none.
 - In a download, a cell that a spreadsheet would rewrite, such as 007 or 3-4, starts with an apostrophe.
   Excel shows it, and loading takes it off. A number that reads as a month, such as MAR12, isn't protected.

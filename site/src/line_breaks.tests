@@ -74,3 +74,9 @@ test "a row with nothing but line breaks is blank" {
   loaded.load(:revised, "", "name,range\n,\"\n \n\"\n")
   expect loaded.concordance.revised.species.is_empty()
 }
+
+test "the semicolons on a cell's lines aren't taken for the file's separator" {
+  var loaded = Project {}
+  loaded.load(:revised, "", "name,range\nA a,\"North; South\nEast; West\nHill; Vale\"\n")
+  expect loaded.concordance.revised.species[0].range.size == 6
+}

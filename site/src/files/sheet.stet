@@ -31,7 +31,7 @@ pub fn read_rows(text: Str, required: [Str]) -> List<Row> {
 }
 
 fn parse(text: Str, required: [Str]) -> List<Row> {
-  separator = csv.guess_separator(text)
+  separator = csv.guess_separator(on_single_lines(text))
   repaired = csv.repair(text, separator)
   var reader = csv.named_reader(repaired, separator), rows = List<Row>()
   reader.rename_columns(heading => unicode.lower(tidy(heading.replace("_", " "))))
@@ -42,10 +42,30 @@ fn parse(text: Str, required: [Str]) -> List<Row> {
   }
 
   while reader.next() {
-    cells =
-      Map.of(reader.names, name => (name, tidy(csv.unescape_formula(reader.get(name) else ""))))
+    cells = Map.of(reader.names, name => (name, read_cell(name, reader.get(name) else "")))
     if cells.any((_, cell) => not cell.is_empty()) { rows.push(Row { line: reader.line, cells }) }
   }
 
   rows
+}
+
+// Otherwise the lines of a quoted cell could pass for rows, and its semicolons for the separator.
+fn on_single_lines(text: Str) -> Text {
+  var parts = List<Text>()
+  for at, part in text.split('"') {
+    parts.push(if at % 2 == 1 { part.replace("\r", " ").replace("\n", " ") } else { part })
+  }
+
+  parts.join("\"")
+}
+
+const other_line_breaks: List<Text> = ["\r", "\u{b}", "\u{85}", "\u{2028}", "\u{2029}"]
+
+// In a list, a line break separates entries as a semicolon does. Elsewhere it's a space.
+fn read_cell(heading: Str, written: Str) -> Text {
+  var cell = csv.unescape_formula(written)
+  if heading is not ("range" | "areas" | "earlier identifications") { return tidy(cell) }
+
+  for other in other_line_breaks { cell = cell.replace(other, "\n") }
+  cell.lines().map(tidy).filter(line => not line.is_empty()).join("; ")
 }

@@ -88,7 +88,7 @@ fn specimen_row(case: Case) -> List<Text> {
   ]
 }
 
-// An entry is kept to one line, or its semicolons could be taken for the file's separator.
+// An entry is kept to one line, or it would be read back as two.
 pub fn history_entry(entry: Identification) -> Text {
   grounds = if entry.basis == :catalog { "" } else { "sec. {entry.source}, {entry.basis.label}" }
   remarks = [grounds, entry.note].filter(part => not part.is_empty()).join(": ")
