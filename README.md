@@ -163,8 +163,9 @@ a screen, but not on paper.
 - A project is for one revision. It's tested with 400 species and 4,000 specimens. Marking slows with the
   square of the number of species: a mark took under a second with 1,000, and about 12 seconds with 4,000.
   A browser stores about 5 MB, and the page says so if a save fails.
-- A column with a heading that its card doesn't list is ignored without a notice, apart from "later
-  identifications".
+- Before a CSV file is loaded, the page asks about each column that has something in it and that its card
+  doesn't list, including one with no heading. In a file of specimens, the Register's own "later
+  identifications", "revised name" and "status" don't count.
 - Under "range", "areas" and "earlier identifications", a line break separates entries as a semicolon does.
   In any other cell it counts as a space. Entries that an earlier version ran together stay as they are.
 - A file never changes the drawer of a number that's already here, even if it has none.

@@ -3,6 +3,7 @@ import json { Json }
 import ./files/geojson { read_atlas }
 import ./files/reading { loses_nothing, read_species, read_specimens, read_synonyms, specimen_rows }
 import ./files/spelling { Gazetteer, as_range }
+import ./losses { Losses, losses_in }
 import ./rules/atlas { Atlas, Region }
 import ./rules/concordance { Concordance, keeps_all_or_none }
 import ./rules/plan { Case, assess }
@@ -193,7 +194,8 @@ pub fn Project.load_target(self) -> Project {
 }
 
 // Fails as `load` would, so that nobody is asked to give anything up for a file that won't load.
-pub fn Project.check_file(self, source: Source, text: Str) {
+pub fn Project.check_file(self, source: Source, text: Str) -> Losses {
   var scratch = @load_target()
   scratch.load(source, "", text)
+  losses_in(source, text)
 }

@@ -17,10 +17,7 @@ pub fn Row.problem(self, what: Str) -> FileProblem {
 
 // Every row has to have something under each of the `required` headings.
 pub fn read_rows(text: Str, required: [Str]) -> List<Row> {
-  rows = parse(text, required) catch csv.ParseError(error) {
-    fail FileProblem { message: "Line {error.line} isn't valid CSV: {error.kind.message()}." }
-  }
-
+  rows = parse(text, required) catch csv.ParseError(error) { fail invalid(error) }
   for row in rows {
     for heading in required {
       if row.cell(heading).is_empty() { fail row.problem("has nothing under “{heading}”") }
@@ -30,11 +27,29 @@ pub fn read_rows(text: Str, required: [Str]) -> List<Row> {
   rows
 }
 
+// Names each column that has something in it, apart from those with the `known` headings.
+pub fn other_columns(text: Str, known: [Text]) -> List<Text> {
+  (repaired, separator) = repair(text)
+  rows = csv.rows(repaired, separator) catch csv.ParseError(error) { fail invalid(error) }
+  var found = List<Text>()
+  for at, heading in rows.first() else [] {
+    if known.has(read_heading(heading)) { continue }
+    if rows[1..].all(row => tidy(row.get(at) else "").is_empty()) { continue }
+    name = tidy(heading)
+    found.push(if name.is_empty() { "Column {at + 1}, which has no heading" } else { "“{name}”" })
+  }
+
+  found
+}
+
+fn invalid(error: csv.ParseError) -> FileProblem {
+  FileProblem { message: "Line {error.line} isn't valid CSV: {error.kind.message()}." }
+}
+
 fn parse(text: Str, required: [Str]) -> List<Row> {
-  separator = csv.guess_separator(on_single_lines(text))
-  repaired = csv.repair(text, separator)
+  (repaired, separator) = repair(text)
   var reader = csv.named_reader(repaired, separator), rows = List<Row>()
-  reader.rename_columns(heading => unicode.lower(tidy(heading.replace("_", " "))))
+  reader.rename_columns(read_heading)
   for heading in required {
     if not reader.names.has(heading) {
       fail FileProblem { message: "The first line needs a column headed “{heading}”." }
@@ -49,6 +64,11 @@ fn parse(text: Str, required: [Str]) -> List<Row> {
   rows
 }
 
+fn repair(text: Str) -> (Text, csv.Separator) {
+  separator = csv.guess_separator(on_single_lines(text))
+  (csv.repair(text, separator), separator)
+}
+
 // Otherwise the lines of a quoted cell could pass for rows, and its semicolons for the separator.
 fn on_single_lines(text: Str) -> Text {
   var parts = List<Text>()
@@ -58,6 +78,8 @@ fn on_single_lines(text: Str) -> Text {
 
   parts.join("\"")
 }
+
+fn read_heading(written: Str) -> Text { unicode.lower(tidy(written.replace("_", " "))) }
 
 const other_line_breaks: List<Text> = ["\r", "\u{b}", "\u{85}", "\u{2028}", "\u{2029}"]
 

@@ -54,16 +54,16 @@ pub fn write_queue(referrals: [Referral]) -> Text {
   )
 }
 
+pub const register_headings: List<Text> = [
+  "number", "name", "locality", "areas", "collected", "drawer", "identified by", "identified on",
+  "note", "earlier identifications", "later identifications", "revised name", "status",
+]
+
 // The column "name" is always the name under the old checklist, so that this file can be corrected
 // and loaded again. The later identifications, which are all those that were made here, are then
 // only checked, and the last two columns are ignored.
 pub fn write_specimens(cases: [Case]) -> Text {
-  headings: List<Text> = [
-    "number", "name", "locality", "areas", "collected", "drawer", "identified by", "identified on",
-    "note", "earlier identifications", "later identifications", "revised name", "status",
-  ]
-
-  write_sheet(headings, cases.map(specimen_row))
+  write_sheet(register_headings, cases.map(specimen_row))
 }
 
 fn specimen_row(case: Case) -> List<Text> {

@@ -9,6 +9,7 @@ import ../project { Source }
 import ../source_notes { form_of, summary_of, uncertain_areas_notice, warning_for }
 import ../state
 import ./download_button { download }
+import ./loss_question { agrees_to }
 
 pub view SourceCard(source: Source) {
   var problem: Text? = none
@@ -70,8 +71,10 @@ pub fn text_of(files: [File]) -> Text {
 fn load(source: Source, files: [File]) {
   text = await text_of(files)
   name = Files.name(files[0])
-  state.current.check_file(source, text)
-  if state.current.is_example {
+  is_example = state.current.is_example
+  at_stake = state.current.check_file(source, text)
+  if not at_stake.is_empty() and not await agrees_to(name, at_stake) { return }
+  if is_example {
     if not await wants_own_project() { return }
     state.leave_example()
   } else if not await is_wanted(source) {

@@ -1,5 +1,6 @@
 // The screen on which files are loaded.
 import ../project { Source }
+import ./loss_question { LossQuestion }
 import ./project_card { ProjectCard }
 import ./source_card { SourceCard }
 
@@ -16,4 +17,5 @@ pub view Sources() {
     for source in Source.all { <SourceCard source={source}/> }
     <ProjectCard/>
   </div>
+  <LossQuestion/>
 }

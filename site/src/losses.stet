@@ -1,0 +1,22 @@
+// What loading a file would lose, which the manager has to agree to first.
+import ./files/sheet { other_columns }
+import ./files/writing { register_headings }
+import ./project { Source }
+import ./source_notes { form_of }
+
+pub data Losses { ignored_columns: List<Text> = [] }
+
+pub fn Losses.is_empty(self) -> Bool { self == Losses {} }
+
+pub fn losses_in(source: Source, text: Str) -> Losses {
+  Losses { ignored_columns: ignored_columns(source, text) }
+}
+
+fn ignored_columns(source: Source, text: Str) -> List<Text> {
+  form = form_of(source)
+  match source {
+    :map => []
+    :specimens => other_columns(text, register_headings)
+    else => other_columns(text, form.required + form.optional)
+  }
+}
