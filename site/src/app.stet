@@ -11,6 +11,7 @@ import ./state
 import ./views/drawers { Drawers }
 import ./views/examination { Examination }
 import ./views/labels { Labels }
+import ./views/loss_question { agrees_to }
 import ./views/masthead { Masthead }
 import ./views/names { Names }
 import ./views/sources { Sources }
@@ -30,6 +31,9 @@ claim never uses Storage.set except [
 
 claim before state.replace_project(_) { dialog.confirm(accept: "Replace everything") returned true }
 claim before state.leave_example() { dialog.confirm(accept: "Start my project") returned true }
+
+// A file loses nothing but what was asked about.
+claim before state.load(_, _, _, agreed) { agreed.is_empty() or agrees_to(_, agreed) returned true }
 
 type Shortcut = undo | redo
 

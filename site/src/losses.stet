@@ -2,9 +2,10 @@
 import ./files/sheet { other_columns }
 import ./files/writing { register_headings }
 import ./project { Source }
+import ./rules/overwrites { Overwrite }
 import ./source_notes { form_of }
 
-pub data Losses { ignored_columns: List<Text> = [] }
+pub data Losses { ignored_columns: List<Text> = [], overwrites: List<Overwrite> = [] }
 
 pub fn Losses.is_empty(self) -> Bool { self == Losses {} }
 

@@ -6,6 +6,7 @@ import ./files/spelling { Gazetteer, as_range }
 import ./losses { Losses, losses_in }
 import ./rules/atlas { Atlas, Region }
 import ./rules/concordance { Concordance, keeps_all_or_none }
+import ./rules/overwrites { lists_every_overwrite }
 import ./rules/plan { Case, assess }
 import ./rules/reentry { has_taken_in }
 import ./rules/register { Register, Specimen, keeps_everything }
@@ -198,4 +199,12 @@ pub fn Project.check_file(self, source: Source, text: Str) -> Losses {
   var scratch = @load_target()
   scratch.load(source, "", text)
   losses_in(source, text)
+}
+
+// This is how the page loads a file. `agreed` is what the manager was shown, and said yes to.
+pub fn Project.load_as_agreed(edit self, source: Source, title: Str, text: Str, agreed: Losses) {
+  claim lists_every_overwrite(agreed.overwrites, old @register, @register)
+  claim if fails { identical(self, old self) }
+
+  @load(source, title, text)
 }

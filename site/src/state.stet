@@ -8,6 +8,7 @@ import extra/undo
 import ./example/example { orrin }
 import ./files/sheet { FileProblem }
 import ./files/spelling { as_range, tidy }
+import ./losses { Losses }
 import ./project { Project, Source }
 import ./rules/checklist { Species }
 import ./rules/concordance { Concordance }
@@ -164,14 +165,14 @@ pub fn pin_labels(labels: [plan.Label]) -> Int {
 pub fn make_move(move: Move) { amend(saved => move.make(edit saved.register)) }
 
 // Returns how many marks were taken off. A file never joins the example, so leave that first.
-pub fn load(source: Source, title: Str, text: Str) -> Int {
+pub fn load(source: Source, title: Str, text: Str, agreed: Losses) -> Int {
   before = amend(saved => {
     if saved.is_example {
       fail FileProblem { message: "Another tab has put the example in this project's place." }
     }
 
     earlier = copy saved.concordance
-    saved.load(source, title, text)
+    saved.load_as_agreed(source, title, text, agreed)
     earlier
   })
 

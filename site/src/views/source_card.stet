@@ -82,7 +82,7 @@ fn load(source: Source, files: [File]) {
   }
 
   before = copy state.current.register
-  marks_lost = state.load(source, name.cut_last('.').0, text)
+  marks_lost = state.load(source, name.cut_last('.').0, text, at_stake)
   toasts.show("Loaded {name}.", kind: :success)
   if marks_lost > 0 {
     notice =

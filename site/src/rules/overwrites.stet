@@ -1,0 +1,33 @@
+// What a file of specimens would take away from those that are here.
+import ./register { Register, Specimen }
+
+// The parts of a specimen that a row can replace or clear.
+pub data Particulars { old_name: Text, place: Text, areas: List<Text>, collected: Text }
+
+pub data Overwrite { number: Text, present: Particulars, new: Particulars }
+
+fn particulars_of(specimen: Specimen) -> Particulars {
+  Particulars {
+    old_name: specimen.old_name(),
+    place: specimen.place,
+    areas: specimen.areas,
+    collected: specimen.collected,
+  }
+}
+
+// Filling a blank loses nothing, and nor does putting the areas in another order.
+spec fn is_overwritten(was: Specimen, now: Specimen) -> Bool {
+  was.old_name() != now.old_name()
+    or (was.place != "" and was.place != now.place)
+    or (was.collected != "" and was.collected != now.collected)
+    or (was.areas.size > 0 and not is_permutation(was.areas, now.areas))
+}
+
+// Whether each specimen that has been overwritten is listed, with what it had and what it has.
+pub spec fn lists_every_overwrite(listed: [Overwrite], before: Register, after: Register) -> Bool {
+  every number, was in before.specimens {
+    if after.specimens.get(number) is some(now) and is_overwritten(was, now) {
+      listed.has(Overwrite { number, present: particulars_of(was), new: particulars_of(now) })
+    }
+  }
+}
