@@ -1,11 +1,11 @@
 // A split waits while a candidate's range has an entry that may be wording, and not an area.
-import test_tabs { BrowserTab, css, open_tab }
+import test_tabs { css, open_tab }
 import ./bembex {
   as_alba, as_nigra, map_of, open_small_project, revised_file, small_project, statuses,
 }
 import ./rules/marks { Pair }
 import ./rules/plan { Status }
-import ./steps { choose_backup, drop_file, go_to, last_download, tally }
+import ./steps { choose_backup, drop_file, go_to, last_download, register_rows, tally }
 
 const worded = "North; South (introduced)"
 const accept = "Accept “South (introduced)”"
@@ -42,11 +42,6 @@ test "an entry is an area for as long as the map or a specimen has it" {
 
     expect statuses(current)[0] == expected
   }
-}
-
-fn register_rows(tab: BrowserTab) -> List<Text> {
-  go_to(tab, "Register")
-  tab.texts(css("tbody tr"))
 }
 
 test "accepting an entry frees the split, and can be undone and redone" with test_tabs {

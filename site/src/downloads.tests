@@ -60,6 +60,7 @@ test "a corrected download loads into the project that wrote it" with test_tabs 
   tab = open_small_project()
   written = determine_and_download(tab, "2", "Bembex nigra")
   expect load_specimens(tab, written.replace("South; North", "North")).is_empty()
+  tab.click("Load it")
 
   go_to(tab, "Register")
   expect tab.texts(css("tbody tr")) == [

@@ -2,18 +2,23 @@
 import ./files/sheet { other_columns }
 import ./files/writing { register_headings }
 import ./project { Source }
-import ./rules/overwrites { Overwrite }
+import ./rules/overwrites { Overwrite, overwrites_between }
+import ./rules/register { Register }
 import ./source_notes { form_of }
 
 pub data Losses { ignored_columns: List<Text> = [], overwrites: List<Overwrite> = [] }
 
 pub fn Losses.is_empty(self) -> Bool { self == Losses {} }
 
-pub fn losses_in(source: Source, text: Str) -> Losses {
-  Losses { ignored_columns: ignored_columns(source, text) }
+// The file has made the one register into the other.
+pub fn losses_in(source: Source, text: Str, before: Register, after: Register) -> Losses {
+  Losses {
+    ignored_columns: ignored_columns(source, text),
+    overwrites: overwrites_between(before, after),
+  }
 }
 
-fn ignored_columns(source: Source, text: Str) -> List<Text> {
+pub fn ignored_columns(source: Source, text: Str) -> List<Text> {
   form = form_of(source)
   match source {
     :map => []

@@ -1,14 +1,9 @@
 // A file that would overwrite a known specimen, or not be kept whole, is loaded only after a yes.
-import test_tabs { BrowserTab, css }
-import ./bembex { open_small_project }
-import ./steps { drop_file, go_to }
+import test_tabs { css }
+import ./bembex { open_small_project, small_project }
+import ./steps { drop_file, go_to, register_rows }
 
 const second_file = "number,name,locality,areas\n1,Bembex alba,Quay,North\n4,Bembex alba,,South\n"
-
-fn register_rows(tab: BrowserTab) -> List<Text> {
-  go_to(tab, "Register")
-  tab.texts(css("tbody tr"))
-}
 
 test "a reused number moves its specimen only after a yes" with test_tabs {
   set_time_limit(120s)
@@ -32,4 +27,32 @@ test "a reused number moves its specimen only after a yes" with test_tabs {
   drop_file(tab, "specimens", "again.csv", second_file)
   expect tab.count(css("dialog")) == 0 and tab.is_visible("Loaded again.csv.")
   expect register_rows(tab) == after
+}
+
+test "one question has the columns, and all that would be replaced or cleared" with test_tabs {
+  set_time_limit(120s)
+  tab = open_small_project()
+  go_to(tab, "Sources")
+  headings = "number,name,locality,collected"
+  drop_file(tab, "specimens", "dated.csv", "{headings}\n1,Bembex alba,,1901\n")
+  rows = "1,Bembex rubra,,1902,x\n2,Bembex alba,Quay,,\n3,Bembex alba,,1903,\n"
+  drop_file(tab, "specimens", "second.csv", "{headings},donor\n{rows}")
+  expect tab.texts(css("dialog h3"))
+    == ["1 column would be ignored", "2 specimens would be overwritten"]
+  expect tab.texts(css("dialog tbody tr")) == [
+    "1 Old name Bembex alba Bembex rubra",
+    "1 Collected 1901 1902",
+    "2 Locality (blank) Quay",
+    "2 Areas North (blank)",
+  ]
+
+  tab.click("Load it")
+  expect tab.count(css("dialog")) == 0 and tab.is_visible("Loaded second.csv.")
+}
+
+test "new numbers, filled blanks and added identifications need no question" {
+  headings = "number,name,locality,areas,collected,identified by,earlier identifications"
+  rows = "1,Bembex alba,Quay,south.,1901,Li,Bembex sp.\n3,Bembex alba,Pier,North; South,,,\n"
+  file = "{headings}\n{rows}4,Bembex rubra,,,,,\n"
+  expect small_project().check_file(:specimens, file).is_empty()
 }

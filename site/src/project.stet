@@ -2,8 +2,9 @@
 import json { Json }
 import ./files/geojson { read_atlas }
 import ./files/reading { loses_nothing, read_species, read_specimens, read_synonyms, specimen_rows }
+import ./files/sheet { FileProblem }
 import ./files/spelling { Gazetteer, as_range }
-import ./losses { Losses, losses_in }
+import ./losses { Losses, ignored_columns, losses_in }
 import ./rules/atlas { Atlas, Region }
 import ./rules/concordance { Concordance, keeps_all_or_none }
 import ./rules/overwrites { lists_every_overwrite }
@@ -194,17 +195,26 @@ pub fn Project.load_target(self) -> Project {
   if @is_example { Project {} } else { self }
 }
 
-// Fails as `load` would, so that nobody is asked to give anything up for a file that won't load.
+// Says what a file would lose. It fails as `load` would, so that nobody is asked to give anything
+// up for a file that won't load.
 pub fn Project.check_file(self, source: Source, text: Str) -> Losses {
-  var scratch = @load_target()
+  target = @load_target()
+  var scratch = copy target
   scratch.load(source, "", text)
-  losses_in(source, text)
+  losses_in(source, text, target.register, scratch.register)
 }
 
 // This is how the page loads a file. `agreed` is what the manager was shown, and said yes to.
 pub fn Project.load_as_agreed(edit self, source: Source, title: Str, text: Str, agreed: Losses) {
   claim lists_every_overwrite(agreed.overwrites, old @register, @register)
+  claim if succeeds { agreed.ignored_columns == ignored_columns(source, text) }
   claim if fails { identical(self, old self) }
 
-  @load(source, title, text)
+  var loaded = copy self
+  loaded.load(source, title, text)
+  if losses_in(source, text, @register, loaded.register) != agreed {
+    fail FileProblem { message: "Another tab has changed these specimens. Give the file again." }
+  }
+
+  self = loaded
 }

@@ -31,6 +31,7 @@ test "areas set on the page stay until the row changes" with test_tabs {
   expect tally(tab) == "3 1 0 0"
 
   drop_file(tab, "specimens", "corrected.csv", "number,name,areas\n3,Bembex alba,North\n")
+  tab.click("Load it")
   go_to(tab, "Register")
   expect tab.texts(css("tbody tr"))[2..] == [
     "3 Bembex alba North Bembex alba Ready to relabel",
@@ -130,6 +131,7 @@ test "the last file undoes nothing when it's loaded again, and a changed row cor
     }
 
     for is_retyped in [false, true] {
+      expect current.check_file(:specimens, file_of(last_file, is_retyped: is_retyped)).is_empty()
       var reloaded = copy current
       reloaded.load(:specimens, "", file_of(last_file, is_retyped: is_retyped))
       expect reloaded.cases() == current.cases()

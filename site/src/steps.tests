@@ -13,6 +13,11 @@ pub fn determine(tab: BrowserTab, name: Str) {
 
 pub fn go_to(tab: BrowserTab, screen: Str) { tab.click(css("[role=tab]", showing: screen)) }
 
+pub fn register_rows(tab: BrowserTab) -> List<Text> {
+  go_to(tab, "Register")
+  tab.texts(css("tbody tr"))
+}
+
 pub fn pin_all(tab: BrowserTab) {
   go_to(tab, "Labels")
   tab.click("Record all as pinned…")

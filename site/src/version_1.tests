@@ -56,6 +56,7 @@ test "areas that were narrowed before rows were remembered stay, with a notice" 
   tab.reload()
   go_to(tab, "Sources")
   drop_file(tab, "specimens", "wider.csv", first_specimens.replace(",North", ",North; South"))
+  tab.click("Load it")
   expect tally(tab) == "0 2 1 0"
   expect not tab.has_text(css(".toast"), "Check these specimens")
 }

@@ -31,3 +31,29 @@ pub spec fn lists_every_overwrite(listed: [Overwrite], before: Register, after: 
     }
   }
 }
+
+pub fn overwrites_between(before: Register, after: Register) -> List<Overwrite> {
+  claim lists_every_overwrite(result, before, after)
+
+  // Nobody is asked about a new number, a filled blank or an added identification.
+  claim every one in result {
+    before.specimens.get(one.number) is some(was)
+      and after.specimens.get(one.number) is some(now)
+      and is_overwritten(was, now)
+  }
+
+  before.specimens.values().filter_map(was => {
+    now = try after.specimens.get(was.number)
+    if survives(was, now) { return none }
+    Overwrite { number: was.number, present: particulars_of(was), new: particulars_of(now) }
+  })
+}
+
+fn survives(was: Specimen, now: Specimen) -> Bool {
+  claim result == not is_overwritten(was, now)
+
+  was.old_name() == now.old_name()
+    and (was.place.is_empty() or was.place == now.place)
+    and (was.collected.is_empty() or was.collected == now.collected)
+    and (was.areas.is_empty() or was.areas.sorted() == now.areas.sorted())
+}

@@ -1,3 +1,5 @@
-.losses { overflow-wrap: anywhere }
-h3 { margin: 0; font-size: 1.15rem }
-p, ul { margin: 0.2rem 0 0 }
+.losses { width: min(44rem, 100vw - 1.5rem); max-width: none }
+section { display: grid; grid-template-columns: minmax(0, 1fr); gap: 0.4rem }
+h2, li { overflow-wrap: anywhere }
+h3 { font-size: 1.15rem }
+h3, p, ul { margin: 0 }

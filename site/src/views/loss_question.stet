@@ -1,7 +1,10 @@
 // The one question about all that loading a file would lose.
+import fields
+import extra/data_table
 import widgets/dialog
 import ../files/sheet { FileProblem }
 import ../losses { Losses }
+import ../rules/overwrites { Overwrite }
 
 data Question { file_name: Text, at_stake: Losses }
 
@@ -28,6 +31,7 @@ pub view LossQuestion() {
   >
     <h2>"Load {asked.file_name}?"</h2>
     <IgnoredColumns names={asked.at_stake.ignored_columns}/>
+    <Overwrites overwrites={asked.at_stake.overwrites}/>
     <footer>
       <button autofocus on.click={@answer = false}>"Cancel"</button>
       <button class="primary" on.click={@answer = true}>"Load it"</button>
@@ -43,5 +47,47 @@ view IgnoredColumns(names: List<Text>) {
     <ul>
       for at, name in names key at { <li>{name}</li> }
     </ul>
+  </section>
+}
+
+data Difference is fields.Fields { number: Text, part: Text, present: Text, new: Text }
+
+fn differences_in(overwrite: Overwrite) -> List<Difference> {
+  Overwrite { number, present, new } = overwrite
+  parts: List<(Text, Text, Text)> = [
+    ("Old name", present.old_name, new.old_name),
+    ("Locality", present.place, new.place),
+    ("Areas", present.areas.sorted().join("; "), new.areas.sorted().join("; ")),
+    ("Collected", present.collected, new.collected),
+  ]
+
+  parts
+    .filter(((_, was, now)) => was != now)
+    .map(((part, was, now)) => Difference { number, part, present: shown(was), new: shown(now) })
+}
+
+fn shown(cell: Str) -> Text {
+  if cell.is_empty() { "(blank)" } else { cell }
+}
+
+view Overwrites(overwrites: List<Overwrite>) {
+  live differences = overwrites.flat_map(differences_in)
+  live columns = [
+    data_table.column("number", "Number"),
+    data_table.column("part", "What"),
+    data_table.column("present", "Present", cell_class: "wrap"),
+    data_table.column("new", "New", cell_class: "wrap"),
+  ]
+  live table = data_table.table(@differences, it => "{it.part} {it.number}", @columns)
+
+  if overwrites.is_empty() { return }
+  <section class="overwrites">
+    <h3>"{overwrites.size.with_noun("specimen", "specimens")} would be overwritten"</h3>
+    <p class="muted">"The file reuses these numbers. Undo can't bring back what they have now."</p>
+    if @differences.size > 10 {
+      <data_table.Search table={@table} label="Find a specimen"/>
+    }
+    <data_table.Table table={@table} label="Overwritten specimens" style.max-height="18rem"/>
+    if @table.page_count > 1 { <data_table.Footer table={@table}/> }
   </section>
 }
