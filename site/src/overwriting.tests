@@ -1,7 +1,7 @@
 // A file that would overwrite a known specimen, or not be kept whole, is loaded only after a yes.
 import test_tabs { css }
 import ./bembex { open_small_project, small_project }
-import ./steps { drop_file, go_to, register_rows }
+import ./steps { drop_file, go_to, pin_all, register_rows }
 
 const second_file = "number,name,locality,areas\n1,Bembex alba,Quay,North\n4,Bembex alba,,South\n"
 
@@ -55,4 +55,21 @@ test "new numbers, filled blanks and added identifications need no question" {
   rows = "1,Bembex alba,Quay,south.,1901,Li,Bembex sp.\n3,Bembex alba,Pier,North; South,,,\n"
   file = "{headings}\n{rows}4,Bembex rubra,,,,,\n"
   expect small_project().check_file(:specimens, file).is_empty()
+}
+
+test "a person and a date that wouldn't be kept are listed" with test_tabs {
+  set_time_limit(120s)
+  tab = open_small_project()
+  pin_all(tab)
+  go_to(tab, "Sources")
+  file = "number,name,identified by,identified on\n1,Bembex nigra,Roy,2026\n"
+  drop_file(tab, "specimens", "credited.csv", file)
+  expect tab.texts(css("dialog h3")) == ["1 row has a person, date or note that won't be kept"]
+  expect tab.texts(css("dialog tbody tr")) == ["1 Bembex nigra Roy, 2026"]
+
+  tab.click(each("Cancel", "Load it"))
+  expect register_rows(tab)[0] == "1 Bembex alba South Bembex nigra Relabeled"
+  tab.click(css("tbody button", text: "1"))
+  expect tab.texts(css(".history li"))
+    == ["Bembex alba", "Bembex nigra det. 2027-03-01 Bell 2020, by locality"]
 }
