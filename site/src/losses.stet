@@ -2,11 +2,16 @@
 import ./files/sheet { other_columns }
 import ./files/writing { register_headings }
 import ./project { Source }
+import ./rules/omissions { Omission }
 import ./rules/overwrites { Overwrite, overwrites_between }
 import ./rules/register { Register }
 import ./source_notes { form_of }
 
-pub data Losses { ignored_columns: List<Text> = [], overwrites: List<Overwrite> = [] }
+pub data Losses {
+  ignored_columns: List<Text> = [],
+  overwrites: List<Overwrite> = [],
+  omissions: List<Omission> = [],
+}
 
 pub fn Losses.is_empty(self) -> Bool { self == Losses {} }
 

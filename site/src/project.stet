@@ -7,6 +7,7 @@ import ./files/spelling { Gazetteer, as_range }
 import ./losses { Losses, ignored_columns, losses_in }
 import ./rules/atlas { Atlas, Region }
 import ./rules/concordance { Concordance, keeps_all_or_none }
+import ./rules/omissions { lists_every_omission }
 import ./rules/overwrites { lists_every_overwrite }
 import ./rules/plan { Case, assess }
 import ./rules/reentry { has_taken_in }
@@ -207,6 +208,12 @@ pub fn Project.check_file(self, source: Source, text: Str) -> Losses {
 // This is how the page loads a file. `agreed` is what the manager was shown, and said yes to.
 pub fn Project.load_as_agreed(edit self, source: Source, title: Str, text: Str, agreed: Losses) {
   claim lists_every_overwrite(agreed.overwrites, old @register, @register)
+  claim if source == :specimens and succeeds {
+    any read_specimens returned records {
+      lists_every_omission(agreed.omissions, records, @register)
+    }
+  }
+
   claim if succeeds { agreed.ignored_columns == ignored_columns(source, text) }
   claim if fails { identical(self, old self) }
 
