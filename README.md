@@ -53,8 +53,9 @@ It's written in Stet, whose pages are experimental. It has been tried only in Ch
 ## The rules, and what's proved
 
 The rules are in site/src/rules, which has no vars or views. These are proved for every input, and each
-says where its proof stops. None is left to a check at run time, except that a saved project or a backup
-is checked as it's read, for specimens that have no identification or are under the wrong number.
+says where its proof stops. Two are checked at run time. A saved project or a backup is checked as it's
+read, for specimens that have no identification or are under the wrong number, and a file is checked as
+it's loaded, against what was agreed to.
 
 ### Names
 
@@ -107,6 +108,12 @@ is checked as it's read, for specimens that have no identification or are under 
   of its own that was made here for that number, and every row's number ends up in the register
   (reading.stet, project.stet). Cutting the file into rows and entries, whether an entry's words match an
   identification, and that a project accepts its own download are only tested.
+- **No file overwrites a specimen or drops anything without a yes.** The page loads a file only if nothing
+  is at stake, or after a yes to its question (app.stet). What was agreed to has each specimen whose old
+  name, locality, areas or "collected" is replaced or cleared, with both values, and each person, date or
+  note that isn't kept, and has no other (project.stet, overwrites.stet, omissions.stet). That holds
+  because it's checked again on every load, and the file is refused if it differs. Finding the ignored
+  columns, and drawing the question, are only tested.
 - **A refused file changes nothing** in the project (project.stet). That it's refused before the example is
   put away is only tested, as are the other reasons for refusing one.
 
@@ -148,8 +155,11 @@ a screen, but not on paper.
 - Areas that were set on the page stay when a row gives the same locality and areas, in any order, as the
   row last loaded for that number. A row that differs corrects them. A blank cell corrects nothing, except
   that a new locality never keeps the old one's areas.
-- If another tab starts the example while this one is asking whether to replace a checklist, the file is
-  refused.
+- A file has one question, for its ignored columns, the specimens that it would overwrite, and each
+  person, date or note that wouldn't be kept, including those of its earlier identifications. Adding an
+  area to a specimen that has some counts as replacing them, and reordering them doesn't.
+- A file is refused if another tab starts the example while this one is asking about the file, or changes
+  what the file would overwrite or drop.
 - **The Register's download doesn't carry work to another project. A backup does.** A file of specimens
   is refused, whole, if a row has anything under "later identifications" that the project doesn't hold
   for that number. That column has every identification that was made here. A download loads into the

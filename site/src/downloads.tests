@@ -139,6 +139,7 @@ test "a download loads into the project that wrote it, whatever was typed there"
   }
 
   before = copy writer
+  expect writer.check_file(:specimens, write_specimens(before.cases())).is_empty()
   writer.load(:specimens, "", write_specimens(before.cases()))
   expect writer == before
 }
@@ -207,11 +208,11 @@ table Piece | text: Str {
 }
 
 type Words = List<Piece> where it.size <= 4
-data Naming { epithet: Words, by: Words, date: Words, is_then_determined: Bool }
+data Naming { epithet: Words, by: Words, date: Words, note: Words, is_then_determined: Bool }
 
 fn spelled(words: Words) -> Text { words.map(piece => "{piece.text}").join("") }
 
-test "an untouched download changes no specimen, however its words are punctuated" (
+test "an untouched download asks and changes nothing, however its words are punctuated" (
   namings: [Naming],
   area: Words,
 ) {
@@ -219,13 +220,19 @@ test "an untouched download changes no specimen, however its words are punctuate
   current.load(:map, "", map_of("Cape{spelled(area)}"))
   current.register.set_areas("1", [current.atlas.regions[0].name])
   for naming in namings {
-    cells = ["Bembex a{spelled(naming.epithet)}", spelled(naming.by), spelled(naming.date)]
+    cells = [
+      "Bembex a{spelled(naming.epithet)}",
+      spelled(naming.by),
+      spelled(naming.date),
+      spelled(naming.note),
+    ]
     row = cells.map(cell => "\"{cell}\"").join(",")
-    current.load(:specimens, "", "number,name,identified by,identified on\n1,{row}\n")
+    current.load(:specimens, "", "number,name,identified by,identified on,note\n1,{row}\n")
     if naming.is_then_determined { identify(edit current, [(1, :note)]) }
   }
 
   before = current.cases()
+  expect current.check_file(:specimens, write_specimens(before)).is_empty()
   current.load(:specimens, "", write_specimens(before))
   expect current.cases() == before
 }
@@ -261,6 +268,7 @@ test "a download carries all of the catalog's identifications to a new project" 
 
   reader.load(:specimens, "", write_specimens(writer.cases()))
   expect reader == writer
+  expect writer.check_file(:specimens, write_specimens(writer.cases())).is_empty()
 }
 
 // A spreadsheet leaves a cell alone if it starts with an apostrophe.

@@ -1,8 +1,10 @@
 // What loading a file would lose, which the manager has to agree to first.
+import ./files/reading { read_specimens }
 import ./files/sheet { other_columns }
+import ./files/spelling { Gazetteer }
 import ./files/writing { register_headings }
 import ./project { Source }
-import ./rules/omissions { Omission }
+import ./rules/omissions { Omission, omissions_from }
 import ./rules/overwrites { Overwrite, overwrites_between }
 import ./rules/register { Register }
 import ./source_notes { form_of }
@@ -17,9 +19,13 @@ pub fn Losses.is_empty(self) -> Bool { self == Losses {} }
 
 // The file has made the one register into the other.
 pub fn losses_in(source: Source, text: Str, before: Register, after: Register) -> Losses {
+  var gazetteer = Gazetteer()
+  records = if source == :specimens { read_specimens(text, before, edit gazetteer) } else { [] }
+
   Losses {
     ignored_columns: ignored_columns(source, text),
     overwrites: overwrites_between(before, after),
+    omissions: omissions_from(records, after),
   }
 }
 

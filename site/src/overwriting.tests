@@ -73,3 +73,19 @@ test "a person and a date that wouldn't be kept are listed" with test_tabs {
   expect tab.texts(css(".history li"))
     == ["Bembex alba", "Bembex nigra det. 2027-03-01 Bell 2020, by locality"]
 }
+
+test "so is a note that's all that is new, in the row or an earlier identification" with test_tabs {
+  set_time_limit(120s)
+  tab = open_small_project()
+  go_to(tab, "Sources")
+  headings = "number,name,identified by,note,earlier identifications"
+  drop_file(tab, "specimens", "credited.csv", "{headings}\n2,Bembex alba,Li,,Bembex sp. | Roy\n")
+  drop_file(
+    tab,
+    "specimens",
+    "noted.csv",
+    "{headings}\n2,Bembex alba,Li,Worn,Bembex sp. | Roy | | Pale\n",
+  )
+  expect tab.texts(css("dialog h3")) == ["1 row has a person, date or note that won't be kept"]
+  expect tab.texts(css("dialog tbody tr")) == ["2 Bembex sp. “Pale”", "2 Bembex alba “Worn”"]
+}

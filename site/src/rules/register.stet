@@ -227,13 +227,13 @@ fn merged_history(known: Specimen, record: Specimen) -> List<Identification> {
   }
 }
 
+fn Specimen.has_had(self, other: Identification) -> Bool { @history.any(it => it.covers(other)) }
+
 // A file may leave out who made an identification, and when.
-fn Specimen.has_had(self, other: Identification) -> Bool {
-  @history.any(it => {
-    it.name == other.name
-      and (other.by.is_empty() or it.by == other.by)
-      and (other.date.is_empty() or it.date == other.date)
-  })
+pub fn Identification.covers(self, other: Identification) -> Bool {
+  @name == other.name
+    and (other.by.is_empty() or @by == other.by)
+    and (other.date.is_empty() or @date == other.date)
 }
 
 // Adds an identification, whose label has yet to be pinned.

@@ -4,6 +4,7 @@ import extra/data_table
 import widgets/dialog
 import ../files/sheet { FileProblem }
 import ../losses { Losses }
+import ../rules/omissions { Omission }
 import ../rules/overwrites { Overwrite }
 
 data Question { file_name: Text, at_stake: Losses }
@@ -32,6 +33,7 @@ pub view LossQuestion() {
     <h2>"Load {asked.file_name}?"</h2>
     <IgnoredColumns names={asked.at_stake.ignored_columns}/>
     <Overwrites overwrites={asked.at_stake.overwrites}/>
+    <Omissions omissions={asked.at_stake.omissions}/>
     <footer>
       <button autofocus on.click={@answer = false}>"Cancel"</button>
       <button class="primary" on.click={@answer = true}>"Load it"</button>
@@ -84,10 +86,45 @@ view Overwrites(overwrites: List<Overwrite>) {
   <section class="overwrites">
     <h3>"{overwrites.size.with_noun("specimen", "specimens")} would be overwritten"</h3>
     <p class="muted">"The file reuses these numbers. Undo can't bring back what they have now."</p>
-    if @differences.size > 10 {
-      <data_table.Search table={@table} label="Find a specimen"/>
-    }
-    <data_table.Table table={@table} label="Overwritten specimens" style.max-height="18rem"/>
-    if @table.page_count > 1 { <data_table.Footer table={@table}/> }
+    <LongTable table={@table} label="Overwritten specimens"/>
   </section>
+}
+
+data Unkept is fields.Fields { number: Text, name: Text, words: Text }
+
+fn unkept_in(omission: Omission) -> Unkept {
+  entry = omission.entry
+  credit: List<Text> = if omission.is_only_note { [] } else { [entry.by, entry.date] }
+  parts = credit + if entry.note.is_empty() { [] } else { ["“{entry.note}”"] }
+  Unkept {
+    number: omission.number,
+    name: entry.name,
+    words: parts.filter(part => not part.is_empty()).join(", "),
+  }
+}
+
+view Omissions(omissions: List<Omission>) {
+  live unkept = Set.of(omissions.map(unkept_in)).keys()
+  live row_count = Set.of(omissions.map(omission => omission.number)).size
+  live columns = [
+    data_table.column("number", "Number"),
+    data_table.column("name", "Identification", cell_class: "wrap"),
+    data_table.column("words", "Won't be kept", cell_class: "wrap"),
+  ]
+  live table = data_table.table(@unkept, it => "{it.number}\n{it.name}\n{it.words}", @columns)
+
+  if omissions.is_empty() { return }
+  <section class="omissions">
+    <h3>
+      "{@row_count.with_noun("row has", "rows have")} a person, date or note that won't be kept"
+    </h3>
+    <p class="muted">"Each specimen has that name already, and it stays as it was recorded."</p>
+    <LongTable table={@table} label="What won't be kept"/>
+  </section>
+}
+
+view LongTable<T: fields.Fields + Owned + Copy>(table: data_table.table<T>, label: Str) {
+  if table.records.size > 10 { <data_table.Search table={table} label="Search: {label}"/> }
+  <data_table.Table table={table} label={label} style.max-height="18rem"/>
+  if table.page_count > 1 { <data_table.Footer table={table} label="Pages: {label}"/> }
 }
