@@ -4,7 +4,7 @@ import ./bembex { first_specimens, open_small_project, small_project }
 import ./files/backup { read_backup, write_backup }
 import ./rules/plan { labels_to_pin, pin }
 import ./rules/register { Identification }
-import ./steps { choose_backup, drop_file, go_to, last_download, pin_all, tally }
+import ./steps { choose_backup, drop_file, go_to, last_download, pin_all, register_rows, tally }
 
 type Pause = no_pause | reload | backup
 
@@ -158,4 +158,15 @@ test "an area that's taken off a specimen by a slip can be put back" with test_t
   tab.type("Areas that it may be from", "west")
   tab.click(role(:option, "West"))
   expect tally(tab) == "0 2 2 0"
+}
+
+test "a row fills in a missing drawer unasked, and never changes one" with test_tabs {
+  set_time_limit(120s)
+  tab = open_small_project()
+  for drawer in ["4", "5"] {
+    go_to(tab, "Sources")
+    drop_file(tab, "specimens", "{drawer}.csv", "number,name,drawer\n1,Bembex alba,{drawer}\n")
+    expect tab.is_visible("Loaded {drawer}.csv.")
+    expect register_rows(tab)[0] == "1 Bembex alba South 4 Bembex nigra Ready to relabel"
+  }
 }
