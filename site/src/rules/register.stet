@@ -174,7 +174,7 @@ pub fn Register.enter(edit self, record: Specimen) {
       and takes_identifications(was, record, now)
       and takes_locality(was, (old @last_rows).get(record.number), record, now)
       and now.collected == (if record.collected == "" { was.collected } else { record.collected })
-      and now.drawer == was.drawer
+      and now.drawer == (if was.drawer == "" { record.drawer } else { was.drawer })
       and now.awaits_label == was.awaits_label
   }
 
