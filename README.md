@@ -97,9 +97,9 @@ it's loaded, against what was agreed to.
 - **Opening an earlier version's project keeps every mark and specimen,** and changes nothing in a specimen
   but its areas (project.stet). Decoding it, and how its areas and ranges are respelled, are only tested.
 - **A row for a known number loses none of its earlier identifications,** even if the specimen has been
-  relabeled, and leaves it under no name that the row corrects. No identification is made up, the specimen
-  keeps its drawer, and no other specimen changes (reentry.stet, register.stet). Just where the new ones go
-  in the history is only tested.
+  relabeled, and leaves it under no name that the row corrects. No identification is made up, a drawer is
+  filled in but never changed, and no other specimen changes (reentry.stet, register.stet). Just where the
+  new ones go in the history is only tested.
 - **A changed row corrects the locality, and a repeated one leaves it alone** (the same two files).
 - **Loading the last file of specimens again changes nothing,** whatever has been determined, pinned, moved
   or placed since, provided that it's read as the same records (register.stet, project.stet). That it's
@@ -178,7 +178,9 @@ a screen, but not on paper.
   identifications", "revised name" and "status" don't count.
 - Under "range", "areas" and "earlier identifications", a line break separates entries as a semicolon does.
   In any other cell it counts as a space. Entries that an earlier version ran together stay as they are.
-- A file never changes the drawer of a number that's already here, even if it has none.
+- A row fills in a missing drawer, and never changes one. If "Put back" leaves a specimen with none after
+  its row gave one, the same row doesn't fill it in again. An earlier version didn't record a row's drawer,
+  so its last file does fill in those that it left out.
 - In a download, a cell that a spreadsheet would rewrite, such as 007 or 3-4, starts with an apostrophe.
   Excel shows it, and loading takes it off. A number that reads as a month, such as MAR12, isn't protected.
 - A comma, semicolon or bar is dropped from the name of an area on the map.

@@ -35,7 +35,7 @@ pub fn form_of(source: Source) -> FileForm {
     }
     :specimens => FileForm {
       title: "Specimens",
-      advice: "A CSV file with each specimen's old name, and every area that its label could mean. Use the ranges' areas, and none that lies inside another. You're asked before a row overwrites a specimen. A number that's already here keeps its drawer and its identifications, and any areas that you've set here until its row gives a different locality or areas.",
+      advice: "A CSV file with each specimen's old name, and every area that its label could mean. Use the ranges' areas, and none that lies inside another. You're asked before a row overwrites a specimen. A number that's already here keeps its drawer, if it has one, and its identifications, and any areas that you've set here until its row gives a different locality or areas.",
       required: ["number", "name"],
       optional: [
         "locality",

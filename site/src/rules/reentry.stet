@@ -82,11 +82,24 @@ pub spec fn takes_locality(
       == if record.areas.size == 0 and now.place == was.place { was.areas } else { record.areas }
 }
 
+// A row fills in a missing drawer, and never changes one. "Put back" can leave a specimen without a
+// drawer after its row gave one, and the same row again mustn't undo that.
+pub spec fn takes_drawer(
+  was: Specimen,
+  last_row: LastRow?,
+  record: Specimen,
+  now: Specimen,
+) -> Bool {
+  is_same_row = last_row is some(row) and repeats(record, row) and row.drawer == record.drawer
+  now.drawer == if was.drawer == "" and not is_same_row { record.drawer } else { was.drawer }
+}
+
 // Whether the register has taken in all that this record will give it. Entering the record makes
 // that true, no work on the page makes it false, and while it's true the record changes nothing.
 pub spec fn has_taken_in(all: Register, record: Specimen) -> Bool {
   all.specimens.get(record.number) is some(known)
-    and all.last_rows.get(record.number) == LastRow { place: record.place, areas: record.areas }
+    and all.last_rows.get(record.number)
+      == LastRow { place: record.place, areas: record.areas, drawer: record.drawer }
     and (record.collected == "" or record.collected == known.collected)
     and agrees_with(record, known)
 }

@@ -1,7 +1,7 @@
 // The museum's specimens, each with every identification that it has had.
 import json { Json }
 import ./reentry {
-  goes_by, has_distinct_numbers, has_taken_in, holds_earlier_ones, is_from_catalog,
+  goes_by, has_distinct_numbers, has_taken_in, holds_earlier_ones, is_from_catalog, takes_drawer,
   takes_identifications, takes_locality,
 }
 
@@ -60,9 +60,9 @@ pub fn Specimen.old_name_position(self) -> Size {
 
 pub fn Specimen.expert_name(self) -> Text? { @history.last_where(it => it.basis == :expert)?.name }
 
-// The locality that a number's record gave when it was last entered. If a project was saved
-// without it, the locality that the specimen had then is assumed.
-pub data LastRow { place: Text, areas: List<Text>, is_assumed: Bool = false }
+// The locality and drawer that a number's record gave when it was last entered. If a project was
+// saved without them, the locality that the specimen had then is assumed.
+pub data LastRow { place: Text, areas: List<Text>, drawer: Text = "", is_assumed: Bool = false }
 
 fn LastRow.is_repeated_by(self, record: Specimen) -> Bool {
   if not @areas.all(area => record.areas.has(area)) { return false }
@@ -159,12 +159,13 @@ pub fn Register.enter_all(edit self, records: [Specimen]) {
 }
 
 // Enters a record from the catalog. If its number is already here, the record can correct the
-// locality and bring a newer identification, but the specimen stays in its drawer.
+// locality and bring a newer identification, and fill in a drawer but never change one.
 pub fn Register.enter(edit self, record: Specimen) {
   proved require is_from_catalog(record)
   claim changes_only(old self, self, record.number)
   claim if not (old @specimens).has(record.number) { @specimens.get(record.number) == record }
-  claim @last_rows.get(record.number) == LastRow { place: record.place, areas: record.areas }
+  claim @last_rows.get(record.number)
+    == LastRow { place: record.place, areas: record.areas, drawer: record.drawer }
   claim every number, row in old @last_rows {
     number == record.number or @last_rows.get(number) == row
   }
@@ -174,7 +175,7 @@ pub fn Register.enter(edit self, record: Specimen) {
       and takes_identifications(was, record, now)
       and takes_locality(was, (old @last_rows).get(record.number), record, now)
       and now.collected == (if record.collected == "" { was.collected } else { record.collected })
-      and now.drawer == (if was.drawer == "" { record.drawer } else { was.drawer })
+      and takes_drawer(was, (old @last_rows).get(record.number), record, now)
       and now.awaits_label == was.awaits_label
   }
 
@@ -187,17 +188,25 @@ pub fn Register.enter(edit self, record: Specimen) {
   // None of a row's earlier identifications is lost, whatever has been done here.
   claim @specimens.get(record.number) is some(now) and holds_earlier_ones(now, record)
 
-  // Only a row that has changed can change a specimen's areas.
+  // Only a row whose locality has changed can change a specimen's areas.
   claim every number, was in old @specimens {
-    if @last_rows.get(number) == (old @last_rows).get(number) {
+    if @last_rows.get(number).map(row => LastRow { ..row, drawer: "" })
+        == (old @last_rows).get(number).map(row => LastRow { ..row, drawer: "" }) {
       @specimens.get(number)?.areas == was.areas
     }
   }
 
   is_repeat = @last_rows.get(record.number) is some(row) and row.is_repeated_by(record)
-  @last_rows[record.number] = LastRow { place: record.place, areas: record.areas }
+  has_given_drawer = is_repeat and @last_rows[record.number].drawer == record.drawer
+  @last_rows[record.number] = LastRow {
+    place: record.place,
+    areas: record.areas,
+    drawer: record.drawer,
+  }
+
   if edit @specimens.get(record.number) is some(known) {
     if not is_repeat { known.correct_locality(record) }
+    if known.drawer.is_empty() and not has_given_drawer { known.drawer = record.drawer }
     if not record.collected.is_empty() { known.collected = record.collected }
     known.history = merged_history(known, record)
   } else {

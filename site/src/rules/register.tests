@@ -84,3 +84,19 @@ test "a relabeled specimen takes the earlier identifications that it lacks, and 
 
   expect names_on(all, "7") == ["A priscus", "A major", "A novus"]
 }
+
+test "the same row doesn't fill in a drawer that was emptied since, but another does" {
+  row = specimen("7", "A major", ["North"])
+  var all = register_of([Specimen { ..row, drawer: "" }])
+  all.move_to("7", "2")
+  all.enter(row)
+  all.move_to("7", "")
+
+  (next, expected) = each(
+    (row, ""),
+    (Specimen { ..row, drawer: "5" }, "5"),
+    (Specimen { ..row, areas: ["South"] }, "1"),
+  )
+  all.enter(next)
+  expect all.specimens["7"].drawer == expected
+}
