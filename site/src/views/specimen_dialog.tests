@@ -63,3 +63,16 @@ test "an expert's note is kept with the determination" {
   expect tab.texts(css(".history li:last-child small"))
     == ["det. N. Okafor, 2027-03-01", "Okafor & Lind 2026, by examination", "Narrow pronotum"]
 }
+
+test "Escape asks before it throws a note away, until that's recorded" {
+  tab = open_tab("/")
+  tab.click("ORM-105")
+  tab.type("What settled it (optional)", "Narrow pronotum")
+  tab.press("escape")
+  tab.click("Keep editing")
+  expect tab.value("What settled it (optional)") == "Narrow pronotum"
+
+  determine(tab, "Aurocarabus borealis")
+  tab.press("escape")
+  expect tab.count(css("dialog")) == 0
+}
