@@ -76,3 +76,28 @@ test "Escape asks before it throws a note away, until that's recorded" {
   tab.press("escape")
   expect tab.count(css("dialog")) == 0
 }
+
+test "each way of closing asks exactly when a name or a note would be lost" {
+  set_time_limit(120s)
+  tab = open_tab("/")
+  tab.click("ORM-105")
+  (field, typed, is_lost) = each(
+    ("Determined as", "Aurocarabus borealis", true),
+    ("What settled it (optional)", "Narrow pronotum", true),
+    ("What settled it (optional)", " ", false),
+    ("Determined by", "N. Okafor", false),
+  )
+
+  tab.type(field, typed)
+  if each(true, false) { tab.press("escape") } else { tab.click("Close") }
+  expect tab.is_visible("Discard") == is_lost
+  if is_lost {
+    // A browser closes a dialog by itself if Escape is pressed often enough.
+    for _ in 0..5 { tab.press("escape") }
+    expect tab.value(field) == typed and not tab.is_visible("Discard")
+    tab.click("Close")
+    tab.click("Discard")
+  }
+
+  expect tab.count(css("dialog")) == 0 and tally(tab) == "0 33 10 10"
+}
