@@ -2,16 +2,20 @@
 import ../rules/checklist { Species }
 import ../state
 
-pub view DeterminationForm(number: Str, candidates: List<Species>) {
-  var name = ""
-  var note = ""
+// What has been filled in, and not yet recorded.
+pub data Draft { name: Text = "", note: Text = "" }
+
+pub fn Draft.is_blank(self) -> Bool { @name.is_empty() and @note.is_blank() }
+
+pub view DeterminationForm(number: Str, candidates: List<Species>, edit draft: Draft) {
   live others = state.concordance.revised.species.filter(species => not candidates.has(species))
-  live is_complete = state.concordance.revised.has(@name) and not state.signatures.expert.is_blank()
+  live is_complete =
+    state.concordance.revised.has(@draft.name) and not state.signatures.expert.is_blank()
 
   fn record() {
     if not @is_complete { return }
-    state.determine(number, @name, @note.trim())
-    (@name, @note) = ("", "")
+    state.determine(number, @draft.name, @draft.note.trim())
+    @draft = Draft {}
   }
 
   <form class="determination" on.submit={record()}>
@@ -19,7 +23,7 @@ pub view DeterminationForm(number: Str, candidates: List<Species>) {
     <div class="pair">
       <label>
         "Determined as"
-        <select value={edit @name}>
+        <select value={edit @draft.name}>
           <option value="">"Choose a species"</option>
           <Options label="Candidates" species={candidates}/>
           <Options label="Other revised species" species={@others}/>
@@ -30,7 +34,7 @@ pub view DeterminationForm(number: Str, candidates: List<Species>) {
         <input value={state.signatures.expert} on.input={state.sign_as_expert(value)}/>
       </label>
     </div>
-    <label>"What settled it (optional)" <input value={edit @note}/></label>
+    <label>"What settled it (optional)" <input value={edit @draft.note}/></label>
     <footer>
       <button class="primary" disabled={not @is_complete}>"Record determination"</button>
     </footer>

@@ -10,22 +10,25 @@ import ../state
 import ../wording { credit, explanation_of, locality_of, title_of }
 import ./area_field { AreaField }
 import ./beetle { Beetle }
-import ./determination { DeterminationForm }
+import ./determination { DeterminationForm, Draft }
 
 pub view SpecimenDialog(case: Case) {
+  var draft = Draft {}
   live specimen = case.specimen
   live candidates = state.concordance.candidates(@specimen.old_name())
 
+  action close() {
+    skip if running
+
+    if @draft.is_blank() or await wants_to_discard() { navigation.close_specimen() }
+  }
+
   // A stray click outside doesn't close this, since that would lose an expert's notes.
-  <dialog.AlertDialog
-    class="specimen"
-    aria-label="Specimen {@specimen.number}"
-    on.close={navigation.close_specimen()}
-  >
+  <dialog.AlertDialog class="specimen" aria-label="Specimen {@specimen.number}" on.close={close()}>
     <header>
       <h2>{@specimen.number}</h2>
       <span class="stage stage-{case.status.stage().name}">{case.status.stage().label}</span>
-      <button class="ghost icon end" aria-label="Close" on.click={navigation.close_specimen()}>
+      <button class="ghost icon end" aria-label="Close" on.click={close()}>
         <Icon name={icons.x}/>
       </button>
     </header>
@@ -44,10 +47,20 @@ pub view SpecimenDialog(case: Case) {
         if @candidates.size > 1 and not @specimen.areas.is_empty() {
           <Fits candidates={@candidates} areas={@specimen.areas}/>
         }
-        <DeterminationForm number={@specimen.number} candidates={@candidates}/>
+        <DeterminationForm number={@specimen.number} candidates={@candidates} draft={edit @draft}/>
       </div>
     </div>
   </dialog.AlertDialog>
+}
+
+fn wants_to_discard() -> Bool {
+  await dialog.confirm(
+    "Discard this determination?",
+    detail: "The name or note that you've filled in hasn't been recorded.",
+    accept: "Discard",
+    decline: "Keep editing",
+    is_destructive: true,
+  )
 }
 
 // As on a real pin, each new label goes under the ones before it.

@@ -39,6 +39,7 @@ test "a determination needs a signature, and a half-filled one isn't carried to 
   tab.type("Determined as", "Aurocarabus borealis")
   expect tab.is_disabled("Record determination")
   tab.click("Close")
+  tab.click("Discard")
   tab.click("ORM-106")
   tab.type("Determined by", "N. Okafor")
   expect tab.is_disabled("Record determination")
@@ -92,10 +93,12 @@ test "each way of closing asks exactly when a name or a note would be lost" {
   if each(true, false) { tab.press("escape") } else { tab.click("Close") }
   expect tab.is_visible("Discard") == is_lost
   if is_lost {
-    // A browser closes a dialog by itself if Escape is pressed often enough.
-    for _ in 0..5 { tab.press("escape") }
+    tab.press("escape")
     expect tab.value(field) == typed and not tab.is_visible("Discard")
-    tab.click("Close")
+
+    // Once Escape has been pressed often enough, Chromium sends it to both dialogs.
+    for _ in 0..5 { tab.press("escape") }
+    expect tab.value(field) == typed
     tab.click("Discard")
   }
 
