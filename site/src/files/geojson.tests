@@ -34,3 +34,10 @@ test "a map with nothing to draw, or that isn't in degrees, is refused" {
     ..,
   }
 }
+
+const unlocated = `{"properties":{"name":"South"},"geometry":null}`
+
+test "a feature with a null geometry is skipped" {
+  drawn = atlas_of([feature("North", "Polygon", "[[[0,0],[1,0],[1,1]]]"), unlocated])
+  expect drawn.regions.map(region => region.name) == ["North"]
+}
