@@ -41,3 +41,20 @@ test "a feature with a null geometry is skipped" {
   drawn = atlas_of([feature("North", "Polygon", "[[[0,0],[1,0],[1,1]]]"), unlocated])
   expect drawn.regions.map(region => region.name) == ["North"]
 }
+
+table Shapeless | text: Str {
+  no_geometry   | unlocated
+  no_properties | `{"properties":null,"geometry":null}`
+  same_name     | `{"properties":{"name":"West"},"geometry":null}`
+  point         | `{"properties":{},"geometry":{"type":"Point","coordinates":[50,50]}}`
+  no_rings      | `{"properties":{},"geometry":{"type":"Polygon","coordinates":[]}}`
+}
+
+test "features with no polygon make no difference, wherever they are" (
+  before: [Shapeless],
+  after: [Shapeless],
+) {
+  west = feature("West", "Polygon", "[[[0,0],[1,0],[1,1]]]")
+  features = before.map(it => "{it.text}") + [west] + after.map(it => "{it.text}")
+  expect atlas_of(features) == atlas_of([west])
+}
