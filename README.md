@@ -183,7 +183,8 @@ a screen, but not on paper.
   so its last file does fill in those that it left out.
 - In a download, a cell that a spreadsheet would rewrite, such as 007 or 3-4, starts with an apostrophe.
   Excel shows it, and loading takes it off. A number that reads as a month, such as MAR12, isn't protected.
-- A comma, semicolon or bar is dropped from the name of an area on the map.
+- A comma, semicolon or bar is dropped from the name of an area on the map. A feature with a null
+  geometry is skipped, so its name isn't on the map.
 - Closing a specimen asks first if an expert's name or note hasn't been recorded. Reloading the page doesn't.
 - The beetles are ornaments that tell the genera apart, and not likenesses.
 

@@ -38,6 +38,8 @@ fn read_shapes(text: Str, edit gazetteer: Gazetteer) -> Map<Text, List<Ring>> {
 }
 
 fn rings_of(geometry: json.Node) -> List<List<List<F64>>> {
+  if geometry.value() is :null { return [] }
+
   coordinates = geometry.at("coordinates")
   match geometry.at("type").text() {
     "Polygon" => coordinates.decode<List<List<List<F64>>>>()
