@@ -16,6 +16,20 @@ test "every screen fits a phone" {
   }
 }
 
+test "no sheet cuts off a field, a table or a name, on any screen of a phone" {
+  set_time_limit(120s)
+  tab = open_tab("/")
+  for screen in Screen.all {
+    go_to(tab, screen.label)
+    for width in [320, 375, 430] {
+      tab.resize(width, 740)
+      for box in tab.bounding_boxes(css(".sheet :is(input, select, table, i)")) {
+        expect box.x + box.width <= F64(width) - 20.0
+      }
+    }
+  }
+}
+
 test "random use of any screen doesn't break the page" {
   set_time_limit(120s)
   tab = open_tab("/")
