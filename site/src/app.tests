@@ -23,8 +23,9 @@ test "no sheet cuts off a field, a table or a name, on any screen of a phone" {
     go_to(tab, screen.label)
     for width in [320, 375, 430] {
       tab.resize(width, 740)
+      sheet = tab.bounding_boxes(css(".sheet"))[0]
       for box in tab.bounding_boxes(css(".sheet :is(input, select, table, i)")) {
-        expect box.x + box.width <= F64(width) - 20.0
+        expect box.x + box.width <= sheet.x + sheet.width
       }
     }
   }

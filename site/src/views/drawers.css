@@ -5,6 +5,12 @@ h3 { margin: 0 0 0.4rem; font-size: 1.15rem }
 .moves small { display: block; color: var(--muted-foreground) }
 .specimen-number { white-space: nowrap }
 .homes input { width: 4.5rem }
+.homes i { white-space: normal; overflow-wrap: anywhere }
+
+@media (max-width: 30rem) {
+  .homes :global(:is(th, td):not(:first-child)) { padding-inline: 0.75rem 0 }
+  .homes :global(th:first-child *) { white-space: normal; text-align: start }
+}
 
 .key { display: flex; align-items: center; gap: 0.35rem; font-size: 0.85rem }
 

@@ -92,7 +92,7 @@ test "no number breaks across lines, and no button is cut off, at any width" {
 
 test "the Drawer fields fit a phone" {
   tab = open_drawers()
-  tab.resize(375, 800)
+  tab.resize(each(375, 320), 800)
   (heading, field) =
     (tab.bounding_box(css(".homes h3")), tab.bounding_box("Drawer for Aurocarabus insulanus"))
   expect field.x + field.width <= heading.x + heading.width + 1.0
