@@ -1,6 +1,6 @@
 // A collection of a realistic size: 400 species, of which every fourth is split, and 4,000
 // specimens.
-import test_tabs { open_tab }
+import test_tabs { becomes_true, css, open_tab }
 import ./steps { drop_file, go_to, last_download, pin_all, tally }
 
 with test_tabs
@@ -54,4 +54,27 @@ test "a large collection can be loaded, marked, relabeled and loaded again" {
     "{last_download(tab)}4000,{name(0)},,North,,,,,,,,,\n",
   )
   expect tally(tab) == "3,000 8 3 990"
+}
+
+test "a question about thousands of specimens lets each be read" {
+  set_time_limit(180s)
+  tab = open_tab("/")
+  go_to(tab, "Sources")
+  headings = "number,name,areas,note"
+  drop_file(tab, "specimens", "first.csv", lines(headings, 4000, at => "N{at},A a,South,"))
+  tab.click("Start my project")
+  drop_file(tab, "specimens", "second.csv", lines(headings, 4000, at => "N{at},A a,North,Worn"))
+  expect tab.texts(css("dialog h3")) == [
+    "4,000 specimens would be overwritten",
+    "4,000 rows have a person, date or note that won't be kept",
+  ]
+  expect tab.bounding_box(css("dialog h2")).y > 0.0
+
+  tab.click(css(".overwrites button", text: "160"))
+  expect tab.texts(css(".overwrites tbody tr")).last() == "N3999 Areas South North"
+  tab.type("Search: What won't be kept", "N2718")
+  expect becomes_true(5s, () => tab.texts(css(".omissions tbody tr")) == ["N2718 A a “Worn”"])
+
+  tab.click("Load it")
+  expect tab.is_visible("Loaded second.csv.")
 }

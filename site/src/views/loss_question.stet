@@ -30,12 +30,13 @@ pub view LossQuestion() {
     aria-label="Load {asked.file_name}?"
     on.close={@answer = false}
   >
-    <h2>"Load {asked.file_name}?"</h2>
+    // With the focus on a button, a long question would open at its end.
+    <h2 tabindex="-1" autofocus>"Load {asked.file_name}?"</h2>
     <IgnoredColumns names={asked.at_stake.ignored_columns}/>
     <Overwrites overwrites={asked.at_stake.overwrites}/>
     <Omissions omissions={asked.at_stake.omissions}/>
     <footer>
-      <button autofocus on.click={@answer = false}>"Cancel"</button>
+      <button on.click={@answer = false}>"Cancel"</button>
       <button class="primary" on.click={@answer = true}>"Load it"</button>
     </footer>
   </dialog.AlertDialog>
