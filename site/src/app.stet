@@ -6,7 +6,9 @@ import widgets/shortcuts
 import widgets/tabs
 import widgets/toasts
 import widgets/tooltips
+import ./example/example { orrin }
 import ./navigation { Screen }
+import ./project { Project }
 import ./state
 import ./views/drawers { Drawers }
 import ./views/examination { Examination }
@@ -32,8 +34,12 @@ claim never uses Storage.set except [
 claim before state.replace_project(_) { dialog.confirm(accept: "Replace everything") returned true }
 claim before state.leave_example() { dialog.confirm(accept: "Start my project") returned true }
 
-// A file loses nothing but what was asked about.
-claim before state.load(_, _, _, agreed) { agreed.is_empty() or agrees_to(_, agreed) returned true }
+// A file loses nothing but what was asked about. A check loads it only into a copy.
+claim before Project.load_as_agreed(_, _, _, _, agreed) {
+  agreed.is_empty() or agrees_to(_, agreed) returned true
+}
+
+claim never uses Project.load except [Project.load_as_agreed, Project.check_file, orrin]
 
 type Shortcut = undo | redo
 
