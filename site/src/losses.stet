@@ -15,9 +15,14 @@ pub data Losses {
   omissions: List<Omission> = [],
 }
 
-pub fn Losses.is_empty(self) -> Bool { self == Losses {} }
+pub fn Losses.is_empty(self) -> Bool {
+  // app.stet lets a file through unasked on this.
+  claim result == (@ignored_columns.size + @overwrites.size + @omissions.size == 0)
 
-// The file has made the one register into the other.
+  self == Losses {}
+}
+
+// `after` is what loading the file makes of the register `before`.
 pub fn losses_in(source: Source, text: Str, before: Register, after: Register) -> Losses {
   var gazetteer = Gazetteer()
   records = if source == :specimens { read_specimens(text, before, edit gazetteer) } else { [] }
