@@ -21,7 +21,8 @@ It's written in Stet, whose pages are experimental. It has been tried only in Ch
 4. **Examination.** Each doubtful specimen is queued with its reason. Open one to record an expert's name.
 5. **Register.** Search the specimens, and download them with all their identifications.
 6. **Sources.** Load your own lists, synonyms and specimens as CSV, and a GeoJSON map if you like. Each
-   card has an example file. Backups are here too.
+   card has an example file, and asks before it ignores a column or overwrites a specimen. Backups are
+   here too.
 
 ## Questions that the brief left open
 
@@ -31,10 +32,9 @@ It's written in Stet, whose pages are experimental. It has been tried only in Ch
   alone, so one area mustn't lie inside another.
 - **How is a printed range read?** It's cut into entries at semicolons, line breaks, commas and bars.
   Capitals and a closing period make no difference to an area, in a range, a specimen's areas or the map,
-  and the period is dropped.
-  A range counts as not recorded if it has "widespread", "throughout", "cosmopolitan",
-  "not known" or a question mark anywhere in it, in any capitals, or if an entry is just "unknown",
-  "unrecorded", "not recorded", "none", "n/a" or a dash.
+  and the period is dropped. A range counts as not recorded if it has "widespread", "throughout",
+  "cosmopolitan", "not known" or a question mark anywhere in it, in any capitals, or if an entry is just
+  "unknown", "unrecorded", "not recorded", "none", "n/a" or a dash.
 - **What about any other wording?** The page doesn't guess. "South (introduced)" is taken for an area of
   its own, so it doesn't record the species in the South. Names warns at a split, once for each candidate
   whose range has an entry that's no specimen's area and isn't on the map. That split's specimens wait,
@@ -108,12 +108,12 @@ it's loaded, against what was agreed to.
   of its own that was made here for that number, and every row's number ends up in the register
   (reading.stet, project.stet). Cutting the file into rows and entries, whether an entry's words match an
   identification, and that a project accepts its own download are only tested.
-- **No file overwrites a specimen or drops anything without a yes.** The page loads a file only if nothing
-  is at stake, or after a yes to its question (app.stet). What was agreed to has each specimen whose old
-  name, locality, areas or "collected" is replaced or cleared, with both values, and each person, date or
-  note that isn't kept, and has no other (project.stet, overwrites.stet, omissions.stet). That holds
-  because it's checked again on every load, and the file is refused if it differs. Finding the ignored
-  columns, and drawing the question, are only tested.
+- **No file overwrites a specimen, or drops a person, date or note, without a yes.** The page loads a file
+  only if it would lose nothing, or after a yes to its question (app.stet). That question has each specimen
+  whose old name, locality, areas or "collected" is replaced or cleared, each person, date or note that
+  isn't kept, and the ignored columns that were found (project.stet). This is checked on every load, and
+  the file is refused if the answer has changed. The two searches report nothing that's kept
+  (overwrites.stet, omissions.stet). Finding the columns, and what the question shows, are only tested.
 - **A refused file changes nothing** in the project (project.stet). That it's refused before the example is
   put away is only tested, as are the other reasons for refusing one.
 
@@ -169,7 +169,7 @@ a screen, but not on paper.
   rules as it opens, and keeps its marks. It has no record of the rows last loaded, so each number's next
   row is taken as a repeat if the specimen was saved with areas, and the row has them all and no other
   locality. Any other row corrects. A notice counts the specimens for which that was a guess, and names
-  the first eight. An earlier version can't open what this one saves.
+  the first eight. An earlier version either can't open what this one saves, or drops its acceptances.
 - A project is for one revision. It's tested with 400 species and 4,000 specimens. Marking slows with the
   square of the number of species: a mark took under a second with 1,000, and about 12 seconds with 4,000.
   A browser stores about 5 MB, and the page says so if a save fails.
@@ -185,7 +185,8 @@ a screen, but not on paper.
   Excel shows it, and loading takes it off. A number that reads as a month, such as MAR12, isn't protected.
 - A comma, semicolon or bar is dropped from the name of an area on the map. A feature with a null
   geometry is skipped, so its name isn't on the map.
-- Closing a specimen asks first if an expert's name or note hasn't been recorded. Reloading the page doesn't.
+- Closing a specimen asks first if an expert's name or note hasn't been recorded. Reloading the page
+  doesn't.
 - The beetles are ornaments that tell the genera apart, and not likenesses.
 
 ## Stet's parts
