@@ -20,16 +20,21 @@ It's written in Stet, whose pages are experimental. It has been tried only in Ch
 3. **Drawers.** See the cabinet before and after, and record each move once it's made.
 4. **Examination.** Each doubtful specimen is queued with its reason. Open one to record an expert's name.
 5. **Register.** Search the specimens, and download them with all their identifications.
-6. **Sources.** Load your own lists, synonyms and specimens as CSV, and a GeoJSON map if you like. Each
-   card has an example file, and asks before it ignores a column or overwrites a specimen. Backups are
-   here too.
+6. **Places.** Say which areas lie in which and what else they're called, and settle each wording of a
+   locality once, for every specimen that has it. Accepted entries can be withdrawn here.
+7. **Sources.** Load your own lists, synonyms, specimens, areas and localities as CSV, and a GeoJSON map if
+   you like. Each card has an example file, and asks before it ignores a column, overwrites a specimen or
+   changes a list of places. Backups are here too.
 
 ## Questions that the brief left open
 
 - **What does it mean to fit a locality?** A range is a list of named areas, and a locality is the areas
-  that a label could mean. A candidate is chosen only if it's recorded in all of them, and no other
-  candidate is recorded in any. One with no recorded range is never ruled out. Areas are compared by name
-  alone, so one area mustn't lie inside another.
+  that a label could mean. A candidate is chosen only if it's recorded throughout all of them, and every
+  other is ruled out in each. It's recorded throughout an area if its range has that area or one around
+  it, and ruled out only if its range has none of those and no area inside it. An area's listed parts
+  never add up to the whole. A candidate with no recorded range is never ruled out.
+  **The limit is that an unlisted area lies in nothing and contains nothing.** Until Fife is listed as
+  lying in Scotland, a species of Scotland is ruled out there. Places points out the unlisted areas in use.
 - **How is a printed range read?** It's cut into entries at semicolons, line breaks, commas and bars.
   Capitals and a closing period make no difference to an area, in a range, a specimen's areas or the map,
   and the period is dropped. A range counts as not recorded if it has "widespread", "throughout",
@@ -37,18 +42,33 @@ It's written in Stet, whose pages are experimental. It has been tried only in Ch
   "unknown", "unrecorded", "not recorded", "none", "n/a" or a dash.
 - **What about any other wording?** The page doesn't guess. "South (introduced)" is taken for an area of
   its own, so it doesn't record the species in the South. Names warns at a split, once for each candidate
-  whose range has an entry that's no specimen's area and isn't on the map. That split's specimens wait,
-  as for a missing mark, and are counted under "Waiting on marks". An expert's name stands. End the wait by
-  mending the range, or by accepting entries as areas of their own, singly or all of a split's at once.
-  **The limit is that nothing reads the words.** Once "South (introduced)" is accepted, is on the map or is
-  a specimen's area, it holds nothing back, and the species is ruled out in the South.
+  whose range has an entry that's no specimen's area, isn't on the map and isn't listed under Places. That
+  split's specimens wait, as for a missing mark, and are counted under "Waiting". An expert's name stands.
+  End the wait by mending the range, by listing the entry, or by accepting entries as areas of their own,
+  singly or all of a split's at once. **The limit is that nothing reads the words.** Once "South
+  (introduced)" is accepted, is on the map or is a specimen's area, it holds nothing back, and the species
+  is ruled out in the South, unless it's listed as a part or another name of the South.
 - **How long does an acceptance last?** It covers the whole project, is saved and backed up, and outlasts
-  any file. Only Undo takes it back, so after the page is reloaded, mend the range instead.
+  any file. Undo takes it back, and so does withdrawing it under Places.
 - **What if a stated synonym is wrong?** A fifth mark, unrelated, sets it aside, and leaves a warning.
 - **What if nobody states a split?** The page can't know of it. It warns when a range has shrunk, or a
   new species of the same genus may share the range, but still follows the manager's marks. Marking the new
   one unrelated to an old species clears the warning for that species alone.
 - **Does an unchanged name get a new label?** Yes, since the label says which checklist it follows.
+
+## Places
+
+Both lists ignore capitals, spacing and a closing period. They're saved and backed up, outlast other files,
+are covered by Undo, and take off no marks. Neither rewrites a range, or a specimen's own locality, areas or
+identifications. A file replaces its list, and its question names whatever would be changed or dropped.
+
+- **An area** has a name, any other names, and at most one area that it lies in. Any of its names means it
+  everywhere. An area that's named only under "lies in" is listed too. An edit or a file is refused if an
+  area would lie inside itself or directly in two, or a name would mean two areas.
+- **A wording** is settled by giving it the areas that it could mean. Those apply to every specimen that
+  has the wording and no areas of its own, and count as its areas in every rule about names. The
+  Register's download has only its own under "areas". A blank locality can't be settled.
+- **An offer** is made only where the whole wording is a name of an area that's listed, mapped or in a range.
 
 ## The rules, and what's proved
 
@@ -139,10 +159,10 @@ a screen, but not on paper.
 
 ## Other things that you'd notice
 
-- An expert's determination outranks the marks. Any other new label stops counting if its marks or ranges
-  change so that they no longer lead to it. It stays in the history, and the Register can list those.
-- Undo covers the checklists, synonyms, marks and acceptances. A wrong identification is corrected by
-  adding another.
+- An expert's determination outranks the marks. Any other new label stops counting if the marks, ranges or
+  places change so that they no longer lead to it. It stays in the history, and the Register can list those.
+- Undo covers the checklists, synonyms, marks, acceptances and places. A wrong identification is corrected
+  by adding another.
 - Loading a checklist again takes the marks off each species if its entry, or that of a name that it's
   marked against, has a different author or range, or has come or gone. It also replaces ranges that were
   edited on the page. It's cited by the file's name, unless a title has been typed under "Cite it as". One
