@@ -134,8 +134,8 @@ test "an earlier page's pinned label waits too, and its expert's name stands" wi
   tab.store(:unsent, "project", saved)
   tab.reload()
   expect register_rows(tab) == [
-    "1 Bembex alba South Waiting on marks",
-    "2 Bembex alba North Waiting on marks",
+    "1 Bembex alba South Waiting",
+    "2 Bembex alba North Waiting",
     "3 Bembex alba South or North Bembex alba Ready to relabel",
   ]
 

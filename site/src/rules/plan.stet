@@ -11,7 +11,7 @@ pub table Stage | label: Str {
   relabeled     | "Relabeled"
   ready         | "Ready to relabel"
   examine       | "For an expert"
-  wait          | "Waiting on marks"
+  wait          | "Waiting"
 }
 
 pub data Case { specimen: Specimen, status: Status }
