@@ -116,8 +116,8 @@ pub fn Project.cases(self) -> List<Case> {
   assess(@concordance, @attested_areas(), @register.specimens.values())
 }
 
-// Whether each entry in the ranges of a split's candidates is on the map, is a specimen's area or
-// has been accepted.
+// Whether each entry in the ranges of a split's candidates is on the map, is a specimen's area,
+// has been accepted or is listed.
 spec fn has_only_real_areas(current: Project, old_name: Str) -> Bool {
   lists = current.concordance
   every mark in lists.marks {
@@ -125,7 +125,7 @@ spec fn has_only_real_areas(current: Project, old_name: Str) -> Bool {
         and mark.relation is :broader | :overlapping
         and lists.revised.get(mark.pair.to) is some(candidate) {
       every entry in candidate.range {
-        is_attested(current, entry) or lists.accepted_areas.has(entry)
+        is_attested(current, entry) or lists.accepted_areas.has(entry) or lists.area_list.has(entry)
       }
     }
   }

@@ -63,6 +63,30 @@ pub fn AreaList.lies_within(self, inner: Str, outer: Str) -> Bool {
 // Whether a place could be in both areas.
 pub fn AreaList.overlap(self, a: Str, b: Str) -> Bool { @lies_within(a, b) or @lies_within(b, a) }
 
+// Whether one of the areas in a range is this area or lies around it. Its parts never add up to it.
+pub fn AreaList.covers(self, range: [Text], area: Str) -> Bool {
+  claim result == is_covered(self, range, area)
+
+  range.any(entry => @lies_within(area, entry))
+}
+
+pub spec fn is_covered(list: AreaList, range: [Text], area: Str) -> Bool {
+  any entry in range { is_within(list, area, entry) }
+}
+
+// Whether one of the areas in a range is this area, or lies around it or inside it.
+pub fn AreaList.touches(self, range: [Text], area: Str) -> Bool {
+  claim result == not is_clear_of(self, range, area)
+
+  range.any(entry => @overlap(area, entry))
+}
+
+pub spec fn is_clear_of(list: AreaList, range: [Text], area: Str) -> Bool {
+  every entry in range {
+    not is_within(list, area, entry) and not is_within(list, entry, area)
+  }
+}
+
 // An area may be stated more than once, and one that's only said to be around another is listed
 // too. The order of the statements makes no difference.
 pub fn list_of(statements: [Area]) -> AreaList {

@@ -46,7 +46,9 @@ spec fn has_doubtful_range(concordance: Concordance, attested: Set<Text>, name: 
     is_successor(mark, name)
       and concordance.revised.get(mark.pair.to) is some(candidate)
       and any entry in candidate.range {
-        not attested.has(entry) and not concordance.accepted_areas.has(entry)
+        not attested.has(entry)
+          and not concordance.accepted_areas.has(entry)
+          and not concordance.area_list.has(entry)
       }
   }
 }
@@ -63,7 +65,8 @@ pub proof fn nothing_waits_needlessly(
   name: Str,
   locality: [Text],
 ) {
-  claim (verdict_for(fate_of(concordance, attested, name), locality) is :wait(_))
+  claim (verdict_for(concordance.area_list, fate_of(concordance, attested, name), locality)
+      is :wait(_))
     == (is_listed(concordance, name)
       and (not is_settled(concordance, name) or has_doubtful_range(concordance, attested, name)))
 
@@ -93,7 +96,7 @@ pub proof fn a_whole_species_is_named(
   require is_listed(concordance, mark.pair.from) and is_settled(concordance, mark.pair.from)
   require mark.relation is :equal | :narrower
 
-  claim verdict_for(fate_of(concordance, attested, mark.pair.from), locality)
+  claim verdict_for(concordance.area_list, fate_of(concordance, attested, mark.pair.from), locality)
     == :suggest(mark.pair.to, :marks)
 }
 
@@ -116,7 +119,7 @@ pub proof fn a_lone_fit_is_named(
     }
   }
 
-  claim verdict_for(fate_of(concordance, attested, mark.pair.from), locality)
+  claim verdict_for(concordance.area_list, fate_of(concordance, attested, mark.pair.from), locality)
     == :suggest(mark.pair.to, :range)
 
   spec parts = concordance.successions(mark.pair.from)
@@ -130,7 +133,7 @@ pub proof fn a_lone_fit_is_named(
       concordance.revised.get(parts[other].pair.to) == candidates[other]
     }
 
-    prove fits_alone(candidates, at, locality)
+    prove fits_alone(concordance.area_list, candidates, at, locality)
   }
 }
 

@@ -1,4 +1,5 @@
 // The two checklists, and everything that relates them.
+import ./areas { AreaList }
 import ./checklist { Checklist, Species }
 import ./marks { Mark, Pair, Relation }
 
@@ -14,6 +15,7 @@ pub data Concordance {
   own_links: List<Pair> = [],
   marks: List<Mark> = [],
   accepted_areas: Set<Text> = Set(),
+  area_list: AreaList = AreaList(),
 }
 
 // A lead is a revised name that's connected with this old one by a stated synonym, by being the
@@ -67,7 +69,9 @@ pub fn Concordance.candidates(self, name: Str) -> List<Species> {
 // The entries in a range that may be wording, such as "South (introduced)", and not areas.
 // `attested` has the areas that a specimen or the map names.
 pub fn Concordance.doubtful_entries(self, attested: Set<Text>, species: Species) -> List<Text> {
-  species.range.filter(entry => not attested.has(entry) and not @accepted_areas.has(entry))
+  species.range.filter(entry => {
+    not attested.has(entry) and not @accepted_areas.has(entry) and not @area_list.has(entry)
+  })
 }
 
 pub fn Concordance.accept_areas(edit self, entries: [Text]) {

@@ -48,7 +48,9 @@ pub spec fn has_no_wording(concordance: Concordance, attested: Set<Text>, name: 
         and mark.relation is :broader | :overlapping
         and concordance.revised.get(mark.pair.to) is some(candidate) {
       every entry in candidate.range {
-        attested.has(entry) or concordance.accepted_areas.has(entry)
+        attested.has(entry)
+          or concordance.accepted_areas.has(entry)
+          or concordance.area_list.has(entry)
       }
     }
   }

@@ -1,5 +1,6 @@
 // What a suggested name can be relied on for. Each is proved for every pair of checklists, every
 // set of marks and every locality.
+import ./areas { is_clear_of, is_covered }
 import ./concordance { Concordance, keeps_all_or_none }
 import ./fate { fate_of }
 import ./marks { Mark, Pair }
@@ -13,7 +14,7 @@ pub spec fn is_successor(mark: Mark, name: Str) -> Bool {
 pub spec fn is_recorded_throughout(concordance: Concordance, name: Str, locality: [Text]) -> Bool {
   concordance.revised.get(name) is some(species)
     and not locality.is_empty()
-    and every area in locality { species.range.has(area) }
+    and every area in locality { is_covered(concordance.area_list, species.range, area) }
 }
 
 pub spec fn is_recorded_only_elsewhere(
@@ -23,7 +24,7 @@ pub spec fn is_recorded_only_elsewhere(
 ) -> Bool {
   concordance.revised.get(name) is some(species)
     and not species.range.is_empty()
-    and every area in locality { not species.range.has(area) }
+    and every area in locality { is_clear_of(concordance.area_list, species.range, area) }
 }
 
 // A specimen of a split species gets a name only if that candidate fits its locality, and no other
@@ -38,7 +39,8 @@ pub proof fn a_split_needs_exactly_one_fit(
     mark.pair.from == name and mark.relation is :broader | :overlapping
   }
 
-  claim if verdict_for(fate_of(concordance, attested, name), locality) is :suggest(suggested, _) {
+  claim if verdict_for(concordance.area_list, fate_of(concordance, attested, name), locality)
+      is :suggest(suggested, _) {
     is_recorded_throughout(concordance, suggested, locality) and every mark in concordance.marks {
       if is_successor(mark, name) and mark.pair.to != suggested {
         is_recorded_only_elsewhere(concordance, mark.pair.to, locality)
@@ -56,7 +58,8 @@ pub proof fn nothing_is_assumed(
   name: Str,
   locality: [Text],
 ) {
-  claim if verdict_for(fate_of(concordance, attested, name), locality) is :suggest(suggested, _) {
+  claim if verdict_for(concordance.area_list, fate_of(concordance, attested, name), locality)
+      is :suggest(suggested, _) {
     concordance.revised.has(suggested)
       and (any mark in concordance.marks { is_successor(mark, name) and mark.pair.to == suggested })
       and every synonym in concordance.synonyms {
@@ -75,7 +78,7 @@ pub proof fn an_unchanged_name_is_earned(
   name: Str,
   locality: [Text],
 ) {
-  claim if verdict_for(fate_of(concordance, attested, name), locality)
+  claim if verdict_for(concordance.area_list, fate_of(concordance, attested, name), locality)
         is :suggest(suggested, grounds)
       and suggested == name {
     every mark in concordance.marks {
@@ -99,7 +102,8 @@ pub proof fn loading_hides_no_split(
 ) {
   require keeps_all_or_none(before.marks, after.marks)
 
-  claim if verdict_for(fate_of(after, attested, name), locality) is :suggest(suggested, _) {
+  claim if verdict_for(after.area_list, fate_of(after, attested, name), locality)
+      is :suggest(suggested, _) {
     every mark in before.marks {
       if is_successor(mark, name) and mark.pair.to != suggested {
         is_recorded_only_elsewhere(after, mark.pair.to, locality)
@@ -122,7 +126,7 @@ pub proof fn no_wrong_label(
   require every mark in concordance.marks { is_true(mark, world) }
   require world.has(beetle) and beetle.old_name == name
 
-  spec found = verdict_for(fate_of(concordance, attested, name), locality)
+  spec found = verdict_for(concordance.area_list, fate_of(concordance, attested, name), locality)
   spec is_at_home = any mark in concordance.marks {
     is_successor(mark, name)
       and beetle.revised_name == mark.pair.to

@@ -52,7 +52,7 @@ fn status_of(concordance: Concordance, fate: Fate, specimen: Specimen) -> Status
 
   // If the catalog has changed the old name since an expert saw it, either of them may be right.
   determined = specimen.expert_name()
-  match verdict_for(fate, specimen.areas) {
+  match verdict_for(concordance.area_list, fate, specimen.areas) {
     :suggest(name, _) if determined is not none and determined != name => :examine(:expert_differs)
     :suggest(name, _) if latest.basis != :catalog and latest.name == name => :relabeled(name)
     :suggest(name, :marks) => :ready(name, :marks)
@@ -69,7 +69,11 @@ spec fn due_name(concordance: Concordance, attested: Set<Text>, specimen: Specim
     return if concordance.revised.has(latest.name) { latest.name } else { none }
   }
 
-  match verdict_for(fate_of(concordance, attested, specimen.old_name()), specimen.areas) {
+  match verdict_for(
+    concordance.area_list,
+    fate_of(concordance, attested, specimen.old_name()),
+    specimen.areas,
+  ) {
     :suggest(name, _) if not goes_against_expert(specimen, name) => name
     else => none
   }

@@ -9,7 +9,8 @@ pub data Referral { specimen: Specimen, doubt: Doubt, shortlist: List<Text> }
 spec fn has_every_candidate(names: [Text], concordance: Concordance, specimen: Specimen) -> Bool {
   every species in concordance.candidates(specimen.old_name()) {
     names.has(species.name)
-      or (not specimen.areas.is_empty() and is_ruled_out(species, specimen.areas))
+      or (not specimen.areas.is_empty()
+        and is_ruled_out(concordance.area_list, species, specimen.areas))
   }
 }
 
@@ -41,12 +42,13 @@ pub fn queue_for(concordance: Concordance, cases: [Case]) -> List<Referral> {
 fn shortlist(concordance: Concordance, specimen: Specimen) -> List<Text> {
   claim has_every_candidate(result, concordance, specimen)
 
+  list = concordance.area_list
   candidates = concordance.candidates(specimen.old_name())
   is_covered = not specimen.areas.is_empty()
-    and specimen.areas.all(area => candidates.any(species => species.range.has(area)))
+    and specimen.areas.all(area => candidates.any(species => list.covers(species.range, area)))
 
   var names = candidates
-    .filter(species => not is_covered or fit(species.range, specimen.areas) != :outside)
+    .filter(species => not is_covered or fit(list, species.range, specimen.areas) != :outside)
     .map(species => species.name)
   if specimen.expert_name() is some(name)
       and concordance.revised.has(name)

@@ -1,5 +1,6 @@
 // What can be said of one specimen, from its old name and its locality. guarantees.stet proves what
 // a verdict can be relied on for.
+import ./areas { AreaList }
 import ./fate { Fate, Hold }
 import ./ranges { Doubt }
 
@@ -9,10 +10,10 @@ pub type Grounds = marks | range
 
 pub type Verdict = suggest(name: Text, grounds: Grounds) | examine(Doubt) | wait(Hold)
 
-pub fn verdict_for(fate: Fate, locality: [Text]) -> Verdict {
+pub fn verdict_for(list: AreaList, fate: Fate, locality: [Text]) -> Verdict {
   match fate {
     :whole(species) => :suggest(species.name, :marks)
-    :split(candidates) => match ranges.choose(candidates, locality) {
+    :split(candidates) => match ranges.choose(list, candidates, locality) {
       :only(species) => :suggest(species.name, :range)
       :doubt(doubt) => :examine(doubt)
     }

@@ -2,7 +2,7 @@ import ./concordance { Concordance }
 import ./samples { all_areas, major_split, mark, synonym, two_lists }
 
 fn judge(concordance: Concordance, name: Str, locality: [Text]) -> Verdict {
-  verdict_for(fate.fate_of(concordance, all_areas(), name), locality)
+  verdict_for(concordance.area_list, fate.fate_of(concordance, all_areas(), name), locality)
 }
 
 test "a renaming or a merger names a specimen wherever it's from" {

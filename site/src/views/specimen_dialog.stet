@@ -113,7 +113,7 @@ view Standing(case: Case) {
 view Fits(candidates: List<Species>, areas: List<Text>) {
   <ul class="fits">
     for species in candidates {
-      found = fit(species.range, areas)
+      found = fit(state.concordance.area_list, species.range, areas)
       <li class.muted={found == :outside}><i>{species.name}</i>" "<span>{found.label}</span></li>
     }
   </ul>
