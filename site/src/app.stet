@@ -126,7 +126,7 @@ view UndoButtons() {
     <button
       class="ghost icon"
       aria-label="Undo"
-      data-tip="Undo a change to the marks, checklists or accepted areas"
+      data-tip="Undo a change to the marks, checklists or places"
       disabled={not state.can_undo}
       on.click={state.step_back()}
     >

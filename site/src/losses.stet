@@ -3,34 +3,41 @@ import ./files/reading { read_specimens }
 import ./files/sheet { other_columns }
 import ./files/spelling { Gazetteer }
 import ./files/writing { register_headings }
-import ./project { Source }
+import ./project { Project, Source }
 import ./rules/omissions { Omission, omissions_from }
 import ./rules/overwrites { Overwrite, overwrites_between }
-import ./rules/register { Register }
+import ./rules/replacements { AreaChange, area_changes }
 import ./source_notes { form_of }
 
 pub data Losses {
   ignored_columns: List<Text> = [],
   overwrites: List<Overwrite> = [],
   omissions: List<Omission> = [],
+  area_changes: List<AreaChange> = [],
 }
 
 pub fn Losses.is_empty(self) -> Bool {
   // app.stet lets a file through unasked on this.
-  claim result == (@ignored_columns.size + @overwrites.size + @omissions.size == 0)
+  claim result
+    == (@ignored_columns.size + @overwrites.size + @omissions.size + @area_changes.size == 0)
 
   self == Losses {}
 }
 
-// `after` is what loading the file makes of the register `before`.
-pub fn losses_in(source: Source, text: Str, before: Register, after: Register) -> Losses {
+// `after` is what loading the file makes of `before`.
+pub fn losses_in(source: Source, text: Str, before: Project, after: Project) -> Losses {
   var gazetteer = Gazetteer()
-  records = if source == :specimens { read_specimens(text, before, edit gazetteer) } else { [] }
+  records = if source == :specimens {
+    read_specimens(text, before.register, edit gazetteer)
+  } else {
+    []
+  }
 
   Losses {
     ignored_columns: ignored_columns(source, text),
-    overwrites: overwrites_between(before, after),
-    omissions: omissions_from(records, after),
+    overwrites: overwrites_between(before.register, after.register),
+    omissions: omissions_from(records, after.register),
+    area_changes: area_changes(before.concordance.area_list, after.concordance.area_list),
   }
 }
 

@@ -1,10 +1,12 @@
 // Everything that the page saves, and how each kind of file is loaded into it.
 import json { Json }
 import ./files/geojson { read_atlas }
+import ./files/places { read_areas }
 import ./files/reading { loses_nothing, read_species, read_specimens, read_synonyms, specimen_rows }
 import ./files/sheet { FileProblem }
 import ./files/spelling { Gazetteer, as_range }
 import ./losses { Losses, ignored_columns, losses_in }
+import ./rules/areas { Area, list_of }
 import ./rules/atlas { Atlas, Region }
 import ./rules/concordance { Concordance, keeps_all_or_none }
 import ./rules/omissions { lists_every_omission }
@@ -12,8 +14,9 @@ import ./rules/overwrites { lists_every_overwrite }
 import ./rules/plan { Case, assess }
 import ./rules/reentry { has_taken_in }
 import ./rules/register { Register, Specimen, keeps_everything }
+import ./rules/replacements { lists_every_area_change }
 
-pub type Source = old_list | revised | synonyms | specimens | map
+pub type Source = old_list | revised | synonyms | specimens | map | areas
 
 pub data Project {
   concordance: Concordance = Concordance {},
@@ -90,10 +93,23 @@ fn Project.respell_ranges(edit self, edit gazetteer: Gazetteer) {
 pub fn Project.go_back_to(edit self, take lists: Concordance) {
   claim @concordance.marks == old lists.marks
 
-  var gazetteer = Gazetteer(known: @areas())
+  var gazetteer = Gazetteer(known: @spellings_to_keep())
   @concordance = lists
   @respell_ranges(edit gazetteer)
   @concordance.accepted_areas = Set.of(gazetteer.respelled(@concordance.accepted_areas.keys()))
+  @concordance.area_list = list_of(
+    respelled(@concordance.area_list.areas, edit gazetteer)
+  ) catch _ {
+    panic("names that differ still do once they're respelled")
+  }
+}
+
+fn respelled(areas: [Area], edit gazetteer: Gazetteer) -> List<Area> {
+  areas.map(area => Area {
+    name: gazetteer.area(area.name),
+    lies_in: area.lies_in.map(around => gazetteer.area(around)),
+    other_names: gazetteer.respelled(area.other_names),
+  })
 }
 
 // The areas that the map or a specimen names. An entry that only a range has may not be a place.
@@ -146,15 +162,20 @@ pub fn Project.areas_in_use(self) -> Set<Text> {
   areas
 }
 
-// Those, and any that's left only in a last row or an acceptance, in alphabetical order.
+// Those, and any that's left only in a last row or an acceptance.
+fn Project.spellings_to_keep(self) -> List<Text> {
+  loaded = @register.last_rows.values().flat_map(row => row.areas)
+  Set.of(loaded + @concordance.accepted_areas.keys() + @areas_in_use().keys()).keys()
+}
+
+// Those, and every listed name, in alphabetical order.
 pub fn Project.areas(self) -> List<Text> {
   // Only a file changes the last rows, so whatever is done here, a row's areas can be chosen again.
   claim every _, row in @register.last_rows {
     every area in row.areas { result.has(area) }
   }
 
-  loaded = @register.last_rows.values().flat_map(row => row.areas)
-  Set.of(loaded + @concordance.accepted_areas.keys() + @areas_in_use().keys()).keys().sorted()
+  Set.of(@spellings_to_keep() + @concordance.area_list.names()).keys().sorted()
 }
 
 // Specimens are added to those that are here, and any other file replaces the last of its kind.
@@ -186,6 +207,7 @@ pub fn Project.load(edit self, source: Source, title: Str, text: Str) {
     :synonyms => @concordance.synonyms = read_synonyms(text)
     :specimens => @register.enter_all(read_specimens(text, @register, edit gazetteer))
     :map => @atlas = read_atlas(text, edit gazetteer)
+    :areas => @concordance.area_list = read_areas(text, edit gazetteer)
   }
 }
 
@@ -202,12 +224,17 @@ pub fn Project.check_file(self, source: Source, text: Str) -> Losses {
   target = @load_target()
   var scratch = copy target
   scratch.load(source, "", text)
-  losses_in(source, text, target.register, scratch.register)
+  losses_in(source, text, target, scratch)
 }
 
 // This is how the page loads a file. `agreed` is what the manager was shown, and said yes to.
 pub fn Project.load_as_agreed(edit self, source: Source, title: Str, text: Str, agreed: Losses) {
   claim lists_every_overwrite(agreed.overwrites, old @register, @register)
+  claim lists_every_area_change(
+    agreed.area_changes,
+    old @concordance.area_list,
+    @concordance.area_list,
+  )
   claim if source == :specimens and succeeds {
     any read_specimens returned records {
       lists_every_omission(agreed.omissions, records, @register)
@@ -219,8 +246,9 @@ pub fn Project.load_as_agreed(edit self, source: Source, title: Str, text: Str, 
 
   var loaded = copy self
   loaded.load(source, title, text)
-  if losses_in(source, text, @register, loaded.register) != agreed {
-    fail FileProblem { message: "Another tab has changed these specimens. Give the file again." }
+  if losses_in(source, text, self, loaded) != agreed {
+    changed = if source == :specimens { "these specimens" } else { "this list" }
+    fail FileProblem { message: "Another tab has changed {changed}. Give the file again." }
   }
 
   self = loaded

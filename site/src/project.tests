@@ -4,15 +4,16 @@ import ./files/sheet { FileProblem }
 import ./rules/concordance { Synonym }
 import ./rules/marks { Pair }
 
-test "the example loads, and every area that it names is on its map" {
+test "the example loads, and every area that it uses is on its map" {
   loaded = orrin()
   expect loaded.register.specimens.size == 53
-  expect loaded.areas() == loaded.atlas.regions.map(region => region.name).sorted()
+  expect loaded.areas_in_use().keys().sorted()
+    == loaded.atlas.regions.map(region => region.name).sorted()
 }
 
 test "loading the same file again changes nothing" {
   var loaded = orrin()
-  source = each(Source.old_list, :revised, :synonyms, :specimens, :map)
+  source = each(Source.old_list, :revised, :synonyms, :specimens, :map, :areas)
   title = if source == :old_list { "Harcourt 1968" } else { "Okafor & Lind 2026" }
   loaded.load(source, title, file_for(source))
   expect loaded == orrin()

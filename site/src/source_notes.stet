@@ -35,7 +35,7 @@ pub fn form_of(source: Source) -> FileForm {
     }
     :specimens => FileForm {
       title: "Specimens",
-      advice: "A CSV file with each specimen's old name, and every area that its label could mean. Use the ranges' areas, and none that lies inside another. You're asked before a row overwrites a specimen. A number that's already here keeps its drawer, if it has one, and its identifications, and any areas that you've set here until its row gives a different locality or areas.",
+      advice: "A CSV file with each specimen's old name, and every area that its label could mean. Use the ranges' areas, or any that are listed under Places. You're asked before a row overwrites a specimen. A number that's already here keeps its drawer, if it has one, and its identifications, and any areas that you've set here until its row gives a different locality or areas.",
       required: ["number", "name"],
       optional: [
         "locality",
@@ -55,6 +55,13 @@ pub fn form_of(source: Source) -> FileForm {
       required: ["name"],
       example_name: "orrin.geojson",
     }
+    :areas => FileForm {
+      title: "Areas",
+      advice: "A CSV file of areas, each with the one that it lies in and any other names. It replaces the list under Places, and you're asked before an area is changed or dropped.",
+      required: ["area"],
+      optional: ["lies in", "also called"],
+      example_name: "areas.csv",
+    }
   }
 }
 
@@ -65,6 +72,7 @@ pub fn summary_of(current: Project, source: Source) -> Text {
     :synonyms => current.concordance.synonyms.size.with_noun("synonym", "synonyms")
     :specimens => current.register.specimens.size.with_noun("specimen", "specimens")
     :map => current.atlas.regions.size.with_noun("area", "areas")
+    :areas => current.concordance.area_list.areas.size.with_noun("area", "areas")
   }
 }
 

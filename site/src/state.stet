@@ -37,8 +37,8 @@ live set_aside = storage.slot("project.unread", "", from_text: as_found, area: :
 
 fn as_found(text: Str) -> Text? { text }
 
-// Undo covers the checklists, their marks and the accepted areas. It leaves out the register, which
-// only ever grows.
+// Undo covers the checklists, their marks, the accepted areas and the places. It leaves out the
+// register, which only ever grows.
 var history = undo.History<Concordance>.new(max_steps: 100)
 
 pub live current: Project = @store.value

@@ -1,4 +1,5 @@
-// The words for a specimen's status, which the screens and the downloads share.
+// The words for a specimen's status and for places, which the screens and the files share.
+import ./rules/areas { Clash }
 import ./rules/plan { Status }
 import ./rules/ranges { Doubt }
 import ./rules/register { Specimen }
@@ -47,6 +48,14 @@ pub fn locality_of(specimen: Specimen) -> Text {
   }
 
   if areas.is_empty() { specimen.place } else { "{specimen.place} ({areas})" }
+}
+
+pub fn refusal_for(clash: Clash) -> Text {
+  match clash {
+    :inside_itself(ring) => "{ring[0]} would lie inside itself: {ring.join(" in ")} in {ring[0]}."
+    :in_two(name, first, second) => "{name} would lie directly in both {first} and {second}."
+    :shared_name(name, first, second) => "“{name}” would mean both {first} and {second}."
+  }
 }
 
 // "det." is how a label says "determined by".

@@ -7,6 +7,7 @@ const revised_file: Str = embed "revised.csv"
 const synonyms_file: Str = embed "synonyms.csv"
 const specimens_file: Str = embed "specimens.csv"
 const map_file: Str = embed "orrin.geojson"
+const areas_file: Str = embed "areas.csv"
 
 pub table file_for(source: Source) -> Str {
   :old_list  => old_file
@@ -14,6 +15,7 @@ pub table file_for(source: Source) -> Str {
   :synonyms  => synonyms_file
   :specimens => specimens_file
   :map       => map_file
+  :areas     => areas_file
 }
 
 // Noctilampra and Undinectes are left for the visitor to mark.

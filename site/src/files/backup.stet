@@ -3,6 +3,7 @@ import json { Json }
 import ../project { Project }
 import ../rules/checklist { Checklist }
 import ./sheet { FileProblem }
+import ./spelling { place_key }
 
 // Every field of a Project has a default, so without this wrapper any JSON object would be read as
 // an empty project.
@@ -19,7 +20,8 @@ pub fn backup_of_text(saved: Str) -> Text { `{"specimen_names_project":` + saved
 pub fn read_backup(text: Str) -> Project {
   if json.try_decode<Backup>(text)?.specimen_names_project is some(restored)
       and has_no_repeats(restored.concordance.old_list)
-      and has_no_repeats(restored.concordance.revised) {
+      and has_no_repeats(restored.concordance.revised)
+      and has_one_spelling_each(restored.concordance.area_list.names()) {
     return restored
   }
 
@@ -29,3 +31,5 @@ pub fn read_backup(text: Str) -> Project {
 fn has_no_repeats(list: Checklist) -> Bool {
   Set.of(list.species.map(species => species.name)).size == list.species.size
 }
+
+fn has_one_spelling_each(names: [Text]) -> Bool { Set.of(names.map(place_key)).size == names.size }

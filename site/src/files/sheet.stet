@@ -86,7 +86,9 @@ const other_line_breaks: List<Text> = ["\r", "\u{b}", "\u{85}", "\u{2028}", "\u{
 // In a list, a line break separates entries as a semicolon does. Elsewhere it's a space.
 fn read_cell(heading: Str, written: Str) -> Text {
   var cell = csv.unescape_formula(written)
-  if heading is not ("range" | "areas" | "earlier identifications") { return tidy(cell) }
+  if heading is not ("range" | "areas" | "earlier identifications" | "lies in" | "also called") {
+    return tidy(cell)
+  }
 
   for other in other_line_breaks { cell = cell.replace(other, "\n") }
   cell.lines().map(tidy).filter(line => not line.is_empty()).join("; ")

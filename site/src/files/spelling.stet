@@ -39,9 +39,16 @@ pub fn Gazetteer.new(known: [Text] = []) -> Gazetteer {
 const closing = ascii_set(". ")
 
 // A closing period is dropped, since a printed range has one after its last area.
-pub fn Gazetteer.area(edit self, text: Str) -> Text {
+fn bare(text: Str) -> Text {
   words = tidy(text)
-  name = words.trim_end_chars(closing)
+  words.trim_end_chars(closing)
+}
+
+// Two places have the same key if they differ only in capitals, spacing or a closing period.
+pub fn place_key(text: Str) -> Text { unicode.name_key(bare(text)) }
+
+pub fn Gazetteer.area(edit self, text: Str) -> Text {
+  name = bare(text)
   @spellings.get_or_insert(unicode.name_key(name), name)
 }
 
@@ -52,7 +59,8 @@ fn entries_of(text: Str) -> List<Text> {
 
 pub fn Gazetteer.areas(edit self, text: Str) -> List<Text> { @respelled(entries_of(text)) }
 
-// A name on the map loses whatever would cut it in two, once it was written in such a list.
+// A name on the map or in the list of areas loses whatever would cut it in two, once it was written
+// in such a list.
 pub fn Gazetteer.region(edit self, text: Str) -> Text { @area(entries_of(text).join(" ")) }
 
 // Leaves out blanks and repeats.

@@ -1,6 +1,7 @@
 // The CSV files that the page offers to download.
 import csv
 import ../label_text { LabelText }
+import ../rules/areas { AreaList }
 import ../rules/moves { Move }
 import ../rules/plan { Case }
 import ../rules/queue { Referral }
@@ -52,6 +53,12 @@ pub fn write_queue(referrals: [Referral]) -> Text {
       it.shortlist.join("; "),
     ]),
   )
+}
+
+pub fn write_areas(list: AreaList) -> Text {
+  write_sheet(["area", "lies in", "also called"], list.areas
+    .sorted_by(it => it.name)
+    .map(it => [it.name, it.lies_in else "", it.other_names.join("; ")]))
 }
 
 pub const register_headings: List<Text> = [

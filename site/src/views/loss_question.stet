@@ -4,8 +4,10 @@ import extra/data_table
 import widgets/dialog
 import ../files/sheet { FileProblem }
 import ../losses { Losses }
+import ../rules/areas { Area }
 import ../rules/omissions { Omission }
 import ../rules/overwrites { Overwrite }
+import ../rules/replacements { AreaChange }
 
 data Question { file_name: Text, at_stake: Losses }
 
@@ -35,6 +37,12 @@ pub view LossQuestion() {
     <IgnoredColumns names={asked.at_stake.ignored_columns}/>
     <Overwrites overwrites={asked.at_stake.overwrites}/>
     <Omissions omissions={asked.at_stake.omissions}/>
+    <Replacements
+      rows={asked.at_stake.area_changes.map(area_row)}
+      one="area"
+      many="areas"
+      heading="Area"
+    />
     <footer>
       <button on.click={@answer = false}>"Cancel"</button>
       <button class="primary" on.click={@answer = true}>"Load it"</button>
@@ -121,6 +129,40 @@ view Omissions(omissions: List<Omission>) {
     </h3>
     <p class="muted">"Each specimen has that name already, and it stays as it was recorded."</p>
     <LongTable table={@table} label="What won't be kept"/>
+  </section>
+}
+
+data Replacement is fields.Fields { name: Text, present: Text, new: Text }
+
+fn area_row(change: AreaChange) -> Replacement {
+  (name, present) = (change.present.name, particulars_of(change.present))
+  now = change.new else return Replacement { name, present, new: "(dropped)" }
+  renaming = if now.name == name { "" } else { "Named {now.name}. " }
+  Replacement { name, present, new: "{renaming}{particulars_of(now)}" }
+}
+
+fn particulars_of(area: Area) -> Text {
+  place = "In {area.lies_in else "no area"}"
+  if area.other_names.is_empty() {
+    place
+  } else {
+    "{place}. Also called {area.other_names.join("; ")}"
+  }
+}
+
+view Replacements(rows: List<Replacement>, one: Str, many: Str, heading: Str) {
+  live columns = [
+    data_table.column("name", heading, cell_class: "wrap"),
+    data_table.column("present", "Present", cell_class: "wrap"),
+    data_table.column("new", "New", cell_class: "wrap"),
+  ]
+  live table = data_table.table(rows.sorted_by(it => it.name), it => it.name, @columns)
+
+  if rows.is_empty() { return }
+  <section>
+    <h3>"{rows.size.with_noun(one, many)} would be changed or dropped"</h3>
+    <p class="muted">"The file replaces the whole list."</p>
+    <LongTable table={@table} label="Changed {many}"/>
   </section>
 }
 
