@@ -86,12 +86,20 @@ pub fn warning_for(current: Project, source: Source) -> Text? {
     )
     :specimens => {
       ranged = Set.of(lists.revised.species.flat_map(species => species.range))
-      visited = current.register.specimens.values().flat_map(specimen => specimen.areas)
-      listing("These areas are in no revised range", visited.filter(area => not ranged.has(area)))
+      listed = ranged.keys().filter(area => lists.area_list.has(area))
+      visited = Set.of(current.register.specimens.values().flat_map(specimen => specimen.areas))
+      listing(
+        "These areas are in no revised range",
+        visited.keys()
+          .filter(area => not ranged.has(area) and not lists.area_list.touches(listed, area)),
+      )
     }
     :map if not current.atlas.regions.is_empty() => listing(
       "These areas aren't on the map",
-      current.areas_in_use().keys().sorted().filter(area => current.atlas.get(area) is none),
+      current.areas_in_use()
+        .keys()
+        .sorted()
+        .filter(area => current.atlas.region_for(lists.area_list, area) is none),
     )
     else => none
   }

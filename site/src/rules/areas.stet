@@ -42,6 +42,7 @@ pub fn AreaList.names(self) -> List<Text> { @positions.keys() }
 // Whether the one area is the other, or lies inside it at any depth.
 pub spec fn is_within(list: AreaList, inner: Str, outer: Str) -> Bool {
   decreases list.positions.get(inner) else 0
+  claim if result { list.has(inner) == list.has(outer) }
 
   area = list.get(inner) else return inner == outer
   area.is_called(outer) or (area.lies_in is some(around) and is_within(list, around, outer))
@@ -67,7 +68,7 @@ pub fn AreaList.overlap(self, a: Str, b: Str) -> Bool { @lies_within(a, b) or @l
 pub fn AreaList.covers(self, range: [Text], area: Str) -> Bool {
   claim result == is_covered(self, range, area)
 
-  range.any(entry => @lies_within(area, entry))
+  range.has(area) or (@has(area) and range.any(entry => @lies_within(area, entry)))
 }
 
 pub spec fn is_covered(list: AreaList, range: [Text], area: Str) -> Bool {
@@ -78,13 +79,18 @@ pub spec fn is_covered(list: AreaList, range: [Text], area: Str) -> Bool {
 pub fn AreaList.touches(self, range: [Text], area: Str) -> Bool {
   claim result == not is_clear_of(self, range, area)
 
-  range.any(entry => @overlap(area, entry))
+  range.has(area) or (@has(area) and range.any(entry => @overlap(area, entry)))
 }
 
 pub spec fn is_clear_of(list: AreaList, range: [Text], area: Str) -> Bool {
   every entry in range {
     not is_within(list, area, entry) and not is_within(list, entry, area)
   }
+}
+
+// Whether two ranges take in the same ground, by whatever names.
+pub fn AreaList.is_same_range(self, a: [Text], b: [Text]) -> Bool {
+  a.all(area => @covers(b, area)) and b.all(area => @covers(a, area))
 }
 
 // An area may be stated more than once, and one that's only said to be around another is listed

@@ -1,5 +1,5 @@
 // The two checklists, and everything that relates them.
-import ./areas { AreaList }
+import ./areas { AreaList, is_covered }
 import ./checklist { Checklist, Species }
 import ./marks { Mark, Pair, Relation }
 
@@ -117,21 +117,26 @@ pub spec fn keeps_all_or_none(before: [Mark], after: [Mark]) -> Bool {
   }
 }
 
-// Whether the name is in both lists with one author and the same areas, or is in neither.
-spec fn means_the_same(before: Checklist, after: Checklist, name: Str) -> Bool {
+// Whether the name is in both lists with one author and the same ground, or is in neither.
+spec fn means_the_same(places: AreaList, before: Checklist, after: Checklist, name: Str) -> Bool {
   was = before.get(name) else return not after.has(name)
-  after.get(name) is some(now) and now.author == was.author and is_permutation(was.range, now.range)
+  after.get(name) is some(now)
+    and now.author == was.author
+    and (every area in was.range { is_covered(places, now.range, area) })
+    and every area in now.range { is_covered(places, was.range, area) }
 }
 
 pub fn Concordance.replace_old_list(edit self, title: Str, species: [Species]) {
   claim @old_list.species == species
   claim keeps_all_or_none(old @marks, @marks)
   claim every mark in old @marks {
-    @marks.has(mark) == means_the_same(old @old_list, @old_list, mark.pair.from)
+    @marks.has(mark) == means_the_same(@area_list, old @old_list, @old_list, mark.pair.from)
   }
 
   list = @old_list.reloaded(title, species)
-  @unmark_species_of(@marks.filter(mark => not is_same_entry(@old_list, list, mark.pair.from)))
+  @unmark_species_of(
+    @marks.filter(mark => not is_same_entry(@area_list, @old_list, list, mark.pair.from))
+  )
   @old_list = list
 }
 
@@ -146,7 +151,9 @@ pub fn Concordance.replace_revised(edit self, title: Str, species: [Species]) {
   claim keeps_all_or_none(old @marks, @marks)
   claim every mark in old @marks {
     @marks.has(mark) == every other in old @marks {
-      if other.pair.from == mark.pair.from { means_the_same(old @revised, @revised, other.pair.to) }
+      if other.pair.from == mark.pair.from {
+        means_the_same(@area_list, old @revised, @revised, other.pair.to)
+      }
     }
   }
 
@@ -155,17 +162,20 @@ pub fn Concordance.replace_revised(edit self, title: Str, species: [Species]) {
     if entry.drawer.is_empty() { entry.drawer = @revised.get(entry.name)?.drawer else "" }
   }
 
-  @unmark_species_of(@marks.filter(mark => not is_same_entry(@revised, list, mark.pair.to)))
+  @unmark_species_of(
+    @marks.filter(mark => not is_same_entry(@area_list, @revised, list, mark.pair.to))
+  )
   @revised = list
 }
 
 // A mark was made about one entry. If that has gone, or has a new author or range, the name may no
 // longer mean what it did.
-fn is_same_entry(before: Checklist, after: Checklist, name: Str) -> Bool {
-  claim result == means_the_same(before, after, name)
+fn is_same_entry(places: AreaList, before: Checklist, after: Checklist, name: Str) -> Bool {
+  claim result == means_the_same(places, before, after, name)
 
   match (before.get(name), after.get(name)) {
-    (some(was), some(now)) => was.author == now.author and was.range.sorted() == now.range.sorted()
+    (some(was), some(now)) =>
+      was.author == now.author and places.is_same_range(was.range, now.range)
     (none, none) => true
     else => false
   }

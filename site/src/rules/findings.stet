@@ -1,4 +1,5 @@
 // What the page has to say about an old species' marks.
+import ./areas { AreaList }
 import ./changes { links_from }
 import ./checklist { Species, genus_of }
 import ./concordance { Concordance }
@@ -41,7 +42,7 @@ pub fn findings_for(
   links = links_from(concordance, species.name)
   successors =
     concordance.successions(species.name).filter_map(it => concordance.revised.get(it.pair.to))
-  lost = areas_lost(species, successors)
+  lost = areas_lost(concordance.area_list, species, successors)
   if links.all(link => link.relation is not none) and not lost.is_empty() {
     found.push(:range_lost(lost))
   }
@@ -78,7 +79,7 @@ fn findings_on(concordance: Concordance, species: Species, mark: Mark) -> List<F
   }
 
   successor = concordance.revised.get(to) else return found + [:missing_species(to)]
-  gained = areas_lost(successor, [species])
+  gained = areas_lost(concordance.area_list, successor, [species])
   if mark.relation.takes_all_of_revised() and not gained.is_empty() {
     found.push(:range_gained(to, gained))
   }
@@ -86,10 +87,14 @@ fn findings_on(concordance: Concordance, species: Species, mark: Mark) -> List<F
   found
 }
 
-// Nothing is known to be lost if one of the heirs has no recorded range.
-fn areas_lost(species: Species, heirs: [Species]) -> List<Text> {
+// Nothing is known to be lost if one of the heirs has no recorded range. If the heirs have only
+// parts of an area, what's lost is the rest of it, such as "Scotland outside Fife".
+fn areas_lost(list: AreaList, species: Species, heirs: [Species]) -> List<Text> {
   if heirs.is_empty() or heirs.any(heir => heir.range.is_empty()) { return [] }
-  species.range.filter(area => not heirs.any(heir => heir.range.has(area)))
+  species.range.filter(area => not heirs.any(heir => list.covers(heir.range, area))).map(area => {
+    parts = heirs.flat_map(heir => heir.range.filter(entry => list.lies_within(entry, area)))
+    if parts.is_empty() { area } else { "{area} outside {Set.of(parts).keys().join(" and ")}" }
+  })
 }
 
 // The revised species that nothing leads to, once the links that were set aside are left out.
@@ -116,13 +121,13 @@ fn newcomers_near(
   own = concordance.marks.filter(mark => mark.pair.from == species.name)
   newcomers.filter(other => {
     relatives.any(name => genus_of(name) == genus_of(other.name))
-      and may_meet(species, other)
+      and may_meet(concordance.area_list, species, other)
       and not own.any(mark => mark.pair.to == other.name)
   })
 }
 
-fn may_meet(a: Species, b: Species) -> Bool {
-  a.range.is_empty() or b.range.is_empty() or a.range.any(area => b.range.has(area))
+fn may_meet(list: AreaList, a: Species, b: Species) -> Bool {
+  a.range.is_empty() or b.range.is_empty() or a.range.any(area => list.touches(b.range, area))
 }
 
 // Whether anything says that some of the pair's old species goes under another name.
@@ -192,5 +197,5 @@ pub fn plain_pairs(concordance: Concordance) -> List<Pair> {
 fn has_one_range(concordance: Concordance, pair: Pair) -> Bool {
   concordance.old_list.get(pair.from) is some(was)
     and concordance.revised.get(pair.to) is some(now)
-    and was.range.sorted() == now.range.sorted()
+    and concordance.area_list.is_same_range(was.range, now.range)
 }

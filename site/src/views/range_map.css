@@ -22,6 +22,7 @@ path { fill-rule: evenodd; stroke-linejoin: round }
 .land { fill: var(--land); stroke: light-dark(#a39a80, #6b6a5b); stroke-width: 2 }
 .range rect { fill: var(--candidate) }
 .range path { stroke: var(--candidate); stroke-width: 2 }
+.range .partly { fill: none; stroke-width: 6; stroke-dasharray: 14 12 }
 .lit { fill: #ffd54a55; stroke: var(--foreground); stroke-width: 6 }
 
 text { text-anchor: middle }

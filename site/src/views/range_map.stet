@@ -1,5 +1,6 @@
 // The candidates' ranges on the map, with a pin wherever specimens were collected.
 import extra/zoomable { Zoomable }
+import ../rules/areas { AreaList }
 import ../rules/atlas { Atlas, Region }
 import ../rules/changes { Link }
 import ../rules/plan { Case }
@@ -15,6 +16,7 @@ data Pin { regions: List<Region>, name: Text?, needs_expert: Bool, count: Int, x
 
 pub view RangeMap(links: List<Link>, cases: List<Case>, lit_areas: List<Text>) {
   live map = state.current.atlas
+  live list = state.concordance.area_list
 
   <figure class="range-map">
     <Zoomable label="Ranges and specimens">
@@ -30,17 +32,17 @@ pub view RangeMap(links: List<Link>, cases: List<Case>, lit_areas: List<Text>) {
             <Range name={link.pair.to} position={at} color={color_of(links, link.pair.to)}/>
           }
         }
-        for region in @map.regions if lit_areas.has(region.name) {
+        for region in regions_for(@map, @list, lit_areas) {
           <path class="lit" d={region.outline}/>
         }
-        for at, pin in pins_for(@map, cases) key at { <PinMark pin={pin} links={links}/> }
+        for at, pin in pins_for(@map, @list, cases) key at { <PinMark pin={pin} links={links}/> }
         for region in @map.regions {
           <text class="area" x={region.x} y={region.y - 22}>{region.name}</text>
         }
       </svg>
     </Zoomable>
     <figcaption>
-      "Hatching shows the recorded ranges. Pins count specimens, and a ? means that they need an expert. Dotted lines join the areas of a vague locality."
+      "Hatching shows the recorded ranges, and a dashed border a record in only a part. Pins count specimens, and a ? means that they need an expert. Dotted lines join the areas of a vague locality."
     </figcaption>
   </figure>
 }
@@ -48,6 +50,7 @@ pub view RangeMap(links: List<Link>, cases: List<Case>, lit_areas: List<Text>) {
 // Each candidate is hatched at its own angle, so ranges that overlap show as a lattice.
 view Range(name: Str, position: Int, color: Int) {
   species = state.concordance.revised.get(name) else return
+  list = state.concordance.area_list
 
   <g class="range candidate-{color}" data-species={name}>
     <pattern
@@ -60,8 +63,12 @@ view Range(name: Str, position: Int, color: Int) {
       <rect width="14" height="14" opacity="0.2"/>
       <rect width="3" height="14" opacity="0.4"/>
     </pattern>
-    for region in state.current.atlas.regions if species.range.has(region.name) {
-      <path d={region.outline} fill="url(#hatch-{position})" data-area={region.name}/>
+    for region in state.current.atlas.regions if list.touches(species.range, region.name) {
+      if list.covers(species.range, region.name) {
+        <path d={region.outline} fill="url(#hatch-{position})" data-area={region.name}/>
+      } else {
+        <path class="partly" d={region.outline} data-part-of={region.name}/>
+      }
     }
   </g>
 }
@@ -86,17 +93,26 @@ view PinMark(pin: Pin, links: List<Link>) {
   </g>
 }
 
+fn regions_for(map: Atlas, list: AreaList, areas: [Text]) -> List<Region> {
+  Map.of(areas.filter_map(area => map.region_for(list, area)), it => (it.name, it)).values()
+}
+
 // Vague pins come first, so that their lines pass under the others.
-fn pins_for(map: Atlas, cases: [Case]) -> List<Pin> {
-  var counts = Map<(List<Text>, Text?, Bool), Int>()
+fn pins_for(map: Atlas, list: AreaList, cases: [Case]) -> List<Pin> {
+  var counts = Map<(List<Text>, Text?, Bool), Int>(), drawn_as = Map<Text, Text>()
+  for area in Set.of(cases.flat_map(case => case.specimen.areas)) {
+    drawn_as[area] = map.region_for(list, area)?.name else list.main_name(area)
+  }
+
   for case in cases {
-    outcome = (case.specimen.areas.sorted(), case.status.revised_name(), case.status is :examine(_))
+    locality = Set.of(case.specimen.areas.map(area => drawn_as[area])).keys().sorted()
+    outcome = (locality, case.status.revised_name(), case.status is :examine(_))
     counts.get_or_insert(outcome, 0) += 1
   }
 
   var pins = List<Pin>()
   for (areas, name, needs_expert), count in counts {
-    regions = areas.filter_map(area => map.get(area))
+    regions = regions_for(map, list, areas)
     if regions.is_empty() { continue }
     neighbors = pins.count(pin => pin.regions == regions)
     x = regions.sum(region => region.x) / regions.size + neighbors * pin_spacing
