@@ -16,6 +16,7 @@ import ./views/labels { Labels }
 import ./views/loss_question { agrees_to }
 import ./views/masthead { Masthead }
 import ./views/names { Names }
+import ./views/places { Places }
 import ./views/sources { Sources }
 import ./views/specimen_dialog { SpecimenDialog }
 import ./views/specimens { Specimens }
@@ -69,6 +70,7 @@ view Page() {
           :drawers => <Drawers/>
           :examination => <Examination/>
           :register => <Specimens/>
+          :places => <Places/>
           :sources => <Sources/>
         }
       </tabs.Panel>

@@ -7,6 +7,7 @@ pub table Screen | label: Str {
   drawers        | "Drawers"
   examination    | "Examination"
   register       | "Register"
+  places         | "Places"
   sources        | "Sources"
 }
 

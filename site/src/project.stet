@@ -1,12 +1,12 @@
 // Everything that the page saves, and how each kind of file is loaded into it.
 import json { Json }
 import ./files/geojson { read_atlas }
-import ./files/places { read_areas }
+import ./files/places { AreaEntry, list_with, read_areas }
 import ./files/reading { loses_nothing, read_species, read_specimens, read_synonyms, specimen_rows }
 import ./files/sheet { FileProblem }
 import ./files/spelling { Gazetteer, as_range }
 import ./losses { Losses, ignored_columns, losses_in }
-import ./rules/areas { Area, list_of }
+import ./rules/areas { Area, Clash, list_of }
 import ./rules/atlas { Atlas, Region }
 import ./rules/concordance { Concordance, keeps_all_or_none }
 import ./rules/omissions { lists_every_omission }
@@ -15,6 +15,7 @@ import ./rules/plan { Case, assess }
 import ./rules/reentry { has_taken_in }
 import ./rules/register { Register, Specimen, keeps_everything }
 import ./rules/replacements { lists_every_area_change }
+import ./wording { refusal_for }
 
 pub type Source = old_list | revised | synonyms | specimens | map | areas
 
@@ -176,6 +177,28 @@ pub fn Project.areas(self) -> List<Text> {
   }
 
   Set.of(@spellings_to_keep() + @concordance.area_list.names()).keys().sorted()
+}
+
+// These lie in nothing and contain nothing.
+pub fn Project.unlisted_areas(self) -> List<Text> {
+  @areas_in_use().keys().filter(area => not @concordance.area_list.has(area)).sorted()
+}
+
+// Lists an area, in place of the `replaced` one if there is one, whose parts then lie in this.
+pub fn Project.put_area(edit self, replaced: Text?, entry: AreaEntry) {
+  list = copy @concordance.area_list
+
+  // Its own names are left out, so that their capitals can be mended if nothing else uses them.
+  others = list.names().filter(name => list.main_name(name) != replaced)
+  var gazetteer = Gazetteer(known: @spellings_to_keep() + others)
+  name = gazetteer.region(entry.name)
+  kept = if replaced is some(was) { list.without(was, name) } else { list.areas }
+  if kept.any(area => area.name == name) {
+    was = replaced else fail FileProblem { message: "{name} is listed already." }
+    fail FileProblem { message: refusal_for(Clash.shared_name(name, name, was)) }
+  }
+
+  @concordance.area_list = list_with(kept, [entry], edit gazetteer)
 }
 
 // Specimens are added to those that are here, and any other file replaces the last of its kind.

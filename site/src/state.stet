@@ -6,6 +6,7 @@ import storage
 import unicode
 import extra/undo
 import ./example/example { orrin }
+import ./files/places { AreaEntry }
 import ./files/sheet { FileProblem }
 import ./files/spelling { as_range, tidy }
 import ./losses { Losses }
@@ -80,11 +81,13 @@ fn apply<R: Owned, E>(edit saved: Project, change: pure fn(edit Project) -> R fa
 }
 
 // Every change to the concordance goes through here, as one step that can be undone.
-fn revise(change: pure fn(edit Concordance)) {
+fn undoably<E>(change: pure fn(edit Project) fails E) fails E {
   before = copy @concordance
-  amend(saved => change(edit saved.concordance))
+  amend(saved => change(edit saved))
   if @concordance != before { @history.record(before) }
 }
+
+fn revise(change: pure fn(edit Concordance)) { undoably(saved => change(edit saved.concordance)) }
 
 pub fn step_back() {
   var earlier = copy @concordance
@@ -109,6 +112,14 @@ pub fn set_range(name: Str, chosen: [Text]) {
 }
 
 pub fn accept_areas(entries: [Text]) { revise(it => it.accept_areas(entries)) }
+
+pub fn withdraw_acceptance(entry: Str) { revise(it => it.withdraw_acceptance(entry)) }
+
+pub fn put_area(replaced: Text?, entry: AreaEntry) {
+  undoably(saved => saved.put_area(replaced, entry))
+}
+
+pub fn remove_area(name: Str) { revise(it => it.area_list.remove(name)) }
 
 pub fn set_drawer(name: Str, drawer: Str) {
   revise(it => it.revised.set_drawer(name, tidy(drawer)))

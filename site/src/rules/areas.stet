@@ -93,6 +93,18 @@ pub fn AreaList.is_same_range(self, a: [Text], b: [Text]) -> Bool {
   a.all(area => @covers(b, area)) and b.all(area => @covers(a, area))
 }
 
+// The other areas, where those that lay in this one lie in `heir` instead.
+pub fn AreaList.without(self, name: Str, heir: Text?) -> List<Area> {
+  @areas
+    .filter(area => area.name != name)
+    .map(area => if area.lies_in == name { Area { ..area, lies_in: heir } } else { area })
+}
+
+// Its parts still lie in whatever was around it.
+pub fn AreaList.remove(edit self, name: Str) {
+  self = list_of(@without(name, @get(name)?.lies_in)) catch _ { panic("fewer areas can't clash") }
+}
+
 // An area may be stated more than once, and one that's only said to be around another is listed
 // too. The order of the statements makes no difference.
 pub fn list_of(statements: [Area]) -> AreaList {

@@ -84,6 +84,16 @@ pub fn Concordance.accept_areas(edit self, entries: [Text]) {
   @accepted_areas = Set.of(@accepted_areas.keys() + entries)
 }
 
+pub fn Concordance.withdraw_acceptance(edit self, entry: Str) {
+  claim every area: Text {
+    @accepted_areas.has(area) == (area != entry and (old @accepted_areas).has(area))
+  }
+
+  claim identical(self, Concordance { ..old self, accepted_areas: @accepted_areas })
+
+  _ = @accepted_areas.swap_remove(entry)
+}
+
 pub fn Concordance.is_stated_in_part(self, pair: Pair) -> Bool {
   @synonyms.any(synonym => synonym.is_in_part and synonym.pair == pair)
 }

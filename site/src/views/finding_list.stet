@@ -28,7 +28,7 @@ view AcceptButtons(findings: List<Finding>) {
   if @doubtful.is_empty() { return }
   <div class="accept row">
     <small class="muted">
-      "An entry that you accept is an area of its own, throughout the project, and takes in no other."
+      "An entry that you accept is an area of its own, throughout the project, and takes in no other. If it lies in one, has parts or is another name for one, list it under Places instead."
     </small>
     for entry in @doubtful {
       <button class="small" on.click={state.accept_areas([entry])}>"Accept “{entry}”"</button>

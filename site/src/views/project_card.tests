@@ -52,6 +52,7 @@ test "every screen of an empty project says so, and there's nothing to undo" {
     ("Drawers", "nothing to move"),
     ("Examination", "No specimen needs an expert"),
     ("Register", "Load some specimens"),
+    ("Places", "No areas are listed yet"),
   ] {
     go_to(tab, screen)
     expect tab.has_text(css("main"), words)

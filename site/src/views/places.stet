@@ -1,0 +1,44 @@
+// The screen with the lists of places.
+import ../state
+import ./area_list { Areas }
+
+pub view Places() {
+  <header class="screen-head">
+    <hgroup>
+      <h2>"Places"</h2>
+      <p>
+        "Say once what a place means, and every range and specimen is read that way. Neither list rewrites them. Load a whole list under Sources."
+      </p>
+    </hgroup>
+  </header>
+  <div class="places">
+    <Areas/>
+    <Acceptances/>
+  </div>
+}
+
+view Acceptances() {
+  live accepted = state.concordance.accepted_areas.keys().sorted()
+
+  if @accepted.is_empty() { return }
+  <section class="accepted sheet" aria-label="Accepted entries">
+    <h3>"Accepted entries"</h3>
+    <p class="muted">
+      "You accepted these entries in ranges as areas of their own. Withdraw one, and its splits wait again, unless it's listed, on the map or a specimen's area."
+    </p>
+    <ul class="list">
+      for entry in @accepted {
+        <li>
+          <span>{entry}</span>
+          <button
+            class="small"
+            aria-label="Withdraw {entry}"
+            on.click={state.withdraw_acceptance(entry)}
+          >
+            "Withdraw"
+          </button>
+        </li>
+      }
+    </ul>
+  </section>
+}
