@@ -6,7 +6,7 @@ import ./files/writing { register_headings }
 import ./project { Project, Source }
 import ./rules/omissions { Omission, omissions_from }
 import ./rules/overwrites { Overwrite, overwrites_between }
-import ./rules/replacements { AreaChange, area_changes }
+import ./rules/replacements { AreaChange, LocalityChange, area_changes, locality_changes }
 import ./source_notes { form_of }
 
 pub data Losses {
@@ -14,12 +14,18 @@ pub data Losses {
   overwrites: List<Overwrite> = [],
   omissions: List<Omission> = [],
   area_changes: List<AreaChange> = [],
+  locality_changes: List<LocalityChange> = [],
 }
 
 pub fn Losses.is_empty(self) -> Bool {
   // app.stet lets a file through unasked on this.
   claim result
-    == (@ignored_columns.size + @overwrites.size + @omissions.size + @area_changes.size == 0)
+    == (@ignored_columns.size
+        + @overwrites.size
+        + @omissions.size
+        + @area_changes.size
+        + @locality_changes.size
+      == 0)
 
   self == Losses {}
 }
@@ -38,6 +44,7 @@ pub fn losses_in(source: Source, text: Str, before: Project, after: Project) -> 
     overwrites: overwrites_between(before.register, after.register),
     omissions: omissions_from(records, after.register),
     area_changes: area_changes(before.concordance.area_list, after.concordance.area_list),
+    locality_changes: locality_changes(before.concordance.localities, after.concordance.localities),
   }
 }
 

@@ -1,7 +1,7 @@
 // Everything that the page saves, and how each kind of file is loaded into it.
 import json { Json }
 import ./files/geojson { read_atlas }
-import ./files/places { AreaEntry, list_with, read_areas }
+import ./files/places { AreaEntry, list_with, read_areas, read_localities }
 import ./files/reading { loses_nothing, read_species, read_specimens, read_synonyms, specimen_rows }
 import ./files/sheet { FileProblem }
 import ./files/spelling { Gazetteer, as_range }
@@ -9,15 +9,16 @@ import ./losses { Losses, ignored_columns, losses_in }
 import ./rules/areas { Area, Clash, list_of }
 import ./rules/atlas { Atlas, Region }
 import ./rules/concordance { Concordance, keeps_all_or_none }
+import ./rules/localities { applying_areas }
 import ./rules/omissions { lists_every_omission }
 import ./rules/overwrites { lists_every_overwrite }
 import ./rules/plan { Case, assess }
 import ./rules/reentry { has_taken_in }
 import ./rules/register { Register, Specimen, keeps_everything }
-import ./rules/replacements { lists_every_area_change }
+import ./rules/replacements { lists_every_area_change, lists_every_locality_change }
 import ./wording { refusal_for }
 
-pub type Source = old_list | revised | synonyms | specimens | map | areas
+pub type Source = old_list | revised | synonyms | specimens | map | areas | localities
 
 pub data Project {
   concordance: Concordance = Concordance {},
@@ -98,6 +99,10 @@ pub fn Project.go_back_to(edit self, take lists: Concordance) {
   @concordance = lists
   @respell_ranges(edit gazetteer)
   @concordance.accepted_areas = Set.of(gazetteer.respelled(@concordance.accepted_areas.keys()))
+  for locality in @concordance.localities.settled.values() {
+    @concordance.localities.settle(locality.wording, gazetteer.respelled(locality.areas))
+  }
+
   @concordance.area_list = list_of(
     respelled(@concordance.area_list.areas, edit gazetteer)
   ) catch _ {
@@ -113,11 +118,12 @@ fn respelled(areas: [Area], edit gazetteer: Gazetteer) -> List<Area> {
   })
 }
 
-// The areas that the map or a specimen names. An entry that only a range has may not be a place.
+// The areas that are on the map or apply to a specimen. An entry that only a range has may not be a
+// place.
 pub fn Project.attested_areas(self) -> Set<Text> {
   claim every area: Text { result.has(area) == is_attested(self, area) }
 
-  collected = @register.specimens.values().flat_map(specimen => specimen.areas)
+  collected = @register.specimens.values().flat_map(it => @concordance.localities.areas_of(it))
   Set.of(@atlas.regions.map(region => region.name) + collected)
 }
 
@@ -150,14 +156,20 @@ spec fn has_only_real_areas(current: Project, old_name: Str) -> Bool {
 
 spec fn is_attested(current: Project, area: Str) -> Bool {
   (any region in current.atlas.regions { region.name == area })
-    or any _, specimen in current.register.specimens { specimen.areas.has(area) }
+    or any _, specimen in current.register.specimens {
+      applying_areas(current.concordance.localities, specimen).has(area)
+    }
 }
 
-// Every area that the map, a range or a specimen names.
+// Every area that the map, a range, a specimen or a settled wording names.
 pub fn Project.areas_in_use(self) -> Set<Text> {
   var areas = @attested_areas()
   for species in @concordance.old_list.species + @concordance.revised.species {
     for area in species.range { areas.add(area) }
+  }
+
+  for _, locality in @concordance.localities.settled {
+    for area in locality.areas { areas.add(area) }
   }
 
   areas
@@ -231,6 +243,7 @@ pub fn Project.load(edit self, source: Source, title: Str, text: Str) {
     :specimens => @register.enter_all(read_specimens(text, @register, edit gazetteer))
     :map => @atlas = read_atlas(text, edit gazetteer)
     :areas => @concordance.area_list = read_areas(text, edit gazetteer)
+    :localities => @concordance.localities = read_localities(text, edit gazetteer)
   }
 }
 
@@ -257,6 +270,11 @@ pub fn Project.load_as_agreed(edit self, source: Source, title: Str, text: Str, 
     agreed.area_changes,
     old @concordance.area_list,
     @concordance.area_list,
+  )
+  claim lists_every_locality_change(
+    agreed.locality_changes,
+    old @concordance.localities,
+    @concordance.localities,
   )
   claim if source == :specimens and succeeds {
     any read_specimens returned records {

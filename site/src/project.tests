@@ -7,13 +7,16 @@ import ./rules/marks { Pair }
 test "the example loads, and every area that it uses is on its map" {
   loaded = orrin()
   expect loaded.register.specimens.size == 53
-  expect loaded.areas_in_use().keys().sorted()
-    == loaded.atlas.regions.map(region => region.name).sorted()
+  drawn = loaded.areas_in_use().keys().map(area => {
+    loaded.atlas.region_for(loaded.concordance.area_list, area)?.name else "{area} isn't drawn"
+  })
+
+  expect Set.of(drawn).keys().sorted() == loaded.atlas.regions.map(region => region.name).sorted()
 }
 
 test "loading the same file again changes nothing" {
   var loaded = orrin()
-  source = each(Source.old_list, :revised, :synonyms, :specimens, :map, :areas)
+  source = each(Source.old_list, :revised, :synonyms, :specimens, :map, :areas, :localities)
   title = if source == :old_list { "Harcourt 1968" } else { "Okafor & Lind 2026" }
   loaded.load(source, title, file_for(source))
   expect loaded == orrin()

@@ -36,6 +36,17 @@ pub fn with_areas(alba_range: Str = "Scotland") -> Project {
   made
 }
 
+// Only 9 of the six more has its own area.
+pub fn twelve_specimens(alba_range: Str = "Scotland") -> Project {
+  var made = with_areas(alba_range: alba_range), rows = "number,name,locality,areas\n"
+  for at, place in ["Mill Lane", "mill  lane.", "Mill Lane", "Fifeshire", "Oban", "near Oban"] {
+    rows.add("{at + 7},Bembex alba,{place},{if at == 2 { "Kent" } else { "" }}\n")
+  }
+
+  made.load(:specimens, "", rows)
+  made
+}
+
 // Each specimen's epithet, or else the reason that it has none.
 pub fn outcomes(current: Project) -> List<Text> {
   current.cases().map(case => {
@@ -45,6 +56,7 @@ pub fn outcomes(current: Project) -> List<Text> {
 
 pub const several = "More than one species fits"
 pub const vague = "Locality too vague"
+pub const unplaced = "No usable locality"
 pub const outside = "Outside every recorded range"
 
 // Leaves the page at Sources.

@@ -35,7 +35,7 @@ pub fn form_of(source: Source) -> FileForm {
     }
     :specimens => FileForm {
       title: "Specimens",
-      advice: "A CSV file with each specimen's old name, and every area that its label could mean. Use the ranges' areas, or any that are listed under Places. You're asked before a row overwrites a specimen. A number that's already here keeps its drawer, if it has one, and its identifications, and any areas that you've set here until its row gives a different locality or areas.",
+      advice: "A CSV file with each specimen's old name, and every area that its label could mean. Use the ranges' areas, or any that are listed under Places, or leave them blank and settle the locality there. You're asked before a row overwrites a specimen. A number that's already here keeps its drawer, if it has one, and its identifications, and any areas that you've set here until its row gives a different locality or areas.",
       required: ["number", "name"],
       optional: [
         "locality",
@@ -62,6 +62,13 @@ pub fn form_of(source: Source) -> FileForm {
       optional: ["lies in", "also called"],
       example_name: "areas.csv",
     }
+    :localities => FileForm {
+      title: "Localities",
+      advice: "A CSV file of the wordings on labels, each with every area that it could mean, or none to leave it unsettled. It replaces the list under Places, and you're asked before a settled wording is changed or dropped.",
+      required: ["locality"],
+      optional: ["areas"],
+      example_name: "localities.csv",
+    }
   }
 }
 
@@ -73,6 +80,7 @@ pub fn summary_of(current: Project, source: Source) -> Text {
     :specimens => current.register.specimens.size.with_noun("specimen", "specimens")
     :map => current.atlas.regions.size.with_noun("area", "areas")
     :areas => current.concordance.area_list.areas.size.with_noun("area", "areas")
+    :localities => "{current.concordance.localities.settled.size.with_commas()} settled"
   }
 }
 
@@ -87,7 +95,8 @@ pub fn warning_for(current: Project, source: Source) -> Text? {
     :specimens => {
       ranged = Set.of(lists.revised.species.flat_map(species => species.range))
       listed = ranged.keys().filter(area => lists.area_list.has(area))
-      visited = Set.of(current.register.specimens.values().flat_map(specimen => specimen.areas))
+      visited =
+        Set.of(current.register.specimens.values().flat_map(it => lists.localities.areas_of(it)))
       listing(
         "These areas are in no revised range",
         visited.keys()

@@ -41,8 +41,8 @@ pub fn reason_for(status: Status) -> Text {
 }
 
 // The label's own words, and then the areas that they could mean.
-pub fn locality_of(specimen: Specimen) -> Text {
-  areas = specimen.areas.join(" or ")
+pub fn locality_of(specimen: Specimen, applying: [Text]) -> Text {
+  areas = applying.join(" or ")
   if specimen.place.is_empty() {
     return if areas.is_empty() { "No locality" } else { areas }
   }

@@ -8,14 +8,16 @@ const synonyms_file: Str = embed "synonyms.csv"
 const specimens_file: Str = embed "specimens.csv"
 const map_file: Str = embed "orrin.geojson"
 const areas_file: Str = embed "areas.csv"
+const localities_file: Str = embed "localities.csv"
 
 pub table file_for(source: Source) -> Str {
-  :old_list  => old_file
-  :revised   => revised_file
-  :synonyms  => synonyms_file
-  :specimens => specimens_file
-  :map       => map_file
-  :areas     => areas_file
+  :old_list   => old_file
+  :revised    => revised_file
+  :synonyms   => synonyms_file
+  :specimens  => specimens_file
+  :map        => map_file
+  :areas      => areas_file
+  :localities => localities_file
 }
 
 // Noctilampra and Undinectes are left for the visitor to mark.

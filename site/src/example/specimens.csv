@@ -6,22 +6,22 @@ ORM-104,Aurocarabus regalis,Seal Cove,Skerry Coast,"M. Sayle, 1954",1,M. Sayle,1
 ORM-105,Aurocarabus regalis,Tarn Foot,High Tarn,"M. Sayle, 1952",1,M. Sayle,1974,
 ORM-106,Aurocarabus regalis,Shepherd's bothy,High Tarn,"Rev. T. Amory, 1929",1,J. Harcourt,1968,
 ORM-107,Aurocarabus regalis,Hob's Cross,Westmoor,"M. Sayle, 1959",1,M. Sayle,1974,
-ORM-108,Aurocarabus regalis,Abbey orchard,Alder Vale,"E. Quill, 1909",1,J. Harcourt,1968,Aurocarabus sp. | E. Quill | 1909
-ORM-109,Aurocarabus regalis,Mill Lane,Alder Vale,"M. Sayle, 1967",1,M. Sayle,1974,
+ORM-108,Aurocarabus regalis,Abbey orchard,,"E. Quill, 1909",1,J. Harcourt,1968,Aurocarabus sp. | E. Quill | 1909
+ORM-109,Aurocarabus regalis,Mill Lane,,"M. Sayle, 1967",1,M. Sayle,1974,
 ORM-110,Aurocarabus regalis,Charcoal Ride,Eastwood,"Rev. T. Amory, 1925",1,J. Harcourt,1968,
 ORM-111,Aurocarabus regalis,Beacon Hill,South Downs,"E. Quill, 1914",1,J. Harcourt,1968,Aurocarabus sp. | E. Quill | 1914
 ORM-112,Aurocarabus regalis,Puffin Landing,Little Orrin,"E. Quill, 1910",1,J. Harcourt,1968,Aurocarabus sp. | E. Quill | 1910
 ORM-113,Aurocarabus regalis,Hermit's Well,Little Orrin,"Rev. T. Amory, 1921",1,J. Harcourt,1968,
 ORM-114,Aurocarabus regalis,Marram Gap,Ember Dunes,"M. Sayle, 1954",1,M. Sayle,1974,
 ORM-115,Aurocarabus regalis,West coast,Gannet Head; Westmoor,"E. Quill, 1912",1,J. Harcourt,1968,Aurocarabus sp. | E. Quill | 1912
-ORM-116,Aurocarabus regalis,South of the river,Alder Vale; South Downs,"E. Quill, 1903",1,J. Harcourt,1968,Aurocarabus sp. | E. Quill | 1903
+ORM-116,Aurocarabus regalis,South of the river,,"E. Quill, 1903",1,J. Harcourt,1968,Aurocarabus sp. | E. Quill | 1903
 ORM-117,Aurocarabus regalis,Orrin,,"E. Quill, 1902",1,J. Harcourt,1968,Aurocarabus sp. | E. Quill | 1902
 ORM-118,Aurocarabus nitens,Marram Gap,Ember Dunes,"Rev. T. Amory, 1933",1,J. Harcourt,1968,
 ORM-119,Aurocarabus nitens,Wreck Beach,Ember Dunes,"M. Sayle, 1965",1,M. Sayle,1974,
 ORM-120,Aurocarabus nitens,Chalk pit,South Downs,"Rev. T. Amory, 1939",1,J. Harcourt,1968,
 ORM-121,Ramicornis grandis,King's Oak,Eastwood,"Rev. T. Amory, 1925",2,J. Harcourt,1968,
 ORM-122,Ramicornis grandis,Sawmill yard,Eastwood,"Rev. T. Amory, 1924",2,J. Harcourt,1968,
-ORM-123,Ramicornis grandis,Abbey orchard,Alder Vale,"E. Quill, 1898",2,J. Harcourt,1968,Ramicornis sp. | E. Quill | 1898
+ORM-123,Ramicornis grandis,Abbey orchard,,"E. Quill, 1898",2,J. Harcourt,1968,Ramicornis sp. | E. Quill | 1898
 ORM-124,Ramicornis grandis,,,"Rev. T. Amory, 1927",2,J. Harcourt,1968,
 ORM-125,Punctella rubra,Rectory garden,Alder Vale,"Rev. T. Amory, 1934",4,J. Harcourt,1968,
 ORM-126,Punctella rubra,Eel Bridge,Midmarsh,"M. Sayle, 1961",4,M. Sayle,1974,
@@ -30,7 +30,7 @@ ORM-128,Punctella rubra,Hop fields,Alder Vale,"Rev. T. Amory, 1939",4,J. Harcour
 ORM-129,Punctella maculosa,Sea wall,Saltings,"Rev. T. Amory, 1938",3,J. Harcourt,1968,
 ORM-130,Punctella maculosa,Oyster Creek,Saltings,"M. Sayle, 1965",3,M. Sayle,1974,
 ORM-131,Punctella maculosa,Charcoal Ride,Eastwood,"M. Sayle, 1959",3,M. Sayle,1974,
-ORM-132,Glandirhinus quercus,Raven Crag,North Fells,"Rev. T. Amory, 1921",5,J. Harcourt,1968,
+ORM-132,Glandirhinus quercus,Raven Crag,,"Rev. T. Amory, 1921",5,J. Harcourt,1968,
 ORM-133,Glandirhinus quercus,Tarn Foot,High Tarn,"Rev. T. Amory, 1926",5,J. Harcourt,1968,
 ORM-134,Glandirhinus quercus,Deer park,Alder Vale,"M. Sayle, 1962",5,M. Sayle,1974,
 ORM-135,Glandirhinus quercus,Long Barrow,South Downs,"M. Sayle, 1955",5,M. Sayle,1974,

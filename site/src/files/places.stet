@@ -1,9 +1,10 @@
 // Reading the lists of places. A file with a mistake in it is refused as a whole.
 import fields
 import ../rules/areas { Area, AreaList, list_of }
+import ../rules/localities { Localities }
 import ../wording { refusal_for }
 import ./sheet { FileProblem, read_rows }
-import ./spelling { Gazetteer }
+import ./spelling { Gazetteer, place_key }
 
 // An area as a row or a form words it.
 pub data AreaEntry is fields.Fields { name: Text = "", lies_in: Text = "", also_called: Text = "" }
@@ -39,4 +40,23 @@ pub fn list_with(kept: [Area], entries: [AreaEntry], edit gazetteer: Gazetteer) 
   }
 
   list_of(statements) catch clash { fail FileProblem { message: refusal_for(clash) } }
+}
+
+// A row with no areas settles nothing.
+pub fn read_localities(text: Str, edit gazetteer: Gazetteer) -> Localities {
+  var list = Localities()
+  for row in read_rows(text, ["locality"]) {
+    (wording, areas) = (row.cell("locality"), gazetteer.areas(row.cell("areas")))
+    if areas.is_empty() { continue }
+    if place_key(wording).is_empty() { fail row.problem("has nothing under “locality”") }
+
+    earlier = list.areas_for(wording)
+    if earlier.is_empty() {
+      list.settle(wording, areas)
+    } else if earlier.sorted() != areas.sorted() {
+      fail row.problem("gives “{wording}” other areas than an earlier line does")
+    }
+  }
+
+  list
 }

@@ -48,7 +48,7 @@ pub fn write_queue(referrals: [Referral]) -> Text {
       it.specimen.number,
       it.specimen.old_name(),
       it.specimen.drawer,
-      locality_of(it.specimen),
+      locality_of(it.specimen, it.areas),
       title_of(it.doubt),
       it.shortlist.join("; "),
     ]),

@@ -1,6 +1,7 @@
 // The two checklists, and everything that relates them.
 import ./areas { AreaList, is_covered }
 import ./checklist { Checklist, Species }
+import ./localities { Localities }
 import ./marks { Mark, Pair, Relation }
 
 // The revision's statement that an old name now goes under a revised one. If it's stated "in part",
@@ -16,6 +17,7 @@ pub data Concordance {
   marks: List<Mark> = [],
   accepted_areas: Set<Text> = Set(),
   area_list: AreaList = AreaList(),
+  localities: Localities = Localities(),
 }
 
 // A lead is a revised name that's connected with this old one by a stated synonym, by being the

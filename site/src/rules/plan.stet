@@ -1,6 +1,7 @@
 // Where each specimen stands, and the labels that follow from that.
 import ./concordance { Concordance }
 import ./fate { Fate, Hold, fate_of, has_no_wording }
+import ./localities { applying_areas }
 import ./ranges { Doubt }
 import ./register { Basis, Identification, Register, Specimen, changes_only }
 import ./verdict { verdict_for }
@@ -14,7 +15,8 @@ pub table Stage | label: Str {
   wait          | "Waiting"
 }
 
-pub data Case { specimen: Specimen, status: Status }
+// `areas` are those that apply to the specimen: its own, or else its wording's.
+pub data Case { specimen: Specimen, areas: List<Text>, status: Status }
 
 pub fn Status.stage(self) -> Stage {
   match self {
@@ -39,7 +41,7 @@ pub fn Case.is_superseded(self) -> Bool {
 }
 
 // An expert's word stands. Any other new label counts only while the marks still lead to its name.
-fn status_of(concordance: Concordance, fate: Fate, specimen: Specimen) -> Status {
+fn status_of(concordance: Concordance, fate: Fate, specimen: Specimen, areas: [Text]) -> Status {
   latest = specimen.latest()
   if latest.basis == :expert {
     if not concordance.revised.has(latest.name) { return :examine(:name_withdrawn) }
@@ -52,7 +54,7 @@ fn status_of(concordance: Concordance, fate: Fate, specimen: Specimen) -> Status
 
   // If the catalog has changed the old name since an expert saw it, either of them may be right.
   determined = specimen.expert_name()
-  match verdict_for(concordance.area_list, fate, specimen.areas) {
+  match verdict_for(concordance.area_list, fate, areas) {
     :suggest(name, _) if determined is not none and determined != name => :examine(:expert_differs)
     :suggest(name, _) if latest.basis != :catalog and latest.name == name => :relabeled(name)
     :suggest(name, :marks) => :ready(name, :marks)
@@ -72,7 +74,7 @@ spec fn due_name(concordance: Concordance, attested: Set<Text>, specimen: Specim
   match verdict_for(
     concordance.area_list,
     fate_of(concordance, attested, specimen.old_name()),
-    specimen.areas,
+    applying_areas(concordance.localities, specimen),
   ) {
     :suggest(name, _) if not goes_against_expert(specimen, name) => name
     else => none
@@ -147,6 +149,7 @@ pub fn assess(concordance: Concordance, attested: Set<Text>, specimens: [Specime
   claim result.size == specimens.size
   claim every at in 0..specimens.size {
     result[at].specimen == specimens[at]
+      and result[at].areas == applying_areas(concordance.localities, specimens[at])
       and is_due(concordance, attested, specimens[at], result[at].status)
   }
 
@@ -163,12 +166,15 @@ pub fn assess(concordance: Concordance, attested: Set<Text>, specimens: [Specime
     invariant every case in cases { rests_on_no_wording(concordance, attested, case) }
     invariant cases.size == done and every at in 0..done {
       cases[at].specimen == specimens[at]
+        and cases[at].areas == applying_areas(concordance.localities, specimens[at])
         and is_due(concordance, attested, specimens[at], cases[at].status)
     }
 
     name = specimen.old_name()
     if not fates.has(name) { fates[name] = fate_of(concordance, attested, name) }
-    cases.push(Case { specimen, status: status_of(concordance, fates[name], specimen) })
+    areas = concordance.localities.areas_of(specimen)
+    status = status_of(concordance, fates[name], specimen, areas)
+    cases.push(Case { specimen, areas, status })
   }
 
   cases
@@ -256,7 +262,8 @@ pub fn pin(
   }
 
   specimen = all.specimens.get(label.number) else return false
-  status = status_of(concordance, fate_of(concordance, attested, specimen.old_name()), specimen)
+  fate = fate_of(concordance, attested, specimen.old_name())
+  status = status_of(concordance, fate, specimen, concordance.localities.areas_of(specimen))
   if status != :ready(label.name, label.basis) { return false }
 
   if label.basis != :expert {

@@ -4,13 +4,17 @@ import ./plan { Case }
 import ./ranges { Doubt, fit, is_ruled_out }
 import ./register { Specimen }
 
-pub data Referral { specimen: Specimen, doubt: Doubt, shortlist: List<Text> }
+pub data Referral { specimen: Specimen, areas: List<Text>, doubt: Doubt, shortlist: List<Text> }
 
-spec fn has_every_candidate(names: [Text], concordance: Concordance, specimen: Specimen) -> Bool {
+spec fn has_every_candidate(
+  names: [Text],
+  concordance: Concordance,
+  specimen: Specimen,
+  areas: [Text],
+) -> Bool {
   every species in concordance.candidates(specimen.old_name()) {
     names.has(species.name)
-      or (not specimen.areas.is_empty()
-        and is_ruled_out(concordance.area_list, species, specimen.areas))
+      or (not areas.is_empty() and is_ruled_out(concordance.area_list, species, areas))
   }
 }
 
@@ -20,18 +24,25 @@ pub fn queue_for(concordance: Concordance, cases: [Case]) -> List<Referral> {
   claim every case in cases {
     if case.status is :examine(doubt) {
       any referral in result {
-        referral.specimen == case.specimen and referral.doubt == doubt
+        referral.specimen == case.specimen
+          and referral.areas == case.areas
+          and referral.doubt == doubt
       }
     }
   }
 
   claim every referral in result {
-    has_every_candidate(referral.shortlist, concordance, referral.specimen)
+    has_every_candidate(referral.shortlist, concordance, referral.specimen, referral.areas)
   }
 
   referrals = cases.filter_map(case => {
     :examine(doubt) = case.status else return none
-    Referral { specimen: case.specimen, doubt, shortlist: shortlist(concordance, case.specimen) }
+    Referral {
+      specimen: case.specimen,
+      areas: case.areas,
+      doubt,
+      shortlist: shortlist(concordance, case.specimen, case.areas),
+    }
   })
 
   referrals.sorted_by(referral => Int(referral.doubt))
@@ -39,16 +50,16 @@ pub fn queue_for(concordance: Concordance, cases: [Case]) -> List<Referral> {
 
 // The names for the expert to choose among. A specimen that may be from outside every range could
 // be any of the candidates.
-fn shortlist(concordance: Concordance, specimen: Specimen) -> List<Text> {
-  claim has_every_candidate(result, concordance, specimen)
+fn shortlist(concordance: Concordance, specimen: Specimen, areas: [Text]) -> List<Text> {
+  claim has_every_candidate(result, concordance, specimen, areas)
 
   list = concordance.area_list
   candidates = concordance.candidates(specimen.old_name())
-  is_covered = not specimen.areas.is_empty()
-    and specimen.areas.all(area => candidates.any(species => list.covers(species.range, area)))
+  is_covered = not areas.is_empty()
+    and areas.all(area => candidates.any(species => list.covers(species.range, area)))
 
   var names = candidates
-    .filter(species => not is_covered or fit(list, species.range, specimen.areas) != :outside)
+    .filter(species => not is_covered or fit(list, species.range, areas) != :outside)
     .map(species => species.name)
   if specimen.expert_name() is some(name)
       and concordance.revised.has(name)

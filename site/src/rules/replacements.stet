@@ -1,5 +1,6 @@
 // What a file would change in a list of places, or drop from it.
 import ./areas { Area, AreaList }
+import ./localities { Localities, Locality }
 
 // `new` is none if the area would be dropped.
 pub data AreaChange { present: Area, new: Area? }
@@ -41,4 +42,31 @@ fn is_kept(after: AreaList, was: Area) -> Bool {
     and now.name == was.name
     and now.lies_in == was.lies_in
     and was.other_names.sorted() == now.other_names.sorted()
+}
+
+// `new` is empty if the wording would be left unsettled.
+pub data LocalityChange { present: Locality, new: List<Text> }
+
+fn areas_under(list: Localities, key: Str) -> List<Text> { list.settled.get(key)?.areas else [] }
+
+pub spec fn lists_every_locality_change(
+  listed: [LocalityChange],
+  before: Localities,
+  after: Localities,
+) -> Bool {
+  every key, was in before.settled {
+    (after.settled.get(key) is some(now) and is_permutation(was.areas, now.areas))
+      or any change in listed {
+        change.present == was and change.new == areas_under(after, key)
+      }
+  }
+}
+
+pub fn locality_changes(before: Localities, after: Localities) -> List<LocalityChange> {
+  claim lists_every_locality_change(result, before, after)
+  claim every change in result { not is_permutation(change.present.areas, change.new) }
+
+  before.settled
+    .map((key, was) => LocalityChange { present: was, new: areas_under(after, key) })
+    .filter(change => change.present.areas.sorted() != change.new.sorted())
 }

@@ -60,7 +60,7 @@ view Tray(referral: Referral) {
         <b class="catalog-number">{specimen.number}</b>" · {drawer_label(specimen.drawer)}"
       </small>
       <i>{specimen.old_name()}</i>
-      <small>{locality_of(specimen)}</small>
+      <small>{locality_of(specimen, referral.areas)}</small>
       if not referral.shortlist.is_empty() {
         <span class="shortlist">"Compare with "<i>{referral.shortlist.join(", ")}</i></span>
       }

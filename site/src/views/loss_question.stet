@@ -7,7 +7,7 @@ import ../losses { Losses }
 import ../rules/areas { Area }
 import ../rules/omissions { Omission }
 import ../rules/overwrites { Overwrite }
-import ../rules/replacements { AreaChange }
+import ../rules/replacements { AreaChange, LocalityChange }
 
 data Question { file_name: Text, at_stake: Losses }
 
@@ -42,6 +42,12 @@ pub view LossQuestion() {
       one="area"
       many="areas"
       heading="Area"
+    />
+    <Replacements
+      rows={asked.at_stake.locality_changes.map(locality_row)}
+      one="wording"
+      many="wordings"
+      heading="Locality"
     />
     <footer>
       <button on.click={@answer = false}>"Cancel"</button>
@@ -147,6 +153,14 @@ fn particulars_of(area: Area) -> Text {
     place
   } else {
     "{place}. Also called {area.other_names.join("; ")}"
+  }
+}
+
+fn locality_row(change: LocalityChange) -> Replacement {
+  Replacement {
+    name: change.present.wording,
+    present: change.present.areas.join("; "),
+    new: if change.new.is_empty() { "(dropped)" } else { change.new.join("; ") },
   }
 }
 

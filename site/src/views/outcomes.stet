@@ -26,11 +26,11 @@ pub view Outcomes(links: List<Link>, cases: List<Case>, on.point: List<Text>) {
           for case in group key case.specimen.number {
             <button
               class="plain catalog-number"
-              data-tip={locality_of(case.specimen)}
+              data-tip={locality_of(case.specimen, case.areas)}
               on.click={navigation.open_specimen(case.specimen.number)}
-              on.pointerenter={on.point(case.specimen.areas)}
+              on.pointerenter={on.point(case.areas)}
               on.pointerleave={on.point([])}
-              on.focus={on.point(case.specimen.areas)}
+              on.focus={on.point(case.areas)}
               on.blur={on.point([])}
             >
               {case.specimen.number}

@@ -100,12 +100,12 @@ fn regions_for(map: Atlas, list: AreaList, areas: [Text]) -> List<Region> {
 // Vague pins come first, so that their lines pass under the others.
 fn pins_for(map: Atlas, list: AreaList, cases: [Case]) -> List<Pin> {
   var counts = Map<(List<Text>, Text?, Bool), Int>(), drawn_as = Map<Text, Text>()
-  for area in Set.of(cases.flat_map(case => case.specimen.areas)) {
+  for area in Set.of(cases.flat_map(case => case.areas)) {
     drawn_as[area] = map.region_for(list, area)?.name else list.main_name(area)
   }
 
   for case in cases {
-    locality = Set.of(case.specimen.areas.map(area => drawn_as[area])).keys().sorted()
+    locality = Set.of(case.areas.map(area => drawn_as[area])).keys().sorted()
     outcome = (locality, case.status.revised_name(), case.status is :examine(_))
     counts.get_or_insert(outcome, 0) += 1
   }

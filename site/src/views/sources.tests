@@ -39,7 +39,7 @@ test "a museum's own files replace the example, and go all the way to labels" {
   tab = start_own_project()
   expect tab.is_visible("Ames 1950 → Bell 2020 · 2 specimens")
   expect tab.texts(css(".source .badge"))
-    == ["1 species", "2 species", "2 synonyms", "2 specimens", "0 areas", "0 areas"]
+    == ["1 species", "2 species", "2 synonyms", "2 specimens", "0 areas", "0 areas", "0 settled"]
   expect tab.texts(css(".source .warning")) == [
     "These aren't in the old checklist, so their synonyms aren't used: Bembex typo.",
     "These areas are in no revised range: Suoth.",

@@ -1,6 +1,7 @@
 // One specimen: the labels on its pin, the evidence for its name, and the form for an expert.
 import icons { Icon }
 import widgets/dialog
+import ../files/spelling { place_key }
 import ../navigation
 import ../rules/checklist { Species }
 import ../rules/plan { Case }
@@ -33,7 +34,7 @@ pub view SpecimenDialog(case: Case) {
       </button>
     </header>
     <div class="sides">
-      <PinnedLabels specimen={@specimen}/>
+      <PinnedLabels specimen={@specimen} areas={case.areas}/>
       <div class="stack">
         <Standing case={case}/>
         <div class="areas">
@@ -43,14 +44,28 @@ pub view SpecimenDialog(case: Case) {
             areas={@specimen.areas}
             on.change={state.set_areas(@specimen.number, value)}
           />
+          <p class="origin muted">{origin_of_areas(@specimen)}</p>
         </div>
-        if @candidates.size > 1 and not @specimen.areas.is_empty() {
-          <Fits candidates={@candidates} areas={@specimen.areas}/>
+        if @candidates.size > 1 and not case.areas.is_empty() {
+          <Fits candidates={@candidates} areas={case.areas}/>
         }
         <DeterminationForm number={@specimen.number} candidates={@candidates} draft={edit @draft}/>
       </div>
     </div>
   </dialog.AlertDialog>
+}
+
+fn origin_of_areas(specimen: Specimen) -> Text {
+  (own, wording) = (specimen.areas.join(" or "), "“{specimen.place}”")
+  settled = state.concordance.localities.areas_for(specimen.place).join(" or ")
+  match (own.is_empty(), settled.is_empty()) {
+    (false, true) => "Its own areas apply: {own}."
+    (false, false) => "Its own areas apply: {own}. Without them, {wording} would give it {settled}."
+    (true, false) => "Its wording's areas apply: {settled}. {wording} is settled under Places."
+    (true, true) if place_key(specimen.place).is_empty() =>
+      "No areas apply, and it has no locality."
+    (true, true) => "No areas apply. Give it its own, or settle {wording} under Places."
+  }
 }
 
 fn wants_to_discard() -> Bool {
@@ -64,12 +79,12 @@ fn wants_to_discard() -> Bool {
 }
 
 // As on a real pin, each new label goes under the ones before it.
-view PinnedLabels(specimen: Specimen) {
+view PinnedLabels(specimen: Specimen, areas: List<Text>) {
   <div class="mount">
     <Beetle old_name={specimen.old_name()}/>
     <div class="slip">
       <span class="catalog-number">{specimen.number}</span>
-      <span>{locality_of(specimen)}</span>
+      <span>{locality_of(specimen, areas)}</span>
       <small>{specimen.collected}</small>
     </div>
     <ol class="history" aria-label="Identifications, oldest first">

@@ -23,7 +23,7 @@ fn line_for(case: Case) -> Line {
   Line {
     number: case.specimen.number,
     old_name: case.specimen.old_name(),
-    locality: locality_of(case.specimen),
+    locality: locality_of(case.specimen, case.areas),
     drawer: case.specimen.drawer,
     revised_name: case.status.revised_name() else "",
     stage: case.status.stage(),

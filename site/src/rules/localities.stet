@@ -1,0 +1,49 @@
+// The wordings of localities that the manager has settled, each once for all of its specimens.
+import json { Json }
+import ../files/spelling { place_key }
+import ./register { Specimen }
+
+pub data Locality { wording: Text, areas: List<Text> }
+
+// Each is kept under its wording's `place_key`.
+pub type Localities { pub readonly settled: Map<Text, Locality> = Map() }
+  // A blank locality is never settled.
+  claim every key, locality in @settled { key != "" and not locality.areas.is_empty() }
+
+pub Localities is Json
+
+pub fn Localities.new() -> Localities { Localities {} }
+
+// This is empty if the wording isn't settled.
+pub fn Localities.areas_for(self, wording: Str) -> List<Text> {
+  if @settled.is_empty() { return [] }
+  @settled.get(place_key(wording))?.areas else []
+}
+
+// The areas that a specimen counts as having, in every rule about names.
+pub fn Localities.areas_of(self, specimen: Specimen) -> List<Text> {
+  claim result == applying_areas(self, specimen)
+
+  if specimen.areas.is_empty() { @areas_for(specimen.place) } else { specimen.areas }
+}
+
+// A specimen's own areas always win.
+pub spec fn applying_areas(list: Localities, specimen: Specimen) -> [Text] {
+  if specimen.areas.size > 0 { return specimen.areas }
+  if list.settled.get(place_key(specimen.place)) is some(locality) { locality.areas } else { [] }
+}
+
+// With no areas, this leaves the wording unsettled.
+pub fn Localities.settle(edit self, wording: Str, areas: [Text]) {
+  spec own = place_key(wording)
+  claim every key: Text { key == own or @settled.get(key) == (old @settled).get(key) }
+  claim @settled.get(own)
+    == if own == "" or areas.is_empty() { none } else { some(Locality { wording, areas }) }
+
+  key = place_key(wording)
+  if key.is_empty() or areas.is_empty() {
+    _ = @settled.swap_remove(key)
+  } else {
+    @settled[key] = Locality { wording, areas }
+  }
+}
