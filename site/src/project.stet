@@ -4,7 +4,7 @@ import ./files/geojson { read_atlas }
 import ./files/places { AreaEntry, list_with, read_areas, read_localities }
 import ./files/reading { loses_nothing, read_species, read_specimens, read_synonyms, specimen_rows }
 import ./files/sheet { FileProblem }
-import ./files/spelling { Gazetteer, as_range }
+import ./files/spelling { Gazetteer, as_range, place_key, tidy }
 import ./losses { Losses, ignored_columns, losses_in }
 import ./rules/areas { Area, Clash, list_of }
 import ./rules/atlas { Atlas, Region }
@@ -16,6 +16,7 @@ import ./rules/plan { Case, assess }
 import ./rules/reentry { has_taken_in }
 import ./rules/register { Register, Specimen, keeps_everything }
 import ./rules/replacements { lists_every_area_change, lists_every_locality_change }
+import ./rules/wordings { Wording, wordings_in }
 import ./wording { refusal_for }
 
 pub type Source = old_list | revised | synonyms | specimens | map | areas | localities
@@ -211,6 +212,31 @@ pub fn Project.put_area(edit self, replaced: Text?, entry: AreaEntry) {
   }
 
   @concordance.area_list = list_with(kept, [entry], edit gazetteer)
+}
+
+pub fn Project.wordings(self) -> List<Wording> {
+  wordings_in(@concordance, @atlas, @register.specimens.values())
+}
+
+// Settles a wording, in place of the `replaced` one, which is blank if there's none.
+pub fn Project.put_locality(edit self, replaced: Str, wording: Str, chosen: [Text]) {
+  key = place_key(wording)
+  if key.is_empty() {
+    fail FileProblem { message: "A blank locality can't be settled." }
+  }
+
+  if chosen.is_empty() {
+    fail FileProblem { message: "Give it the areas that it could mean." }
+  }
+
+  if key != place_key(replaced) and @concordance.localities.settled.has(key) {
+    fail FileProblem { message: "“{tidy(wording)}” is settled already." }
+  }
+
+  // Another tab may have spelled an area another way while the form was open.
+  var gazetteer = Gazetteer(known: @areas())
+  @concordance.localities.settle(replaced, [])
+  @concordance.localities.settle(tidy(wording), gazetteer.respelled(chosen))
 }
 
 // Specimens are added to those that are here, and any other file replaces the last of its kind.

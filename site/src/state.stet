@@ -15,6 +15,7 @@ import ./rules/checklist { Species }
 import ./rules/concordance { Concordance }
 import ./rules/fate { Fate, fate_of }
 import ./rules/findings { Finding, findings_for, mark_plain_pairs, newcomers_in }
+import ./rules/localities { Locality }
 import ./rules/marks { Pair, Relation }
 import ./rules/moves { Move, moves_for }
 import ./rules/plan
@@ -120,6 +121,14 @@ pub fn put_area(replaced: Text?, entry: AreaEntry) {
 }
 
 pub fn remove_area(name: Str) { revise(it => it.area_list.remove(name)) }
+
+pub fn put_locality(replaced: Str, wording: Str, chosen: [Text]) {
+  undoably(saved => saved.put_locality(replaced, wording, chosen))
+}
+
+pub fn unsettle(wording: Str) { revise(it => it.localities.settle(wording, [])) }
+
+pub fn take_offers(offers: [Locality]) { revise(it => it.localities.take_offers(offers)) }
 
 pub fn set_drawer(name: Str, drawer: Str) {
   revise(it => it.revised.set_drawer(name, tidy(drawer)))

@@ -1,5 +1,4 @@
 // Reading the lists of places. A file with a mistake in it is refused as a whole.
-import fields
 import ../rules/areas { Area, AreaList, list_of }
 import ../rules/localities { Localities }
 import ../wording { refusal_for }
@@ -7,7 +6,7 @@ import ./sheet { FileProblem, read_rows }
 import ./spelling { Gazetteer, place_key }
 
 // An area as a row or a form words it.
-pub data AreaEntry is fields.Fields { name: Text = "", lies_in: Text = "", also_called: Text = "" }
+pub data AreaEntry { name: Text = "", lies_in: Text = "", also_called: Text = "" }
 
 pub fn read_areas(text: Str, edit gazetteer: Gazetteer) -> AreaList {
   entries = read_rows(text, ["area"]).map(row => AreaEntry {

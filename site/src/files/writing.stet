@@ -6,6 +6,7 @@ import ../rules/moves { Move }
 import ../rules/plan { Case }
 import ../rules/queue { Referral }
 import ../rules/register { Identification }
+import ../rules/wordings { Wording }
 import ../wording { locality_of, title_of }
 import ./spelling { tidy }
 
@@ -59,6 +60,10 @@ pub fn write_areas(list: AreaList) -> Text {
   write_sheet(["area", "lies in", "also called"], list.areas
     .sorted_by(it => it.name)
     .map(it => [it.name, it.lies_in else "", it.other_names.join("; ")]))
+}
+
+pub fn write_localities(wordings: [Wording]) -> Text {
+  write_sheet(["locality", "areas"], wordings.map(it => [it.text, it.areas.join("; ")]))
 }
 
 pub const register_headings: List<Text> = [

@@ -47,3 +47,13 @@ pub fn Localities.settle(edit self, wording: Str, areas: [Text]) {
     @settled[key] = Locality { wording, areas }
   }
 }
+
+// A wording that has been settled since it was offered an area stays as it is.
+pub fn Localities.take_offers(edit self, offers: [Locality]) {
+  claim every key, was in old @settled { @settled.get(key) == was }
+  claim every key, now in @settled { (old @settled).has(key) or offers.has(now) }
+
+  for offer in offers {
+    if not @settled.has(place_key(offer.wording)) { @settle(offer.wording, offer.areas) }
+  }
+}

@@ -1,4 +1,5 @@
 // The list of areas, and the form for one of them.
+import fields
 import icons { Icon }
 import text_search
 import extra/data_table
@@ -8,29 +9,40 @@ import ../files/writing { write_areas }
 import ../rules/areas { Area }
 import ../state
 import ./download_button { DownloadButton, download }
-import ./place_list { EntryDialog, ListHead, RowButtons }
+import ./place_list { EntryDialog, ListHead, RowButtons, searchable }
 
 // `replaced` is the listed area that's being changed, and is none for a new one.
 data Opened { replaced: Text? = none, entry: AreaEntry = AreaEntry {} }
 
-fn entry_for(area: Area) -> AreaEntry {
-  AreaEntry {
+data Line is fields.Fields { name: Text, lies_in: Text, also_called: Text, searched: Text }
+
+fn line_for(area: Area) -> Line {
+  lies_in = area.lies_in else ""
+  Line {
     name: area.name,
-    lies_in: area.lies_in else "",
+    lies_in,
     also_called: area.other_names.join("; "),
+    searched: searchable([area.name, lies_in] + area.other_names),
+  }
+}
+
+fn Line.opened(self) -> Opened {
+  Opened {
+    replaced: @name,
+    entry: AreaEntry { name: @name, lies_in: @lies_in, also_called: @also_called },
   }
 }
 
 pub view Areas() {
   var opened: Opened? = none
-  live entries = state.concordance.area_list.areas.map(entry_for)
+  live lines = state.concordance.area_list.areas.map(line_for)
   live columns = [
-    data_table.column("name", "Area", cell_class: "wrap"),
+    data_table.column("name", "Area", cell_class: "wrap", also_shows: ["searched"]),
     data_table.column("lies_in", "Lies in", cell_class: "wrap"),
     data_table.column("also_called", "Also called", cell_class: "wrap"),
     data_table.actions_column("Change or remove", width: 88),
   ]
-  live table = data_table.table(@entries, entry => entry.name, @columns, default_sort: "name")
+  live table = data_table.table(@lines, line => line.name, @columns, default_sort: "name")
 
   <section class="areas sheet" aria-label="Areas">
     <ListHead
@@ -46,14 +58,14 @@ pub view Areas() {
     <Unlisted on.pick={@opened = Opened { entry: AreaEntry { name: value } }}/>
     <data_table.Search table={@table} label="Search the areas"/>
     <data_table.Table table={@table} label="Areas" empty="No areas are listed yet.">
-      view cell(entry, field) {
+      view cell(line, field) {
         if field is "name" | "lies_in" | "also_called" {
-          "{@table.cell_text(entry, field)}"
+          "{@table.cell_text(line, field)}"
         } else {
           <RowButtons
-            name="the area {entry.name}"
-            on.edit={@opened = Opened { replaced: entry.name, entry }}
-            on.remove={state.remove_area(entry.name)}
+            name="the area {line.name}"
+            on.edit={@opened = line.opened()}
+            on.remove={state.remove_area(line.name)}
           />
         }
       }

@@ -27,7 +27,7 @@ test "the areas are listed, searched and downloaded" {
   go_to(tab, "Places")
   expect rows(tab) == six and tab.count(css(".unlisted")) == 0
 
-  tab.type("Search the areas", "FIFESHIRE")
+  tab.type("Search the areas", "FIFESHIRE.")
   expect becomes_true(5s, () => rows(tab) == ["Fife Scotland Fifeshire"])
   tab.click("Download CSV: Areas")
   expect last_download(tab).lines()[1..4]

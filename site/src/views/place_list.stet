@@ -46,3 +46,6 @@ pub view EntryDialog(title: Str, problem: Text?, children: view(), on.save, on.c
     </form>
   </dialog.AlertDialog>
 }
+
+// A search finds these whether or not it's typed with a closing period.
+pub fn searchable(names: [Text]) -> Text { names.map(name => "{name}.").join(" ") }

@@ -1,6 +1,7 @@
 // The screen with the lists of places.
 import ../state
 import ./area_list { Areas }
+import ./locality_list { Localities }
 
 pub view Places() {
   <header class="screen-head">
@@ -12,8 +13,8 @@ pub view Places() {
     </hgroup>
   </header>
   <div class="places">
-    <Areas/>
-    <Acceptances/>
+    <Localities/>
+    <div class="stack"><Areas/><Acceptances/></div>
   </div>
 }
 
