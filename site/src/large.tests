@@ -1,6 +1,7 @@
 // A collection of a realistic size: 400 species, of which every fourth is split, and 4,000
 // specimens.
-import test_tabs { becomes_true, css, open_tab }
+import test_tabs { becomes_true, css, open_tab, role }
+import ./scotland { load_file, open_with, with_areas }
 import ./steps { drop_file, go_to, last_download, pin_all, tally }
 
 with test_tabs
@@ -77,4 +78,34 @@ test "a question about thousands of specimens lets each be read" {
 
   tab.click("Load it")
   expect tab.is_visible("Loaded second.csv.")
+}
+
+fn wording(at: Int) -> Text {
+  "Roadside verge by the old mill two miles north of the ferry pier no. {at % 1000}"
+}
+
+test "10,000 specimens with 1,000 long wordings are settled, pinned and saved" {
+  set_time_limit(400s)
+  tab = open_with(with_areas())
+  load_file(
+    tab,
+    "specimens",
+    lines("number,name,locality", 10_000, at => "NMS-2027-{at},Bembex alba,{wording(at)}"),
+  )
+  load_file(tab, "localities", lines("locality,areas", 1000, at => "{wording(at)},Argyll"))
+  expect tally(tab) == "0 10,002 4 0"
+
+  pin_all(tab)
+  tab.reload()
+  expect tally(tab) == "10,002 0 4 0"
+
+  // A browser holds about 5 MB, and the names that sign the labels need some of that.
+  expect tab.stored(:unsent, "project") is some(saved) and saved.size < 4_000_000
+
+  go_to(tab, "Places")
+  tab.click("Change the wording {wording(0)}")
+  tab.type("Areas that it could mean", "Kent")
+  tab.click(role(:option, "Kent"))
+  tab.click("Save")
+  expect tally(tab) == "9,992 0 14 0"
 }

@@ -134,6 +134,11 @@ pub type Register {
 
 pub Register is Json
 
+// Most of a specimen's fields are blank, and a browser has little room.
+pub Specimen is Json { omits_defaults = true }
+pub Identification is Json { omits_defaults = true }
+pub LastRow is Json { omits_defaults = true }
+
 pub fn Register.new() -> Register { Register {} }
 
 // This is for a register that was saved without its last rows.
