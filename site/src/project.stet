@@ -9,10 +9,10 @@ import ./losses { Losses, ignored_columns, losses_in }
 import ./rules/areas { Area, Clash, list_of }
 import ./rules/atlas { Atlas, Region }
 import ./rules/concordance { Concordance, keeps_all_or_none }
-import ./rules/localities { applying_areas }
+import ./rules/localities { may_be_from }
 import ./rules/omissions { lists_every_omission }
 import ./rules/overwrites { lists_every_overwrite }
-import ./rules/plan { Case, assess }
+import ./rules/plan { Case, assess, passes_over_no_rival }
 import ./rules/reentry { has_taken_in }
 import ./rules/register { Register, Specimen, keeps_everything }
 import ./rules/replacements { lists_every_area_change, lists_every_locality_change }
@@ -137,7 +137,20 @@ pub fn Project.cases(self) -> List<Case> {
     }
   }
 
+  // Nor has it while another candidate is recorded in, inside or around an area that it may be
+  // from.
+  claim every case in result { passes_over_no_rival(@concordance, case) }
+
   assess(@concordance, @attested_areas(), @register.specimens.values())
+}
+
+// No range, mark or specimen differs, and nor does anything else but the two lists of places.
+spec fn differ_only_in_places(before: Project, after: Project) -> Bool {
+  (area_list, localities) = (after.concordance.area_list, after.concordance.localities)
+  identical(after, Project {
+    ..before,
+    concordance: Concordance { ..before.concordance, area_list, localities },
+  })
 }
 
 // Whether each entry in the ranges of a split's candidates is on the map, is a specimen's area,
@@ -158,7 +171,7 @@ spec fn has_only_real_areas(current: Project, old_name: Str) -> Bool {
 spec fn is_attested(current: Project, area: Str) -> Bool {
   (any region in current.atlas.regions { region.name == area })
     or any _, specimen in current.register.specimens {
-      applying_areas(current.concordance.localities, specimen).has(area)
+      may_be_from(current.concordance.localities, specimen, area)
     }
 }
 
@@ -178,6 +191,10 @@ pub fn Project.areas_in_use(self) -> Set<Text> {
 
 // Those, and any that's left only in a last row or an acceptance.
 fn Project.spellings_to_keep(self) -> List<Text> {
+  claim every _, row in @register.last_rows {
+    every area in row.areas { result.has(area) }
+  }
+
   loaded = @register.last_rows.values().flat_map(row => row.areas)
   Set.of(loaded + @concordance.accepted_areas.keys() + @areas_in_use().keys()).keys()
 }
@@ -199,6 +216,9 @@ pub fn Project.unlisted_areas(self) -> List<Text> {
 
 // Lists an area, in place of the `replaced` one if there is one, whose parts then lie in this.
 pub fn Project.put_area(edit self, replaced: Text?, entry: AreaEntry) {
+  claim differ_only_in_places(old self, self)
+  claim if fails { identical(self, old self) }
+
   list = copy @concordance.area_list
 
   // Its own names are left out, so that their capitals can be mended if nothing else uses them.
@@ -220,6 +240,9 @@ pub fn Project.wordings(self) -> List<Wording> {
 
 // Settles a wording, in place of the `replaced` one, which is blank if there's none.
 pub fn Project.put_locality(edit self, replaced: Str, wording: Str, chosen: [Text]) {
+  claim differ_only_in_places(old self, self)
+  claim if fails { identical(self, old self) }
+
   key = place_key(wording)
   if key.is_empty() {
     fail FileProblem { message: "A blank locality can't be settled." }
@@ -247,6 +270,9 @@ pub fn Project.load(edit self, source: Source, title: Str, text: Str) {
   claim identical(@concordance.accepted_areas, old @concordance.accepted_areas)
   claim if fails { identical(self, old self) }
   claim if source != :specimens { identical(@register, old @register) }
+  claim if source is :areas | :localities { differ_only_in_places(old self, self) }
+  claim source == :areas or identical(@concordance.area_list, old @concordance.area_list)
+  claim source == :localities or identical(@concordance.localities, old @concordance.localities)
   claim if source == :specimens and succeeds {
     any read_specimens returned records {
       (every record in records { has_taken_in(@register, record) })

@@ -43,6 +43,9 @@ pub fn AreaList.names(self) -> List<Text> { @positions.keys() }
 pub spec fn is_within(list: AreaList, inner: Str, outer: Str) -> Bool {
   decreases list.positions.get(inner) else 0
   claim if result { list.has(inner) == list.has(outer) }
+  claim if result {
+    (list.positions.get(outer) else 0) <= (list.positions.get(inner) else 0)
+  }
 
   area = list.get(inner) else return inner == outer
   area.is_called(outer) or (area.lies_in is some(around) and is_within(list, around, outer))
@@ -54,6 +57,9 @@ pub fn AreaList.lies_within(self, inner: Str, outer: Str) -> Bool {
   var at = @positions.get(inner) else return inner == outer
   goal = @positions.get(outer)
   while goal != at {
+    invariant 0 <= at < @areas.size
+    invariant is_within(self, inner, outer) == is_within(self, @areas[at].name, outer)
+
     around = @areas[at].lies_in else return false
     at = @positions[around]
   }

@@ -19,6 +19,7 @@ pub type Fate =
 // `attested` has the areas that a specimen or the map names.
 pub fn fate_of(concordance: Concordance, attested: Set<Text>, name: Str) -> Fate {
   claim if result is :whole(_) | :split(_) { has_no_wording(concordance, attested, name) }
+  claim leaves_out_no_successor(concordance, name, result)
 
   if not concordance.old_list.has(name) { return :not_listed }
   if hold_on_marks(concordance, name) is some(hold) { return :held(hold) }
@@ -38,6 +39,21 @@ pub fn fate_of(concordance: Concordance, attested: Set<Text>, name: Str) -> Fate
     :whole(successors[0])
   } else {
     :part_unnamed(successors[0])
+  }
+}
+
+// Whether a fate that can give a name has every species that the marks lead to.
+pub spec fn leaves_out_no_successor(concordance: Concordance, name: Str, fate: Fate) -> Bool {
+  every mark in concordance.marks {
+    if mark.pair.from == name
+        and mark.relation != :unrelated
+        and concordance.revised.get(mark.pair.to) is some(successor) {
+      match fate {
+        :whole(heir) => heir == successor
+        :split(candidates) => candidates.has(successor)
+        else => true
+      }
+    }
   }
 }
 

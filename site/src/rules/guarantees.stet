@@ -1,10 +1,11 @@
 // What a suggested name can be relied on for. Each is proved for every pair of checklists, every
 // set of marks and every locality.
-import ./areas { is_clear_of, is_covered }
+import ./areas { is_clear_of, is_covered, is_within }
 import ./concordance { Concordance, keeps_all_or_none }
 import ./fate { fate_of }
 import ./marks { Mark, Pair }
 import ./meaning { Beetle, is_true }
+import ./nesting { areas_that_meet_are_nested }
 import ./verdict { verdict_for }
 
 pub spec fn is_successor(mark: Mark, name: Str) -> Bool {
@@ -110,6 +111,25 @@ pub proof fn loading_hides_no_split(
       }
     }
   }
+
+  nothing_is_assumed(after, attested, name, locality)
+  other_parts_are_ruled_out(after, attested, name, locality)
+}
+
+proof fn other_parts_are_ruled_out(
+  concordance: Concordance,
+  attested: Set<Text>,
+  name: Str,
+  locality: [Text],
+) {
+  claim if verdict_for(concordance.area_list, fate_of(concordance, attested, name), locality)
+      is :suggest(suggested, _) {
+    every mark in concordance.marks {
+      if is_successor(mark, name) and mark.pair.to != suggested {
+        is_recorded_only_elsewhere(concordance, mark.pair.to, locality)
+      }
+    }
+  }
 }
 
 // The harm to avoid is a wrong label. If the marks are true, a name that rests on them is the
@@ -135,4 +155,22 @@ pub proof fn no_wrong_label(
 
   claim if found is :suggest(suggested, :marks) { beetle.revised_name == suggested }
   claim if found is :suggest(suggested, :range) and is_at_home { beetle.revised_name == suggested }
+}
+
+// A species is never ruled out of a locality if some one place is both in that and in its range.
+pub proof fn no_species_is_ruled_out_at_home(
+  concordance: Concordance,
+  name: Str,
+  locality: [Text],
+  place: Str,
+  area: Str,
+  entry: Str,
+) {
+  require locality.has(area) and is_within(concordance.area_list, place, area)
+  require concordance.revised.get(name) is some(species) and species.range.has(entry)
+  require is_within(concordance.area_list, place, entry)
+
+  claim not is_recorded_only_elsewhere(concordance, name, locality)
+
+  areas_that_meet_are_nested(concordance.area_list, place, area, entry)
 }

@@ -14,23 +14,26 @@ pub Localities is Json
 
 pub fn Localities.new() -> Localities { Localities {} }
 
-// This is empty if the wording isn't settled.
-pub fn Localities.areas_for(self, wording: Str) -> List<Text> {
-  if @settled.is_empty() { return [] }
-  @settled.get(place_key(wording))?.areas else []
+pub fn Localities.get(self, wording: Str) -> Locality? {
+  claim result == @settled.get(place_key(wording))
+
+  if @settled.is_empty() { none } else { @settled.get(place_key(wording)) }
 }
+
+// This is empty if the wording isn't settled.
+pub fn Localities.areas_for(self, wording: Str) -> List<Text> { @get(wording)?.areas else [] }
 
 // The areas that a specimen counts as having, in every rule about names.
 pub fn Localities.areas_of(self, specimen: Specimen) -> List<Text> {
-  claim result == applying_areas(self, specimen)
+  claim every area: Text { result.has(area) == may_be_from(self, specimen, area) }
 
   if specimen.areas.is_empty() { @areas_for(specimen.place) } else { specimen.areas }
 }
 
 // A specimen's own areas always win.
-pub spec fn applying_areas(list: Localities, specimen: Specimen) -> [Text] {
-  if specimen.areas.size > 0 { return specimen.areas }
-  if list.settled.get(place_key(specimen.place)) is some(locality) { locality.areas } else { [] }
+pub spec fn may_be_from(list: Localities, specimen: Specimen, area: Str) -> Bool {
+  if specimen.areas.size > 0 { return specimen.areas.has(area) }
+  list.get(specimen.place) is some(locality) and locality.areas.has(area)
 }
 
 // With no areas, this leaves the wording unsettled.

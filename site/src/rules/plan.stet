@@ -1,7 +1,8 @@
 // Where each specimen stands, and the labels that follow from that.
+import ./areas { is_within }
 import ./concordance { Concordance }
-import ./fate { Fate, Hold, fate_of, has_no_wording }
-import ./localities { applying_areas }
+import ./fate { Fate, Hold, fate_of, has_no_wording, leaves_out_no_successor }
+import ./localities { may_be_from }
 import ./ranges { Doubt }
 import ./register { Basis, Identification, Register, Specimen, changes_only }
 import ./verdict { verdict_for }
@@ -42,6 +43,15 @@ pub fn Case.is_superseded(self) -> Bool {
 
 // An expert's word stands. Any other new label counts only while the marks still lead to its name.
 fn status_of(concordance: Concordance, fate: Fate, specimen: Specimen, areas: [Text]) -> Status {
+  proved require leaves_out_no_successor(concordance, specimen.old_name(), fate)
+  proved require every area: Text {
+    areas.has(area) == may_be_from(concordance.localities, specimen, area)
+  }
+
+  claim if result.revised_name() is some(name) and specimen.latest().basis != :expert {
+    has_no_rival(concordance, specimen, name)
+  }
+
   latest = specimen.latest()
   if latest.basis == :expert {
     if not concordance.revised.has(latest.name) { return :examine(:name_withdrawn) }
@@ -74,7 +84,7 @@ spec fn due_name(concordance: Concordance, attested: Set<Text>, specimen: Specim
   match verdict_for(
     concordance.area_list,
     fate_of(concordance, attested, specimen.old_name()),
-    applying_areas(concordance.localities, specimen),
+    concordance.localities.areas_of(specimen),
   ) {
     :suggest(name, _) if not goes_against_expert(specimen, name) => name
     else => none
@@ -145,15 +155,39 @@ spec fn rests_on_no_wording(concordance: Concordance, attested: Set<Text>, case:
     or has_no_wording(concordance, attested, case.specimen.old_name())
 }
 
+// Unless an expert named it, no other candidate is recorded in, inside or around any area that the
+// specimen could be from.
+pub spec fn passes_over_no_rival(lists: Concordance, case: Case) -> Bool {
+  name = case.status.revised_name() else return true
+  case.specimen.latest().basis == :expert or has_no_rival(lists, case.specimen, name)
+}
+
+spec fn has_no_rival(lists: Concordance, specimen: Specimen, name: Str) -> Bool {
+  every mark in lists.marks {
+    if mark.pair.from == specimen.old_name()
+        and mark.relation != :unrelated
+        and mark.pair.to != name
+        and lists.revised.get(mark.pair.to) is some(rival) {
+      every area: Text {
+        not may_be_from(lists.localities, specimen, area) or every entry in rival.range {
+          not is_within(lists.area_list, area, entry)
+            and not is_within(lists.area_list, entry, area)
+        }
+      }
+    }
+  }
+}
+
 pub fn assess(concordance: Concordance, attested: Set<Text>, specimens: [Specimen]) -> List<Case> {
   claim result.size == specimens.size
   claim every at in 0..specimens.size {
     result[at].specimen == specimens[at]
-      and result[at].areas == applying_areas(concordance.localities, specimens[at])
+      and result[at].areas == concordance.localities.areas_of(specimens[at])
       and is_due(concordance, attested, specimens[at], result[at].status)
   }
 
   claim every case in result { rests_on_no_wording(concordance, attested, case) }
+  claim every case in result { passes_over_no_rival(concordance, case) }
 
   // A species may have hundreds of specimens, so its fate is worked out once.
   var fates = Map<Text, Fate>(), cases = List<Case>()
@@ -163,10 +197,12 @@ pub fn assess(concordance: Concordance, attested: Set<Text>, specimens: [Specime
       if fate is :whole(_) | :split(_) { has_no_wording(concordance, attested, known) }
     }
 
+    invariant every known, fate in fates { leaves_out_no_successor(concordance, known, fate) }
     invariant every case in cases { rests_on_no_wording(concordance, attested, case) }
+    invariant every case in cases { passes_over_no_rival(concordance, case) }
     invariant cases.size == done and every at in 0..done {
       cases[at].specimen == specimens[at]
-        and cases[at].areas == applying_areas(concordance.localities, specimens[at])
+        and cases[at].areas == concordance.localities.areas_of(specimens[at])
         and is_due(concordance, attested, specimens[at], cases[at].status)
     }
 

@@ -28,6 +28,12 @@ pub type Doubt =
 pub type Choice = only(Species) | doubt(Doubt)
 
 pub fn fit(list: AreaList, range: [Text], locality: [Text]) -> Fit {
+  claim (result == :unknown) == range.is_empty()
+  claim (result == :outside)
+    == (not range.is_empty() and every area in locality { is_clear_of(list, range, area) })
+  claim (result == :inside)
+    == (not locality.is_empty() and every area in locality { is_covered(list, range, area) })
+
   if range.is_empty() { return :unknown }
   if not locality.any(area => list.touches(range, area)) { return :outside }
   if locality.all(area => list.covers(range, area)) { :inside } else { :partly }
