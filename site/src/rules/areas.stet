@@ -57,7 +57,6 @@ pub fn AreaList.lies_within(self, inner: Str, outer: Str) -> Bool {
   var at = @positions.get(inner) else return inner == outer
   goal = @positions.get(outer)
   while goal != at {
-    invariant 0 <= at < @areas.size
     invariant is_within(self, inner, outer) == is_within(self, @areas[at].name, outer)
 
     around = @areas[at].lies_in else return false

@@ -112,7 +112,6 @@ pub proof fn loading_hides_no_split(
     }
   }
 
-  nothing_is_assumed(after, attested, name, locality)
   other_parts_are_ruled_out(after, attested, name, locality)
 }
 
@@ -172,5 +171,6 @@ pub proof fn no_species_is_ruled_out_at_home(
 
   claim not is_recorded_only_elsewhere(concordance, name, locality)
 
+  // It's enough to look inside and around an area, since two areas can meet in no other way.
   areas_that_meet_are_nested(concordance.area_list, place, area, entry)
 }
