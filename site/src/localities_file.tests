@@ -1,6 +1,7 @@
 // Loading a list of localities, and what a settled wording does to its specimens.
 import test_tabs { css }
 import ./files/backup { read_backup, write_backup }
+import ./files/sheet { FileProblem }
 import ./files/writing { write_queue, write_specimens }
 import ./project { Project }
 import ./rules/marks { Pair }
@@ -135,4 +136,11 @@ test "a wording that Redo brings back is spelled as the project now has it" {
   current.load(:specimens, "", "number,name,areas\n13,Bembex alba,WALES\n")
   current.go_back_to(settled("Mill Lane,Wales", alba_range: "Scotland; Wales").concordance)
   expect outcomes(current)[6] == "alba"
+}
+
+test "a backup is refused if a wording has been edited to differ from the one that it settles" {
+  saved = write_backup(settled("Mill Lane,Argyll"))
+  expect read_backup(saved.replace(`"wording":"Mill Lane"`, `"wording":"Quay"`)) fails FileProblem {
+    ..,
+  }
 }

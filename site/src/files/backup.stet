@@ -21,7 +21,8 @@ pub fn read_backup(text: Str) -> Project {
   if json.try_decode<Backup>(text)?.specimen_names_project is some(restored)
       and has_no_repeats(restored.concordance.old_list)
       and has_no_repeats(restored.concordance.revised)
-      and has_one_spelling_each(restored.concordance.area_list.names()) {
+      and has_one_spelling_each(restored.concordance.area_list.names())
+      and restored.concordance.localities.settled.all((key, it) => key == place_key(it.wording)) {
     return restored
   }
 

@@ -57,7 +57,7 @@ pub view ProjectCard() {
 }
 
 fn offer(question: Str, next: Project) {
-  detail = "This replaces the checklists, marks and specimens that are here, and can't be undone. Save a backup first if you want to keep them."
+  detail = "This replaces the checklists, marks, places and specimens that are here, and can't be undone. Save a backup first if you want to keep them."
   if await dialog.confirm(
     question,
     detail: detail,
