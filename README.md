@@ -69,21 +69,37 @@ identifications. A file replaces its list, and its question names whatever would
   has the wording and no areas of its own, and count as its areas in every rule about names. The
   Register's download has only its own under "areas". A blank locality can't be settled.
 - **An offer** is made only where the whole wording is a name of an area that's listed, mapped or in a range.
+- **The counts** leave out specimens that have their own areas. For the order, a species is split if it has
+  two links that aren't marked unrelated, even before they're marked.
+- **Removing an area** leaves its parts in whatever was around it. **Renaming one** takes its parts along,
+  but a range, specimen or wording that has the old name keeps it. So add that as another name.
+- **In a file of areas,** rows for one area add up. The question also names an area that would only gain a
+  name, or one to lie in. A comma, semicolon or bar is dropped from an area's name, as on the map.
+- **In a file of localities,** a row with no areas leaves its wording unsettled. Two rows that give one
+  wording different areas have the file refused.
+- **A name keeps the spelling that the project first met.** Its capitals can be changed on Places only while
+  nothing else uses it.
+- **Two ranges are the same if each takes in all of the other,** by whatever names. That decides the plain
+  pairs, and whether a checklist that's loaded again takes off marks. Names warns if Scotland becomes
+  "Fife; Argyll". But a row of specimens is compared as written, so it asks before "Fife" replaces "Fifeshire".
+- **The map** hatches a polygon if the species is recorded throughout it, and dashes its border if the range
+  has only an area inside it. A pin goes in the smallest polygon that is its area or lies around it. So a
+  specimen from "Scotland" has no pin on a map of counties.
 
 ## The rules, and what's proved
 
 The rules are in site/src/rules, which has no vars or views. These are proved for every input, and each
-says where its proof stops. Two are checked at run time. A saved project or a backup is checked as it's
-read, for specimens that have no identification or are under the wrong number, and a file is checked as
-it's loaded, against what was agreed to.
+says where its proof stops. Some are checked at run time. A saved project or a backup is checked as it's
+read, for specimens that have no identification or are under the wrong number, and for areas that clash.
+A file is checked as it's loaded, against what was agreed to.
 
 ### Names
 
 - **A specimen from a split species gets a suggested name only when exactly one candidate fits its
   locality** (guarantees.stet). Reading ranges and matching the spellings of areas are only tested.
 - **Only an expert names a split's specimen while a candidate's range has an entry that's on no map, is no
-  specimen's area and hasn't been accepted.** No file changes what has been accepted (project.stet). That
-  Names warns of just those entries is only tested.
+  specimen's area, isn't listed and hasn't been accepted.** No file changes what has been accepted
+  (project.stet). That Names warns of just those entries is only tested.
 - **A fully marked species does get its suggestions.** A listed species waits exactly when one of its
   marks is missing or at fault, or it's split and a range has such an entry. Otherwise a renaming or a
   merger names every specimen, and a split names each that one candidate fits alone (completeness.stet).
@@ -104,6 +120,25 @@ it's loaded, against what was agreed to.
   and if it rejects none, all of them can be true at once (meaning.stet).
 - **True marks give true names.** For a split, that also needs the beetle to be one of the marked
   candidates, collected within its recorded range (guarantees.stet).
+
+### Places
+
+- **No specimen is named by locality while another candidate is recorded in, inside or around any area that
+  it could be from:** its own, or its wording's if it has none (project.stet, plan.stet). No species is ruled
+  out of a locality that shares any place with its range (guarantees.stet). Both go by the lists as they're
+  saved. That those hold what a file or a form said, and which wordings count as the same, are only tested.
+- **No area ever lies inside itself, and no name means two areas** (areas.stet, nesting.stet). This is checked
+  whenever an area is added, and as a saved list is read. That a clash is refused with its areas named, that
+  nothing else is, and that two spellings count as one name, are only tested.
+- **Neither list rewrites a range, a mark or a specimen.** Loading one, or saving an entry, changes nothing
+  but the lists, and a refusal changes nothing at all. No other file changes them (project.stet). Removing
+  an entry and taking offers are given only their own list to change. Undo is only tested.
+- **With both lists empty, areas are compared by name alone,** and a specimen has only its own (nesting.stet).
+  That an earlier project opens with them empty is only tested.
+- **No file changes or drops a listed area or a settled wording without a yes,** and its question has each
+  one (app.stet, project.stet, replacements.stet). This too is checked on every load.
+- **Taking offers changes no wording that's settled** (localities.stet). Which areas are offered, and the
+  wordings' counts and order, are only tested.
 
 ### Specimens
 
@@ -147,7 +182,7 @@ it's loaded, against what was agreed to.
 - **No label or move goes against the last determination that an expert recorded here,** whatever has been
   marked or loaded since (plan.stet).
 - **No specimen is left out.** One with a name is among the labels to pin until it's among those pinned
-  (plan.stet). One without is in the queue, unless it's waiting on marks, and the expert's shortlist has
+  (plan.stet). One without is in the queue, unless it's waiting, and the expert's shortlist has
   every candidate that its locality doesn't rule out (queue.stet). Which reason it gets is only tested.
 - **The moves list just the named specimens that aren't in their species' chosen drawer,** each once.
   Recording a move, or putting it back, changes the drawer of each that's still where the move starts, and
@@ -189,15 +224,19 @@ a screen, but not on paper.
   rules as it opens, and keeps its marks. It has no record of the rows last loaded, so each number's next
   row is taken as a repeat if the specimen was saved with areas, and the row has them all and no other
   locality. Any other row corrects. A notice counts the specimens for which that was a guess, and names
-  the first eight. An earlier version either can't open what this one saves, or drops its acceptances.
+  the first eight. An earlier version either can't open what this one saves, or drops both lists of
+  places, and perhaps the acceptances.
 - A project is for one revision. It's tested with 400 species and 4,000 specimens. Marking slows with the
   square of the number of species: a mark took under a second with 1,000, and about 12 seconds with 4,000.
-  A browser stores about 5 MB, and the page says so if a save fails.
+  It's also tested with 10,000 pinned specimens of one species and 1,000 long wordings, which take 3.8 MB.
+  There a mark took about a second, and a wording half that. A browser stores about 5 MB, and the page says
+  so if a save fails.
 - Before a CSV file is loaded, the page asks about each column that has something in it and that its card
   doesn't list, including one with no heading. In a file of specimens, the Register's own "later
   identifications", "revised name" and "status" don't count.
-- Under "range", "areas" and "earlier identifications", a line break separates entries as a semicolon does.
-  In any other cell it counts as a space. Entries that an earlier version ran together stay as they are.
+- Under "range", "areas", "lies in", "also called" and "earlier identifications", a line break separates
+  entries as a semicolon does. In any other cell it counts as a space. Entries that an earlier version ran
+  together stay as they are.
 - A row fills in a missing drawer, and never changes one. If "Put back" leaves a specimen with none after
   its row gave one, the same row doesn't fill it in again. An earlier version didn't record a row's drawer,
   so its last file does fill in those that it left out.
@@ -214,4 +253,5 @@ a screen, but not on paper.
 The page uses the look, data_table, zoomable, undo, uploads, icons, dialog, toasts, tabs, tooltips,
 shortcuts and combobox. It leaves out panes, since its columns have to stack on a phone; sortable, since a
 drawer follows from a name and isn't chosen by dragging; and tree_view and diff_view, since the links
-between the lists are many to many. There are few enough commands to need no menus.
+between the lists are many to many. The areas are a table and not a tree_view, since they need a search
+and a column of other names. There are few enough commands to need no menus.
