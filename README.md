@@ -16,7 +16,8 @@ It's written in Stet, whose pages are experimental. It has been tried only in Ch
 1. **Names.** Pick an old species, and mark it as equal to, broader than, narrower than or overlapping
    each revised name. The page explains marks that can't both be true, and maps the ranges that resolve
    a split. Try *Noctilampra vesper*, and try calling it equal to itself.
-2. **Labels.** Print the new labels, and record them once they're on their pins.
+2. **Labels.** Print the new labels, and record them once they're on their pins. Tick "Skip unchanged
+   names" to leave out those that would say nothing new.
 3. **Drawers.** See the cabinet before and after, and record each move once it's made.
 4. **Examination.** Each doubtful specimen is queued with its reason. Open one to record an expert's name.
 5. **Register.** Search the specimens, and download them with all their identifications.
@@ -54,7 +55,29 @@ It's written in Stet, whose pages are experimental. It has been tried only in Ch
 - **What if nobody states a split?** The page can't know of it. It warns when a range has shrunk, or a
   new species of the same genus may share the range, but still follows the manager's marks. Marking the new
   one unrelated to an old species clears the warning for that species alone.
-- **Does an unchanged name get a new label?** Yes, since the label says which checklist it follows.
+- **Does an unchanged name get a new label?** Yes, since the label says which checklist it follows, unless
+  it's skipped as below.
+
+## Which specimens are skipped
+
+While "Skip unchanged names" is ticked under Labels, a specimen has the status "Label stands" if its whole
+species keeps its name, and its last identification is the catalog's and has that name. So it has to be marked
+first, as equal to or narrower than itself. It may have absorbed another, or have a corrected author. The
+specimen is left out of the labels to pin, is never recorded as pinned, and still moves to its species' drawer.
+
+These are never skipped:
+
+- **A specimen of a split species, even if it keeps its name.** The name now means less than it did on the old
+  label, and the brief says that an unchanged name is never assumed to have unchanged scope after a split.
+- **An expert's determination,** even if it confirms the name. If the catalog has since gone to another name
+  and back before that label was pinned, the specimen still gets a label.
+- **A specimen whose last identification was pinned here.** It's relabeled if that has its revised name, and
+  otherwise needs a new label, even to go back to its old name.
+
+The box starts unticked, and unticking it brings the skipped labels back. It's saved and backed up, outlasts
+files, and is covered by Undo. It belongs to the project, so the one that replaces the example starts unticked.
+**The limit is that the catalog's last identification is taken to be on the pin,** even if a row has corrected
+it since another label was pinned here.
 
 ## Places
 
@@ -72,7 +95,8 @@ identifications. A file replaces its list, and its question names whatever would
 - **The counts** leave out specimens that have their own areas. For the order, a species is split if it has
   two links that aren't marked unrelated, even before they're marked.
 - **Removing an area** leaves its parts in whatever was around it. **Renaming one** takes its parts along,
-  but a range, specimen or wording that has the old name keeps it. So add that as another name.
+  and keeps its old name as another name if a range of either checklist, a specimen's areas, a settled wording's
+  areas or the map has it. A later edit can remove that. So the same edit can't put it inside its old name.
 - **In a file of areas,** rows for one area add up. The question also names an area that would only gain a
   name, or one to lie in. A comma, semicolon or bar is dropped from an area's name, as on the map.
 - **In a file of localities,** a row with no areas leaves its wording unsettled. Two rows that give one
@@ -196,8 +220,8 @@ a screen, but not on paper.
 
 - An expert's determination outranks the marks. Any other new label stops counting if the marks, ranges or
   places change so that they no longer lead to it. It stays in the history, and the Register can list those.
-- Undo covers the checklists, synonyms, marks, acceptances and places. A wrong identification is corrected
-  by adding another.
+- Undo covers the checklists, synonyms, marks, acceptances, places and "Skip unchanged names". A wrong
+  identification is corrected by adding another.
 - Loading a checklist again takes the marks off each species if its entry, or that of a name that it's
   marked against, has a different author or range, or has come or gone. It also replaces ranges that were
   edited on the page. It's cited by the file's name, unless a title has been typed under "Cite it as". One
