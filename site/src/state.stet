@@ -46,6 +46,7 @@ var history = undo.History<Concordance>.new(max_steps: 100)
 pub live current: Project = @store.value
 pub live concordance = @current.concordance
 pub live cases = @current.cases()
+pub live stages = plan.Stage.all.filter(stage => stage != :stands or @concordance.skips_unchanged)
 pub live pending_moves = moves_for(@concordance.revised, @cases)
 pub live signatures: Signatures = @signature_store.value
 pub live areas = @current.areas()

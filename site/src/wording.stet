@@ -33,6 +33,7 @@ pub table explanation_of(doubt: Doubt) -> Str {
 pub fn reason_for(status: Status) -> Text {
   match status {
     :relabeled(_) => "Relabeled"
+    :stands(_) => "Label stands"
     :ready(_, basis) => "Named {basis.label}"
     :examine(doubt) => title_of(doubt)
     :wait(:doubtful_range) => "Waiting on a range"

@@ -9,6 +9,7 @@ import ./marks { Mark, Pair, Relation }
 pub data Synonym { pair: Pair, is_in_part: Bool = false }
 
 // `accepted_areas` are entries in ranges that the manager has said are areas of their own.
+// `skips_unchanged` is her choice to do without the labels that would say nothing new.
 pub data Concordance {
   old_list: Checklist = Checklist { title: "Old checklist" },
   revised: Checklist = Checklist { title: "Revised checklist" },
@@ -18,6 +19,7 @@ pub data Concordance {
   accepted_areas: Set<Text> = Set(),
   area_list: AreaList = AreaList(),
   localities: Localities = Localities(),
+  skips_unchanged: Bool = false,
 }
 
 // A lead is a revised name that's connected with this old one by a stated synonym, by being the

@@ -7,10 +7,17 @@ import ./ranges { Doubt }
 import ./register { Basis, Identification, Register, Specimen, changes_only }
 import ./verdict { verdict_for }
 
-pub type Status = relabeled(Text) | ready(name: Text, basis: Basis) | examine(Doubt) | wait(Hold)
+pub type Status =
+  | relabeled(Text)
+  // The label that it came with has this name already, so its new one is skipped.
+  | stands(Text)
+  | ready(name: Text, basis: Basis)
+  | examine(Doubt)
+  | wait(Hold)
 
 pub table Stage | label: Str {
   relabeled     | "Relabeled"
+  stands        | "Label stands"
   ready         | "Ready to relabel"
   examine       | "For an expert"
   wait          | "Waiting"
@@ -22,6 +29,7 @@ pub data Case { specimen: Specimen, areas: List<Text>, status: Status }
 pub fn Status.stage(self) -> Stage {
   match self {
     :relabeled(_) => :relabeled
+    :stands(_) => :stands
     :ready(_, _) => :ready
     :examine(_) => :examine
     :wait(_) => :wait
@@ -31,7 +39,7 @@ pub fn Status.stage(self) -> Stage {
 // The name under the revised checklist, if that's settled.
 pub fn Status.revised_name(self) -> Text? {
   match self {
-    :relabeled(name) | :ready(name, _) => name
+    :relabeled(name) | :stands(name) | :ready(name, _) => name
     else => none
   }
 }
@@ -64,9 +72,14 @@ fn status_of(concordance: Concordance, fate: Fate, specimen: Specimen, areas: [T
 
   // If the catalog has changed the old name since an expert saw it, either of them may be right.
   determined = specimen.expert_name()
+
+  // An expert's label may still be owed, though the catalog has had its say since.
+  may_skip = concordance.skips_unchanged and not specimen.awaits_label
   match verdict_for(concordance.area_list, fate, areas) {
     :suggest(name, _) if determined is not none and determined != name => :examine(:expert_differs)
     :suggest(name, _) if latest.basis != :catalog and latest.name == name => :relabeled(name)
+    // A name that rests on a range comes from a split, and means less than it did on the old label.
+    :suggest(name, :marks) if may_skip and latest.name == name => :stands(name)
     :suggest(name, :marks) => :ready(name, :marks)
     :suggest(name, :range) => :ready(name, :range)
     :examine(doubt) => :examine(doubt)
@@ -101,11 +114,27 @@ spec fn is_pinned_as(specimen: Specimen, name: Str) -> Bool {
   }
 }
 
-// A specimen with a name needs a label until that's pinned. One without needs an expert, unless the
-// manager has still to settle its species and no expert has seen it.
+// Whether the specimen came with this name, all of its species keeps it, and no label is owed.
+spec fn is_unchanged(
+  concordance: Concordance,
+  attested: Set<Text>,
+  specimen: Specimen,
+  name: Str,
+) -> Bool {
+  specimen.latest().basis == :catalog
+    and specimen.latest().name == name
+    and not specimen.awaits_label
+    and fate_of(concordance, attested, name) is :whole(heir)
+    and heir.name == name
+}
+
+// A specimen with a name needs a label until that's pinned, unless it's skipped. One without needs
+// an expert, unless the manager has still to settle its species and no expert has seen it.
 spec fn due_stage(concordance: Concordance, attested: Set<Text>, specimen: Specimen) -> Stage {
   if due_name(concordance, attested, specimen) is some(name) {
-    return if is_pinned_as(specimen, name) { :relabeled } else { :ready }
+    if is_pinned_as(specimen, name) { return :relabeled }
+    is_skipped = concordance.skips_unchanged and is_unchanged(concordance, attested, specimen, name)
+    return if is_skipped { :stands } else { :ready }
   }
 
   is_held = fate_of(concordance, attested, specimen.old_name()) is :held(_)

@@ -1,10 +1,10 @@
 // The page's title, and how far the collection has come.
-import ../rules/plan { Stage }
 import ../state
 import ./beetle { Drawing }
 
 pub view Masthead() {
-  live counts = Stage.all.map(stage => (stage, state.cases.count(it => it.status.stage() == stage)))
+  live counts =
+    state.stages.map(stage => (stage, state.cases.count(it => it.status.stage() == stage)))
 
   <header>
     <div class="title">

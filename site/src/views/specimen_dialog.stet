@@ -104,6 +104,7 @@ view Standing(case: Case) {
   <p class="standing" role="status">
     match case.status {
       :relabeled(name) => <span>"It has its new label, as "<i>{name}</i>"."</span>
+      :stands(name) => <span>"It's still "<i>{name}</i>", so it needs no new label."</span>
       :ready(name, basis) => <span>"It can be relabeled as "<i>{name}</i>", {basis.label}."</span>
       :examine(doubt) => <span><strong>"{title_of(doubt)}. "</strong>{explanation_of(doubt)}</span>
       :wait(:doubtful_range) => <span>

@@ -42,7 +42,7 @@ pub view Specimens() {
   }
 
   live stages =
-    Stage.all.map(stage => data_table.FilterOption { value: stage.name, label: stage.label })
+    state.stages.map(stage => data_table.FilterOption { value: stage.name, label: stage.label })
   live columns = [
     data_table.column("number", "Number"),
     data_table.column("old_name", "Old name", filter: true),
