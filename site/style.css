@@ -12,6 +12,7 @@
   --baize: #17362b;
   --paper: light-dark(#f3eee1, #141613);
   --done: light-dark(#23704f, #7fd0a4);
+  --stands: light-dark(#5d6552, #d3d8c4);
   --ready: light-dark(#1f6796, #8cc6ee);
   --expert: light-dark(#96590a, #f0b95c);
   --waiting: light-dark(#7a4aa0, #cdaeea);
@@ -29,6 +30,7 @@ i { font-family: var(--font-heading); font-size: 1.1em }
 .stage { color: var(--stage); font-weight: 600; white-space: nowrap }
 .stage::before { content: "● " / "" }
 .stage-relabeled { --stage: var(--done) }
+.stage-stands { --stage: var(--stands) }
 .stage-ready { --stage: var(--ready) }
 .stage-examine { --stage: var(--expert) }
 .stage-wait { --stage: var(--waiting) }

@@ -128,7 +128,7 @@ view UndoButtons() {
     <button
       class="ghost icon"
       aria-label="Undo"
-      data-tip="Undo a change to the marks, checklists or places"
+      data-tip="Undo a change to the marks, checklists, places or skipping"
       disabled={not state.can_undo}
       on.click={state.step_back()}
     >

@@ -39,8 +39,8 @@ live set_aside = storage.slot("project.unread", "", from_text: as_found, area: :
 
 fn as_found(text: Str) -> Text? { text }
 
-// Undo covers the checklists, their marks, the accepted areas and the places. It leaves out the
-// register, which only ever grows.
+// Undo covers the checklists, their marks, the accepted areas, the places and the choice to skip
+// labels. It leaves out the register, which only ever grows.
 var history = undo.History<Concordance>.new(max_steps: 100)
 
 pub live current: Project = @store.value
@@ -130,6 +130,8 @@ pub fn put_locality(replaced: Str, wording: Str, chosen: [Text]) {
 pub fn unsettle(wording: Str) { revise(it => it.localities.settle(wording, [])) }
 
 pub fn take_offers(offers: [Locality]) { revise(it => it.localities.take_offers(offers)) }
+
+pub fn skip_unchanged(is_wanted: Bool) { revise(it => it.skips_unchanged = is_wanted) }
 
 pub fn set_drawer(name: Str, drawer: Str) {
   revise(it => it.revised.set_drawer(name, tidy(drawer)))

@@ -1,7 +1,8 @@
 // The steps and questions that the page tests share.
 import test_tabs { BrowserTab, css }
 
-// How many specimens are relabeled, ready, for an expert and waiting.
+// How many specimens are relabeled, ready, for an expert and waiting. While unchanged names are
+// skipped, the count of those comes second.
 pub fn tally(tab: BrowserTab) -> Text { tab.texts(css(".tally strong")).join(" ") }
 
 // Fills in the expert's form for the specimen that's open.

@@ -7,6 +7,7 @@
 }
 
 .options label { display: flex; align-items: center; gap: 0.5rem; white-space: nowrap }
+.skipped { margin: 0 }
 
 .batches { display: flex; flex-wrap: wrap; gap: 1rem }
 .batch { flex: 1 1 auto; padding: 0.8rem 1rem 1rem }

@@ -52,6 +52,7 @@ pub view Labels() {
         />
       </label>
     }
+    <Skipping/>
   </div>
   if @labels.is_empty() {
     <p class="empty">
@@ -67,6 +68,21 @@ pub view Labels() {
       <Batch name={name} texts={batch} is_pinned={@shows_pinned}/>
     }
   </div>
+}
+
+view Skipping() {
+  live is_ticked = state.concordance.skips_unchanged
+  live skipped = state.cases.count(case => case.status.stage() == :stands)
+
+  <label>
+    <input type="checkbox" checked={@is_ticked} on.change={state.skip_unchanged(checked)}/>
+    "Skip unchanged names"
+  </label>
+  if @is_ticked {
+    <p class="skipped muted" role="status">
+      "{@skipped.with_noun("label was", "labels were")} skipped. A split's specimens and an expert's determinations still get theirs."
+    </p>
+  }
 }
 
 fn by_name(texts: [LabelText]) -> Map<Text, List<LabelText>> {
