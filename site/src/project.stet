@@ -215,6 +215,7 @@ pub fn Project.unlisted_areas(self) -> List<Text> {
 }
 
 // Lists an area, in place of the `replaced` one if there is one, whose parts then lie in this.
+// If it's renamed, whatever uses the old name still means it.
 pub fn Project.put_area(edit self, replaced: Text?, entry: AreaEntry) {
   claim differ_only_in_places(old self, self)
   claim if fails { identical(self, old self) }
@@ -225,10 +226,14 @@ pub fn Project.put_area(edit self, replaced: Text?, entry: AreaEntry) {
   others = list.names().filter(name => list.main_name(name) != replaced)
   var gazetteer = Gazetteer(known: @spellings_to_keep() + others)
   name = gazetteer.region(entry.name)
-  kept = if replaced is some(was) { list.without(was, name) } else { list.areas }
+  var kept = if replaced is some(was) { list.without(was, name) } else { list.areas }
   if kept.any(area => area.name == name) {
     was = replaced else fail FileProblem { message: "{name} is listed already." }
     fail FileProblem { message: refusal_for(Clash.shared_name(name, name, was)) }
+  }
+
+  if replaced is some(was) and was != name and @areas_in_use().has(was) {
+    kept.push(Area { name, other_names: [was] })
   }
 
   @concordance.area_list = list_with(kept, [entry], edit gazetteer)

@@ -131,7 +131,9 @@ view AreaForm(opened: Opened, on.close) {
     <label>
       "Also called"
       <input aria-label="Also called" value={edit @entry.also_called}/>
-      <small>"Put semicolons between several names."</small>
+      <small>
+        "Put semicolons between several names. If you rename an area, its old name is added here if that's in use."
+      </small>
     </label>
   </EntryDialog>
 }

@@ -71,16 +71,38 @@ test "an area's parts follow it when it's renamed, and move outward when it's re
   tab = open_with(with_areas())
   go_to(tab, "Places")
   change(tab, "Argyll", "Name", "Lorn")
-  expect rows(tab)[3..5] == ["Lorn Scotland", "Oban Lorn"]
-  expect tab.texts(css(".unlisted button")) == ["Argyll"]
+  expect rows(tab)[3..5] == ["Lorn Scotland Argyll", "Oban Lorn"]
+  expect tab.count(css(".unlisted")) == 0
 
   change(tab, "Lorn", "Name", "LORN")
-  expect rows(tab)[3..5] == ["LORN Scotland", "Oban LORN"]
+  expect rows(tab)[3..5] == ["LORN Scotland Argyll", "Oban LORN"]
   tab.click("Remove the area LORN")
   expect rows(tab)[3..] == ["Oban Scotland", "Scotland"]
 
   for _ in 0..3 { tab.click("Undo") }
   expect rows(tab) == six
+}
+
+test "a renamed area keeps its old name if that's in use, until a later edit removes it" {
+  set_time_limit(120s)
+  tab = open_with(with_areas())
+  go_to(tab, "Places")
+  change(tab, "Fife", "Name", "Kingdom of Fife")
+  expect rows(tab)[3] == "Kingdom of Fife Scotland Fife; Fifeshire"
+  expect tab.count(css(".unlisted")) == 0
+  go_to(tab, "Names")
+  expect tab.texts(css(".outcomes li")).has("3 More than one species fits 1 2 5")
+
+  go_to(tab, "Places")
+  tab.click("Undo")
+  expect rows(tab) == six and tab.is_disabled("Undo")
+  change(tab, "Oban", "Name", "Oban Bay")
+  expect rows(tab)[4] == "Oban Bay Argyll"
+
+  change(tab, "Fife", "Name", "Kingdom of Fife")
+  change(tab, "Kingdom of Fife", "Also called", "Fifeshire")
+  expect rows(tab)[3] == "Kingdom of Fife Scotland Fifeshire"
+  expect tab.texts(css(".unlisted button")) == ["Fife"]
 }
 
 test "an unlisted area is pointed out, and can be listed from there" {
