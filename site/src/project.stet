@@ -16,6 +16,7 @@ import ./rules/plan { Case, assess, passes_over_no_rival }
 import ./rules/reentry { has_taken_in }
 import ./rules/register { Register, Specimen, keeps_everything }
 import ./rules/replacements { lists_every_area_change, lists_every_locality_change }
+import ./rules/skipping { skips_no_needed_label }
 import ./rules/wordings { Wording, wordings_in }
 import ./wording { refusal_for }
 
@@ -140,6 +141,9 @@ pub fn Project.cases(self) -> List<Case> {
   // Nor has it while another candidate is recorded in, inside or around an area that it may be
   // from.
   claim every case in result { passes_over_no_rival(@concordance, case) }
+  claim every case in result {
+    skips_no_needed_label(@concordance, case.specimen, case.status)
+  }
 
   assess(@concordance, @attested_areas(), @register.specimens.values())
 }

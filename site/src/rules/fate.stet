@@ -20,6 +20,7 @@ pub type Fate =
 pub fn fate_of(concordance: Concordance, attested: Set<Text>, name: Str) -> Fate {
   claim if result is :whole(_) | :split(_) { has_no_wording(concordance, attested, name) }
   claim leaves_out_no_successor(concordance, name, result)
+  claim if result is :whole(heir) { goes_whole_to(concordance, name, heir.name) }
 
   if not concordance.old_list.has(name) { return :not_listed }
   if hold_on_marks(concordance, name) is some(hold) { return :held(hold) }
@@ -53,6 +54,15 @@ pub spec fn leaves_out_no_successor(concordance: Concordance, name: Str, fate: F
         :split(candidates) => candidates.has(successor)
         else => true
       }
+    }
+  }
+}
+
+// Whether no mark gives any of the species to a name but `heir`, or only a part of it to that.
+pub spec fn goes_whole_to(concordance: Concordance, name: Str, heir: Str) -> Bool {
+  every mark in concordance.marks {
+    if mark.pair.from == name and mark.relation != :unrelated {
+      mark.pair.to == heir and mark.relation is :equal | :narrower
     }
   }
 }

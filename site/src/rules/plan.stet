@@ -1,10 +1,11 @@
 // Where each specimen stands, and the labels that follow from that.
 import ./areas { is_within }
 import ./concordance { Concordance }
-import ./fate { Fate, Hold, fate_of, has_no_wording, leaves_out_no_successor }
+import ./fate { Fate, Hold, fate_of, goes_whole_to, has_no_wording, leaves_out_no_successor }
 import ./localities { may_be_from }
 import ./ranges { Doubt }
 import ./register { Basis, Identification, Register, Specimen, changes_only }
+import ./skipping { skips_no_needed_label }
 import ./verdict { verdict_for }
 
 pub type Status =
@@ -52,10 +53,15 @@ pub fn Case.is_superseded(self) -> Bool {
 // An expert's word stands. Any other new label counts only while the marks still lead to its name.
 fn status_of(concordance: Concordance, fate: Fate, specimen: Specimen, areas: [Text]) -> Status {
   proved require leaves_out_no_successor(concordance, specimen.old_name(), fate)
+  proved require if fate is :whole(heir) {
+    goes_whole_to(concordance, specimen.old_name(), heir.name)
+  }
+
   proved require every area: Text {
     areas.has(area) == may_be_from(concordance.localities, specimen, area)
   }
 
+  claim skips_no_needed_label(concordance, specimen, result)
   claim if result.revised_name() is some(name) and specimen.latest().basis != :expert {
     has_no_rival(concordance, specimen, name)
   }
@@ -217,6 +223,9 @@ pub fn assess(concordance: Concordance, attested: Set<Text>, specimens: [Specime
 
   claim every case in result { rests_on_no_wording(concordance, attested, case) }
   claim every case in result { passes_over_no_rival(concordance, case) }
+  claim every case in result {
+    skips_no_needed_label(concordance, case.specimen, case.status)
+  }
 
   // A species may have hundreds of specimens, so its fate is worked out once.
   var fates = Map<Text, Fate>(), cases = List<Case>()
@@ -226,9 +235,17 @@ pub fn assess(concordance: Concordance, attested: Set<Text>, specimens: [Specime
       if fate is :whole(_) | :split(_) { has_no_wording(concordance, attested, known) }
     }
 
+    invariant every known, fate in fates {
+      if fate is :whole(heir) { goes_whole_to(concordance, known, heir.name) }
+    }
+
     invariant every known, fate in fates { leaves_out_no_successor(concordance, known, fate) }
     invariant every case in cases { rests_on_no_wording(concordance, attested, case) }
     invariant every case in cases { passes_over_no_rival(concordance, case) }
+    invariant every case in cases {
+      skips_no_needed_label(concordance, case.specimen, case.status)
+    }
+
     invariant cases.size == done and every at in 0..done {
       cases[at].specimen == specimens[at]
         and cases[at].areas == concordance.localities.areas_of(specimens[at])
