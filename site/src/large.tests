@@ -1,6 +1,8 @@
 // A collection of a realistic size: 400 species, of which every fourth is split, and 4,000
 // specimens.
 import test_tabs { becomes_true, css, open_tab, role }
+import ./project { Project }
+import ./rules/marks { Pair }
 import ./scotland { load_file, open_with, with_areas }
 import ./steps { drop_file, go_to, last_download, pin_all, tally }
 
@@ -108,4 +110,34 @@ test "10,000 specimens with 1,000 long wordings are settled, pinned and saved" {
   tab.click(role(:option, "Kent"))
   tab.click("Save")
   expect tally(tab) == "9,992 0 14 0"
+}
+
+fn revised_name(at: Int) -> Text {
+  if at % 10 == 0 { "{name(at)}b" } else { name(at) }
+}
+
+// Of 300 species with 20 specimens each, every tenth is renamed.
+fn trial_revision() -> Project {
+  var made = Project {}
+  made.load(:old_list, "Old", lines("name", 300, name))
+  made.load(:revised, "New", lines("name", 300, revised_name))
+  made.load(:specimens, "", lines("number,name", 6000, at => "{at},{name(at / 20)}"))
+  for at in 0..300 {
+    made.concordance.set_mark(Pair { from: name(at), to: revised_name(at) }, :equal)
+  }
+
+  made
+}
+
+test "of 6,000 specimens, only those with a new name are left to pin" {
+  set_time_limit(180s)
+  tab = open_with(trial_revision())
+  go_to(tab, "Labels")
+  tab.click("Skip unchanged names")
+  expect tally(tab) == "0 5,400 600 0 0" and tab.count(css(".slip")) == 600
+  expect tab.has_text(css(".skipped"), "5,400 labels were skipped.")
+
+  pin_all(tab)
+  tab.click("Skip unchanged names")
+  expect tally(tab) == "600 5,400 0 0"
 }
