@@ -156,7 +156,8 @@ A file is checked as it's loaded, against what was agreed to.
   nothing else is, and that two spellings count as one name, are only tested.
 - **Neither list rewrites a range, a mark or a specimen.** Loading one, or saving an entry, changes nothing
   but the lists, and a refusal changes nothing at all. No other file changes them (project.stet). Removing
-  an entry and taking offers are given only their own list to change. Undo is only tested.
+  an entry and taking offers are given only their own list to change. Undo is only tested, and so is that a
+  renamed area keeps its old name.
 - **With both lists empty, areas are compared by name alone,** and a specimen has only its own (nesting.stet).
   That an earlier project opens with them empty is only tested.
 - **No file changes or drops a listed area or a settled wording without a yes,** and its question has each
@@ -205,8 +206,16 @@ A file is checked as it's loaded, against what was agreed to.
   checklist (label_text.stet).
 - **No label or move goes against the last determination that an expert recorded here,** whatever has been
   marked or loaded since (plan.stet).
-- **No specimen is left out.** One with a name is among the labels to pin until it's among those pinned
-  (plan.stet). One without is in the queue, unless it's waiting, and the expert's shortlist has
+- **No specimen is skipped unless its last identification is the catalog's and has its revised name.** Nor is
+  one skipped while the box is unticked, while an expert's label is still to pin, or if a mark splits its species
+  (skipping.stet, project.stet). Short of those, one that came with its revised name is skipped, and a skipped
+  label can't be recorded (plan.stet).
+- **Ticking the box only turns some specimens from ready to skipped.** Each keeps its revised name and the drawer
+  that it's bound for, and any label that's still to pin keeps its name and grounds (skipping.stet). The box is
+  given only the lists to change, and no specimen. No file of lists, specimens or places changes it
+  (project.stet). That it starts unticked, and is saved, backed up and undone, is only tested.
+- **No specimen is left out.** One with a name is among the labels to pin until it's among those pinned, unless it's
+  skipped (plan.stet). One without is in the queue, unless it's waiting, and the expert's shortlist has
   every candidate that its locality doesn't rule out (queue.stet). Which reason it gets is only tested.
 - **The moves list just the named specimens that aren't in their species' chosen drawer,** each once.
   Recording a move, or putting it back, changes the drawer of each that's still where the move starts, and
@@ -248,8 +257,8 @@ a screen, but not on paper.
   rules as it opens, and keeps its marks. It has no record of the rows last loaded, so each number's next
   row is taken as a repeat if the specimen was saved with areas, and the row has them all and no other
   locality. Any other row corrects. A notice counts the specimens for which that was a guess, and names
-  the first eight. An earlier version either can't open what this one saves, or drops both lists of
-  places, and perhaps the acceptances.
+  the first eight. An earlier version either can't open what this one saves, or unticks "Skip unchanged
+  names", and may drop the lists of places and the acceptances.
 - A project is for one revision. It's tested with 400 species and 4,000 specimens. Marking slows with the
   square of the number of species: a mark took under a second with 1,000, and about 12 seconds with 4,000.
   It's also tested with 10,000 pinned specimens of one species and 1,000 long wordings, which take 3.8 MB.

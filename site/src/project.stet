@@ -277,6 +277,7 @@ pub fn Project.load(edit self, source: Source, title: Str, text: Str) {
   claim keeps_everything(old @register, @register)
   claim keeps_all_or_none(old @concordance.marks, @concordance.marks)
   claim identical(@concordance.accepted_areas, old @concordance.accepted_areas)
+  claim @concordance.skips_unchanged == old @concordance.skips_unchanged
   claim if fails { identical(self, old self) }
   claim if source != :specimens { identical(@register, old @register) }
   claim if source is :areas | :localities { differ_only_in_places(old self, self) }
