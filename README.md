@@ -117,6 +117,10 @@ says where its proof stops. Some are checked at run time. A saved project or a b
 read, for specimens that have no identification or are under the wrong number, and for areas that clash.
 A file is checked as it's loaded, against what was agreed to.
 
+**The proofs know places only as the project has them.** An area that isn't listed under Places lies in
+nothing, so a species of Scotland is ruled out in an unlisted Fife. A word for a missing value that the page
+doesn't know, such as "NA", counts as an area. Either can give a wrong label while every rule below holds.
+
 ### Names
 
 - **A specimen from a split species gets a suggested name only when exactly one candidate fits its
@@ -126,9 +130,9 @@ A file is checked as it's loaded, against what was agreed to.
   (project.stet). That Names warns of just those entries is only tested.
 - **A fully marked species does get its suggestions.** A listed species waits exactly when one of its
   marks is missing or at fault, or it's split and a range has such an entry. Otherwise a renaming or a
-  merger names every specimen, and a split names each that one candidate fits alone (completeness.stet).
-  That takes a pair to have one mark, which is proved of marking it, but not of a backup that was edited
-  by hand.
+  merger names every specimen, and a split names each that one candidate fits alone, unless an expert has
+  said otherwise (completeness.stet, plan.stet). This assumes that no pair has two marks, as it could in a
+  backup that was edited by hand.
 - **An unchanged name is never assumed to have unchanged scope.** No name is suggested until it has been
   marked, along with every stated synonym of the old name. Once any part is marked as going to another
   name, the old name is suggested only on the evidence of the locality (guarantees.stet).
@@ -143,21 +147,21 @@ A file is checked as it's loaded, against what was agreed to.
 - **The check for contradictions is exact.** Two marks that it rejects can't both be true of any beetles,
   and if it rejects none, all of them can be true at once (meaning.stet).
 - **True marks give true names.** For a split, that also needs the beetle to be one of the marked
-  candidates, collected within its recorded range (guarantees.stet).
+  candidates, and its own species not to be ruled out at its locality (guarantees.stet).
 
 ### Places
 
 - **No specimen is named by locality while another candidate is recorded in, inside or around any area that
   it could be from:** its own, or its wording's if it has none (project.stet, plan.stet). No species is ruled
-  out of a locality that shares any place with its range (guarantees.stet). Both go by the lists as they're
-  saved. That those hold what a file or a form said, and which wordings count as the same, are only tested.
+  out of a locality that shares any place with its range (guarantees.stet). That the lists hold what a file
+  or a form said, and which wordings count as the same, are only tested.
 - **No area ever lies inside itself, and no name means two areas** (areas.stet, nesting.stet). This is checked
   whenever an area is added, and as a saved list is read. That a clash is refused with its areas named, that
   nothing else is, and that two spellings count as one name, are only tested.
 - **Neither list rewrites a range, a mark or a specimen.** Loading one, or saving an entry, changes nothing
   but the lists, and a refusal changes nothing at all. No other file changes them (project.stet). Removing
-  an entry and taking offers are given only their own list to change. Undo is only tested, and so is that a
-  renamed area keeps its old name.
+  an entry or taking offers can reach only its own list. Undo is only tested, and so is that a renamed area
+  keeps its old name.
 - **With both lists empty, areas are compared by name alone,** and a specimen has only its own (nesting.stet).
   That an earlier project opens with them empty is only tested.
 - **No file changes or drops a listed area or a settled wording without a yes,** and its question has each
@@ -177,23 +181,25 @@ A file is checked as it's loaded, against what was agreed to.
 - **Opening an earlier version's project keeps every mark and specimen,** and changes nothing in a specimen
   but its areas (project.stet). Decoding it, and how its areas and ranges are respelled, are only tested.
 - **A row for a known number loses none of its earlier identifications,** even if the specimen has been
-  relabeled, and leaves it under no name that the row corrects. No identification is made up, a drawer is
-  filled in but never changed, and no other specimen changes (reentry.stet, register.stet). Just where the
-  new ones go in the history is only tested.
+  relabeled. The row's name becomes the old name, unless it has been given here since. No identification is
+  made up, a drawer is filled in but never changed, and no other specimen changes (reentry.stet,
+  register.stet). Just where the new ones go in the history is only tested.
 - **A changed row corrects the locality, and a repeated one leaves it alone** (the same two files).
 - **Loading the last file of specimens again changes nothing,** whatever has been determined, pinned, moved
   or placed since, provided that it's read as the same records (register.stet, project.stet). That it's
   read the same way twice is only tested, since some spellings depend on the project.
-- **A file of specimens is accepted only if no later identification would be lost.** Each has to match one
-  of its own that was made here for that number, and every row's number ends up in the register
+- **A file of specimens is accepted only if no later identification would be lost.** Each has to match a
+  different one that was made here for that number, and every row's number ends up in the register
   (reading.stet, project.stet). Cutting the file into rows and entries, whether an entry's words match an
   identification, and that a project accepts its own download are only tested.
-- **No file overwrites a specimen, or drops a person, date or note, without a yes.** The page loads a file
-  only if it would lose nothing, or after a yes to its question (app.stet). That question has each specimen
-  whose old name, locality, areas or "collected" is replaced or cleared, each person, date or note that
-  isn't kept, and the ignored columns that were found (project.stet). This is checked on every load, and
-  the file is refused if the answer has changed. The two searches report nothing that's kept
-  (overwrites.stet, omissions.stet). Finding the columns, and what the question shows, are only tested.
+- **No file overwrites a specimen, or drops a person, date or note, without a yes** (app.stet). Its question
+  has each specimen whose old name, locality, areas or "collected" is replaced or cleared, each person, date
+  or note that isn't kept, and the ignored columns that were found (project.stet). It lists no specimen or
+  identification needlessly (overwrites.stet, omissions.stet). This is checked on every load, and the file
+  is refused if the question has changed. Finding the columns, and what the question shows, are only tested.
+  **The question doesn't cover everything that a file can lose.** It leaves out a row's different drawer,
+  which is ignored, the marks and edited ranges that a checklist takes away, and the synonyms or map that a
+  file replaces.
 - **A refused file changes nothing** in the project (project.stet). That it's refused before the example is
   put away is only tested, as are the other reasons for refusing one.
 
@@ -203,16 +209,17 @@ A file is checked as it's loaded, against what was agreed to.
   last identification, and otherwise the suggested one. A label that's due can be recorded, which adds its
   name, credit and checklist to the history unless an expert has, and changes nothing else (plan.stet). It
   cites the person and checklist that were recorded with its name, or else the manager and the revised
-  checklist (label_text.stet).
+  checklist (label_text.stet). Its species' author and its year are only tested.
 - **No label or move goes against the last determination that an expert recorded here,** whatever has been
   marked or loaded since (plan.stet).
 - **No specimen is skipped unless its last identification is the catalog's and has its revised name.** Nor is
   one skipped while the box is unticked, while an expert's label is still to pin, or if a mark splits its species
-  (skipping.stet, project.stet). Short of those, one that came with its revised name is skipped, and a skipped
-  label can't be recorded (plan.stet).
+  (skipping.stet, project.stet). Any other specimen whose last identification is the catalog's and has its
+  revised name is skipped, and a skipped label can't be recorded (plan.stet). This goes by the history, and
+  not by the pin: after a row corrects a relabeled specimen, its newest label may have another name.
 - **Ticking the box only turns some specimens from ready to skipped.** Each keeps its revised name and the drawer
-  that it's bound for, and any label that's still to pin keeps its name and grounds (skipping.stet). The box is
-  given only the lists to change, and no specimen. No file of lists, specimens or places changes it
+  that it's bound for, and any label that's still to pin keeps its name and grounds (skipping.stet). The box can't
+  reach a specimen's history. No file but a backup ticks or unticks it in your own project
   (project.stet). That it starts unticked, and is saved, backed up and undone, is only tested.
 - **No specimen is left out.** One with a name is among the labels to pin until it's among those pinned, unless it's
   skipped (plan.stet). One without is in the queue, unless it's waiting, and the expert's shortlist has
@@ -221,9 +228,9 @@ A file is checked as it's loaded, against what was agreed to.
   Recording a move, or putting it back, changes the drawer of each that's still where the move starts, and
   nothing else in any specimen (moves.stet).
 
-Everything else is only tested. That includes reading and writing files, the warnings, Undo, saving, which
-values a button passes to these rules, and all that the page draws. The print layout has been looked at on
-a screen, but not on paper.
+Everything else is only tested. That includes reading and writing files, the warnings, Undo, saving, that
+the page hands these rules every specimen and the right values, and all that it draws. The print layout has
+been looked at on a screen, but not on paper.
 
 ## Other things that you'd notice
 
