@@ -14,7 +14,7 @@ fn rubra(was: Str, now: Str, more: Str = "") -> Project {
   made
 }
 
-fn map_with(areas: [Text]) -> Text {
+pub fn map_with(areas: [Text]) -> Text {
   features = List.filled_by(areas.size, at => {
     ring = "[[{at},0],[{at + 1},0],[{at + 1},1],[{at},1]]"
     outline = `{"type":"Polygon","coordinates":[` + ring + `]}`

@@ -1,0 +1,94 @@
+// A split waits until every entry in its candidates' ranges is listed under Places or accepted.
+import test_tabs { BrowserTab, css }
+import ./files/backup { backup_of_text, read_backup }
+import ./project { Project }
+import ./rules/marks { Pair }
+import ./rules/plan { labels_to_pin }
+import ./nested_ranges { map_with }
+import ./scotland { load_file, open_with, outcomes, several, six_specimens, vague, outside }
+import ./steps { go_to, tally }
+
+const waiting = "Waiting on a range"
+
+// `collected` has the areas of each specimen.
+fn split(alba: Str, nigra: Str, collected: [Text], areas: Str = "") -> Project {
+  var made = Project {}, rows = "number,name,areas\n"
+  for at, area in collected { rows.add("{at + 1},Bembex alba,\"{area}\"\n") }
+  made.load(:old_list, "", "name\nBembex alba\n")
+  made.load(:revised, "", "name,range\nBembex alba,\"{alba}\"\nBembex nigra,\"{nigra}\"\n")
+  made.load(:synonyms, "", "old name,revised name,in part\nBembex alba,Bembex nigra,yes\n")
+  made.load(:specimens, "", rows)
+  made.load(:areas, "", "area,lies in\n{areas}")
+  for to in ["Bembex alba", "Bembex nigra"] {
+    made.concordance.set_mark(Pair { from: "Bembex alba", to }, :broader)
+  }
+
+  made
+}
+
+// The entries that each warning on Names quotes.
+fn warned_of(tab: BrowserTab) -> List<Text> {
+  go_to(tab, "Names")
+  tab.texts(css(".finding")).map(it => "{(it.cut_text(" has ").1 else it).cut_text(", which").0}")
+}
+
+test "a specimen whose areas are NA doesn't make an area of that" with test_tabs {
+  set_time_limit(120s)
+  tab = open_with(split("Fife", "NA", ["Fife", "NA"]))
+  expect tally(tab) == "0 0 0 2" and warned_of(tab) == ["“Fife”", "“NA”"]
+  tab.click("Accept “Fife”")
+  expect tally(tab) == "0 0 0 2" and warned_of(tab) == ["“NA”"]
+
+  tab.click(css("summary", text: "Range: NA"))
+  tab.press_in("Range of Bembex nigra", "backspace")
+  expect tab.texts(css(".outcomes li")) == ["2 A candidate has no recorded range 1 2"]
+}
+
+test "a name that was cut in two waits, though it's listed whole" with test_tabs {
+  set_time_limit(120s)
+  (alba, place, row, expected) = each(
+    ("England", "Bristol, City of", "\"Bristol, City of\",England\n", "“Bristol”, “City of”"),
+    ("Scotland", "Fife", "Fife; Argyll,Scotland\n", "“Fife”"),
+  )
+
+  tab = open_with(split(alba, place, [place], areas: row))
+  expect tally(tab) == "0 0 0 1" and warned_of(tab) == [expected]
+}
+
+test "nothing waits once the name is respelled in all three files" {
+  expect outcomes(split("England", "Bristol", ["Bristol"], areas: "Bristol,England\n")) == [several]
+}
+
+test "a map ends no wait, and removing a listed area starts one, until Undo" with test_tabs {
+  set_time_limit(120s)
+  tab = open_with(six_specimens())
+  expect tally(tab) == "0 0 0 6"
+  load_file(tab, "map", map_with(["Scotland", "Fife", "Kent"]))
+  expect tab.texts(css("#source-map .badge")) == ["3 areas"] and tally(tab) == "0 0 0 6"
+
+  rows = "Fife,Scotland,Fifeshire\nArgyll,Scotland,\nKent,England,\n"
+  load_file(tab, "areas", "area,lies in,also called\n{rows}")
+  go_to(tab, "Names")
+  expect tab.texts(css(".outcomes li"))
+    == ["1 Bembex alba 4", "1 Bembex nigra 3", "3 {several} 1 2 5", "1 {vague} 6"]
+
+  go_to(tab, "Places")
+  tab.click("Remove the area Fife")
+  expect tally(tab) == "0 0 0 6"
+  tab.click("Undo")
+  expect tally(tab) == "0 2 4 0"
+}
+
+// The six specimens, with the three labels pinned that an earlier page gave them.
+const saved: Str = embed "before_waiting.json"
+
+test "an earlier backup waits too, and is as it was once its entries are accepted" {
+  var opened = read_backup(backup_of_text(saved))
+  expect outcomes(opened) == [waiting; 6]
+  expect opened.cases().map(case => case.specimen.history.size) == [2, 2, 2, 1, 1, 1]
+
+  opened.concordance.accept_areas(["Scotland", "Fife", "Kent"])
+  expect outcomes(opened) == ["nigra", "alba", "nigra", outside, outside, outside]
+  expect opened.cases()[..3].all(case => case.status.stage() == :relabeled)
+  expect labels_to_pin(opened.cases()).is_empty()
+}
