@@ -134,7 +134,7 @@ pub fn Project.cases(self) -> List<Case> {
   // Unless an expert named it, no specimen of a split has a name while a range may hold wording.
   claim every case in result {
     if case.status.revised_name() is not none and case.specimen.latest().basis != :expert {
-      has_only_real_areas(self, case.specimen.old_name())
+      has_only_real_areas(@concordance, case.specimen.old_name())
     }
   }
 
@@ -157,16 +157,14 @@ spec fn differ_only_in_places(before: Project, after: Project) -> Bool {
   })
 }
 
-// Whether each entry in the ranges of a split's candidates is on the map, is a specimen's area,
-// has been accepted or is listed.
-spec fn has_only_real_areas(current: Project, old_name: Str) -> Bool {
-  lists = current.concordance
+// Whether the manager has listed or accepted each entry in the ranges of a split's candidates.
+spec fn has_only_real_areas(lists: Concordance, old_name: Str) -> Bool {
   every mark in lists.marks {
     if mark.pair.from == old_name
         and mark.relation is :broader | :overlapping
         and lists.revised.get(mark.pair.to) is some(candidate) {
       every entry in candidate.range {
-        is_attested(current, entry) or lists.accepted_areas.has(entry) or lists.area_list.has(entry)
+        lists.accepted_areas.has(entry) or lists.area_list.has(entry)
       }
     }
   }
