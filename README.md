@@ -34,8 +34,8 @@ It's written in Stet, whose pages are experimental. It has been tried only in Ch
   other is ruled out in each. It's recorded throughout an area if its range has that area or one around
   it, and ruled out only if its range has none of those and no area inside it. An area's listed parts
   never add up to the whole. A candidate with no recorded range is never ruled out.
-  **The limit is that an unlisted area lies in nothing and contains nothing.** Until Fife is listed as
-  lying in Scotland, a species of Scotland is ruled out there. Places points out the unlisted areas in use.
+  **The limit is that an unlisted area lies in nothing and contains nothing.** If Fife is only accepted, and
+  not listed in Scotland, a species of Scotland is ruled out there. Places points out the unlisted areas in use.
 - **How is a printed range read?** It's cut into entries at semicolons, line breaks, commas and bars.
   Capitals and a closing period make no difference to an area, in a range, a specimen's areas or the map,
   and the period is dropped. A range counts as not recorded if it has "widespread", "throughout",
@@ -43,12 +43,15 @@ It's written in Stet, whose pages are experimental. It has been tried only in Ch
   "unknown", "unrecorded", "not recorded", "none", "n/a" or a dash.
 - **What about any other wording?** The page doesn't guess. "South (introduced)" is taken for an area of
   its own, so it doesn't record the species in the South. Names warns at a split, once for each candidate
-  whose range has an entry that's no specimen's area, isn't on the map and isn't listed under Places. That
-  split's specimens wait, as for a missing mark, and are counted under "Waiting". An expert's name stands.
-  End the wait by mending the range, by listing the entry, or by accepting entries as areas of their own,
-  singly or all of a split's at once. **The limit is that nothing reads the words.** Once "South
-  (introduced)" is accepted, is on the map or is a specimen's area, it holds nothing back, and the species
-  is ruled out in the South, unless it's listed as a part or another name of the South.
+  whose range has an entry that's neither listed under Places nor accepted. A specimen's areas, a settled
+  wording and the map don't vouch for one. That split's specimens wait, as for a missing mark, and are counted
+  under "Waiting". An expert's name stands. End the wait by listing the entry, by accepting entries as areas of
+  their own, singly or all of a split's at once, or by mending the range: take out a word that means "no value",
+  such as NA, and respell a name that was cut at a comma, such as "Bristol, City of", in each file. A project or
+  a backup from an earlier page waits likewise, and is as it was once its entries are accepted.
+  **The limit is that nothing reads the words.** Once "South (introduced)" is accepted, it holds nothing back,
+  and the species is ruled out in the South, unless it's listed as a part or another name of the South. And NA
+  under "lies in" or "also called" in a file of areas is listed like any other name, so clear those cells first.
 - **How long does an acceptance last?** It covers the whole project, is saved and backed up, and outlasts
   any file. Undo takes it back, and so does withdrawing it under Places.
 - **What if a stated synonym is wrong?** A fifth mark, unrelated, sets it aside, and leaves a warning.
@@ -117,17 +120,17 @@ says where its proof stops. Some are checked at run time. A saved project or a b
 read, for specimens that have no identification or are under the wrong number, and for areas that clash.
 A file is checked as it's loaded, against what was agreed to.
 
-**The proofs know places only as the project has them.** An area that isn't listed under Places lies in
-nothing, so a species of Scotland is ruled out in an unlisted Fife. A word for a missing value that the page
-doesn't know, such as "NA", counts as an area. Either can give a wrong label while every rule below holds.
+**The proofs know places only as the project has them.** An entry that's accepted and not listed lies in
+nothing, so a species of Scotland is ruled out in such a Fife. A word for a missing value, such as "NA", counts
+as an area once it's listed or accepted. Either can give a wrong label while every rule below holds.
 
 ### Names
 
 - **A specimen from a split species gets a suggested name only when exactly one candidate fits its
   locality** (guarantees.stet). Reading ranges and matching the spellings of areas are only tested.
-- **Only an expert names a split's specimen while a candidate's range has an entry that's on no map, is no
-  specimen's area, isn't listed and hasn't been accepted.** No file changes what has been accepted
-  (project.stet). That Names warns of just those entries is only tested.
+- **Only an expert names a split's specimen while a candidate's range has an entry that's neither listed
+  nor accepted.** No file but a backup changes what has been accepted (project.stet). That Names warns of just
+  those entries is only tested.
 - **A fully marked species does get its suggestions.** A listed species waits exactly when one of its
   marks is missing or at fault, or it's split and a range has such an entry. Otherwise a renaming or a
   merger names every specimen, and a split names each that one candidate fits alone, unless an expert has

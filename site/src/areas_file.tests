@@ -6,11 +6,12 @@ import ./files/writing { write_areas, write_specimens }
 import ./rules/areas { Area }
 import ./scotland {
   areas_file, load_file, open_with, outcomes, outside, several, six_specimens, vague, with_areas,
+  with_ranges_accepted,
 }
 import ./steps { determine, go_to, pin_all, register_rows, tally }
 
 test "the list decides specimens afresh, and rewrites nothing" {
-  var current = six_specimens()
+  var current = with_ranges_accepted()
   expect outcomes(current) == ["nigra", "alba", "nigra", outside, outside, outside]
   expect current.check_file(:areas, areas_file).is_empty()
 
@@ -25,7 +26,7 @@ test "the list decides specimens afresh, and rewrites nothing" {
 
 test "labels that the list no longer leads to stop counting, until Undo" with test_tabs {
   set_time_limit(120s)
-  tab = open_with(six_specimens())
+  tab = open_with(with_ranges_accepted())
   pin_all(tab)
   go_to(tab, "Names")
   tab.click(css(".outcomes button", text: "6"))

@@ -1,5 +1,5 @@
 // A small project with no map, for the tests of loading. Bembex alba is split into itself and
-// Bembex nigra, which lives in the South.
+// Bembex nigra, which lives in the South. The North and the South have been accepted as areas.
 import test_tabs { BrowserTab, open_tab }
 import ./project { Project }
 import ./rules/marks { Pair }
@@ -26,6 +26,7 @@ pub fn map_of(area: Str) -> Text {
 
 pub fn small_project(alba_range: Str = "North", specimens: Str = first_specimens) -> Project {
   var made = Project {}
+  made.concordance.accept_areas(["North", "South"])
   made.load(:old_list, "Ames 1950", old_file)
   made.load(:revised, "Bell 2020", revised_file(alba_range))
   made.load(:synonyms, "", synonyms_file)
@@ -49,6 +50,10 @@ pub fn open_small_project(alba_range: Str = "North", browser: Str = "tab") -> Br
   go_to(tab, "Names")
   tab.click("Broader: Bembex alba")
   tab.click("Broader: Bembex nigra")
+  for button in ["Accept “North”", "Accept “South”"] {
+    if tab.is_visible(button) { tab.click(button) }
+  }
+
   tab
 }
 

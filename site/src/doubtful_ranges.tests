@@ -5,7 +5,7 @@ import ./bembex {
 }
 import ./rules/marks { Pair }
 import ./rules/plan { Status }
-import ./steps { choose_backup, drop_file, go_to, last_download, register_rows, tally }
+import ./steps { accept_all, choose_backup, drop_file, go_to, last_download, register_rows, tally }
 
 const worded = "North; South (introduced)"
 const accept = "Accept “South (introduced)”"
@@ -28,18 +28,16 @@ test "the page says why the specimens wait" with test_tabs {
     == ["It waits on a doubtful range. See Bembex alba under Names."]
 }
 
-test "an entry is an area for as long as the map or a specimen has it" {
+test "an entry is an area for as long as it's listed, whatever else has it" {
   var current = small_project(alba_range: "North; West")
-  expect statuses(current) == [:wait(:doubtful_range); 3]
+  current.load(:map, "", map_of("West"))
+  current.register.set_areas("3", ["West"])
+  current.load(:localities, "", "locality,areas\nMill Lane,West\n")
+  current.load(:specimens, "", "number,name,locality\n4,Bembex alba,Mill Lane\n")
+  expect statuses(current) == [:wait(:doubtful_range); 4]
 
-  is_mapped = each(true, false)
   for (area, expected) in [("West", as_nigra), ("North", Status.wait(:doubtful_range))] {
-    if is_mapped {
-      current.load(:map, "", map_of(area))
-    } else {
-      current.register.set_areas("3", [area])
-    }
-
+    current.load(:areas, "", "area\n{area}\n")
     expect statuses(current)[0] == expected
   }
 }
@@ -139,8 +137,7 @@ test "an earlier page's pinned label waits too, and its expert's name stands" wi
     "3 Bembex alba South or North Bembex alba Ready to relabel",
   ]
 
-  go_to(tab, "Names")
-  tab.click(accept)
+  accept_all(tab)
   expect register_rows(tab) == [
     "1 Bembex alba South Bembex nigra Relabeled",
     "2 Bembex alba North Bembex alba Ready to relabel",

@@ -1,5 +1,5 @@
 // What becomes of an expert's determination when the catalog then changes the old name.
-import ./bembex { as_nigra, map_of, small_project, statuses }
+import ./bembex { as_nigra, small_project, statuses }
 import ./files/sheet { FileProblem }
 import ./files/writing { write_specimens }
 import ./project { Project }
@@ -9,7 +9,6 @@ import ./rules/register { Identification }
 // A misspelling sends the specimen to an expert, and is mended in the catalog afterward.
 fn determined_as_nigra(area: Str) -> Project {
   var current = small_project(specimens: "number,name,areas\n1,Bembex albba,{area}\n")
-  current.load(:map, "", map_of(if area == "North" { "South" } else { "North" }))
   current.register.identify("1", Identification { name: "Bembex nigra", basis: :expert })
   current.load(:specimens, "", "number,name\n1,Bembex alba\n")
   current

@@ -45,6 +45,7 @@ test "a large collection can be loaded, marked, relabeled and loaded again" {
   for screen in ["Drawers", "Register", "Names"] { go_to(tab, screen) }
   tab.click("Broader: Genus0 species0")
   tab.click("Broader: Genus0 species0b")
+  tab.click("Accept all 2")
   expect tally(tab) == "3,000 7 3 990"
 
   go_to(tab, "Register")

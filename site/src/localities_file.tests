@@ -62,9 +62,9 @@ test "the queue gives a wording's areas, and shortlists by them" {
     )
 }
 
-test "an entry stops being doubtful only if a wording gives it to some specimen" {
-  (wording, fourth) = each(("Mill Lane", "alba"), ("Quay", "Waiting on a range"))
-  expect outcomes(settled("{wording},Wales", alba_range: "Scotland; Wales"))[3] == fourth
+test "an entry is still doubtful if a wording has it, whether or not that's a specimen's" {
+  current = settled("{each("Mill Lane", "Quay")},Wales", alba_range: "Scotland; Wales")
+  expect outcomes(current)[3] == "Waiting on a range"
 }
 
 test "a file is refused if it settles a blank, or one wording in two ways" {
@@ -135,6 +135,7 @@ test "a wording that Redo brings back is spelled as the project now has it" {
   var current = twelve_specimens()
   current.load(:specimens, "", "number,name,areas\n13,Bembex alba,WALES\n")
   current.go_back_to(settled("Mill Lane,Wales", alba_range: "Scotland; Wales").concordance)
+  current.concordance.accept_areas(["WALES"])
   expect outcomes(current)[6] == "alba"
 }
 

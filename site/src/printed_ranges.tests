@@ -95,10 +95,12 @@ test "such a word counts the same when it's picked for a range on the page" with
   expect tab.texts(css(".outcomes h3")) == ["4 A candidate has no recorded range"]
 }
 
+const advice = "If a word means “no value”, take it out of the range. If a name was cut at a comma, respell it without one in each file. If an entry takes in any of your areas, put those in the range instead."
+
 test "an entry that isn't understood is warned of, until the range is mended" with test_tabs {
   tab = open_small_project(alba_range: "North; South (introduced)")
   expect tab.texts(css(".finding.warning")) == [
-    "The range of Bembex alba has “South (introduced)”, which is no specimen's area and isn't on the map. If it takes in any of your areas, put those in the range instead. Otherwise accept it.",
+    "The range of Bembex alba has “South (introduced)”, which you've neither listed under Places nor accepted. {advice} Otherwise list or accept it.",
   ]
   expect tab.count(css(".flag")) == 1
   expect tab.texts(css(".outcomes h3")) == ["3 Waiting on a range"]
@@ -115,7 +117,7 @@ test "an entry that isn't understood is warned of, until the range is mended" wi
 test "one warning has all of a candidate's entries" with test_tabs {
   tab = open_small_project(alba_range: "Coasts; North; the hills")
   expect tab.texts(css(".finding")) == [
-    "The range of Bembex alba has “Coasts”, “the hills”, which are no specimen's areas and aren't on the map. If they take in any of your areas, put those in the range instead. Otherwise accept them.",
+    "The range of Bembex alba has “Coasts”, “the hills”, which you've neither listed under Places nor accepted. {advice} Otherwise list or accept them.",
   ]
 }
 
@@ -139,23 +141,25 @@ test "no candidate is ruled out where it lives, and a split waits exactly when i
   ranges: [List<Entry>; 2],
   collected: Area,
   drawn: Area?,
-  accepted: List<Area>,
+  listed: Area?,
+  chosen: List<Area>,
 ) {
   var loaded = small_project(specimens: "number,name,areas\n1,Bembex alba,{collected.label}\n")
   if drawn is some(area) { loaded.load(:map, "", map_of(area.label)) }
-  loaded.concordance.accept_areas(accepted.map(area => "{area.label}"))
+  if listed is some(area) { loaded.load(:areas, "", "area\n{area.label}\n") }
 
-  // A long range nearly always has wording, so no specimen would get a name.
-  is_short = each(false, true)
+  // A long range nearly always has wording or an area to accept, so no specimen would get a name.
+  (is_short, takes_all) = each((false, false), (true, false), (true, true))
+  accepted = Area.all.filter(area => takes_all or chosen.has(area))
+  loaded.concordance.accepted_areas = Set.of(accepted.map(area => "{area.label}"))
+
   var unmatched = List<(Text, List<Text>)>(), living_there = List<Text>()
   for at, name in ["Bembex alba", "Bembex nigra"] {
     var range = Set.of(ranges[at]).keys()
     if is_short { range.truncate(1) }
     loaded.concordance.revised.set_range(name, range.map(entry => entry.text()))
-    strays = range.filter(
-      it => it.remark != :plain
-        or (it.area != collected and drawn != it.area and not accepted.has(it.area))
-    )
+    strays =
+      range.filter(it => it.remark != :plain or (listed != it.area and not accepted.has(it.area)))
     if not strays.is_empty() { unmatched.push((name, strays.map(entry => entry.text()))) }
     if range.any(entry => entry.area == collected) { living_there.push(name) }
   }
@@ -163,7 +167,6 @@ test "no candidate is ruled out where it lives, and a split waits exactly when i
   found = findings_for(
     loaded.concordance,
     loaded.concordance.old_list.species[0],
-    loaded.attested_areas(),
     newcomers_in(loaded.concordance),
   )
   status = statuses(loaded)[0]
@@ -180,5 +183,7 @@ test "a range that Undo brings back fits a specimen that was loaded meanwhile" w
   drop_file(tab, "revised", "wrong.csv", revised_file("North"))
   drop_file(tab, "specimens", "more.csv", "number,name,areas\n4,Bembex alba,WEST\n")
   tab.click("Undo")
+  go_to(tab, "Names")
+  tab.click("Accept “WEST”")
   expect tally(tab) == "0 3 1 0"
 }

@@ -9,7 +9,7 @@ import ./losses { Losses, ignored_columns, losses_in }
 import ./rules/areas { Area, Clash, list_of }
 import ./rules/atlas { Atlas, Region }
 import ./rules/concordance { Concordance, keeps_all_or_none }
-import ./rules/localities { may_be_from }
+import ./rules/fate { has_no_wording }
 import ./rules/omissions { lists_every_omission }
 import ./rules/overwrites { lists_every_overwrite }
 import ./rules/plan { Case, assess, passes_over_no_rival }
@@ -120,21 +120,12 @@ fn respelled(areas: [Area], edit gazetteer: Gazetteer) -> List<Area> {
   })
 }
 
-// The areas that are on the map or apply to a specimen. An entry that only a range has may not be a
-// place.
-pub fn Project.attested_areas(self) -> Set<Text> {
-  claim every area: Text { result.has(area) == is_attested(self, area) }
-
-  collected = @register.specimens.values().flat_map(it => @concordance.localities.areas_of(it))
-  Set.of(@atlas.regions.map(region => region.name) + collected)
-}
-
 // Where each specimen stands.
 pub fn Project.cases(self) -> List<Case> {
   // Unless an expert named it, no specimen of a split has a name while a range may hold wording.
   claim every case in result {
     if case.status.revised_name() is not none and case.specimen.latest().basis != :expert {
-      has_only_real_areas(@concordance, case.specimen.old_name())
+      has_no_wording(@concordance, case.specimen.old_name())
     }
   }
 
@@ -145,7 +136,7 @@ pub fn Project.cases(self) -> List<Case> {
     skips_no_needed_label(@concordance, case.specimen, case.status)
   }
 
-  assess(@concordance, @attested_areas(), @register.specimens.values())
+  assess(@concordance, @register.specimens.values())
 }
 
 // No range, mark or specimen differs, and nor does anything else but the two lists of places.
@@ -157,29 +148,10 @@ spec fn differ_only_in_places(before: Project, after: Project) -> Bool {
   })
 }
 
-// Whether the manager has listed or accepted each entry in the ranges of a split's candidates.
-spec fn has_only_real_areas(lists: Concordance, old_name: Str) -> Bool {
-  every mark in lists.marks {
-    if mark.pair.from == old_name
-        and mark.relation is :broader | :overlapping
-        and lists.revised.get(mark.pair.to) is some(candidate) {
-      every entry in candidate.range {
-        lists.accepted_areas.has(entry) or lists.area_list.has(entry)
-      }
-    }
-  }
-}
-
-spec fn is_attested(current: Project, area: Str) -> Bool {
-  (any region in current.atlas.regions { region.name == area })
-    or any _, specimen in current.register.specimens {
-      may_be_from(current.concordance.localities, specimen, area)
-    }
-}
-
 // Every area that the map, a range, a specimen or a settled wording names.
 pub fn Project.areas_in_use(self) -> Set<Text> {
-  var areas = @attested_areas()
+  collected = @register.specimens.values().flat_map(it => @concordance.localities.areas_of(it))
+  var areas = Set.of(@atlas.regions.map(region => region.name) + collected)
   for species in @concordance.old_list.species + @concordance.revised.species {
     for area in species.range { areas.add(area) }
   }

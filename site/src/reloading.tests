@@ -94,7 +94,6 @@ test "the last file undoes nothing when it's loaded again, and a changed row cor
   steps: [Step],
 ) {
   var current = small_project(specimens: file_of([]))
-  current.concordance.accept_areas(["North", "South"])
   var model = Map<Int, ModelSpecimen>(), last_file = List<FileRow>()
   for step in steps {
     match step {
@@ -117,14 +116,7 @@ test "the last file undoes nothing when it's loaded again, and a changed row cor
         current.register.identify("{number}", named)
       }
       :pin_labels => for label in labels_to_pin(current.cases()) {
-        expect pin(
-          edit current.register,
-          current.concordance,
-          current.attested_areas(),
-          label,
-          "Li",
-          "2027",
-        )
+        expect pin(edit current.register, current.concordance, label, "Li", "2027")
       }
       :move(number) => current.register.move_to("{number}", "9")
       :restore_backup => current = read_backup(write_backup(current))

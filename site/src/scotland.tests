@@ -30,6 +30,12 @@ pub fn six_specimens(alba_range: Str = "Scotland") -> Project {
   made
 }
 
+pub fn with_ranges_accepted() -> Project {
+  var made = six_specimens()
+  made.concordance.accept_areas(["Scotland", "Fife", "Kent"])
+  made
+}
+
 pub fn with_areas(alba_range: Str = "Scotland") -> Project {
   var made = six_specimens(alba_range: alba_range)
   made.load(:areas, "", areas_file)

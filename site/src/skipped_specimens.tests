@@ -10,7 +10,7 @@ import ./unchanged { skipping, three_unchanged }
 const alba = "Bembex alba"
 
 fn pin_label(edit current: Project, label: Label) -> Bool {
-  pin(edit current.register, current.concordance, current.attested_areas(), label, "", "")
+  pin(edit current.register, current.concordance, label, "", "")
 }
 
 fn rename_first(edit current: Project, name: Str) {

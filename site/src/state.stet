@@ -59,14 +59,13 @@ pub live can_redo = @history.can_redo()
 // The rules compare areas exactly, so no event may leave one with two spellings.
 tested claim Set.of(@areas.map(area => unicode.name_key(area))).size == @areas.size
 
-// These go through the whole project, so they're worked out once, and not for each species.
-live attested_areas = @current.attested_areas()
+// This goes through the whole project, so it's worked out once, and not for each species.
 live newcomers = newcomers_in(@concordance)
 
-pub fn fate_for(species: Species) -> Fate { fate_of(@concordance, @attested_areas, species.name) }
+pub fn fate_for(species: Species) -> Fate { fate_of(@concordance, species.name) }
 
 pub fn findings_about(species: Species) -> List<Finding> {
-  findings_for(@concordance, species, @attested_areas, @newcomers)
+  findings_for(@concordance, species, @newcomers)
 }
 
 // Every change goes through here, unless it replaces the project. app.stet rules out other ways.
@@ -175,10 +174,9 @@ pub fn determine(number: Str, name: Str, note: Str) {
 pub fn pin_labels(labels: [plan.Label]) -> Int {
   (by, date) = (tidy(@signatures.manager), today())
   amend(saved => {
-    attested = saved.attested_areas()
     var pinned = 0
     for label in labels {
-      if plan.pin(edit saved.register, saved.concordance, attested, label, by, date) { pinned += 1 }
+      if plan.pin(edit saved.register, saved.concordance, label, by, date) { pinned += 1 }
     }
 
     pinned

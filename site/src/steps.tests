@@ -19,6 +19,12 @@ pub fn register_rows(tab: BrowserTab) -> List<Text> {
   tab.texts(css("tbody tr"))
 }
 
+// Accepts each doubtful entry of the split that's open under Names.
+pub fn accept_all(tab: BrowserTab) {
+  go_to(tab, "Names")
+  tab.click(css(".accept button", showing: "Accept all"))
+}
+
 pub fn pin_all(tab: BrowserTab) {
   go_to(tab, "Labels")
   tab.click("Record all as pinned…")

@@ -4,17 +4,22 @@ import ./bembex { as_alba, first_specimens, revised_file, statuses }
 import ./files/backup { read_backup }
 import ./project { Project }
 import ./rules/atlas { Region }
-import ./steps { drop_file, go_to, tally }
+import ./steps { accept_all, drop_file, go_to, tally }
 
 // This is the small project, with alba's range as "North; South." and 3 narrowed to South.
 const saved: Str = embed "version_1.json"
 
-fn restored(text: Str) -> Project { read_backup(`{"specimen_names_project":` + text + `}`) }
+fn restored(text: Str) -> Project {
+  var opened = read_backup(`{"specimen_names_project":` + text + `}`)
+  opened.concordance.accept_areas(["North", "South"])
+  opened
+}
 
 test "a project that's in the browser opens, and its closing period stops counting" with test_tabs {
   tab = open_tab("/")
   tab.store(:unsent, "project", saved)
   tab.reload()
+  accept_all(tab)
   expect tally(tab) == "0 1 2 0"
 }
 
@@ -47,6 +52,7 @@ test "areas that were saved with and without a period become one" {
 test "areas that were narrowed before rows were remembered stay, with a notice" with test_tabs {
   tab = open_tab("/")
   tab.store(:unsent, "project", saved.replace(`,"South."`, ""))
+  accept_all(tab)
   go_to(tab, "Sources")
   drop_file(tab, "specimens", "first.csv", first_specimens)
   expect tally(tab) == "0 3 0 0"

@@ -40,15 +40,13 @@ spec fn is_settled(concordance: Concordance, name: Str) -> Bool {
   }
 }
 
-// The species is split, and a candidate's range has an entry that isn't known to be an area.
-spec fn has_doubtful_range(concordance: Concordance, attested: Set<Text>, name: Str) -> Bool {
+// The species is split, and a candidate's range has an entry that's neither listed nor accepted.
+spec fn has_doubtful_range(concordance: Concordance, name: Str) -> Bool {
   concordance.marks.count(mark => is_successor(mark, name)) > 1 and any mark in concordance.marks {
     is_successor(mark, name)
       and concordance.revised.get(mark.pair.to) is some(candidate)
       and any entry in candidate.range {
-        not attested.has(entry)
-          and not concordance.accepted_areas.has(entry)
-          and not concordance.area_list.has(entry)
+        not concordance.accepted_areas.has(entry) and not concordance.area_list.has(entry)
       }
   }
 }
@@ -59,57 +57,41 @@ spec fn is_listed(concordance: Concordance, name: Str) -> Bool {
 
 // A specimen waits exactly when there's a mark to make or to mend, or a doubtful range. Any other
 // gets a name or goes to an expert.
-pub proof fn nothing_waits_needlessly(
-  concordance: Concordance,
-  attested: Set<Text>,
-  name: Str,
-  locality: [Text],
-) {
-  claim (verdict_for(concordance.area_list, fate_of(concordance, attested, name), locality)
-      is :wait(_))
+pub proof fn nothing_waits_needlessly(concordance: Concordance, name: Str, locality: [Text]) {
+  claim (verdict_for(concordance.area_list, fate_of(concordance, name), locality) is :wait(_))
     == (is_listed(concordance, name)
-      and (not is_settled(concordance, name) or has_doubtful_range(concordance, attested, name)))
+      and (not is_settled(concordance, name) or has_doubtful_range(concordance, name)))
 
   leads_are_marked(concordance, name)
   prove concordance.successions(name).size == concordance.marks.count(it => is_successor(it, name))
-  prove if fate_of(concordance, attested, name) is :held(:doubtful_range) {
-    has_doubtful_range(concordance, attested, name)
+  prove if fate_of(concordance, name) is :held(:doubtful_range) {
+    has_doubtful_range(concordance, name)
   }
 
-  prove if is_listed(concordance, name) and fate_of(concordance, attested, name) is not :held(_) {
-    not has_doubtful_range(concordance, attested, name)
+  prove if is_listed(concordance, name) and fate_of(concordance, name) is not :held(_) {
+    not has_doubtful_range(concordance, name)
   }
 
-  prove if is_listed(concordance, name) and fate_of(concordance, attested, name) is not :held(_) {
+  prove if is_listed(concordance, name) and fate_of(concordance, name) is not :held(_) {
     every mark in concordance.successions(name) { is_sound(concordance, mark) }
   }
 }
 
 // A renamed or merged species names each of its specimens, wherever that's from.
-pub proof fn a_whole_species_is_named(
-  concordance: Concordance,
-  attested: Set<Text>,
-  mark: Mark,
-  locality: [Text],
-) {
+pub proof fn a_whole_species_is_named(concordance: Concordance, mark: Mark, locality: [Text]) {
   require concordance.marks.count(it => it.pair == mark.pair) == 1 and concordance.marks.has(mark)
   require is_listed(concordance, mark.pair.from) and is_settled(concordance, mark.pair.from)
   require mark.relation is :equal | :narrower
 
-  claim verdict_for(concordance.area_list, fate_of(concordance, attested, mark.pair.from), locality)
+  claim verdict_for(concordance.area_list, fate_of(concordance, mark.pair.from), locality)
     == :suggest(mark.pair.to, :marks)
 }
 
 // A split species names each specimen whose locality one candidate fits alone.
-pub proof fn a_lone_fit_is_named(
-  concordance: Concordance,
-  attested: Set<Text>,
-  mark: Mark,
-  locality: [Text],
-) {
+pub proof fn a_lone_fit_is_named(concordance: Concordance, mark: Mark, locality: [Text]) {
   require concordance.marks.count(it => it.pair == mark.pair) == 1 and concordance.marks.has(mark)
   require is_listed(concordance, mark.pair.from) and is_settled(concordance, mark.pair.from)
-  require not has_doubtful_range(concordance, attested, mark.pair.from)
+  require not has_doubtful_range(concordance, mark.pair.from)
   require mark.relation != :unrelated
     and is_recorded_throughout(concordance, mark.pair.to, locality)
   require any other in concordance.marks { is_rival(other, mark) }
@@ -119,15 +101,14 @@ pub proof fn a_lone_fit_is_named(
     }
   }
 
-  claim verdict_for(concordance.area_list, fate_of(concordance, attested, mark.pair.from), locality)
+  claim verdict_for(concordance.area_list, fate_of(concordance, mark.pair.from), locality)
     == :suggest(mark.pair.to, :range)
 
   spec parts = concordance.successions(mark.pair.from)
-  nothing_waits_needlessly(concordance, attested, mark.pair.from, locality)
+  nothing_waits_needlessly(concordance, mark.pair.from, locality)
   prove parts.has(mark) and parts.size > 1
   prove parts.count(it => it.pair == mark.pair) == 1
-  if parts.find(mark) is some(at)
-      and fate_of(concordance, attested, mark.pair.from) is :split(candidates) {
+  if parts.find(mark) is some(at) and fate_of(concordance, mark.pair.from) is :split(candidates) {
     prove every other in 0..parts.size { other == at or is_rival(parts[other], mark) }
     prove candidates.size == parts.size and every other in 0..parts.size {
       concordance.revised.get(parts[other].pair.to) == candidates[other]

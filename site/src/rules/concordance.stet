@@ -70,12 +70,10 @@ pub fn Concordance.candidates(self, name: Str) -> List<Species> {
   @successions(name).filter_map(mark => @revised.get(mark.pair.to))
 }
 
-// The entries in a range that may be wording, such as "South (introduced)", and not areas.
-// `attested` has the areas that a specimen or the map names.
-pub fn Concordance.doubtful_entries(self, attested: Set<Text>, species: Species) -> List<Text> {
-  species.range.filter(entry => {
-    not attested.has(entry) and not @accepted_areas.has(entry) and not @area_list.has(entry)
-  })
+// The entries in a range that may be wording, such as "South (introduced)", and not areas. Only the
+// manager can vouch for one, since a specimen or a map may repeat the range's own mistake.
+pub fn Concordance.doubtful_entries(self, species: Species) -> List<Text> {
+  species.range.filter(entry => not @accepted_areas.has(entry) and not @area_list.has(entry))
 }
 
 pub fn Concordance.accept_areas(edit self, entries: [Text]) {

@@ -16,9 +16,8 @@ pub type Fate =
   | not_listed
   | held(Hold)
 
-// `attested` has the areas that a specimen or the map names.
-pub fn fate_of(concordance: Concordance, attested: Set<Text>, name: Str) -> Fate {
-  claim if result is :whole(_) | :split(_) { has_no_wording(concordance, attested, name) }
+pub fn fate_of(concordance: Concordance, name: Str) -> Fate {
+  claim if result is :whole(_) | :split(_) { has_no_wording(concordance, name) }
   claim leaves_out_no_successor(concordance, name, result)
   claim if result is :whole(heir) { goes_whole_to(concordance, name, heir.name) }
 
@@ -32,7 +31,7 @@ pub fn fate_of(concordance: Concordance, attested: Set<Text>, name: Str) -> Fate
   })
 
   if successors.size > 1 {
-    is_doubtful = successors.any(it => not concordance.doubtful_entries(attested, it).is_empty())
+    is_doubtful = successors.any(it => not concordance.doubtful_entries(it).is_empty())
     return if is_doubtful { :held(:doubtful_range) } else { :split(successors) }
   }
 
@@ -67,16 +66,14 @@ pub spec fn goes_whole_to(concordance: Concordance, name: Str, heir: Str) -> Boo
   }
 }
 
-// Whether every entry in the ranges of a split's candidates is known to be an area.
-pub spec fn has_no_wording(concordance: Concordance, attested: Set<Text>, name: Str) -> Bool {
+// Whether every entry in the ranges of a split's candidates has been listed or accepted.
+pub spec fn has_no_wording(concordance: Concordance, name: Str) -> Bool {
   every mark in concordance.marks {
     if mark.pair.from == name
         and mark.relation is :broader | :overlapping
         and concordance.revised.get(mark.pair.to) is some(candidate) {
       every entry in candidate.range {
-        attested.has(entry)
-          or concordance.accepted_areas.has(entry)
-          or concordance.area_list.has(entry)
+        concordance.accepted_areas.has(entry) or concordance.area_list.has(entry)
       }
     }
   }

@@ -29,11 +29,9 @@ pub fn Finding.doubtful_entries(self) -> List<Text> {
   if self is :range_unmatched(_, entries) { entries } else { [] }
 }
 
-// `attested` has the areas that a specimen or the map names.
 pub fn findings_for(
   concordance: Concordance,
   species: Species,
-  attested: Set<Text>,
   newcomers: [Species],
 ) -> List<Finding> {
   own = concordance.marks.filter(mark => mark.pair.from == species.name)
@@ -49,7 +47,7 @@ pub fn findings_for(
 
   if successors.size > 1 {
     for candidate in successors {
-      entries = concordance.doubtful_entries(attested, candidate)
+      entries = concordance.doubtful_entries(candidate)
       if not entries.is_empty() { found.push(:range_unmatched(candidate.name, entries)) }
     }
   }

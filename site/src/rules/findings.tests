@@ -1,9 +1,9 @@
 import ./fate
 import ./marks { Relation }
-import ./samples { all_areas, major_split, mark, synonym, two_lists }
+import ./samples { major_split, mark, synonym, two_lists }
 
 fn about_major(concordance: Concordance) -> List<Finding> {
-  findings_for(concordance, concordance.old_list.species[0], all_areas(), newcomers_in(concordance))
+  findings_for(concordance, concordance.old_list.species[0], newcomers_in(concordance))
 }
 
 test "a split that covers the old range has no findings" {
@@ -18,14 +18,15 @@ test "a name marked equal to itself is queried if there are signs of an unstated
 
 test "a part that's recorded beyond the whole is queried" {
   lists = two_lists([mark("A minor", :equal, "A novus")], synonyms: [synonym("A minor", "A novus")])
-  expect findings_for(lists, lists.old_list.species[1], all_areas(), newcomers_in(lists))
+  expect findings_for(lists, lists.old_list.species[1], newcomers_in(lists))
     == [:range_gained("A novus", ["Middle"])]
 }
 
 test "a range's entries aren't queried unless the species is split" {
-  lists =
+  var lists =
     two_lists([mark("A minor", :narrower, "A novus")], synonyms: [synonym("A minor", "A novus")])
-  expect findings_for(lists, lists.old_list.species[1], Set(), newcomers_in(lists)).is_empty()
+  lists.accepted_areas = Set()
+  expect findings_for(lists, lists.old_list.species[1], newcomers_in(lists)).is_empty()
 }
 
 test "a species is held back for a fault exactly when one is shown" (
@@ -43,7 +44,7 @@ test "a species is held back for a fault exactly when one is shown" (
     lists.set_mark(Pair { from: if is_major { "A major" } else { "A minor" }, to }, relation)
   }
 
-  is_held = fate.fate_of(lists, all_areas(), "A major") is :held(hold) and hold != :unmarked
+  is_held = fate.fate_of(lists, "A major") is :held(hold) and hold != :unmarked
   expect is_held == about_major(lists).any(finding => finding.is_fault())
 }
 

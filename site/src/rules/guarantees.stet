@@ -30,17 +30,12 @@ pub spec fn is_recorded_only_elsewhere(
 
 // A specimen of a split species gets a name only if that candidate fits its locality, and no other
 // candidate does.
-pub proof fn a_split_needs_exactly_one_fit(
-  concordance: Concordance,
-  attested: Set<Text>,
-  name: Str,
-  locality: [Text],
-) {
+pub proof fn a_split_needs_exactly_one_fit(concordance: Concordance, name: Str, locality: [Text]) {
   require any mark in concordance.marks {
     mark.pair.from == name and mark.relation is :broader | :overlapping
   }
 
-  claim if verdict_for(concordance.area_list, fate_of(concordance, attested, name), locality)
+  claim if verdict_for(concordance.area_list, fate_of(concordance, name), locality)
       is :suggest(suggested, _) {
     is_recorded_throughout(concordance, suggested, locality) and every mark in concordance.marks {
       if is_successor(mark, name) and mark.pair.to != suggested {
@@ -53,13 +48,8 @@ pub proof fn a_split_needs_exactly_one_fit(
 // A name is never suggested just because it's the same name, or a stated synonym. The manager has
 // to have marked it, and every stated synonym of the old name too, since any of them may be a
 // split.
-pub proof fn nothing_is_assumed(
-  concordance: Concordance,
-  attested: Set<Text>,
-  name: Str,
-  locality: [Text],
-) {
-  claim if verdict_for(concordance.area_list, fate_of(concordance, attested, name), locality)
+pub proof fn nothing_is_assumed(concordance: Concordance, name: Str, locality: [Text]) {
+  claim if verdict_for(concordance.area_list, fate_of(concordance, name), locality)
       is :suggest(suggested, _) {
     concordance.revised.has(suggested)
       and (any mark in concordance.marks { is_successor(mark, name) and mark.pair.to == suggested })
@@ -73,13 +63,8 @@ pub proof fn nothing_is_assumed(
 
 // Once any part of a species has gone to another name, a specimen keeps its old name only on the
 // evidence of its locality, even if the name has been marked as equal to itself.
-pub proof fn an_unchanged_name_is_earned(
-  concordance: Concordance,
-  attested: Set<Text>,
-  name: Str,
-  locality: [Text],
-) {
-  claim if verdict_for(concordance.area_list, fate_of(concordance, attested, name), locality)
+pub proof fn an_unchanged_name_is_earned(concordance: Concordance, name: Str, locality: [Text]) {
+  claim if verdict_for(concordance.area_list, fate_of(concordance, name), locality)
         is :suggest(suggested, grounds)
       and suggested == name {
     every mark in concordance.marks {
@@ -97,14 +82,12 @@ pub proof fn an_unchanged_name_is_earned(
 pub proof fn loading_hides_no_split(
   before: Concordance,
   after: Concordance,
-  attested: Set<Text>,
   name: Str,
   locality: [Text],
 ) {
   require keeps_all_or_none(before.marks, after.marks)
 
-  claim if verdict_for(after.area_list, fate_of(after, attested, name), locality)
-      is :suggest(suggested, _) {
+  claim if verdict_for(after.area_list, fate_of(after, name), locality) is :suggest(suggested, _) {
     every mark in before.marks {
       if is_successor(mark, name) and mark.pair.to != suggested {
         is_recorded_only_elsewhere(after, mark.pair.to, locality)
@@ -112,16 +95,11 @@ pub proof fn loading_hides_no_split(
     }
   }
 
-  other_parts_are_ruled_out(after, attested, name, locality)
+  other_parts_are_ruled_out(after, name, locality)
 }
 
-proof fn other_parts_are_ruled_out(
-  concordance: Concordance,
-  attested: Set<Text>,
-  name: Str,
-  locality: [Text],
-) {
-  claim if verdict_for(concordance.area_list, fate_of(concordance, attested, name), locality)
+proof fn other_parts_are_ruled_out(concordance: Concordance, name: Str, locality: [Text]) {
+  claim if verdict_for(concordance.area_list, fate_of(concordance, name), locality)
       is :suggest(suggested, _) {
     every mark in concordance.marks {
       if is_successor(mark, name) and mark.pair.to != suggested {
@@ -136,7 +114,6 @@ proof fn other_parts_are_ruled_out(
 // candidate and wasn't collected outside that candidate's recorded range.
 pub proof fn no_wrong_label(
   concordance: Concordance,
-  attested: Set<Text>,
   world: [Beetle],
   beetle: Beetle,
   name: Str,
@@ -145,7 +122,7 @@ pub proof fn no_wrong_label(
   require every mark in concordance.marks { is_true(mark, world) }
   require world.has(beetle) and beetle.old_name == name
 
-  spec found = verdict_for(concordance.area_list, fate_of(concordance, attested, name), locality)
+  spec found = verdict_for(concordance.area_list, fate_of(concordance, name), locality)
   spec is_at_home = any mark in concordance.marks {
     is_successor(mark, name)
       and beetle.revised_name == mark.pair.to

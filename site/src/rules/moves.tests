@@ -1,8 +1,8 @@
-import ./samples { all_areas, major_split, specimen }
+import ./samples { major_split, specimen }
 
 test "only named specimens in the wrong drawer move, and only to a drawer that's been chosen" {
   var lists = major_split()
-  cases = plan.assess(lists, all_areas(), [
+  cases = plan.assess(lists, [
     specimen("1", "A major", ["South"]),
     specimen("2", "A major", ["North"]),
     specimen("3", "A major", ["Middle"]),

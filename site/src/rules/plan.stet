@@ -94,7 +94,7 @@ fn status_of(concordance: Concordance, fate: Fate, specimen: Specimen, areas: [T
 }
 
 // The name that a specimen is due: an expert's if that's its last, and otherwise the suggested one.
-spec fn due_name(concordance: Concordance, attested: Set<Text>, specimen: Specimen) -> Text? {
+spec fn due_name(concordance: Concordance, specimen: Specimen) -> Text? {
   latest = specimen.latest()
   if latest.basis == :expert {
     return if concordance.revised.has(latest.name) { latest.name } else { none }
@@ -102,7 +102,7 @@ spec fn due_name(concordance: Concordance, attested: Set<Text>, specimen: Specim
 
   match verdict_for(
     concordance.area_list,
-    fate_of(concordance, attested, specimen.old_name()),
+    fate_of(concordance, specimen.old_name()),
     concordance.localities.areas_of(specimen),
   ) {
     :suggest(name, _) if not goes_against_expert(specimen, name) => name
@@ -121,35 +121,30 @@ spec fn is_pinned_as(specimen: Specimen, name: Str) -> Bool {
 }
 
 // Whether the specimen came with this name, all of its species keeps it, and no label is owed.
-spec fn is_unchanged(
-  concordance: Concordance,
-  attested: Set<Text>,
-  specimen: Specimen,
-  name: Str,
-) -> Bool {
+spec fn is_unchanged(concordance: Concordance, specimen: Specimen, name: Str) -> Bool {
   specimen.latest().basis == :catalog
     and specimen.latest().name == name
     and not specimen.awaits_label
-    and fate_of(concordance, attested, name) is :whole(heir)
+    and fate_of(concordance, name) is :whole(heir)
     and heir.name == name
 }
 
 // A specimen with a name needs a label until that's pinned, unless it's skipped. One without needs
 // an expert, unless the manager has still to settle its species and no expert has seen it.
-spec fn due_stage(concordance: Concordance, attested: Set<Text>, specimen: Specimen) -> Stage {
-  if due_name(concordance, attested, specimen) is some(name) {
+spec fn due_stage(concordance: Concordance, specimen: Specimen) -> Stage {
+  if due_name(concordance, specimen) is some(name) {
     if is_pinned_as(specimen, name) { return :relabeled }
-    is_skipped = concordance.skips_unchanged and is_unchanged(concordance, attested, specimen, name)
+    is_skipped = concordance.skips_unchanged and is_unchanged(concordance, specimen, name)
     return if is_skipped { :stands } else { :ready }
   }
 
-  is_held = fate_of(concordance, attested, specimen.old_name()) is :held(_)
+  is_held = fate_of(concordance, specimen.old_name()) is :held(_)
   if is_held and specimen.latest().basis != :expert { :wait } else { :examine }
 }
 
-spec fn due_basis(concordance: Concordance, attested: Set<Text>, specimen: Specimen) -> Basis {
+spec fn due_basis(concordance: Concordance, specimen: Specimen) -> Basis {
   if specimen.latest().basis == :expert { return :expert }
-  if fate_of(concordance, attested, specimen.old_name()) is :split(_) { :range } else { :marks }
+  if fate_of(concordance, specimen.old_name()) is :split(_) { :range } else { :marks }
 }
 
 // Whether the last expert to see the specimen called it something else.
@@ -163,31 +158,20 @@ spec fn goes_against_expert(specimen: Specimen, name: Str) -> Bool {
 }
 
 // Whatever has been marked, loaded or pinned since, no label or move overrules an expert.
-pub proof fn no_expert_is_overruled(
-  concordance: Concordance,
-  attested: Set<Text>,
-  specimen: Specimen,
-) {
-  claim if due_name(concordance, attested, specimen) is some(name) {
-    not goes_against_expert(specimen, name)
-  }
+pub proof fn no_expert_is_overruled(concordance: Concordance, specimen: Specimen) {
+  claim if due_name(concordance, specimen) is some(name) { not goes_against_expert(specimen, name) }
 }
 
-spec fn is_due(
-  concordance: Concordance,
-  attested: Set<Text>,
-  specimen: Specimen,
-  status: Status,
-) -> Bool {
-  status.revised_name() == due_name(concordance, attested, specimen)
-    and status.stage() == due_stage(concordance, attested, specimen)
-    and if status is :ready(_, basis) { basis == due_basis(concordance, attested, specimen) }
+spec fn is_due(concordance: Concordance, specimen: Specimen, status: Status) -> Bool {
+  status.revised_name() == due_name(concordance, specimen)
+    and status.stage() == due_stage(concordance, specimen)
+    and if status is :ready(_, basis) { basis == due_basis(concordance, specimen) }
 }
 
-spec fn rests_on_no_wording(concordance: Concordance, attested: Set<Text>, case: Case) -> Bool {
+spec fn rests_on_no_wording(concordance: Concordance, case: Case) -> Bool {
   case.status.revised_name() is none
     or case.specimen.latest().basis == :expert
-    or has_no_wording(concordance, attested, case.specimen.old_name())
+    or has_no_wording(concordance, case.specimen.old_name())
 }
 
 // Unless an expert named it, no other candidate is recorded in, inside or around any area that the
@@ -213,15 +197,15 @@ spec fn has_no_rival(lists: Concordance, specimen: Specimen, name: Str) -> Bool 
   }
 }
 
-pub fn assess(concordance: Concordance, attested: Set<Text>, specimens: [Specimen]) -> List<Case> {
+pub fn assess(concordance: Concordance, specimens: [Specimen]) -> List<Case> {
   claim result.size == specimens.size
   claim every at in 0..specimens.size {
     result[at].specimen == specimens[at]
       and result[at].areas == concordance.localities.areas_of(specimens[at])
-      and is_due(concordance, attested, specimens[at], result[at].status)
+      and is_due(concordance, specimens[at], result[at].status)
   }
 
-  claim every case in result { rests_on_no_wording(concordance, attested, case) }
+  claim every case in result { rests_on_no_wording(concordance, case) }
   claim every case in result { passes_over_no_rival(concordance, case) }
   claim every case in result {
     skips_no_needed_label(concordance, case.specimen, case.status)
@@ -230,9 +214,9 @@ pub fn assess(concordance: Concordance, attested: Set<Text>, specimens: [Specime
   // A species may have hundreds of specimens, so its fate is worked out once.
   var fates = Map<Text, Fate>(), cases = List<Case>()
   for done, specimen in specimens {
-    invariant every known, fate in fates { identical(fate, fate_of(concordance, attested, known)) }
+    invariant every known, fate in fates { identical(fate, fate_of(concordance, known)) }
     invariant every known, fate in fates {
-      if fate is :whole(_) | :split(_) { has_no_wording(concordance, attested, known) }
+      if fate is :whole(_) | :split(_) { has_no_wording(concordance, known) }
     }
 
     invariant every known, fate in fates {
@@ -240,7 +224,7 @@ pub fn assess(concordance: Concordance, attested: Set<Text>, specimens: [Specime
     }
 
     invariant every known, fate in fates { leaves_out_no_successor(concordance, known, fate) }
-    invariant every case in cases { rests_on_no_wording(concordance, attested, case) }
+    invariant every case in cases { rests_on_no_wording(concordance, case) }
     invariant every case in cases { passes_over_no_rival(concordance, case) }
     invariant every case in cases {
       skips_no_needed_label(concordance, case.specimen, case.status)
@@ -249,11 +233,11 @@ pub fn assess(concordance: Concordance, attested: Set<Text>, specimens: [Specime
     invariant cases.size == done and every at in 0..done {
       cases[at].specimen == specimens[at]
         and cases[at].areas == concordance.localities.areas_of(specimens[at])
-        and is_due(concordance, attested, specimens[at], cases[at].status)
+        and is_due(concordance, specimens[at], cases[at].status)
     }
 
     name = specimen.old_name()
-    if not fates.has(name) { fates[name] = fate_of(concordance, attested, name) }
+    if not fates.has(name) { fates[name] = fate_of(concordance, name) }
     areas = concordance.localities.areas_of(specimen)
     status = status_of(concordance, fates[name], specimen, areas)
     cases.push(Case { specimen, areas, status })
@@ -300,17 +284,9 @@ pub fn labels_pinned(cases: [Case]) -> List<Label> {
 
 // Records that a label is on its pin. Returns false if it's no longer the label that's due, as when
 // it was pinned already, or a mark has changed in another tab.
-pub fn pin(
-  edit all: Register,
-  concordance: Concordance,
-  attested: Set<Text>,
-  label: Label,
-  by: Str,
-  date: Str,
-) -> Bool {
+pub fn pin(edit all: Register, concordance: Concordance, label: Label, by: Str, date: Str) -> Bool {
   claim if result {
-    (old all).specimens.get(label.number) is some(was)
-      and due_name(concordance, attested, was) == label.name
+    (old all).specimens.get(label.number) is some(was) and due_name(concordance, was) == label.name
   } else {
     identical(all, old all)
   }
@@ -340,11 +316,11 @@ pub fn pin(
 
   claim changes_only(old all, all, label.number)
   claim if (old all).specimens.get(label.number) is some(was) {
-    result == is_due(concordance, attested, was, :ready(label.name, label.basis))
+    result == is_due(concordance, was, :ready(label.name, label.basis))
   }
 
   specimen = all.specimens.get(label.number) else return false
-  fate = fate_of(concordance, attested, specimen.old_name())
+  fate = fate_of(concordance, specimen.old_name())
   status = status_of(concordance, fate, specimen, concordance.localities.areas_of(specimen))
   if status != :ready(label.name, label.basis) { return false }
 

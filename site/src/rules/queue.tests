@@ -1,6 +1,6 @@
 import ./areas { Area, list_of }
 import ./plan { assess }
-import ./samples { all_areas, major_split, specimen }
+import ./samples { major_split, specimen }
 import ./checklist
 
 test "a shortlist leaves out a candidate only if the others cover the whole locality" {
@@ -13,10 +13,8 @@ test "a shortlist leaves out a candidate only if the others cover the whole loca
     Area { name: "Islet" },
   ])
 
-  cases = assess(lists, all_areas(), [
-    specimen("1", "A major", ["Town"]),
-    specimen("2", "A major", ["Mainland"]),
-  ])
+  cases =
+    assess(lists, [specimen("1", "A major", ["Town"]), specimen("2", "A major", ["Mainland"])])
   expect queue_for(lists, cases).map(referral => referral.shortlist.join(", "))
     == ["A major, A novus", "A major, A novus, A insulanus"]
 }

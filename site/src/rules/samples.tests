@@ -12,8 +12,6 @@ pub fn synonym(from: Str, to: Str, is_in_part: Bool = false) -> Synonym {
   Synonym { pair: Pair { from, to }, is_in_part }
 }
 
-pub fn all_areas() -> Set<Text> { Set.of<Text>(["North", "Middle", "South"]) }
-
 // The old list has A major and A minor. The revised one has A major, now only in the north and the
 // middle, and A novus, in the middle and the south.
 pub fn two_lists(marks: [Mark], synonyms: [Synonym] = []) -> Concordance {
@@ -34,6 +32,7 @@ pub fn two_lists(marks: [Mark], synonyms: [Synonym] = []) -> Concordance {
     },
     synonyms,
     marks,
+    accepted_areas: Set.of<Text>(["North", "Middle", "South"]),
   }
 }
 

@@ -17,13 +17,9 @@ pub spec fn skips_no_needed_label(lists: Concordance, specimen: Specimen, status
 }
 
 // The box turns some specimens from ready to skipped, and changes nobody's name or drawer.
-pub proof fn the_box_changes_only_labels(
-  lists: Concordance,
-  attested: Set<Text>,
-  specimens: [Specimen],
-) {
-  spec unticked = assess(Concordance { ..lists, skips_unchanged: false }, attested, specimens)
-  spec ticked = assess(Concordance { ..lists, skips_unchanged: true }, attested, specimens)
+pub proof fn the_box_changes_only_labels(lists: Concordance, specimens: [Specimen]) {
+  spec unticked = assess(Concordance { ..lists, skips_unchanged: false }, specimens)
+  spec ticked = assess(Concordance { ..lists, skips_unchanged: true }, specimens)
 
   claim every at in 0..specimens.size {
     (was, now) = (unticked[at], ticked[at])

@@ -1,8 +1,8 @@
 import ./concordance { Concordance }
-import ./samples { all_areas, major_split, mark, synonym, two_lists }
+import ./samples { major_split, mark, synonym, two_lists }
 
 fn judge(concordance: Concordance, name: Str, locality: [Text]) -> Verdict {
-  verdict_for(concordance.area_list, fate.fate_of(concordance, all_areas(), name), locality)
+  verdict_for(concordance.area_list, fate.fate_of(concordance, name), locality)
 }
 
 test "a renaming or a merger names a specimen wherever it's from" {

@@ -1,5 +1,5 @@
 import test_tabs { BrowserTab, becomes_true, css }
-import ../scotland { load_file, open_with, six_specimens, with_areas }
+import ../scotland { load_file, open_with, with_ranges_accepted, with_areas }
 import ../steps { go_to, last_download, register_rows, tally }
 
 with test_tabs
@@ -107,7 +107,7 @@ test "a renamed area keeps its old name if that's in use, until a later edit rem
 
 test "an unlisted area is pointed out, and can be listed from there" {
   set_time_limit(120s)
-  tab = open_with(six_specimens())
+  tab = open_with(with_ranges_accepted())
   go_to(tab, "Places")
   expect tab.texts(css(".unlisted button"))
     == ["Argyll", "England", "Fife", "Fifeshire", "Kent", "Scotland"]

@@ -71,15 +71,10 @@ view Sentence(finding: Finding) {
 
 view UnmatchedRange(name: Str, entries: List<Text>) {
   quoted = entries.map(entry => "“{entry}”").join(", ")
-  trouble = if entries.size == 1 {
-    "is no specimen's area and isn't on the map. If it takes"
-  } else {
-    "are no specimen's areas and aren't on the map. If they take"
-  }
 
   <span>
     "The range of "<i>{name}</i>
-    " has {quoted}, which {trouble} in any of your areas, put those in the range instead. Otherwise accept {if entries.size == 1 { "it" } else { "them" }}."
+    " has {quoted}, which you've neither listed under Places nor accepted. If a word means “no value”, take it out of the range. If a name was cut at a comma, respell it without one in each file. If an entry takes in any of your areas, put those in the range instead. Otherwise list or accept {if entries.size == 1 { "it" } else { "them" }}."
   </span>
 }
 

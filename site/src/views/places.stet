@@ -25,7 +25,7 @@ view Acceptances() {
   <section class="accepted sheet" aria-label="Accepted entries">
     <h3>"Accepted entries"</h3>
     <p class="muted">
-      "You accepted these entries in ranges as areas of their own. Withdraw one, and its splits wait again, unless it's listed, on the map or a specimen's area."
+      "You accepted these entries in ranges as areas of their own. Withdraw one, and its splits wait again, unless it's listed."
     </p>
     <ul class="list">
       for entry in @accepted {

@@ -1,6 +1,5 @@
 import test_tabs { BrowserTab, css, open_tab }
-import ../bembex { map_of }
-import ../steps { drop_file, go_to, pin_all, tally }
+import ../steps { accept_all, drop_file, go_to, pin_all, tally }
 
 with test_tabs
 
@@ -27,12 +26,11 @@ fn start_own_project() -> BrowserTab {
   tab
 }
 
-// No specimen is from the North, so the split would wait without the map.
 fn mark_the_split(tab: BrowserTab) {
-  drop_file(tab, "map", "map.geojson", map_of("North"))
   go_to(tab, "Names")
   tab.click("Broader: Bembex alba")
   tab.click("Broader: Bembex nigra")
+  accept_all(tab)
 }
 
 test "a museum's own files replace the example, and go all the way to labels" {
