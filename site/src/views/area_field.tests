@@ -1,5 +1,6 @@
 // The fields in which an area is chosen.
-import test_tabs { BrowserTab, css, role }
+import test_tabs { BrowserTab, css }
+import unicode
 import ../project { Project }
 import ../rules/marks { Pair }
 import ../scotland { open_with, several }
@@ -97,4 +98,115 @@ test "Cancel discards what's left in the field" {
   tab.type(wording_field, each("East Sussex", "East Susex"))
   tab.click("Cancel")
   expect register_rows(tab) == ["1 Bembex alba the Weald For an expert"]
+}
+
+// Each of these sorts after another area that a search for it finds, and Sussex after over 100.
+const awkward: List<Text> = ["Sussex", "Rhône", "Rhone", "Wight", "St. Ives"]
+
+fn open_awkward() -> BrowserTab {
+  rows = "Bouches du Rhone,\nIsle of Wight,\nOld St. Ives,\n{awkward.join(",\n")},\n"
+  open_weald(more_areas: rows + List.filled_by(120, at => "Hundred {at} of Sussex,\n").join(""))
+}
+
+type Owner = specimen | wording | range
+
+// Returns the field's label.
+fn open_field(tab: BrowserTab, owner: Owner) -> Text {
+  match owner {
+    :specimen => open_specimen(tab)
+    :wording => open_wording(tab)
+    :range => {
+      go_to(tab, "Names")
+      tab.click(css("summary", text: "Range: East Sussex"))
+      tab.press_in("Range of Bembex alba", "backspace")
+      return "Range of Bembex alba"
+    }
+  }
+
+  if owner == :specimen { own_field } else { wording_field }
+}
+
+fn ways_to_type(name: Str) -> List<Text> { [name, unicode.upper(name), " {unicode.lower(name)}. "] }
+
+fn offered(tab: BrowserTab) -> List<Text> { tab.texts(css("[role=listbox] [role=option]")) }
+
+fn chips(tab: BrowserTab) -> List<Text> {
+  tab.texts(css(":is(dialog, details[open]) .chip")).map(chip => "{chip.trim_suffix(" ×")}")
+}
+
+test "in every field, a whole name is offered first and Enter takes it, however it's typed" {
+  set_time_limit(120s)
+  tab = open_awkward()
+  field = open_field(tab, each(Owner.specimen, :wording, :range))
+  for at, name in awkward {
+    for typed in ways_to_type(name) {
+      tab.type(field, typed)
+      expect offered(tab).first() == name
+    }
+
+    tab.press("enter")
+    expect chips(tab) == awkward[..at + 1]
+  }
+}
+
+test "so it is for the area that another lies in" {
+  set_time_limit(120s)
+  tab = open_awkward()
+  go_to(tab, "Places")
+  for name in awkward {
+    tab.click("Change the area Bouches du Rhone")
+    for typed in ways_to_type(name) {
+      tab.type("Lies in", typed)
+      expect offered(tab).first() == name
+    }
+
+    tab.press("enter")
+    expect tab.texts(css(".areas tbody tr"))[0] == "Bouches du Rhone {name}"
+  }
+}
+
+test "Enter adds no other area if the one that was typed is there already" {
+  set_time_limit(120s)
+  tab = open_weald()
+  owner = each(Owner.specimen, :wording, :range)
+  field = open_field(tab, owner)
+  for _ in 0..2 { enter(tab, field, "sussex") }
+
+  // With no option to pick, Enter sends a form.
+  if owner == :wording { tab.click("Change the wording the Weald") }
+  expect chips(tab) == ["Sussex"]
+}
+
+type Exit = save | close | escape
+
+test "no way out of a dialog drops text, or takes a part of a name for an area" {
+  set_time_limit(120s)
+  tab = open_weald()
+  exit = each(Exit.save, :close, :escape)
+  field = open_field(tab, if exit == :save { :wording } else { :specimen })
+  enter(tab, field, "West Sussex")
+  (last, expected) = each(
+    ("EAST  SUSSEX.", "West Sussex or East Sussex"),
+    ("west sussex", "West Sussex"),
+    (" ", "West Sussex"),
+  )
+
+  for typed in ["East", "East Sussex; Sussex", "?", last] {
+    tab.type(field, typed)
+
+    // The first Escape only closes the list.
+    tab.press("escape")
+    match exit {
+      :save => tab.click("Save")
+      :close => tab.click("Close")
+      :escape => tab.press("escape")
+    }
+
+    expect tab.count(css("dialog")) == if typed == last { 0 } else { 1 }
+    if typed != last {
+      expect tab.has_text(css("dialog [role=alert]"), "“{typed}” hasn't been added")
+    }
+  }
+
+  expect register_rows(tab)[0].contains("({expected})")
 }
