@@ -94,6 +94,10 @@ identifications. A file replaces its list, and its question names whatever would
 - **A wording** is settled by giving it the areas that it could mean. Those apply to every specimen that
   has the wording and no areas of its own, and count as its areas in every rule about names. The
   Register's download has only its own under "areas". A blank locality can't be settled.
+- **In a field for areas,** one whose whole name has been typed, in any capitals, is offered first, and Enter
+  takes it. Saving a wording, or closing a specimen, takes a whole name that's left in the field. With any other
+  text there it stays open, and says that the text hasn't been added. Cancel discards it. A range has nothing
+  to save or close, so it changes only when an area is picked.
 - **An offer** is made only where the whole wording is a name of an area that's listed, mapped or in a range.
 - **The counts** leave out specimens that have their own areas. For the order, a species is split if it has
   two links that aren't marked unrelated, even before they're marked.

@@ -168,13 +168,12 @@ test "so it is for the area that another lies in" {
 test "Enter adds no other area if the one that was typed is there already" {
   set_time_limit(120s)
   tab = open_weald()
-  owner = each(Owner.specimen, :wording, :range)
-  field = open_field(tab, owner)
-  for _ in 0..2 { enter(tab, field, "sussex") }
-
-  // With no option to pick, Enter sends a form.
-  if owner == :wording { tab.click("Change the wording the Weald") }
-  expect chips(tab) == ["Sussex"]
+  field = open_field(tab, each(Owner.specimen, :wording, :range))
+  enter(tab, field, "sussex")
+  tab.type(field, "sussex")
+  expect offered(tab) == ["Sussex (added already)", "East Sussex", "West Sussex"]
+  tab.press("enter")
+  expect chips(tab) == ["Sussex"] and tab.value(field) == ""
 }
 
 type Exit = save | close | escape
@@ -209,4 +208,30 @@ test "no way out of a dialog drops text, or takes a part of a name for an area" 
   }
 
   expect register_rows(tab)[0].contains("({expected})")
+}
+
+test "text outlasts taking an area off, and the question about a determination" {
+  set_time_limit(120s)
+  tab = open_weald()
+  open_specimen(tab)
+  enter(tab, own_field, "West Sussex")
+  tab.type("What settled it (optional)", "Narrow pronotum")
+  tab.type(own_field, "East Sussex")
+  tab.click(css(".chip-remove"))
+  expect tab.value(own_field) == "East Sussex" and chips(tab).is_empty()
+  for step in ["Close", "Keep editing"] { tab.click(step) }
+  expect chips(tab) == ["East Sussex"]
+
+  for step in ["Close", "Discard"] { tab.click(step) }
+  expect register_rows(tab)[0].contains("(East Sussex)")
+}
+
+test "a small phone shows why a specimen stayed open" {
+  tab = open_weald()
+  tab.resize(320, 480)
+  open_specimen(tab)
+  tab.type(own_field, "Llanfairpwllgwyngyllgogerychwyrndrobwllllantysiliogogogoch")
+  tab.click("Close")
+  box = tab.bounding_box(css("dialog [role=alert]"))
+  expect box.y + box.height <= 480.0 and not tab.overflows_horizontally(css("dialog"))
 }

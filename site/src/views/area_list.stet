@@ -1,13 +1,13 @@
 // The list of areas, and the form for one of them.
 import fields
 import icons { Icon }
-import text_search
 import extra/data_table
 import widgets/combobox
 import ../files/places { AreaEntry }
 import ../files/writing { write_areas }
 import ../rules/areas { Area }
 import ../state
+import ./area_field { areas_to_offer }
 import ./download_button { DownloadButton, download }
 import ./place_list { EntryDialog, ListHead, RowButtons, searchable }
 
@@ -97,7 +97,7 @@ view Unlisted(on.pick: Text) {
 view AreaForm(opened: Opened, on.close) {
   var entry = opened.entry
   var problem: Text? = none
-  live matches = state.areas.filter(area => text_search.contains(area, @entry.lies_in))
+  live offered = areas_to_offer(@entry.lies_in)
 
   fn save() {
     state.put_area(opened.replaced, @entry) catch refusal {
@@ -120,7 +120,7 @@ view AreaForm(opened: Opened, on.close) {
       <combobox.Combobox
         aria-label="Lies in"
         text={@entry.lies_in}
-        options={@matches[..min(@matches.size, 100)]}
+        options={@offered}
         on.input={@entry.lies_in = value}
         on.pick={@entry.lies_in = value}
       >

@@ -53,6 +53,8 @@ pub view LinkEditor(link: Link, color: Int) {
 }
 
 view RangeEditor(species: Species) {
+  var typed = ""
+
   <details>
     <summary>
       <span>
@@ -66,6 +68,7 @@ view RangeEditor(species: Species) {
     <AreaField
       label="Range of {species.name}"
       areas={species.range}
+      typed={edit @typed}
       on.change={state.set_range(species.name, value)}
     />
   </details>

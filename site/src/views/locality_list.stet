@@ -6,7 +6,7 @@ import ../files/writing { write_localities }
 import ../rules/localities { Locality }
 import ../rules/wordings { Wording }
 import ../state
-import ./area_field { AreaField }
+import ./area_field { AreaField, not_added, with_typed }
 import ./download_button { DownloadButton, download }
 import ./place_list { EntryDialog, ListHead, RowButtons, searchable }
 
@@ -113,13 +113,19 @@ view Offer(line: Line) {
 view LocalityForm(opened: Text, on.close) {
   var wording = opened
   var areas = state.concordance.localities.areas_for(opened)
+  var typed = ""
   var problem: Text? = none
 
   // An unsettled wording is only what its specimens say.
   var is_rewordable = opened.is_empty() or not @areas.is_empty()
 
   fn save() {
-    state.put_locality(opened, @wording, @areas) catch refusal {
+    meant = with_typed(@areas, @typed) else {
+      @problem = not_added(@typed)
+      return
+    }
+
+    state.put_locality(opened, @wording, meant) catch refusal {
       @problem = refusal.message
       return
     }
@@ -136,7 +142,12 @@ view LocalityForm(opened: Text, on.close) {
     if @is_rewordable { <label>"Wording" <input value={edit @wording}/></label> }
     <div class="meanings">
       <span>"Areas that it could mean"</span>
-      <AreaField label="Areas that it could mean" areas={@areas} on.change={@areas = value}/>
+      <AreaField
+        label="Areas that it could mean"
+        areas={@areas}
+        typed={edit @typed}
+        on.change={@areas = value}
+      />
       <small class="muted">
         "If an area isn't offered here, add it to the list of areas first."
       </small>

@@ -13,6 +13,7 @@ h2 { flex: none; margin: 0; font-size: 1.5rem }
 .sides > .stack { flex: 3 1 20rem; gap: 0.8rem; min-width: 0 }
 .standing { margin: 0 }
 .areas h3 { margin: 0 0 0.3rem }
+#unadded { margin: 0.4rem 0 0; overflow-wrap: anywhere }
 .origin { margin: 0.3rem 0 0; font-size: 0.82rem; overflow-wrap: anywhere }
 
 /* The upright stripe is the pin. */

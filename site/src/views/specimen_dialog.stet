@@ -9,18 +9,29 @@ import ../rules/ranges { fit }
 import ../rules/register { Specimen }
 import ../state
 import ../wording { credit, explanation_of, locality_of, title_of }
-import ./area_field { AreaField }
+import ./area_field { AreaField, not_added, with_typed }
 import ./beetle { Beetle }
 import ./determination { DeterminationForm, Draft }
 
 pub view SpecimenDialog(case: Case) {
   var draft = Draft {}
+  var typed = ""
+
+  // The text that was in the field for areas when it last kept this open.
+  var refused: Text? = none
   live specimen = case.specimen
   live candidates = state.concordance.candidates(@specimen.old_name())
 
   action close() {
     skip if running
 
+    areas = with_typed(@specimen.areas, @typed) else {
+      @refused = @typed
+      Window.scroll_into_view("unadded")
+      return
+    }
+
+    if areas != @specimen.areas { state.set_areas(@specimen.number, areas) }
     if @draft.is_blank() or await wants_to_discard() { navigation.close_specimen() }
   }
 
@@ -42,8 +53,12 @@ pub view SpecimenDialog(case: Case) {
           <AreaField
             label="Areas that it may be from"
             areas={@specimen.areas}
+            typed={edit @typed}
             on.change={state.set_areas(@specimen.number, value)}
           />
+          if @refused == @typed {
+            <p id="unadded" class="alert danger" role="alert">{not_added(@typed)}</p>
+          }
           <p class="origin muted">{origin_of_areas(@specimen)}</p>
         </div>
         if @candidates.size > 1 and not case.areas.is_empty() {
