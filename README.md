@@ -61,6 +61,19 @@ It's written in Stet, whose pages are experimental. It has been tried only in Ch
 - **Does an unchanged name get a new label?** Yes, since the label says which checklist it follows, unless
   it's skipped as below.
 
+## How names are spelled
+
+A specimen's name that has a period, comma, question mark or digit, such as "cf. Bembex alba", keeps the capitals
+that its row gives it, unless the project already has it in other capitals. Such a name is one name in any
+capitals, whichever file comes first. So a checklist or a synonym takes a specimen's spelling if that came first,
+even as Undo brings it back, and a later file can't mend the capitals of a name that the project still has. A project
+from an earlier page keeps its spellings, and loading its files again changes none.
+
+**The limit is that every other name is respelled,** including a checklist's or a synonym's that's new to the
+project. Its first word gets a capital, and the next that isn't in brackets gets none, so "cf Bembex alba" becomes
+"Cf bembex alba", and "Bembex Latreille" reads as a species. Its later words are left as they're written, and in
+a name with none of those four signs their capitals count. "Earlier identifications" are never respelled.
+
 ## Which specimens are skipped
 
 While "Skip unchanged names" is ticked under Labels, a specimen has the status "Label stands" if its whole

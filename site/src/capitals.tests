@@ -1,4 +1,5 @@
 // A specimen's name that has a period, comma, question mark or digit keeps its capitals.
+import csv
 import test_tabs { css }
 import ./files/backup { backup_of_text, read_backup }
 import ./files/spelling { species_name }
@@ -6,6 +7,7 @@ import ./files/writing { write_specimens }
 import ./project { Project, Source }
 import ./rules/checklist { Species }
 import ./rules/concordance { Concordance }
+import ./rules/findings { plain_pairs }
 import ./rules/marks { Pair }
 import ./rules/plan { Label, labels_to_pin }
 import ./rules/register { Identification, Specimen }
@@ -29,8 +31,13 @@ test "a doubtful name is shown, downloaded and printed as the catalog gave it" w
   ]
 
   tab.click("Download CSV")
-  expect last_download(tab).lines()[1..].map(line => "{line.cut_text(",,").0}")
-    == catalog.replace("BEMBEX ALBA", "Bembex alba").lines()[1..].map(line => "{line}")
+  expect csv.rows(last_download(tab), ',')[1..].map(row => row[1]) == [
+    "cf. Bembex alba",
+    "?Bembex alba",
+    "Bembex Latreille, 1802",
+    "indet. Carabidae",
+    "Bembex alba",
+  ]
 
   tab.click(css("tbody button", text: "1"))
   determine(tab, "Bembex alba")
@@ -51,6 +58,26 @@ test "an earlier project keeps its spellings, and its file asks and changes noth
     == ["Cf. bembex alba", "Bembex alba"]
   expect labels_to_pin(opened.cases())
     == [Label { number: "1", name: "Bembex alba", basis: :expert }]
+}
+
+test "a checklist takes a specimen's spelling, and is still warned of a newcomer in that genus" {
+  var current = Project {}
+  current.load(:specimens, "", "number,name\n1,BEMBEX SP. 1\n2,bembex sp. 1\n")
+  current.load(:old_list, "", "name\nBembex alba\n")
+  current.load(:revised, "", "name\nBembex alba\nBembex sp. 1\n")
+  expect Set.of(compared_names(current)).keys() == ["Bembex alba", "BEMBEX SP. 1"]
+  expect plain_pairs(current.concordance).is_empty()
+}
+
+test "a checklist that Undo brings back has its marks, and fits a specimen that came meanwhile" {
+  var current = Project {}
+  for source in [Source.old_list, :revised] { current.load(source, "", "name\nBembex sp. 1\n") }
+  current.concordance.set_mark(Pair { from: "Bembex sp. 1", to: "Bembex sp. 1" }, :equal)
+  marked = copy current.concordance
+  current.go_back_to(Concordance {})
+  current.load(:specimens, "", "number,name\n1,Bembex SP. 1\n")
+  current.go_back_to(marked)
+  expect current.cases()[0].status == :ready("Bembex SP. 1", :marks)
 }
 
 table Name | text: Str {
@@ -93,7 +120,7 @@ fn compared_names(current: Project) -> List<Text> {
   for pair in pairs { names += [pair.from, pair.to] }
   for _, specimen in current.register.specimens {
     names.push(specimen.old_name())
-    if specimen.expert_name() is some(name) { names.push(name) }
+    names += specimen.history.filter(it => it.basis != :catalog).map(it => it.name)
   }
 
   names

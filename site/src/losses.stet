@@ -32,9 +32,9 @@ pub fn Losses.is_empty(self) -> Bool {
 
 // `after` is what loading the file makes of `before`.
 pub fn losses_in(source: Source, text: Str, before: Project, after: Project) -> Losses {
-  var gazetteer = Gazetteer()
+  var names = before.name_index(), gazetteer = Gazetteer()
   records = if source == :specimens {
-    read_specimens(text, before.register, edit gazetteer)
+    read_specimens(text, before.register, edit names, edit gazetteer)
   } else {
     []
   }

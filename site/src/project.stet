@@ -1,15 +1,17 @@
 // Everything that the page saves, and how each kind of file is loaded into it.
 import json { Json }
+import unicode
 import ./files/geojson { read_atlas }
 import ./files/places { AreaEntry, list_with, read_areas, read_localities }
 import ./files/reading { loses_nothing, read_species, read_specimens, read_synonyms, specimen_rows }
 import ./files/sheet { FileProblem }
-import ./files/spelling { Gazetteer, as_range, place_key, tidy }
+import ./files/spelling { Gazetteer, NameIndex, as_range, place_key, tidy }
 import ./losses { Losses, ignored_columns, losses_in }
 import ./rules/areas { Area, Clash, list_of }
 import ./rules/atlas { Atlas, Region }
 import ./rules/concordance { Concordance, keeps_all_or_none }
 import ./rules/fate { has_no_wording }
+import ./rules/marks { Mark }
 import ./rules/omissions { lists_every_omission }
 import ./rules/overwrites { lists_every_overwrite }
 import ./rules/plan { Case, assess, passes_over_no_rival }
@@ -93,12 +95,15 @@ fn Project.respell_ranges(edit self, edit gazetteer: Gazetteer) {
   }
 }
 
-// This is for Undo and Redo. A file that was loaded meanwhile may have spelled an area another way.
+// This is for Undo and Redo. A file that was loaded meanwhile may have spelled an area or a name
+// another way.
 pub fn Project.go_back_to(edit self, take lists: Concordance) {
-  claim @concordance.marks == old lists.marks
+  claim differ_only_in_capitals(old lists.marks, @concordance.marks)
 
   var gazetteer = Gazetteer(known: @spellings_to_keep())
+  respellings = @name_index().respellings(lists.names())
   @concordance = lists
+  @concordance.respell_names(respellings)
   @respell_ranges(edit gazetteer)
   @concordance.accepted_areas = Set.of(gazetteer.respelled(@concordance.accepted_areas.keys()))
   for locality in @concordance.localities.settled.values() {
@@ -109,6 +114,14 @@ pub fn Project.go_back_to(edit self, take lists: Concordance) {
     respelled(@concordance.area_list.areas, edit gazetteer)
   ) catch _ {
     panic("names that differ still do once they're respelled")
+  }
+}
+
+spec fn differ_only_in_capitals(before: [Mark], after: [Mark]) -> Bool {
+  before.size == after.size and every at, was in before {
+    after[at].relation == was.relation
+      and unicode.name_key(after[at].pair.from) == unicode.name_key(was.pair.from)
+      and unicode.name_key(after[at].pair.to) == unicode.name_key(was.pair.to)
   }
 }
 
@@ -146,6 +159,18 @@ spec fn differ_only_in_places(before: Project, after: Project) -> Bool {
     ..before,
     concordance: Concordance { ..before.concordance, area_list, localities },
   })
+}
+
+pub fn Project.name_index(self) -> NameIndex {
+  var in_use = @concordance.names(), earlier = Set<Text>()
+  for _, specimen in @register.specimens {
+    in_use.add(specimen.old_name())
+    for entry in specimen.history {
+      if entry.basis == :catalog { earlier.add(entry.name) } else { in_use.add(entry.name) }
+    }
+  }
+
+  NameIndex(in_use: in_use.keys(), earlier: earlier.keys())
 }
 
 // Every area that the map, a range, a specimen or a settled wording names.
@@ -267,12 +292,13 @@ pub fn Project.load(edit self, source: Source, title: Str, text: Str) {
     }
   }
 
-  var gazetteer = Gazetteer(known: @areas())
+  var names = @name_index(), gazetteer = Gazetteer(known: @areas())
   match source {
-    :old_list => @concordance.replace_old_list(title, read_species(text, edit gazetteer))
-    :revised => @concordance.replace_revised(title, read_species(text, edit gazetteer))
-    :synonyms => @concordance.synonyms = read_synonyms(text)
-    :specimens => @register.enter_all(read_specimens(text, @register, edit gazetteer))
+    :old_list =>
+      @concordance.replace_old_list(title, read_species(text, edit names, edit gazetteer))
+    :revised => @concordance.replace_revised(title, read_species(text, edit names, edit gazetteer))
+    :synonyms => @concordance.synonyms = read_synonyms(text, edit names)
+    :specimens => @register.enter_all(read_specimens(text, @register, edit names, edit gazetteer))
     :map => @atlas = read_atlas(text, edit gazetteer)
     :areas => @concordance.area_list = read_areas(text, edit gazetteer)
     :localities => @concordance.localities = read_localities(text, edit gazetteer)

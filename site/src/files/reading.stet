@@ -6,13 +6,13 @@ import ../rules/marks { Pair }
 import ../rules/reentry { has_distinct_numbers, is_from_catalog }
 import ../rules/register { Identification, Register, Specimen }
 import ./sheet { Row, read_rows }
-import ./spelling { Gazetteer, species_name, tidy }
+import ./spelling { Gazetteer, NameIndex, tidy }
 import ./writing { history_entry }
 
-pub fn read_species(text: Str, edit gazetteer: Gazetteer) -> List<Species> {
+pub fn read_species(text: Str, edit names: NameIndex, edit gazetteer: Gazetteer) -> List<Species> {
   var found = Map<Text, Species>()
   for row in read_rows(text, ["name"]) {
-    name = species_name(row.cell("name"))
+    name = names.species(row.cell("name"))
     if found.has(name) { fail row.problem("lists {name} a second time") }
     found[name] = Species {
       name,
@@ -25,11 +25,11 @@ pub fn read_species(text: Str, edit gazetteer: Gazetteer) -> List<Species> {
   found.values()
 }
 
-pub fn read_synonyms(text: Str) -> List<Synonym> {
+pub fn read_synonyms(text: Str, edit names: NameIndex) -> List<Synonym> {
   read_rows(text, ["old name", "revised name"]).map(row => Synonym {
     pair: Pair {
-      from: species_name(row.cell("old name")),
-      to: species_name(row.cell("revised name")),
+      from: names.species(row.cell("old name")),
+      to: names.species(row.cell("revised name")),
     },
     is_in_part: is_in_part(row),
   })
@@ -46,7 +46,12 @@ fn is_in_part(row: Row) -> Bool {
 pub fn specimen_rows(text: Str) -> List<Row> { read_rows(text, ["number", "name"]) }
 
 // `held` is the register that the specimens are to join.
-pub fn read_specimens(text: Str, held: Register, edit gazetteer: Gazetteer) -> List<Specimen> {
+pub fn read_specimens(
+  text: Str,
+  held: Register,
+  edit names: NameIndex,
+  edit gazetteer: Gazetteer,
+) -> List<Specimen> {
   claim if succeeds { has_distinct_numbers(result) }
   claim if succeeds {
     every record in result { is_from_catalog(record) }
@@ -72,7 +77,7 @@ pub fn read_specimens(text: Str, held: Register, edit gazetteer: Gazetteer) -> L
     check_later_identifications(row, held)
     found[number] = Specimen {
       number,
-      history: earlier_identifications(row, held) + [latest_identification(row)],
+      history: earlier_identifications(row, held) + [latest_identification(row, edit names)],
       place: row.cell("locality"),
       areas: gazetteer.areas(row.cell("areas")),
       collected: row.cell("collected"),
@@ -152,9 +157,9 @@ fn describes(entry: Str, identification: Identification) -> Bool {
   true
 }
 
-fn latest_identification(row: Row) -> Identification {
+fn latest_identification(row: Row, edit names: NameIndex) -> Identification {
   Identification {
-    name: species_name(row.cell("name")),
+    name: names.specimen(row.cell("name")),
     by: row.cell("identified by"),
     date: row.cell("identified on"),
     note: row.cell("note"),

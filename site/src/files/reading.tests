@@ -1,13 +1,19 @@
 import ./sheet { FileProblem }
+import ./spelling { species_name }
 
 fn species_in(text: Str) -> List<Species> {
-  var gazetteer = Gazetteer(known: ["North Fells"])
-  read_species(text, edit gazetteer)
+  var names = NameIndex(), gazetteer = Gazetteer(known: ["North Fells"])
+  read_species(text, edit names, edit gazetteer)
+}
+
+fn synonyms_in(text: Str) -> List<Synonym> {
+  var names = NameIndex()
+  read_synonyms(text, edit names)
 }
 
 fn specimens_in(text: Str) -> List<Specimen> {
-  var gazetteer = Gazetteer()
-  read_specimens(text, Register(), edit gazetteer)
+  var names = NameIndex(), gazetteer = Gazetteer()
+  read_specimens(text, Register(), edit names, edit gazetteer)
 }
 
 test "names and areas get one spelling, however they're typed" {
@@ -40,17 +46,17 @@ test "a specimen's earlier identifications come before its latest" {
 }
 
 test "a synonym may be stated in part" {
-  found = read_synonyms("old name,revised name,in part\nA a,A b,Pro parte\nA c,A d,\n")
+  found = synonyms_in("old name,revised name,in part\nA a,A b,Pro parte\nA c,A d,\n")
   expect found.map(it => it.is_in_part) == [true, false]
 }
 
 test "each word for in part is taken the right way" {
   for word in ["Yes", "TRUE", "in part", "p.p."] {
-    expect read_synonyms("old name,revised name,in part\nA a,A b,{word}\n")[0].is_in_part
+    expect synonyms_in("old name,revised name,in part\nA a,A b,{word}\n")[0].is_in_part
   }
 
   for word in ["No", "FALSE"] {
-    expect not read_synonyms("old name,revised name,in part\nA a,A b,{word}\n")[0].is_in_part
+    expect not synonyms_in("old name,revised name,in part\nA a,A b,{word}\n")[0].is_in_part
   }
 }
 
@@ -71,7 +77,7 @@ test "a mistake is refused, with its line" {
     message: "Line 2 has nothing under “number”.",
   }
 
-  expect read_synonyms("old name,revised name,in part\nA a,A b,maybe\n") fails FileProblem { .. }
+  expect synonyms_in("old name,revised name,in part\nA a,A b,maybe\n") fails FileProblem { .. }
   expect species_in("name\n\"A major\n") fails FileProblem { .. }
 }
 

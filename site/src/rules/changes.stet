@@ -79,9 +79,8 @@ pub fn changes_in(concordance: Concordance) -> List<Change> {
 }
 
 fn add_by_genus(edit found: List<Change>, name: Str) {
-  genus = checklist.genus_of(name)
   relative =
-    found.find_last_where(change => change.revised_names.any(it => checklist.genus_of(it) == genus))
+    found.find_last_where(change => change.revised_names.any(it => checklist.share_genus(it, name)))
   added = Change { kind: :added, old_names: [], revised_names: [name], links: [] }
   found.insert(relative.map(at => at + 1) else found.size, added)
 }

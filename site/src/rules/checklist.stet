@@ -41,3 +41,6 @@ pub fn Checklist.set_drawer(edit self, name: Str, drawer: Str) {
 }
 
 pub fn genus_of(name: Str) -> Str { name.cut(' ').0 }
+
+// A name may have the capitals that a specimen first gave it.
+pub fn share_genus(a: Str, b: Str) -> Bool { genus_of(a).equals_no_case_ascii(genus_of(b)) }

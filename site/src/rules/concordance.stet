@@ -22,6 +22,32 @@ pub data Concordance {
   skips_unchanged: Bool = false,
 }
 
+// Every name in a checklist, a synonym, a link or a mark.
+pub fn Concordance.names(self) -> Set<Text> {
+  var names = Set.of((@old_list.species + @revised.species).map(species => species.name))
+  for pair in @synonyms.map(it => it.pair) + @own_links + @marks.map(it => it.pair) {
+    names.add(pair.from)
+    names.add(pair.to)
+  }
+
+  names
+}
+
+// `spellings` has the new spelling of each name that's to change.
+pub fn Concordance.respell_names(edit self, spellings: Map<Text, Text>) {
+  for edit species in @old_list.species { species.name = respelled(species.name, spellings) }
+  for edit species in @revised.species { species.name = respelled(species.name, spellings) }
+  for edit synonym in @synonyms { synonym.pair = respelled_pair(synonym.pair, spellings) }
+  @own_links = @own_links.map(pair => respelled_pair(pair, spellings))
+  @marks = @marks.map(mark => Mark { ..mark, pair: respelled_pair(mark.pair, spellings) })
+}
+
+fn respelled(name: Str, spellings: Map<Text, Text>) -> Text { spellings.get(name) else name }
+
+fn respelled_pair(pair: Pair, spellings: Map<Text, Text>) -> Pair {
+  Pair { from: respelled(pair.from, spellings), to: respelled(pair.to, spellings) }
+}
+
 // A lead is a revised name that's connected with this old one by a stated synonym, by being the
 // same name, or by a link of the manager's own. It says nothing about scope until it has been
 // marked.

@@ -1,7 +1,7 @@
 // What the page has to say about an old species' marks.
 import ./areas { AreaList }
 import ./changes { links_from }
-import ./checklist { Species, genus_of }
+import ./checklist { Species, share_genus }
 import ./concordance { Concordance }
 import ./marks { Mark, Pair, contradict }
 
@@ -118,7 +118,7 @@ fn newcomers_near(
   relatives = concordance.leads(species.name) + [species.name]
   own = concordance.marks.filter(mark => mark.pair.from == species.name)
   newcomers.filter(other => {
-    relatives.any(name => genus_of(name) == genus_of(other.name))
+    relatives.any(name => share_genus(name, other.name))
       and may_meet(concordance.area_list, species, other)
       and not own.any(mark => mark.pair.to == other.name)
   })
