@@ -157,6 +157,23 @@ test "a specimen that was pinned under another name needs a label to go back to 
   expect statuses(tab) == "Ready Ready Relabeled Relabeled Relabeled For"
 }
 
+test "so does one that a row has since corrected to an unchanged name" {
+  set_time_limit(120s)
+  tab = open_ticked()
+  pin_all(tab)
+  load_file(tab, "specimens", "number,name\n5,Bembex alba\n")
+  tab.click("Load it")
+  expect register_rows(tab)[4] == "5 Bembex alba No locality 1 Bembex alba Ready to relabel"
+  go_to(tab, "Labels")
+  expect slips(tab) == "5" and says_skipped(tab, "3 labels were")
+
+  pin_all(tab)
+  expect statuses(tab) == "Label Label Label Relabeled Relabeled For"
+  tab.click(css("tbody button", text: "5"))
+  expect tab.texts(css(".history i"))
+    == ["Dorcus minor", "Lucanus minor", "Bembex alba", "Bembex alba"]
+}
+
 test "the box is covered by Undo, and outlasts a reload, a backup and a checklist" {
   set_time_limit(120s)
   tab = open_ticked()
