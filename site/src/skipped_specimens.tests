@@ -62,6 +62,46 @@ test "a name that the catalog has corrected is taken to be on the pin" {
   expect statuses(current)[0] == :stands("Cicada rubra")
 }
 
+table Name | text: Str {
+  alba     | "Bembex alba"
+  rubra    | "Cicada rubra"
+  flava    | "Cicada flava"
+  minor    | "Dorcus minor"
+}
+
+type Step = correct(Name) | determine(is_alba: Bool) | pin_due | toggle
+
+test "a specimen is skipped exactly when its pin needs nothing, whatever has been done to it" (
+  steps: [Step],
+) {
+  // `on_pin` is the newest label that was pinned here, as someone at the drawer would see it.
+  var current = skipping(), on_pin: Text? = none, is_owed = false
+  for step in steps {
+    match step {
+      :correct(name) => rename_first(edit current, name.text)
+      :determine(is_alba) => {
+        name = if is_alba { alba } else { "Lucanus minor" }
+        current.register.identify("1", Identification { name, basis: :expert })
+        is_owed = true
+      }
+      :pin_due => {
+        :ready(name, basis) = statuses(current)[0] else continue
+        expect pin_label(edit current, Label { number: "1", name, basis })
+        (on_pin, is_owed) = (name, false)
+      }
+      :toggle => current.concordance.skips_unchanged = not current.concordance.skips_unchanged
+    }
+
+    var unticked = copy current
+    unticked.concordance.skips_unchanged = false
+    (due, cataloged) = (statuses(unticked)[0], current.register.specimens["1"].old_name())
+    needs_nothing =
+      due == :ready(cataloged, :marks) and not is_owed and (on_pin else cataloged) == cataloged
+    is_skipped = current.concordance.skips_unchanged and needs_nothing
+    expect statuses(current)[0] == if is_skipped { :stands(cataloged) } else { due }
+  }
+}
+
 // This is the same project, as the page saved it before it could skip a label.
 pub const saved_before: Str = embed "before_skipping.json"
 

@@ -13,7 +13,19 @@ pub spec fn skips_no_needed_label(lists: Concordance, specimen: Specimen, status
     and specimen.latest().name == name
     and specimen.latest().basis == :catalog
     and not specimen.awaits_label
+    and not was_last_labeled_otherwise(specimen, name)
     and goes_whole_to(lists, name, name)
+}
+
+// Whether the last identification that was made here has another name. Unless a label is awaited,
+// that's the last label that was pinned here.
+pub spec fn was_last_labeled_otherwise(specimen: Specimen, name: Str) -> Bool {
+  history = specimen.history
+  any at, entry in history {
+    entry.basis != :catalog
+      and entry.name != name
+      and every later in at + 1..history.size { history[later].basis == :catalog }
+  }
 }
 
 // The box turns some specimens from ready to skipped, and changes nobody's name or drawer.
