@@ -89,11 +89,13 @@ These are never skipped:
   and back before that label was pinned, the specimen still gets a label.
 - **A specimen whose last identification was pinned here.** It's relabeled if that has its revised name, and
   otherwise needs a new label, even to go back to its old name.
+- **A specimen whose last label pinned here has another name than its revised one,** even if a row has since
+  corrected it to an unchanged name. It gets its label, as it does with the box unticked.
 
 The box starts unticked, and unticking it brings the skipped labels back. It's saved and backed up, outlasts
 files, and is covered by Undo. It belongs to the project, so the one that replaces the example starts unticked.
 **The limit is that the catalog's last identification is taken to be on the pin,** even if a row has corrected
-it since another label was pinned here.
+it, so long as no label with another name was the last to be pinned here.
 
 ## Places
 
@@ -233,10 +235,11 @@ as an area once it's listed or accepted. Either can give a wrong label while eve
 - **No label or move goes against the last determination that an expert recorded here,** whatever has been
   marked or loaded since (plan.stet).
 - **No specimen is skipped unless its last identification is the catalog's and has its revised name.** Nor is
-  one skipped while the box is unticked, while an expert's label is still to pin, or if a mark splits its species
-  (skipping.stet, project.stet). Any other specimen whose last identification is the catalog's and has its
-  revised name is skipped, and a skipped label can't be recorded (plan.stet). This goes by the history, and
-  not by the pin: after a row corrects a relabeled specimen, its newest label may have another name.
+  one skipped **while the last label pinned here has another name,** while the box is unticked, while an expert's
+  label is still to pin, or if a mark splits its species (skipping.stet, project.stet). Any other specimen whose
+  last identification is the catalog's and has its revised name is skipped, and a skipped label can't be recorded
+  (plan.stet). The proof takes the last identification that was made here for the last label pinned, unless a
+  label is still to pin. That these are the same, after any run of rows, experts and pinnings, is only tested.
 - **Ticking the box only turns some specimens from ready to skipped.** Each keeps its revised name and the drawer
   that it's bound for, and any label that's still to pin keeps its name and grounds (skipping.stet). The box can't
   reach a specimen's history. No file but a backup ticks or unticks it in your own project

@@ -54,12 +54,12 @@ test "an expert's label is still owed after the catalog has gone to another name
   expect statuses(current)[0] == :relabeled(alba)
 }
 
-test "a name that the catalog has corrected is taken to be on the pin" {
+test "a name that the catalog has corrected needs a label, if another was pinned here" {
   var current = skipping()
   rename_first(edit current, "Dorcus minor")
   expect pin_label(edit current, Label { number: "1", name: "Lucanus minor", basis: :marks })
   rename_first(edit current, "Cicada rubra")
-  expect statuses(current)[0] == :stands("Cicada rubra")
+  expect statuses(current)[0] == :ready("Cicada rubra", :marks)
 }
 
 table Name | text: Str {

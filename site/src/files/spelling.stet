@@ -31,8 +31,8 @@ fn capitalized(word: Str) -> Text {
 
 const irregular_signs = ascii_set(".,?0123456789")
 
-// A name such as "cf. Bembex alba" or "Bembex Latreille, 1802" isn't just a genus and an epithet, so
-// its capitals can't be worked out.
+// A name such as "cf. Bembex alba" or "Bembex Latreille, 1802" isn't just a genus and an epithet,
+// so its capitals can't be worked out.
 fn is_irregular(name: Str) -> Bool { name.bytes.find_in(irregular_signs) is not none }
 
 fn irregular_by_key(names: [Text]) -> Map<Text, Text> {

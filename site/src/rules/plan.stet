@@ -5,7 +5,7 @@ import ./fate { Fate, Hold, fate_of, goes_whole_to, has_no_wording, leaves_out_n
 import ./localities { may_be_from }
 import ./ranges { Doubt }
 import ./register { Basis, Identification, Register, Specimen, changes_only }
-import ./skipping { skips_no_needed_label }
+import ./skipping { skips_no_needed_label, was_last_labeled_otherwise }
 import ./verdict { verdict_for }
 
 pub type Status =
@@ -79,8 +79,11 @@ fn status_of(concordance: Concordance, fate: Fate, specimen: Specimen, areas: [T
   // If the catalog has changed the old name since an expert saw it, either of them may be right.
   determined = specimen.expert_name()
 
-  // An expert's label may still be owed, though the catalog has had its say since.
-  may_skip = concordance.skips_unchanged and not specimen.awaits_label
+  // Though the catalog has had its say since, an expert's label may still be owed, or the pin may
+  // have a label from here with another name.
+  may_skip = concordance.skips_unchanged
+    and not specimen.awaits_label
+    and (specimen.name_given_here() else latest.name) == latest.name
   match verdict_for(concordance.area_list, fate, areas) {
     :suggest(name, _) if determined is not none and determined != name => :examine(:expert_differs)
     :suggest(name, _) if latest.basis != :catalog and latest.name == name => :relabeled(name)
@@ -120,11 +123,13 @@ spec fn is_pinned_as(specimen: Specimen, name: Str) -> Bool {
   }
 }
 
-// Whether the specimen came with this name, all of its species keeps it, and no label is owed.
+// Whether the specimen came with this name, all of its species keeps it, no label is owed, and
+// the last that was pinned here has no other name.
 spec fn is_unchanged(concordance: Concordance, specimen: Specimen, name: Str) -> Bool {
   specimen.latest().basis == :catalog
     and specimen.latest().name == name
     and not specimen.awaits_label
+    and not was_last_labeled_otherwise(specimen, name)
     and fate_of(concordance, name) is :whole(heir)
     and heir.name == name
 }

@@ -60,6 +60,11 @@ pub fn Specimen.old_name_position(self) -> Size {
 
 pub fn Specimen.expert_name(self) -> Text? { @history.last_where(it => it.basis == :expert)?.name }
 
+// The last name that was given here. It's on the pin, unless the specimen awaits its label.
+pub fn Specimen.name_given_here(self) -> Text? {
+  @history.last_where(it => it.basis != :catalog)?.name
+}
+
 // The locality and drawer that a number's record gave when it was last entered. If a project was
 // saved without them, the locality that the specimen had then is assumed.
 pub data LastRow { place: Text, areas: List<Text>, drawer: Text = "", is_assumed: Bool = false }
