@@ -1,0 +1,39 @@
+// A synonym whose old name isn't in the old checklist may still be about a species that is.
+import test_tabs { css }
+import ./project { Project }
+import ./scotland { load_file, open_with }
+import ./steps { go_to, register_rows, tally }
+
+fn synonym_file(old_name: Str) -> Text {
+  "old name,revised name,in part\n\"{old_name}\",Cicada nigra,yes\n"
+}
+
+fn with_synonym(old_name: Str) -> Project {
+  names = "name\nBembex alba\nBembex albana\nDorcus minor\n"
+  var made = Project {}
+  made.load(:old_list, "", names)
+  made.load(:revised, "", "{names}Cicada nigra\n")
+  made.load(:synonyms, "", synonym_file(old_name))
+  made.load(:specimens, "", "number,name\n1,Bembex alba\n")
+  made
+}
+
+test "a split that's stated with an author isn't a plain pair, and is warned of" with test_tabs {
+  set_time_limit(120s)
+  warning = "The synonym “Bembex alba Li, 1901”, which is Cicada nigra in part, isn't used, since the old checklist doesn't have that name. If it means this species, correct the file of synonyms."
+  tab = open_with(with_synonym("Bembex alba Li, 1901"))
+  go_to(tab, "Names")
+  expect tab.texts(css(".finding.warning")) == [warning] and tab.count(css(".flag")) == 1
+  tab.click("Mark 2 plain pairs equal…")
+  tab.click("Mark as equal")
+  expect tally(tab) == "0 0 0 1" and tab.is_visible("1 old species needs your marks.")
+
+  tab.click("Equal: Bembex alba")
+  expect tab.texts(css(".finding")) == [warning] and tab.count(css(".link-editor")) == 1
+  expect register_rows(tab) == ["1 Bembex alba No locality Bembex alba Ready to relabel"]
+
+  load_file(tab, "synonyms", synonym_file("Bembex alba"))
+  go_to(tab, "Names")
+  expect tab.count(css(".finding")) == 0 and tally(tab) == "0 0 0 1"
+  expect tab.texts(css(".link-editor.unmarked h3 i")) == ["Cicada nigra"]
+}
