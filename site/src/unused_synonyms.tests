@@ -1,6 +1,7 @@
 // A synonym whose old name isn't in the old checklist may still be about a species that is.
 import test_tabs { css }
 import ./project { Project }
+import ./rules/findings { plain_pairs }
 import ./scotland { load_file, open_with }
 import ./steps { go_to, register_rows, tally }
 
@@ -36,4 +37,48 @@ test "a split that's stated with an author isn't a plain pair, and is warned of"
   go_to(tab, "Names")
   expect tab.count(css(".finding")) == 0 and tally(tab) == "0 0 0 1"
   expect tab.texts(css(".link-editor.unmarked h3 i")) == ["Cicada nigra"]
+}
+
+type Word = bembex | alba | albana | minor | li
+type Words = List<Word> where 1 <= it.size <= 3
+
+table Ending | text: Str {
+  bare       | ""
+  year       | ", 1901"
+  author     | " (Li, 1901)"
+  query      | "?"
+}
+
+fn name_of(words: [Word]) -> Text { words.map(word => "{word.name}").join(" ") }
+
+test "a species is plain unless its own synonym, or an unused one, begins with all of its words" (
+  listed: [Words],
+  stated: Words,
+  ending: Ending,
+  is_upper: Bool,
+) {
+  all = Set.of(listed + [stated[..stated.size.ceil_div(2)]]).keys()
+  names = "name\n{all.map(words => name_of(words)).join("\n")}\n"
+  old_name = "{name_of(stated)}{ending.text}"
+  written = if is_upper and ending != :bare { old_name.upper_ascii() } else { old_name }
+
+  // The specimen comes first, so the synonym has its capitals.
+  var current = Project {}
+  current.load(:specimens, "", "number,name\n1,\"{written}\"\n")
+  current.load(:old_list, "", names)
+  current.load(:revised, "", "{names}Cicada nigra\n")
+  current.load(:synonyms, "", synonym_file(old_name))
+
+  is_used = ending == :bare and all.has(stated)
+  plain = plain_pairs(current.concordance).map(pair => pair.from.lower_ascii())
+  for words in all {
+    is_meant = if is_used { words == stated } else { stated.starts_with(words) }
+    expect plain.has(name_of(words)) == not is_meant
+  }
+}
+
+test "a longer word isn't the same word" {
+  old_name =
+    each("Bembex albanus Li", "Bembex alba-nigra", "Bembex albaé", "Bembex alba2", "Bembex")
+  expect plain_pairs(with_synonym(old_name).concordance).size == 3
 }

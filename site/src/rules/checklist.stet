@@ -1,4 +1,5 @@
 // A published list of species.
+import unicode
 
 // `range` has the names of the areas where the species is recorded, and is empty if the checklist
 // gives none. `drawer` is where the museum means to keep it, and is blank until that's decided.
@@ -44,3 +45,11 @@ pub fn genus_of(name: Str) -> Str { name.cut(' ').0 }
 
 // A name may have the capitals that a specimen first gave it.
 pub fn share_genus(a: Str, b: Str) -> Bool { genus_of(a).equals_no_case_ascii(genus_of(b)) }
+
+// Whether the text begins with all the words of the name. Punctuation ends a word as a space does,
+// but a hyphen doesn't.
+pub fn begins_with_words(text: Str, name: Str) -> Bool {
+  var rest = text.strip_prefix(name) else return false
+  next = rest.next_char() else return true
+  not unicode.is_letter(next) and not next.is_digit() and next != '-'
+}

@@ -1,7 +1,8 @@
 // What the page has to say about an old species' marks.
+import unicode
 import ./areas { AreaList }
 import ./changes { links_from }
-import ./checklist { Species, share_genus }
+import ./checklist { Species, begins_with_words, share_genus }
 import ./concordance { Concordance }
 import ./marks { Mark, Pair, contradict }
 
@@ -131,7 +132,16 @@ fn may_meet(list: AreaList, a: Species, b: Species) -> Bool {
 // Whether anything says that some of the pair's old species goes under another name.
 spec fn is_stated_split(concordance: Concordance, pair: Pair) -> Bool {
   leads_elsewhere(concordance, pair)
+    or has_unused_synonym(concordance, pair.from)
     or any synonym in concordance.synonyms { synonym.pair == pair and synonym.is_in_part }
+}
+
+// Whether a synonym of no old species begins with this name, in any capitals.
+spec fn has_unused_synonym(concordance: Concordance, name: Str) -> Bool {
+  any synonym in concordance.synonyms {
+    not concordance.old_list.has(synonym.pair.from)
+      and begins_with_words(unicode.name_key(synonym.pair.from), unicode.name_key(name))
+  }
 }
 
 spec fn leads_elsewhere(concordance: Concordance, pair: Pair) -> Bool {
