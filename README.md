@@ -55,6 +55,11 @@ It's written in Stet, whose pages are experimental. It has been tried only in Ch
 - **How long does an acceptance last?** It covers the whole project, is saved and backed up, and outlasts
   any file. Undo takes it back, and so does withdrawing it under Places.
 - **What if a stated synonym is wrong?** A fifth mark, unrelated, sets it aside, and leaves a warning.
+- **What if a synonym's old name isn't in the old checklist?** It's unused, and Sources says so. If it begins
+  with all the words of an old species' name, in any capitals, as "Bembex alba Li, 1901" does, that species isn't a
+  plain pair, and Names warns at it. Punctuation ends a word, but a hyphen doesn't. The species can still be marked
+  by hand, and the warning stays. **The limit is that nothing else is matched:** not a misspelling, an abbreviated
+  genus or an added subgenus, nor a synonym that leaves out an author whom the checklist has in the name.
 - **What if nobody states a split?** The page can't know of it. It warns when a range has shrunk, or a
   new species of the same genus may share the range, but still follows the manager's marks. Marking the new
   one unrelated to an old species clears the warning for that species alone.
@@ -158,10 +163,10 @@ as an area once it's listed or accepted. Either can give a wrong label while eve
 - **An unchanged name is never assumed to have unchanged scope.** No name is suggested until it has been
   marked, along with every stated synonym of the old name. Once any part is marked as going to another
   name, the old name is suggested only on the evidence of the locality (guarantees.stet).
-- **Marking the plain pairs equal never marks a stated split:** a species with a synonym in part, or that
-  leads to a second name. It marks only pairs that were agreed to, and changes no earlier mark
-  (findings.stet). That it does mark the plain ones, and leaves out mergers, changed ranges and possible
-  newcomers, is only tested.
+- **Marking the plain pairs equal never marks a stated split:** a species with a synonym in part, one that
+  leads to a second name, or one whose name begins an unused synonym's. It marks only pairs that were agreed
+  to, and changes no earlier mark (findings.stet). That it does mark the plain ones, and leaves out mergers,
+  changed ranges and possible newcomers, is only tested. So are where a word ends, and the warning.
 - **Loading a file leaves each species all of its marks or none,** so what's left of a split can't pass
   for an unchanged name (project.stet, guarantees.stet). A checklist takes them off exactly when an entry
   that they're about has come, gone, or changed its author or range, and it keeps the drawers that were

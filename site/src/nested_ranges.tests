@@ -53,7 +53,7 @@ test "a pair is plain, and raises no warning, exactly when its ranges take in th
 
   current.concordance.set_mark(Pair { from: "Cicada rubra", to: "Cicada rubra" }, :equal)
   lists = current.concordance
-  expect findings_for(lists, lists.old_list.species[0], newcomers_in(lists)) == expected
+  expect findings_for(lists, lists.old_list.species[0], newcomers_in(lists), []) == expected
 }
 
 test "a checklist that only words a range another way takes off no marks" {

@@ -168,6 +168,7 @@ test "no candidate is ruled out where it lives, and a split waits exactly when i
     loaded.concordance,
     loaded.concordance.old_list.species[0],
     newcomers_in(loaded.concordance),
+    [],
   )
   status = statuses(loaded)[0]
   if status.revised_name() is some(name) { expect living_there == [name] }

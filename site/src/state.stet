@@ -14,7 +14,9 @@ import ./project { Project, Source }
 import ./rules/checklist { Species }
 import ./rules/concordance { Concordance }
 import ./rules/fate { Fate, fate_of }
-import ./rules/findings { Finding, findings_for, mark_plain_pairs, newcomers_in }
+import ./rules/findings {
+  Finding, findings_for, mark_plain_pairs, newcomers_in, unused_synonyms_in,
+}
 import ./rules/localities { Locality }
 import ./rules/marks { Pair, Relation }
 import ./rules/moves { Move, moves_for }
@@ -59,13 +61,14 @@ pub live can_redo = @history.can_redo()
 // The rules compare areas exactly, so no event may leave one with two spellings.
 tested claim Set.of(@areas.map(area => unicode.name_key(area))).size == @areas.size
 
-// This goes through the whole project, so it's worked out once, and not for each species.
+// These go through the whole project, so they're worked out once, and not for each species.
 live newcomers = newcomers_in(@concordance)
+live unused_synonyms = unused_synonyms_in(@concordance)
 
 pub fn fate_for(species: Species) -> Fate { fate_of(@concordance, species.name) }
 
 pub fn findings_about(species: Species) -> List<Finding> {
-  findings_for(@concordance, species, @newcomers)
+  findings_for(@concordance, species, @newcomers, @unused_synonyms)
 }
 
 // Every change goes through here, unless it replaces the project. app.stet rules out other ways.

@@ -1,7 +1,7 @@
 // A synonym whose old name isn't in the old checklist may still be about a species that is.
 import test_tabs { css }
 import ./project { Project }
-import ./rules/findings { plain_pairs }
+import ./rules/findings { findings_for, plain_pairs, unused_synonyms_in }
 import ./scotland { load_file, open_with }
 import ./steps { go_to, register_rows, tally }
 
@@ -70,10 +70,13 @@ test "a species is plain unless its own synonym, or an unused one, begins with a
   current.load(:synonyms, "", synonym_file(old_name))
 
   is_used = ending == :bare and all.has(stated)
-  plain = plain_pairs(current.concordance).map(pair => pair.from.lower_ascii())
-  for words in all {
+  lists = current.concordance
+  plain = plain_pairs(lists).map(pair => pair.from.lower_ascii())
+  for at, words in all {
     is_meant = if is_used { words == stated } else { stated.starts_with(words) }
     expect plain.has(name_of(words)) == not is_meant
+    found = findings_for(lists, lists.old_list.species[at], [], unused_synonyms_in(lists))
+    expect found.has(:unused_synonym(lists.synonyms[0])) == (is_meant and not is_used)
   }
 }
 

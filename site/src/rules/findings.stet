@@ -3,7 +3,7 @@ import unicode
 import ./areas { AreaList }
 import ./changes { links_from }
 import ./checklist { Species, begins_with_words, share_genus }
-import ./concordance { Concordance }
+import ./concordance { Concordance, Synonym }
 import ./marks { Mark, Pair, contradict }
 
 pub type Finding =
@@ -19,6 +19,8 @@ pub type Finding =
   | newcomer(Text)
   // These entries in the range of a split's candidate may be wording, and not areas.
   | range_unmatched(name: Text, entries: List<Text>)
+  // This synonym is of no old species, but its old name begins with this one's.
+  | unused_synonym(Synonym)
 
 // A fault in the marks holds back every suggestion for the species, and so does an unmatched range.
 // Any other finding is only worth a look.
@@ -34,6 +36,7 @@ pub fn findings_for(
   concordance: Concordance,
   species: Species,
   newcomers: [Species],
+  unused: [UnusedSynonym],
 ) -> List<Finding> {
   own = concordance.marks.filter(mark => mark.pair.from == species.name)
   var found = own.flat_map(mark => findings_on(concordance, species, mark))
@@ -54,6 +57,7 @@ pub fn findings_for(
   }
 
   for other in newcomers_near(concordance, species, newcomers) { found.push(:newcomer(other.name)) }
+  for one in unused_for(species.name, unused) { found.push(:unused_synonym(one.synonym)) }
 
   found.sorted_by(finding => not finding.is_fault())
 }
@@ -129,6 +133,28 @@ fn may_meet(list: AreaList, a: Species, b: Species) -> Bool {
   a.range.is_empty() or b.range.is_empty() or a.range.any(area => list.touches(b.range, area))
 }
 
+// A synonym whose old name isn't in the old checklist. `name_key` is that name without its
+// capitals.
+pub data UnusedSynonym { synonym: Synonym, name_key: Text }
+
+pub fn unused_synonyms_in(concordance: Concordance) -> List<UnusedSynonym> {
+  claim every synonym in concordance.synonyms {
+    concordance.old_list.has(synonym.pair.from)
+      or result.has(UnusedSynonym { synonym, name_key: unicode.name_key(synonym.pair.from) })
+  }
+
+  old_names = Set.of(concordance.old_list.species.map(species => species.name))
+  concordance.synonyms
+    .filter(synonym => not old_names.has(synonym.pair.from))
+    .map(synonym => UnusedSynonym { synonym, name_key: unicode.name_key(synonym.pair.from) })
+}
+
+// Those that may be about this species, as "Bembex alba Li, 1901" may be about Bembex alba.
+fn unused_for(name: Str, unused: [UnusedSynonym]) -> List<UnusedSynonym> {
+  key = unicode.name_key(name)
+  unused.filter(one => begins_with_words(one.name_key, key))
+}
+
 // Whether anything says that some of the pair's old species goes under another name.
 spec fn is_stated_split(concordance: Concordance, pair: Pair) -> Bool {
   leads_elsewhere(concordance, pair)
@@ -191,11 +217,12 @@ pub fn plain_pairs(concordance: Concordance) -> List<Pair> {
     if links is [link] and link.relation is none { lone.push((species, link.pair)) }
   }
 
-  newcomers = newcomers_in(concordance)
+  (newcomers, unused) = (newcomers_in(concordance), unused_synonyms_in(concordance))
   lone
     .filter(((species, pair)) => {
       arrivals[pair.to] == 1
         and not concordance.is_stated_in_part(pair)
+        and unused_for(pair.from, unused).is_empty()
         and has_one_range(concordance, pair)
         and newcomers_near(concordance, species, newcomers).is_empty()
     })

@@ -3,7 +3,7 @@ import ./marks { Relation }
 import ./samples { major_split, mark, synonym, two_lists }
 
 fn about_major(concordance: Concordance) -> List<Finding> {
-  findings_for(concordance, concordance.old_list.species[0], newcomers_in(concordance))
+  findings_for(concordance, concordance.old_list.species[0], newcomers_in(concordance), [])
 }
 
 test "a split that covers the old range has no findings" {
@@ -18,7 +18,7 @@ test "a name marked equal to itself is queried if there are signs of an unstated
 
 test "a part that's recorded beyond the whole is queried" {
   lists = two_lists([mark("A minor", :equal, "A novus")], synonyms: [synonym("A minor", "A novus")])
-  expect findings_for(lists, lists.old_list.species[1], newcomers_in(lists))
+  expect findings_for(lists, lists.old_list.species[1], newcomers_in(lists), [])
     == [:range_gained("A novus", ["Middle"])]
 }
 
@@ -26,7 +26,7 @@ test "a range's entries aren't queried unless the species is split" {
   var lists =
     two_lists([mark("A minor", :narrower, "A novus")], synonyms: [synonym("A minor", "A novus")])
   lists.accepted_areas = Set()
-  expect findings_for(lists, lists.old_list.species[1], newcomers_in(lists)).is_empty()
+  expect findings_for(lists, lists.old_list.species[1], newcomers_in(lists), []).is_empty()
 }
 
 test "a species is held back for a fault exactly when one is shown" (

@@ -66,6 +66,11 @@ view Sentence(finding: Finding) {
       <i>{name}</i>" is new, and nothing leads to it. If it was split from this species, link it."
     </span>
     :range_unmatched(name, entries) => <UnmatchedRange name={name} entries={entries}/>
+    :unused_synonym(synonym) => <span>
+      "The synonym “{synonym.pair.from}”, which is "<i>{synonym.pair.to}</i>
+      if synonym.is_in_part { " in part" }
+      ", isn't used, since the old checklist doesn't have that name. If it means this species, correct the file of synonyms."
+    </span>
   }
 }
 
