@@ -71,8 +71,8 @@ It's written in Stet, whose pages are experimental. It has been tried only in Ch
 A specimen's name that has a period, comma, question mark or digit, such as "cf. Bembex alba", keeps the capitals
 that its row gives it, unless the project already has it in other capitals. Such a name is one name in any
 capitals, whichever file comes first. So a checklist or a synonym takes a specimen's spelling if that came first,
-even as Undo brings it back, and a later file can't mend the capitals of a name that the project still has. A project
-from an earlier page keeps its spellings, and loading its files again changes none.
+even as Undo brings it back, and a later file can't mend the capitals of a name that the project still has.
+A project from an earlier page keeps its spellings, and loading its files again changes none.
 
 **The limit is that every other name is respelled,** including a checklist's or a synonym's that's new to the
 project. Its first word gets a capital, and the next that isn't in brackets gets none, so "cf Bembex alba" becomes
@@ -214,7 +214,7 @@ as an area once it's listed or accepted. Either can give a wrong label while eve
 - **A changed row corrects the locality, and a repeated one leaves it alone** (the same two files).
 - **Loading the last file of specimens again changes nothing,** whatever has been determined, pinned, moved
   or placed since, provided that it's read as the same records (register.stet, project.stet). That it's
-  read the same way twice is only tested, since some spellings depend on the project.
+  read the same way twice is only tested, since some spellings depend on the project. So is how names are spelled.
 - **A file of specimens is accepted only if no later identification would be lost.** Each has to match a
   different one that was made here for that number, and every row's number ends up in the register
   (reading.stet, project.stet). Cutting the file into rows and entries, whether an entry's words match an
@@ -256,9 +256,42 @@ as an area once it's listed or accepted. Either can give a wrong label while eve
   Recording a move, or putting it back, changes the drawer of each that's still where the move starts, and
   nothing else in any specimen (moves.stet).
 
-Everything else is only tested. That includes reading and writing files, the warnings, Undo, saving, that
-the page hands these rules every specimen and the right values, and all that it draws. The print layout has
-been looked at on a screen, but not on paper.
+Everything else is only tested. That includes reading and writing files, the warnings, the fields for areas,
+Undo, saving, that the page hands these rules every specimen and the right values, and all that it draws. The
+print layout has been looked at on a screen, but not on paper.
+
+## Limits that could hurt
+
+The reviews in REVIEWS.md found each of these, and the owner has chosen to leave them as they are.
+
+- **Mending a typo in a specimen's catalog name takes away an expert's label.** The row's name becomes the old
+  name, and the specimen is decided afresh. It goes back in the queue, or if the marks lead to the expert's name,
+  its label is signed by the manager. The determination stays in its history.
+- **A row can't correct a specimen to a name that it has just been given here.** If alba was pinned as nigra, a
+  row saying that it's really the old nigra asks nothing and changes nothing.
+- **A row can't correct a drawer,** and nothing says so as it loads.
+- **Loading the Register's download lets a rejected area come back unasked.** The download becomes the row last
+  loaded, so the first file then counts as a correction, and fills in an area that was taken off on the page.
+- **A semicolon inside an earlier identification makes up others,** unasked, and none can be removed. Write each
+  as "name | by | date | note", with semicolons only between them.
+- **A second file of synonyms erases the first without asking,** so a stated split can become a plain pair.
+- **Undo doesn't cover a file of specimens, and doesn't say what it undid.** After one, it takes back the change
+  before, such as the file of synonyms, and the specimens stay.
+- **Taking a wrong synonym out of its file leaves its mark and its labels,** with no warning. The mark shows as
+  "Your link".
+- **Loading the same revised checklist again undoes a chosen drawer** if the file gives one, and says nothing.
+- **A split that nobody states leaves no trace on Labels while unchanged names are skipped.** Names may warn of it,
+  but a warning stops no specimen from having "Label stands".
+- **A split's specimen that keeps its name still gets a label,** even while unchanged names are skipped.
+- **Removing an area that's in use asks nothing.** A split waits if a candidate's range has it, unless that entry
+  has also been accepted. It then lies in nothing, and can give a wrong label with no warning.
+- **Accepting "Fife (introduced)" rules its species out of Fife.**
+- **Areas that overlap only in part can't be stated.** With the Highlands and Perthshire both listed in Scotland, a
+  species of the Highlands is ruled out in Perthshire, with no warning.
+- **An area's name can't have a comma, semicolon or bar.** The list of areas and the map drop it, but a range and a
+  specimen's areas are cut there, so "Bristol, City of" has to be respelled to match itself.
+- **A long catalog number is printed over the next label,** from about 25 characters. From about 22 it makes its
+  row of labels taller, and on a phone it can make Labels scroll sideways.
 
 ## Other things that you'd notice
 
