@@ -1,5 +1,5 @@
 import test_tabs { css, open_tab }
-import ./steps { go_to, tally }
+import ./tests/helpers/steps { go_to, tally }
 
 with test_tabs
 

@@ -1,5 +1,5 @@
 import ../example/example { orrin }
-import ./samples { mark, two_lists }
+import ../tests/helpers/samples { mark, two_lists }
 
 test "the example has a change of each ordinary kind" {
   found = changes_in(orrin().concordance)

@@ -1,6 +1,6 @@
+import ../tests/helpers/samples { major_split, mark, synonym, two_lists }
 import ./fate
 import ./marks { Relation }
-import ./samples { major_split, mark, synonym, two_lists }
 
 fn about_major(concordance: Concordance) -> List<Finding> {
   findings_for(concordance, concordance.old_list.species[0], newcomers_in(concordance), [])

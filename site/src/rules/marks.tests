@@ -1,4 +1,4 @@
-import ./samples { mark }
+import ../tests/helpers/samples { mark }
 
 test "a split, a merger and a moved boundary are consistent" {
   expect not contradict(mark("a", :broader, "a"), mark("a", :broader, "b"))

@@ -1,4 +1,4 @@
-import ./samples { major_split, specimen }
+import ../tests/helpers/samples { major_split, specimen }
 
 test "only named specimens in the wrong drawer move, and only to a drawer that's been chosen" {
   var lists = major_split()

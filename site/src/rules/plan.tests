@@ -1,5 +1,5 @@
+import ../tests/helpers/samples { major_split, names_on, register_of, specimen, two_lists }
 import ./marks { Pair }
-import ./samples { major_split, names_on, register_of, specimen, two_lists }
 
 fn statuses(concordance: Concordance, all: Register) -> List<Status> {
   assess(concordance, all.specimens.values()).map(case => case.status)

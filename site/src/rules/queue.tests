@@ -1,7 +1,7 @@
+import ../tests/helpers/samples { major_split, specimen }
 import ./areas { Area, list_of }
-import ./plan { assess }
-import ./samples { major_split, specimen }
 import ./checklist
+import ./plan { assess }
 
 test "a shortlist leaves out a candidate only if the others cover the whole locality" {
   var lists = major_split()

@@ -1,4 +1,4 @@
-import ./samples { names_on, register_of, specimen }
+import ../tests/helpers/samples { names_on, register_of, specimen }
 
 test "a new identification goes after the old, which is still the name under the old checklist" {
   var all = register_of([specimen("7", "A major", [])])

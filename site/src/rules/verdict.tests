@@ -1,5 +1,5 @@
+import ../tests/helpers/samples { major_split, mark, synonym, two_lists }
 import ./concordance { Concordance }
-import ./samples { major_split, mark, synonym, two_lists }
 
 fn judge(concordance: Concordance, name: Str, locality: [Text]) -> Verdict {
   verdict_for(concordance.area_list, fate.fate_of(concordance, name), locality)

@@ -1,7 +1,7 @@
-import ../bembex { map_of }
 import ../files/writing { write_localities }
 import ../project { Project }
-import ../scotland { outcomes, twelve_specimens, with_areas }
+import ../tests/helpers/bembex { map_of }
+import ../tests/helpers/scotland { outcomes, twelve_specimens, with_areas }
 import ./marks { Pair }
 
 fn with_rows(rows: Str) -> Project {

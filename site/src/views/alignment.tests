@@ -1,5 +1,5 @@
 import test_tabs { BoundingBox, BrowserTab, css, open_tab }
-import ../steps { drop_file, go_to }
+import ../tests/helpers/steps { drop_file, go_to }
 
 with test_tabs
 

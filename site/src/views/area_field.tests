@@ -3,8 +3,8 @@ import test_tabs { BrowserTab, css }
 import unicode
 import ../project { Project }
 import ../rules/marks { Pair }
-import ../scotland { open_with, several }
-import ../steps { go_to, register_rows }
+import ../tests/helpers/scotland { open_with, several }
+import ../tests/helpers/steps { go_to, register_rows }
 
 with test_tabs
 

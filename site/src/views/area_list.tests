@@ -1,6 +1,6 @@
 import test_tabs { BrowserTab, becomes_true, css }
-import ../scotland { load_file, open_with, with_ranges_accepted, with_areas }
-import ../steps { go_to, last_download, register_rows, tally }
+import ../tests/helpers/scotland { load_file, open_with, with_ranges_accepted, with_areas }
+import ../tests/helpers/steps { go_to, last_download, register_rows, tally }
 
 with test_tabs
 

@@ -1,5 +1,5 @@
 import test_tabs { BrowserTab, css, open_tab }
-import ../steps { go_to, last_download }
+import ../tests/helpers/steps { go_to, last_download }
 
 with test_tabs
 

@@ -1,6 +1,6 @@
 import test_tabs { css, open_tab }
-import ../bembex { open_small_project }
-import ../steps { determine, drop_file, go_to, last_download }
+import ../tests/helpers/bembex { open_small_project }
+import ../tests/helpers/steps { determine, drop_file, go_to, last_download }
 
 with test_tabs
 

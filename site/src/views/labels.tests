@@ -1,5 +1,5 @@
 import test_tabs { BrowserTab, css, open_tab }
-import ../steps { determine, go_to, last_download, pin_all, tally }
+import ../tests/helpers/steps { determine, go_to, last_download, pin_all, tally }
 
 with test_tabs
 

@@ -1,5 +1,5 @@
 import test_tabs { css, open_tab, role }
-import ../steps { tally }
+import ../tests/helpers/steps { tally }
 
 with test_tabs
 

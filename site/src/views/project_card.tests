@@ -1,5 +1,5 @@
 import test_tabs { css, open_tab }
-import ../steps { choose_backup, drop_file, go_to, last_download, pin_all, tally }
+import ../tests/helpers/steps { choose_backup, drop_file, go_to, last_download, pin_all, tally }
 
 with test_tabs
 

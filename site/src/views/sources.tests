@@ -1,5 +1,5 @@
 import test_tabs { BrowserTab, css, open_tab }
-import ../steps { accept_all, drop_file, go_to, pin_all, tally }
+import ../tests/helpers/steps { accept_all, drop_file, go_to, pin_all, tally }
 
 with test_tabs
 

@@ -1,5 +1,5 @@
 import test_tabs { css, open_tab, role }
-import ../steps { determine, tally }
+import ../tests/helpers/steps { determine, tally }
 
 with test_tabs
 

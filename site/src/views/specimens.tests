@@ -1,5 +1,5 @@
 import test_tabs { css, open_tab }
-import ../steps { go_to, last_download, pin_all }
+import ../tests/helpers/steps { go_to, last_download, pin_all }
 
 with test_tabs
 

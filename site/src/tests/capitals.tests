@@ -1,18 +1,18 @@
 // A specimen's name that has a period, comma, question mark or digit keeps its capitals.
 import csv
 import test_tabs { css }
-import ./files/backup { backup_of_text, read_backup }
-import ./files/spelling { species_name }
-import ./files/writing { write_specimens }
-import ./project { Project, Source }
-import ./rules/checklist { Species }
-import ./rules/concordance { Concordance }
-import ./rules/findings { plain_pairs }
-import ./rules/marks { Pair }
-import ./rules/plan { Label, labels_to_pin }
-import ./rules/register { Identification, Specimen }
-import ./scotland { load_file, open_with }
-import ./steps { determine, go_to, last_download, register_rows }
+import ../files/backup { backup_of_text, read_backup }
+import ../files/spelling { species_name }
+import ../files/writing { write_specimens }
+import ../project { Project, Source }
+import ../rules/checklist { Species }
+import ../rules/concordance { Concordance }
+import ../rules/findings { plain_pairs }
+import ../rules/marks { Pair }
+import ../rules/plan { Label, labels_to_pin }
+import ../rules/register { Identification, Specimen }
+import ./helpers/scotland { load_file, open_with }
+import ./helpers/steps { determine, go_to, last_download, register_rows }
 
 const catalog = "number,name\n1,cf. Bembex alba\n2,?Bembex alba\n3,\"Bembex Latreille, 1802\"\n4,indet. Carabidae\n5,BEMBEX ALBA\n"
 
@@ -47,7 +47,7 @@ test "a doubtful name is shown, downloaded and printed as the catalog gave it" w
 }
 
 // The same work, as it was saved by a page that respelled every name.
-const saved: Str = embed "before_capitals.json"
+const saved: Str = embed "../before_capitals.json"
 
 test "an earlier project keeps its spellings, and its file asks and changes nothing" {
   var opened = read_backup(backup_of_text(saved))

@@ -1,10 +1,12 @@
 // Loading specimens again, after work on the page.
 import test_tabs { css, role }
-import ./bembex { first_specimens, open_small_project, small_project }
-import ./files/backup { read_backup, write_backup }
-import ./rules/plan { labels_to_pin, pin }
-import ./rules/register { Identification }
-import ./steps { choose_backup, drop_file, go_to, last_download, pin_all, register_rows, tally }
+import ../files/backup { read_backup, write_backup }
+import ../rules/plan { labels_to_pin, pin }
+import ../rules/register { Identification }
+import ./helpers/bembex { first_specimens, open_small_project, small_project }
+import ./helpers/steps {
+  choose_backup, drop_file, go_to, last_download, pin_all, register_rows, tally,
+}
 
 type Pause = no_pause | reload | backup
 

@@ -1,11 +1,13 @@
 // A split waits while a candidate's range has an entry that may be wording, and not an area.
 import test_tabs { css, open_tab }
-import ./bembex {
+import ../rules/marks { Pair }
+import ../rules/plan { Status }
+import ./helpers/bembex {
   as_alba, as_nigra, map_of, open_small_project, revised_file, small_project, statuses,
 }
-import ./rules/marks { Pair }
-import ./rules/plan { Status }
-import ./steps { accept_all, choose_backup, drop_file, go_to, last_download, register_rows, tally }
+import ./helpers/steps {
+  accept_all, choose_backup, drop_file, go_to, last_download, register_rows, tally,
+}
 
 const worded = "North; South (introduced)"
 const accept = "Accept “South (introduced)”"
@@ -124,7 +126,7 @@ test "an acceptance that Redo brings back is spelled as the project now has it" 
 }
 
 // Before such ranges held anything back, 1 was pinned as nigra, and an expert called 3 alba.
-const saved: Str = embed "version_2.json"
+const saved: Str = embed "../version_2.json"
 
 test "an earlier page's pinned label waits too, and its expert's name stands" with test_tabs {
   set_time_limit(120s)

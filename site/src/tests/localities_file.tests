@@ -1,15 +1,15 @@
 // Loading a list of localities, and what a settled wording does to its specimens.
 import test_tabs { css }
-import ./files/backup { read_backup, write_backup }
-import ./files/sheet { FileProblem }
-import ./files/writing { write_queue, write_specimens }
-import ./project { Project }
-import ./rules/marks { Pair }
-import ./rules/queue { queue_for }
-import ./scotland {
+import ../files/backup { read_backup, write_backup }
+import ../files/sheet { FileProblem }
+import ../files/writing { write_queue, write_specimens }
+import ../project { Project }
+import ../rules/marks { Pair }
+import ../rules/queue { queue_for }
+import ./helpers/scotland {
   areas_file, load_file, open_with, outcomes, revised_with, several, twelve_specimens, unplaced,
 }
-import ./steps { go_to, register_rows, tally }
+import ./helpers/steps { go_to, register_rows, tally }
 
 fn settled(rows: Str, alba_range: Str = "Scotland") -> Project {
   var current = twelve_specimens(alba_range: alba_range)

@@ -1,12 +1,12 @@
 // Opening what the page saved before it had lists of places.
 import test_tabs { css, open_tab }
-import ./files/backup { backup_of_text, read_backup, write_backup }
-import ./scotland { outcomes, outside, unplaced }
-import ./steps { accept_all, go_to, tally }
+import ../files/backup { backup_of_text, read_backup, write_backup }
+import ./helpers/scotland { outcomes, outside, unplaced }
+import ./helpers/steps { accept_all, go_to, tally }
 
 // These are the six specimens, of which 1 is pinned and an expert has named 6, and one more whose
 // locality is "Kent". Alba's range has Wales too, which was accepted.
-const saved: Str = embed "before_places.json"
+const saved: Str = embed "../before_places.json"
 
 test "a backup opens with both lists empty, and is decided as before once its entries are accepted" {
   var opened = read_backup(backup_of_text(saved))

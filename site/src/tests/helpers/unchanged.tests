@@ -1,8 +1,8 @@
 // The project that the tests of skipping start from. Bembex alba only has its author corrected,
 // Cicada rubra absorbs flava, and Dorcus minor is renamed. Specimen 6 is misspelled.
-import ./project { Project }
-import ./rules/concordance { Concordance }
-import ./rules/marks { Pair, Relation }
+import ../../project { Project }
+import ../../rules/concordance { Concordance }
+import ../../rules/marks { Pair, Relation }
 
 pub const revised_file =
   "name,author,drawer\nBembex alba,\"Li, 1901\",2\nCicada rubra,,\nLucanus minor,,\n"

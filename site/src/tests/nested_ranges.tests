@@ -1,11 +1,11 @@
 // The warnings, the plain pairs and the map read areas as the names do.
 import test_tabs { css }
-import ./project { Project }
-import ./rules/findings { Finding, findings_for, newcomers_in, plain_pairs }
-import ./rules/marks { Pair }
-import ./scotland { areas_file, load_file, open_with, revised_with, with_areas }
-import ./source_notes { warning_for }
-import ./steps { go_to }
+import ../project { Project }
+import ../rules/findings { Finding, findings_for, newcomers_in, plain_pairs }
+import ../rules/marks { Pair }
+import ../source_notes { warning_for }
+import ./helpers/scotland { areas_file, load_file, open_with, revised_with, with_areas }
+import ./helpers/steps { go_to }
 
 fn rubra(was: Str, now: Str, more: Str = "") -> Project {
   var made = Project {}

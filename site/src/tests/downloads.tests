@@ -1,12 +1,12 @@
 // Loading the Register's own download.
 import csv
 import test_tabs { BrowserTab, css, open_tab }
-import ./bembex { map_of, open_small_project, small_project }
-import ./files/sheet { FileProblem }
-import ./files/writing { write_specimens }
-import ./project { Project }
-import ./rules/register { Identification, Specimen }
-import ./steps { determine, drop_file, go_to, last_download, pin_all, tally }
+import ../files/sheet { FileProblem }
+import ../files/writing { write_specimens }
+import ../project { Project }
+import ../rules/register { Identification, Specimen }
+import ./helpers/bembex { map_of, open_small_project, small_project }
+import ./helpers/steps { determine, drop_file, go_to, last_download, pin_all, tally }
 
 fn download_register(tab: BrowserTab) -> Text {
   go_to(tab, "Register")

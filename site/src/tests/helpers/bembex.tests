@@ -1,9 +1,9 @@
 // A small project with no map, for the tests of loading. Bembex alba is split into itself and
 // Bembex nigra, which lives in the South. The North and the South have been accepted as areas.
 import test_tabs { BrowserTab, open_tab }
-import ./project { Project }
-import ./rules/marks { Pair }
-import ./rules/plan { Status }
+import ../../project { Project }
+import ../../rules/marks { Pair }
+import ../../rules/plan { Status }
 import ./steps { drop_file, go_to }
 
 const old_file = "name\nBembex alba\n"

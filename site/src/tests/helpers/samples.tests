@@ -1,8 +1,8 @@
 // Short ways to write the values that the rules' tests need.
-import ./checklist { Checklist, Species }
-import ./concordance { Concordance, Synonym }
-import ./marks { Mark, Pair, Relation }
-import ./register { Identification, Register, Specimen }
+import ../../rules/checklist { Checklist, Species }
+import ../../rules/concordance { Concordance, Synonym }
+import ../../rules/marks { Mark, Pair, Relation }
+import ../../rules/register { Identification, Register, Specimen }
 
 pub fn mark(from: Str, relation: Relation, to: Str) -> Mark {
   Mark { pair: Pair { from, to }, relation }

@@ -1,9 +1,9 @@
 // Edits, files and Undo in any order, with each name spelled in several ways.
-import ./files/backup { read_backup, write_backup }
-import ./files/places { AreaEntry }
-import ./files/spelling { place_key }
-import ./rules/concordance { Concordance }
-import ./scotland { twelve_specimens }
+import ../files/backup { read_backup, write_backup }
+import ../files/places { AreaEntry }
+import ../files/spelling { place_key }
+import ../rules/concordance { Concordance }
+import ./helpers/scotland { twelve_specimens }
 
 table Place | text: Str {
   scotland  | "Scotland"

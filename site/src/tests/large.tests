@@ -1,10 +1,10 @@
 // A collection of a realistic size: 400 species, of which every fourth is split, and 4,000
 // specimens.
 import test_tabs { becomes_true, css, open_tab, role }
-import ./project { Project }
-import ./rules/marks { Pair }
-import ./scotland { load_file, open_with, with_areas }
-import ./steps { drop_file, go_to, last_download, pin_all, tally }
+import ../project { Project }
+import ../rules/marks { Pair }
+import ./helpers/scotland { load_file, open_with, with_areas }
+import ./helpers/steps { drop_file, go_to, last_download, pin_all, tally }
 
 with test_tabs
 

@@ -1,11 +1,11 @@
 // The project that the tests of places start from. Bembex alba is split into itself, in Scotland,
 // and Bembex nigra, in Fife and Kent. There's no map.
 import test_tabs { BrowserTab, open_tab }
-import ./files/backup { write_backup }
-import ./project { Project }
-import ./rules/marks { Pair }
+import ../../files/backup { write_backup }
+import ../../project { Project }
+import ../../rules/marks { Pair }
+import ../../wording { reason_for }
 import ./steps { choose_backup, drop_file, go_to }
-import ./wording { reason_for }
 
 pub const areas_file = "area,lies in,also called\nFife,Scotland,Fifeshire\nArgyll,Scotland,\nOban,Argyll,\nKent,England,\n"
 

@@ -1,10 +1,10 @@
 // A file whose columns wouldn't all be read is loaded only after a yes.
 import test_tabs { css, open_tab }
-import ./bembex { open_small_project }
-import ./example/example { file_for }
-import ./files/writing { write_specimens }
-import ./project { Project, Source }
-import ./steps { drop_file, go_to, pin_all, tally }
+import ../example/example { file_for }
+import ../files/writing { write_specimens }
+import ../project { Project, Source }
+import ./helpers/bembex { open_small_project }
+import ./helpers/steps { drop_file, go_to, pin_all, tally }
 
 const pro_parte = "old name,revised name,pro parte\nBembex alba,Bembex nigra,yes\n"
 

@@ -1,12 +1,12 @@
 // A split waits until every entry in its candidates' ranges is listed under Places or accepted.
 import test_tabs { BrowserTab, css }
-import ./files/backup { backup_of_text, read_backup }
-import ./project { Project }
-import ./rules/marks { Pair }
-import ./rules/plan { labels_to_pin }
+import ../files/backup { backup_of_text, read_backup }
+import ../project { Project }
+import ../rules/marks { Pair }
+import ../rules/plan { labels_to_pin }
+import ./helpers/scotland { load_file, open_with, outcomes, several, six_specimens, vague, outside }
+import ./helpers/steps { go_to, tally }
 import ./nested_ranges { map_with }
-import ./scotland { load_file, open_with, outcomes, several, six_specimens, vague, outside }
-import ./steps { go_to, tally }
 
 const waiting = "Waiting on a range"
 
@@ -80,7 +80,7 @@ test "a map ends no wait, and removing a listed area starts one, until Undo" wit
 }
 
 // The six specimens, with the three labels pinned that an earlier page gave them.
-const saved: Str = embed "before_waiting.json"
+const saved: Str = embed "../before_waiting.json"
 
 test "an earlier backup waits too, and is as it was once its entries are accepted" {
   var opened = read_backup(backup_of_text(saved))

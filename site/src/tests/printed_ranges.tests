@@ -1,11 +1,11 @@
 // Ranges as a printed checklist words them.
 import test_tabs { css, role }
-import ./bembex {
+import ../project { Project, Source }
+import ../rules/findings { Finding, findings_for, newcomers_in }
+import ./helpers/bembex {
   as_alba, first_specimens, map_of, open_small_project, revised_file, small_project, statuses,
 }
-import ./project { Project, Source }
-import ./rules/findings { Finding, findings_for, newcomers_in }
-import ./steps { drop_file, go_to, tally }
+import ./helpers/steps { drop_file, go_to, tally }
 
 test "a closing period doesn't rule a species out of its last area" {
   specimens =

@@ -1,9 +1,9 @@
 // Renaming an area mustn't cut it off from whatever uses its old name.
-import ./bembex { map_of }
-import ./files/places { AreaEntry }
-import ./files/sheet { FileProblem }
-import ./project { Project, Source }
-import ./scotland { outcomes, revised_with, twelve_specimens, with_areas }
+import ../files/places { AreaEntry }
+import ../files/sheet { FileProblem }
+import ../project { Project, Source }
+import ./helpers/bembex { map_of }
+import ./helpers/scotland { outcomes, revised_with, twelve_specimens, with_areas }
 
 // This is what the form saves if only the name is changed.
 fn rename(edit current: Project, was: Str, name: Str) {

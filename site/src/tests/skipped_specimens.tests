@@ -1,11 +1,11 @@
 // Which specimens are skipped.
-import ./bembex { as_alba, as_nigra, small_project, statuses }
-import ./files/backup { backup_of_text, read_backup, write_backup }
-import ./project { Project }
-import ./rules/marks { Pair }
-import ./rules/plan { Label, Status, labels_to_pin, pin }
-import ./rules/register { Identification }
-import ./unchanged { skipping, three_unchanged }
+import ../files/backup { backup_of_text, read_backup, write_backup }
+import ../project { Project }
+import ../rules/marks { Pair }
+import ../rules/plan { Label, Status, labels_to_pin, pin }
+import ../rules/register { Identification }
+import ./helpers/bembex { as_alba, as_nigra, small_project, statuses }
+import ./helpers/unchanged { skipping, three_unchanged }
 
 const alba = "Bembex alba"
 
@@ -103,7 +103,7 @@ test "a specimen is skipped exactly when its pin needs nothing, whatever has bee
 }
 
 // This is the same project, as the page saved it before it could skip a label.
-pub const saved_before: Str = embed "before_skipping.json"
+pub const saved_before: Str = embed "../before_skipping.json"
 
 test "an earlier backup skips nothing, and a new one keeps the choice" {
   opened = read_backup(backup_of_text(saved_before))

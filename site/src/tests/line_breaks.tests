@@ -1,7 +1,7 @@
 // Cells that have their entries on separate lines.
-import ./bembex { as_alba, small_project, statuses }
-import ./project { Project, Source }
-import ./rules/register { Identification }
+import ../project { Project, Source }
+import ../rules/register { Identification }
+import ./helpers/bembex { as_alba, small_project, statuses }
 
 test "two lines of a cell are two areas, or two identifications" {
   var current = small_project(alba_range: "North\nSouth")

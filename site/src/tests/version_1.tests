@@ -1,13 +1,13 @@
 // Opening what an earlier page saved.
 import test_tabs { css, open_tab }
-import ./bembex { as_alba, first_specimens, revised_file, statuses }
-import ./files/backup { read_backup }
-import ./project { Project }
-import ./rules/atlas { Region }
-import ./steps { accept_all, drop_file, go_to, tally }
+import ../files/backup { read_backup }
+import ../project { Project }
+import ../rules/atlas { Region }
+import ./helpers/bembex { as_alba, first_specimens, revised_file, statuses }
+import ./helpers/steps { accept_all, drop_file, go_to, tally }
 
 // This is the small project, with alba's range as "North; South." and 3 narrowed to South.
-const saved: Str = embed "version_1.json"
+const saved: Str = embed "../version_1.json"
 
 fn restored(text: Str) -> Project {
   var opened = read_backup(`{"specimen_names_project":` + text + `}`)

@@ -1,10 +1,10 @@
 // What becomes of an expert's determination when the catalog then changes the old name.
-import ./bembex { as_nigra, small_project, statuses }
-import ./files/sheet { FileProblem }
-import ./files/writing { write_specimens }
-import ./project { Project }
-import ./rules/queue { queue_for }
-import ./rules/register { Identification }
+import ../files/sheet { FileProblem }
+import ../files/writing { write_specimens }
+import ../project { Project }
+import ../rules/queue { queue_for }
+import ../rules/register { Identification }
+import ./helpers/bembex { as_nigra, small_project, statuses }
 
 // A misspelling sends the specimen to an expert, and is mended in the catalog afterward.
 fn determined_as_nigra(area: Str) -> Project {
