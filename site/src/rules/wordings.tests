@@ -1,7 +1,8 @@
 import ../files/writing { write_localities }
 import ../project { Project }
-import ../tests/helpers/bembex { map_of }
-import ../tests/helpers/scotland { outcomes, twelve_specimens, with_areas }
+import ../tests/helpers/maps { map_of }
+import ../tests/helpers/outcomes { outcomes }
+import ../tests/helpers/scotland { twelve_specimens, with_areas }
 import ./marks { Pair }
 
 fn with_rows(rows: Str) -> Project {
@@ -54,7 +55,7 @@ test "an area is offered only for a whole wording that's listed, mapped or in a 
   )
 
   var current = with_rows("7,Bembex alba,{place},\n8,Bembex alba,,Devon")
-  current.load(:map, "", map_of("Skye"))
+  current.load(:map, "", map_of(["Skye"]))
   current.load(:old_list, "", "name,range\nBembex alba,Wales\n")
   expect current.wordings().map(it => it.offer else "") == [offer]
 }

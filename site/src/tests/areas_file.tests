@@ -4,11 +4,9 @@ import ../files/backup { read_backup, write_backup }
 import ../files/sheet { FileProblem }
 import ../files/writing { write_areas, write_specimens }
 import ../rules/areas { Area }
-import ./helpers/scotland {
-  areas_file, load_file, open_with, outcomes, outside, several, six_specimens, vague, with_areas,
-  with_ranges_accepted,
-}
-import ./helpers/steps { determine, go_to, pin_all, register_rows, tally }
+import ./helpers/outcomes { outcomes, outside, several, vague }
+import ./helpers/scotland { areas_file, six_specimens, with_areas, with_ranges_accepted }
+import ./helpers/steps { determine, go_to, load_file, open_with, pin_all, register_rows, tally }
 
 test "the list decides specimens afresh, and rewrites nothing" {
   var current = with_ranges_accepted()

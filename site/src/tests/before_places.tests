@@ -1,7 +1,7 @@
 // Opening what the page saved before it had lists of places.
 import test_tabs { css, open_tab }
 import ../files/backup { backup_of_text, read_backup, write_backup }
-import ./helpers/scotland { outcomes, outside, unplaced }
+import ./helpers/outcomes { outcomes, outside, unplaced }
 import ./helpers/steps { accept_all, go_to, tally }
 
 // These are the six specimens, of which 1 is pinned and an expert has named 6, and one more whose

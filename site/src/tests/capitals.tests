@@ -11,8 +11,7 @@ import ../rules/findings { plain_pairs }
 import ../rules/marks { Pair }
 import ../rules/plan { Label, labels_to_pin }
 import ../rules/register { Identification, Specimen }
-import ./helpers/scotland { load_file, open_with }
-import ./helpers/steps { determine, go_to, last_download, register_rows }
+import ./helpers/steps { determine, go_to, last_download, load_file, open_with, register_rows }
 
 const catalog = "number,name\n1,cf. Bembex alba\n2,?Bembex alba\n3,\"Bembex Latreille, 1802\"\n4,indet. Carabidae\n5,BEMBEX ALBA\n"
 

@@ -2,9 +2,9 @@
 import test_tabs { css, open_tab }
 import ../rules/marks { Pair }
 import ../rules/plan { Status }
-import ./helpers/bembex {
-  as_alba, as_nigra, map_of, open_small_project, revised_file, small_project, statuses,
-}
+import ./helpers/maps { map_of }
+import ./helpers/outcomes { as_alba, as_nigra, statuses }
+import ./helpers/small_project { open_small_project, revised_file, small_project }
 import ./helpers/steps {
   accept_all, choose_backup, drop_file, go_to, last_download, register_rows, tally,
 }
@@ -32,7 +32,7 @@ test "the page says why the specimens wait" with test_tabs {
 
 test "an entry is an area for as long as it's listed, whatever else has it" {
   var current = small_project(alba_range: "North; West")
-  current.load(:map, "", map_of("West"))
+  current.load(:map, "", map_of(["West"]))
   current.register.set_areas("3", ["West"])
   current.load(:localities, "", "locality,areas\nMill Lane,West\n")
   current.load(:specimens, "", "number,name,locality\n4,Bembex alba,Mill Lane\n")
@@ -119,9 +119,9 @@ test "an acceptance covers another split's range, in whatever capitals that come
 test "an acceptance that Redo brings back is spelled as the project now has it" {
   var accepted = small_project(alba_range: "North; West"), current = small_project()
   accepted.concordance.accept_areas(["West"])
-  current.load(:map, "", map_of("WEST"))
+  current.load(:map, "", map_of(["WEST"]))
   current.go_back_to(accepted.concordance)
-  current.load(:map, "", map_of("North"))
+  current.load(:map, "", map_of(["North"]))
   expect statuses(current) == [as_nigra, as_alba, :examine(:several_fit)]
 }
 

@@ -5,7 +5,8 @@ import ../files/sheet { FileProblem }
 import ../files/writing { write_specimens }
 import ../project { Project }
 import ../rules/register { Identification, Specimen }
-import ./helpers/bembex { map_of, open_small_project, small_project }
+import ./helpers/maps { map_of }
+import ./helpers/small_project { open_small_project, small_project }
 import ./helpers/steps { determine, drop_file, go_to, last_download, pin_all, tally }
 
 fn download_register(tab: BrowserTab) -> Text {
@@ -186,7 +187,7 @@ test "an identification by two people isn't entered again from the download" {
 
 test "an area of the map with a comma in it isn't cut in two by the download" {
   var current = small_project()
-  current.load(:map, "", map_of("Cape, South"))
+  current.load(:map, "", map_of(["Cape, South"]))
   current.register.set_areas("3", [current.atlas.regions[0].name])
 
   before = current.cases()
@@ -217,7 +218,7 @@ test "an untouched download asks and changes nothing, however its words are punc
   area: Words,
 ) {
   var current = small_project()
-  current.load(:map, "", map_of("Cape{spelled(area)}"))
+  current.load(:map, "", map_of(["Cape{spelled(area)}"]))
   current.register.set_areas("1", [current.atlas.regions[0].name])
   for naming in namings {
     cells = [

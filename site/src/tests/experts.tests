@@ -4,7 +4,8 @@ import ../files/writing { write_specimens }
 import ../project { Project }
 import ../rules/queue { queue_for }
 import ../rules/register { Identification }
-import ./helpers/bembex { as_nigra, small_project, statuses }
+import ./helpers/outcomes { as_nigra, statuses }
+import ./helpers/small_project { small_project }
 
 // A misspelling sends the specimen to an expert, and is mended in the catalog afterward.
 fn determined_as_nigra(area: Str) -> Project {

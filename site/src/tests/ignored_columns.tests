@@ -3,7 +3,7 @@ import test_tabs { css, open_tab }
 import ../example/example { file_for }
 import ../files/writing { write_specimens }
 import ../project { Project, Source }
-import ./helpers/bembex { open_small_project }
+import ./helpers/small_project { open_small_project }
 import ./helpers/steps { drop_file, go_to, pin_all, tally }
 
 const pro_parte = "old name,revised name,pro parte\nBembex alba,Bembex nigra,yes\n"

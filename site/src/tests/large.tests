@@ -3,8 +3,8 @@
 import test_tabs { becomes_true, css, open_tab, role }
 import ../project { Project }
 import ../rules/marks { Pair }
-import ./helpers/scotland { load_file, open_with, with_areas }
-import ./helpers/steps { drop_file, go_to, last_download, pin_all, tally }
+import ./helpers/scotland { with_areas }
+import ./helpers/steps { drop_file, go_to, last_download, load_file, open_with, pin_all, tally }
 
 with test_tabs
 

@@ -1,7 +1,8 @@
 // Cells that have their entries on separate lines.
 import ../project { Project, Source }
 import ../rules/register { Identification }
-import ./helpers/bembex { as_alba, small_project, statuses }
+import ./helpers/outcomes { as_alba, statuses }
+import ./helpers/small_project { small_project }
 
 test "two lines of a cell are two areas, or two identifications" {
   var current = small_project(alba_range: "North\nSouth")

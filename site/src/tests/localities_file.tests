@@ -6,10 +6,9 @@ import ../files/writing { write_queue, write_specimens }
 import ../project { Project }
 import ../rules/marks { Pair }
 import ../rules/queue { queue_for }
-import ./helpers/scotland {
-  areas_file, load_file, open_with, outcomes, revised_with, several, twelve_specimens, unplaced,
-}
-import ./helpers/steps { go_to, register_rows, tally }
+import ./helpers/outcomes { outcomes, several, unplaced }
+import ./helpers/scotland { areas_file, revised_with, twelve_specimens }
+import ./helpers/steps { go_to, load_file, open_with, register_rows, tally }
 
 fn settled(rows: Str, alba_range: Str = "Scotland") -> Project {
   var current = twelve_specimens(alba_range: alba_range)

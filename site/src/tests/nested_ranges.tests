@@ -4,24 +4,15 @@ import ../project { Project }
 import ../rules/findings { Finding, findings_for, newcomers_in, plain_pairs }
 import ../rules/marks { Pair }
 import ../source_notes { warning_for }
-import ./helpers/scotland { areas_file, load_file, open_with, revised_with, with_areas }
-import ./helpers/steps { go_to }
+import ./helpers/maps { map_of }
+import ./helpers/scotland { areas_file, revised_with, with_areas }
+import ./helpers/steps { go_to, load_file, open_with }
 
 fn rubra(was: Str, now: Str, more: Str = "") -> Project {
   var made = Project {}
   made.load(:old_list, "", "name,range\nCicada rubra,{was}\n")
   made.load(:revised, "", "name,range\nCicada rubra,{now}\n{more}")
   made
-}
-
-pub fn map_with(areas: [Text]) -> Text {
-  features = List.filled_by(areas.size, at => {
-    ring = "[[{at},0],[{at + 1},0],[{at + 1},1],[{at},1]]"
-    outline = `{"type":"Polygon","coordinates":[` + ring + `]}`
-    `{"properties":{"name":"` + areas[at] + `"},"geometry":` + outline + `}`
-  })
-
-  `{"features":[` + features.join(",") + `]}`
 }
 
 test "a newcomer inside a range stops a pair from being plain" with test_tabs {
@@ -67,7 +58,7 @@ test "the map hatches the areas inside a range, and pins a specimen in the one a
     with test_tabs {
   var current = rubra("Scotland", "Scotland")
   current.load(:areas, "", areas_file)
-  current.load(:map, "", map_with(["Fife", "Argyll"]))
+  current.load(:map, "", map_of(["Fife", "Argyll"]))
   rows = "1,Cicada rubra,Oban\n2,Cicada rubra,Oban; Argyll\n3,Cicada rubra,Fifeshire\n4,Cicada rubra,Scotland\n"
   current.load(:specimens, "", "number,name,areas\n{rows}")
 
@@ -84,7 +75,7 @@ test "the map hatches the areas inside a range, and pins a specimen in the one a
 test "an area that has only a part in the range is outlined, and not hatched" with test_tabs {
   var current = rubra("Oban", "Oban")
   current.load(:areas, "", areas_file)
-  current.load(:map, "", map_with(["Fife", "Argyll"]))
+  current.load(:map, "", map_of(["Fife", "Argyll"]))
   tab = open_with(current)
   go_to(tab, "Names")
   expect tab.count(css(".range path")) == 1 and tab.count(css(`[data-part-of="Argyll"]`)) == 1
@@ -95,7 +86,7 @@ test "a pin goes in the smallest region around its area" {
   current.load(
     :map,
     "",
-    map_with(if each(true, false) { ["Scotland", "Argyll"] } else { ["Argyll", "Scotland"] }),
+    map_of(if each(true, false) { ["Scotland", "Argyll"] } else { ["Argyll", "Scotland"] }),
   )
   list = current.concordance.area_list
   expect current.atlas.region_for(list, "Oban")?.name == "Argyll"

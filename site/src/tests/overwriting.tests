@@ -1,6 +1,6 @@
 // A file that would overwrite a known specimen, or not be kept whole, is loaded only after a yes.
 import test_tabs { css }
-import ./helpers/bembex { open_small_project, small_project }
+import ./helpers/small_project { open_small_project, small_project }
 import ./helpers/steps { drop_file, go_to, pin_all, register_rows }
 
 const second_file = "number,name,locality,areas\n1,Bembex alba,Quay,North\n4,Bembex alba,,South\n"

@@ -2,9 +2,9 @@
 import test_tabs { css, role }
 import ../project { Project, Source }
 import ../rules/findings { Finding, findings_for, newcomers_in }
-import ./helpers/bembex {
-  as_alba, first_specimens, map_of, open_small_project, revised_file, small_project, statuses,
-}
+import ./helpers/maps { map_of }
+import ./helpers/outcomes { as_alba, statuses }
+import ./helpers/small_project { first_specimens, open_small_project, revised_file, small_project }
 import ./helpers/steps { drop_file, go_to, tally }
 
 test "a closing period doesn't rule a species out of its last area" {
@@ -57,7 +57,7 @@ test "a range, a specimen and the map share an area exactly when they mean the s
   files: List<(Source, Text)> = [
     (:revised, revised_file(written(range))),
     (:specimens, "number,name,areas\n1,Bembex alba,{written([collected])}\n"),
-    (:map, map_of(written([drawn]))),
+    (:map, map_of([written([drawn])])),
   ]
 
   var loaded = Project {}
@@ -145,7 +145,7 @@ test "no candidate is ruled out where it lives, and a split waits exactly when i
   chosen: List<Area>,
 ) {
   var loaded = small_project(specimens: "number,name,areas\n1,Bembex alba,{collected.label}\n")
-  if drawn is some(area) { loaded.load(:map, "", map_of(area.label)) }
+  if drawn is some(area) { loaded.load(:map, "", map_of([area.label])) }
   if listed is some(area) { loaded.load(:areas, "", "area\n{area.label}\n") }
 
   // A long range nearly always has wording or an area to accept, so no specimen would get a name.

@@ -3,7 +3,7 @@ import test_tabs { css, role }
 import ../files/backup { read_backup, write_backup }
 import ../rules/plan { labels_to_pin, pin }
 import ../rules/register { Identification }
-import ./helpers/bembex { first_specimens, open_small_project, small_project }
+import ./helpers/small_project { first_specimens, open_small_project, small_project }
 import ./helpers/steps {
   choose_backup, drop_file, go_to, last_download, pin_all, register_rows, tally,
 }

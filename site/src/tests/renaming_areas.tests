@@ -2,8 +2,9 @@
 import ../files/places { AreaEntry }
 import ../files/sheet { FileProblem }
 import ../project { Project, Source }
-import ./helpers/bembex { map_of }
-import ./helpers/scotland { outcomes, revised_with, twelve_specimens, with_areas }
+import ./helpers/maps { map_of }
+import ./helpers/outcomes { outcomes }
+import ./helpers/scotland { revised_with, twelve_specimens, with_areas }
 
 // This is what the form saves if only the name is changed.
 fn rename(edit current: Project, was: Str, name: Str) {
@@ -23,7 +24,7 @@ test "the old name is kept if either checklist, a specimen, a settled wording or
     (:revised, revised_with(alba_range: "Oban")),
     (:specimens, "number,name,areas\n7,Bembex alba,Oban\n"),
     (:localities, "locality,areas\nThe pier,Oban\n"),
-    (:map, map_of("Oban")),
+    (:map, map_of(["Oban"])),
   )
   current.load(source, "", text)
   rename(edit current, "Oban", "Oban Bay")

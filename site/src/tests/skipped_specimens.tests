@@ -2,9 +2,10 @@
 import ../files/backup { backup_of_text, read_backup, write_backup }
 import ../project { Project }
 import ../rules/marks { Pair }
-import ../rules/plan { Label, Status, labels_to_pin, pin }
+import ../rules/plan { Label, labels_to_pin, pin }
 import ../rules/register { Identification }
-import ./helpers/bembex { as_alba, as_nigra, small_project, statuses }
+import ./helpers/outcomes { as_alba, as_nigra, statuses }
+import ./helpers/small_project { small_project }
 import ./helpers/unchanged { skipping, three_unchanged }
 
 const alba = "Bembex alba"

@@ -1,8 +1,8 @@
 // Skipping unchanged names, on each screen that shows it.
 import test_tabs { BrowserTab, css, open_tab, role }
-import ./helpers/scotland { load_file, open_with }
 import ./helpers/steps {
-  choose_backup, determine, go_to, last_download, pin_all, register_rows, tally,
+  choose_backup, determine, go_to, last_download, load_file, open_with, pin_all, register_rows,
+  tally,
 }
 import ./helpers/unchanged { revised_file, three_unchanged }
 import ./skipped_specimens { saved_before }

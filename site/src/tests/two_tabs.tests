@@ -1,6 +1,6 @@
 // Two tabs share one project, so it can change while one of them is asking a question.
 import test_tabs { css, open_tab }
-import ./helpers/bembex { open_small_project, revised_file }
+import ./helpers/small_project { open_small_project, revised_file }
 import ./helpers/steps { drop_file, go_to, pin_all, register_rows, tally }
 
 with test_tabs

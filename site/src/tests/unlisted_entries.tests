@@ -1,30 +1,12 @@
 // A split waits until every entry in its candidates' ranges is listed under Places or accepted.
 import test_tabs { BrowserTab, css }
 import ../files/backup { backup_of_text, read_backup }
-import ../project { Project }
-import ../rules/marks { Pair }
 import ../rules/plan { labels_to_pin }
-import ./helpers/scotland { load_file, open_with, outcomes, several, six_specimens, vague, outside }
-import ./helpers/steps { go_to, tally }
-import ./nested_ranges { map_with }
-
-const waiting = "Waiting on a range"
-
-// `collected` has the areas of each specimen.
-fn split(alba: Str, nigra: Str, collected: [Text], areas: Str = "") -> Project {
-  var made = Project {}, rows = "number,name,areas\n"
-  for at, area in collected { rows.add("{at + 1},Bembex alba,\"{area}\"\n") }
-  made.load(:old_list, "", "name\nBembex alba\n")
-  made.load(:revised, "", "name,range\nBembex alba,\"{alba}\"\nBembex nigra,\"{nigra}\"\n")
-  made.load(:synonyms, "", "old name,revised name,in part\nBembex alba,Bembex nigra,yes\n")
-  made.load(:specimens, "", rows)
-  made.load(:areas, "", "area,lies in\n{areas}")
-  for to in ["Bembex alba", "Bembex nigra"] {
-    made.concordance.set_mark(Pair { from: "Bembex alba", to }, :broader)
-  }
-
-  made
-}
+import ./helpers/maps { map_of }
+import ./helpers/outcomes { outcomes, outside, several, vague, waiting }
+import ./helpers/scotland { six_specimens }
+import ./helpers/split { bembex_split, specimens_from }
+import ./helpers/steps { go_to, load_file, open_with, tally }
 
 // The entries that each warning on Names quotes.
 fn warned_of(tab: BrowserTab) -> List<Text> {
@@ -34,7 +16,7 @@ fn warned_of(tab: BrowserTab) -> List<Text> {
 
 test "a specimen whose areas are NA doesn't make an area of that" with test_tabs {
   set_time_limit(120s)
-  tab = open_with(split("Fife", "NA", ["Fife", "NA"]))
+  tab = open_with(bembex_split("Fife", "NA", specimens_from(["Fife", "NA"])))
   expect tally(tab) == "0 0 0 2" and warned_of(tab) == ["“Fife”", "“NA”"]
   tab.click("Accept “Fife”")
   expect tally(tab) == "0 0 0 2" and warned_of(tab) == ["“NA”"]
@@ -51,19 +33,21 @@ test "a name that was cut in two waits, though it's listed whole" with test_tabs
     ("Scotland", "Fife", "Fife; Argyll,Scotland\n", "“Fife”"),
   )
 
-  tab = open_with(split(alba, place, [place], areas: row))
+  tab = open_with(bembex_split(alba, place, specimens_from([place]), areas: "area,lies in\n{row}"))
   expect tally(tab) == "0 0 0 1" and warned_of(tab) == [expected]
 }
 
 test "nothing waits once the name is respelled in all three files" {
-  expect outcomes(split("England", "Bristol", ["Bristol"], areas: "Bristol,England\n")) == [several]
+  areas = "area,lies in\nBristol,England\n"
+  current = bembex_split("England", "Bristol", specimens_from(["Bristol"]), areas: areas)
+  expect outcomes(current) == [several]
 }
 
 test "a map ends no wait, and removing a listed area starts one, until Undo" with test_tabs {
   set_time_limit(120s)
   tab = open_with(six_specimens())
   expect tally(tab) == "0 0 0 6"
-  load_file(tab, "map", map_with(["Scotland", "Fife", "Kent"]))
+  load_file(tab, "map", map_of(["Scotland", "Fife", "Kent"]))
   expect tab.texts(css("#source-map .badge")) == ["3 areas"] and tally(tab) == "0 0 0 6"
 
   rows = "Fife,Scotland,Fifeshire\nArgyll,Scotland,\nKent,England,\n"

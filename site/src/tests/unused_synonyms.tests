@@ -2,8 +2,7 @@
 import test_tabs { css }
 import ../project { Project }
 import ../rules/findings { findings_for, plain_pairs, unused_synonyms_in }
-import ./helpers/scotland { load_file, open_with }
-import ./helpers/steps { go_to, register_rows, tally }
+import ./helpers/steps { go_to, load_file, open_with, register_rows, tally }
 
 fn synonym_file(old_name: Str) -> Text {
   "old name,revised name,in part\n\"{old_name}\",Cicada nigra,yes\n"

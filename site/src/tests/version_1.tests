@@ -3,7 +3,8 @@ import test_tabs { css, open_tab }
 import ../files/backup { read_backup }
 import ../project { Project }
 import ../rules/atlas { Region }
-import ./helpers/bembex { as_alba, first_specimens, revised_file, statuses }
+import ./helpers/outcomes { as_alba, statuses }
+import ./helpers/small_project { first_specimens, revised_file }
 import ./helpers/steps { accept_all, drop_file, go_to, tally }
 
 // This is the small project, with alba's range as "North; South." and 3 narrowed to South.

@@ -1,10 +1,9 @@
 // The fields in which an area is chosen.
 import test_tabs { BrowserTab, css }
 import unicode
-import ../project { Project }
-import ../rules/marks { Pair }
-import ../tests/helpers/scotland { open_with, several }
-import ../tests/helpers/steps { go_to, register_rows }
+import ../tests/helpers/outcomes { several }
+import ../tests/helpers/split { bembex_split }
+import ../tests/helpers/steps { go_to, open_with, register_rows }
 
 with test_tabs
 
@@ -13,16 +12,9 @@ const wording_field = "Areas that it could mean"
 
 // Alba is in East Sussex and nigra in West Sussex. The one specimen has only a wording.
 fn open_weald(more_areas: Str = "") -> BrowserTab {
-  var made = Project {}
-  made.load(:old_list, "", "name\nBembex alba\n")
-  made.load(:revised, "", "name,range\nBembex alba,East Sussex\nBembex nigra,West Sussex\n")
-  made.load(:specimens, "", "number,name,locality\n1,Bembex alba,the Weald\n")
-  made.load(:areas, "", "area,lies in\nEast Sussex,Sussex\nWest Sussex,Sussex\n{more_areas}")
-  for to in ["Bembex alba", "Bembex nigra"] {
-    made.concordance.set_mark(Pair { from: "Bembex alba", to }, :broader)
-  }
-
-  open_with(made)
+  specimens = "number,name,locality\n1,Bembex alba,the Weald\n"
+  areas = "area,lies in\nEast Sussex,Sussex\nWest Sussex,Sussex\n{more_areas}"
+  open_with(bembex_split("East Sussex", "West Sussex", specimens, areas: areas))
 }
 
 fn open_specimen(tab: BrowserTab) {

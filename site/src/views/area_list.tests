@@ -1,6 +1,6 @@
 import test_tabs { BrowserTab, becomes_true, css }
-import ../tests/helpers/scotland { load_file, open_with, with_ranges_accepted, with_areas }
-import ../tests/helpers/steps { go_to, last_download, register_rows, tally }
+import ../tests/helpers/scotland { with_areas, with_ranges_accepted }
+import ../tests/helpers/steps { go_to, last_download, load_file, open_with, register_rows, tally }
 
 with test_tabs
 

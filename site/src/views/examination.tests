@@ -1,5 +1,5 @@
 import test_tabs { css, open_tab }
-import ../tests/helpers/bembex { open_small_project }
+import ../tests/helpers/small_project { open_small_project }
 import ../tests/helpers/steps { determine, drop_file, go_to, last_download }
 
 with test_tabs

@@ -1,6 +1,6 @@
 import test_tabs { BrowserTab, becomes_true, css, open_tab, role }
-import ../tests/helpers/scotland { load_file, open_with, twelve_specimens }
-import ../tests/helpers/steps { go_to, last_download, register_rows, tally }
+import ../tests/helpers/scotland { twelve_specimens }
+import ../tests/helpers/steps { go_to, last_download, load_file, open_with, register_rows, tally }
 
 with test_tabs
 

@@ -1,5 +1,7 @@
 // The steps and questions that the page tests share.
-import test_tabs { BrowserTab, css }
+import test_tabs { BrowserTab, css, open_tab }
+import ../../files/backup { write_backup }
+import ../../project { Project }
 
 // How many specimens are relabeled, ready, for an expert and waiting. While unchanged names are
 // skipped, the count of those comes second.
@@ -45,4 +47,18 @@ pub fn drop_file(tab: BrowserTab, card: Str, name: Str, text: Str) {
 pub fn choose_backup(tab: BrowserTab, text: Str) {
   tab.add_file("backup.json", "application/json", text.bytes)
   tab.type(css(".project input[type=file]"), "backup.json")
+}
+
+pub fn load_file(tab: BrowserTab, card: Str, text: Str) {
+  go_to(tab, "Sources")
+  drop_file(tab, card, "{card}.csv", text)
+}
+
+// Opens the page on a project, by way of a backup, and leaves it at Sources.
+pub fn open_with(start: Project, browser: Str = "tab") -> BrowserTab {
+  tab = open_tab("/", browser: browser)
+  go_to(tab, "Sources")
+  choose_backup(tab, write_backup(start))
+  tab.click("Replace everything")
+  tab
 }
