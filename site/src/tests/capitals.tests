@@ -11,6 +11,7 @@ import ../rules/findings { plain_pairs }
 import ../rules/marks { Pair }
 import ../rules/plan { Label, labels_to_pin }
 import ../rules/register { Identification, Specimen }
+import ./helpers/retyping { Letters }
 import ./helpers/steps { determine, go_to, last_download, load_file, open_with, register_rows }
 
 const catalog = "number,name\n1,cf. Bembex alba\n2,?Bembex alba\n3,\"Bembex Latreille, 1802\"\n4,indet. Carabidae\n5,BEMBEX ALBA\n"
@@ -87,17 +88,9 @@ table Name | text: Str {
   plain    | "Bembex alba"
 }
 
-type Letters = as_given | lower | upper
-
 data Written { name: Name, letters: Letters }
 
-fn Written.text(self) -> Text {
-  match @letters {
-    :as_given => @name.text
-    :lower => @name.text.lower_ascii()
-    :upper => @name.text.upper_ascii()
-  }
-}
+fn Written.text(self) -> Text { @letters.write(@name.text) }
 
 type Number = Int where 1 <= it <= 3
 

@@ -3,6 +3,7 @@ import ../files/backup { read_backup, write_backup }
 import ../files/places { AreaEntry }
 import ../files/spelling { place_key }
 import ../rules/concordance { Concordance }
+import ./helpers/retyping { Style }
 import ./helpers/scotland { twelve_specimens }
 
 table Place | text: Str {
@@ -13,17 +14,9 @@ table Place | text: Str {
   mill_lane | "Mill Lane"
 }
 
-type Style = plain | upper | dotted
-
 data Name { place: Place, style: Style }
 
-fn Name.text(self) -> Text {
-  match @style {
-    :plain => @place.text
-    :upper => @place.text.upper_ascii()
-    :dotted => " {@place.text.lower_ascii().replace(" ", "  ")}."
-  }
-}
+fn Name.text(self) -> Text { @style.write(@place.text) }
 
 type Step =
   | put_area(replaced: u8?, name: Name, lies_in: Name?, also: Name?)

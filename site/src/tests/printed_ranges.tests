@@ -4,6 +4,7 @@ import ../project { Project, Source }
 import ../rules/findings { Finding, findings_for, newcomers_in }
 import ./helpers/maps { map_of }
 import ./helpers/outcomes { as_alba, statuses }
+import ./helpers/retyping { Style }
 import ./helpers/small_project { first_specimens, open_small_project, revised_file, small_project }
 import ./helpers/steps { drop_file, go_to, tally }
 
@@ -23,25 +24,6 @@ table Area | label: Str {
   north    | "North"
   south    | "South"
   isle     | "St. Anne's I"
-}
-
-type Letters = as_given | lower | upper
-
-table Ending    | text: Str {
-  bare          | ""
-  period        | "."
-  spaced_period | " . "
-  two_periods   | ".."
-}
-
-data Style { letters: Letters, ending: Ending }
-
-fn Style.write(self, words: Str) -> Text {
-  match @letters {
-    :as_given => "{words}{@ending.text}"
-    :lower => "{words.lower_ascii()}{@ending.text}"
-    :upper => "{words.upper_ascii()}{@ending.text}"
-  }
 }
 
 fn written(areas: [(Area, Style)]) -> Text {
