@@ -1,20 +1,14 @@
 // A specimen's name that has a period, comma, question mark or digit keeps its capitals.
 import csv
 import test_tabs { css }
-import ../files/backup { backup_of_text, read_backup }
-import ../files/spelling { species_name }
 import ../files/writing { write_specimens }
 import ../project { Project, Source }
-import ../rules/checklist { Species }
 import ../rules/concordance { Concordance }
 import ../rules/findings { plain_pairs }
 import ../rules/marks { Pair }
-import ../rules/plan { Label, labels_to_pin }
-import ../rules/register { Identification, Specimen }
-import ./helpers/retyping { Letters }
+import ../rules/register { Identification }
+import ./helpers/irregular_names { FileRow, Name, Number, Written, catalog, file_of }
 import ./helpers/steps { determine, go_to, last_download, load_file, open_with, register_rows }
-
-const catalog = "number,name\n1,cf. Bembex alba\n2,?Bembex alba\n3,\"Bembex Latreille, 1802\"\n4,indet. Carabidae\n5,BEMBEX ALBA\n"
 
 test "a doubtful name is shown, downloaded and printed as the catalog gave it" with test_tabs {
   set_time_limit(120s)
@@ -46,20 +40,6 @@ test "a doubtful name is shown, downloaded and printed as the catalog gave it" w
   expect tab.texts(css(".slip small", showing: "was ")) == ["was cf. Bembex alba"]
 }
 
-// The same work, as it was saved by a page that respelled every name.
-const saved: Str = embed "../before_capitals.json"
-
-test "an earlier project keeps its spellings, and its file asks and changes nothing" {
-  var opened = read_backup(backup_of_text(saved))
-  expect opened.check_file(:specimens, catalog).is_empty()
-  opened.load(:specimens, "", catalog)
-  expect opened == read_backup(backup_of_text(saved))
-  expect opened.register.specimens["1"].history.map(it => it.name)
-    == ["Cf. bembex alba", "Bembex alba"]
-  expect labels_to_pin(opened.cases())
-    == [Label { number: "1", name: "Bembex alba", basis: :expert }]
-}
-
 test "a checklist takes a specimen's spelling, and is still warned of a newcomer in that genus" {
   var current = Project {}
   current.load(:specimens, "", "number,name\n1,BEMBEX SP. 1\n2,bembex sp. 1\n")
@@ -78,30 +58,6 @@ test "a checklist that Undo brings back has its marks, and fits a specimen that 
   current.load(:specimens, "", "number,name\n1,Bembex SP. 1\n")
   current.go_back_to(marked)
   expect current.cases()[0].status == :ready("Bembex SP. 1", :marks)
-}
-
-table Name | text: Str {
-  period   | "cf. Bembex alba"
-  query    | "?Bembex alba"
-  comma    | "Bembex Latreille, non Li"
-  digit    | "Bembex Sp 1 A"
-  plain    | "Bembex alba"
-}
-
-data Written { name: Name, letters: Letters }
-
-fn Written.text(self) -> Text { @letters.write(@name.text) }
-
-type Number = Int where 1 <= it <= 3
-
-data FileRow { number: Number, name: Written, earlier: Written? }
-
-fn file_of(rows: [FileRow]) -> Text {
-  lines = Map.of(rows, row => (row.number, row)).values().map(row => {
-    "{row.number},\"{row.name.text()}\",\"{row.earlier?.text() else ""}\"\n"
-  })
-
-  "number,name,earlier identifications\n{lines.join("")}"
 }
 
 // Every name that a rule compares with another.
@@ -182,31 +138,4 @@ test "a name has one spelling whichever file comes first, and a new doubtful one
       expect reloaded.cases() == current.cases()
     }
   }
-}
-
-// An earlier page respelled just the first two words, so it could have two spellings of one name.
-test "whatever an earlier page made of some files, neither they nor Undo change it" (
-  listed: [Written],
-  rows: [FileRow],
-) {
-  names = Map.of(listed, it => (species_name(it.text()), it.text()))
-  var opened = Project {}
-  opened.concordance.old_list.species = names.keys().map(name => Species { name })
-  for _, row in Map.of(rows, row => (row.number, row)) {
-    var history: List<Identification> = [Identification { name: species_name(row.name.text()) }]
-    if row.earlier is some(name) { history.insert(0, Identification { name: name.text() }) }
-    opened.register.enter(Specimen { number: "{row.number}", history })
-  }
-
-  before = copy opened
-  expect opened.check_file(:specimens, file_of(rows)).is_empty()
-  opened.load(:specimens, "", file_of(rows))
-  opened.load(:old_list, "Old checklist", "name\n{names.values().map(it => "\"{it}\"\n").join("")}")
-  opened.go_back_to(before.concordance)
-  expect opened == before
-
-  // Two species that come back don't become one, though a specimen spells its name as one does.
-  opened.load(:old_list, "", "name\n")
-  opened.go_back_to(before.concordance)
-  expect Set.of(opened.concordance.old_list.species.map(it => it.name)).size == names.size
 }

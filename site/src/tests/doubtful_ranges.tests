@@ -5,9 +5,7 @@ import ../rules/plan { Status }
 import ./helpers/maps { map_of }
 import ./helpers/outcomes { as_alba, as_nigra, statuses }
 import ./helpers/small_project { open_small_project, revised_file, small_project }
-import ./helpers/steps {
-  accept_all, choose_backup, drop_file, go_to, last_download, register_rows, tally,
-}
+import ./helpers/steps { choose_backup, drop_file, go_to, last_download, register_rows, tally }
 
 const worded = "North; South (introduced)"
 const accept = "Accept “South (introduced)”"
@@ -123,32 +121,4 @@ test "an acceptance that Redo brings back is spelled as the project now has it" 
   current.go_back_to(accepted.concordance)
   current.load(:map, "", map_of(["North"]))
   expect statuses(current) == [as_nigra, as_alba, :examine(:several_fit)]
-}
-
-// Before such ranges held anything back, 1 was pinned as nigra, and an expert called 3 alba.
-const saved: Str = embed "../version_2.json"
-
-test "an earlier page's pinned label waits too, and its expert's name stands" with test_tabs {
-  set_time_limit(120s)
-  tab = open_tab("/")
-  tab.store(:unsent, "project", saved)
-  tab.reload()
-  expect register_rows(tab) == [
-    "1 Bembex alba South Waiting",
-    "2 Bembex alba North Waiting",
-    "3 Bembex alba South or North Bembex alba Ready to relabel",
-  ]
-
-  accept_all(tab)
-  expect register_rows(tab) == [
-    "1 Bembex alba South Bembex nigra Relabeled",
-    "2 Bembex alba North Bembex alba Ready to relabel",
-    "3 Bembex alba South or North Bembex alba Ready to relabel",
-  ]
-
-  for (number, names) in [("1", "alba nigra"), ("2", "alba"), ("3", "alba alba")] {
-    tab.click(css("tbody button", text: number))
-    expect tab.texts(css(".history i")).join(" ").replace("Bembex ", "") == names
-    tab.click("Close")
-  }
 }

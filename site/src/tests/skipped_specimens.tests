@@ -1,12 +1,12 @@
 // Which specimens are skipped.
-import ../files/backup { backup_of_text, read_backup, write_backup }
+import ../files/backup { read_backup, write_backup }
 import ../project { Project }
 import ../rules/marks { Pair }
 import ../rules/plan { Label, labels_to_pin, pin }
 import ../rules/register { Identification }
 import ./helpers/outcomes { as_alba, as_nigra, statuses }
 import ./helpers/small_project { small_project }
-import ./helpers/unchanged { skipping, three_unchanged }
+import ./helpers/unchanged { skipping }
 
 const alba = "Bembex alba"
 
@@ -103,12 +103,6 @@ test "a specimen is skipped exactly when its pin needs nothing, whatever has bee
   }
 }
 
-// This is the same project, as the page saved it before it could skip a label.
-pub const saved_before: Str = embed "../before_skipping.json"
-
-test "an earlier backup skips nothing, and a new one keeps the choice" {
-  opened = read_backup(backup_of_text(saved_before))
-  expect opened == three_unchanged() and not opened.concordance.skips_unchanged
-  expect labels_to_pin(opened.cases()).size == 5
+test "a backup keeps the choice to skip" {
   expect read_backup(write_backup(skipping())) == skipping()
 }

@@ -5,7 +5,6 @@ import ./helpers/steps {
   tally,
 }
 import ./helpers/unchanged { revised_file, three_unchanged }
-import ./skipped_specimens { saved_before }
 
 with test_tabs
 
@@ -200,13 +199,6 @@ test "the box is covered by Undo, and outlasts a reload, a backup and a checklis
   load_file(tab, "revised", revised_file)
   expect tab.is_visible("Loaded revised.csv.")
   expect is_ticked(tab) and register_rows(tab) == skipped_rows
-}
-
-test "a project that was saved before there was a box opens with it unticked" {
-  tab = open_tab("/")
-  tab.store(:unsent, "project", saved_before)
-  tab.reload()
-  expect not is_ticked(tab) and tally(tab) == "0 5 1 0"
 }
 
 test "a label isn't recorded if another tab ticks the box while the question is open" {

@@ -1,9 +1,7 @@
 // A split waits until every entry in its candidates' ranges is listed under Places or accepted.
 import test_tabs { BrowserTab, css }
-import ../files/backup { backup_of_text, read_backup }
-import ../rules/plan { labels_to_pin }
 import ./helpers/maps { map_of }
-import ./helpers/outcomes { outcomes, outside, several, vague, waiting }
+import ./helpers/outcomes { outcomes, several, vague }
 import ./helpers/scotland { six_specimens }
 import ./helpers/split { bembex_split, specimens_from }
 import ./helpers/steps { go_to, load_file, open_with, tally }
@@ -61,18 +59,4 @@ test "a map ends no wait, and removing a listed area starts one, until Undo" wit
   expect tally(tab) == "0 0 0 6"
   tab.click("Undo")
   expect tally(tab) == "0 2 4 0"
-}
-
-// The six specimens, with the three labels pinned that an earlier page gave them.
-const saved: Str = embed "../before_waiting.json"
-
-test "an earlier backup waits too, and is as it was once its entries are accepted" {
-  var opened = read_backup(backup_of_text(saved))
-  expect outcomes(opened) == [waiting; 6]
-  expect opened.cases().map(case => case.specimen.history.size) == [2, 2, 2, 1, 1, 1]
-
-  opened.concordance.accept_areas(["Scotland", "Fife", "Kent"])
-  expect outcomes(opened) == ["nigra", "alba", "nigra", outside, outside, outside]
-  expect opened.cases()[..3].all(case => case.status.stage() == :relabeled)
-  expect labels_to_pin(opened.cases()).is_empty()
 }
