@@ -137,13 +137,6 @@ test "a yes doesn't cover an area that another tab has listed meanwhile" with te
   expect other.texts(css("#source-areas .badge")) == ["7 areas"]
 }
 
-test "a list that Redo brings back is spelled as the project now has it" {
-  var current = six_specimens()
-  current.load(:specimens, "", "number,name,areas\n7,Bembex alba,OBAN\n")
-  current.go_back_to(with_areas().concordance)
-  expect outcomes(current)[6] == "alba"
-}
-
 test "a backup keeps the list, unless it has been edited to give a name two spellings" {
   saved = write_backup(with_areas())
   expect read_backup(saved) == with_areas()

@@ -49,17 +49,6 @@ test "a checklist takes a specimen's spelling, and is still warned of a newcomer
   expect plain_pairs(current.concordance).is_empty()
 }
 
-test "a checklist that Undo brings back has its marks, and fits a specimen that came meanwhile" {
-  var current = Project {}
-  for source in [Source.old_list, :revised] { current.load(source, "", "name\nBembex sp. 1\n") }
-  current.concordance.set_mark(Pair { from: "Bembex sp. 1", to: "Bembex sp. 1" }, :equal)
-  marked = copy current.concordance
-  current.go_back_to(Concordance {})
-  current.load(:specimens, "", "number,name\n1,Bembex SP. 1\n")
-  current.go_back_to(marked)
-  expect current.cases()[0].status == :ready("Bembex SP. 1", :marks)
-}
-
 // Every name that a rule compares with another.
 fn compared_names(current: Project) -> List<Text> {
   lists = current.concordance

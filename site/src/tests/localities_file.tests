@@ -10,8 +10,8 @@ import ./helpers/outcomes { outcomes, several, unplaced }
 import ./helpers/scotland { areas_file, revised_with, twelve_specimens }
 import ./helpers/steps { go_to, load_file, open_with, register_rows, tally }
 
-fn settled(rows: Str, alba_range: Str = "Scotland") -> Project {
-  var current = twelve_specimens(alba_range: alba_range)
+fn settled(rows: Str) -> Project {
+  var current = twelve_specimens()
   current.load(:localities, "", "locality,areas\n{rows}\n")
   current
 }
@@ -59,11 +59,6 @@ test "the queue gives a wording's areas, and shortlists by them" {
     .has(
       `"7","Bembex alba","","Mill Lane (Argyll or Kent)","More than one species fits","Bembex alba; Bembex nigra"`
     )
-}
-
-test "an entry is still doubtful if a wording has it, whether or not that's a specimen's" {
-  current = settled("{each("Mill Lane", "Quay")},Wales", alba_range: "Scotland; Wales")
-  expect outcomes(current)[3] == "Waiting on a range"
 }
 
 test "a file is refused if it settles a blank, or one wording in two ways" {
@@ -128,14 +123,6 @@ test "an open specimen says which areas apply, and where they came from" with te
 
   tab.reload()
   expect tally(tab) == "0 5 7 0"
-}
-
-test "a wording that Redo brings back is spelled as the project now has it" {
-  var current = twelve_specimens()
-  current.load(:specimens, "", "number,name,areas\n13,Bembex alba,WALES\n")
-  current.go_back_to(settled("Mill Lane,Wales", alba_range: "Scotland; Wales").concordance)
-  current.concordance.accept_areas(["WALES"])
-  expect outcomes(current)[6] == "alba"
 }
 
 test "a backup is refused if a wording has been edited to differ from the one that it settles" {

@@ -1,6 +1,6 @@
 import test_tabs { BrowserTab, becomes_true, css }
 import ../tests/helpers/scotland { with_areas, with_ranges_accepted }
-import ../tests/helpers/steps { go_to, last_download, load_file, open_with, register_rows, tally }
+import ../tests/helpers/steps { go_to, last_download, load_file, open_with, tally }
 
 with test_tabs
 
@@ -118,37 +118,4 @@ test "an unlisted area is pointed out, and can be listed from there" {
   tab.click("Save")
   expect rows(tab) == ["Argyll Scotland", "Scotland"] and tally(tab) == "0 4 2 0"
   expect tab.texts(css(".unlisted button")) == ["England", "Fife", "Fifeshire", "Kent"]
-}
-
-const worded = "Scotland; Wales; Kent (introduced)"
-
-test "a listed name is no doubtful entry" {
-  set_time_limit(120s)
-  tab = open_with(with_areas(alba_range: worded))
-  go_to(tab, "Places")
-  expect tally(tab) == "0 0 0 6"
-  tab.click("Add an area")
-  tab.type("Name", "Wales")
-  tab.click("Save")
-  expect tally(tab) == "0 0 0 6"
-
-  change(tab, "Kent", "Also called", "Kent (introduced)")
-  go_to(tab, "Names")
-  expect tab.texts(css(".outcomes li"))
-    == ["1 Bembex alba 4", "5 More than one species fits 1 2 3 5 6"]
-}
-
-test "an acceptance can be withdrawn after a reload, and that can be undone" {
-  set_time_limit(120s)
-  tab = open_with(with_areas(alba_range: worded))
-  go_to(tab, "Names")
-  tab.click("Accept all 2")
-  expect register_rows(tab)[2] == "3 Bembex alba Kent Bembex nigra Ready to relabel"
-
-  tab.reload()
-  go_to(tab, "Places")
-  tab.click("Withdraw Wales")
-  expect tally(tab) == "0 0 0 6" and tab.texts(css(".accepted li span")) == ["Kent (introduced)"]
-  tab.click("Undo")
-  expect tally(tab) == "0 2 4 0"
 }

@@ -32,3 +32,10 @@ pub fn open_small_project(alba_range: Str = "North", browser: Str = "tab") -> Br
 
   tab
 }
+
+// The areas that generated ranges and localities are drawn from.
+pub table Area | label: Str {
+  north        | "North"
+  south        | "South"
+  isle         | "St. Anne's I"
+}
