@@ -74,7 +74,8 @@ test "a person and a date that wouldn't be kept are listed" with test_tabs {
     == ["Bembex alba", "Bembex nigra det. 2027-03-01 Bell 2020, by locality"]
 }
 
-test "so is a note that's all that is new, in the row or an earlier identification" with test_tabs {
+test "a note that wouldn't be kept is listed, from the row or an earlier identification"
+    with test_tabs {
   set_time_limit(120s)
   tab = open_small_project()
   go_to(tab, "Sources")

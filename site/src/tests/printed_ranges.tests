@@ -61,7 +61,8 @@ test "a range with a sweeping word anywhere in it names no specimen" (
   expect statuses(small_project(alba_range: range)) == [:examine(:range_unrecorded); 3]
 }
 
-test "such a word counts the same when it's picked for a range on the page" with test_tabs {
+test "a range counts as not recorded if a sweeping word is picked for it on the page"
+    with test_tabs {
   tab = open_small_project()
   go_to(tab, "Sources")
   drop_file(tab, "specimens", "more.csv", "number,name,areas\n4,Bembex alba,Not known\n")

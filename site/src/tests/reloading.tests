@@ -1,8 +1,13 @@
 // Loading specimens again, after work on the page.
 import test_tabs { css, role }
 import ../files/backup { read_backup, write_backup }
+import ../files/sheet { FileProblem }
+import ../files/writing { write_specimens }
+import ../project { Project }
 import ../rules/plan { labels_to_pin, pin }
+import ../rules/queue { queue_for }
 import ../rules/register { Identification }
+import ./helpers/outcomes { as_nigra, statuses }
 import ./helpers/small_project { first_specimens, open_small_project, small_project }
 import ./helpers/steps {
   choose_backup, drop_file, go_to, last_download, pin_all, register_rows, tally,
@@ -163,4 +168,29 @@ test "a row fills in a missing drawer unasked, and never changes one" with test_
     expect tab.is_visible("Loaded {drawer}.csv.")
     expect register_rows(tab)[0] == "1 Bembex alba South 4 Bembex nigra Ready to relabel"
   }
+}
+
+// A misspelling sends the specimen to an expert, and is mended in the catalog afterward.
+fn determined_as_nigra(area: Str) -> Project {
+  var current = small_project(specimens: "number,name,areas\n1,Bembex albba,{area}\n")
+  current.register.identify("1", Identification { name: "Bembex nigra", basis: :expert })
+  current.load(:specimens, "", "number,name\n1,Bembex alba\n")
+  current
+}
+
+test "mending the old name doesn't bring a label that the expert rejected" {
+  expect statuses(determined_as_nigra("North")) == [:examine(:expert_differs)]
+  expect statuses(determined_as_nigra("South")) == [as_nigra]
+}
+
+test "a download with a mended old name is refused by a project that lacks the determination" {
+  var other = small_project()
+  written = write_specimens(determined_as_nigra("North").cases())
+  expect other.load(:specimens, "", written) fails FileProblem { .. }
+}
+
+test "the expert is asked to compare both names, if a mended old name leads to another" {
+  current = determined_as_nigra("North")
+  queue = queue_for(current.concordance, current.cases())
+  expect queue.map(it => it.shortlist.join(", ")) == ["Bembex alba, Bembex nigra"]
 }

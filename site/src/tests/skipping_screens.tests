@@ -158,7 +158,7 @@ test "a specimen that was pinned under another name needs a label to go back to 
   expect statuses(tab) == "Ready Ready Relabeled Relabeled Relabeled For"
 }
 
-test "so does one that a row has since corrected to an unchanged name" {
+test "a pinned specimen needs a label if a row has since corrected it to an unchanged name" {
   set_time_limit(120s)
   tab = open_ticked()
   pin_all(tab)

@@ -55,7 +55,7 @@ test "a yes doesn't cover what another tab has entered meanwhile" {
   expect register_rows(other) == before
 }
 
-test "nor does leaving the example overwrite a project that was started meanwhile" {
+test "leaving the example doesn't overwrite a specimen that another tab has loaded meanwhile" {
   set_time_limit(120s)
   asking = open_tab("/", browser: "tab")
   go_to(asking, "Sources")

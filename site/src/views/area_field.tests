@@ -42,7 +42,7 @@ test "Enter takes the area whose whole name was typed, for a specimen" {
   expect tab.has_text(css(".standing"), several)
 }
 
-test "and for a wording" {
+test "Enter takes the area whose whole name was typed, for a wording" {
   tab = open_weald()
   open_wording(tab)
   enter(tab, wording_field, "sussex")
@@ -68,7 +68,7 @@ test "Save takes a whole name that's left in the field, and stays open for other
   expect register_rows(tab) == for_an_expert("West Sussex or East Sussex")
 }
 
-test "so does closing a specimen" {
+test "closing a specimen takes a whole name that's left in the field, and stays open for other text" {
   set_time_limit(120s)
   tab = open_weald()
   open_specimen(tab)
@@ -141,7 +141,7 @@ test "in every field, a whole name is offered first and Enter takes it, however 
   }
 }
 
-test "so it is for the area that another lies in" {
+test "under “Lies in”, a whole name is offered first and Enter takes it, however it's typed" {
   set_time_limit(120s)
   tab = open_awkward()
   go_to(tab, "Places")

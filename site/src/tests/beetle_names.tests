@@ -1,4 +1,5 @@
-// A specimen's name that has a period, comma, question mark or digit keeps its capitals.
+// How beetles' names are spelled. An irregular one, which has a period, comma, question mark or
+// digit, keeps its capitals.
 import csv
 import test_tabs { css }
 import ../files/writing { write_specimens }
@@ -10,7 +11,7 @@ import ../rules/register { Identification }
 import ./helpers/irregular_names { FileRow, Name, Number, Written, catalog, file_of }
 import ./helpers/steps { determine, go_to, last_download, load_file, open_with, register_rows }
 
-test "a doubtful name is shown, downloaded and printed as the catalog gave it" with test_tabs {
+test "an irregular name is shown, downloaded and printed as the catalog gave it" with test_tabs {
   set_time_limit(120s)
   var start = Project {}
   for source in [Source.old_list, :revised] { start.load(source, "", "name\nBembex alba\n") }
@@ -80,7 +81,7 @@ type Step =
   | determine(Number)
   | undo
 
-test "a name has one spelling whichever file comes first, and a new doubtful one is as given" (
+test "a name has one spelling whichever file comes first, and a new irregular one is as given" (
   steps: [Step],
 ) {
   var current = Project {}, earlier = List<Concordance>(), last_file = file_of([])

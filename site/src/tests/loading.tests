@@ -1,8 +1,10 @@
-import ./example/example { file_for, orrin }
-import ./files/backup { read_backup, write_backup }
-import ./files/sheet { FileProblem }
-import ./rules/concordance { Synonym }
-import ./rules/marks { Pair }
+// Loading checklists and synonyms, and what any file leaves alone.
+import ../example/example { file_for, orrin }
+import ../files/backup { read_backup, write_backup }
+import ../files/sheet { FileProblem }
+import ../project { Project, Source }
+import ../rules/concordance { Synonym }
+import ../rules/marks { Pair }
 
 test "the example loads, and every area that it uses is on its map" {
   loaded = orrin()
