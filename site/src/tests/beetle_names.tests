@@ -129,3 +129,24 @@ test "a name has one spelling whichever file comes first, and a new irregular on
     }
   }
 }
+
+test "a regular name has its genus and epithet respelled, and its other words kept" with test_tabs {
+  set_time_limit(120s)
+  names: List<(Text, Text)> = [
+    ("cf Bembex alba", "Cf bembex alba"),
+    ("Bembex Latreille", "Bembex latreille"),
+    ("bembex (Epibembex) ALBA", "Bembex (Epibembex) alba"),
+    ("BEMBEX ALBA MINOR", "Bembex alba MINOR"),
+    ("Bembex alba minor", "Bembex alba minor"),
+  ]
+
+  var file = "number,name\n", expected = List<Text>()
+  for at, (given, spelled) in names {
+    file.add("{at + 1},{given}\n")
+    expected.push("{at + 1} {spelled} No locality For an expert")
+  }
+
+  tab = open_with(Project {})
+  load_file(tab, "specimens", file)
+  expect register_rows(tab) == expected
+}

@@ -297,3 +297,27 @@ test "no candidate is ruled out where it lives, and a split waits exactly when i
   expect found == doubtful.map(((name, entries)) => Finding.range_unmatched(name, entries))
   expect not found.any(finding => finding.is_fault())
 }
+
+test "an area that's removed and then accepted lies in nothing, until it's listed again"
+    with test_tabs {
+  set_time_limit(120s)
+  areas = "area,lies in\nFife,Scotland\nKent,England\n"
+  tab = open_with(bembex_split("Scotland", "Fife; Kent", specimens_from(["Fife"]), areas: areas))
+  expect register_rows(tab) == ["1 Bembex alba Fife For an expert"]
+
+  go_to(tab, "Places")
+  tab.click("Remove the area Fife")
+  expect register_rows(tab) == ["1 Bembex alba Fife Waiting"] and warned_of(tab) == ["“Fife”"]
+
+  tab.click("Accept “Fife”")
+  expect warned_of(tab).is_empty()
+  expect register_rows(tab) == ["1 Bembex alba Fife Bembex nigra Ready to relabel"]
+
+  go_to(tab, "Places")
+  expect tab.texts(css(".unlisted button")) == ["Fife"]
+  tab.click("List Fife")
+  tab.type("Lies in", "scot")
+  tab.click(role(:option, "Scotland"))
+  tab.click("Save")
+  expect register_rows(tab) == ["1 Bembex alba Fife For an expert"]
+}

@@ -1,10 +1,13 @@
 // Loading checklists and synonyms, and what any file leaves alone.
+import test_tabs { BrowserTab, css }
 import ../example/example { file_for, orrin }
 import ../files/backup { read_backup, write_backup }
 import ../files/sheet { FileProblem }
 import ../project { Project, Source }
 import ../rules/concordance { Synonym }
 import ../rules/marks { Pair }
+import ./helpers/dorcus { marked_equal }
+import ./helpers/steps { go_to, load_file, open_with, register_rows }
 
 test "the example loads, and every area that it uses is on its map" {
   loaded = orrin()
@@ -81,4 +84,47 @@ test "a checklist is cited as was last typed, and by its last file only if nothi
   lists = current.concordance
   expect lists.old_list.title == (typed.get(true) else loaded.get(true) else "Old checklist")
   expect lists.revised.title == (typed.get(false) else loaded.get(false) else "Revised checklist")
+}
+
+test "a mark outlasts its synonym, as a link of the manager's own" with test_tabs {
+  set_time_limit(120s)
+  tab = open_with(marked_equal())
+  go_to(tab, "Names")
+  expect tab.texts(css(".link-editor .badge")) == ["Synonym"]
+
+  load_file(tab, "synonyms", "old name,revised name\n")
+  expect tab.count(css("dialog")) == 0 and tab.is_visible("Loaded synonyms.csv.")
+  go_to(tab, "Names")
+  expect tab.texts(css(".link-editor .badge")) == ["Your link"]
+  expect tab.count(css(".finding, .flag")) == 0
+  expect register_rows(tab) == ["1 Dorcus minor No locality Lucanus minor Ready to relabel"]
+}
+
+// The drawer of Lucanus minor, and then the moves.
+fn drawers(tab: BrowserTab) -> List<Text> {
+  go_to(tab, "Drawers")
+  [tab.value("Drawer for Lucanus minor")] + tab.texts(css(".moves tbody tr:has(button)"))
+}
+
+test "a chosen drawer outlasts a checklist that gives none, and yields unasked to one that does"
+    with test_tabs {
+  set_time_limit(120s)
+  with_drawer = "name,drawer\nLucanus minor,2\n"
+  var start = marked_equal()
+  start.load(:revised, "", with_drawer)
+  start.register.move_to("1", "2")
+
+  tab = open_with(start)
+  go_to(tab, "Drawers")
+  tab.type("Drawer for Lucanus minor", "7")
+  tab.press("enter")
+  expect drawers(tab) == ["7", "Lucanus minor 1 2 7 Record move"]
+
+  load_file(tab, "revised", "name\nLucanus minor\n")
+  expect tab.is_visible("Loaded revised.csv.")
+  expect drawers(tab) == ["7", "Lucanus minor 1 2 7 Record move"]
+
+  load_file(tab, "revised", with_drawer)
+  expect tab.count(css("dialog")) == 0
+  expect drawers(tab) == ["2"] and tab.is_visible("There's nothing to move.")
 }

@@ -1,5 +1,7 @@
 // Skipping unchanged names, on each screen that shows it.
 import test_tabs { BrowserTab, css, open_tab, role }
+import ../project { Project }
+import ./helpers/samples { mark }
 import ./helpers/steps {
   choose_backup, determine, go_to, last_download, load_file, open_with, pin_all, register_rows,
   tally,
@@ -221,4 +223,33 @@ test "the Register's filter loses the status with the box, and can still be clea
   for step in ["Undo", "Clear filters", "Filter by Status"] { tab.click(step) }
   expect tab.count(css("tbody tr")) == 6
   expect tab.is_visible("For an expert") and not tab.is_visible("Label stands")
+}
+
+test "a name that passes from one species to another is neither skipped nor revised twice" {
+  set_time_limit(120s)
+  var start = Project {}
+  start.load(:old_list, "", "name\nBembex alba\nBembex nigra\n")
+  start.load(:revised, "", "name\nBembex nigra\nBembex rubra\n")
+  synonyms = "Bembex alba,Bembex nigra\nBembex nigra,Bembex rubra\n"
+  start.load(:synonyms, "", "old name,revised name\n{synonyms}")
+  start.load(:specimens, "", "number,name\n1,Bembex alba\n2,Bembex nigra\n")
+  start.concordance.marks = [
+    mark("Bembex alba", :equal, "Bembex nigra"),
+    mark("Bembex nigra", :equal, "Bembex rubra"),
+    mark("Bembex nigra", :unrelated, "Bembex nigra"),
+  ]
+
+  tab = open_with(start)
+  toggle(tab)
+  expect register_rows(tab) == [
+    "1 Bembex alba No locality Bembex nigra Ready to relabel",
+    "2 Bembex nigra No locality Bembex rubra Ready to relabel",
+  ]
+
+  pin_all(tab)
+  tab.reload()
+  expect register_rows(tab) == [
+    "1 Bembex alba No locality Bembex nigra Relabeled",
+    "2 Bembex nigra No locality Bembex rubra Relabeled",
+  ]
 }

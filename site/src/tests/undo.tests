@@ -1,13 +1,16 @@
 // What Undo and Redo bring back, after files have been loaded meanwhile.
-import test_tabs
+import test_tabs { BrowserTab, css }
+import ../files/backup { backup_of_text, read_backup }
 import ../project { Project, Source }
 import ../rules/concordance { Concordance }
 import ../rules/marks { Pair }
+import ./helpers/dorcus { synonym_file, without_synonym }
 import ./helpers/maps { map_of }
 import ./helpers/outcomes { as_alba, as_nigra, outcomes, statuses }
+import ./helpers/samples { mark }
 import ./helpers/scotland { six_specimens, twelve_specimens, with_areas }
 import ./helpers/small_project { open_small_project, revised_file, small_project }
-import ./helpers/steps { drop_file, go_to, tally }
+import ./helpers/steps { drop_file, go_to, load_file, open_with, register_rows, tally }
 
 test "an acceptance that Redo brings back is spelled as the project now has it" {
   var accepted = small_project(alba_range: "North; West"), current = small_project()
@@ -55,4 +58,36 @@ test "a checklist that Undo brings back has its marks, and fits a specimen that 
   current.load(:specimens, "", "number,name\n1,Bembex SP. 1\n")
   current.go_back_to(marked)
   expect current.cases()[0].status == :ready("Bembex SP. 1", :marks)
+}
+
+test "a mark comes back as it was, though a row has since had its name in capitals" with test_tabs {
+  set_time_limit(120s)
+  var start = Project {}
+  for source in [Source.old_list, :revised] { start.load(source, "", "name\nBembex alba\n") }
+  start.concordance.marks = [mark("Bembex alba", :equal, "Bembex alba")]
+
+  tab = open_with(start)
+  load_file(tab, "old_list", "name\nDorcus minor\n")
+  load_file(tab, "specimens", "number,name\n1,BEMBEX ALBA\n")
+  expect register_rows(tab) == ["1 Bembex alba No locality For an expert"]
+
+  tab.click("Undo")
+  expect register_rows(tab) == ["1 Bembex alba No locality Bembex alba Ready to relabel"]
+  saved = tab.stored(:unsent, "project") else panic("the project has been saved")
+  expect read_backup(backup_of_text(saved)).concordance.marks == start.concordance.marks
+}
+
+fn synonyms_and_specimens(tab: BrowserTab) -> List<Text> {
+  tab.texts(css(":is(#source-synonyms, #source-specimens) .badge"))
+}
+
+test "Undo passes over a file of specimens, and takes back the file before it" with test_tabs {
+  set_time_limit(120s)
+  tab = open_with(without_synonym())
+  load_file(tab, "synonyms", synonym_file)
+  load_file(tab, "specimens", "number,name\n2,Dorcus minor\n")
+  tab.click("Undo")
+  expect synonyms_and_specimens(tab) == ["0 synonyms", "2 specimens"]
+  tab.click("Redo")
+  expect synonyms_and_specimens(tab) == ["1 synonym", "2 specimens"]
 }

@@ -84,3 +84,23 @@ test "a longer word isn't the same word" {
     each("Bembex albanus Li", "Bembex alba-nigra", "Bembex albaé", "Bembex alba2", "Bembex")
   expect plain_pairs(with_synonym(old_name).concordance).size == 3
 }
+
+test "an abbreviated genus or an added subgenus isn't matched, but a subspecies is" with test_tabs {
+  set_time_limit(120s)
+  (old_name, is_matched) =
+    each(("B. alba", false), ("Bembex (Epibembex) alba", false), ("Bembex alba minor", true))
+  var start = Project {}
+  start.load(:old_list, "", "name\nBembex alba\n")
+  start.load(:revised, "", "name\nBembex alba\nCicada nigra\n")
+  start.load(:synonyms, "", synonym_file(old_name))
+
+  tab = open_with(start)
+  expect tab.texts(css("#source-synonyms .warning"))
+    == ["These aren't in the old checklist, so their synonyms aren't used: {old_name}."]
+  go_to(tab, "Names")
+  expect tab.is_visible("Mark 1 plain pair equal…") == not is_matched
+  expect tab.count(css(".finding, .flag")) == if is_matched { 2 } else { 0 }
+  if is_matched {
+    expect tab.has_text(css(".finding.warning"), "The synonym “{old_name}”")
+  }
+}
