@@ -7,10 +7,11 @@ import ./files/reading { loses_nothing, read_species, read_specimens, read_synon
 import ./files/sheet { FileProblem }
 import ./files/spelling { Gazetteer, NameIndex, as_range, place_key, tidy }
 import ./losses { Losses, ignored_columns, losses_in }
+import ./phrases { refusal_for }
 import ./rules/areas { Area, Clash, list_of }
 import ./rules/atlas { Atlas, Region }
 import ./rules/concordance { Concordance, keeps_all_or_none }
-import ./rules/fate { has_no_wording }
+import ./rules/doubtful_entries { has_no_doubtful_entry }
 import ./rules/marks { Mark }
 import ./rules/omissions { lists_every_omission }
 import ./rules/overwrites { lists_every_overwrite }
@@ -20,7 +21,6 @@ import ./rules/register { Register, Specimen, keeps_everything }
 import ./rules/replacements { lists_every_area_change, lists_every_locality_change }
 import ./rules/skipping { skips_no_needed_label }
 import ./rules/wordings { Wording, wordings_in }
-import ./wording { refusal_for }
 
 pub type Source = old_list | revised | synonyms | specimens | map | areas | localities
 
@@ -135,10 +135,10 @@ fn respelled(areas: [Area], edit gazetteer: Gazetteer) -> List<Area> {
 
 // Where each specimen stands.
 pub fn Project.cases(self) -> List<Case> {
-  // Unless an expert named it, no specimen of a split has a name while a range may hold wording.
+  // Unless an expert named it, no specimen of a split has a name while a range is doubtful.
   claim every case in result {
     if case.status.revised_name() is not none and case.specimen.latest().basis != :expert {
-      has_no_wording(@concordance, case.specimen.old_name())
+      has_no_doubtful_entry(@concordance, case.specimen.old_name())
     }
   }
 

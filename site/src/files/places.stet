@@ -1,7 +1,7 @@
 // Reading the lists of places. A file with a mistake in it is refused as a whole.
+import ../phrases { refusal_for }
 import ../rules/areas { Area, AreaList, list_of }
 import ../rules/localities { Localities }
-import ../wording { refusal_for }
 import ./sheet { FileProblem, read_rows }
 import ./spelling { Gazetteer, place_key }
 

@@ -28,7 +28,7 @@ test "a file may be separated by tabs or semicolons" {
     == [Species { name: "A major", author: "Li, 1901" }]
 }
 
-test "a range that's unknown or in doubt isn't taken for a place" {
+test "a range that's unknown or has a question mark isn't taken for a place" {
   range = each("Unknown", "?", "n/a", "Vale; North Fells?")
   expect species_in("name,range\nA major,{range}\n") == [Species { name: "A major" }]
 }

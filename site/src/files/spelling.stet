@@ -137,8 +137,8 @@ pub fn Gazetteer.respelled(edit self, entries: [Text]) -> List<Text> {
 
 pub fn Gazetteer.range(edit self, text: Str) -> List<Text> { as_range(@areas(text)) }
 
-// A range that's in doubt, or has a word such as "unknown" or "widespread", counts as not recorded.
-// Taking such a word for a place would rule the species out everywhere else.
+// A range that has a question mark, or a word such as "unknown" or "widespread", counts as not
+// recorded. Taking such a word for a place would rule the species out everywhere else.
 pub fn as_range(areas: [Text]) -> List<Text> {
   if areas.any(is_no_place) { [] } else { areas }
 }

@@ -1,13 +1,13 @@
 // The CSV files that the page offers to download.
 import csv
 import ../label_text { LabelText }
+import ../phrases { locality_of, title_of }
 import ../rules/areas { AreaList }
 import ../rules/moves { Move }
 import ../rules/plan { Case }
 import ../rules/queue { Referral }
 import ../rules/register { Identification }
 import ../rules/wordings { Wording }
-import ../wording { locality_of, title_of }
 import ./spelling { tidy }
 
 // The mark at the start tells Excel that the file is UTF-8. No column is a quantity, so a cell that

@@ -40,7 +40,7 @@ spec fn is_settled(concordance: Concordance, name: Str) -> Bool {
   }
 }
 
-// The species is split, and a candidate's range has an entry that's neither listed nor accepted.
+// The species is split, and a candidate's range has a doubtful entry.
 spec fn has_doubtful_range(concordance: Concordance, name: Str) -> Bool {
   concordance.marks.count(mark => is_successor(mark, name)) > 1 and any mark in concordance.marks {
     is_successor(mark, name)

@@ -96,12 +96,6 @@ pub fn Concordance.candidates(self, name: Str) -> List<Species> {
   @successions(name).filter_map(mark => @revised.get(mark.pair.to))
 }
 
-// The entries in a range that may be wording, such as "South (introduced)", and not areas. Only the
-// manager can vouch for one, since a specimen or a map may repeat the range's own mistake.
-pub fn Concordance.doubtful_entries(self, species: Species) -> List<Text> {
-  species.range.filter(entry => not @accepted_areas.has(entry) and not @area_list.has(entry))
-}
-
 pub fn Concordance.accept_areas(edit self, entries: [Text]) {
   claim every area: Text {
     @accepted_areas.has(area) == (entries.has(area) or (old @accepted_areas).has(area))

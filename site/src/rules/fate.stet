@@ -1,6 +1,7 @@
 // What has become of an old species, as far as the marks say.
 import ./checklist { Species }
 import ./concordance { Concordance }
+import ./doubtful_entries { doubtful_entries, has_no_doubtful_entry }
 import ./marks { Pair, contradict }
 
 // Why nothing can be said yet about an old species. The manager can clear each of these herself.
@@ -17,7 +18,7 @@ pub type Fate =
   | held(Hold)
 
 pub fn fate_of(concordance: Concordance, name: Str) -> Fate {
-  claim if result is :whole(_) | :split(_) { has_no_wording(concordance, name) }
+  claim if result is :whole(_) | :split(_) { has_no_doubtful_entry(concordance, name) }
   claim leaves_out_no_successor(concordance, name, result)
   claim if result is :whole(heir) { goes_whole_to(concordance, name, heir.name) }
 
@@ -31,7 +32,7 @@ pub fn fate_of(concordance: Concordance, name: Str) -> Fate {
   })
 
   if successors.size > 1 {
-    is_doubtful = successors.any(it => not concordance.doubtful_entries(it).is_empty())
+    is_doubtful = successors.any(it => not doubtful_entries(concordance, it).is_empty())
     return if is_doubtful { :held(:doubtful_range) } else { :split(successors) }
   }
 
@@ -62,19 +63,6 @@ pub spec fn goes_whole_to(concordance: Concordance, name: Str, heir: Str) -> Boo
   every mark in concordance.marks {
     if mark.pair.from == name and mark.relation != :unrelated {
       mark.pair.to == heir and mark.relation is :equal | :narrower
-    }
-  }
-}
-
-// Whether every entry in the ranges of a split's candidates has been listed or accepted.
-pub spec fn has_no_wording(concordance: Concordance, name: Str) -> Bool {
-  every mark in concordance.marks {
-    if mark.pair.from == name
-        and mark.relation is :broader | :overlapping
-        and concordance.revised.get(mark.pair.to) is some(candidate) {
-      every entry in candidate.range {
-        concordance.accepted_areas.has(entry) or concordance.area_list.has(entry)
-      }
     }
   }
 }

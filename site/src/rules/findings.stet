@@ -4,6 +4,7 @@ import ./areas { AreaList }
 import ./changes { links_from }
 import ./checklist { Species, begins_with_words, share_genus }
 import ./concordance { Concordance, Synonym }
+import ./doubtful_entries { doubtful_entries }
 import ./marks { Mark, Pair, contradict }
 
 pub type Finding =
@@ -17,19 +18,19 @@ pub type Finding =
   | range_gained(name: Text, areas: List<Text>)
   // Nothing leads to this revised species, which could have been split from the old one.
   | newcomer(Text)
-  // These entries in the range of a split's candidate may be wording, and not areas.
-  | range_unmatched(name: Text, entries: List<Text>)
+  // A split's candidate has these doubtful entries in its range.
+  | doubtful_range(name: Text, entries: List<Text>)
   // This synonym is of no old species, but its old name begins with this one's.
   | unused_synonym(Synonym)
 
-// A fault in the marks holds back every suggestion for the species, and so does an unmatched range.
+// A fault in the marks holds back every suggestion for the species, and so does a doubtful range.
 // Any other finding is only worth a look.
 pub fn Finding.is_fault(self) -> Bool {
   self is :contradiction(_, _) | :against_synonym(_) | :missing_species(_)
 }
 
 pub fn Finding.doubtful_entries(self) -> List<Text> {
-  if self is :range_unmatched(_, entries) { entries } else { [] }
+  if self is :doubtful_range(_, entries) { entries } else { [] }
 }
 
 pub fn findings_for(
@@ -51,8 +52,8 @@ pub fn findings_for(
 
   if successors.size > 1 {
     for candidate in successors {
-      entries = concordance.doubtful_entries(candidate)
-      if not entries.is_empty() { found.push(:range_unmatched(candidate.name, entries)) }
+      entries = doubtful_entries(concordance, candidate)
+      if not entries.is_empty() { found.push(:doubtful_range(candidate.name, entries)) }
     }
   }
 

@@ -1,7 +1,8 @@
 // Where each specimen stands, and the labels that follow from that.
 import ./areas { is_within }
 import ./concordance { Concordance }
-import ./fate { Fate, Hold, fate_of, goes_whole_to, has_no_wording, leaves_out_no_successor }
+import ./doubtful_entries { has_no_doubtful_entry }
+import ./fate { Fate, Hold, fate_of, goes_whole_to, leaves_out_no_successor }
 import ./localities { may_be_from }
 import ./ranges { Doubt }
 import ./register { Basis, Identification, Register, Specimen, changes_only }
@@ -173,10 +174,10 @@ spec fn is_due(concordance: Concordance, specimen: Specimen, status: Status) -> 
     and if status is :ready(_, basis) { basis == due_basis(concordance, specimen) }
 }
 
-spec fn rests_on_no_wording(concordance: Concordance, case: Case) -> Bool {
+spec fn rests_on_no_doubtful_entry(concordance: Concordance, case: Case) -> Bool {
   case.status.revised_name() is none
     or case.specimen.latest().basis == :expert
-    or has_no_wording(concordance, case.specimen.old_name())
+    or has_no_doubtful_entry(concordance, case.specimen.old_name())
 }
 
 // Unless an expert named it, no other candidate is recorded in, inside or around any area that the
@@ -210,7 +211,7 @@ pub fn assess(concordance: Concordance, specimens: [Specimen]) -> List<Case> {
       and is_due(concordance, specimens[at], result[at].status)
   }
 
-  claim every case in result { rests_on_no_wording(concordance, case) }
+  claim every case in result { rests_on_no_doubtful_entry(concordance, case) }
   claim every case in result { passes_over_no_rival(concordance, case) }
   claim every case in result {
     skips_no_needed_label(concordance, case.specimen, case.status)
@@ -221,7 +222,7 @@ pub fn assess(concordance: Concordance, specimens: [Specimen]) -> List<Case> {
   for done, specimen in specimens {
     invariant every known, fate in fates { identical(fate, fate_of(concordance, known)) }
     invariant every known, fate in fates {
-      if fate is :whole(_) | :split(_) { has_no_wording(concordance, known) }
+      if fate is :whole(_) | :split(_) { has_no_doubtful_entry(concordance, known) }
     }
 
     invariant every known, fate in fates {
@@ -229,7 +230,7 @@ pub fn assess(concordance: Concordance, specimens: [Specimen]) -> List<Case> {
     }
 
     invariant every known, fate in fates { leaves_out_no_successor(concordance, known, fate) }
-    invariant every case in cases { rests_on_no_wording(concordance, case) }
+    invariant every case in cases { rests_on_no_doubtful_entry(concordance, case) }
     invariant every case in cases { passes_over_no_rival(concordance, case) }
     invariant every case in cases {
       skips_no_needed_label(concordance, case.specimen, case.status)

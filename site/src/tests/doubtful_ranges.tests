@@ -294,7 +294,7 @@ test "no candidate is ruled out where it lives, and a split waits exactly when i
   status = statuses(loaded)[0]
   if status.revised_name() is some(name) { expect living_there == [name] }
   expect (status == :wait(:doubtful_range)) == not found.is_empty()
-  expect found == doubtful.map(((name, entries)) => Finding.range_unmatched(name, entries))
+  expect found == doubtful.map(((name, entries)) => Finding.doubtful_range(name, entries))
   expect not found.any(finding => finding.is_fault())
 }
 

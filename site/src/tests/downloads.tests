@@ -239,14 +239,14 @@ test "an untouched download asks and changes nothing, however its words are punc
 }
 
 // These need quotes in a file, or would be taken for a formula.
-table Wording | text: Str {
-  blank       | ""
-  plain       | "Li"
-  quoted      | "Roy, \"the elder\""
-  formula     | "=1901"
+table Cell | text: Str {
+  blank    | ""
+  plain    | "Li"
+  quoted   | "Roy, \"the elder\""
+  formula  | "=1901"
 }
 
-data Entry { is_alba: Bool, by: Wording, date: Wording, note: Wording }
+data Entry { is_alba: Bool, by: Cell, date: Cell, note: Cell }
 type Entries = List<Entry> where it.size > 0
 
 test "a download carries all of the catalog's identifications to a new project" (entries: Entries) {

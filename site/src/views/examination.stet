@@ -2,10 +2,10 @@
 import icons { Icon }
 import ../files/writing { write_queue }
 import ../navigation
+import ../phrases { explanation_of, locality_of, title_of }
 import ../rules/queue { Referral, queue_for }
 import ../rules/ranges { Doubt }
 import ../state
-import ../wording { explanation_of, locality_of, title_of }
 import ./beetle { Beetle }
 import ./cabinet { drawer_label }
 import ./download_button { DownloadButton, download }

@@ -65,7 +65,7 @@ view Sentence(finding: Finding) {
     :newcomer(name) => <span>
       <i>{name}</i>" is new, and nothing leads to it. If it was split from this species, link it."
     </span>
-    :range_unmatched(name, entries) => <UnmatchedRange name={name} entries={entries}/>
+    :doubtful_range(name, entries) => <DoubtfulRange name={name} entries={entries}/>
     :unused_synonym(synonym) => <span>
       "The synonym “{synonym.pair.from}”, which is "<i>{synonym.pair.to}</i>
       if synonym.is_in_part { " in part" }
@@ -74,7 +74,7 @@ view Sentence(finding: Finding) {
   }
 }
 
-view UnmatchedRange(name: Str, entries: List<Text>) {
+view DoubtfulRange(name: Str, entries: List<Text>) {
   quoted = entries.map(entry => "“{entry}”").join(", ")
 
   <span>

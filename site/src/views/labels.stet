@@ -5,9 +5,9 @@ import widgets/toasts
 import ../files/writing { write_labels }
 import ../label_text { LabelText, text_for }
 import ../navigation
+import ../phrases { credit }
 import ../rules/plan { Label, labels_pinned, labels_to_pin }
 import ../state
-import ../wording { credit }
 import ./download_button { DownloadButton, download }
 
 pub view Labels() {

@@ -1,8 +1,8 @@
 // One old species' specimens, sorted by what becomes of them.
 import ../navigation
+import ../phrases { locality_of, reason_for }
 import ../rules/changes { Link }
 import ../rules/plan { Case }
-import ../wording { locality_of, reason_for }
 import ./colors { color_of }
 
 // `on.point` has the areas of the specimen that the pointer or the focus is on.

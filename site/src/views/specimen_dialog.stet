@@ -3,12 +3,12 @@ import icons { Icon }
 import widgets/dialog
 import ../files/spelling { place_key }
 import ../navigation
+import ../phrases { credit, explanation_of, locality_of, title_of }
 import ../rules/checklist { Species }
 import ../rules/plan { Case }
 import ../rules/ranges { fit }
 import ../rules/register { Specimen }
 import ../state
-import ../wording { credit, explanation_of, locality_of, title_of }
 import ./area_field { AreaField, not_added, with_typed }
 import ./beetle { Beetle }
 import ./determination { DeterminationForm, Draft }

@@ -3,9 +3,9 @@ import fields
 import extra/data_table { DataTable }
 import ../files/writing { write_specimens }
 import ../navigation
+import ../phrases { locality_of }
 import ../rules/plan { Case, Stage }
 import ../state
-import ../wording { locality_of }
 import ./beetle { Beetle }
 import ./download_button { DownloadButton, download }
 

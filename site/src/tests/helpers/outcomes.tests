@@ -1,7 +1,7 @@
 // What has become of each specimen of a project.
+import ../../phrases { reason_for }
 import ../../project { Project }
 import ../../rules/plan { Status }
-import ../../wording { reason_for }
 
 pub const as_alba = Status.ready("Bembex alba", :range)
 pub const as_nigra = Status.ready("Bembex nigra", :range)
