@@ -1,10 +1,10 @@
 // The words for a specimen's status and for places, which the screens and the files share.
 import ./rules/areas { Clash }
 import ./rules/plan { Status }
-import ./rules/ranges { Doubt }
+import ./rules/reasons { Reason }
 import ./rules/register { Specimen }
 
-pub table title_of(doubt: Doubt) -> Str {
+pub table title_of(reason: Reason) -> Str {
   :several_fit      => "More than one species fits"
   :none_fits        => "Outside every recorded range"
   :partly_fits      => "Locality too vague"
@@ -17,7 +17,7 @@ pub table title_of(doubt: Doubt) -> Str {
   :expert_differs   => "An expert gave it another name"
 }
 
-pub table explanation_of(doubt: Doubt) -> Str {
+pub table explanation_of(reason: Reason) -> Str {
   :several_fit      => "The locality touches the ranges of two or more candidates, so only the beetle itself can tell."
   :none_fits        => "No candidate is recorded there. This may be a new record, or a mistaken label."
   :partly_fits      => "One candidate is recorded in part of the locality, and none in the rest of it."
@@ -30,12 +30,12 @@ pub table explanation_of(doubt: Doubt) -> Str {
   :expert_differs   => "The catalog has since changed its old name, which now leads to a different species from the expert's."
 }
 
-pub fn reason_for(status: Status) -> Text {
+pub fn caption_for(status: Status) -> Text {
   match status {
     :relabeled(_) => "Relabeled"
     :stands(_) => "Label stands"
     :ready(_, basis) => "Named {basis.label}"
-    :examine(doubt) => title_of(doubt)
+    :examine(reason) => title_of(reason)
     :wait(:doubtful_range) => "Waiting on a range"
     :wait(_) => "Waiting on marks"
   }

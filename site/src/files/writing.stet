@@ -50,7 +50,7 @@ pub fn write_queue(referrals: [Referral]) -> Text {
       it.specimen.old_name(),
       it.specimen.drawer,
       locality_of(it.specimen, it.areas),
-      title_of(it.doubt),
+      title_of(it.reason),
       it.shortlist.join("; "),
     ]),
   )

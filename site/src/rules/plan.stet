@@ -4,7 +4,7 @@ import ./concordance { Concordance }
 import ./doubtful_entries { has_no_doubtful_entry }
 import ./fate { Fate, Hold, fate_of, goes_whole_to, leaves_out_no_successor }
 import ./localities { may_be_from }
-import ./ranges { Doubt }
+import ./reasons { Reason }
 import ./register { Basis, Identification, Register, Specimen, changes_only }
 import ./skipping { skips_no_needed_label, was_last_labeled_otherwise }
 import ./verdict { verdict_for }
@@ -14,7 +14,7 @@ pub type Status =
   // The label that it came with has this name already, so its new one is skipped.
   | stands(Text)
   | ready(name: Text, basis: Basis)
-  | examine(Doubt)
+  | examine(Reason)
   | wait(Hold)
 
 pub table Stage | label: Str {
@@ -92,7 +92,7 @@ fn status_of(concordance: Concordance, fate: Fate, specimen: Specimen, areas: [T
     :suggest(name, :marks) if may_skip and latest.name == name => :stands(name)
     :suggest(name, :marks) => :ready(name, :marks)
     :suggest(name, :range) => :ready(name, :range)
-    :examine(doubt) => :examine(doubt)
+    :examine(reason) => :examine(reason)
     :wait(hold) => :wait(hold)
   }
 }

@@ -1,10 +1,11 @@
 // The specimens that need an expert.
 import ./concordance { Concordance }
 import ./plan { Case }
-import ./ranges { Doubt, fit, is_ruled_out }
+import ./ranges { fit, is_ruled_out }
+import ./reasons { Reason }
 import ./register { Specimen }
 
-pub data Referral { specimen: Specimen, areas: List<Text>, doubt: Doubt, shortlist: List<Text> }
+pub data Referral { specimen: Specimen, areas: List<Text>, reason: Reason, shortlist: List<Text> }
 
 spec fn has_every_candidate(
   names: [Text],
@@ -18,15 +19,15 @@ spec fn has_every_candidate(
   }
 }
 
-// Those with the same doubt come together.
+// Those with the same reason come together.
 pub fn queue_for(concordance: Concordance, cases: [Case]) -> List<Referral> {
   claim result.size == cases.count(case => case.status.stage() == :examine)
   claim every case in cases {
-    if case.status is :examine(doubt) {
+    if case.status is :examine(reason) {
       any referral in result {
         referral.specimen == case.specimen
           and referral.areas == case.areas
-          and referral.doubt == doubt
+          and referral.reason == reason
       }
     }
   }
@@ -36,16 +37,16 @@ pub fn queue_for(concordance: Concordance, cases: [Case]) -> List<Referral> {
   }
 
   referrals = cases.filter_map(case => {
-    :examine(doubt) = case.status else return none
+    :examine(reason) = case.status else return none
     Referral {
       specimen: case.specimen,
       areas: case.areas,
-      doubt,
+      reason,
       shortlist: shortlist(concordance, case.specimen, case.areas),
     }
   })
 
-  referrals.sorted_by(referral => Int(referral.doubt))
+  referrals.sorted_by(referral => Int(referral.reason))
 }
 
 // The names for the expert to choose among. A specimen that may be from outside every range could

@@ -4,6 +4,7 @@
 // a vague label such as "west coast" gives several, and a label with no place gives none.
 import ./areas { AreaList, is_clear_of, is_covered }
 import ./checklist { Species }
+import ./reasons { Reason }
 
 pub table Fit | label: Str {
   inside      | "Recorded there"
@@ -12,20 +13,7 @@ pub table Fit | label: Str {
   unknown     | "No range recorded"
 }
 
-// Why a specimen needs an expert.
-pub type Doubt =
-  | several_fit
-  | none_fits
-  | partly_fits
-  | no_locality
-  | range_unrecorded
-  | part_unnamed
-  | no_successor
-  | not_listed
-  | name_withdrawn
-  | expert_differs
-
-pub type Choice = only(Species) | doubt(Doubt)
+pub type Choice = only(Species) | undecided(Reason)
 
 pub fn fit(list: AreaList, range: [Text], locality: [Text]) -> Fit {
   claim (result == :unknown) == range.is_empty()
@@ -65,13 +53,13 @@ pub fn choose(list: AreaList, candidates: [Species], locality: [Text]) -> Choice
     if fits_alone(list, candidates, at, locality) { result == :only(candidates[at]) }
   }
 
-  if locality.is_empty() { return :doubt(:no_locality) }
-  if candidates.any(species => species.range.is_empty()) { return :doubt(:range_unrecorded) }
+  if locality.is_empty() { return :undecided(:no_locality) }
+  if candidates.any(species => species.range.is_empty()) { return :undecided(:range_unrecorded) }
 
   first = candidates.find_where(species => fit(list, species.range, locality) != :outside)
-    else return :doubt(:none_fits)
+    else return :undecided(:none_fits)
   last = candidates.find_last_where(species => fit(list, species.range, locality) != :outside)
-  if last != first { return :doubt(:several_fit) }
-  if fit(list, candidates[first].range, locality) == :partly { return :doubt(:partly_fits) }
+  if last != first { return :undecided(:several_fit) }
+  if fit(list, candidates[first].range, locality) == :partly { return :undecided(:partly_fits) }
   :only(candidates[first])
 }

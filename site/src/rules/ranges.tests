@@ -9,19 +9,19 @@ test "a locality inside one range chooses that species, even if it's vague" {
 }
 
 test "a locality that touches two ranges chooses neither" {
-  expect choose(AreaList(), [northern, southern], ["Vale"]) == :doubt(:several_fit)
-  expect choose(AreaList(), [northern, southern], ["Fells", "Downs"]) == :doubt(:several_fit)
+  expect choose(AreaList(), [northern, southern], ["Vale"]) == :undecided(:several_fit)
+  expect choose(AreaList(), [northern, southern], ["Fells", "Downs"]) == :undecided(:several_fit)
 }
 
 test "a locality that may be outside every range chooses nothing" {
-  expect choose(AreaList(), [northern, southern], ["Islet"]) == :doubt(:none_fits)
-  expect choose(AreaList(), [northern, southern], ["Fells", "Islet"]) == :doubt(:partly_fits)
-  expect choose(AreaList(), [northern, southern], []) == :doubt(:no_locality)
+  expect choose(AreaList(), [northern, southern], ["Islet"]) == :undecided(:none_fits)
+  expect choose(AreaList(), [northern, southern], ["Fells", "Islet"]) == :undecided(:partly_fits)
+  expect choose(AreaList(), [northern, southern], []) == :undecided(:no_locality)
 }
 
 test "a candidate with no recorded range can't be ruled out" {
   expect choose(AreaList(), [northern, Species { name: "cryptic" }], ["Fells"])
-    == :doubt(:range_unrecorded)
+    == :undecided(:range_unrecorded)
 }
 
 fn nested() -> AreaList {
@@ -38,10 +38,10 @@ test "a species is recorded throughout the areas inside its range, by any name" 
 
 test "a species isn't ruled out of an area that's around or inside its range" {
   of_tarn = Species { name: "of tarn", range: ["Mere"] }
-  expect choose(nested(), [northern, of_tarn], [each("Tarn", "Fells")]) == :doubt(:several_fit)
-  expect choose(nested(), [northern, southern], ["Lowlands"]) == :doubt(:several_fit)
+  expect choose(nested(), [northern, of_tarn], [each("Tarn", "Fells")]) == :undecided(:several_fit)
+  expect choose(nested(), [northern, southern], ["Lowlands"]) == :undecided(:several_fit)
 }
 
 test "an area's only listed part isn't the whole of it" {
-  expect choose(nested(), [northern, southern], ["Coast"]) == :doubt(:partly_fits)
+  expect choose(nested(), [northern, southern], ["Coast"]) == :undecided(:partly_fits)
 }

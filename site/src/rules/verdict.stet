@@ -2,20 +2,21 @@
 // a verdict can be relied on for.
 import ./areas { AreaList }
 import ./fate { Fate, Hold }
-import ./ranges { Doubt }
+import ./ranges
+import ./reasons { Reason }
 
 // A name rests on the marks alone if the whole species went one way, and on a range if it was
 // split.
 pub type Grounds = marks | range
 
-pub type Verdict = suggest(name: Text, grounds: Grounds) | examine(Doubt) | wait(Hold)
+pub type Verdict = suggest(name: Text, grounds: Grounds) | examine(Reason) | wait(Hold)
 
 pub fn verdict_for(list: AreaList, fate: Fate, locality: [Text]) -> Verdict {
   match fate {
     :whole(species) => :suggest(species.name, :marks)
     :split(candidates) => match ranges.choose(list, candidates, locality) {
       :only(species) => :suggest(species.name, :range)
-      :doubt(doubt) => :examine(doubt)
+      :undecided(reason) => :examine(reason)
     }
     :part_unnamed(_) => :examine(:part_unnamed)
     :no_successor => :examine(:no_successor)

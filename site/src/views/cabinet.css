@@ -55,4 +55,4 @@
 }
 
 .mounted.moving { z-index: 1; background: #b5dcf5 }
-.mounted.doubtful { background: #f8d888 }
+.mounted.needs-expert { background: #f8d888 }

@@ -55,7 +55,7 @@ view Mounted(case: Case, column: Int, row: Int, slot: Int) {
   <button
     class="plain mounted"
     class.moving={destination(state.concordance.revised, case) != specimen.drawer}
-    class.doubtful={case.status is :examine(_)}
+    class.needs-expert={case.status is :examine(_)}
     tabindex="-1"
     aria-label={specimen.number}
     data-tip="{specimen.number}, {case.status.revised_name() else specimen.old_name()}"

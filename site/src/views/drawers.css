@@ -23,4 +23,4 @@ h3 { margin: 0 0 0.4rem; font-size: 1.15rem }
   box-shadow: 0 0 0 1px #0003;
 }
 
-.key.doubtful::before { background: #f8d888 }
+.key.needs-expert::before { background: #f8d888 }

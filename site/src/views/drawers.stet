@@ -34,7 +34,7 @@ pub view Drawers() {
             </button>
           </div>
           <span class="key moving end">"To move"</span>
-          <span class="key doubtful">"For an expert"</span>
+          <span class="key needs-expert">"For an expert"</span>
         </div>
         <Cabinet shows_after={@shows_after}/>
       </div>

@@ -33,7 +33,7 @@ test "the moves are listed, and can be downloaded" {
 test "the cabinet shows the drawers before and after" {
   tab = open_drawers()
   expect counts(tab) == "20 4 3 9 4 7 3 3 0"
-  expect (tab.count(css(".mounted.moving")), tab.count(css(".mounted.doubtful"))) == (16, 10)
+  expect (tab.count(css(".mounted.moving")), tab.count(css(".mounted.needs-expert"))) == (16, 10)
   tab.click("After the moves")
   expect counts(tab) == "14 6 4 9 7 7 3 3 0"
 

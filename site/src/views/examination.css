@@ -1,6 +1,6 @@
 .queue { display: flex; flex-wrap: wrap; gap: 1.2rem 1.5rem; outline: none }
 
-.doubt {
+.reason {
   display: grid;
   flex: 1 1 auto;
   grid-template-rows: auto 1fr;
@@ -12,7 +12,7 @@
 h3 { margin: 0 0 0.1rem; font-size: 1.15rem }
 
 /* A group is as wide as its trays, however long its explanation. */
-.doubt p { contain: inline-size; margin: 0 }
+.reason p { contain: inline-size; margin: 0 }
 
 .trays { display: flex; flex-wrap: wrap; gap: 0.7rem }
 

@@ -4,7 +4,7 @@ import ../files/writing { write_queue }
 import ../navigation
 import ../phrases { explanation_of, locality_of, title_of }
 import ../rules/queue { Referral, queue_for }
-import ../rules/ranges { Doubt }
+import ../rules/reasons { Reason }
 import ../state
 import ./beetle { Beetle }
 import ./cabinet { drawer_label }
@@ -30,13 +30,13 @@ pub view Examination() {
     <p class="empty">"No specimen needs an expert at the moment."</p>
   }
   <div class="queue" tabindex="-1">
-    for doubt in Doubt.all {
-      group = @referrals.filter(referral => referral.doubt == doubt)
+    for reason in Reason.all {
+      group = @referrals.filter(referral => referral.reason == reason)
       if group.is_empty() { continue }
-      <section class="doubt">
+      <section class="reason">
         <div>
-          <h3>{title_of(doubt)}</h3>
-          <p class="muted">{explanation_of(doubt)}</p>
+          <h3>{title_of(reason)}</h3>
+          <p class="muted">{explanation_of(reason)}</p>
         </div>
         <div class="trays">
           for referral in group key referral.specimen.number { <Tray referral={referral}/> }

@@ -4,10 +4,10 @@ import ../tests/helpers/steps { determine, drop_file, go_to, last_download }
 
 with test_tabs
 
-test "the queue has each doubtful specimen under its reason, with the names to compare" {
+test "the queue has each specimen under its reason, with the names to compare" {
   tab = open_tab("/")
   go_to(tab, "Examination")
-  expect tab.texts(css(".doubt h3, .doubt b")) == [
+  expect tab.texts(css(".reason h3, .reason b")) == [
     "More than one species fits", "ORM-105", "ORM-106", "ORM-115", "ORM-139",
     "Outside every recorded range", "ORM-114",
     "Locality too vague", "ORM-140",
@@ -40,7 +40,7 @@ test "the queue shows the reasons that the example doesn't have" {
   tab.click("Unrelated: Bembex nigra")
 
   go_to(tab, "Examination")
-  expect tab.texts(css(".doubt h3, .doubt b")) == [
+  expect tab.texts(css(".reason h3, .reason b")) == [
     "Part of the species has no revised name",
     "1",
     "2",

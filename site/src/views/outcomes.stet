@@ -1,6 +1,6 @@
 // One old species' specimens, sorted by what becomes of them.
 import ../navigation
-import ../phrases { locality_of, reason_for }
+import ../phrases { caption_for, locality_of }
 import ../rules/changes { Link }
 import ../rules/plan { Case }
 import ./colors { color_of }
@@ -49,7 +49,7 @@ fn by_outcome(links: [Link], cases: [Case]) -> Map<Text, List<Case>> {
     case => links.find_where(link => link.pair.to == case.status.revised_name()) else links.size
   )
   for case in in_order {
-    groups.get_or_insert(case.status.revised_name() else reason_for(case.status), []).push(case)
+    groups.get_or_insert(case.status.revised_name() else caption_for(case.status), []).push(case)
   }
 
   groups

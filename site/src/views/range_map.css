@@ -38,7 +38,7 @@ text { text-anchor: middle }
 
 .pin { --head: var(--card); --edge: var(--waiting); --ink: var(--waiting) }
 .pin.named { --head: var(--candidate); --edge: var(--card); --ink: var(--card) }
-.pin.doubtful { --head: #f6c453; --edge: #5b3a00; --ink: #3d2700 }
+.pin.needs-expert { --head: #f6c453; --edge: #5b3a00; --ink: #3d2700 }
 .pin circle { fill: var(--head); stroke: var(--edge); stroke-width: 4; transition: fill 0.4s }
 .pin text { fill: var(--ink); font-size: 27px; font-weight: 700; dominant-baseline: central }
 .pin line { stroke: var(--foreground); stroke-width: 3; stroke-dasharray: 6 8 }

@@ -78,7 +78,7 @@ view PinMark(pin: Pin, links: List<Link>) {
   <g
     class="pin candidate-{color_of(links, pin.name)}"
     class.named={pin.name is not none}
-    class.doubtful={pin.needs_expert}
+    class.needs-expert={pin.needs_expert}
     data-areas={pin.regions.map(region => region.name).join(";")}
   >
     if pin.regions.size > 1 {

@@ -21,8 +21,8 @@ test "the map shades each range, and colors each pin as its species' range" {
   expect tab.count(css(`.range [data-area="High Tarn"]`)) == 2
   expect tab.count(css(`.range [data-area="Ember Dunes"]`)) == 0
   expect tab.texts(css(`.pin.named.candidate-2[data-areas="Little Orrin"]`)) == ["2"]
-  expect tab.texts(css(`.pin.doubtful[data-areas="High Tarn"]`)) == ["2?"]
-  expect tab.count(css(`.pin.doubtful[data-areas="Gannet Head;Westmoor"] line`)) == 2
+  expect tab.texts(css(`.pin.needs-expert[data-areas="High Tarn"]`)) == ["2?"]
+  expect tab.count(css(`.pin.needs-expert[data-areas="Gannet Head;Westmoor"] line`)) == 2
 
   tab.hover("ORM-115")
   expect tab.count(css(".range-map .lit")) == 2

@@ -121,7 +121,9 @@ view Standing(case: Case) {
       :relabeled(name) => <span>"It has its new label, as "<i>{name}</i>"."</span>
       :stands(name) => <span>"It's still "<i>{name}</i>", so it needs no new label."</span>
       :ready(name, basis) => <span>"It can be relabeled as "<i>{name}</i>", {basis.label}."</span>
-      :examine(doubt) => <span><strong>"{title_of(doubt)}. "</strong>{explanation_of(doubt)}</span>
+      :examine(reason) => <span>
+        <strong>"{title_of(reason)}. "</strong>{explanation_of(reason)}
+      </span>
       :wait(:doubtful_range) => <span>
         "It waits on a doubtful range. See "<i>{case.specimen.old_name()}</i>" under Names."
       </span>

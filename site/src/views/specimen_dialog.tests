@@ -3,7 +3,7 @@ import ../tests/helpers/steps { determine, tally }
 
 with test_tabs
 
-test "a doubtful specimen shows how each candidate fits" {
+test "a specimen that needs an expert shows how each candidate fits" {
   tab = open_tab("/")
   tab.click("ORM-115")
   expect tab.texts(css(".fits li")) == [

@@ -1,5 +1,5 @@
 // What has become of each specimen of a project.
-import ../../phrases { reason_for }
+import ../../phrases { caption_for }
 import ../../project { Project }
 import ../../rules/plan { Status }
 
@@ -17,6 +17,6 @@ pub fn statuses(current: Project) -> List<Status> { current.cases().map(case => 
 // Each specimen's epithet, or else the reason that it has none.
 pub fn outcomes(current: Project) -> List<Text> {
   current.cases().map(case => {
-    (case.status.revised_name() else reason_for(case.status)).replace("Bembex ", "")
+    (case.status.revised_name() else caption_for(case.status)).replace("Bembex ", "")
   })
 }
