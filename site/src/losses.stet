@@ -1,7 +1,7 @@
 // What loading a file would lose, which the manager has to agree to first.
+import ./files/gazetteer { Gazetteer }
 import ./files/reading { read_specimens }
 import ./files/sheet { other_columns }
-import ./files/spelling { Gazetteer }
 import ./files/writing { register_headings }
 import ./project { Project, Source }
 import ./rules/omissions { Omission, omissions_from }

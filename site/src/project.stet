@@ -1,11 +1,12 @@
 // Everything that the page saves, and how each kind of file is loaded into it.
 import json { Json }
 import unicode
+import ./files/gazetteer { Gazetteer }
 import ./files/geojson { read_atlas }
+import ./files/name_index { NameIndex }
 import ./files/places { AreaEntry, list_with, read_areas, read_localities }
 import ./files/reading { loses_nothing, read_species, read_specimens, read_synonyms, specimen_rows }
 import ./files/sheet { FileProblem }
-import ./files/spelling { Gazetteer, NameIndex, as_range, place_key, tidy }
 import ./losses { Losses, ignored_columns, losses_in }
 import ./phrases { refusal_for }
 import ./rules/areas { Area, Clash, list_of }
@@ -15,11 +16,14 @@ import ./rules/doubtful_entries { has_no_doubtful_entry }
 import ./rules/marks { Mark }
 import ./rules/omissions { lists_every_omission }
 import ./rules/overwrites { lists_every_overwrite }
+import ./rules/place_names { place_key }
 import ./rules/plan { Case, assess, passes_over_no_rival }
 import ./rules/reentry { has_taken_in }
 import ./rules/register { Register, Specimen, keeps_everything }
 import ./rules/replacements { lists_every_area_change, lists_every_locality_change }
 import ./rules/skipping { skips_no_needed_label }
+import ./rules/spacing { tidy }
+import ./rules/unrecorded_ranges { as_range }
 import ./rules/wordings { Wording, wordings_in }
 
 pub type Source = old_list | revised | synonyms | specimens | map | areas | localities
@@ -81,17 +85,17 @@ fn Project.respell_areas(edit self) {
   @atlas.regions = regions.values()
   @respell_ranges(edit gazetteer)
   for specimen in @register.specimens.values() {
-    @register.set_areas(specimen.number, gazetteer.respelled(specimen.areas))
+    @register.set_areas(specimen.number, gazetteer.distinct_areas(specimen.areas))
   }
 }
 
 fn Project.respell_ranges(edit self, edit gazetteer: Gazetteer) {
   for edit species in @concordance.old_list.species {
-    species.range = as_range(gazetteer.respelled(species.range))
+    species.range = as_range(gazetteer.distinct_areas(species.range))
   }
 
   for edit species in @concordance.revised.species {
-    species.range = as_range(gazetteer.respelled(species.range))
+    species.range = as_range(gazetteer.distinct_areas(species.range))
   }
 }
 
@@ -105,9 +109,9 @@ pub fn Project.go_back_to(edit self, take lists: Concordance) {
   @concordance = lists
   @concordance.respell_names(respellings)
   @respell_ranges(edit gazetteer)
-  @concordance.accepted_areas = Set.of(gazetteer.respelled(@concordance.accepted_areas.keys()))
+  @concordance.accepted_areas = Set.of(gazetteer.distinct_areas(@concordance.accepted_areas.keys()))
   for locality in @concordance.localities.settled.values() {
-    @concordance.localities.settle(locality.wording, gazetteer.respelled(locality.areas))
+    @concordance.localities.settle(locality.wording, gazetteer.distinct_areas(locality.areas))
   }
 
   @concordance.area_list = list_of(
@@ -129,7 +133,7 @@ fn respelled(areas: [Area], edit gazetteer: Gazetteer) -> List<Area> {
   areas.map(area => Area {
     name: gazetteer.area(area.name),
     lies_in: area.lies_in.map(around => gazetteer.area(around)),
-    other_names: gazetteer.respelled(area.other_names),
+    other_names: gazetteer.distinct_areas(area.other_names),
   })
 }
 
@@ -263,7 +267,7 @@ pub fn Project.put_locality(edit self, replaced: Str, wording: Str, chosen: [Tex
   // Another tab may have spelled an area another way while the form was open.
   var gazetteer = Gazetteer(known: @areas())
   @concordance.localities.settle(replaced, [])
-  @concordance.localities.settle(tidy(wording), gazetteer.respelled(chosen))
+  @concordance.localities.settle(tidy(wording), gazetteer.distinct_areas(chosen))
 }
 
 // Specimens are added to those that are here, and any other file replaces the last of its kind.

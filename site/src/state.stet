@@ -8,7 +8,6 @@ import extra/undo
 import ./example/example { orrin }
 import ./files/places { AreaEntry }
 import ./files/sheet { FileProblem }
-import ./files/spelling { as_range, tidy }
 import ./losses { Losses }
 import ./project { Project, Source }
 import ./rules/checklist { Species }
@@ -22,6 +21,8 @@ import ./rules/marks { Pair, Relation }
 import ./rules/moves { Move, moves_for }
 import ./rules/plan
 import ./rules/register { Identification, keeps_everything }
+import ./rules/spacing { tidy }
+import ./rules/unrecorded_ranges { as_range }
 
 // The names that new identifications are credited to.
 pub data Signatures is Json { manager: Text = "", expert: Text = "" }

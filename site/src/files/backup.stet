@@ -2,8 +2,8 @@
 import json { Json }
 import ../project { Project }
 import ../rules/checklist { Checklist }
+import ../rules/place_names { place_key }
 import ./sheet { FileProblem }
-import ./spelling { place_key }
 
 // Every field of a Project has a default, so without this wrapper any JSON object would be read as
 // an empty project.

@@ -1,8 +1,8 @@
 // Reading the outlines of areas from GeoJSON, and flattening them into a drawing.
 import json
 import ../rules/atlas { Atlas, Region, map_size }
+import ./gazetteer { Gazetteer }
 import ./sheet { FileProblem }
-import ./spelling { Gazetteer }
 
 // A point that's nearer than this to the one before it is left out, to keep the saved map small.
 const least_step = 3

@@ -2,8 +2,9 @@
 import ../phrases { refusal_for }
 import ../rules/areas { Area, AreaList, list_of }
 import ../rules/localities { Localities }
+import ../rules/place_names { place_key }
+import ./gazetteer { Gazetteer }
 import ./sheet { FileProblem, read_rows }
-import ./spelling { Gazetteer, place_key }
 
 // An area as a row or a form words it.
 pub data AreaEntry { name: Text = "", lies_in: Text = "", also_called: Text = "" }

@@ -5,8 +5,10 @@ import ../rules/concordance { Synonym }
 import ../rules/marks { Pair }
 import ../rules/reentry { has_distinct_numbers, is_from_catalog }
 import ../rules/register { Identification, Register, Specimen }
+import ../rules/spacing { tidy }
+import ./gazetteer { Gazetteer }
+import ./name_index { NameIndex }
 import ./sheet { Row, read_rows }
-import ./spelling { Gazetteer, NameIndex, tidy }
 import ./writing { history_entry }
 
 pub fn read_species(text: Str, edit names: NameIndex, edit gazetteer: Gazetteer) -> List<Species> {

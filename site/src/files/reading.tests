@@ -1,5 +1,5 @@
+import ./name_index { species_name }
 import ./sheet { FileProblem }
-import ./spelling { species_name }
 
 fn species_in(text: Str) -> List<Species> {
   var names = NameIndex(), gazetteer = Gazetteer(known: ["North Fells"])

@@ -1,7 +1,7 @@
 // A CSV file as rows whose cells are found by their column's heading.
 import csv
 import unicode
-import ./spelling { tidy }
+import ../rules/spacing { tidy }
 
 // Why a file wasn't loaded, as a sentence for the person who chose it.
 pub data FileProblem { message: Text }

@@ -7,8 +7,8 @@ import ../rules/moves { Move }
 import ../rules/plan { Case }
 import ../rules/queue { Referral }
 import ../rules/register { Identification }
+import ../rules/spacing { tidy }
 import ../rules/wordings { Wording }
-import ./spelling { tidy }
 
 // The mark at the start tells Excel that the file is UTF-8. No column is a quantity, so a cell that
 // a spreadsheet would rewrite, such as 007, gets an apostrophe, which `read_rows` takes off again.

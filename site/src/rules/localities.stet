@@ -1,6 +1,6 @@
 // The wordings of localities that the manager has settled, each once for all of its specimens.
 import json { Json }
-import ../files/spelling { place_key }
+import ./place_names { place_key }
 import ./register { Specimen }
 
 pub data Locality { wording: Text, areas: List<Text> }

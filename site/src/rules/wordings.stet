@@ -1,8 +1,8 @@
 // The wordings that Places lists, and the areas that it offers for them.
-import ../files/spelling { place_key }
 import ./atlas { Atlas }
 import ./changes { links_from }
 import ./concordance { Concordance }
+import ./place_names { place_key }
 import ./register { Specimen }
 
 // `areas` is empty until it's settled. The counts are of specimens with no areas of their own.

@@ -2,7 +2,7 @@
 // each is just as its page saved it, so don't edit one.
 import test_tabs { BrowserTab, css, open_tab }
 import ../files/backup { backup_of_text, read_backup, write_backup }
-import ../files/spelling { species_name }
+import ../files/name_index { species_name }
 import ../project { Project }
 import ../rules/atlas { Region }
 import ../rules/checklist { Species }

@@ -2,9 +2,9 @@
 import ../files/backup { read_backup, write_backup }
 import ../files/places { AreaEntry }
 import ../files/sheet { FileProblem }
-import ../files/spelling { place_key }
 import ../project { Project, Source }
 import ../rules/concordance { Concordance }
+import ../rules/place_names { place_key }
 import ./helpers/maps { map_of }
 import ./helpers/outcomes { outcomes }
 import ./helpers/retyping { Style }

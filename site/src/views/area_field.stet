@@ -2,7 +2,8 @@
 // mistyped one would rule a species out of the place that was meant.
 import text_search
 import widgets/combobox { Option }
-import ../files/spelling { place_key, tidy }
+import ../rules/place_names { place_key }
+import ../rules/spacing { tidy }
 import ../state
 
 // `typed` is the text that's in the field, and hasn't been added to `areas`.

@@ -1,10 +1,10 @@
 // One specimen: the labels on its pin, the evidence for its name, and the form for an expert.
 import icons { Icon }
 import widgets/dialog
-import ../files/spelling { place_key }
 import ../navigation
 import ../phrases { credit, explanation_of, locality_of, title_of }
 import ../rules/checklist { Species }
+import ../rules/place_names { place_key }
 import ../rules/plan { Case }
 import ../rules/ranges { fit }
 import ../rules/register { Specimen }

@@ -1,11 +1,7 @@
-// The rules compare names exactly, so each name is given one spelling on its way in. Otherwise a
-// range that said "north fells" would be ruled out for a specimen from "North Fells".
+// The spelling of beetles' names. The rules compare them exactly, so each is given one spelling on
+// its way in.
 import unicode
-
-pub fn tidy(text: Str) -> Text {
-  spaced = text.replace("\u{a0}", " ").replace("\t", " ").replace("\r", " ").replace("\n", " ")
-  unicode.trim(spaced).split(' ').list().filter(word => not word.is_empty()).join(" ")
-}
+import ../rules/spacing { tidy }
 
 // A genus has a capital, and an epithet doesn't. A subgenus or an author is left as it's written.
 pub fn species_name(text: Str) -> Text {
@@ -88,67 +84,4 @@ pub fn NameIndex.respellings(self, names: Set<Text>) -> Map<Text, Text> {
   }
 
   found
-}
-
-// The areas that have been met so far. The first spelling of each is the one that's kept.
-pub type Gazetteer { spellings: Map<Text, Text> }
-
-pub fn Gazetteer.new(known: [Text] = []) -> Gazetteer {
-  Gazetteer { spellings: Map.of(known, area => (unicode.name_key(area), area)) }
-}
-
-const closing = ascii_set(". ")
-
-// A closing period is dropped, since a printed range has one after its last area.
-fn bare(text: Str) -> Text {
-  words = tidy(text)
-  words.trim_end_chars(closing)
-}
-
-// Two places have the same key if they differ only in capitals, spacing or a closing period.
-pub fn place_key(text: Str) -> Text { unicode.name_key(bare(text)) }
-
-pub fn Gazetteer.area(edit self, text: Str) -> Text {
-  name = bare(text)
-  @spellings.get_or_insert(unicode.name_key(name), name)
-}
-
-// Cuts up a list such as "Alder Vale; North Fells", in which commas or bars will do too.
-fn entries_of(text: Str) -> List<Text> {
-  text.replace(",", ";").replace("|", ";").split(';').list().map(entry => "{entry}")
-}
-
-pub fn Gazetteer.areas(edit self, text: Str) -> List<Text> { @respelled(entries_of(text)) }
-
-// A name on the map or in the list of areas loses whatever would cut it in two, once it was written
-// in such a list.
-pub fn Gazetteer.region(edit self, text: Str) -> Text { @area(entries_of(text).join(" ")) }
-
-// Leaves out blanks and repeats.
-pub fn Gazetteer.respelled(edit self, entries: [Text]) -> List<Text> {
-  var areas = List<Text>()
-  for entry in entries {
-    area = @area(entry)
-    if not area.is_empty() and not areas.has(area) { areas.push(area) }
-  }
-
-  areas
-}
-
-pub fn Gazetteer.range(edit self, text: Str) -> List<Text> { as_range(@areas(text)) }
-
-// A range that has a question mark, or a word such as "unknown" or "widespread", counts as not
-// recorded. Taking such a word for a place would rule the species out everywhere else.
-pub fn as_range(areas: [Text]) -> List<Text> {
-  if areas.any(is_no_place) { [] } else { areas }
-}
-
-// These count anywhere in an entry, and the other words below only as the whole of one.
-const sweeping_words: List<Text> = ["widespread", "throughout", "cosmopolitan", "not known"]
-
-fn is_no_place(area: Str) -> Bool {
-  entry = unicode.lower(area)
-  entry.has('?')
-    or sweeping_words.any(words => entry.contains(words))
-    or entry is "unknown" | "unrecorded" | "not recorded" | "none" | "n/a" | "-" | "–" | "—"
 }
