@@ -1,0 +1,46 @@
+// Undo and Redo.
+part of project
+
+import unicode
+import ../files/gazetteer { Gazetteer }
+import ../rules/areas { Area, list_of }
+import ../rules/concordance { Concordance }
+import ../rules/marks { Mark }
+
+// This is for Undo and Redo. A file that was loaded meanwhile may have spelled an area or a name
+// another way.
+pub fn Project.go_back_to(edit self, take lists: Concordance) {
+  claim differ_only_in_capitals(old lists.marks, @concordance.marks)
+
+  var gazetteer = Gazetteer(known: @spellings_to_keep())
+  respellings = @name_index().respellings(lists.names())
+  @concordance = lists
+  @concordance.respell_names(respellings)
+  @respell_ranges(edit gazetteer)
+  @concordance.accepted_areas = Set.of(gazetteer.distinct_areas(@concordance.accepted_areas.keys()))
+  for locality in @concordance.localities.settled.values() {
+    @concordance.localities.settle(locality.wording, gazetteer.distinct_areas(locality.areas))
+  }
+
+  @concordance.area_list = list_of(
+    respelled(@concordance.area_list.areas, edit gazetteer)
+  ) catch _ {
+    panic("names that differ still do once they're respelled")
+  }
+}
+
+spec fn differ_only_in_capitals(before: [Mark], after: [Mark]) -> Bool {
+  before.size == after.size and every at, was in before {
+    after[at].relation == was.relation
+      and unicode.name_key(after[at].pair.from) == unicode.name_key(was.pair.from)
+      and unicode.name_key(after[at].pair.to) == unicode.name_key(was.pair.to)
+  }
+}
+
+fn respelled(areas: [Area], edit gazetteer: Gazetteer) -> List<Area> {
+  areas.map(area => Area {
+    name: gazetteer.area(area.name),
+    lies_in: area.lies_in.map(around => gazetteer.area(around)),
+    other_names: gazetteer.distinct_areas(area.other_names),
+  })
+}
