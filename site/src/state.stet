@@ -7,9 +7,9 @@ import unicode
 import extra/undo
 import ./example/example { orrin }
 import ./files/places { AreaEntry }
-import ./files/sheet { FileProblem }
 import ./losses { Losses }
 import ./project { Project, Source }
+import ./refusal { Refusal }
 import ./rules/checklist { Species }
 import ./rules/concordance { Concordance }
 import ./rules/fate { Fate, fate_of }
@@ -193,7 +193,7 @@ pub fn make_move(move: Move) { amend(saved => move.make(edit saved.register)) }
 pub fn load(source: Source, title: Str, text: Str, agreed: Losses) -> Int {
   before = amend(saved => {
     if saved.is_example {
-      fail FileProblem { message: "Another tab has put the example in this project's place." }
+      fail Refusal { message: "Another tab has put the example in this project's place." }
     }
 
     earlier = copy saved.concordance

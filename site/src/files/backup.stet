@@ -1,9 +1,9 @@
 // A whole project as one file.
 import json { Json }
 import ../project { Project }
+import ../refusal { Refusal }
 import ../rules/checklist { Checklist }
 import ../rules/place_names { place_key }
-import ./sheet { FileProblem }
 
 // Every field of a Project has a default, so without this wrapper any JSON object would be read as
 // an empty project.
@@ -26,7 +26,7 @@ pub fn read_backup(text: Str) -> Project {
     return restored
   }
 
-  fail FileProblem { message: "That isn't a backup from this page, or it's damaged." }
+  fail Refusal { message: "That isn't a backup from this page, or it's damaged." }
 }
 
 fn has_no_repeats(list: Checklist) -> Bool {

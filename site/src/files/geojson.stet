@@ -1,8 +1,8 @@
 // Reading the outlines of areas from GeoJSON, and flattening them into a drawing.
 import json
+import ../refusal { Refusal }
 import ../rules/atlas { Atlas, Region, map_size }
 import ./gazetteer { Gazetteer }
-import ./sheet { FileProblem }
 
 // A point that's nearer than this to the one before it is left out, to keep the saved map small.
 const least_step = 3
@@ -14,11 +14,11 @@ type Ring = List<Position>
 
 pub fn read_atlas(text: Str, edit gazetteer: Gazetteer) -> Atlas {
   shapes = read_shapes(text, edit gazetteer) catch json.Error(error) {
-    fail FileProblem { message: "This isn't GeoJSON with a name for each polygon: {error}." }
+    fail Refusal { message: "This isn't GeoJSON with a name for each polygon: {error}." }
   }
 
   projection = Projection.round(shapes.values().flat_map(rings => rings.flat_map(ring => ring)))
-    else fail FileProblem { message: "The map has no polygons to draw." }
+    else fail Refusal { message: "The map has no polygons to draw." }
   corner = projection.place(projection.southeast)
   regions = shapes.map((name, rings) => region(name, rings.map(ring => projection.trace(ring))))
   Atlas { width: corner.x, height: corner.y, regions }
@@ -53,7 +53,7 @@ fn position(numbers: List<F64>) -> Position {
     return Position { longitude, latitude }
   }
 
-  fail FileProblem { message: "The map's points have to be longitudes and latitudes, in degrees." }
+  fail Refusal { message: "The map's points have to be longitudes and latitudes, in degrees." }
 }
 
 // `across` and `down` are the drawing's units in one degree.

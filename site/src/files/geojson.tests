@@ -26,13 +26,11 @@ test "a degree of longitude is half as wide at 60° north" {
 }
 
 test "a map with nothing to draw, or that isn't in degrees, is refused" {
-  expect atlas_of([]) fails FileProblem { .. }
-  expect atlas_of(["nonsense"]) fails FileProblem { .. }
-  expect atlas_of([feature("West", "Point", "[1,2]")]) fails FileProblem { .. }
-  expect atlas_of([feature("West", "Polygon", "[[[1,1],[1,1],[1,1]]]")]) fails FileProblem { .. }
-  expect atlas_of([feature("West", "Polygon", "[[[0,0],[9000,0],[0,9000]]]")]) fails FileProblem {
-    ..,
-  }
+  expect atlas_of([]) fails Refusal { .. }
+  expect atlas_of(["nonsense"]) fails Refusal { .. }
+  expect atlas_of([feature("West", "Point", "[1,2]")]) fails Refusal { .. }
+  expect atlas_of([feature("West", "Polygon", "[[[1,1],[1,1],[1,1]]]")]) fails Refusal { .. }
+  expect atlas_of([feature("West", "Polygon", "[[[0,0],[9000,0],[0,9000]]]")]) fails Refusal { .. }
 }
 
 const unlocated = `{"properties":{"name":"South"},"geometry":null}`

@@ -1,10 +1,11 @@
 // Reading the lists of places. A file with a mistake in it is refused as a whole.
 import ../phrases { refusal_for }
+import ../refusal { Refusal }
 import ../rules/areas { Area, AreaList, list_of }
 import ../rules/localities { Localities }
 import ../rules/place_names { place_key }
 import ./gazetteer { Gazetteer }
-import ./sheet { FileProblem, read_rows }
+import ./sheet { read_rows }
 
 // An area as a row or a form words it.
 pub data AreaEntry { name: Text = "", lies_in: Text = "", also_called: Text = "" }
@@ -27,7 +28,7 @@ pub fn list_with(kept: [Area], entries: [AreaEntry], edit gazetteer: Gazetteer) 
   })
 
   if named.any(area => area.name.is_empty()) {
-    fail FileProblem { message: "Every area needs a name." }
+    fail Refusal { message: "Every area needs a name." }
   }
 
   var statements = kept + named
@@ -39,7 +40,7 @@ pub fn list_with(kept: [Area], entries: [AreaEntry], edit gazetteer: Gazetteer) 
     statements += around.map(outer => Area { name: named[at].name, lies_in: outer })
   }
 
-  list_of(statements) catch clash { fail FileProblem { message: refusal_for(clash) } }
+  list_of(statements) catch clash { fail Refusal { message: refusal_for(clash) } }
 }
 
 // A row with no areas settles nothing.

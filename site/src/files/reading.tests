@@ -1,5 +1,5 @@
+import ../refusal { Refusal }
 import ./name_index { species_name }
-import ./sheet { FileProblem }
 
 fn species_in(text: Str) -> List<Species> {
   var names = NameIndex(), gazetteer = Gazetteer(known: ["North Fells"])
@@ -61,24 +61,24 @@ test "each word for in part is taken the right way" {
 }
 
 test "a mistake is refused, with its line" {
-  expect species_in("species\nA major\n") fails FileProblem {
+  expect species_in("species\nA major\n") fails Refusal {
     message: "The first line needs a column headed “name”.",
   }
 
-  expect species_in("name\nA major\na Major\n") fails FileProblem {
+  expect species_in("name\nA major\na Major\n") fails Refusal {
     message: "Line 3 lists A major a second time.",
   }
 
-  expect specimens_in("number,name\n1,A a\n1,A b\n") fails FileProblem {
+  expect specimens_in("number,name\n1,A a\n1,A b\n") fails Refusal {
     message: "Line 3 uses the number 1 a second time.",
   }
 
-  expect specimens_in("number,name\n,A a\n") fails FileProblem {
+  expect specimens_in("number,name\n,A a\n") fails Refusal {
     message: "Line 2 has nothing under “number”.",
   }
 
-  expect synonyms_in("old name,revised name,in part\nA a,A b,maybe\n") fails FileProblem { .. }
-  expect species_in("name\n\"A major\n") fails FileProblem { .. }
+  expect synonyms_in("old name,revised name,in part\nA a,A b,maybe\n") fails Refusal { .. }
+  expect species_in("name\n\"A major\n") fails Refusal { .. }
 }
 
 test "no text makes a reader panic" (cells: Text) {

@@ -1,19 +1,15 @@
 // A CSV file as rows whose cells are found by their column's heading.
 import csv
 import unicode
+import ../refusal { Refusal }
 import ../rules/spacing { tidy }
-
-// Why a file wasn't loaded, as a sentence for the person who chose it.
-pub data FileProblem { message: Text }
 
 pub type Row { line: Size, cells: Map<Text, Text> }
 
 // This is blank if the file has no such column.
 pub fn Row.cell(self, heading: Str) -> Text { @cells.get(heading) else "" }
 
-pub fn Row.problem(self, what: Str) -> FileProblem {
-  FileProblem { message: "Line {@line} {what}." }
-}
+pub fn Row.problem(self, what: Str) -> Refusal { Refusal { message: "Line {@line} {what}." } }
 
 // Every row has to have something under each of the `required` headings.
 pub fn read_rows(text: Str, required: [Str]) -> List<Row> {
@@ -42,8 +38,8 @@ pub fn other_columns(text: Str, known: [Text]) -> List<Text> {
   found
 }
 
-fn invalid(error: csv.ParseError) -> FileProblem {
-  FileProblem { message: "Line {error.line} isn't valid CSV: {error.kind.message()}." }
+fn invalid(error: csv.ParseError) -> Refusal {
+  Refusal { message: "Line {error.line} isn't valid CSV: {error.kind.message()}." }
 }
 
 fn parse(text: Str, required: [Str]) -> List<Row> {
@@ -52,7 +48,7 @@ fn parse(text: Str, required: [Str]) -> List<Row> {
   reader.rename_columns(read_heading)
   for heading in required {
     if not reader.names.has(heading) {
-      fail FileProblem { message: "The first line needs a column headed “{heading}”." }
+      fail Refusal { message: "The first line needs a column headed “{heading}”." }
     }
   }
 

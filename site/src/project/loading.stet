@@ -7,8 +7,8 @@ import ../files/places { read_areas, read_localities }
 import ../files/reading {
   loses_nothing, read_species, read_specimens, read_synonyms, specimen_rows,
 }
-import ../files/sheet { FileProblem }
 import ../losses { Losses, ignored_columns, losses_in }
+import ../refusal { Refusal }
 import ../rules/concordance { keeps_all_or_none }
 import ../rules/omissions { lists_every_omission }
 import ../rules/overwrites { lists_every_overwrite }
@@ -99,7 +99,7 @@ pub fn Project.load_as_agreed(edit self, source: Source, title: Str, text: Str, 
   loaded.load(source, title, text)
   if losses_in(source, text, self, loaded) != agreed {
     changed = if source == :specimens { "these specimens" } else { "this list" }
-    fail FileProblem { message: "Another tab has changed {changed}. Give the file again." }
+    fail Refusal { message: "Another tab has changed {changed}. Give the file again." }
   }
 
   self = loaded

@@ -3,8 +3,8 @@ part of project
 
 import ../files/gazetteer { Gazetteer }
 import ../files/places { AreaEntry, list_with }
-import ../files/sheet { FileProblem }
 import ../phrases { refusal_for }
+import ../refusal { Refusal }
 import ../rules/areas { Area, Clash }
 import ../rules/concordance { Concordance }
 import ../rules/place_names { place_key }
@@ -39,8 +39,8 @@ pub fn Project.put_area(edit self, replaced: Text?, entry: AreaEntry) {
   name = gazetteer.region(entry.name)
   var kept = if replaced is some(was) { list.without(was, name) } else { list.areas }
   if kept.any(area => area.name == name) {
-    was = replaced else fail FileProblem { message: "{name} is listed already." }
-    fail FileProblem { message: refusal_for(Clash.shared_name(name, name, was)) }
+    was = replaced else fail Refusal { message: "{name} is listed already." }
+    fail Refusal { message: refusal_for(Clash.shared_name(name, name, was)) }
   }
 
   if replaced is some(was) and was != name and @areas_in_use().has(was) {
@@ -61,15 +61,15 @@ pub fn Project.put_locality(edit self, replaced: Str, wording: Str, chosen: [Tex
 
   key = place_key(wording)
   if key.is_empty() {
-    fail FileProblem { message: "A blank locality can't be settled." }
+    fail Refusal { message: "A blank locality can't be settled." }
   }
 
   if chosen.is_empty() {
-    fail FileProblem { message: "Give it the areas that it could mean." }
+    fail Refusal { message: "Give it the areas that it could mean." }
   }
 
   if key != place_key(replaced) and @concordance.localities.settled.has(key) {
-    fail FileProblem { message: "“{tidy(wording)}” is settled already." }
+    fail Refusal { message: "“{tidy(wording)}” is settled already." }
   }
 
   // Another tab may have spelled an area another way while the form was open.

@@ -1,8 +1,8 @@
 // Loading a list of areas.
 import test_tabs { css }
 import ../files/backup { read_backup, write_backup }
-import ../files/sheet { FileProblem }
 import ../files/writing { write_areas, write_specimens }
+import ../refusal { Refusal }
 import ../rules/areas { Area }
 import ./helpers/outcomes { outcomes, outside, several, vague }
 import ./helpers/scotland { areas_file, six_specimens, with_areas, with_ranges_accepted }
@@ -140,5 +140,5 @@ test "a yes doesn't cover an area that another tab has listed meanwhile" with te
 test "a backup keeps the list, unless it has been edited to give a name two spellings" {
   saved = write_backup(with_areas())
   expect read_backup(saved) == with_areas()
-  expect read_backup(saved.replace("Oban", "kent.")) fails FileProblem { .. }
+  expect read_backup(saved.replace("Oban", "kent.")) fails Refusal { .. }
 }

@@ -1,9 +1,9 @@
 // Loading the Register's own download.
 import csv
 import test_tabs { BrowserTab, css, open_tab }
-import ../files/sheet { FileProblem }
 import ../files/writing { write_specimens }
 import ../project { Project }
+import ../refusal { Refusal }
 import ../rules/register { Identification, Specimen }
 import ./helpers/maps { map_of }
 import ./helpers/small_project { open_small_project, small_project }
@@ -149,7 +149,7 @@ test "an expert's return to a first opinion is an identification of its own" {
   var writer = small_project(), reader = small_project()
   identify(edit writer, [(2, :nothing), (2, :name), (2, :nothing)])
   identify(edit reader, [(2, :nothing), (2, :name)])
-  expect reader.load(:specimens, "", write_specimens(writer.cases())) fails FileProblem { .. }
+  expect reader.load(:specimens, "", write_specimens(writer.cases())) fails Refusal { .. }
 }
 
 test "line breaks in identifications don't make the download unreadable" {
@@ -173,7 +173,7 @@ test "a later identification may be just a name, but the old name isn't one" {
   expect current.load(:specimens, "", "{row}Bembex nigra;") succeeds
 
   other = each("Bembex alba", "Bembex nigra | Roy", "Bembex nigra; see the card")
-  expect current.load(:specimens, "", "{row}{other}") fails FileProblem { .. }
+  expect current.load(:specimens, "", "{row}{other}") fails Refusal { .. }
 }
 
 test "an identification by two people isn't entered again from the download" {

@@ -1,8 +1,8 @@
 // Editing the lists of places, and above all renaming an area.
 import ../files/backup { read_backup, write_backup }
 import ../files/places { AreaEntry }
-import ../files/sheet { FileProblem }
 import ../project { Project, Source }
+import ../refusal { Refusal }
 import ../rules/concordance { Concordance }
 import ../rules/place_names { place_key }
 import ./helpers/maps { map_of }
@@ -125,10 +125,9 @@ test "an area can take one of its other names, and has no name twice" {
 
 test "an area can't be renamed and put inside an old name that it has to keep" {
   var current = with_areas()
-  expect current.put_area("Fife", AreaEntry {
-    name: "East Fife",
-    lies_in: "Fife",
-  }) fails FileProblem { message: "East Fife would lie inside itself: East Fife in East Fife." }
+  expect current.put_area("Fife", AreaEntry { name: "East Fife", lies_in: "Fife" }) fails Refusal {
+    message: "East Fife would lie inside itself: East Fife in East Fife.",
+  }
 
   expect current == with_areas()
 }

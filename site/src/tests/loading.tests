@@ -2,8 +2,8 @@
 import test_tabs { BrowserTab, css }
 import ../example/example { file_for, orrin }
 import ../files/backup { read_backup, write_backup }
-import ../files/sheet { FileProblem }
 import ../project { Project, Source }
+import ../refusal { Refusal }
 import ../rules/concordance { Synonym }
 import ../rules/marks { Pair }
 import ./helpers/dorcus { marked_equal }
@@ -55,7 +55,7 @@ test "a synonym that was set aside costs no marks when the same checklist is loa
 
 test "a file with a mistake on its last line loads nothing" {
   var loaded = orrin()
-  expect loaded.load(:specimens, "", "number,name\n1,A major\n2,\n") fails FileProblem { .. }
+  expect loaded.load(:specimens, "", "number,name\n1,A major\n2,\n") fails Refusal { .. }
   expect loaded == orrin()
 }
 

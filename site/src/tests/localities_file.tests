@@ -1,9 +1,9 @@
 // Loading a list of localities, and what a settled wording does to its specimens.
 import test_tabs { css }
 import ../files/backup { read_backup, write_backup }
-import ../files/sheet { FileProblem }
 import ../files/writing { write_queue, write_specimens }
 import ../project { Project }
+import ../refusal { Refusal }
 import ../rules/marks { Pair }
 import ../rules/queue { queue_for }
 import ./helpers/outcomes { outcomes, several, unplaced }
@@ -127,7 +127,7 @@ test "an open specimen says which areas apply, and where they came from" with te
 
 test "a backup is refused if a wording has been edited to differ from the one that it settles" {
   saved = write_backup(settled("Mill Lane,Argyll"))
-  expect read_backup(saved.replace(`"wording":"Mill Lane"`, `"wording":"Quay"`)) fails FileProblem {
+  expect read_backup(saved.replace(`"wording":"Mill Lane"`, `"wording":"Quay"`)) fails Refusal {
     ..,
   }
 }

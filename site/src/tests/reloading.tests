@@ -1,9 +1,9 @@
 // Loading specimens again, after work on the page.
 import test_tabs { css, role }
 import ../files/backup { read_backup, write_backup }
-import ../files/sheet { FileProblem }
 import ../files/writing { write_specimens }
 import ../project { Project }
+import ../refusal { Refusal }
 import ../rules/plan { labels_to_pin, pin }
 import ../rules/queue { queue_for }
 import ../rules/register { Identification }
@@ -186,7 +186,7 @@ test "mending the old name doesn't bring a label that the expert rejected" {
 test "a download with a mended old name is refused by a project that lacks the determination" {
   var other = small_project()
   written = write_specimens(determined_as_nigra("North").cases())
-  expect other.load(:specimens, "", written) fails FileProblem { .. }
+  expect other.load(:specimens, "", written) fails Refusal { .. }
 }
 
 test "the expert is asked to compare both names, if a mended old name leads to another" {

@@ -2,8 +2,8 @@
 import fields
 import extra/data_table
 import widgets/dialog
-import ../files/sheet { FileProblem }
 import ../losses { Losses }
+import ../refusal { Refusal }
 import ../rules/areas { Area }
 import ../rules/omissions { Omission }
 import ../rules/overwrites { Overwrite }
@@ -16,7 +16,7 @@ var answer: Bool? = none
 
 // dialog.confirm shows only a sentence, and this may have thousands of rows to show.
 pub fn agrees_to(file_name: Str, at_stake: Losses) -> Bool {
-  if @question is not none { fail FileProblem { message: "Give one file at a time." } }
+  if @question is not none { fail Refusal { message: "Give one file at a time." } }
 
   (@question, @answer) = (Question { file_name, at_stake }, none)
   on_exit(() => @question = none)

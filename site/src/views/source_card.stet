@@ -4,8 +4,8 @@ import uploads
 import widgets/dialog
 import widgets/toasts
 import ../example/example { file_for }
-import ../files/sheet { FileProblem }
 import ../project { Source }
+import ../refusal { Refusal }
 import ../source_notes { form_of, summary_of, uncertain_areas_notice, warning_for }
 import ../state
 import ./download_button { download }
@@ -62,8 +62,8 @@ view TitleField(is_old: Bool) {
 }
 
 pub fn text_of(files: [File]) -> Text {
-  [file] = files else fail FileProblem { message: "Give one file at a time." }
-  await Files.read_text(file) else fail FileProblem {
+  [file] = files else fail Refusal { message: "Give one file at a time." }
+  await Files.read_text(file) else fail Refusal {
     message: "That isn't UTF-8 text. In a spreadsheet, save it as “CSV UTF-8”.",
   }
 }
