@@ -6,6 +6,7 @@ import ./files/writing { register_headings }
 import ./project { Project, Source }
 import ./rules/omissions { Omission, omissions_from }
 import ./rules/overwrites { Overwrite, overwrites_between }
+import ./rules/register { Specimen }
 import ./rules/replacements { AreaChange, LocalityChange, area_changes, locality_changes }
 import ./source_notes { form_of }
 
@@ -32,12 +33,7 @@ pub fn Losses.is_empty(self) -> Bool {
 
 // `after` is what loading the file makes of `before`.
 pub fn losses_in(source: Source, text: Str, before: Project, after: Project) -> Losses {
-  var names = before.name_index(), gazetteer = Gazetteer()
-  records = if source == :specimens {
-    read_specimens(text, before.register, edit names, edit gazetteer)
-  } else {
-    []
-  }
+  records = if source == :specimens { records_in(text, before) } else { [] }
 
   Losses {
     ignored_columns: ignored_columns(source, text),
@@ -46,6 +42,13 @@ pub fn losses_in(source: Source, text: Str, before: Project, after: Project) -> 
     area_changes: area_changes(before.concordance.area_list, after.concordance.area_list),
     locality_changes: locality_changes(before.concordance.localities, after.concordance.localities),
   }
+}
+
+// Only the numbers and identifications of these records are looked at, so their areas needn't be
+// spelled as the project has them.
+fn records_in(text: Str, before: Project) -> List<Specimen> {
+  var names = before.name_index(), gazetteer = Gazetteer()
+  read_specimens(text, before.register, edit names, edit gazetteer)
 }
 
 pub fn ignored_columns(source: Source, text: Str) -> List<Text> {

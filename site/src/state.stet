@@ -52,7 +52,7 @@ pub live cases = @current.cases()
 pub live stages = plan.Stage.all.filter(stage => stage != :stands or @concordance.skips_unchanged)
 pub live pending_moves = moves_for(@concordance.revised, @cases)
 pub live signatures: Signatures = @signature_store.value
-pub live areas = @current.areas()
+pub live areas = @current.known_areas()
 pub live has_save_failed = @store.has_failed
 pub live is_unreadable = @store.is_unreadable
 pub live has_unread_project = @is_unreadable or not @set_aside.value.is_empty()

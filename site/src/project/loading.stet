@@ -1,7 +1,6 @@
 // Loading each kind of file.
 part of project
 
-import ../files/gazetteer { Gazetteer }
 import ../files/geojson { read_atlas }
 import ../files/places { read_areas, read_localities }
 import ../files/reading {
@@ -44,7 +43,7 @@ pub fn Project.load(edit self, source: Source, title: Str, text: Str) {
     }
   }
 
-  var names = @name_index(), gazetteer = Gazetteer(known: @areas())
+  var names = @name_index(), gazetteer = @gazetteer()
   match source {
     :old_list =>
       @concordance.replace_old_list(title, read_species(text, edit names, edit gazetteer))

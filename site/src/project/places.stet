@@ -1,7 +1,7 @@
 // Editing the two lists of places by their forms.
 part of project
 
-import ../files/gazetteer { Gazetteer }
+import ../files/gazetteer
 import ../files/places { AreaEntry, list_with }
 import ../phrases { refusal_for }
 import ../refusal { Refusal }
@@ -32,10 +32,8 @@ pub fn Project.put_area(edit self, replaced: Text?, entry: AreaEntry) {
   claim if fails { identical(self, old self) }
 
   list = copy @concordance.area_list
-
-  // Its own names are left out, so that their capitals can be mended if nothing else uses them.
   others = list.names().filter(name => list.main_name(name) != replaced)
-  var gazetteer = Gazetteer(known: @spellings_to_keep() + others)
+  var gazetteer = @gazetteer_for_relisting(others)
   name = gazetteer.region(entry.name)
   var kept = if replaced is some(was) { list.without(was, name) } else { list.areas }
   if kept.any(area => area.name == name) {
@@ -73,7 +71,7 @@ pub fn Project.put_locality(edit self, replaced: Str, wording: Str, chosen: [Tex
   }
 
   // Another tab may have spelled an area another way while the form was open.
-  var gazetteer = Gazetteer(known: @areas())
+  var gazetteer = @gazetteer()
   @concordance.localities.settle(replaced, [])
   @concordance.localities.settle(tidy(wording), gazetteer.distinct_areas(chosen))
 }

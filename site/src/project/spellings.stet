@@ -17,7 +17,8 @@ pub fn Project.name_index(self) -> NameIndex {
   NameIndex(in_use: in_use.keys(), earlier: earlier.keys())
 }
 
-// Every area that the map, a range, a specimen or a settled wording names.
+// Every area that the map, a range, a specimen or a settled wording names. Places points out those
+// that aren't listed, and a renamed area keeps its old name if that's one of them.
 pub fn Project.areas_in_use(self) -> Set<Text> {
   collected = @register.specimens.values().flat_map(it => @concordance.localities.areas_of(it))
   var areas = Set.of(@atlas.regions.map(region => region.name) + collected)
@@ -32,8 +33,9 @@ pub fn Project.areas_in_use(self) -> Set<Text> {
   areas
 }
 
-// Those, and any that's left only in a last row or an acceptance.
-fn Project.spellings_to_keep(self) -> List<Text> {
+// Every area that the project has anywhere but in its list of areas. One that's only in a last row
+// or an acceptance isn't in use, but is still compared with others, so its spelling counts.
+fn Project.areas_outside_list(self) -> List<Text> {
   claim every _, row in @register.last_rows {
     every area in row.areas { result.has(area) }
   }
@@ -42,16 +44,26 @@ fn Project.spellings_to_keep(self) -> List<Text> {
   Set.of(loaded + @concordance.accepted_areas.keys() + @areas_in_use().keys()).keys()
 }
 
-// Those, and every listed name, in alphabetical order.
-pub fn Project.areas(self) -> List<Text> {
+// Every area that the project has anywhere, in alphabetical order. The fields offer these.
+pub fn Project.known_areas(self) -> List<Text> {
   // Only a file changes the last rows, so whatever is done here, a row's areas can be chosen again.
   claim every _, row in @register.last_rows {
     every area in row.areas { result.has(area) }
   }
 
-  Set.of(@spellings_to_keep() + @concordance.area_list.names()).keys().sorted()
+  Set.of(@areas_outside_list() + @concordance.area_list.names()).keys().sorted()
 }
 
+// For a file or a wording's form, neither of which can change how a known area is spelled.
+fn Project.gazetteer(self) -> Gazetteer { Gazetteer(known: @known_areas()) }
+
+// For an area's form or Undo, which rewrite the list of areas, and so can change the capitals of a
+// name that nothing else has. `untouched` are the listed names that they don't rewrite.
+fn Project.gazetteer_for_relisting(self, untouched: [Text]) -> Gazetteer {
+  Gazetteer(known: @areas_outside_list() + untouched)
+}
+
+// Reads every range again, as if it had just come from a file.
 fn Project.respell_ranges(edit self, edit gazetteer: Gazetteer) {
   for edit species in @concordance.old_list.species {
     species.range = as_range(gazetteer.distinct_areas(species.range))

@@ -3,7 +3,7 @@ part of project
 
 import unicode
 import ../files/gazetteer { Gazetteer }
-import ../rules/areas { Area, list_of }
+import ../rules/areas { Area, AreaList, list_of }
 import ../rules/concordance { Concordance }
 import ../rules/marks { Mark }
 
@@ -12,7 +12,8 @@ import ../rules/marks { Mark }
 pub fn Project.go_back_to(edit self, take lists: Concordance) {
   claim differ_only_in_capitals(old lists.marks, @concordance.marks)
 
-  var gazetteer = Gazetteer(known: @spellings_to_keep())
+  // The whole list of areas is replaced, so that a change to its capitals can be undone.
+  var gazetteer = @gazetteer_for_relisting([])
   respellings = @name_index().respellings(lists.names())
   @concordance = lists
   @concordance.respell_names(respellings)
@@ -22,11 +23,7 @@ pub fn Project.go_back_to(edit self, take lists: Concordance) {
     @concordance.localities.settle(locality.wording, gazetteer.distinct_areas(locality.areas))
   }
 
-  @concordance.area_list = list_of(
-    respelled(@concordance.area_list.areas, edit gazetteer)
-  ) catch _ {
-    panic("names that differ still do once they're respelled")
-  }
+  @concordance.area_list = respelled_list(@concordance.area_list, edit gazetteer)
 }
 
 spec fn differ_only_in_capitals(before: [Mark], after: [Mark]) -> Bool {
@@ -37,10 +34,12 @@ spec fn differ_only_in_capitals(before: [Mark], after: [Mark]) -> Bool {
   }
 }
 
-fn respelled(areas: [Area], edit gazetteer: Gazetteer) -> List<Area> {
-  areas.map(area => Area {
+fn respelled_list(list: AreaList, edit gazetteer: Gazetteer) -> AreaList {
+  areas = list.areas.map(area => Area {
     name: gazetteer.area(area.name),
     lies_in: area.lies_in.map(around => gazetteer.area(around)),
     other_names: gazetteer.distinct_areas(area.other_names),
   })
+
+  list_of(areas) catch _ { panic("names that differ still do once they're respelled") }
 }

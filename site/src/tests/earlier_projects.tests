@@ -62,7 +62,7 @@ test "areas that version 1 saved with and without a period become one" {
   )
   expect opened.atlas.regions == [Region { name: "South", outline: "M1 1ZM2 2Z", x: 1, y: 1 }]
   expect opened.register.specimens["1"].areas == ["South"]
-  expect opened.areas() == ["North", "South"]
+  expect opened.known_areas() == ["North", "South"]
 }
 
 test "areas that were narrowed before rows were remembered stay, with a notice" with test_tabs {

@@ -73,7 +73,7 @@ test "no step leaves a name with two spellings, or rewrites a range, a mark or a
       earlier.push(before.concordance)
     }
 
-    expect Set.of(current.areas().map(place_key)).size == current.areas().size
+    expect Set.of(current.known_areas().map(place_key)).size == current.known_areas().size
     expect current.concordance.revised == before.concordance.revised
     expect current.concordance.marks == before.concordance.marks
     expect step is :load_specimen(_) or current.register == before.register

@@ -1,6 +1,7 @@
 // What Undo and Redo bring back, after files have been loaded meanwhile.
 import test_tabs { BrowserTab, css }
 import ../files/backup { backup_of_text, read_backup }
+import ../files/places { AreaEntry }
 import ../project { Project, Source }
 import ../rules/concordance { Concordance }
 import ../rules/marks { Pair }
@@ -90,4 +91,12 @@ test "Undo passes over a file of specimens, and takes back the file before it" w
   expect synonyms_and_specimens(tab) == ["0 synonyms", "2 specimens"]
   tab.click("Redo")
   expect synonyms_and_specimens(tab) == ["1 synonym", "2 specimens"]
+}
+
+test "Undo takes back a change to the capitals of an area that only the list has" {
+  var current = with_areas()
+  current.put_area("Oban", AreaEntry { name: "OBAN", lies_in: "Argyll" })
+  expect current.concordance.area_list.has("OBAN")
+  current.go_back_to(with_areas().concordance)
+  expect current == with_areas()
 }
