@@ -47,7 +47,7 @@ pub fn losses_in(source: Source, text: Str, before: Project, after: Project) -> 
 // Only the numbers and identifications of these records are looked at, so their areas needn't be
 // spelled as the project has them.
 fn records_in(text: Str, before: Project) -> List<Specimen> {
-  var names = before.name_index(), gazetteer = Gazetteer()
+  var names = before.name_index_for(:specimens), gazetteer = Gazetteer()
   read_specimens(text, before.register, edit names, edit gazetteer)
 }
 

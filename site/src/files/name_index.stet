@@ -27,49 +27,49 @@ fn capitalized(word: Str) -> Text {
 
 const irregular_signs = ascii_set(".,?0123456789")
 
-// A name such as "cf. Bembex alba" or "Bembex Latreille, 1802" isn't just a genus and an epithet,
-// so its capitals can't be worked out.
+// An irregular name, such as "cf. Bembex alba" or "Bembex Latreille, 1802", isn't just a genus and
+// an epithet, so its capitals can't be worked out.
 fn is_irregular(name: Str) -> Bool { name.bytes.find_in(irregular_signs) is not none }
 
-fn irregular_by_key(names: [Text]) -> Map<Text, Text> {
-  claim every key, name in result { key == unicode.name_key(name) }
+// The names that have been met so far. A regular name is spelled by `species_name`, and an
+// irregular one as it was first met.
+pub type NameIndex {
+  // The names that the project's rules compare.
+  in_use: Set<Text>,
+  // The first spelling of each irregular name, under a key that has no capitals.
+  first_spellings: Map<Text, Text>,
+}
+  claim every key, name in @first_spellings { key == unicode.name_key(name) }
 
-  var found = Map<Text, Text>()
-  for name in names.filter(name => is_irregular(name)) {
-    _ = found.get_or_insert(unicode.name_key(name), name)
+// The names in `also_met` lend their spellings only to names that aren't in use.
+pub fn NameIndex.new(in_use: [Text] = [], also_met: [Text] = []) -> NameIndex {
+  var first_spellings = Map<Text, Text>()
+  for name in (in_use + also_met).filter(name => is_irregular(name)) {
+    _ = first_spellings.get_or_insert(unicode.name_key(name), name)
   }
 
-  found
+  NameIndex { in_use: Set.of(in_use), first_spellings }
 }
 
-// The names of beetles that have been met so far. An irregular one keeps the spelling that it has.
-// `in_use` are those that the rules compare, and `earlier` are those in the specimens' histories.
-pub type NameIndex { in_use: Set<Text>, spellings: Map<Text, Text>, earlier: Map<Text, Text> }
-  claim every key, name in @spellings { key == unicode.name_key(name) }
-
-pub fn NameIndex.new(in_use: [Text] = [], earlier: [Text] = []) -> NameIndex {
-  NameIndex {
-    in_use: Set.of(in_use),
-    spellings: irregular_by_key(in_use),
-    earlier: irregular_by_key(earlier),
-  }
-}
-
-// Reads a name in a checklist or a synonym.
+// Reads a name in a checklist or a synonym. One that's new is respelled, even if it's irregular.
 pub fn NameIndex.species(edit self, text: Str) -> Text {
-  usual = species_name(text)
-  @spell(usual, usual)
+  name = species_name(text)
+  if @can_take_as_is(name) { name } else { @first_spelling_of(name) }
 }
 
+// Reads a specimen's name. One that's new and irregular keeps the capitals that its row gives it.
 pub fn NameIndex.specimen(edit self, text: Str) -> Text {
-  given = tidy(text)
-  @spell(species_name(text), @earlier.get(unicode.name_key(given)) else given)
+  name = species_name(text)
+  if @can_take_as_is(name) { name } else { @first_spelling_of(tidy(text)) }
 }
 
-fn NameIndex.spell(edit self, usual: Str, if_new: Str) -> Text {
-  // An earlier page could leave a name with two spellings, and each row still has to find its own.
-  if not is_irregular(usual) or @in_use.has(usual) { return usual }
-  @spellings.get_or_insert(unicode.name_key(if_new), if_new)
+// An earlier page could leave an irregular name in use with two spellings. A row that gave the
+// second has to find that again, and not the first.
+fn NameIndex.can_take_as_is(self, name: Str) -> Bool { not is_irregular(name) or @in_use.has(name) }
+
+// If the name hasn't been met, this becomes its first spelling.
+fn NameIndex.first_spelling_of(edit self, name: Str) -> Text {
+  @first_spellings.get_or_insert(unicode.name_key(name), name)
 }
 
 // The spelling that's in use for each of these names that has another. No two become one.
@@ -79,7 +79,7 @@ pub fn NameIndex.respellings(self, names: Set<Text>) -> Map<Text, Text> {
   var taken = copy names, found = Map<Text, Text>()
   for name in names {
     if @in_use.has(name) { continue }
-    spelled = @spellings.get(unicode.name_key(name)) else continue
+    spelled = @first_spellings.get(unicode.name_key(name)) else continue
     if taken.add(spelled) { found[name] = spelled }
   }
 

@@ -43,7 +43,7 @@ pub fn Project.load(edit self, source: Source, title: Str, text: Str) {
     }
   }
 
-  var names = @name_index(), gazetteer = @gazetteer()
+  var names = @name_index_for(source), gazetteer = @gazetteer()
   match source {
     :old_list =>
       @concordance.replace_old_list(title, read_species(text, edit names, edit gazetteer))

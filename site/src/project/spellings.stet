@@ -5,16 +5,33 @@ import ../files/gazetteer { Gazetteer }
 import ../files/name_index { NameIndex }
 import ../rules/unrecorded_ranges { as_range }
 
-pub fn Project.name_index(self) -> NameIndex {
-  var in_use = @concordance.names(), earlier = Set<Text>()
+// The names that the rules compare: the concordance's, each specimen's old name, and any that was
+// given here.
+fn Project.names_in_use(self) -> List<Text> {
+  var names = @concordance.names()
   for _, specimen in @register.specimens {
-    in_use.add(specimen.old_name())
+    names.add(specimen.old_name())
     for entry in specimen.history {
-      if entry.basis == :catalog { earlier.add(entry.name) } else { in_use.add(entry.name) }
+      if entry.basis != :catalog { names.add(entry.name) }
     }
   }
 
-  NameIndex(in_use: in_use.keys(), earlier: earlier.keys())
+  names.keys()
+}
+
+// For reading a file. A row of specimens may repeat one of the catalog's earlier identifications,
+// so it takes those spellings too.
+pub fn Project.name_index_for(self, source: Source) -> NameIndex {
+  var earlier = Set<Text>()
+  if source == :specimens {
+    for _, specimen in @register.specimens {
+      for entry in specimen.history {
+        if entry.basis == :catalog { earlier.add(entry.name) }
+      }
+    }
+  }
+
+  NameIndex(in_use: @names_in_use(), also_met: earlier.keys())
 }
 
 // Every area that the map, a range, a specimen or a settled wording names. Places points out those

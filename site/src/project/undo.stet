@@ -3,6 +3,7 @@ part of project
 
 import unicode
 import ../files/gazetteer { Gazetteer }
+import ../files/name_index { NameIndex }
 import ../rules/areas { Area, AreaList, list_of }
 import ../rules/concordance { Concordance }
 import ../rules/marks { Mark }
@@ -14,7 +15,7 @@ pub fn Project.go_back_to(edit self, take lists: Concordance) {
 
   // The whole list of areas is replaced, so that a change to its capitals can be undone.
   var gazetteer = @gazetteer_for_relisting([])
-  respellings = @name_index().respellings(lists.names())
+  respellings = NameIndex(in_use: @names_in_use()).respellings(lists.names())
   @concordance = lists
   @concordance.respell_names(respellings)
   @respell_ranges(edit gazetteer)

@@ -35,17 +35,17 @@ pub fn Concordance.names(self) -> Set<Text> {
 
 // `spellings` has the new spelling of each name that's to change.
 pub fn Concordance.respell_names(edit self, spellings: Map<Text, Text>) {
-  for edit species in @old_list.species { species.name = respelled(species.name, spellings) }
-  for edit species in @revised.species { species.name = respelled(species.name, spellings) }
+  for edit species in @old_list.species { species.name = new_spelling(species.name, spellings) }
+  for edit species in @revised.species { species.name = new_spelling(species.name, spellings) }
   for edit synonym in @synonyms { synonym.pair = respelled_pair(synonym.pair, spellings) }
   @own_links = @own_links.map(pair => respelled_pair(pair, spellings))
   @marks = @marks.map(mark => Mark { ..mark, pair: respelled_pair(mark.pair, spellings) })
 }
 
-fn respelled(name: Str, spellings: Map<Text, Text>) -> Text { spellings.get(name) else name }
+fn new_spelling(name: Str, spellings: Map<Text, Text>) -> Text { spellings.get(name) else name }
 
 fn respelled_pair(pair: Pair, spellings: Map<Text, Text>) -> Pair {
-  Pair { from: respelled(pair.from, spellings), to: respelled(pair.to, spellings) }
+  Pair { from: new_spelling(pair.from, spellings), to: new_spelling(pair.to, spellings) }
 }
 
 // A lead is a revised name that's connected with this old one by a stated synonym, by being the
