@@ -43,6 +43,9 @@ pub type NameIndex {
 
 // The names in `also_met` lend their spellings only to names that aren't in use.
 pub fn NameIndex.new(in_use: [Text] = [], also_met: [Text] = []) -> NameIndex {
+  claim every name: Text { result.in_use.has(name) == in_use.has(name) }
+  claim every _, name in result.first_spellings { in_use.has(name) or also_met.has(name) }
+
   var first_spellings = Map<Text, Text>()
   for name in (in_use + also_met).filter(name => is_irregular(name)) {
     _ = first_spellings.get_or_insert(unicode.name_key(name), name)
@@ -74,7 +77,9 @@ fn NameIndex.first_spelling_of(edit self, name: Str) -> Text {
 
 // The spelling that's in use for each of these names that has another. No two become one.
 pub fn NameIndex.respellings(self, names: Set<Text>) -> Map<Text, Text> {
-  claim every was, now in result { unicode.name_key(now) == unicode.name_key(was) }
+  claim every was, now in result {
+    not @in_use.has(was) and @first_spellings.get(unicode.name_key(was)) == now
+  }
 
   var taken = copy names, found = Map<Text, Text>()
   for name in names {

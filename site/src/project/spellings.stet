@@ -3,20 +3,56 @@ part of project
 
 import ../files/gazetteer { Gazetteer }
 import ../files/name_index { NameIndex }
+import ../rules/concordance { has_name }
+import ../rules/register { Specimen }
 import ../rules/unrecorded_ranges { as_range }
 
-// The names that the rules compare: the concordance's, each specimen's old name, and any that was
-// given here.
+// Whether the rules compare this name: it's in the concordance, is a specimen's old name, or was
+// given to one here.
+spec fn uses_name(current: Project, name: Str) -> Bool {
+  has_name(current.concordance, name)
+    or any _, specimen in current.register.specimens { has_gone_by(specimen, name) }
+}
+
+spec fn has_gone_by(specimen: Specimen, name: Str) -> Bool {
+  specimen.old_name() == name
+    or any entry in specimen.history { entry.basis != :catalog and entry.name == name }
+}
+
 fn Project.names_in_use(self) -> List<Text> {
+  claim every name: Text { result.has(name) == uses_name(self, name) }
+
   var names = @concordance.names()
   for _, specimen in @register.specimens {
-    names.add(specimen.old_name())
-    for entry in specimen.history {
-      if entry.basis != :catalog { names.add(entry.name) }
+    invariant every name: Text {
+      names.has(name)
+        == (has_name(@concordance, name) or any number, seen in @register.specimens {
+          not _rest.has(number) and has_gone_by(seen, name)
+        })
     }
+
+    add_names_of(specimen, edit names)
   }
 
   names.keys()
+}
+
+fn add_names_of(specimen: Specimen, edit names: Set<Text>) {
+  claim every name: Text {
+    names.has(name) == ((old names).has(name) or has_gone_by(specimen, name))
+  }
+
+  names.add(specimen.old_name())
+  for done, entry in specimen.history {
+    invariant every name: Text {
+      names.has(name)
+        == ((old names).has(name)
+          or specimen.old_name() == name
+          or any seen in specimen.history[..done] { seen.basis != :catalog and seen.name == name })
+    }
+
+    if entry.basis != :catalog { names.add(entry.name) }
+  }
 }
 
 // For reading a file. A row of specimens may repeat one of the catalog's earlier identifications,

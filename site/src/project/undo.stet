@@ -11,7 +11,7 @@ import ../rules/marks { Mark }
 // This is for Undo and Redo. A file that was loaded meanwhile may have spelled an area or a name
 // another way.
 pub fn Project.go_back_to(edit self, take lists: Concordance) {
-  claim differ_only_in_capitals(old lists.marks, @concordance.marks)
+  claim brings_back_marks(old self, old lists.marks, @concordance.marks)
 
   // The whole list of areas is replaced, so that a change to its capitals can be undone.
   var gazetteer = @gazetteer_for_relisting([])
@@ -27,12 +27,21 @@ pub fn Project.go_back_to(edit self, take lists: Concordance) {
   @concordance.area_list = respelled_list(@concordance.area_list, edit gazetteer)
 }
 
-spec fn differ_only_in_capitals(before: [Mark], after: [Mark]) -> Bool {
+// `present` is the project as it is when the marks are brought back.
+spec fn brings_back_marks(present: Project, before: [Mark], after: [Mark]) -> Bool {
   before.size == after.size and every at, was in before {
     after[at].relation == was.relation
-      and unicode.name_key(after[at].pair.from) == unicode.name_key(was.pair.from)
-      and unicode.name_key(after[at].pair.to) == unicode.name_key(was.pair.to)
+      and comes_back_as(present, was.pair.from, after[at].pair.from)
+      and comes_back_as(present, was.pair.to, after[at].pair.to)
   }
+}
+
+// A name comes back exactly, unless the project has since come to have it only in other capitals.
+spec fn comes_back_as(present: Project, was: Str, now: Str) -> Bool {
+  now == was
+    or (unicode.name_key(now) == unicode.name_key(was)
+      and uses_name(present, now)
+      and not uses_name(present, was))
 }
 
 fn respelled_list(list: AreaList, edit gazetteer: Gazetteer) -> AreaList {

@@ -22,10 +22,28 @@ pub data Concordance {
   skips_unchanged: Bool = false,
 }
 
-// Every name in a checklist, a synonym, a link or a mark.
+// Whether the name is in a checklist, a synonym, a link or a mark.
+pub spec fn has_name(lists: Concordance, name: Str) -> Bool {
+  lists.old_list.has(name)
+    or lists.revised.has(name)
+    or (any synonym in lists.synonyms { synonym.pair.from == name or synonym.pair.to == name })
+    or (any link in lists.own_links { link.from == name or link.to == name })
+    or any mark in lists.marks { mark.pair.from == name or mark.pair.to == name }
+}
+
 pub fn Concordance.names(self) -> Set<Text> {
+  claim every name: Text { result.has(name) == has_name(self, name) }
+
   var names = Set.of((@old_list.species + @revised.species).map(species => species.name))
-  for pair in @synonyms.map(it => it.pair) + @own_links + @marks.map(it => it.pair) {
+  pairs = @synonyms.map(it => it.pair) + @own_links + @marks.map(it => it.pair)
+  for done, pair in pairs {
+    invariant every name: Text {
+      names.has(name)
+        == (@old_list.has(name)
+          or @revised.has(name)
+          or any seen in pairs[..done] { seen.from == name or seen.to == name })
+    }
+
     names.add(pair.from)
     names.add(pair.to)
   }
@@ -35,6 +53,10 @@ pub fn Concordance.names(self) -> Set<Text> {
 
 // `spellings` has the new spelling of each name that's to change.
 pub fn Concordance.respell_names(edit self, spellings: Map<Text, Text>) {
+  claim @marks.size == (old @marks).size and every at, was in old @marks {
+    @marks[at] == Mark { ..was, pair: respelled_pair(was.pair, spellings) }
+  }
+
   for edit species in @old_list.species { species.name = new_spelling(species.name, spellings) }
   for edit species in @revised.species { species.name = new_spelling(species.name, spellings) }
   for edit synonym in @synonyms { synonym.pair = respelled_pair(synonym.pair, spellings) }

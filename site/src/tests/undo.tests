@@ -6,6 +6,7 @@ import ../project { Project, Source }
 import ../rules/concordance { Concordance }
 import ../rules/marks { Pair }
 import ./helpers/dorcus { synonym_file, without_synonym }
+import ./helpers/irregular_names { FileRow, Written, file_of }
 import ./helpers/maps { map_of }
 import ./helpers/outcomes { as_alba, as_nigra, outcomes, statuses }
 import ./helpers/samples { mark }
@@ -99,4 +100,41 @@ test "Undo takes back a change to the capitals of an area that only the list has
   expect current.concordance.area_list.has("OBAN")
   current.go_back_to(with_areas().concordance)
   expect current == with_areas()
+}
+
+test "a mark comes back exactly, unless an irregular name of its has since come in other capitals" (
+  from: Written,
+  to: Written,
+  meanwhile: [FileRow],
+) {
+  var current = Project {}
+  current.load(:old_list, "", "name\n\"{from.text()}\"\n")
+  current.load(:revised, "", "name\n\"{to.text()}\"\n")
+  (was_from, was_to) =
+    (current.concordance.old_list.species[0].name, current.concordance.revised.species[0].name)
+  current.concordance.marks = [mark(was_from, :equal, was_to)]
+  marked = copy current.concordance
+
+  current.go_back_to(Concordance {})
+  current.load(:specimens, "", file_of(meanwhile[..min(meanwhile.size, 2)]))
+  met = current.register.specimens.values().map(specimen => specimen.old_name())
+  current.go_back_to(marked)
+
+  now_from = met.first_where(name => name.equals_no_case_ascii(was_from)) else was_from
+  now_to = met.first_where(name => name.equals_no_case_ascii(was_to)) else was_to
+  expect current.concordance.marks == [mark(now_from, :equal, now_to)]
+}
+
+test "a regular name whose later words have other capitals is another name, and respells no mark" {
+  var current = Project {}
+  for source in [Source.old_list, :revised] {
+    current.load(source, "", "name\nBembex alba minor\n")
+  }
+
+  current.concordance.marks = [mark("Bembex alba minor", :equal, "Bembex alba minor")]
+  marked = copy current.concordance
+  current.go_back_to(Concordance {})
+  current.load(:specimens, "", "number,name\n1,Bembex alba MINOR\n")
+  current.go_back_to(marked)
+  expect current.concordance == marked
 }
