@@ -1,6 +1,6 @@
 // What's written on a new label.
 import ./project { Project }
-import ./rules/plan { Label }
+import ./rules/labels { Label }
 
 // `by` and `year` say who made the identification and when, and `source` is the checklist that it
 // follows.

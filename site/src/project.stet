@@ -2,7 +2,8 @@
 import ./rules/atlas { Atlas }
 import ./rules/concordance { Concordance }
 import ./rules/doubtful_entries { has_no_doubtful_entry }
-import ./rules/plan { Case, assess, passes_over_no_rival }
+import ./rules/harms { passes_over_no_rival }
+import ./rules/plan { Case, assess }
 import ./rules/register { Register }
 import ./rules/skipping { skips_no_needed_label }
 

@@ -16,6 +16,7 @@ import ./rules/fate { Fate, fate_of }
 import ./rules/findings {
   Finding, findings_for, mark_plain_pairs, newcomers_in, unused_synonyms_in,
 }
+import ./rules/labels { Label, pin }
 import ./rules/localities { Locality }
 import ./rules/marks { Pair, Relation }
 import ./rules/moves { Move, moves_for }
@@ -175,12 +176,12 @@ pub fn determine(number: Str, name: Str, note: Str) {
 }
 
 // Returns how many of the labels were still due.
-pub fn pin_labels(labels: [plan.Label]) -> Int {
+pub fn pin_labels(labels: [Label]) -> Int {
   (by, date) = (tidy(@signatures.manager), today())
   amend(saved => {
     var pinned = 0
     for label in labels {
-      if plan.pin(edit saved.register, saved.concordance, label, by, date) { pinned += 1 }
+      if pin(edit saved.register, saved.concordance, label, by, date) { pinned += 1 }
     }
 
     pinned

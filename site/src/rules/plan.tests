@@ -1,5 +1,7 @@
 import ../tests/helpers/samples { major_split, names_on, register_of, specimen, two_lists }
+import ./labels { Label, labels_to_pin, pin }
 import ./marks { Pair }
+import ./register { Identification, Register }
 
 fn statuses(concordance: Concordance, all: Register) -> List<Status> {
   assess(concordance, all.specimens.values()).map(case => case.status)

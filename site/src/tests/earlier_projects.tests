@@ -6,7 +6,7 @@ import ../files/name_index { species_name }
 import ../project { Project }
 import ../rules/atlas { Region }
 import ../rules/checklist { Species }
-import ../rules/plan { Label, labels_to_pin }
+import ../rules/labels { Label, labels_to_pin }
 import ../rules/register { Identification, Specimen }
 import ./helpers/irregular_names { FileRow, Written, catalog, file_of }
 import ./helpers/outcomes { as_alba, outcomes, outside, statuses, unplaced, waiting }

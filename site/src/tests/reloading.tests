@@ -4,7 +4,7 @@ import ../files/backup { read_backup, write_backup }
 import ../files/writing { write_specimens }
 import ../project { Project }
 import ../refusal { Refusal }
-import ../rules/plan { labels_to_pin, pin }
+import ../rules/labels { labels_to_pin, pin }
 import ../rules/queue { queue_for }
 import ../rules/register { Identification }
 import ./helpers/outcomes { as_nigra, statuses }

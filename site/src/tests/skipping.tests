@@ -1,8 +1,8 @@
 // Which specimens are skipped.
 import ../files/backup { read_backup, write_backup }
 import ../project { Project }
+import ../rules/labels { Label, labels_to_pin, pin }
 import ../rules/marks { Pair }
-import ../rules/plan { Label, labels_to_pin, pin }
 import ../rules/register { Identification }
 import ./helpers/outcomes { as_alba, as_nigra, statuses }
 import ./helpers/small_project { small_project }

@@ -6,7 +6,7 @@ import ../files/writing { write_labels }
 import ../label_text { LabelText, text_for }
 import ../navigation
 import ../phrases { credit }
-import ../rules/plan { Label, labels_pinned, labels_to_pin }
+import ../rules/labels { Label, labels_pinned, labels_to_pin }
 import ../state
 import ./download_button { DownloadButton, download }
 
