@@ -18,9 +18,7 @@ pub type Fate =
   | held(Hold)
 
 pub fn fate_of(concordance: Concordance, name: Str) -> Fate {
-  claim if result is :whole(_) | :split(_) { has_no_doubtful_entry(concordance, name) }
-  claim leaves_out_no_successor(concordance, name, result)
-  claim if result is :whole(heir) { goes_whole_to(concordance, name, heir.name) }
+  claim is_well_founded(concordance, name, result)
 
   if not concordance.old_list.has(name) { return :not_listed }
   if hold_on_marks(concordance, name) is some(hold) { return :held(hold) }
@@ -43,8 +41,18 @@ pub fn fate_of(concordance: Concordance, name: Str) -> Fate {
   }
 }
 
+// What has to be true of a fate before it can give a name.
+pub spec fn is_well_founded(concordance: Concordance, name: Str, fate: Fate) -> Bool {
+  leaves_out_no_successor(concordance, name, fate) and match fate {
+    :whole(heir) =>
+      has_no_doubtful_entry(concordance, name) and goes_whole_to(concordance, name, heir.name)
+    :split(_) => has_no_doubtful_entry(concordance, name)
+    else => true
+  }
+}
+
 // Whether a fate that can give a name has every species that the marks lead to.
-pub spec fn leaves_out_no_successor(concordance: Concordance, name: Str, fate: Fate) -> Bool {
+spec fn leaves_out_no_successor(concordance: Concordance, name: Str, fate: Fate) -> Bool {
   every mark in concordance.marks {
     if mark.pair.from == name
         and mark.relation != :unrelated

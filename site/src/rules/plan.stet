@@ -1,14 +1,12 @@
 // Where each specimen stands. due.stet and harms.stet say what can be relied on.
 import ./concordance { Concordance }
-import ./doubtful_entries { has_no_doubtful_entry }
 import ./due { is_due }
-import ./fate { Fate, Hold, fate_of, goes_whole_to, leaves_out_no_successor }
-import ./harms { has_no_rival, passes_over_no_rival, rests_on_no_doubtful_entry }
+import ./fate { Fate, Hold, fate_of, is_well_founded }
+import ./harms { does_no_harm }
 import ./localities { may_be_from }
 import ./reasons { Reason }
 import ./register { Basis, Specimen }
-import ./skipping { skips_no_needed_label }
-import ./verdict { verdict_for }
+import ./verdict { Grounds, verdict_for }
 
 pub type Status =
   | relabeled(Text)
@@ -52,57 +50,6 @@ pub fn Case.is_superseded(self) -> Bool {
   @specimen.latest().basis != :catalog and @status.revised_name() != @specimen.latest().name
 }
 
-// An expert's word stands. Any other new label counts only while the marks still lead to its name.
-pub fn status_of(
-  concordance: Concordance,
-  fate: Fate,
-  specimen: Specimen,
-  areas: [Text],
-) -> Status {
-  proved require leaves_out_no_successor(concordance, specimen.old_name(), fate)
-  proved require if fate is :whole(heir) {
-    goes_whole_to(concordance, specimen.old_name(), heir.name)
-  }
-
-  proved require every area: Text {
-    areas.has(area) == may_be_from(concordance.localities, specimen, area)
-  }
-
-  claim skips_no_needed_label(concordance, specimen, result)
-  claim if result.revised_name() is some(name) and specimen.latest().basis != :expert {
-    has_no_rival(concordance, specimen, name)
-  }
-
-  latest = specimen.latest()
-  if latest.basis == :expert {
-    if not concordance.revised.has(latest.name) { return :examine(:name_withdrawn) }
-    return if specimen.awaits_label {
-      :ready(latest.name, :expert)
-    } else {
-      :relabeled(latest.name)
-    }
-  }
-
-  // If the catalog has changed the old name since an expert saw it, either of them may be right.
-  determined = specimen.expert_name()
-
-  // Though the catalog has had its say since, an expert's label may still be owed, or the pin may
-  // have a label from here with another name.
-  may_skip = concordance.skips_unchanged
-    and not specimen.awaits_label
-    and (specimen.name_given_here() else latest.name) == latest.name
-  match verdict_for(concordance.area_list, fate, areas) {
-    :suggest(name, _) if determined is not none and determined != name => :examine(:expert_differs)
-    :suggest(name, _) if latest.basis != :catalog and latest.name == name => :relabeled(name)
-    // A name that rests on a range comes from a split, and means less than it did on the old label.
-    :suggest(name, :marks) if may_skip and latest.name == name => :stands(name)
-    :suggest(name, :marks) => :ready(name, :marks)
-    :suggest(name, :range) => :ready(name, :range)
-    :examine(reason) => :examine(reason)
-    :wait(hold) => :wait(hold)
-  }
-}
-
 pub fn assess(concordance: Concordance, specimens: [Specimen]) -> List<Case> {
   claim result.size == specimens.size
   claim every at in 0..specimens.size {
@@ -111,43 +58,94 @@ pub fn assess(concordance: Concordance, specimens: [Specimen]) -> List<Case> {
       and is_due(concordance, specimens[at], result[at].status)
   }
 
-  claim every case in result { rests_on_no_doubtful_entry(concordance, case) }
-  claim every case in result { passes_over_no_rival(concordance, case) }
-  claim every case in result {
-    skips_no_needed_label(concordance, case.specimen, case.status)
+  claim every case in result { does_no_harm(concordance, case.specimen, case.status) }
+
+  fates = fates_of(concordance, specimens)
+  specimens.map(specimen => {
+    areas = concordance.localities.areas_of(specimen)
+    status = status_of(concordance, fates[specimen.old_name()], specimen, areas)
+    Case { specimen, areas, status }
+  })
+}
+
+// A species may have hundreds of specimens, so its fate is worked out once.
+fn fates_of(concordance: Concordance, specimens: [Specimen]) -> Map<Text, Fate> {
+  claim every specimen in specimens { result.has(specimen.old_name()) }
+  claim every name, fate in result {
+    identical(fate, fate_of(concordance, name)) and is_well_founded(concordance, name, fate)
   }
 
-  // A species may have hundreds of specimens, so its fate is worked out once.
-  var fates = Map<Text, Fate>(), cases = List<Case>()
+  var fates = Map<Text, Fate>()
   for done, specimen in specimens {
-    invariant every known, fate in fates { identical(fate, fate_of(concordance, known)) }
-    invariant every known, fate in fates {
-      if fate is :whole(_) | :split(_) { has_no_doubtful_entry(concordance, known) }
-    }
-
-    invariant every known, fate in fates {
-      if fate is :whole(heir) { goes_whole_to(concordance, known, heir.name) }
-    }
-
-    invariant every known, fate in fates { leaves_out_no_successor(concordance, known, fate) }
-    invariant every case in cases { rests_on_no_doubtful_entry(concordance, case) }
-    invariant every case in cases { passes_over_no_rival(concordance, case) }
-    invariant every case in cases {
-      skips_no_needed_label(concordance, case.specimen, case.status)
-    }
-
-    invariant cases.size == done and every at in 0..done {
-      cases[at].specimen == specimens[at]
-        and cases[at].areas == concordance.localities.areas_of(specimens[at])
-        and is_due(concordance, specimens[at], cases[at].status)
-    }
+    invariant every seen in specimens[..done] { fates.has(seen.old_name()) }
 
     name = specimen.old_name()
     if not fates.has(name) { fates[name] = fate_of(concordance, name) }
-    areas = concordance.localities.areas_of(specimen)
-    status = status_of(concordance, fates[name], specimen, areas)
-    cases.push(Case { specimen, areas, status })
   }
 
-  cases
+  fates
+}
+
+// An expert's word stands. Any other name comes from the fate of the specimen's old species, and
+// from the areas that apply to it.
+pub fn status_of(
+  concordance: Concordance,
+  fate: Fate,
+  specimen: Specimen,
+  areas: [Text],
+) -> Status {
+  proved require identical(fate, fate_of(concordance, specimen.old_name()))
+  proved require is_well_founded(concordance, specimen.old_name(), fate)
+  proved require areas == concordance.localities.areas_of(specimen)
+  proved require every area: Text {
+    areas.has(area) == may_be_from(concordance.localities, specimen, area)
+  }
+
+  claim is_due(concordance, specimen, result)
+  claim does_no_harm(concordance, specimen, result)
+
+  if specimen.latest().basis == :expert { return status_if_determined(concordance, specimen) }
+
+  match verdict_for(concordance.area_list, fate, areas) {
+    :suggest(name, grounds) => status_if_suggested(concordance, specimen, name, grounds)
+    :examine(reason) => :examine(reason)
+    :wait(hold) => :wait(hold)
+  }
+}
+
+fn status_if_determined(concordance: Concordance, specimen: Specimen) -> Status {
+  name = specimen.latest().name
+  if not concordance.revised.has(name) { return :examine(:name_withdrawn) }
+  if specimen.awaits_label { :ready(name, :expert) } else { :relabeled(name) }
+}
+
+fn status_if_suggested(
+  concordance: Concordance,
+  specimen: Specimen,
+  name: Str,
+  grounds: Grounds,
+) -> Status {
+  // The catalog has changed the old name since an expert saw it, and either of them may be right.
+  if specimen.expert_name() is some(determined) and determined != name {
+    return :examine(:expert_differs)
+  }
+
+  // A label that was pinned here counts only while the marks still lead to its name.
+  latest = specimen.latest()
+  if latest.basis != :catalog and latest.name == name { return :relabeled(name) }
+
+  match grounds {
+    // This comes from a split, so even the same name means less than it did on the old label.
+    :range => :ready(name, :range)
+    :marks if concordance.skips_unchanged and pin_already_says(specimen, name) => :stands(name)
+    :marks => :ready(name, :marks)
+  }
+}
+
+// The catalog's last identification is taken to be on the pin. But an expert's label from before it
+// may still be owed, or one may have been pinned here with another name.
+fn pin_already_says(specimen: Specimen, name: Str) -> Bool {
+  if specimen.latest().name != name or specimen.awaits_label { return false }
+  pinned_here = specimen.name_given_here() else return true
+  pinned_here == name
 }
