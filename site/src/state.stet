@@ -13,13 +13,12 @@ import ./refusal { Refusal }
 import ./rules/checklist { Species }
 import ./rules/concordance { Concordance }
 import ./rules/fate { Fate, fate_of }
-import ./rules/findings {
-  Finding, findings_for, mark_plain_pairs, newcomers_in, unused_synonyms_in,
-}
+import ./rules/findings { findings_in }
 import ./rules/labels { Label, pin }
 import ./rules/localities { Locality }
 import ./rules/marks { Pair, Relation }
 import ./rules/moves { Move, moves_for }
+import ./rules/plain_pairs { mark_plain_pairs }
 import ./rules/plan
 import ./rules/register { Identification, keeps_everything }
 import ./rules/spacing { tidy }
@@ -50,6 +49,7 @@ var history = undo.History<Concordance>.new(max_steps: 100)
 pub live current: Project = @store.value
 pub live concordance = @current.concordance
 pub live cases = @current.cases()
+pub live findings = findings_in(@concordance)
 pub live stages = plan.Stage.all.filter(stage => stage != :stands or @concordance.skips_unchanged)
 pub live pending_moves = moves_for(@concordance.revised, @cases)
 pub live signatures: Signatures = @signature_store.value
@@ -63,15 +63,7 @@ pub live can_redo = @history.can_redo()
 // The rules compare areas exactly, so no event may leave one with two spellings.
 tested claim Set.of(@areas.map(area => unicode.name_key(area))).size == @areas.size
 
-// These go through the whole project, so they're worked out once, and not for each species.
-live newcomers = newcomers_in(@concordance)
-live unused_synonyms = unused_synonyms_in(@concordance)
-
 pub fn fate_for(species: Species) -> Fate { fate_of(@concordance, species.name) }
-
-pub fn findings_about(species: Species) -> List<Finding> {
-  findings_for(@concordance, species, @newcomers, @unused_synonyms)
-}
 
 // Every change goes through here, unless it replaces the project. app.stet rules out other ways.
 fn amend<R: Owned, E>(change: pure fn(edit Project) -> R fails E) -> R fails E {

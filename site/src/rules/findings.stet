@@ -1,11 +1,12 @@
 // What the page has to say about an old species' marks.
-import unicode
 import ./areas { AreaList }
 import ./changes { links_from }
-import ./checklist { Species, begins_with_words, share_genus }
+import ./checklist { Species }
 import ./concordance { Concordance, Synonym }
 import ./doubtful_entries { doubtful_entries }
-import ./marks { Mark, Pair, contradict }
+import ./marks { Mark, contradict }
+import ./newcomers { newcomers_in, newcomers_near }
+import ./unused_synonyms { UnusedSynonym, unused_for, unused_synonyms_in }
 
 pub type Finding =
   | contradiction(Mark, Mark)
@@ -33,7 +34,21 @@ pub fn Finding.doubtful_entries(self) -> List<Text> {
   if self is :doubtful_range(_, entries) { entries } else { [] }
 }
 
-pub fn findings_for(
+// Has each old species that there's anything to say about, under its name.
+pub fn findings_in(concordance: Concordance) -> Map<Text, List<Finding>> {
+  // These go through the whole project, so they're worked out once, and not for each species.
+  (newcomers, unused) = (newcomers_in(concordance), unused_synonyms_in(concordance))
+
+  var by_species = Map<Text, List<Finding>>()
+  for species in concordance.old_list.species {
+    found = findings_for(concordance, species, newcomers, unused)
+    if not found.is_empty() { by_species[species.name] = found }
+  }
+
+  by_species
+}
+
+fn findings_for(
   concordance: Concordance,
   species: Species,
   newcomers: [Species],
@@ -99,139 +114,4 @@ fn areas_lost(list: AreaList, species: Species, heirs: [Species]) -> List<Text> 
     parts = heirs.flat_map(heir => heir.range.filter(entry => list.lies_within(entry, area)))
     if parts.is_empty() { area } else { "{area} outside {Set.of(parts).keys().join(" and ")}" }
   })
-}
-
-// The revised species that nothing leads to, once the links that were set aside are left out.
-pub fn newcomers_in(concordance: Concordance) -> List<Species> {
-  old_names = Set.of(concordance.old_list.species.map(species => species.name))
-  relations = Map.of(concordance.marks, mark => (mark.pair, mark.relation))
-  pairs = old_names.keys().map(name => Pair { from: name, to: name })
-    + concordance.synonyms.map(synonym => synonym.pair)
-    + concordance.own_links
-    + relations.keys()
-
-  standing = pairs.filter(pair => old_names.has(pair.from) and relations.get(pair) != :unrelated)
-  reached = Set.of(standing.map(pair => pair.to))
-  concordance.revised.species.filter(species => not reached.has(species.name))
-}
-
-// Those that may share this species' genus and range, and haven't been marked unrelated to it.
-fn newcomers_near(
-  concordance: Concordance,
-  species: Species,
-  newcomers: [Species],
-) -> List<Species> {
-  relatives = concordance.leads(species.name) + [species.name]
-  own = concordance.marks.filter(mark => mark.pair.from == species.name)
-  newcomers.filter(other => {
-    relatives.any(name => share_genus(name, other.name))
-      and may_meet(concordance.area_list, species, other)
-      and not own.any(mark => mark.pair.to == other.name)
-  })
-}
-
-fn may_meet(list: AreaList, a: Species, b: Species) -> Bool {
-  a.range.is_empty() or b.range.is_empty() or a.range.any(area => list.touches(b.range, area))
-}
-
-// A synonym whose old name isn't in the old checklist. `name_key` is that name without its
-// capitals.
-pub data UnusedSynonym { synonym: Synonym, name_key: Text }
-
-pub fn unused_synonyms_in(concordance: Concordance) -> List<UnusedSynonym> {
-  claim every synonym in concordance.synonyms {
-    concordance.old_list.has(synonym.pair.from)
-      or result.has(UnusedSynonym { synonym, name_key: unicode.name_key(synonym.pair.from) })
-  }
-
-  old_names = Set.of(concordance.old_list.species.map(species => species.name))
-  concordance.synonyms
-    .filter(synonym => not old_names.has(synonym.pair.from))
-    .map(synonym => UnusedSynonym { synonym, name_key: unicode.name_key(synonym.pair.from) })
-}
-
-// Those that may be about this species, as "Bembex alba Li, 1901" may be about Bembex alba.
-fn unused_for(name: Str, unused: [UnusedSynonym]) -> List<UnusedSynonym> {
-  key = unicode.name_key(name)
-  unused.filter(one => begins_with_words(one.name_key, key))
-}
-
-// Whether anything says that some of the pair's old species goes under another name.
-spec fn is_stated_split(concordance: Concordance, pair: Pair) -> Bool {
-  leads_elsewhere(concordance, pair)
-    or has_unused_synonym(concordance, pair.from)
-    or any synonym in concordance.synonyms { synonym.pair == pair and synonym.is_in_part }
-}
-
-// Whether a synonym of no old species begins with this name, in any capitals.
-spec fn has_unused_synonym(concordance: Concordance, name: Str) -> Bool {
-  any synonym in concordance.synonyms {
-    not concordance.old_list.has(synonym.pair.from)
-      and begins_with_words(unicode.name_key(synonym.pair.from), unicode.name_key(name))
-  }
-}
-
-spec fn leads_elsewhere(concordance: Concordance, pair: Pair) -> Bool {
-  (concordance.revised.has(pair.from) and pair.to != pair.from)
-    or (any synonym in concordance.synonyms {
-      synonym.pair.from == pair.from and synonym.pair.to != pair.to
-    })
-    or any link in concordance.own_links { link.from == pair.from and link.to != pair.to }
-}
-
-spec fn is_unmarked(concordance: Concordance, name: Str) -> Bool {
-  every mark in concordance.marks { mark.pair.from != name }
-}
-
-// A pair is skipped if it has stopped being plain since the manager agreed to it.
-pub fn mark_plain_pairs(edit concordance: Concordance, agreed: [Pair]) {
-  claim every mark in (old concordance).marks { concordance.marks.has(mark) }
-  claim every mark in concordance.marks {
-    if not (old concordance).marks.has(mark) {
-      agreed.has(mark.pair)
-        and mark.relation == :equal
-        and is_unmarked(old concordance, mark.pair.from)
-        and not is_stated_split(old concordance, mark.pair)
-    }
-  }
-
-  for pair in plain_pairs(concordance).filter(plain => agreed.has(plain)) {
-    concordance.set_mark(pair, :equal)
-  }
-}
-
-// The unmarked pairs that show no sign of a split or a merger, which the manager may want to mark
-// as equal all at once.
-pub fn plain_pairs(concordance: Concordance) -> List<Pair> {
-  claim every pair in result {
-    is_unmarked(concordance, pair.from) and not is_stated_split(concordance, pair)
-  }
-
-  var arrivals = Map<Text, Int>(), lone = List<(Species, Pair)>()
-  for species in concordance.old_list.species {
-    invariant every entry in lone {
-      is_unmarked(concordance, entry.1.from) and not leads_elsewhere(concordance, entry.1)
-    }
-
-    links = links_from(concordance, species.name)
-    for link in links { arrivals.get_or_insert(link.pair.to, 0) += 1 }
-    if links is [link] and link.relation is none { lone.push((species, link.pair)) }
-  }
-
-  (newcomers, unused) = (newcomers_in(concordance), unused_synonyms_in(concordance))
-  lone
-    .filter(((species, pair)) => {
-      arrivals[pair.to] == 1
-        and not concordance.is_stated_in_part(pair)
-        and unused_for(pair.from, unused).is_empty()
-        and has_one_range(concordance, pair)
-        and newcomers_near(concordance, species, newcomers).is_empty()
-    })
-    .map(((_, pair)) => pair)
-}
-
-fn has_one_range(concordance: Concordance, pair: Pair) -> Bool {
-  concordance.old_list.get(pair.from) is some(was)
-    and concordance.revised.get(pair.to) is some(now)
-    and concordance.area_list.is_same_range(was.range, now.range)
 }

@@ -5,8 +5,8 @@ import test_tabs { css }
 import ../files/writing { write_specimens }
 import ../project { Project, Source }
 import ../rules/concordance { Concordance }
-import ../rules/findings { plain_pairs }
 import ../rules/marks { Pair }
+import ../rules/plain_pairs { plain_pairs }
 import ../rules/register { Identification }
 import ./helpers/irregular_names { FileRow, Name, Number, Written, catalog, file_of }
 import ./helpers/steps { determine, go_to, last_download, load_file, open_with, register_rows }

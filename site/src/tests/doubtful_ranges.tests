@@ -1,11 +1,12 @@
 // A split waits while a candidate's range has a doubtful entry: one that's neither listed under
 // Places nor accepted.
 import test_tabs { BrowserTab, css, open_tab, role }
-import ../rules/findings { Finding, findings_for, newcomers_in }
+import ../rules/findings { Finding }
 import ../rules/marks { Pair }
 import ../rules/plan { Status }
 import ./helpers/maps { map_of }
 import ./helpers/outcomes { as_nigra, outcomes, several, statuses, vague, waiting }
+import ./helpers/samples { findings_about }
 import ./helpers/scotland { six_specimens, twelve_specimens, with_areas }
 import ./helpers/small_project { Area, open_small_project, revised_file, small_project }
 import ./helpers/split { bembex_split, specimens_from }
@@ -285,12 +286,7 @@ test "no candidate is ruled out where it lives, and a split waits exactly when i
     if range.any(entry => entry.area == collected) { living_there.push(name) }
   }
 
-  found = findings_for(
-    loaded.concordance,
-    loaded.concordance.old_list.species[0],
-    newcomers_in(loaded.concordance),
-    [],
-  )
+  found = findings_about(loaded.concordance, "Bembex alba")
   status = statuses(loaded)[0]
   if status.revised_name() is some(name) { expect living_there == [name] }
   expect (status == :wait(:doubtful_range)) == not found.is_empty()

@@ -1,10 +1,12 @@
 // The warnings, the plain pairs and the map read areas as the names do.
 import test_tabs { css }
 import ../project { Project }
-import ../rules/findings { Finding, findings_for, newcomers_in, plain_pairs }
+import ../rules/findings { Finding }
 import ../rules/marks { Pair }
+import ../rules/plain_pairs { plain_pairs }
 import ../source_notes { warning_for }
 import ./helpers/maps { map_of }
+import ./helpers/samples { findings_about }
 import ./helpers/scotland { areas_file, revised_with, with_areas }
 import ./helpers/steps { go_to, load_file, open_with }
 
@@ -43,8 +45,7 @@ test "a pair is plain, and raises no warning, exactly when its ranges take in th
   expect plain_pairs(current.concordance).is_empty() == not expected.is_empty()
 
   current.concordance.set_mark(Pair { from: "Cicada rubra", to: "Cicada rubra" }, :equal)
-  lists = current.concordance
-  expect findings_for(lists, lists.old_list.species[0], newcomers_in(lists), []) == expected
+  expect findings_about(current.concordance, "Cicada rubra") == expected
 }
 
 test "a checklist that only words a range another way takes off no marks" {

@@ -1,7 +1,8 @@
 // A synonym whose old name isn't in the old checklist may still be about a species that is.
 import test_tabs { css }
 import ../project { Project }
-import ../rules/findings { findings_for, plain_pairs, unused_synonyms_in }
+import ../rules/plain_pairs { plain_pairs }
+import ./helpers/samples { findings_about }
 import ./helpers/steps { go_to, load_file, open_with, register_rows, tally }
 
 fn synonym_file(old_name: Str) -> Text {
@@ -74,7 +75,7 @@ test "a species is plain unless its own synonym, or an unused one, begins with a
   for at, words in all {
     is_meant = if is_used { words == stated } else { stated.starts_with(words) }
     expect plain.has(name_of(words)) == not is_meant
-    found = findings_for(lists, lists.old_list.species[at], [], unused_synonyms_in(lists))
+    found = findings_about(lists, lists.old_list.species[at].name)
     expect found.has(:unused_synonym(lists.synonyms[0])) == (is_meant and not is_used)
   }
 }

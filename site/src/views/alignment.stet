@@ -16,10 +16,6 @@ const mark_width = 22
 
 live all_changes = changes_in(state.concordance)
 
-live flagged = state.concordance.old_list.species
-  .filter(species => not state.findings_about(species).is_empty())
-  .map(species => species.name)
-
 pub view Alignment() {
   var search = ""
   var hides_settled = false
@@ -45,7 +41,7 @@ pub view Alignment() {
 }
 
 fn is_unsettled(change: Change) -> Bool {
-  change.kind == :unmarked or change.old_names.any(name => @flagged.has(name))
+  change.kind == :unmarked or change.old_names.any(name => state.findings.has(name))
 }
 
 fn key_of(change: Change) -> Text {
@@ -71,7 +67,7 @@ view ChangeRow(change: Change) {
           on.click={navigation.open_species(name)}
         >
           <Beetle old_name={name}/><i>{name}</i>
-          if @flagged.has(name) {
+          if state.findings.has(name) {
             <span class="flag"><Icon name={icons.triangle_alert}/></span>
           }
         </button>

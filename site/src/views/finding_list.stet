@@ -5,7 +5,7 @@ import ../rules/marks { Mark }
 import ../state
 
 pub view FindingList(species: Species) {
-  live findings = state.findings_about(species)
+  live findings = state.findings.get(species.name) else []
 
   for at, finding in @findings key at {
     is_fault = finding.is_fault()

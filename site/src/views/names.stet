@@ -1,7 +1,7 @@
 // The screen on which the two checklists are related.
 import widgets/dialog
 import ../navigation
-import ../rules/findings { plain_pairs }
+import ../rules/plain_pairs { plain_pairs }
 import ../state
 import ./alignment { Alignment }
 import ./species_panel { SpeciesPanel }

@@ -1,6 +1,7 @@
 // Short ways to write the values that the rules' tests need.
 import ../../rules/checklist { Checklist, Species }
 import ../../rules/concordance { Concordance, Synonym }
+import ../../rules/findings { Finding, findings_in }
 import ../../rules/marks { Mark, Pair, Relation }
 import ../../rules/register { Identification, Register, Specimen }
 
@@ -52,4 +53,16 @@ pub fn register_of(specimens: [Specimen]) -> Register {
 
 pub fn names_on(all: Register, number: Str) -> List<Text> {
   all.specimens[number].history.map(it => it.name)
+}
+
+pub fn findings_about(lists: Concordance, name: Str) -> List<Finding> {
+  findings_in(lists).get(name) else []
+}
+
+// A major keeps its range, and A novus is clear of it, so A major is a plain pair.
+pub fn with_plain_major() -> Concordance {
+  var lists = two_lists([])
+  lists.revised.species[0].range.push("South")
+  lists.revised.species[1].range = ["Islet"]
+  lists
 }
