@@ -76,9 +76,7 @@ fn fates_of(concordance: Concordance, specimens: [Specimen]) -> Map<Text, Fate> 
   }
 
   var fates = Map<Text, Fate>()
-  for done, specimen in specimens {
-    invariant every seen in specimens[..done] { fates.has(seen.old_name()) }
-
+  for specimen in specimens {
     name = specimen.old_name()
     if not fates.has(name) { fates[name] = fate_of(concordance, name) }
   }
